@@ -1,0 +1,91 @@
+// The memory that a sketch describes, at one moment.
+
+// What a pointer holds. An unset one has never been written, and a poisoned one has been spoiled on
+// purpose, as list_del does. `to` has a position in Heap.cells.
+pub type Value = null | unset | poison | to(Int)
+
+// A named pointer, such as a local variable, is kept as a cell with one field. It's always a root.
+pub type Kind = record | root_record | pointer
+
+pub data Field { name: Text, value: Value }
+pub data Cell { name: Text, kind: Kind, fields: List<Field>, is_freed: Bool = false }
+
+// Where a pointer is stored.
+pub data Slot { cell: Int, field: Int }
+
+// A freed cell stays in the list, so that a cell has the same id at every moment.
+pub type Heap { pub readonly cells: List<Cell> = [] }
+  // Every pointer leads to a cell that exists.
+  claim every cell in @cells {
+    every field in cell.fields {
+      if field.value is :to(id) { 0 <= id < @cells.size }
+    }
+  }
+  // What a freed record pointed to is forgotten, so nothing can be reached through it.
+  claim every cell in @cells {
+    if cell.is_freed {
+      every field in cell.fields { field.value == :unset }
+    }
+  }
+
+pub fn Cell.is_root(self) -> Bool { @kind != :record }
+
+pub fn Cell.find_field(self, name: Str) -> Int? { @fields.find_where(field => field.name == name) }
+
+pub fn Heap.new() -> Heap { Heap {} }
+
+pub fn Heap.find(self, name: Str) -> Int? { @cells.find_where(cell => cell.name == name) }
+
+pub fn Heap.has_slot(self, slot: Slot) -> Bool {
+  0 <= slot.cell < @cells.size and 0 <= slot.field < @cells[slot.cell].fields.size
+}
+
+pub fn Heap.value_at(self, slot: Slot) -> Value { @cells[slot.cell].fields[slot.field].value }
+
+// Adds a cell whose fields are all unset, and returns its id.
+pub fn Heap.add(edit self, name: Str, kind: Kind, field_names: [Text]) -> Int {
+  claim result == old @cells.size and @cells.size == result + 1
+  claim @cells[..result] == old @cells
+
+  fields = field_names.map(field_name => Field { name: field_name, value: :unset })
+  @cells.push(Cell { name, kind, fields })
+  @cells.size - 1
+}
+
+pub fn Heap.write(edit self, slot: Slot, value: Value) {
+  require @has_slot(slot) and not @cells[slot.cell].is_freed
+  require if value is :to(id) { 0 <= id < @cells.size } else { true }
+  claim @value_at(slot) == value
+  claim every other: Slot {
+    if other != slot and (old self).has_slot(other) {
+      @has_slot(other) and @value_at(other) == (old self).value_at(other)
+    }
+  }
+
+  @cells[slot.cell].fields[slot.field].value = value
+}
+
+// Pointers to the record are left as they are, to dangle.
+pub fn Heap.free(edit self, id: Int) {
+  require 0 <= id < @cells.size
+  claim @cells.size == old @cells.size and @cells[id].is_freed
+  claim every other in 0..@cells.size { other == id or @cells[other] == (old @cells)[other] }
+
+  fields = @cells[id].fields.map(field => Field { name: field.name, value: :unset })
+  @cells[id] = Cell { ..@cells[id], fields, is_freed: true }
+}
+
+// Names a pointer as C would, such as "a->next" or "cur".
+pub fn Heap.slot_name(self, slot: Slot) -> Text {
+  cell = @cells[slot.cell]
+  if cell.kind == :pointer { cell.name } else { "{cell.name}->{cell.fields[slot.field].name}" }
+}
+
+pub fn Heap.value_name(self, value: Value) -> Text {
+  match value {
+    :null => "NULL"
+    :unset => "uninitialized"
+    :poison => "POISON"
+    :to(id) => @cells[id].name
+  }
+}
