@@ -7,20 +7,20 @@ test "records that only point to each other are lost" {
 test "pointing at a root doesn't save a record" { expect lost_records(chain_of([none, 0])) == [1] }
 
 test "with no roots, every record is lost" {
-  var heap = Heap()
-  expect lost_records(heap).is_empty()
-  _ = heap.add("a", :record, [])
-  expect lost_records(heap) == [0]
+  var memory = Memory()
+  expect lost_records(memory).is_empty()
+  _ = memory.add("a", :record, [])
+  expect lost_records(memory) == [0]
 }
 
 test "a freed record isn't lost, but those behind it are" {
-  var heap = chain_of([1, 2, none])
-  heap.free(1)
-  expect lost_records(heap) == [2]
+  var memory = chain_of([1, 2, none])
+  memory.free(1)
+  expect lost_records(memory) == [2]
 }
 
 test "a pointer dangles even in a record that's lost" {
-  var heap = chain_of([1, none, 1])
-  heap.free(1)
-  expect dangling_pointers(heap) == [Slot { cell: 0, field: 0 }, Slot { cell: 2, field: 0 }]
+  var memory = chain_of([1, none, 1])
+  memory.free(1)
+  expect dangling_pointers(memory) == [Slot { cell: 0, field: 0 }, Slot { cell: 2, field: 0 }]
 }

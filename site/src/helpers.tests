@@ -1,15 +1,15 @@
-import ./heap { Heap, Slot }
+import ./memory { Memory, Slot }
 
 // Builds records named r0, r1 and so on, each with one field, `next`. Only r0 is a root.
-pub fn chain_of(nexts: [Int?]) -> Heap {
-  var heap = Heap()
+pub fn chain_of(nexts: [Int?]) -> Memory {
+  var memory = Memory()
   for id in 0..nexts.size {
-    _ = heap.add("r{id}", if id == 0 { :root_record } else { :record }, ["next"])
+    _ = memory.add("r{id}", if id == 0 { :root_record } else { :record }, ["next"])
   }
 
   for id, next in nexts {
-    heap.write(Slot { cell: id, field: 0 }, if next is some(to) { :to(to) } else { :null })
+    memory.write(Slot { cell: id, field: 0 }, if next is some(to) { :to(to) } else { :null })
   }
 
-  heap
+  memory
 }

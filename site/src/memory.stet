@@ -1,7 +1,7 @@
 // The memory that a sketch describes, at one moment.
 
 // What a pointer holds. An unset one has never been written, and a poisoned one has been spoiled on
-// purpose, as list_del does. `to` has a position in Heap.cells.
+// purpose, as list_del does. `to` has a position in Memory.cells.
 pub type Value = null | unset | poison | to(Int)
 
 // A named pointer, such as a local variable, is kept as a cell with one field. It's always a root.
@@ -14,7 +14,7 @@ pub data Cell { name: Text, kind: Kind, fields: List<Field>, is_freed: Bool = fa
 pub data Slot { cell: Int, field: Int }
 
 // A freed cell stays in the list, so that a cell has the same id at every moment.
-pub type Heap { pub readonly cells: List<Cell> = [] }
+pub type Memory { pub readonly cells: List<Cell> = [] }
   // Every pointer leads to a cell that exists.
   claim every cell in @cells {
     every field in cell.fields {
@@ -32,18 +32,20 @@ pub fn Cell.is_root(self) -> Bool { @kind != :record }
 
 pub fn Cell.find_field(self, name: Str) -> Int? { @fields.find_where(field => field.name == name) }
 
-pub fn Heap.new() -> Heap { Heap {} }
+pub fn Cell.read(self, name: Str) -> Value? { @fields[try @find_field(name)].value }
 
-pub fn Heap.find(self, name: Str) -> Int? { @cells.find_where(cell => cell.name == name) }
+pub fn Memory.new() -> Memory { Memory {} }
 
-pub fn Heap.has_slot(self, slot: Slot) -> Bool {
+pub fn Memory.find(self, name: Str) -> Int? { @cells.find_where(cell => cell.name == name) }
+
+pub fn Memory.has_slot(self, slot: Slot) -> Bool {
   0 <= slot.cell < @cells.size and 0 <= slot.field < @cells[slot.cell].fields.size
 }
 
-pub fn Heap.value_at(self, slot: Slot) -> Value { @cells[slot.cell].fields[slot.field].value }
+pub fn Memory.value_at(self, slot: Slot) -> Value { @cells[slot.cell].fields[slot.field].value }
 
 // Adds a cell whose fields are all unset, and returns its id.
-pub fn Heap.add(edit self, name: Str, kind: Kind, field_names: [Text]) -> Int {
+pub fn Memory.add(edit self, name: Str, kind: Kind, field_names: [Text]) -> Int {
   claim result == old @cells.size and @cells.size == result + 1
   claim @cells[..result] == old @cells
 
@@ -52,7 +54,7 @@ pub fn Heap.add(edit self, name: Str, kind: Kind, field_names: [Text]) -> Int {
   @cells.size - 1
 }
 
-pub fn Heap.write(edit self, slot: Slot, value: Value) {
+pub fn Memory.write(edit self, slot: Slot, value: Value) {
   require @has_slot(slot) and not @cells[slot.cell].is_freed
   require if value is :to(id) { 0 <= id < @cells.size } else { true }
   claim @value_at(slot) == value
@@ -66,7 +68,7 @@ pub fn Heap.write(edit self, slot: Slot, value: Value) {
 }
 
 // Pointers to the record are left as they are, to dangle.
-pub fn Heap.free(edit self, id: Int) {
+pub fn Memory.free(edit self, id: Int) {
   require 0 <= id < @cells.size
   claim @cells.size == old @cells.size and @cells[id].is_freed
   claim every other in 0..@cells.size { other == id or @cells[other] == (old @cells)[other] }
@@ -76,12 +78,12 @@ pub fn Heap.free(edit self, id: Int) {
 }
 
 // Names a pointer as C would, such as "a->next" or "cur".
-pub fn Heap.slot_name(self, slot: Slot) -> Text {
+pub fn Memory.slot_name(self, slot: Slot) -> Text {
   cell = @cells[slot.cell]
   if cell.kind == :pointer { cell.name } else { "{cell.name}->{cell.fields[slot.field].name}" }
 }
 
-pub fn Heap.value_name(self, value: Value) -> Text {
+pub fn Memory.value_name(self, value: Value) -> Text {
   match value {
     :null => "NULL"
     :unset => "uninitialized"
