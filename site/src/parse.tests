@@ -1,0 +1,50 @@
+fn problem(code: Str) -> Text {
+  _ = parse_line(code) catch e { return e.message }
+  ""
+}
+
+expect split_comment("  a->next = b; // publish it ") == ("a->next = b;", "publish it")
+expect split_comment("free(a) /* see #12 */") == ("free(a)", "see #12")
+expect split_comment("# café") == ("", "café")
+
+test "an update has a target and a source" {
+  target = Path { name: "a", fields: ["next", "prev"] }
+  expect parse_line("a->next->prev = b")
+    == :update(:assign(target, :value(:path(Path { name: "b" }))))
+  expect parse_line("a.next.prev=NULL;") == :update(:assign(target, :value(:constant(:null))))
+  expect parse_line("let new = kzalloc(node)")
+    == :update(:declare("new", :allocation("node", true)))
+}
+
+test "the kernel's spellings mean the same as the plain ones" {
+  for (kernel, plain) in [
+    ("WRITE_ONCE(a->next, READ_ONCE(b->next)->prev);", "a->next = b->next->prev"),
+    ("rcu_assign_pointer(a->next, rcu_dereference(b->next));", "a->next = b->next"),
+    ("smp_store_release(&a->next, b);", "a->next = b"),
+    ("a->prev = LIST_POISON2;", "a->prev = POISON"),
+    ("kfree(a);", "free(a)"),
+    ("struct node *tmp = a;", "let tmp = a"),
+    ("struct node *tmp;", "let tmp = ?"),
+    (`struct node { struct node *next, *prev; };`, `struct node { next, prev }`),
+    (`struct node a = { .next = b, };`, `node a { next = b }`),
+  ] {
+    expect parse_line(kernel) == parse_line(plain)
+  }
+}
+
+test "a pointer can be called root" {
+  expect parse_line("root->left = a") is :update(_)
+  expect parse_line("root root = a") is :roots([Root { name: "root", .. }])
+}
+
+test "a mistake says what was expected" {
+  expect problem("a->next =") == "Expected a record, a pointer or NULL, but the line ends."
+  expect problem("a->next = b c") == "Expected the end of the line, but found “c”."
+  expect problem("NULL = a") == "Expected a declaration or an update, but found “NULL = a”."
+  expect problem(`struct node { int key }`) == "Expected a comma or a closing }, but found “key }”."
+  expect problem("list_add(a, b)") == "list_add() isn't known. Write out the updates that it makes."
+  expect problem("a = kmalloc(sizeof(*a))")
+    == "Give kmalloc just a struct's name, as in kmalloc(node)."
+}
+
+test "no text makes it panic" (line: Text) { _ = problem(split_comment(line).0) }
