@@ -13,3 +13,15 @@ pub fn chain_of(nexts: [Int?]) -> Memory {
 
   memory
 }
+
+// Lists every pointer, as in "a->next=b p=NULL".
+pub fn dump(memory: Memory) -> Text {
+  var pointers = List<Text>()
+  for cell, contents in memory.cells {
+    for field, pointer in contents.fields {
+      pointers.push("{memory.slot_name(Slot { cell, field })}={memory.value_name(pointer.value)}")
+    }
+  }
+
+  pointers.join(" ")
+}

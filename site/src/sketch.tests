@@ -1,0 +1,49 @@
+import ./helpers { dump }
+
+// Reads `lines` after three that declare the records a and b, and the pointer p.
+fn mistakes_in(lines: [Str]) -> List<Text> {
+  sketch = read_sketch(([`struct node { next }`, "node a, b", "root p = a"] + lines).join("\n"))
+  sketch.mistakes.map(mistake => "{mistake.line}: {mistake.message}")
+}
+
+test "declarations count wherever they stand, and a field that's left out is NULL" {
+  sketch = read_sketch(
+    [
+      "// A title",
+      "root a, p = b",
+      "a->prev = b  // A comment",
+      `node a { next = &b }, b { prev = ? }`,
+      `struct node { next, prev }`,
+    ].join("\n")
+  )
+  expect sketch.title == "A title" and sketch.mistakes.is_empty()
+  expect dump(sketch.start) == "p=b a->next=b a->prev=NULL b->next=NULL b->prev=uninitialized"
+  expect sketch.start.cells.map(cell => cell.kind) == [:pointer, :root_record, :record]
+  expect sketch.steps is [Step { line: 3, code: "a->prev = b", comment: "A comment", .. }]
+}
+
+test "a mistake in a declaration is reported on its line" {
+  expect mistakes_in(["node a"]) == ["4: The name a is taken."]
+  expect mistakes_in([`struct node { prev }`]) == ["4: There's already a struct called node."]
+  expect mistakes_in([`struct pair { x, x }`]) == ["4: x is there twice."]
+  expect mistakes_in([`node c { next = a, next = b }`]) == ["4: next is there twice."]
+  expect mistakes_in([`node c { prev = a }`]) == ["4: struct node has no field called prev."]
+  expect mistakes_in([`node c { next = p }`]) == ["4: There's no record called p."]
+  expect mistakes_in(["", "root z"]) == ["5: There's no record called z."]
+}
+
+test "a mistake in an update is reported on its line" {
+  expect mistakes_in(["a->nxt = b"]) == ["4: No struct has a field called nxt."]
+  expect mistakes_in(["a = b"]) == ["4: a is a record, so only its fields can be set."]
+  expect mistakes_in(["let p = b"]) == ["4: The name p is taken."]
+  expect mistakes_in(["p = &a->next"])
+    == ["4: &a->next is a pointer to a pointer, which can't be drawn."]
+  expect mistakes_in(["p = q", "let q = a", "p = q"])
+    == ["4: Nothing is called q. For a new pointer, write “let q = …” first."]
+}
+
+test "a sketch that's too large is cut off at a line that says so" {
+  expect mistakes_in(List.filled(81, "p = b")) == ["84: A sketch can have up to 80 steps."]
+  expect mistakes_in(List.filled(38, "p = kmalloc(node)"))
+    == ["41: A sketch can have up to 40 records and named pointers."]
+}
