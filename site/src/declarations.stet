@@ -89,9 +89,7 @@ fn add_cells(edit sketch: Sketch, line: Line, roots: [Text], edit initials: List
 fn add_cell(edit memory: Memory, name: Str, kind: Kind, fields: [Text]) -> Int {
   if memory.find(name) is not none { fail Unreadable { message: "The name {name} is taken." } }
   check_room(memory.cells.size + 1)
-  cell = memory.add(name, kind, fields)
-  for field in 0..fields.size { memory.write(Slot { cell, field }, :null) }
-  cell
+  memory.add(name, kind, fields, is_zeroed: true)
 }
 
 fn starting_value(memory: Memory, expression: Expression) -> Value {

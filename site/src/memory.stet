@@ -44,12 +44,19 @@ pub fn Memory.has_slot(self, slot: Slot) -> Bool {
 
 pub fn Memory.value_at(self, slot: Slot) -> Value { @cells[slot.cell].fields[slot.field].value }
 
-// Adds a cell whose fields are all unset, and returns its id.
-pub fn Memory.add(edit self, name: Str, kind: Kind, field_names: [Text]) -> Int {
+// Adds a cell whose fields are all NULL, or else unset, and returns its id.
+pub fn Memory.add(
+  edit self,
+  name: Str,
+  kind: Kind,
+  field_names: [Text],
+  is_zeroed: Bool = true,
+) -> Int {
   claim result == old @cells.size and @cells.size == result + 1
   claim @cells[..result] == old @cells
 
-  fields = field_names.map(field_name => Field { name: field_name, value: :unset })
+  value: Value = if is_zeroed { :null } else { :unset }
+  fields = field_names.map(field_name => Field { name: field_name, value })
   @cells.push(Cell { name, kind, fields })
   @cells.size - 1
 }
