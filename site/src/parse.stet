@@ -1,5 +1,6 @@
 // Reads one line of a sketch. It accepts the kernel's own spellings wherever they mean the same.
 import scan { Scanner }
+import ./parse_expectation { parse_expectation }
 import ./syntax { Expression, Path, Record, Root, Source, Statement, Struct, Unreadable, Update }
 import ./words { constant_named, eat_keyword, eat_word, parse_list, parse_name, refuse, skip }
 
@@ -35,6 +36,7 @@ fn parse_statement(edit input: Scanner) -> Statement {
   match word {
     "struct" => parse_after_struct(edit input)
     "root" => :roots(parse_list(edit input, rest => parse_root(edit rest)))
+    "expect" => :expectation(parse_expectation(edit input))
     "let" => :update(parse_local(edit input))
     else => :records(parse_list(edit input, rest => parse_record(edit rest, word)))
   }

@@ -1,3 +1,5 @@
+import ./syntax { Expectation }
+
 fn problem(code: Str) -> Text {
   _ = parse_line(code) catch e { return e.message }
   ""
@@ -48,3 +50,16 @@ test "a mistake says what was expected" {
 }
 
 test "no text makes it panic" (line: Text) { _ = problem(split_comment(line).0) }
+
+test "an expectation follows next, unless it names a field" {
+  head = Path { name: "head" }
+  expect parse_line("expect head loops")
+    == :expectation(Expectation { rule: :loops(head, "next"), is_final: false })
+  expect parse_line("expect head visits a, b by prev at end")
+    == :expectation(Expectation { rule: :visits(head, "prev", ["a", "b"]), is_final: true })
+  expect parse_line("expect prev mirrors next from head")
+    == :expectation(Expectation { rule: :mirrors(head, "next", "prev"), is_final: false })
+}
+
+expect parse_line("expect head reaches &head by next") == parse_line("expect head loops")
+expect problem("expect nothing") == "Expected “lost” or “dangling”, but the line ends."

@@ -1,6 +1,6 @@
 // Checks the names that a line uses, so that a typo shows as a mistake and not as a crash.
 import ./memory { Memory }
-import ./syntax { Expression, Path, Source, Struct, Unreadable, Update }
+import ./syntax { Expression, Path, Rule, Source, Struct, Unreadable, Update }
 
 // This counts records and named pointers, with those that the steps make.
 pub const most_boxes = 40
@@ -36,11 +36,31 @@ pub fn Scope.admit(edit self, update: Update) fails Unreadable {
   }
 }
 
-pub fn Scope.check_expression(self, expression: Expression) fails Unreadable {
+pub fn Scope.check_rule(self, rule: Rule) fails Unreadable {
+  if rule.reader() is some((from, field)) {
+    @check_path(from)
+    @check_field(field)
+  }
+
+  match rule {
+    :reaches(_, _, goal) => @check_expression(goal)
+    :mirrors(_, _, back) => @check_field(back)
+    :visits(_, _, names) => if names.first_where(name => not @has(name)) is some(name) {
+      fail Unreadable { message: "Nothing is called {name}." }
+    }
+    :compares(left, right, _) => {
+      @check_path(left)
+      @check_expression(right)
+    }
+    :loops(_, _) | :nothing_lost | :nothing_dangling => {}
+  }
+}
+
+fn Scope.check_expression(self, expression: Expression) fails Unreadable {
   if expression is :path(path) { @check_path(path) }
 }
 
-pub fn Scope.check_path(self, path: Path) fails Unreadable {
+fn Scope.check_path(self, path: Path) fails Unreadable {
   if not @has(path.name) {
     fail Unreadable {
       message: "Nothing is called {path.name}. For a new pointer, write “let {path.name} = …” first.",
@@ -53,7 +73,7 @@ pub fn Scope.check_path(self, path: Path) fails Unreadable {
   }
 }
 
-pub fn Scope.check_field(self, field: Str) fails Unreadable {
+fn Scope.check_field(self, field: Str) fails Unreadable {
   if not @structs.any(struct => struct.fields.has(field)) {
     fail Unreadable { message: "No struct has a field called {field}." }
   }

@@ -4,14 +4,16 @@ import ./declarations { declare }
 import ./memory { Memory }
 import ./parse { parse_line, split_comment }
 import ./scope { Scope }
-import ./syntax { Statement, Struct, Unreadable, Update }
+import ./syntax { Expectation, Statement, Struct, Unreadable, Update }
 
-// The page redraws every step at each keystroke, so their number is limited.
-pub const most_steps = 80
+// The page redraws every step at each keystroke, so these are limited.
+const most_steps = 80
+const most_checks = 20
 
 // Lines are numbered from 1.
 pub data Line { number: Int, code: Text, comment: Text, statement: Statement }
 pub data Step { line: Int, code: Text, comment: Text, update: Update }
+pub data Check { line: Int, text: Text, expectation: Expectation }
 pub data Mistake { line: Int, message: Text }
 
 pub data Sketch {
@@ -19,6 +21,7 @@ pub data Sketch {
   structs: List<Struct> = [],
   start: Memory = Memory(),
   steps: List<Step> = [],
+  checks: List<Check> = [],
   mistakes: List<Mistake> = [],
 }
 
@@ -27,7 +30,17 @@ pub fn read_sketch(text: Str) -> Sketch {
   lines = read_lines(text, edit sketch.mistakes)
   if lines.first() is some(first) and first.code.is_empty() { sketch.title = first.comment }
   declare(edit sketch, lines)
-  add_steps(edit sketch, lines)
+
+  // The steps come first, so that an expectation can name a pointer that one of them declares.
+  var scope = Scope(sketch.structs, sketch.start)
+  for line in lines {
+    sketch.add_step(line, edit scope) catch e { sketch.note_mistake(line.number, e) }
+  }
+
+  for line in lines {
+    sketch.add_check(line, scope) catch e { sketch.note_mistake(line.number, e) }
+  }
+
   sketch.mistakes.sort_by(mistake => mistake.line)
   sketch
 }
@@ -53,19 +66,23 @@ fn read_lines(text: Str, edit mistakes: List<Mistake>) -> List<Line> {
   lines
 }
 
-fn add_steps(edit sketch: Sketch, lines: [Line]) {
-  var scope = Scope(sketch.structs, sketch.start)
-  for line in lines {
-    :update(update) = line.statement else continue
-    {
-      if sketch.steps.size == most_steps {
-        fail Unreadable { message: "A sketch can have up to {most_steps} steps." }
-      }
-
-      scope.admit(update)
-      sketch.steps.push(Step { line: line.number, code: line.code, comment: line.comment, update })
-    } catch e {
-      sketch.note_mistake(line.number, e)
-    }
+fn Sketch.add_step(edit self, line: Line, edit scope: Scope) {
+  :update(update) = line.statement else return
+  if @steps.size == most_steps {
+    fail Unreadable { message: "A sketch can have up to {most_steps} steps." }
   }
+
+  scope.admit(update)
+  @steps.push(Step { line: line.number, code: line.code, comment: line.comment, update })
+}
+
+fn Sketch.add_check(edit self, line: Line, scope: Scope) {
+  :expectation(expectation) = line.statement else return
+  if @checks.size == most_checks {
+    fail Unreadable { message: "A sketch can have up to {most_checks} expectations." }
+  }
+
+  scope.check_rule(expectation.rule)
+  text = line.code.trim_prefix("expect").trim_suffix(";").trim()
+  @checks.push(Check { line: line.number, text, expectation })
 }

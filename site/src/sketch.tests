@@ -47,3 +47,11 @@ test "a sketch that's too large is cut off at a line that says so" {
   expect mistakes_in(List.filled(38, "p = kmalloc(node)"))
     == ["41: A sketch can have up to 40 records and named pointers."]
 }
+
+test "an expectation's names are checked, and may come from a later step" {
+  expect mistakes_in(["expect q reaches a", "let q = a"]).is_empty()
+  expect mistakes_in(["expect p loops by prev"]) == ["4: No struct has a field called prev."]
+  expect mistakes_in(["expect p visits a, c"]) == ["4: Nothing is called c."]
+  expect mistakes_in(List.filled(21, "expect p loops"))
+    == ["24: A sketch can have up to 20 expectations."]
+}

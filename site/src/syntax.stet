@@ -18,14 +18,39 @@ pub data Record { name: Text, struct_name: Text, values: List<(Text, Expression)
 // With a target, a root is a named pointer. With none, it's a record that's always within reach.
 pub data Root { name: Text, target: Expression? }
 
+// In each rule that has a `field`, a reader starts at `from` and follows that field.
+pub type Rule =
+  | loops(from: Path, field: Text)
+  | reaches(from: Path, field: Text, goal: Expression)
+  | visits(from: Path, field: Text, records: List<Text>)
+  | mirrors(from: Path, field: Text, back: Text)
+  | compares(left: Path, right: Expression, is_equal: Bool)
+  | nothing_lost
+  | nothing_dangling
+
+// A final expectation only has to hold after the last step.
+pub data Expectation { rule: Rule, is_final: Bool }
+
 pub type Statement =
   | blank
   | struct(Struct)
   | records(List<Record>)
   | roots(List<Root>)
   | update(Update)
+  | expectation(Expectation)
 
 // Why a line can't be used.
 pub data Unreadable { message: Text }
 
 pub fn Path.text(self) -> Text { ([@name] + @fields).join("->") }
+
+// Where the rule's reader starts and which field she follows, if it has a reader.
+pub fn Rule.reader(self) -> (Path, Text)? {
+  match self {
+    :loops(from, field)
+      | :reaches(from, field, _)
+      | :visits(from, field, _)
+      | :mirrors(from, field, _) => (from, field)
+    :compares(_, _, _) | :nothing_lost | :nothing_dangling => none
+  }
+}
