@@ -44,6 +44,8 @@ pub fn Memory.has_slot(self, slot: Slot) -> Bool {
 
 pub fn Memory.value_at(self, slot: Slot) -> Value { @cells[slot.cell].fields[slot.field].value }
 
+pub fn Memory.is_freed(self, value: Value) -> Bool { value is :to(id) and @cells[id].is_freed }
+
 // Adds a cell whose fields are all NULL, or else unset, and returns its id.
 pub fn Memory.add(
   edit self,

@@ -54,3 +54,15 @@ pub fn Rule.reader(self) -> (Path, Text)? {
     :compares(_, _, _) | :nothing_lost | :nothing_dangling => none
   }
 }
+
+// The records and pointers that the rule names.
+pub fn Rule.names(self) -> List<Text> {
+  match self {
+    :reaches(from, _, :path(other)) | :compares(from, :path(other), _) => [from.name, other.name]
+    :reaches(from, _, _) | :compares(from, _, _) | :loops(from, _) | :mirrors(from, _, _) => [
+      from.name,
+    ]
+    :visits(from, _, records) => [from.name] + records
+    :nothing_lost | :nothing_dangling => []
+  }
+}

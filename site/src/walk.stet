@@ -52,6 +52,51 @@ pub fn walk(memory: Memory, start: Value, field: Str) -> Walk {
   Walk { records, stop: next }
 }
 
+// A count of hops, with no upper limit.
+pub spec data Hops { count: Int }
+
+// Whether a reader ever holds `goal`, counting where she starts.
+pub fn reaches(memory: Memory, start: Value, field: Str, goal: Value) -> Bool {
+  claim terminates
+  claim result == any hops: Hops { after_hops(memory, start, field, hops.count) == some(goal) }
+
+  seen = walk(memory, start, field)
+  position = seen.records.find_where(id => goal == :to(id)) else seen.records.size
+  spec witness = Hops { count: position }
+  prove if position < seen.records.size or seen.stop == goal {
+    after_hops(memory, start, field, witness.count) == some(goal)
+  }
+
+  prove every hops: Hops { is_seen(seen, after_hops(memory, start, field, hops.count)) } by {
+    walk_sees_everything(memory, start, field, hops.count)
+  }
+
+  position < seen.records.size or seen.stop == goal
+}
+
+// Whether a reader who sets off ever gets back to where she started.
+pub fn comes_back(memory: Memory, start: Value, field: Str) -> Bool {
+  claim terminates
+  claim result == any hops: Hops {
+    hops.count > 0 and after_hops(memory, start, field, hops.count) == some(start)
+  }
+
+  seen = walk(memory, start, field)
+  prove every hops: Hops {
+    if hops.count > 0 and after_hops(memory, start, field, hops.count) == some(start) {
+      seen.records.size > 0 and seen.stop == start
+    }
+  } by {
+    ring_stops_at_start(memory, start, field, hops.count)
+  }
+
+  seen.records.size > 0 and seen.stop == start
+}
+
+spec fn is_seen(seen: Walk, held: Value?) -> Bool {
+  held is none or held == seen.stop or (held is some(:to(id)) and seen.records.has(id))
+}
+
 pub spec fn is_walk(
   memory: Memory,
   start: Value,
@@ -72,7 +117,7 @@ pub spec fn is_walk(
 pub proof fn walk_sees_everything(memory: Memory, start: Value, field: Str, hops: Int) {
   spec seen = walk(memory, start, field)
   spec held = after_hops(memory, start, field, hops)
-  claim held is none or held == seen.stop or (held is some(:to(id)) and seen.records.has(id))
+  claim is_seen(seen, held)
 
   if hops > 0 {
     walk_sees_everything(memory, start, field, hops - 1)
@@ -80,6 +125,21 @@ pub proof fn walk_sees_everything(memory: Memory, start: Value, field: Str, hops
       if after_hops(memory, start, field, hops - 1) == some(:to(seen.records[i])) {
         held == after_hops(memory, start, field, i + 1)
       }
+    }
+  }
+}
+
+proof fn ring_stops_at_start(memory: Memory, start: Value, field: Str, hops: Int) {
+  spec seen = walk(memory, start, field)
+
+  require hops > 0 and after_hops(memory, start, field, hops) == some(start)
+
+  claim seen.records.size > 0 and seen.stop == start
+
+  walk_sees_everything(memory, start, field, hops - 1)
+  prove every i in 0..seen.records.size {
+    if after_hops(memory, start, field, hops - 1) == some(:to(seen.records[i])) {
+      after_hops(memory, start, field, i + 1) == some(start)
     }
   }
 }

@@ -1,0 +1,82 @@
+// Decides whether an expectation holds at one moment, and says why if it doesn't.
+import ./damage { dangling_pointers, lost_records }
+import ./machine { Crash, evaluate }
+import ./memory { Memory, Value }
+import ./syntax { Expression, Path, Rule }
+import ./walk { Walk, comes_back, reaches, walk }
+
+// An expectation is idle until the end if it's final, and until each name in it is declared.
+pub type Verdict = holds | idle | broken(reason: Text)
+
+pub fn judge(memory: Memory, rule: Rule) -> Verdict {
+  if rule.names().any(name => memory.find(name) is none) { return :idle }
+  reason = find_fault(memory, rule) catch e { some(e.message) }
+  if reason is some(text) { :broken(text) } else { :holds }
+}
+
+fn find_fault(memory: Memory, rule: Rule) -> Text? fails Crash {
+  match rule {
+    :loops(from, field) => {
+      start = evaluate(memory, :path(from))
+      if comes_back(memory, start, field) { none } else { tell_walk(memory, start, field) }
+    }
+    :reaches(from, field, goal) => {
+      start = evaluate(memory, :path(from))
+      target = evaluate(memory, goal)
+      if reaches(memory, start, field, target) and not memory.is_freed(target) { return none }
+      tell_walk(memory, start, field)
+    }
+    :visits(from, field, names) => wrong_order(memory, evaluate(memory, :path(from)), field, names)
+    :mirrors(from, field, back) =>
+      wrong_way_back(memory, evaluate(memory, :path(from)), field, back)
+    :compares(left, right, is_equal) => {
+      value = evaluate(memory, :path(left))
+      if (value == evaluate(memory, right)) == is_equal { return none }
+      "{left.text()} is {memory.value_name(value)}."
+    }
+    :nothing_lost => list("Lost", lost_records(memory).map(id => memory.cells[id].name))
+    :nothing_dangling =>
+      list("Dangling", dangling_pointers(memory).map(slot => memory.slot_name(slot)))
+  }
+}
+
+fn wrong_order(memory: Memory, start: Value, field: Str, names: [Text]) -> Text? {
+  seen = walk(memory, start, field)
+  wanted = names.map(name => evaluate(memory, :path(Path { name })))
+  if ends_well(seen, start) and seen.records.map(id => Value.to(id)) == wanted { return none }
+  tell_walk(memory, start, field)
+}
+
+fn wrong_way_back(memory: Memory, start: Value, field: Str, back: Str) -> Text? {
+  seen = walk(memory, start, field)
+  if not ends_well(seen, start) { return tell_walk(memory, start, field) }
+  for id in seen.records {
+    some(:to(next_id)) = memory.cells[id].read(field) else continue
+    (here, next) = (memory.cells[id], memory.cells[next_id])
+    value = next.read(back) else return "{next.name} has no field called {back}."
+    if value != :to(id) {
+      return "{here.name}->{field} is {next.name}, but {next.name}->{back} is {memory.value_name(value)}."
+    }
+  }
+
+  none
+}
+
+// A sound list ends at NULL, or back at its start.
+fn ends_well(seen: Walk, start: Value) -> Bool {
+  seen.stop == some(:null) or (seen.stop == start and not seen.records.is_empty())
+}
+
+fn tell_walk(memory: Memory, start: Value, field: Str) -> Text {
+  seen = walk(memory, start, field)
+  names = seen.records.map(id => memory.cells[id].name)
+  stop = seen.stop else return "A reader goes {names.join(" → ")}, which has no {field}."
+  verb = if names.is_empty() { "starts at" } else { "goes" }
+  route = "A reader {verb} {(names + [memory.value_name(stop)]).join(" → ")}"
+  if memory.is_freed(stop) { return "{route}, which has been freed." }
+  if stop is :to(_) and stop != start { "{route}, and round forever." } else { "{route}." }
+}
+
+fn list(label: Str, names: [Text]) -> Text? {
+  if names.is_empty() { none } else { "{label}: {names.join(", ")}." }
+}

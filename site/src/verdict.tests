@@ -1,0 +1,71 @@
+import ./machine { apply }
+import ./sketch { read_sketch }
+
+const ring = `
+  struct node { next, prev }
+  struct leaf { up }
+  node head { next = a, prev = b }, a { next = b, prev = head }, b { next = head, prev = a }
+  leaf odd
+  root head, odd, p = a
+  `
+
+// Returns "holds", or why the rule is broken after the updates.
+fn after(updates: [Str], rule: Str) -> Text {
+  sketch = read_sketch("{ring}\nexpect {rule}\n{updates.join("\n")}")
+  expect sketch.mistakes.is_empty()
+  var memory = sketch.start
+  for step in sketch.steps { _ = apply(edit memory, sketch.structs, step.update) }
+  match judge(memory, sketch.checks[0].expectation.rule) {
+    :holds => "holds"
+    :idle => "idle"
+    :broken(reason) => reason
+  }
+}
+
+test "loops is broken by each way that a reader can fail to get back" {
+  expect after([], "head loops") == "holds"
+  expect after(["head->next = head"], "head loops") == "holds"
+  expect after(["b->next = NULL"], "head loops") == "A reader goes head → a → b → NULL."
+  expect after(["b->next = NULL"], "head loops by prev") == "holds"
+  expect after(["a->next = ?"], "head loops") == "A reader goes head → a → uninitialized."
+  expect after(["b->next = a"], "head loops")
+    == "A reader goes head → a → b → a, and round forever."
+  expect after(["free(a)"], "head loops") == "A reader goes head → a, which has been freed."
+  expect after(["a->next = odd"], "head loops")
+    == "A reader goes head → a → odd, which has no next."
+  expect after(["p = NULL"], "p loops") == "A reader starts at NULL."
+  expect after(["p = NULL"], "p->next loops") == "p is NULL, so it can't be followed."
+}
+
+test "reaches counts where the reader starts, but not a freed record" {
+  expect after(["a->next = NULL"], "p reaches a") == "holds"
+  expect after(["a->next = NULL"], "p reaches NULL") == "holds"
+  expect after([], "p reaches NULL") == "A reader goes a → b → head → a."
+  expect after(["a->next = POISON"], "p reaches head") == "A reader goes a → POISON."
+  expect after(["free(b)"], "p reaches b") == "A reader goes a → b, which has been freed."
+}
+
+test "visits wants just those records, in order, and a sound end" {
+  expect after([], "head visits head, p, b") == "holds"
+  expect after([], "head visits head, b, a") == "A reader goes head → a → b → head."
+  expect after([], "head visits head, a") == "A reader goes head → a → b → head."
+  expect after(["b->next = POISON"], "p visits a, b") == "A reader goes a → b → POISON."
+}
+
+test "mirrors checks each hop, including the one that closes the ring" {
+  expect after([], "prev mirrors next from head") == "holds"
+  expect after(["head->prev = a"], "prev mirrors next from head")
+    == "b->next is head, but head->prev is a."
+  expect after(["b->next = NULL"], "prev mirrors next from head") == "holds"
+  expect after(["a->next = ?"], "prev mirrors next from head")
+    == "A reader goes head → a → uninitialized."
+}
+
+test "the other rules name what's wrong" {
+  expect after([], "p->next == b") == "holds" and after([], "p != NULL") == "holds"
+  expect after([], "p->next != b") == "p->next is b."
+  expect after([], "nothing lost") == "holds" and after([], "nothing dangling") == "holds"
+  expect after(["p = NULL", "head->next = head", "head->prev = head"], "nothing lost")
+    == "Lost: a, b."
+  expect after(["free(a)"], "nothing dangling") == "Dangling: head->next, b->prev, p."
+}
