@@ -1,0 +1,19 @@
+// The sketches in the Examples menu.
+
+const insert_text: Str = embed "../examples/insert.txt"
+const delete_text: Str = embed "../examples/delete.txt"
+const free_text: Str = embed "../examples/free.txt"
+const push_text: Str = embed "../examples/push.txt"
+const reverse_text: Str = embed "../examples/reverse.txt"
+const rotate_text: Str = embed "../examples/rotate.txt"
+const blank_text: Str = embed "../examples/blank.txt"
+
+pub table Example | label: Str              | text: Str {
+  insert          | "Insert into a ring"    | insert_text
+  delete          | "Delete under a reader" | delete_text
+  free            | "Free before unlinking" | free_text
+  push            | "Push onto a stack"     | push_text
+  reverse_list    | "Reverse a list"        | reverse_text
+  rotate          | "Rotate a tree"         | rotate_text
+  blank           | "A new sketch"          | blank_text
+}

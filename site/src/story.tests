@@ -1,0 +1,39 @@
+import ./examples { Example }
+import ./sketch { read_sketch }
+
+fn marks(text: Str) -> Text {
+  tell(read_sketch(text)).snapshots.map(snapshot => snapshot.mark().symbol).join("")
+}
+
+test "each example reads cleanly, and breaks just where it means to" {
+  for example in Example.all { expect read_sketch(example.text).mistakes.is_empty() }
+  expect marks(Example.insert.text) == "✓✓✗✓✓"
+  expect marks(Example.delete.text) == "✓✓✓✗✗✓✓"
+  expect marks(Example.free.text) == "✓✓✗!"
+  expect marks(Example.push.text) == "✓✓✗✓"
+  expect marks(Example.reverse_list.text) == "✓".repeat(13)
+  expect marks(Example.rotate.text) == "✓✓✓✓✓"
+  expect marks("") == "–"
+}
+
+const pair = "struct node \{ next }\nnode a, b\nroot a, b\n"
+
+test "a final expectation is judged after the last step, and only if that's reached" {
+  expect marks(pair + "expect a->next == b at end") == "✗"
+  expect marks(pair + "a->next = a\na->next = b\nexpect a->next == b at end") == "––✓"
+  story = tell(read_sketch(pair + "expect a->next == b at end\na->next->next = a"))
+  expect story.last().verdicts == [:idle]
+}
+
+test "an expectation waits for the pointer that it names" {
+  expect marks(pair + "expect p == a\nb->next = a\nlet p = b\np = a") == "––✗✓"
+}
+
+test "nothing runs after a crash" {
+  expect marks(pair + "a->next->next = a\na->next = b") == "–!"
+}
+
+test "a line shows the latest step that's at or above it" {
+  story = tell(read_sketch(pair + "a->next = b\n\nb->next = a\n// The end."))
+  expect List.filled_by(9, line => story.index_at(line)) == [0, 0, 0, 0, 1, 1, 2, 2, 2]
+}
