@@ -25,3 +25,40 @@ pub fn dump(memory: Memory) -> Text {
 
   pointers.join(" ")
 }
+
+// The pieces of a generated sketch, which has the records r0 to r4 and a pointer p to start with.
+pub type Few = Int where 0 <= it <= 4
+
+pub type Move =
+  | link(from: Few, is_prev: Bool, to: Few)
+  | skip(from: Few)
+  | clear(from: Few)
+  | aim(to: Few)
+  | local(to: Few)
+  | allocate(from: Few)
+  | free(Few)
+
+pub fn sketch_of(moves: [Move]) -> Text {
+  declarations = `
+    struct node { next, prev }
+    node r0 { next = r1, prev = r2 }, r1 { next = r2, prev = r0 }, r2 { next = r0, prev = r1 }
+
+    node r3 { next = r4 }, r4
+    root r0, p = r3
+    expect r0 loops
+    `
+  var lines: List<Text> = [declarations]
+  for index, move in moves[..min(moves.size, 16)] {
+    lines.push(match move {
+      :link(from, is_prev, to) => "r{from}->{if is_prev { "prev" } else { "next" }} = r{to}"
+      :skip(from) => "r{from}->next = r{from}->next->next"
+      :clear(from) => "r{from}->next = NULL"
+      :aim(to) => "p = r{to}"
+      :local(to) => "let local{index} = r{to}"
+      :allocate(from) => "r{from}->prev = kmalloc(node)"
+      :free(id) => "free(r{id})"
+    })
+  }
+
+  lines.join("\n")
+}

@@ -20,6 +20,8 @@ pub data Sketch {
   title: Text = "",
   structs: List<Struct> = [],
   start: Memory = Memory(),
+  // The declared records, in a row for each paragraph of the text.
+  rows: List<List<Int>> = [],
   steps: List<Step> = [],
   checks: List<Check> = [],
   mistakes: List<Mistake> = [],
@@ -30,6 +32,7 @@ pub fn read_sketch(text: Str) -> Sketch {
   lines = read_lines(text, edit sketch.mistakes)
   if lines.first() is some(first) and first.code.is_empty() { sketch.title = first.comment }
   declare(edit sketch, lines)
+  sketch.rows = find_rows(lines, sketch.start)
 
   // The steps come first, so that an expectation can name a pointer that one of them declares.
   var scope = Scope(sketch.structs, sketch.start)
@@ -64,6 +67,21 @@ fn read_lines(text: Str, edit mistakes: List<Mistake>) -> List<Line> {
   }
 
   lines
+}
+
+fn find_rows(lines: [Line], start: Memory) -> List<List<Int>> {
+  var rows: List<List<Int>> = [[]]
+  for line in lines {
+    if line.code.is_empty() and line.comment.is_empty() { rows.push([]) }
+    :records(records) = line.statement else continue
+    for id in records.filter_map(record => start.find(record.name)) {
+      if start.cells[id].kind != :pointer and not rows.any(row => row.has(id)) {
+        rows[rows.size - 1].push(id)
+      }
+    }
+  }
+
+  rows.filter(row => not row.is_empty())
 }
 
 fn Sketch.add_step(edit self, line: Line, edit scope: Scope) {
