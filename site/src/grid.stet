@@ -13,6 +13,8 @@ pub fn Point.plus(self, offset: Point, times: Int = 1) -> Point {
   Point { x: @x + offset.x * times, y: @y + offset.y * times }
 }
 
+pub fn Point.as_rect(self) -> Rect { Rect { x: @x, y: @y, width: 0, height: 0 } }
+
 pub fn Rect.right(self) -> Int { @x + @width }
 pub fn Rect.bottom(self) -> Int { @y + @height }
 pub fn Rect.middle(self) -> Int { @x + @width / 2 }

@@ -1,0 +1,110 @@
+// Routes each arrow of a story once, so that an arrow stays still for as long as its pointer does.
+import ./floor { Floor }
+import ./grid { Point, Rect }
+import ./layout { row_height }
+import ./maze { Door, Maze }
+import ./memory { Cell, Memory, Slot }
+import ./story { Story }
+
+pub data Link { slot: Slot, target: Int }
+
+// The first and last snapshots whose figures may show a link.
+data Lifetime { first: Int, last: Int }
+
+pub fn wire(story: Story, floor: Floor) -> Map<Link, List<Point>> {
+  cells = story.last().memory.cells
+  maze = Maze(floor.boxes.values())
+  lifetimes = find_lifetimes(story)
+
+  // Short arrows go first, so that they get the straight paths.
+  links =
+    lifetimes.keys().sorted_by(link => distance(floor.box(link.slot.cell), floor.box(link.target)))
+  var paths = Map<Link, List<Point>>()
+  for link in links {
+    others = paths.keys()
+      .filter(other => lifetimes[other].overlaps(lifetimes[link]))
+      .map(other => paths[other])
+    exits = exits_of(cells[link.slot.cell], floor.box(link.slot.cell), link.slot.field)
+    paths[link] = maze.find_path(exits, entries_of(floor.box(link.target)), others)
+  }
+
+  paths
+}
+
+pub fn links_of(memory: Memory) -> List<Link> {
+  var links = List<Link>()
+  for id, cell in memory.cells {
+    for index, field in cell.fields {
+      if field.value is :to(target) {
+        links.push(Link { slot: Slot { cell: id, field: index }, target })
+      }
+    }
+  }
+
+  links
+}
+
+// A link outlives its pointer by one step, whose figure shows where that used to point.
+fn find_lifetimes(story: Story) -> Map<Link, Lifetime> {
+  var lifetimes = Map<Link, Lifetime>()
+  for index, snapshot in story.snapshots {
+    for link in links_of(snapshot.memory) {
+      lifetimes.get_or_insert(link, Lifetime { first: index, last: index }).last = index + 1
+    }
+  }
+
+  lifetimes
+}
+
+fn Lifetime.overlaps(self, other: Lifetime) -> Bool {
+  @first <= other.last and other.first <= @last
+}
+
+fn distance(a: Rect, b: Rect) -> Int { (a.middle() - b.middle()).abs() + 2 * (a.y - b.y).abs() }
+
+// The line through the middle of a field's row.
+pub fn field_y(box: Rect, field: Int) -> Int { box.y + row_height * (field + 1) + 1 }
+
+fn exits_of(cell: Cell, box: Rect, field: Int) -> List<Door> {
+  is_pointer = cell.kind == :pointer
+  y = if is_pointer { box.y + 1 } else { field_y(box, field) }
+  var doors: List<Door> = [
+    Door { at: Point { x: box.right(), y }, heading: :east },
+    Door { at: Point { x: box.x, y }, heading: :west },
+  ]
+
+  if is_pointer {
+    doors.push(Door { at: Point { x: box.middle(), y: box.bottom() }, heading: :south })
+    doors.push(Door { at: Point { x: box.middle(), y: box.y }, heading: :north })
+  }
+
+  doors
+}
+
+fn entries_of(box: Rect) -> List<Door> {
+  var doors = List<Door>()
+  reach = (box.width / 2 - 2) / 2
+  for offset in -reach..=reach {
+    // Being off center has to cost more than the steps that it saves, or no arrow would be
+    // centered.
+    (x, cost) = (box.middle() + 2 * offset, 7 * offset.abs())
+    doors.push(Door { at: Point { x, y: box.y }, heading: :south, cost })
+    doors.push(Door { at: Point { x, y: box.bottom() }, heading: :north, cost })
+  }
+
+  // Each field's row can be entered from one side only, which keeps the other free for its own
+  // arrow. The sides alternate, so that next and prev run straight between neighbors.
+  for depth in 1..box.height {
+    (row, is_between_rows) = (depth / row_height, depth % row_height == 0)
+    (y, cost) = (box.y + depth, if is_between_rows { 10 } else { 0 })
+    if is_between_rows or row == 0 or row % 2 == 1 {
+      doors.push(Door { at: Point { x: box.x, y }, heading: :east, cost })
+    }
+
+    if is_between_rows or row % 2 == 0 {
+      doors.push(Door { at: Point { x: box.right(), y }, heading: :west, cost })
+    }
+  }
+
+  doors
+}
