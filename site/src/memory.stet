@@ -34,6 +34,11 @@ pub fn Cell.find_field(self, name: Str) -> Int? { @fields.find_where(field => fi
 
 pub fn Cell.read(self, name: Str) -> Value? { @fields[try @find_field(name)].value }
 
+// Names a pointer as C would, such as "a->next" or "cur".
+pub fn Cell.pointer_name(self, field: Int) -> Text {
+  if @kind == :pointer { @name } else { "{@name}->{@fields[field].name}" }
+}
+
 pub fn Memory.new() -> Memory { Memory {} }
 
 pub fn Memory.find(self, name: Str) -> Int? { @cells.find_where(cell => cell.name == name) }
@@ -86,11 +91,7 @@ pub fn Memory.free(edit self, id: Int) {
   @cells[id] = Cell { ..@cells[id], fields, is_freed: true }
 }
 
-// Names a pointer as C would, such as "a->next" or "cur".
-pub fn Memory.slot_name(self, slot: Slot) -> Text {
-  cell = @cells[slot.cell]
-  if cell.kind == :pointer { cell.name } else { "{cell.name}->{cell.fields[slot.field].name}" }
-}
+pub fn Memory.slot_name(self, slot: Slot) -> Text { @cells[slot.cell].pointer_name(slot.field) }
 
 pub fn Memory.value_name(self, value: Value) -> Text {
   match value {

@@ -32,6 +32,11 @@ pub fn wire(story: Story, floor: Floor) -> Map<Link, List<Point>> {
 }
 
 pub fn links_of(memory: Memory) -> List<Link> {
+  claim every link: Link {
+    result.has(link)
+      == (memory.has_slot(link.slot) and memory.value_at(link.slot) == :to(link.target))
+  }
+
   var links = List<Link>()
   for id, cell in memory.cells {
     for index, field in cell.fields {

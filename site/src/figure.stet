@@ -1,0 +1,100 @@
+// Decides what the figure of one snapshot shows. The picture and the plain text are both made from
+// this.
+import ./damage { is_dangling, is_lost }
+import ./floor { Floor }
+import ./grid { Point, Rect, bounds_of }
+import ./layout { lay_out }
+import ./memory { Cell, Slot }
+import ./story { Snapshot, Story }
+import ./wiring { Link, links_of, wire }
+
+// A story, with the places and paths that all of its figures share. `frame` holds them all.
+pub data Diagram { story: Story, floor: Floor, paths: Map<Link, List<Point>>, frame: Rect }
+
+pub type Condition = sound | lost | freed
+
+pub data FigureBox { id: Int, cell: Cell, rect: Rect, condition: Condition }
+pub data Arrow { link: Link, path: List<Point>, is_dangling: Bool, has_moved: Bool }
+
+// `written` is the pointer that the step set, and `ghost` is the arrow that it had before.
+pub data Figure { boxes: List<FigureBox>, arrows: List<Arrow>, written: Slot?, ghost: Arrow? }
+
+pub fn Diagram.new(take story: Story) -> Diagram {
+  floor = lay_out(story)
+  paths = wire(story, floor)
+  turns = paths.values().flat_map(path => path.map(point => point.as_rect()))
+  frame = bounds_of(floor.boxes.values().map(box => box.grown(1)) + turns).grown(1)
+  Diagram { story, floor, paths, frame }
+}
+
+pub fn Diagram.figure(self, snapshot: Snapshot) -> Figure {
+  spec memory = snapshot.memory
+
+  // A box's place comes from the diagram alone, so it's the same for every snapshot.
+  claim result.boxes.size == memory.cells.size
+  claim every id, box in result.boxes {
+    box.id == id and box.cell == memory.cells[id] and @floor.boxes.get(id) == box.rect
+  }
+
+  claim every id, box in result.boxes { (box.condition == :lost) == is_lost(memory, id) }
+
+  // Every pointer to a record has an arrow, which is marked exactly if that record was freed.
+  claim every slot: Slot {
+    if memory.has_slot(slot) and memory.value_at(slot) is :to(target) {
+      any arrow in result.arrows { arrow.link == Link { slot, target } }
+    }
+  }
+
+  claim every arrow in result.arrows { arrow.is_dangling == is_dangling(memory, arrow.link.slot) }
+
+  var boxes = List<FigureBox>()
+  for id, cell in snapshot.memory.cells {
+    condition: Condition = if cell.is_freed {
+      :freed
+    } else if snapshot.lost.has(id) {
+      :lost
+    } else {
+      :sound
+    }
+
+    boxes.push(FigureBox { id, cell, rect: @floor.box(id), condition })
+  }
+
+  written: Slot? = if snapshot.change is :wrote(slot, _) { slot } else { none }
+  links = links_of(snapshot.memory)
+  arrows = links.map(link => Arrow {
+    link,
+    path: @paths[link],
+    is_dangling: snapshot.dangling.has(link.slot),
+    has_moved: link.slot == written,
+  })
+
+  prove every link in links {
+    any arrow in arrows { arrow.link == link }
+  }
+
+  prove every slot: Slot {
+    if memory.has_slot(slot) and memory.value_at(slot) is :to(target) {
+      links.has(Link { slot, target })
+    }
+  }
+
+  Figure { boxes, arrows, written, ghost: @ghost(snapshot) }
+}
+
+fn Diagram.ghost(self, snapshot: Snapshot) -> Arrow? {
+  :wrote(slot, some(:to(target))) = snapshot.change else return none
+  if snapshot.memory.value_at(slot) == :to(target) { return none }
+  link = Link { slot, target }
+  Arrow { link, path: @paths[link], is_dangling: false, has_moved: false }
+}
+
+// An arrow's name, such as "a->next → b".
+pub fn Figure.name_of(self, arrow: Arrow) -> Text {
+  source = @boxes[arrow.link.slot.cell].cell
+  "{source.pointer_name(arrow.link.slot.field)} → {@boxes[arrow.link.target].cell.name}"
+}
+
+pub fn Figure.arrow_from(self, slot: Slot) -> read Arrow? {
+  @arrows.first_where(arrow => arrow.link.slot == slot)
+}

@@ -1,0 +1,31 @@
+import ./examples { Example }
+import ./sketch { read_sketch }
+import ./story { tell }
+
+fn figure_at(text: Str, index: Int) -> Figure {
+  diagram = Diagram(tell(read_sketch(text)))
+  diagram.figure(diagram.story.snapshots[index])
+}
+
+fn moved(figure: Figure) -> List<Text> {
+  figure.arrows.filter(arrow => arrow.has_moved).map(arrow => figure.name_of(arrow))
+}
+
+test "the arrow that moved stands out, and leaves a ghost" {
+  expect moved(figure_at(Example.insert.text, 0)).is_empty()
+  figure = figure_at(Example.insert.text, 2)
+  expect moved(figure) == ["a->next → new"]
+  expect figure.ghost is some(ghost) and figure.name_of(ghost) == "a->next → b"
+}
+
+test "an arrow that's written with its own value leaves no ghost" {
+  figure = figure_at("{Example.blank.text}a->next = b", 1)
+  expect moved(figure) == ["a->next → b"] and figure.ghost is none
+}
+
+test "a free leaves a freed box, lost boxes and dangling arrows" {
+  figure = figure_at(Example.free.text, 2)
+  expect figure.boxes.map(box => box.condition) == [:sound, :freed, :lost, :lost, :sound, :sound]
+  dangling = figure.arrows.filter(arrow => arrow.is_dangling)
+  expect dangling.map(arrow => figure.name_of(arrow)) == ["a->next → b", "victim → b"]
+}
