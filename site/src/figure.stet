@@ -98,3 +98,20 @@ pub fn Figure.name_of(self, arrow: Arrow) -> Text {
 pub fn Figure.arrow_from(self, slot: Slot) -> read Arrow? {
   @arrows.first_where(arrow => arrow.link.slot == slot)
 }
+
+// The word beside a record's name.
+pub fn FigureBox.tag(self) -> Str? {
+  if @condition != :sound { return @condition.name }
+  if @cell.kind == :root_record { "root" } else { none }
+}
+
+// What a field shows in place of an arrow. A freed record's fields show nothing.
+pub fn FigureBox.constant(self, field: Int) -> Str? {
+  if @condition == :freed { return none }
+  match @cell.fields[field].value {
+    :null => "NULL"
+    :unset => "?"
+    :poison => "POISON"
+    :to(_) => none
+  }
+}

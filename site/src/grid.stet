@@ -13,6 +13,7 @@ pub fn Point.plus(self, offset: Point, times: Int = 1) -> Point {
   Point { x: @x + offset.x * times, y: @y + offset.y * times }
 }
 
+pub fn Point.minus(self, other: Point) -> Point { @plus(other, times: -1) }
 pub fn Point.as_rect(self) -> Rect { Rect { x: @x, y: @y, width: 0, height: 0 } }
 
 pub fn Rect.right(self) -> Int { @x + @width }

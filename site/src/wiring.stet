@@ -8,7 +8,7 @@ import ./story { Story }
 
 pub data Link { slot: Slot, target: Int }
 
-// The first and last snapshots whose figures may show a link.
+// The first and last snapshots that have a link. Links that never meet may share a lane.
 data Lifetime { first: Int, last: Int }
 
 pub fn wire(story: Story, floor: Floor) -> Map<Link, List<Point>> {
@@ -16,9 +16,8 @@ pub fn wire(story: Story, floor: Floor) -> Map<Link, List<Point>> {
   maze = Maze(floor.boxes.values())
   lifetimes = find_lifetimes(story)
 
-  // Short arrows go first, so that they get the straight paths.
-  links =
-    lifetimes.keys().sorted_by(link => distance(floor.box(link.slot.cell), floor.box(link.target)))
+  // Early arrows go first, and short ones among those, so that they get the straightest paths.
+  links = lifetimes.keys().sorted_by(link => (lifetimes[link].first, length(link, floor)))
   var paths = Map<Link, List<Point>>()
   for link in links {
     others = paths.keys()
@@ -49,12 +48,11 @@ pub fn links_of(memory: Memory) -> List<Link> {
   links
 }
 
-// A link outlives its pointer by one step, whose figure shows where that used to point.
 fn find_lifetimes(story: Story) -> Map<Link, Lifetime> {
   var lifetimes = Map<Link, Lifetime>()
   for index, snapshot in story.snapshots {
     for link in links_of(snapshot.memory) {
-      lifetimes.get_or_insert(link, Lifetime { first: index, last: index }).last = index + 1
+      lifetimes.get_or_insert(link, Lifetime { first: index, last: index }).last = index
     }
   }
 
@@ -65,7 +63,10 @@ fn Lifetime.overlaps(self, other: Lifetime) -> Bool {
   @first <= other.last and other.first <= @last
 }
 
-fn distance(a: Rect, b: Rect) -> Int { (a.middle() - b.middle()).abs() + 2 * (a.y - b.y).abs() }
+fn length(link: Link, floor: Floor) -> Int {
+  (from, to) = (floor.box(link.slot.cell), floor.box(link.target))
+  (from.middle() - to.middle()).abs() + 2 * (from.y - to.y).abs()
+}
 
 // The line through the middle of a field's row.
 pub fn field_y(box: Rect, field: Int) -> Int { box.y + row_height * (field + 1) + 1 }
@@ -101,7 +102,7 @@ fn entries_of(box: Rect) -> List<Door> {
   // arrow. The sides alternate, so that next and prev run straight between neighbors.
   for depth in 1..box.height {
     (row, is_between_rows) = (depth / row_height, depth % row_height == 0)
-    (y, cost) = (box.y + depth, if is_between_rows { 10 } else { 0 })
+    (y, cost) = (box.y + depth, if is_between_rows { 30 } else if row == 0 { 16 } else { 9 })
     if is_between_rows or row == 0 or row % 2 == 1 {
       doors.push(Door { at: Point { x: box.x, y }, heading: :east, cost })
     }
