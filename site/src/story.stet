@@ -23,11 +23,14 @@ pub type Snapshot {
 // The snapshots stop at a step that crashes.
 pub data Story { sketch: Sketch, snapshots: List<Snapshot> } where snapshots.size > 0
 
-pub table Mark | label: Str                 | symbol: Str {
-  unchecked    | "No expectation applies"   | "–"
-  holds        | "The expectations hold"    | "✓"
-  broken       | "An expectation is broken" | "✗"
-  crashed      | "It crashes"               | "!"
+// How a line fared. The last two are only for lines that have no snapshot.
+pub table Mark | symbol: Str {
+  unchecked    | "–"
+  holds        | "✓"
+  broken       | "✗"
+  crashed      | "!"
+  not_run      | "·"
+  unreadable   | "?"
 }
 
 pub fn tell(take sketch: Sketch) -> Story {
@@ -86,3 +89,13 @@ pub fn Story.index_at(self, line: Int) -> Int {
 }
 
 pub fn Story.last(self) -> read Snapshot { @snapshots[@snapshots.size - 1] }
+
+// A line at which the snapshot is current. The first snapshot's is the one above the first step.
+pub fn Story.line_of(self, index: Int) -> Int {
+  @snapshots[index].step?.line else ((@sketch.steps.first()?.line else 2) - 1)
+}
+
+// The first snapshot that breaks an expectation or crashes.
+pub fn Story.first_trouble(self) -> Int? {
+  @snapshots.find_where(snapshot => not snapshot.is_sound())
+}

@@ -1,0 +1,115 @@
+// Puts into words what a step did, what's wrong after it, and how the whole story went.
+import ./sketch { Sketch }
+import ./story { Mark, Snapshot, Story }
+
+pub type Trouble = crash | broken | lost | dangling
+
+pub data Finding { trouble: Trouble, text: Text }
+
+// `line` is where to look first.
+pub data Summary { mark: Mark, text: Text, line: Int? = none }
+
+pub fn describe_change(snapshot: Snapshot) -> Text {
+  if snapshot.step is none { return "Nothing has changed yet." }
+  memory = snapshot.memory
+  match snapshot.change {
+    :nothing => "Nothing changes."
+    :freed(id) => "{memory.cells[id].name} is freed."
+    :wrote(slot, was) => {
+      (name, now) = (memory.slot_name(slot), memory.value_name(memory.value_at(slot)))
+      before = memory.value_name(was else return "{name} starts as {now}.")
+      if before == now {
+        "{name} was {now} already."
+      } else {
+        "{name} was {before}, and is now {now}."
+      }
+    }
+  }
+}
+
+pub fn findings(sketch: Sketch, snapshot: Snapshot) -> List<Finding> {
+  var found = List<Finding>()
+  if snapshot.crash is some(message) {
+    found.push(Finding { trouble: :crash, text: "Crash. {message}" })
+  }
+
+  for index, verdict in snapshot.verdicts {
+    :broken(reason) = verdict else continue
+    found.push(Finding {
+      trouble: :broken,
+      text: "“{sketch.checks[index].text}” is broken. {reason}",
+    })
+  }
+
+  found + damage(snapshot)
+}
+
+fn damage(snapshot: Snapshot) -> List<Finding> {
+  lost = snapshot.lost.map(id => snapshot.memory.cells[id].name)
+  dangling = snapshot.dangling.map(slot => snapshot.memory.slot_name(slot))
+  var found = List<Finding>()
+  if not lost.is_empty() {
+    found.push(Finding { trouble: :lost, text: "No root reaches {lost.join(", ")}." })
+  }
+
+  if not dangling.is_empty() {
+    verb = if dangling.size == 1 { "points" } else { "point" }
+    found.push(Finding {
+      trouble: :dangling,
+      text: "{dangling.join(", ")} {verb} to freed memory.",
+    })
+  }
+
+  found
+}
+
+pub fn summarize(story: Story) -> Summary {
+  if story.sketch.mistakes.first() is some(mistake) {
+    return Summary {
+      mark: :unreadable,
+      text: "Line {mistake.line} has a mistake. {mistake.message}",
+      line: mistake.line,
+    }
+  }
+
+  if story.first_trouble() is some(index) { return summarize_trouble(story, index) }
+  has_checks = not story.sketch.checks.is_empty()
+  mark: Mark = if has_checks { :holds } else { :unchecked }
+  text = if has_checks { "Every expectation holds." } else { "There are no expectations to check." }
+  leftovers = damage(story.last())
+  if leftovers.is_empty() { return Summary { mark, text } }
+  Summary {
+    mark: :unchecked,
+    text: "{text} But look at the end. {leftovers.map(finding => finding.text).join(" ")}",
+    line: story.line_of(story.snapshots.size - 1),
+  }
+}
+
+fn summarize_trouble(story: Story, index: Int) -> Summary {
+  snapshot = story.snapshots[index]
+  line = story.line_of(index)
+  if snapshot.crash is some(message) {
+    return Summary { mark: :crashed, text: "Line {line} crashes. {message}", line }
+  }
+
+  broken = snapshot.first_broken() else panic("trouble is a crash or a broken expectation")
+  check = story.sketch.checks[broken]
+  var text = if check.expectation.is_final {
+    "“{check.text}” isn't met."
+  } else if index == 0 {
+    "“{check.text}” is broken from the start."
+  } else {
+    "Line {line} breaks “{check.text}”."
+  }
+
+  if story.snapshots[index..].first_where(later => later.verdicts[broken] == :holds)?.step
+      is some(step) {
+    text.add(" Line {step.line} mends it.")
+  }
+
+  if story.last().crash is not none {
+    text.add(" Line {story.line_of(story.snapshots.size - 1)} crashes.")
+  }
+
+  Summary { mark: :broken, text, line }
+}

@@ -1,0 +1,42 @@
+import ./examples { Example }
+import ./sketch { read_sketch }
+import ./story { tell }
+
+const pair = "struct node \{ next }\nnode a \{ next = b }, b\nroot a\n"
+
+fn summary(text: Str) -> Text { summarize(tell(read_sketch(text))).text }
+
+test "the summary names the first line that goes wrong" {
+  expect summary(Example.insert.text) == "Line 16 breaks “head loops by next”. Line 17 mends it."
+  expect summary(Example.free.text)
+    == "Line 14 breaks “first reaches NULL by next”. Line 15 crashes."
+  expect summary(Example.rotate.text) == "Every expectation holds."
+  expect summary(pair + "b->next->next = a")
+    == "Line 4 crashes. b->next is NULL, so it can't be followed."
+  expect summary(pair + "expect a loops") == "“a loops” is broken from the start."
+  expect summary(pair + "expect a loops at end\nb->next = b") == "“a loops at end” isn't met."
+}
+
+test "a mistake comes before any verdict, since a line was left out" {
+  expect summary(pair + "expect nothing lost\na->nxt = a")
+    == "Line 5 has a mistake. No struct has a field called nxt."
+}
+
+test "damage at the end is mentioned even if no expectation asks" {
+  expect summary(pair + "a->next = NULL")
+    == "There are no expectations to check. But look at the end. No root reaches b."
+  expect summary(pair + "expect nothing lost\nfree(b)")
+    == "Every expectation holds. But look at the end. a->next points to freed memory."
+}
+
+test "each kind of change is described" {
+  story = tell(read_sketch(pair + "let p = a\np = NULL\nfree(p)\na->next = b\nfree(b)"))
+  expect story.snapshots.map(describe_change) == [
+    "Nothing has changed yet.",
+    "p starts as a.",
+    "p was a, and is now NULL.",
+    "Nothing changes.",
+    "a->next was b already.",
+    "b is freed.",
+  ]
+}
