@@ -1,18 +1,26 @@
-import ./drawing { Drawing }
-import ./examples { Example }
-import ./figure { Diagram }
-import ./picture { draw }
-import ./sketch { read_sketch }
-import ./story { tell }
+import icons { Icon }
+import extra/panes { Pane, Panes }
+import widgets/tooltips
+import ./editor { Editor }
+import ./stage { Stage }
 
-live diagram = Diagram(tell(read_sketch(Example.insert.text)))
+const layout = [
+  Pane { label: "Sketch", size: 470, least: 300 },
+  Pane { label: "Preview", least: 360 },
+]
 
 view Page() {
-  <main class="flow">
-    <Drawing
-      frame={@diagram.frame}
-      parts={draw(@diagram.figure(@diagram.story.snapshots[2]))}
-      label="Step 2"
-    />
-  </main>
+  <div class="app">
+    <header class="bar">
+      <h1><Icon name={icons.waypoints}/>"Pointer Sketchpad"</h1>
+    </header>
+    <main>
+      <Panes panes={layout}>
+        view pane(index) {
+          if index == 0 { <div class="writing"><Editor/></div> } else { <Stage/> }
+        }
+      </Panes>
+    </main>
+    <tooltips.Tooltips/>
+  </div>
 }

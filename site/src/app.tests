@@ -1,7 +1,82 @@
-import test_tabs { css, open_tab }
+import test_tabs { css, open_tab, wait }
+import ./examples { Example }
+import ./helpers { titles }
 
-test "the page draws a figure" with test_tabs {
+with test_tabs
+
+test "the page opens at the step that breaks the list, and shows it before and after" {
   tab = open_tab("/")
-  expect tab.count(css(".part-box")) == 4 and tab.count(css(".part-arrow")) == 6
-  expect tab.name_of(css(".part-moved")) == "a->next → new, just set"
+  expect tab.texts(css(".stage hgroup")) == ["Step 2 of 4 · line 16 a->next = new"]
+  expect titles(tab, "#after .part-box") == ["head, root", "a", "b", "new, root, next = ?"]
+  expect titles(tab, "#after .part-moved") == ["a->next → new, just set"]
+  expect titles(tab, "#after .part-ghost") == ["Before this step: a->next → b"]
+  unmoved: List<Text> = ["a->prev → head", "b->next → head", "b->prev → a", "new->prev → a"]
+  expect titles(tab, "#after .part-arrow") == ["head->next → a", "head->prev → b"] + unmoved
+  expect titles(tab, "#before .part-arrow")
+    == ["head->next → a", "head->prev → b", "a->next → b"] + unmoved
+  expect tab.texts(css(".findings li")) == [
+    "a->next was b, and is now new.",
+    "“head loops by next” is broken. A reader goes head → a → new → uninitialized.",
+  ]
+  tab.click("After only")
+  expect tab.count(css("#before")) == 0
+}
+
+test "the figure follows the caret" {
+  tab = open_tab("/")
+  tab.press_in("Sketch", "down")
+  wait(100ms)
+  expect titles(tab, "#after .part-moved") == ["new->next → b, just set"]
+  tab.press("ctrl+home")
+  wait(100ms)
+  expect tab.texts(css(".stage h2")) == ["Start"] and tab.is_disabled("Previous step")
+}
+
+test "the caret picks up where the buttons left the cursor" {
+  tab = open_tab("/")
+  tab.click("Previous step")
+  tab.press_in("Sketch", "enter")
+  expect tab.value("Sketch").contains("new->prev = a\n\na->next = new")
+}
+
+test "each line's mark is level with that line" {
+  tab = open_tab("/")
+  expect tab.texts(css(".margin .sign")) == ["✗", "✓", "✓", "✓", "✗", "✓", "✓"]
+  marks = tab.bounding_boxes(css(".margin button"))
+  for index, line in [11, 12, 13, 15, 16, 17, 18] {
+    expect marks[index].y == tab.bounding_box(css(".code-line[data-line='{line}']")).y
+  }
+}
+
+test "no box moves on the screen from one step to the next" {
+  tab = open_tab("/")
+  tab.type("Sketch", Example.push.text)
+  last = tab.bounding_boxes(css("#after .part-box > path:first-of-type"))
+  expect last.size == 6
+  for _ in 0..3 {
+    tab.click("Previous step")
+    boxes = tab.bounding_boxes(css("#after .part-box > path:first-of-type"))
+    expect boxes == last[..boxes.size]
+  }
+}
+
+test "a free marks the lost records and every dangling pointer, in the figure and the margin" {
+  tab = open_tab("/")
+  tab.type("Sketch", Example.free.text)
+  expect tab.has_text(css(".findings"), "Crash. Use after free: b has been freed.")
+  expect titles(tab, "#after .part-box")
+    == ["a", "b, freed", "c, lost", "d, lost, next = NULL", "first", "victim"]
+  expect titles(tab, "#after .part-arrow")
+    == ["a->next → b, dangling", "c->next → d", "first → a", "victim → b, dangling"]
+  expect tab.count(css(".margin .is-lost")) == 2 and tab.count(css(".margin .is-dangling")) == 2
+  tab.click("Line 13: The expectations hold.")
+  expect titles(tab, "#after .part-box") == ["a", "b", "c", "d, next = NULL", "first", "victim"]
+}
+
+test "an empty sketch says how to begin, and a mistake is marked" {
+  tab = open_tab("/")
+  tab.type("Sketch", "")
+  expect tab.has_text(css(".stage"), "There's nothing to draw yet.")
+  tab.type("Sketch", "// é\nnode é")
+  expect tab.is_visible("Line 2: Expected an = or a record's name, but found “é”.")
 }

@@ -89,6 +89,12 @@ fn Diagram.ghost(self, snapshot: Snapshot) -> Arrow? {
   Arrow { link, path: @paths[link], is_dangling: false, has_moved: false }
 }
 
+// The same figure, with no sign of what its step changed.
+pub fn Figure.at_rest(self) -> Figure {
+  arrows = @arrows.map(arrow => Arrow { ..arrow, has_moved: false })
+  Figure { boxes: @boxes, arrows, written: none, ghost: none }
+}
+
 // An arrow's name, such as "a->next → b".
 pub fn Figure.name_of(self, arrow: Arrow) -> Text {
   source = @boxes[arrow.link.slot.cell].cell

@@ -1,3 +1,4 @@
+import test_tabs { BrowserTab, css }
 import ./memory { Memory, Slot }
 
 // Builds records named r0, r1 and so on, each with one field, `next`. Only r0 is a root.
@@ -61,4 +62,12 @@ pub fn sketch_of(moves: [Move]) -> Text {
   }
 
   lines.join("\n")
+}
+
+// The titles of the parts that match `selector`, such as "#after .part-box".
+pub fn titles(tab: BrowserTab, selector: Str) -> List<Text> {
+  List.filled_by(
+    tab.count(css(selector)),
+    i => tab.name_of(css(":nth-child({i + 1} of {selector})")),
+  )
 }

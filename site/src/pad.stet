@@ -1,0 +1,40 @@
+// The sketch that's open, and the line that the cursor is on. All that the page shows follows from
+// these two.
+import extra/code_view
+import ./examples { Example }
+import ./figure { Diagram }
+import ./sketch { read_sketch }
+import ./story { tell }
+
+pub var text: Text = Example.insert.text
+pub var line = opening_line(Example.insert.text)
+
+pub live diagram = Diagram(tell(read_sketch(@text)))
+pub live step_count = @diagram.story.snapshots.size - 1
+
+// The number of the step that's shown, or 0 for the start.
+pub live step = @diagram.story.index_at(@line)
+
+// A sketch opens at the first thing that goes wrong.
+fn opening_line(source: Str) -> Int {
+  story = tell(read_sketch(source))
+  story.line_of(story.first_trouble() else 0)
+}
+
+pub fn put_cursor(number: Int) { @line = number }
+
+// This is for moves that aren't made in the editor, which then has to scroll.
+pub fn go_to_line(number: Int) {
+  @line = number
+  Window.scroll_into_view("cursor-line")
+}
+
+pub fn go_to_step(index: Int) {
+  if 0 <= index <= @step_count { go_to_line(@diagram.story.line_of(index)) }
+}
+
+// The field is here because only this file can change `text`. Of the languages that it can color,
+// Rust is the nearest that doesn't take `new` for a keyword.
+pub view TextField(marks: [code_view.Mark], ...textarea) {
+  <code_view.CodeField language="rust" marks={marks} value={edit @text} .../>
+}

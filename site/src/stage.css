@@ -1,0 +1,110 @@
+.stage {
+  display: flex;
+  flex-direction: column;
+  gap: 10px;
+  height: 100%;
+  padding: 12px 16px;
+  background: var(--desk);
+}
+
+header {
+  display: flex;
+  align-items: center;
+  gap: 12px;
+}
+
+hgroup {
+  flex: 1;
+  min-width: 0;
+}
+
+h2 {
+  overflow: hidden;
+  font: 600 1.15rem/1.4 var(--mono);
+  text-overflow: ellipsis;
+  white-space: nowrap;
+}
+
+.row {
+  --gap: 4px;
+  flex-wrap: nowrap;
+}
+
+.position {
+  color: var(--muted-foreground);
+  font-size: 0.8rem;
+}
+
+.figures {
+  display: flex;
+  flex: 1;
+  gap: 10px;
+  min-height: 0;
+}
+
+.figures.stacked {
+  flex-direction: column;
+}
+
+.hint {
+  display: grid;
+  place-items: center;
+  border-style: dashed;
+  background: none;
+  color: var(--muted-foreground);
+  text-align: center;
+}
+
+:where(figure, .hint) {
+  position: relative;
+  flex: 1;
+  min-width: 0;
+  min-height: 0;
+  margin: 0;
+  padding: 26px 8px 8px;
+  border: 1px solid var(--border);
+  border-radius: 10px;
+  background: var(--paper);
+}
+
+figcaption {
+  position: absolute;
+  top: 8px;
+  left: 12px;
+  margin: 0;
+  color: var(--muted-foreground);
+  font-size: 0.7rem;
+  font-weight: 600;
+  letter-spacing: 0.06em;
+  text-transform: uppercase;
+}
+
+.empty {
+  flex: 1;
+}
+
+.empty pre {
+  text-align: start;
+}
+
+/* Its height is fixed, so that the figure doesn't change size from one step to the next. */
+.findings {
+  flex: none;
+  height: 5.4rem;
+  margin: 0;
+  padding: 0 2px;
+  overflow-y: auto;
+  list-style: none;
+}
+
+.findings li {
+  display: flex;
+  gap: 6px;
+  margin: 0;
+  line-height: 1.35rem;
+}
+
+.findings :global(svg) {
+  flex: none;
+  height: 1.35rem;
+}
