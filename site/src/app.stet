@@ -1,6 +1,7 @@
 import icons { Icon }
 import extra/panes { Pane, Panes }
 import widgets/tooltips
+import ./checklist { Checklist }
 import ./editor { Editor }
 import ./stage { Stage }
 
@@ -17,7 +18,7 @@ view Page() {
     <main>
       <Panes panes={layout}>
         view pane(index) {
-          if index == 0 { <div class="writing"><Editor/></div> } else { <Stage/> }
+          if index == 0 { <div class="writing"><Editor/><Checklist/></div> } else { <Stage/> }
         }
       </Panes>
     </main>

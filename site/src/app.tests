@@ -1,6 +1,6 @@
 import test_tabs { css, open_tab, wait }
 import ./examples { Example }
-import ./helpers { titles }
+import ./helpers { paste_sketch, titles }
 
 with test_tabs
 
@@ -50,7 +50,7 @@ test "each line's mark is level with that line" {
 
 test "no box moves on the screen from one step to the next" {
   tab = open_tab("/")
-  tab.type("Sketch", Example.push.text)
+  paste_sketch(tab, Example.push.text)
   last = tab.bounding_boxes(css("#after .part-box > path:first-of-type"))
   expect last.size == 6
   for _ in 0..3 {
@@ -62,7 +62,7 @@ test "no box moves on the screen from one step to the next" {
 
 test "a free marks the lost records and every dangling pointer, in the figure and the margin" {
   tab = open_tab("/")
-  tab.type("Sketch", Example.free.text)
+  paste_sketch(tab, Example.free.text)
   expect tab.has_text(css(".findings"), "Crash. Use after free: b has been freed.")
   expect titles(tab, "#after .part-box")
     == ["a", "b, freed", "c, lost", "d, lost, next = NULL", "first", "victim"]

@@ -71,3 +71,9 @@ pub fn titles(tab: BrowserTab, selector: Str) -> List<Text> {
     i => tab.name_of(css(":nth-child({i + 1} of {selector})")),
   )
 }
+
+// Replaces the sketch at one go, which is far quicker than typing it. The caret ends up at its end.
+pub fn paste_sketch(tab: BrowserTab, text: Str) {
+  tab.press_in("Sketch", "ctrl+a")
+  tab.paste("Sketch", text)
+}

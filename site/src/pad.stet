@@ -1,5 +1,4 @@
-// The sketch that's open, and the line that the cursor is on. All that the page shows follows from
-// these two.
+// The sketch that's open, and where in it the person is looking.
 import extra/code_view
 import ./examples { Example }
 import ./figure { Diagram }
@@ -14,6 +13,13 @@ pub live step_count = @diagram.story.snapshots.size - 1
 
 // The number of the step that's shown, or 0 for the start.
 pub live step = @diagram.story.index_at(@line)
+
+// The expectation whose reader is shown. It's known by its text, which outlasts edits to other
+// lines.
+var traced_text: Text? = none
+pub live traced = @diagram.story.sketch.checks.find_where(check => check.text == @traced_text)
+
+pub fn trace(check_text: Text?) { @traced_text = check_text }
 
 // A sketch opens at the first thing that goes wrong.
 fn opening_line(source: Str) -> Int {

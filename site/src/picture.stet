@@ -2,15 +2,18 @@
 import ./box_picture { draw_box }
 import ./figure { Arrow, Figure }
 import ./shapes { Color, Outline, Part, dot, head, shaft, to_pixel }
+import ./trail { Trail, draw_highlight, draw_numbers }
 
-pub fn draw(figure: Figure) -> List<Part> {
+pub fn draw(figure: Figure, trail: Trail? = none) -> List<Part> {
   var parts = List<Part>()
+  if trail is some(way) { parts.push(draw_highlight(figure, way)) }
   if figure.ghost is some(ghost) { parts.push(draw_ghost(figure, ghost)) }
   for box in figure.boxes { parts.push(draw_box(figure, box)) }
   for arrow in figure.arrows.sorted_by(arrow => arrow.has_moved) {
     parts.push(draw_arrow(figure, arrow))
   }
 
+  if trail is some(way) { parts.push(draw_numbers(figure, way)) }
   parts
 }
 

@@ -12,11 +12,11 @@ pub table Color | css: Literal {
   blue          | "#1d5fe0"
   pale_blue     | "#e0ebff"
   red           | "#cf2138"
-  pale_red      | "#ffe1e4"
+  pale_red      | "#ffd5da"
   amber         | "#9c5a00"
   pale_amber    | "#fff1d2"
   green         | "#14794a"
-  pale_green    | "#d2f3df"
+  pale_green    | "#c3efd5"
 }
 
 pub table Align | css: Literal {
@@ -45,7 +45,7 @@ pub data Label {
   is_bold: Bool = false,
 }
 
-pub type Role = box | arrow | moved | ghost | trail
+pub type Role = box | arrow | moved | ghost | highlight | trail
 
 // One thing in a picture. Its title says in words what its shapes show, and no two are the same.
 pub data Part { role: Role, title: Text, outlines: List<Outline>, labels: List<Label> = [] }

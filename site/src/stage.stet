@@ -4,6 +4,8 @@ import ./drawing { Drawing }
 import ./pad
 import ./picture { draw }
 import ./report { Finding, describe_change, findings }
+import ./story { Snapshot }
+import ./trail { Trail, broken_trail, trail_of }
 
 pub view Stage() {
   var shows_before = true
@@ -68,7 +70,8 @@ view StepButtons() {
 
 // The place for the earlier figure is kept at the start too, or the boxes would jump at step 1.
 view Figures(shows_before: Bool) {
-  live snapshots = pad.diagram.story.snapshots
+  live before = pad.diagram.story.snapshots[max(pad.step - 1, 0)]
+  live after = pad.diagram.story.snapshots[pad.step]
   live frame = pad.diagram.frame
 
   <div class="figures" class.stacked={@frame.width > 3 * @frame.height}>
@@ -77,7 +80,7 @@ view Figures(shows_before: Bool) {
         <figcaption>"Before"</figcaption>
         <Drawing
           frame={@frame}
-          parts={draw(pad.diagram.figure(@snapshots[pad.step - 1]).at_rest())}
+          parts={draw(pad.diagram.figure(@before).at_rest(), trail: trail_at(@before))}
           label="Before the step"
         />
       </figure>
@@ -90,11 +93,20 @@ view Figures(shows_before: Bool) {
       </figcaption>
       <Drawing
         frame={@frame}
-        parts={draw(pad.diagram.figure(@snapshots[pad.step]))}
+        parts={draw(pad.diagram.figure(@after), trail: trail_at(@after))}
         label="At the cursor"
       />
     </figure>
   </div>
+}
+
+fn trail_at(snapshot: Snapshot) -> Trail? {
+  sketch = pad.diagram.story.sketch
+  if pad.traced is some(check) {
+    trail_of(sketch, snapshot, check)
+  } else {
+    broken_trail(sketch, snapshot)
+  }
 }
 
 view Empty() {

@@ -1,0 +1,61 @@
+// How the story went as a whole, and how each expectation fares from step to step.
+import icons { Icon }
+import ./pad
+import ./report { summarize }
+import ./signs { Sign }
+import ./sketch { Check }
+import ./story { Mark }
+import ./verdict { Verdict }
+
+pub view Checklist() {
+  live summary = summarize(pad.diagram.story)
+
+  <section class="checklist" aria-label="Expectations">
+    <div class="summary summary-{@summary.mark.name}">
+      <Sign mark={@summary.mark}/>
+      <p role="status">{@summary.text}</p>
+      if @summary.line is some(line) and line != pad.line {
+        <button class="small" on.click={pad.go_to_line(line)}>"Show"</button>
+      }
+    </div>
+    <ul>
+      for index, check in pad.diagram.story.sketch.checks key index {
+        <CheckRow check={check} index={index}/>
+      }
+    </ul>
+  </section>
+}
+
+view CheckRow(check: Check, index: Int) {
+  live marks = pad.diagram.story.snapshots.map(snapshot => mark_of(snapshot.verdicts[index]))
+  live is_traced = pad.traced == index
+
+  <li>
+    <Sign mark={@marks[pad.step]}/>
+    <span class="rule">{check.text}</span>
+    <span class="pips" aria-hidden="true">
+      for step, mark in @marks key step {
+        <i class="pip-{mark.name}" class.current={step == pad.step}></i>
+      }
+    </span>
+    <span class="trace">
+      if check.expectation.rule.reader() is not none {
+        <button
+          class="ghost icon small"
+          aria-label="Trace {check.text}"
+          aria-pressed={@is_traced}
+          data-tip="Show the reader's way"
+          on.click={pad.trace(if @is_traced { none } else { check.text })}
+        >
+          <Icon name={icons.footprints}/>
+        </button>
+      }
+    </span>
+  </li>
+}
+
+table mark_of(verdict: Verdict) -> Mark {
+  :holds     => :holds
+  :idle      => :unchecked
+  :broken(_) => :broken
+}

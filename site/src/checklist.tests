@@ -1,0 +1,46 @@
+import test_tabs { css, open_tab, role }
+import ./examples { Example }
+import ./helpers { paste_sketch, titles }
+
+with test_tabs
+
+test "each expectation shows how it stands at the cursor" {
+  tab = open_tab("/")
+  expect tab.texts(css(".checklist li .sign")) == ["✗", "–", "✓"]
+  expect tab.count(css("li:first-child .pip-broken.current:nth-child(3)")) == 1
+  expect tab.count(css(".pip-broken")) == 1 and tab.count(css(".pip-holds")) == 10
+  tab.click("Next step")
+  tab.click("Next step")
+  expect tab.texts(css(".checklist li .sign")) == ["✓", "✓", "✓"]
+}
+
+test "the summary leads back to the line that goes wrong" {
+  tab = open_tab("/")
+  expect tab.texts(css(".summary p")) == ["Line 16 breaks “head loops by next”. Line 17 mends it."]
+  expect not tab.is_visible("Show")
+  tab.click("Next step")
+  tab.click("Show")
+  expect tab.texts(css(".stage h2")) == ["a->next = new"]
+}
+
+test "a broken reader's way is drawn unasked, and a sound one's on request" {
+  tab = open_tab("/")
+  expect titles(tab, "#after .part-trail") == ["A reader meets head, a, new"]
+  expect titles(tab, "#after .part-highlight") == ["Followed: head->next → a, a->next → new"]
+  expect titles(tab, "#before .part-trail").is_empty()
+  tab.click("Trace head loops by next")
+  expect titles(tab, "#before .part-trail") == ["A reader meets head, a, b"]
+  tab.click("Trace head loops by next")
+  expect titles(tab, "#before .part-trail").is_empty()
+}
+
+test "a reader stops at her goal, and the trace goes when its line does" {
+  tab = open_tab("/")
+  paste_sketch(tab, Example.delete.text)
+  tab.click("Line 13: The expectations hold.")
+  tab.click("Trace reader reaches head by next")
+  expect titles(tab, "#after .part-trail") == ["A reader meets a, b, head"]
+  expect titles(tab, "#after .part-highlight") == ["Followed: a->next → b, b->next → head"]
+  paste_sketch(tab, Example.blank.text)
+  expect titles(tab, "#after .part-trail").is_empty()
+}
