@@ -1,8 +1,10 @@
 import icons { Icon }
 import extra/panes { Pane, Panes }
+import widgets/shortcuts { Command }
 import widgets/tooltips
 import ./checklist { Checklist }
 import ./editor { Editor }
+import ./pad
 import ./stage { Stage }
 
 const layout = [
@@ -10,8 +12,27 @@ const layout = [
   Pane { label: "Preview", least: 360 },
 ]
 
+type Shortcut = previous | next
+
+const commands = [
+  Command { id: Shortcut.previous, label: "Previous step", keys: "left" },
+  Command { id: Shortcut.next, label: "Next step", keys: "right" },
+]
+
+fn run(shortcut: Shortcut) {
+  match shortcut {
+    :previous => pad.go_to_step(pad.step - 1)
+    :next => pad.go_to_step(pad.step + 1)
+  }
+}
+
 view Page() {
-  <div class="app">
+  var listener = shortcuts.Listener()
+
+  <div
+    class="app"
+    on.keydown={if @listener.press(event, commands) is some(shortcut) { run(shortcut) }}
+  >
     <header class="bar">
       <h1><Icon name={icons.waypoints}/>"Pointer Sketchpad"</h1>
     </header>

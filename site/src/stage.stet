@@ -1,6 +1,7 @@
 // The figure for the step at the cursor, with what that step did and what's wrong after it.
 import icons { Icon }
 import ./drawing { Drawing }
+import ./filmstrip { Filmstrip }
 import ./pad
 import ./picture { draw }
 import ./report { Finding, describe_change, findings }
@@ -44,6 +45,7 @@ pub view Stage() {
         <FindingRow finding={finding}/>
       }
     </ul>
+    if pad.step_count > 0 { <Filmstrip/> }
   </section>
 }
 
