@@ -6,7 +6,7 @@ import ./memory { Slot }
 import ./shapes { Color, Label, Outline, Part, rounded, to_pixels }
 
 const row = row_height * unit_height
-const padding = 11
+const padding = 10
 const radius = 6
 const small = 10
 
@@ -87,7 +87,7 @@ fn add_field(edit part: Part, figure: Figure, box: FigureBox, index: Int) {
     at: left_of(rect, index + 1),
     text: box.cell.fields[index].name,
     color,
-    size: 12,
+    size: 13,
   })
 
   if value_label(figure, box, index, right_of(rect, index + 1)) is some(label) {
@@ -128,7 +128,7 @@ fn value_label(figure: Figure, box: FigureBox, index: Int, at: Point) -> Label? 
 
   is_null = box.cell.fields[index].value == :null
   color: Color = if not is_null { :red } else if slot == figure.written { :blue } else { :soft_ink }
-  size = if text == "?" { 13 } else { small }
+  size = if text == "?" { 15 } else { small }
   Label { at, text, color, size, align: :end, is_bold: color != :soft_ink }
 }
 

@@ -2,6 +2,9 @@
 import ./grid { Rect }
 import ./shapes { Part, font, to_pixels }
 
+// A small figure is enlarged to fill its place, but only this far.
+const largest_percent = 160
+
 pub view Drawing(frame: Rect, parts: [Part], label: Str) {
   live area = to_pixels(frame)
 
@@ -10,6 +13,7 @@ pub view Drawing(frame: Rect, parts: [Part], label: Str) {
     viewBox="{@area.x} {@area.y} {@area.width} {@area.height}"
     font-family={font}
     stroke-linejoin="round"
+    style.max-width="{@area.width * largest_percent / 100}px"
     role="img"
     aria-label={label}
   >

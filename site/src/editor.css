@@ -8,7 +8,7 @@
 .sheet {
   position: relative;
   display: grid;
-  grid-template-columns: 54px minmax(0, 1fr);
+  grid-template-columns: 58px minmax(0, 1fr);
   min-height: 100%;
 }
 
@@ -50,6 +50,7 @@
   --code-max-height: none;
   position: relative;
   border: 0 !important;
+  border-radius: 0 !important;
   outline: 0 !important;
   box-shadow: none !important;
   background: none !important;

@@ -27,15 +27,17 @@ fn draw_arrow(figure: Figure, arrow: Arrow) -> Part {
   var title = figure.name_of(arrow)
   if arrow.is_dangling { title.add(", dangling") }
   if arrow.has_moved { title.add(", just set") }
-  Part {
-    role: if arrow.has_moved { :moved } else { :arrow },
-    title,
-    outlines: [
-      Outline { path: shaft(arrow.path), stroke: color, width },
-      Outline { path: head(arrow.path), fill: color, stroke: color, width: width - 0.5 },
-      Outline { path: dot(to_pixel(arrow.path[0]), 4), fill: color, stroke: :paper },
-    ],
+  var outlines: List<Outline> = [
+    Outline { path: shaft(arrow.path), stroke: color, width },
+    Outline { path: head(arrow.path), fill: color, stroke: color, width: width - 0.5 },
+  ]
+
+  // A dot shows which of a record's rows the arrow comes from.
+  if figure.boxes[arrow.link.slot.cell].cell.kind != :pointer {
+    outlines.push(Outline { path: dot(to_pixel(arrow.path[0]), 4), fill: color, stroke: :paper })
   }
+
+  Part { role: if arrow.has_moved { :moved } else { :arrow }, title, outlines }
 }
 
 table arrow_color(is_dangling: Bool, has_moved: Bool, is_from_lost: Bool) -> Color {

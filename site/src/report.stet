@@ -11,6 +11,7 @@ pub data Summary { mark: Mark, text: Text, line: Int? = none }
 
 pub fn describe_change(snapshot: Snapshot) -> Text {
   if snapshot.step is none { return "Nothing has changed yet." }
+  if snapshot.crash is not none { return "It stops before it can change anything." }
   memory = snapshot.memory
   match snapshot.change {
     :nothing => "Nothing changes."

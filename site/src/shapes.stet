@@ -40,7 +40,7 @@ pub data Label {
   at: Point,
   text: Text,
   color: Color = :ink,
-  size: Int = 13,
+  size: Int = 14,
   align: Align = :start,
   is_bold: Bool = false,
 }

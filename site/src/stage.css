@@ -61,7 +61,7 @@ h2 {
   min-width: 0;
   min-height: 0;
   margin: 0;
-  padding: 26px 8px 8px;
+  padding: 14px 2px 6px;
   border: 1px solid var(--border);
   border-radius: 10px;
   background: var(--paper);
