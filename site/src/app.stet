@@ -1,9 +1,11 @@
 import icons { Icon }
 import extra/panes { Pane, Panes }
 import widgets/shortcuts { Command }
+import widgets/toasts
 import widgets/tooltips
 import ./checklist { Checklist }
 import ./editor { Editor }
+import ./exporting { ExportDialog }
 import ./pad
 import ./stage { Stage }
 
@@ -27,6 +29,7 @@ fn run(shortcut: Shortcut) {
 }
 
 view Page() {
+  var is_exporting = false
   var listener = shortcuts.Listener()
 
   <div
@@ -35,6 +38,9 @@ view Page() {
   >
     <header class="bar">
       <h1><Icon name={icons.waypoints}/>"Pointer Sketchpad"</h1>
+      <button class="primary" disabled={pad.is_empty} on.click={@is_exporting = true}>
+        <Icon name={icons.download}/>"Export"
+      </button>
     </header>
     <main>
       <Panes panes={layout}>
@@ -43,6 +49,8 @@ view Page() {
         }
       </Panes>
     </main>
+    if @is_exporting { <ExportDialog on.close={@is_exporting = false}/> }
+    <toasts.ToastList/>
     <tooltips.Tooltips/>
   </div>
 }

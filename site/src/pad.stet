@@ -9,6 +9,7 @@ pub var text: Text = Example.insert.text
 pub var line = opening_line(Example.insert.text)
 
 pub live diagram = Diagram(tell(read_sketch(@text)))
+pub live is_empty = @diagram.floor.boxes.is_empty()
 pub live step_count = @diagram.story.snapshots.size - 1
 
 // The number of the step that's shown, or 0 for the start.

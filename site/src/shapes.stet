@@ -45,7 +45,7 @@ pub data Label {
   is_bold: Bool = false,
 }
 
-pub type Role = box | arrow | moved | ghost | highlight | trail
+pub type Role = box | arrow | moved | ghost | highlight | trail | caption
 
 // One thing in a picture. Its title says in words what its shapes show, and no two are the same.
 pub data Part { role: Role, title: Text, outlines: List<Outline>, labels: List<Label> = [] }

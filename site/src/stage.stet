@@ -34,7 +34,7 @@ pub view Stage() {
       </div>
       <StepButtons/>
     </header>
-    if @snapshot.memory.cells.is_empty() {
+    if pad.is_empty {
       <Empty/>
     } else {
       <Figures shows_before={@shows_before and pad.step_count > 0}/>

@@ -1,0 +1,70 @@
+// The words that go with an exported figure.
+import ./report { Finding, findings }
+import ./story { Mark, Story }
+
+pub data Caption { heading: Text, code: Text, comment: Text, mark: Mark, findings: List<Finding> }
+
+pub fn caption_of(story: Story, index: Int) -> Caption {
+  snapshot = story.snapshots[index]
+  Caption {
+    heading: if index == 0 { "Start" } else { "Step {index}" },
+    code: snapshot.step?.code else "",
+    comment: snapshot.step?.comment else "",
+    mark: snapshot.mark(),
+    findings: findings(story.sketch, snapshot),
+  }
+}
+
+// What goes under the title. A reviewer can't see the sketch, so it says what was checked and what
+// was left out.
+pub fn preamble(story: Story) -> List<Text> {
+  sketch = story.sketch
+  var lines = sketch.checks.map(check => "expect {check.text}")
+  if not sketch.mistakes.is_empty() {
+    lines.push("Left out: {sketch.mistakes.size.with_noun("line", "lines")} with a mistake.")
+  }
+
+  skipped = sketch.steps.size - (story.snapshots.size - 1)
+  if skipped > 0 {
+    lines.push("Left out: {skipped.with_noun("step", "steps")} after the crash.")
+  }
+
+  lines
+}
+
+pub table verdict_word(mark: Mark) -> Str {
+  :holds   => "holds"
+  :broken  => "broken"
+  :crashed => "crashes"
+  else     => ""
+}
+
+// Breaks text at its spaces into lines of up to `width` characters, and cuts a longer word.
+pub fn wrap(text: Str, width: Int) -> List<Text> {
+  require width > 0
+
+  var lines = List<Text>()
+  for word in text.words() {
+    if lines.last() is some(line) and line.char_count() + 1 + word.char_count() <= width {
+      lines[lines.size - 1].add(" {word}")
+      continue
+    }
+
+    var rest = word
+    while not rest.is_empty() {
+      piece = rest.first_chars(width)
+      lines.push(piece)
+      rest = rest[piece.size..]
+    }
+  }
+
+  lines
+}
+
+const not_in_file_names = ascii_set_where(c => c is not ('a'..='z' | '0'..='9' | '_'))
+
+pub fn file_stem(title: Str) -> Text {
+  words =
+    title.lower_ascii().split_in(not_in_file_names).filter(word => not word.is_empty()).join("-")
+  if words.is_empty() { "sketch" } else { words.first_bytes(60) }
+}

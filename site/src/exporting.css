@@ -1,0 +1,44 @@
+.export {
+  display: flex;
+  flex-direction: column;
+  gap: 12px;
+  width: min(1120px, 96vw);
+  max-width: none;
+  height: min(780px, 94dvh);
+}
+
+.export > * {
+  margin-block: 0;
+}
+
+header, footer {
+  display: flex;
+  flex-wrap: wrap;
+  align-items: center;
+  justify-content: flex-end;
+  gap: 8px;
+}
+
+h2, select {
+  width: auto;
+  margin: 0 auto 0 0;
+}
+
+.preview {
+  flex: 1;
+  min-height: 0;
+  overflow: auto;
+  border: 1px solid var(--border);
+  border-radius: 8px;
+  background: var(--desk);
+}
+
+canvas {
+  display: block;
+  max-width: 100%;
+  margin: auto;
+}
+
+.one-row canvas {
+  max-width: none;
+}

@@ -1,0 +1,75 @@
+// The dialog that exports the steps as a strip of figures.
+import browser
+import icons { Icon }
+import widgets/dialog
+import widgets/toasts
+import ./caption { file_stem }
+import ./pad
+import ./painting { paint }
+import ./strip { Strip }
+import ./svg { to_svg }
+
+table Arrangement | label: Str     | per_row: Int {
+  row             | "In a row"     | 1000
+  threes          | "Three across" | 3
+  twos            | "Two across"   | 2
+  column          | "In a column"  | 1
+}
+
+var arrangement = Arrangement.threes
+
+pub view ExportDialog(on.close) {
+  <dialog.Dialog class="export" aria-label="Export the steps" on.close={on.close()}>
+    <header>
+      <h2>"Export the steps"</h2>
+      <button class="ghost icon" aria-label="Close" on.click={on.close()}>
+        <Icon name={icons.x}/>
+      </button>
+    </header>
+    <PictureExport/>
+  </dialog.Dialog>
+}
+
+// The preview is the canvas that the PNG is taken from.
+view PictureExport() {
+  live strip = Strip(pad.diagram, @arrangement.per_row)
+
+  task repaint {
+    restart on @strip
+
+    await next_draw()
+    paint(document.element("canvas#strip"), @strip)
+  }
+
+  <div class="preview" class.one-row={@arrangement == :row} tabindex="0">
+    <canvas
+      id="strip"
+      role="img"
+      aria-label="The strip of figures"
+      style.width="{@strip.width}px"
+    ></canvas>
+  </div>
+  <footer>
+    <select aria-label="Arrangement" value={edit @arrangement}>
+      for choice in Arrangement.all { <option value={choice.name}>{choice.label}</option> }
+    </select>
+    <button on.click={await download_png()}>"Download PNG"</button>
+    <button class="primary" on.click={download("svg", "image/svg+xml", to_svg(@strip))}>
+      "Download SVG"
+    </button>
+  </footer>
+}
+
+fn download(extension: Str, content_type: Str, bytes: [u8]) {
+  name = "{file_stem(pad.diagram.story.sketch.title)}.{extension}"
+  Files.download(Files.from_bytes(name, content_type, bytes))
+}
+
+fn download_png() {
+  blob = await document.element("canvas#strip").blob("image/png") else {
+    toasts.show("This browser couldn't make a PNG. Try the SVG.", kind: :error)
+    return
+  }
+
+  download("png", "image/png", (await blob.array_buffer()).list())
+}

@@ -1,0 +1,36 @@
+import test_tabs { becomes_true, css, open_tab, wait }
+import ./examples { Example }
+import ./helpers { paste_sketch }
+
+with test_tabs
+
+test "the SVG has every step, with the sketch's own text escaped" {
+  tab = open_tab("/")
+  paste_sketch(tab, "{Example.insert.text}a->prev = b // <b>&</b>")
+  tab.click("Export")
+  tab.click("Download SVG")
+  [file] = tab.downloads() else panic("one file")
+  expect file.name == "inserting-into-a-ring-published-too-early.svg"
+  expect file.text().count("<title>Step ") == 5 and file.text().count(">✗ broken<") == 2
+  expect file.text().contains(">&lt;b&gt;&amp;&lt;/b&gt;<")
+}
+
+test "the PNG follows the arrangement, at twice its size" {
+  tab = open_tab("/")
+  tab.click("Export")
+  tab.type("Arrangement", "In a column")
+  wait(100ms)
+  tab.click("Download PNG")
+  expect becomes_true(5s, () => tab.downloads().size == 1)
+  png = tab.downloads()[0].body
+  width = tab.bounding_box(css("#strip")).width
+  expect png[1..4] == "PNG".bytes and F64(png.be32(16) else 0) == 2.0 * width
+  expect tab.bounding_box(css("#strip")).height > 3.0 * width
+}
+
+test "an empty sketch can't be exported" {
+  tab = open_tab("/")
+  expect tab.is_enabled("Export")
+  tab.type("Sketch", "")
+  expect tab.is_disabled("Export")
+}

@@ -1,0 +1,134 @@
+// Lays out all of a story's figures as a strip, each on a card with its caption.
+import ./caption { Caption, caption_of, preamble, verdict_word, wrap }
+import ./figure { Diagram }
+import ./grid { Point, Rect }
+import ./picture { draw }
+import ./shapes { Color, Label, Outline, Part, rounded, to_pixels }
+import ./trail { broken_trail }
+
+const gap = 16
+const padding = 14
+const line_height = 19
+const text_size = 13
+
+// A character of the font at text_size is a little narrower than this.
+const character_width = 8
+const narrowest_figure = 340
+
+// The parts of a layer are drawn moved by its offset.
+pub data Layer { offset: Point, parts: List<Part> }
+pub data Strip { width: Int, height: Int, layers: List<Layer> }
+
+data Row { text: Text, color: Color, is_bold: Bool = false }
+
+// All the panels are the same size, and have their figure at the same offset.
+data Panel { width: Int, height: Int, figure: Rect }
+
+pub fn Strip.new(diagram: Diagram, per_row: Int) -> Strip {
+  require per_row > 0
+
+  story = diagram.story
+  captions = List.filled_by(story.snapshots.size, index => caption_of(story, index))
+  panel = measure(to_pixels(diagram.frame), captions)
+  columns = min(per_row, captions.size)
+  width = columns * (panel.width + gap) + gap
+  title = rows_of(story.sketch.title, :ink, width - 2 * gap, is_bold: true)
+    + preamble(story).flat_map(line => rows_of(line, :soft_ink, width - 2 * gap))
+  top = gap + if title.is_empty() { 0 } else { title.size * line_height + gap / 2 }
+  height = top + captions.size.ceil_div(columns) * (panel.height + gap)
+
+  heading = Part {
+    role: :caption,
+    title: story.sketch.title,
+    outlines: [],
+    labels: labels_of(title, Point { x: 0, y: 0 }),
+  }
+
+  var layers: List<Layer> = [Layer { offset: Point { x: gap, y: gap }, parts: [heading] }]
+  shift = panel.figure.corner().minus(to_pixels(diagram.frame).corner())
+  for index, snapshot in story.snapshots {
+    offset = Point {
+      x: gap + index % columns * (panel.width + gap),
+      y: top + index / columns * (panel.height + gap),
+    }
+
+    parts = draw(diagram.figure(snapshot), trail: broken_trail(story.sketch, snapshot))
+    layers.push(Layer { offset, parts: [draw_card(panel, captions[index])] })
+    layers.push(Layer { offset: offset.plus(shift), parts })
+  }
+
+  Strip { width, height, layers }
+}
+
+fn measure(frame: Rect, captions: [Caption]) -> Panel {
+  inner = max(frame.width, narrowest_figure)
+  above = captions.map(caption => rows_above(caption, inner).size).max() else 0
+  below = captions.map(caption => rows_below(caption, inner).size).max() else 0
+  figure = Rect {
+    ..frame,
+    x: padding + (inner - frame.width) / 2,
+    y: padding + above * line_height + 4,
+  }
+
+  Panel {
+    width: inner + 2 * padding,
+    height: figure.bottom() + below * line_height + padding,
+    figure,
+  }
+}
+
+fn rows_above(caption: Caption, width: Int) -> List<Row> {
+  rows_of(caption.heading, :soft_ink, width)
+    + rows_of(caption.code, :ink, width, is_bold: true)
+    + rows_of(caption.comment, :soft_ink, width)
+}
+
+fn rows_below(caption: Caption, width: Int) -> List<Row> {
+  caption.findings.flat_map(
+    finding => rows_of(finding.text, if finding.trouble == :lost { :amber } else { :red }, width)
+  )
+}
+
+fn rows_of(text: Str, color: Color, width: Int, is_bold: Bool = false) -> List<Row> {
+  wrap(text, width / character_width).map(line => Row { text: line, color, is_bold })
+}
+
+fn labels_of(rows: [Row], corner: Point) -> List<Label> {
+  List.filled_by(rows.size, index => Label {
+    at: Point { x: corner.x, y: corner.y + index * line_height + line_height / 2 },
+    text: rows[index].text,
+    color: rows[index].color,
+    size: text_size,
+    is_bold: rows[index].is_bold,
+  })
+}
+
+fn draw_card(panel: Panel, caption: Caption) -> Part {
+  inner = panel.width - 2 * padding
+  is_bad = caption.mark is :broken | :crashed
+  var labels = labels_of(rows_above(caption, inner), Point { x: padding, y: padding })
+  if caption.mark != :unchecked {
+    labels.push(Label {
+      at: Point { x: panel.width - padding, y: padding + line_height / 2 },
+      text: "{caption.mark.symbol} {verdict_word(caption.mark)}",
+      color: if is_bad { :red } else { :green },
+      size: text_size,
+      align: :end,
+      is_bold: true,
+    })
+  }
+
+  labels.extend(labels_of(rows_below(caption, inner), Point {
+    x: padding,
+    y: panel.figure.bottom(),
+  }))
+
+  path = rounded(Rect { x: 0, y: 0, width: panel.width, height: panel.height }, 10, 10)
+  border = Outline {
+    path,
+    stroke: if is_bad { :red } else { :faint },
+    width: if is_bad { 2.0 } else { 1.0 },
+  }
+
+  Part { role: :caption, title: caption.heading, outlines: [border], labels }
+}

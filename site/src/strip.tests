@@ -1,0 +1,36 @@
+import ./examples { Example }
+import ./sketch { read_sketch }
+import ./story { tell }
+
+fn strip_of(text: Str, per_row: Int) -> Strip { Strip(Diagram(tell(read_sketch(text))), per_row) }
+
+fn words(layer: Layer) -> List<Text> { layer.parts[0].labels.map(label => label.text) }
+
+test "the strip has a card and a figure for the start and for each step" {
+  layers = strip_of(Example.insert.text, 3).layers
+  expect layers.size == 1 + 2 * 5
+  expect words(layers[1]) == ["Start", "✓ holds"]
+  expect words(layers[5])[..4]
+    == ["Step 2", "a->next = new", "Readers can now see new.", "✗ broken"]
+  expect layers[6].parts.any(part => part.title == "a->next → new, just set")
+  expect layers[6].parts.any(part => part.title == "A reader meets head, a, new")
+}
+
+test "the cards go across and then down, and the strip is just large enough" {
+  strip = strip_of(Example.insert.text, 3)
+  (first, second, fourth) = (strip.layers[1].offset, strip.layers[3].offset, strip.layers[7].offset)
+  expect second.y == first.y and fourth.x == first.x
+  expect strip.width == first.x + 3 * (second.x - first.x)
+  expect strip.height == first.y + 2 * (fourth.y - first.y)
+  expect strip_of(Example.insert.text, 1000).width == first.x + 5 * (second.x - first.x)
+}
+
+test "the heading owns up to the lines that were left out" {
+  expect words(strip_of(Example.free.text + "oops\nfirst = d\nfirst = c", 1).layers[0]) == [
+    "Freeing a record before unlinking it",
+    "expect first reaches NULL by next",
+    "expect nothing lost",
+    "Left out: 1 line with a mistake.",
+    "Left out: 2 steps after the crash.",
+  ]
+}
