@@ -19,12 +19,27 @@ header, footer {
   gap: 8px;
 }
 
-h2, select {
+h2, select, footer p {
   width: auto;
   margin: 0 auto 0 0;
 }
 
+.panel {
+  display: flex;
+  flex: 1;
+  flex-direction: column;
+  gap: 12px;
+  min-height: 0;
+  padding: 0;
+}
+
+pre {
+  font: 13px/1.15 var(--mono);
+  white-space: pre;
+}
+
 .preview {
+  margin: 0;
   flex: 1;
   min-height: 0;
   overflow: auto;

@@ -2,10 +2,13 @@
 import browser
 import icons { Icon }
 import widgets/dialog
+import widgets/tabs
 import widgets/toasts
 import ./caption { file_stem }
+import ./copying { copy_text }
 import ./pad
 import ./painting { paint }
+import ./plain_text { to_plain_text }
 import ./strip { Strip }
 import ./svg { to_svg }
 
@@ -16,6 +19,12 @@ table Arrangement | label: Str     | per_row: Int {
   column          | "In a column"  | 1
 }
 
+table Format | label: Str {
+  picture    | "Picture"
+  plain_text | "Plain text"
+}
+
+var format = Format.picture
 var arrangement = Arrangement.threes
 
 pub view ExportDialog(on.close) {
@@ -26,7 +35,21 @@ pub view ExportDialog(on.close) {
         <Icon name={icons.x}/>
       </button>
     </header>
-    <PictureExport/>
+    <tabs.Tabs
+      id="formats"
+      aria-label="Format"
+      items={Format.all}
+      selected={@format}
+      on.select={@format = value}
+    >
+      view label(choice) { {choice.label} }
+    </tabs.Tabs>
+    <tabs.Panel id="formats" class="panel">
+      match @format {
+        :picture => <PictureExport/>
+        :plain_text => <TextExport/>
+      }
+    </tabs.Panel>
   </dialog.Dialog>
 }
 
@@ -57,6 +80,17 @@ view PictureExport() {
     <button class="primary" on.click={download("svg", "image/svg+xml", to_svg(@strip))}>
       "Download SVG"
     </button>
+  </footer>
+}
+
+view TextExport() {
+  live text = to_plain_text(pad.diagram)
+
+  <pre class="preview" tabindex="0">{@text}</pre>
+  <footer>
+    <p class="muted">"For a mailing list or a commit message."</p>
+    <button on.click={download("txt", "text/plain", @text)}>"Download text"</button>
+    <button class="primary" on.click={await copy_text(@text, "the figures")}>"Copy"</button>
   </footer>
 }
 

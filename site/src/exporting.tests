@@ -34,3 +34,15 @@ test "an empty sketch can't be exported" {
   tab.type("Sketch", "")
   expect tab.is_disabled("Export")
 }
+
+test "the plain text that's shown is what's copied and saved" {
+  tab = open_tab("/")
+  tab.click("Export")
+  tab.click("Plain text")
+  expect tab.has_text(css("pre"), "Step 2: a->next = new [broken]")
+  tab.click("Download text")
+  tab.click("Copy")
+  expect becomes_true(1s, () => tab.is_visible("Copied the figures."))
+  expect tab.copied() == tab.downloads()[0].text()
+  expect tab.downloads()[0].text().contains("Step 2: a->next = new [broken]\n")
+}
