@@ -64,7 +64,8 @@ fn wrong_way_back(memory: Memory, start: Value, field: Str, back: Str) -> Text? 
 
 // A sound list ends at NULL, or back at its start.
 fn ends_well(seen: Walk, start: Value) -> Bool {
-  seen.stop == some(:null) or (seen.stop == start and not seen.records.is_empty())
+  // This has to be `is`. In a browser, Stet 56 finds `== some(:null)` false when it's true.
+  seen.stop is some(:null) or (seen.stop == start and not seen.records.is_empty())
 }
 
 fn tell_walk(memory: Memory, start: Value, field: Str) -> Text {
