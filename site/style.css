@@ -27,27 +27,6 @@
   min-height: 0;
 }
 
-.bar {
-  display: flex;
-  align-items: center;
-  gap: 4px;
-  padding: 8px 14px;
-  border-bottom: 1px solid var(--border);
-}
-
-.bar h1 {
-  display: flex;
-  align-items: center;
-  gap: 8px;
-  margin: 0 auto 0 0;
-  font-size: 1.05rem;
-  white-space: nowrap;
-}
-
-.bar h1 svg {
-  color: var(--moved);
-}
-
 .writing {
   display: flex;
   flex-direction: column;

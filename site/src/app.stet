@@ -1,13 +1,12 @@
-import icons { Icon }
 import extra/panes { Pane, Panes }
 import widgets/shortcuts { Command }
 import widgets/toasts
 import widgets/tooltips
 import ./checklist { Checklist }
 import ./editor { Editor }
-import ./exporting { ExportDialog }
 import ./pad
 import ./stage { Stage }
+import ./toolbar { Toolbar }
 
 const layout = [
   Pane { label: "Sketch", size: 470, least: 300 },
@@ -29,19 +28,13 @@ fn run(shortcut: Shortcut) {
 }
 
 view Page() {
-  var is_exporting = false
   var listener = shortcuts.Listener()
 
   <div
     class="app"
     on.keydown={if @listener.press(event, commands) is some(shortcut) { run(shortcut) }}
   >
-    <header class="bar">
-      <h1><Icon name={icons.waypoints}/>"Pointer Sketchpad"</h1>
-      <button class="primary" disabled={pad.is_empty} on.click={@is_exporting = true}>
-        <Icon name={icons.download}/>"Export"
-      </button>
-    </header>
+    <Toolbar/>
     <main>
       <Panes panes={layout}>
         view pane(index) {
@@ -49,7 +42,6 @@ view Page() {
         }
       </Panes>
     </main>
-    if @is_exporting { <ExportDialog on.close={@is_exporting = false}/> }
     <toasts.ToastList/>
     <tooltips.Tooltips/>
   </div>

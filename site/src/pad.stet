@@ -1,12 +1,19 @@
 // The sketch that's open, and where in it the person is looking.
+import page
+import storage
 import extra/code_view
 import ./examples { Example }
 import ./figure { Diagram }
+import ./shelf { Saved, Shelf }
 import ./sketch { read_sketch }
 import ./story { tell }
 
-pub var text: Text = Example.insert.text
-pub var line = opening_line(Example.insert.text)
+live shelf = storage.slot("shelf", Shelf {}, on.outside_change: follow_other_tab())
+pub live own_sketches = @shelf.value.sketches.filter(sketch => sketch.is_own_work())
+
+pub var id: Text = @shelf.value.sketches.first()?.id else page.uuid()
+pub var text: Text = @shelf.value.find(@id)?.text else Example.insert.text
+pub var line = opening_line(@text)
 
 pub live diagram = Diagram(tell(read_sketch(@text)))
 pub live is_empty = @diagram.floor.boxes.is_empty()
@@ -28,6 +35,38 @@ fn opening_line(source: Str) -> Int {
   story.line_of(story.first_trouble() else 0)
 }
 
+pub fn open(sketch: Saved) {
+  @id = sketch.id
+  @text = sketch.text
+  @traced_text = none
+  go_to_line(opening_line(sketch.text))
+  save()
+}
+
+// The sketch that was open stays on the shelf.
+pub fn open_text(source: Str) {
+  same = @shelf.value.sketches.first_where(sketch => sketch.is_own_work() and sketch.text == source)
+  open(same else Saved { id: page.uuid(), text: source })
+}
+
+// Deletes the sketch that's open, and returns it.
+pub fn delete() -> Saved {
+  deleted = Saved { id: @id, text: @text }
+  @shelf.change(it => it.remove(deleted.id))
+  if @own_sketches.first() is some(next) { open(copy next) } else { open_text(Example.blank.text) }
+  deleted
+}
+
+fn save() {
+  sketch = Saved { id: @id, text: @text }
+  @shelf.change(it => it.put(sketch))
+}
+
+// Two tabs that have the same sketch open show the same text, so neither undoes the other's work.
+fn follow_other_tab() {
+  if @shelf.value.find(@id) is some(saved) { @text = saved.text }
+}
+
 pub fn put_cursor(number: Int) { @line = number }
 
 // This is for moves that aren't made in the editor, which then has to scroll.
@@ -43,5 +82,5 @@ pub fn go_to_step(index: Int) {
 // The field is here because only this file can change `text`. Of the languages that it can color,
 // Rust is the nearest that doesn't take `new` for a keyword.
 pub view TextField(marks: [code_view.Mark], ...textarea) {
-  <code_view.CodeField language="rust" marks={marks} value={edit @text} .../>
+  <code_view.CodeField language="rust" marks={marks} value={edit @text} on.input={save()} .../>
 }

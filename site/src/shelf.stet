@@ -1,0 +1,37 @@
+// The sketches that this browser keeps, with the latest first.
+import json { Json }
+import ./examples { Example }
+import ./parse { split_comment }
+
+pub data Saved { key id: Text, text: Text }
+Saved is Json
+
+pub data Shelf { sketches: List<Saved> = [] }
+Shelf is Json
+
+// Puts a sketch at the front, in place of its earlier version.
+pub fn Shelf.put(edit self, sketch: Saved) {
+  claim @sketches.first() == sketch
+
+  // Nobody's work is pushed out.
+  claim every other in old @sketches {
+    if other.id != sketch.id and other.is_own_work() { @sketches.has(other) }
+  }
+
+  @sketches.retain(other => other.id != sketch.id and other.is_own_work())
+  @sketches.insert(0, sketch)
+}
+
+pub fn Shelf.remove(edit self, id: Str) { @sketches.retain(sketch => sketch.id != id) }
+
+pub fn Shelf.find(self, id: Str) -> read Saved? { @sketches.first_where(sketch => sketch.id == id) }
+
+// A blank sketch, or an example that hasn't been changed, is only kept while it's the latest.
+pub fn Saved.is_own_work(self) -> Bool {
+  not @text.is_blank() and not Example.all.any(example => example.text == @text)
+}
+
+pub fn Saved.title(self) -> Text {
+  (code, comment) = split_comment(@text.cut('\n').0)
+  if code.is_empty() and not comment.is_empty() { comment } else { "Untitled" }
+}

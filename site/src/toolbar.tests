@@ -1,0 +1,96 @@
+import test_tabs { BrowserTab, becomes_true, css, open_tab, role, wait }
+import ./helpers { paste_sketch }
+
+with test_tabs
+
+const mine = "// Mine\nstruct node \{ next }\nnode é\nnode a"
+
+fn choose(tab: BrowserTab, item: Str) {
+  tab.click("Open")
+  tab.click(item)
+}
+
+test "an example opens at its first trouble, or else at its start" {
+  tab = open_tab("/")
+  choose(tab, "Delete under a reader")
+  expect tab.texts(css(".stage h2")) == ["a->next = LIST_POISON1"]
+  choose(tab, "Reverse a list")
+  expect tab.texts(css(".stage h2")) == ["Start"]
+  tab.reload()
+  expect tab.value("Sketch") == Example.reverse_list.text
+}
+
+test "a sketch outlasts a reload, and the opening of another" {
+  tab = open_tab("/")
+  paste_sketch(tab, mine)
+  tab.reload()
+  expect tab.value("Sketch") == mine
+  choose(tab, "Rotate a tree")
+  tab.click("Open")
+  expect tab.texts(role(:menuitemradio)) == ["Mine"]
+  tab.click("Mine")
+  expect tab.value("Sketch") == mine
+}
+
+test "an edit that the field makes itself is saved too" {
+  tab = open_tab("/")
+  paste_sketch(tab, "  node")
+  tab.press("enter")
+  tab.press("tab")
+  written = tab.value("Sketch")
+  expect written.starts_with("  node\n  ")
+  tab.reload()
+  expect tab.value("Sketch") == written
+}
+
+test "a sketch can be deleted, and brought back" {
+  tab = open_tab("/")
+  paste_sketch(tab, mine)
+  choose(tab, "Delete this sketch")
+  expect tab.value("Sketch") == Example.blank.text
+  tab.click("Undo")
+  tab.reload()
+  expect tab.value("Sketch") == mine
+}
+
+test "two tabs share a sketch that both have open, and don't disturb each other's otherwise" {
+  first = open_tab("/")
+  paste_sketch(first, mine)
+  second = open_tab("/")
+  paste_sketch(second, "{mine}, b")
+  expect becomes_true(1s, () => first.value("Sketch") == "{mine}, b")
+  choose(second, "A new sketch")
+  paste_sketch(second, "// Other")
+  wait(100ms)
+  expect first.value("Sketch") == "{mine}, b"
+  paste_sketch(first, "{mine}, c")
+  wait(100ms)
+  second.click("Open")
+  expect second.texts(role(:menuitemradio)) == ["Mine", "Other"]
+}
+
+test "a link opens the sketch elsewhere, and doesn't come back over later edits" {
+  tab = open_tab("/")
+  paste_sketch(tab, mine)
+  tab.click("Copy link")
+  expect becomes_true(1s, () => tab.is_visible("Copied a link to this sketch."))
+  fragment = (tab.copied() else "").cut('#').1 else panic("a link has a fragment")
+  other = open_tab("/#{fragment}", browser: "reviewer")
+  expect other.value("Sketch") == mine
+  paste_sketch(other, "{mine}, b")
+  other.reload()
+  expect other.value("Sketch") == "{mine}, b"
+}
+
+test "a damaged link says so" {
+  tab = open_tab("/#sketch=a")
+  expect tab.is_visible("That link has been damaged, so it couldn't be opened.")
+  expect tab.value("Sketch") == Example.insert.text
+}
+
+test "the sketch can still be edited when nothing can be saved" {
+  tab = open_tab("/")
+  tab.set_storage_full(true)
+  paste_sketch(tab, mine)
+  expect tab.value("Sketch") == mine and tab.count(css("#after .part-box")) == 1
+}
