@@ -23,6 +23,13 @@
 .summary-broken, .summary-crashed { background: var(--bad-tint); }
 .summary-unreadable { background: var(--lost-tint); }
 
+.advice {
+  min-height: 2.4rem;
+  border-bottom: 1px solid var(--border);
+  background: none;
+  font-weight: 400;
+}
+
 ul {
   max-height: 22vh;
   margin: 0;

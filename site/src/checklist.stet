@@ -1,5 +1,7 @@
 // How the story went as a whole, and how each expectation fares from step to step.
 import icons { Icon }
+import ./advice { advise }
+import ./caret { rewrite }
 import ./pad
 import ./report { summarize }
 import ./signs { Sign }
@@ -8,6 +10,7 @@ import ./story { Mark }
 import ./verdict { Verdict }
 
 pub view Checklist() {
+  live advice = advise(pad.diagram.story)
   live summary = summarize(pad.diagram.story)
 
   <section class="checklist" aria-label="Expectations">
@@ -18,6 +21,15 @@ pub view Checklist() {
         <button class="small" on.click={pad.go_to_line(line)}>"Show"</button>
       }
     </div>
+    if @advice is some(advice) {
+      <div class="summary advice">
+        <Icon name={icons.lightbulb}/>
+        <p>{advice.describe()}</p>
+        <button class="small" on.click={rewrite(advice.apply_to(pad.text), advice.to)}>
+          "Move it"
+        </button>
+      </div>
+    }
     <ul>
       for index, check in pad.diagram.story.sketch.checks key index {
         <CheckRow check={check} index={index}/>

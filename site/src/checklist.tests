@@ -16,7 +16,8 @@ test "each expectation shows how it stands at the cursor" {
 
 test "the summary leads back to the line that goes wrong" {
   tab = open_tab("/")
-  expect tab.texts(css(".summary p")) == ["Line 16 breaks “head loops by next”. Line 17 mends it."]
+  expect tab.texts(css(".summary [role=status]"))
+    == ["Line 16 breaks “head loops by next”. Line 17 mends it."]
   expect not tab.is_visible("Show")
   tab.click("Next step")
   tab.click("Show")
@@ -43,4 +44,16 @@ test "a reader stops at her goal, and the trace goes when its line does" {
   expect titles(tab, "#after .part-highlight") == ["Followed: a->next → b, b->next → head"]
   paste_sketch(tab, Example.blank.text)
   expect titles(tab, "#after .part-trail").is_empty()
+}
+
+test "taking the advice mends the sketch, and the field's Undo takes that back" {
+  tab = open_tab("/")
+  expect tab.is_visible("Moving line 16 below line 17 keeps every expectation at every step.")
+  tab.click("Move it")
+  expect tab.value("Sketch")
+    .ends_with("new->next = b\na->next = new  // Readers can now see new.\nb->prev = new\n")
+  expect tab.texts(css(".summary")) == ["✓ Every expectation holds."]
+  expect tab.texts(css(".stage hgroup")) == ["Step 3 of 4 · line 17 a->next = new"]
+  tab.press("ctrl+z")
+  expect tab.value("Sketch") == Example.insert.text and tab.is_visible("Move it")
 }

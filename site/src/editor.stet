@@ -1,7 +1,7 @@
 // The sketch's text, with a mark beside each line.
-import browser
 import icons { Icon }
 import extra/code_view
+import ./caret { catch_up, follow_caret, read_caret }
 import ./margin { Note, notes }
 import ./pad
 import ./signs { Sign }
@@ -49,32 +49,4 @@ fn top_of(line: Int) -> Int { (max(line, 1) - 1) * line_height }
 
 fn underline(text: Str, line: Int) -> code_view.Mark {
   code_view.Mark { line, start: 0, end: text.lines()[line - 1].size }
-}
-
-fn follow_caret() { document.on_selectionchange(_ => read_caret()) }
-
-fn field() -> HTMLTextAreaElement { document.element("textarea#source") }
-
-fn read_caret() {
-  if field().matches(":focus") { pad.put_cursor(caret_line()) }
-}
-
-fn caret_line() -> Int {
-  source = field()
-  caret = if source.selection_direction == :backward {
-    source.selection_start
-  } else {
-    source.selection_end
-  }
-
-  String.slice(source.value, 0, caret).count("\n") + 1
-}
-
-// The buttons move the cursor without touching the field, since that would raise a phone's
-// keyboard. So the field's own caret goes there when it next has the focus.
-fn catch_up() {
-  if caret_line() == pad.line { return }
-  lines = pad.text.lines()
-  caret = lines[..min(pad.line, lines.size)].join("\n").utf16_size()
-  field().set_selection_range(caret, caret)
 }

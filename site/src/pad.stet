@@ -57,6 +57,11 @@ pub fn delete() -> Saved {
   deleted
 }
 
+pub fn set_text(source: Str) {
+  @text = source
+  save()
+}
+
 fn save() {
   sketch = Saved { id: @id, text: @text }
   @shelf.change(it => it.put(sketch))

@@ -1,0 +1,27 @@
+import ./examples { Example }
+import ./helpers { Move, sketch_of }
+import ./sketch { read_sketch }
+
+fn advice_for(text: Str) -> Advice? { advise(tell(read_sketch(text))) }
+
+expect advice_for(Example.insert.text) == Advice { from: 16, to: 17 }
+expect advice_for(Example.free.text) == Advice { from: 14, to: 15 }
+expect advice_for(Example.rotate.text) is none
+expect advice_for(Example.insert.text + "oops") is none
+
+test "a move that would change the outcome isn't advised" {
+  // Swapping the two steps would keep b, but would leave p pointing at it.
+  expect advice_for("{Example.blank.text}root p = NULL\na->next = NULL\np = a->next\n") is none
+}
+
+expect Advice { from: 1, to: 3 }.apply_to("a\n\nb\nc\n") == "\nb\na\nc\n"
+expect Advice { from: 3, to: 1 }.apply_to("a\n\nb\nc\n") == "b\na\n\nc\n"
+
+test "taking the advice leaves a sketch with no trouble" (moves: List<Move>) {
+  text = sketch_of(moves)
+  before = tell(read_sketch(text))
+  advice = advise(before) else return
+  after = tell(read_sketch(advice.apply_to(text)))
+  expect after.first_trouble() is none and after.sketch.mistakes.is_empty()
+  expect before.last().crash is not none or after.last().memory == before.last().memory
+}
