@@ -3,6 +3,7 @@
   width: 100%;
   height: 100%;
   margin-inline: auto;
+  overflow: visible;
   user-select: none;
 }
 

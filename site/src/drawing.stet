@@ -5,7 +5,7 @@ import ./shapes { Part, font, to_pixels }
 // A small figure is enlarged to fill its place, but only this far.
 const largest_percent = 160
 
-pub view Drawing(frame: Rect, parts: [Part], label: Str) {
+pub view Drawing(frame: Rect, parts: [Part], label: Str, children: view()) {
   live area = to_pixels(frame)
 
   <svg
@@ -18,6 +18,7 @@ pub view Drawing(frame: Rect, parts: [Part], label: Str) {
     aria-label={label}
   >
     for part in parts key part.title { <DrawnPart part={part}/> }
+    children()
   </svg>
 }
 

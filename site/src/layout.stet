@@ -1,7 +1,7 @@
 // Gives each cell of a story one box, which it keeps at every step. A box's place depends only on
 // what came before it, so writing another step moves nothing that's already drawn.
 import ./floor { Floor }
-import ./grid { Rect, bounds_of }
+import ./grid { Point, Rect, bounds_of }
 import ./memory { Cell, Memory }
 import ./story { Story }
 
@@ -15,8 +15,14 @@ pub const row_height = 2
 
 pub fn lay_out(story: Story) -> Floor {
   var floor = Floor()
+  for id, cell in story.last().memory.cells {
+    if story.sketch.pins.get(cell.name) is some(corner) {
+      floor.place(id, size_of(cell).moved_to(corner))
+    }
+  }
+
   place_rows(edit floor, story.sketch.start, story.sketch.rows)
-  records = bounds_of(floor.boxes.values())
+  records = bounds_of(story.sketch.rows.flat_map(row => row.map(id => floor.box(id))))
   for snapshot in story.snapshots {
     for id, cell in snapshot.memory.cells {
       if floor.boxes.has(id) { continue }
@@ -25,6 +31,18 @@ pub fn lay_out(story: Story) -> Floor {
   }
 
   floor
+}
+
+// Where a box would land if it were dragged by `offset`, with the others staying put.
+pub fn landing(floor: Floor, id: Int, offset: Point) -> Rect {
+  var others = Floor()
+  for other, box in floor.boxes {
+    if other != id { others.place(other, box) }
+  }
+
+  box = floor.box(id)
+  others.place(id, box.moved_to(box.corner().plus(offset)))
+  others.box(id)
 }
 
 // Each row is centered, so that rows of one, two and three records look like a tree.

@@ -1,13 +1,16 @@
 // Reads one line of a sketch. It accepts the kernel's own spellings wherever they mean the same.
 import scan { Scanner }
 import ./parse_expectation { parse_expectation }
+import ./pins { parse_pin }
 import ./syntax { Expression, Path, Record, Root, Source, Statement, Struct, Unreadable, Update }
 import ./words { constant_named, eat_keyword, eat_word, parse_list, parse_name, refuse, skip }
 
 // Returns a line's code and its comment, each without the space or the marks around it.
 pub fn split_comment(line: Str) -> (Str, Str) {
-  starts = ["//", "/*", "#"].filter_map(mark => line.bytes.find_bytes(mark))
-  start = starts.min() else line.size
+  // A # needs a space before it, since an allocated record has a name such as node#1.
+  hash = " {line}".replace("\t", " ").bytes.find_bytes(" #")
+  starts = [line.bytes.find_bytes("//"), line.bytes.find_bytes("/*"), hash]
+  start = starts.filter_map(found => found).min() else line.size
   comment = line[start..].trim_start_chars(ascii_set("/*#")).trim().trim_suffix("*/")
   (line[..start].trim(), comment.trim())
 }
@@ -37,6 +40,7 @@ fn parse_statement(edit input: Scanner) -> Statement {
     "struct" => parse_after_struct(edit input)
     "root" => :roots(parse_list(edit input, rest => parse_root(edit rest)))
     "expect" => :expectation(parse_expectation(edit input))
+    "place" => :pins(parse_list(edit input, rest => parse_pin(edit rest)))
     "let" => :update(parse_local(edit input))
     else => :records(parse_list(edit input, rest => parse_record(edit rest, word)))
   }

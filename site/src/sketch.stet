@@ -1,6 +1,7 @@
 // Reads a whole sketch. Its declarations make the starting memory, wherever they stand, and its
 // updates are the steps. What can't be read is left out, and listed as a mistake.
 import ./declarations { declare }
+import ./grid { Point }
 import ./memory { Memory }
 import ./parse { parse_line, split_comment }
 import ./scope { Scope }
@@ -22,6 +23,8 @@ pub data Sketch {
   start: Memory = Memory(),
   // The declared records, in a row for each paragraph of the text.
   rows: List<List<Int>> = [],
+  // The corners that `place` lines give to boxes, by name.
+  pins: Map<Text, Point> = Map(),
   steps: List<Step> = [],
   checks: List<Check> = [],
   mistakes: List<Mistake> = [],
@@ -33,6 +36,10 @@ pub fn read_sketch(text: Str) -> Sketch {
   if lines.first() is some(first) and first.code.is_empty() { sketch.title = first.comment }
   declare(edit sketch, lines)
   sketch.rows = find_rows(lines, sketch.start)
+  for line in lines {
+    :pins(pins) = line.statement else continue
+    for pin in pins { sketch.pins[pin.name] = pin.corner }
+  }
 
   // The steps come first, so that an expectation can name a pointer that one of them declares.
   var scope = Scope(sketch.structs, sketch.start)

@@ -35,50 +35,6 @@ h2 {
   font-size: 0.8rem;
 }
 
-.figures {
-  display: flex;
-  flex: 1;
-  gap: 10px;
-  min-height: 0;
-}
-
-.figures.stacked {
-  flex-direction: column;
-}
-
-.hint {
-  display: grid;
-  place-items: center;
-  border-style: dashed;
-  background: none;
-  color: var(--muted-foreground);
-  text-align: center;
-}
-
-:where(figure, .hint) {
-  position: relative;
-  flex: 1;
-  min-width: 0;
-  min-height: 0;
-  margin: 0;
-  padding: 14px 2px 6px;
-  border: 1px solid var(--border);
-  border-radius: 10px;
-  background: var(--paper);
-}
-
-figcaption {
-  position: absolute;
-  top: 8px;
-  left: 12px;
-  margin: 0;
-  color: var(--muted-foreground);
-  font-size: 0.7rem;
-  font-weight: 600;
-  letter-spacing: 0.06em;
-  text-transform: uppercase;
-}
-
 .empty {
   flex: 1;
 }

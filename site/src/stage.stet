@@ -1,12 +1,9 @@
 // The figure for the step at the cursor, with what that step did and what's wrong after it.
 import icons { Icon }
-import ./drawing { Drawing }
+import ./figures { Figures }
 import ./filmstrip { Filmstrip }
 import ./pad
-import ./picture { draw }
 import ./report { Finding, describe_change, findings }
-import ./story { Snapshot }
-import ./trail { Trail, broken_trail, trail_of }
 
 pub view Stage() {
   var shows_before = true
@@ -68,47 +65,6 @@ view StepButtons() {
       <Icon name={icons.chevron_right}/>
     </button>
   </div>
-}
-
-// The place for the earlier figure is kept at the start too, or the boxes would jump at step 1.
-view Figures(shows_before: Bool) {
-  live before = pad.diagram.story.snapshots[max(pad.step - 1, 0)]
-  live after = pad.diagram.story.snapshots[pad.step]
-  live frame = pad.diagram.frame
-
-  <div class="figures" class.stacked={@frame.width > 3 * @frame.height}>
-    if shows_before and pad.step > 0 {
-      <figure id="before">
-        <figcaption>"Before"</figcaption>
-        <Drawing
-          frame={@frame}
-          parts={draw(pad.diagram.figure(@before).at_rest(), trail: trail_at(@before))}
-          label="Before the step"
-        />
-      </figure>
-    } else if shows_before {
-      <p class="hint">"Put the cursor on an update to see it before and after."</p>
-    }
-    <figure id="after">
-      <figcaption>
-        if pad.step > 0 { "After" } else { "Start" }
-      </figcaption>
-      <Drawing
-        frame={@frame}
-        parts={draw(pad.diagram.figure(@after), trail: trail_at(@after))}
-        label="At the cursor"
-      />
-    </figure>
-  </div>
-}
-
-fn trail_at(snapshot: Snapshot) -> Trail? {
-  sketch = pad.diagram.story.sketch
-  if pad.traced is some(check) {
-    trail_of(sketch, snapshot, check)
-  } else {
-    broken_trail(sketch, snapshot)
-  }
 }
 
 view Empty() {

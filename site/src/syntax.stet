@@ -1,4 +1,5 @@
 // What one line of a sketch can say.
+import ./grid { Point }
 import ./memory { Value }
 
 // A name and the fields that are followed from it, as in `a->next->prev`.
@@ -18,6 +19,9 @@ pub data Record { name: Text, struct_name: Text, values: List<(Text, Expression)
 // With a target, a root is a named pointer. With none, it's a record that's always within reach.
 pub data Root { name: Text, target: Expression? }
 
+// Where the top left corner of a box is to go.
+pub data Pin { name: Text, corner: Point }
+
 // In each rule that has a `field`, a reader starts at `from` and follows that field.
 pub type Rule =
   | loops(from: Path, field: Text)
@@ -36,6 +40,7 @@ pub type Statement =
   | struct(Struct)
   | records(List<Record>)
   | roots(List<Root>)
+  | pins(List<Pin>)
   | update(Update)
   | expectation(Expectation)
 

@@ -1,0 +1,49 @@
+import test_tabs { BrowserTab, css, open_tab }
+import ./examples { Example }
+
+with test_tabs
+
+const drawing = "#after svg.drawing"
+
+// The box of `new` is at (-6, 12) on the grid, which is (-54, 144) in the drawing.
+fn pick_up_new(tab: BrowserTab) {
+  tab.point_at(css(drawing), 0.0, 156.0)
+  tab.pointer_down()
+}
+
+test "dropping a box pins it, and leaves the cursor where it was" {
+  tab = open_tab("/")
+  pick_up_new(tab)
+  tab.point_at(css(drawing), 90.0, 180.0)
+  expect tab.attribute(css(".landing"), "x") == "36" and tab.value("Sketch") == Example.insert.text
+  tab.pointer_up()
+  expect tab.value("Sketch") == "{Example.insert.text}\nplace new 4 14\n"
+  expect tab.attribute(css("[data-box=new]"), "x") == "36" and tab.count(css(".landing")) == 0
+  expect tab.texts(css(".stage h2")) == ["a->next = new"]
+  tab.press("right")
+  expect tab.texts(css(".stage h2")) == ["new->next = b"]
+  tab.reload()
+  expect tab.attribute(css("[data-box=new]"), "y") == "168"
+}
+
+test "a box that's dropped on another lands beside it" {
+  tab = open_tab("/")
+  pick_up_new(tab)
+  tab.point_at(css(drawing), 0.0, 36.0)
+  tab.pointer_up()
+  expect tab.value("Sketch").ends_with("place new -6 10\n")
+}
+
+test "a click, or a drag that's called off, changes nothing" {
+  tab = open_tab("/")
+  pick_up_new(tab)
+  tab.pointer_up()
+  pick_up_new(tab)
+  tab.point_at(css(drawing), 90.0, 180.0)
+  tab.press("escape")
+  tab.pointer_up()
+  tab.finger_down(css(drawing), 0.0, 156.0)
+  tab.finger_move(css(drawing), 90.0, 180.0)
+  tab.cancel_touch()
+  expect tab.value("Sketch") == Example.insert.text and tab.count(css(".landing")) == 0
+}

@@ -1,0 +1,32 @@
+import ./examples { Example }
+import ./layout { lay_out }
+import ./sketch { read_sketch }
+import ./story { tell }
+
+fn pinned(text: Str, name: Str) -> Text {
+  with_pin(text, Pin { name, corner: Point { x: -8, y: 20 } })
+}
+
+test "a pin is added to the last place line, or to a new one" {
+  expect pinned("node a", "a") == "node a\n\nplace a -8 20\n"
+  expect pinned("place a 1 2, b 3 4 // Mine\nnode a", "a") == "place b 3 4, a -8 20 // Mine\nnode a"
+  expect pinned("place a 1 2\nplace b 3 4\nplace ?", "a")
+    == "place a 1 2\nplace b 3 4, a -8 20\nplace ?"
+}
+
+test "a pinned box goes where it's told, even one that a step allocates" {
+  story = tell(read_sketch(pinned(Example.push.text, "item#1")))
+  expect story.sketch.mistakes.is_empty()
+  expect lay_out(story).box(4).corner() == Point { x: -8, y: 20 }
+}
+
+test "two boxes that are pinned to one spot don't overlap" {
+  floor = lay_out(tell(read_sketch("{Example.blank.text}place a 0 0, b 0 0, gone 5 5")))
+  expect floor.box(0).corner() == Point { x: 0, y: 0 }
+    and floor.box(1).corner() == Point { x: 16, y: 0 }
+}
+
+test "a spot that's too far out is refused" {
+  expect read_sketch("place a 0 -151").mistakes[0].message
+    == "Expected a number from -150 to 150, but found “-151”."
+}
