@@ -41,3 +41,16 @@ figcaption {
   letter-spacing: 0.06em;
   text-transform: uppercase;
 }
+
+/* One set of zoom buttons serves both figures. */
+#before :global(button) {
+  display: none;
+}
+
+#after :global(button) {
+  width: 26px;
+  min-width: 0;
+  height: 26px;
+  min-height: 0;
+  padding: 0;
+}

@@ -1,4 +1,5 @@
 // The large figures, before and after the step at the cursor.
+import extra/zoomable { Zoomable }
 import ./drawing { Drawing }
 import ./handles { Handle }
 import ./pad
@@ -6,9 +7,18 @@ import ./picture { draw }
 import ./story { Snapshot }
 import ./trail { Trail, broken_trail, trail_of }
 
+// The two figures are zoomed together, so that they can still be compared.
+var zoom = zoomable.Zoom.new()
+
 // The place for the earlier figure is kept at the start too, or the boxes would jump at step 1.
 pub view Figures(shows_before: Bool) {
   live snapshots = pad.diagram.story.snapshots
+
+  task show_all_of_a_new_sketch {
+    restart on pad.id
+
+    @zoom = zoomable.Zoom.new()
+  }
 
   <div class="figures" class.stacked={pad.diagram.frame.width > 3 * pad.diagram.frame.height}>
     if shows_before and pad.step > 0 {
@@ -25,7 +35,9 @@ view Before(snapshot: Snapshot) {
 
   <figure id="before">
     <figcaption>"Before"</figcaption>
-    <Drawing frame={pad.diagram.frame} parts={@parts} label="The records before this step"/>
+    <Lens label="Before">
+      <Drawing frame={pad.diagram.frame} parts={@parts} label="The records before this step"/>
+    </Lens>
   </figure>
 }
 
@@ -37,10 +49,26 @@ view After(snapshot: Snapshot) {
     <figcaption>
       if snapshot.step is none { "Start" } else { "After" }
     </figcaption>
-    <Drawing frame={pad.diagram.frame} parts={@parts} label="The records at the cursor">
-      for box in @figure.boxes key box.id { <Handle box={box}/> }
-    </Drawing>
+    <Lens label="After">
+      <Drawing frame={pad.diagram.frame} parts={@parts} label="The records at the cursor">
+        for box in @figure.boxes key box.id { <Handle box={box}/> }
+      </Drawing>
+    </Lens>
   </figure>
+}
+
+// While it isn't zoomed in, a swipe goes to the next step or the previous one.
+view Lens(label: Str, children: view()) {
+  <Zoomable
+    label={label}
+    fills={true}
+    zoom={edit @zoom}
+    index={pad.step}
+    count={pad.step_count + 1}
+    on.swipe={pad.go_to_step(value)}
+  >
+    children()
+  </Zoomable>
 }
 
 fn trail_at(snapshot: Snapshot) -> Trail? {
