@@ -16,3 +16,5 @@ let pivot = x->right
 x->right = pivot->left
 pivot->left = x
 top = pivot
+
+place b -7 24, c 13 24, pivot 20 4

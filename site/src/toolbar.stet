@@ -1,4 +1,4 @@
-// The bar along the top: opening, sharing and exporting.
+// The bar along the top: opening, help, sharing and exporting.
 import browser
 import icons { Icon }
 import router
@@ -7,11 +7,13 @@ import widgets/toasts
 import ./copying { copy_text }
 import ./examples { Example }
 import ./exporting { ExportDialog }
+import ./help { Help }
 import ./link { fragment_for, is_sketch_link, sketch_in }
 import ./pad
 
 pub view Toolbar() {
   var is_exporting = false
+  var shows_help = false
 
   task open_link {
     restart on router.fragment()
@@ -29,6 +31,9 @@ pub view Toolbar() {
   <header class="bar">
     <h1><Icon name={icons.waypoints}/><span>"Pointer Sketchpad"</span></h1>
     <SketchMenu/>
+    <button class="ghost" aria-label="Syntax" on.click={@shows_help = true}>
+      <Icon name={icons.book_open}/><span class="wide-only">"Syntax"</span>
+    </button>
     <button
       class="ghost"
       aria-label="Copy link"
@@ -41,6 +46,7 @@ pub view Toolbar() {
       <Icon name={icons.download}/>"Export"
     </button>
   </header>
+  if @shows_help { <Help on.close={@shows_help = false}/> }
   if @is_exporting { <ExportDialog on.close={@is_exporting = false}/> }
 }
 

@@ -1,0 +1,14 @@
+import test_tabs { css, open_tab }
+import ./sketch { read_sketch }
+
+test "the forms in the help make a sketch with no mistakes" {
+  expect read_sketch(Form.all.map(form => form.code).join("\n")).mistakes.is_empty()
+}
+
+test "the help opens and closes" with test_tabs {
+  tab = open_tab("/")
+  tab.click("Syntax")
+  expect tab.is_visible("expect nothing lost") and tab.count(css("dialog")) == 1
+  tab.press("escape")
+  expect tab.count(css("dialog")) == 0
+}
