@@ -27,10 +27,16 @@
   min-height: 0;
 }
 
+.app > .stacked {
+  display: grid;
+  grid-template: minmax(17rem, 45%) minmax(15rem, 1fr) / minmax(0, 1fr);
+}
+
 .writing {
   display: flex;
   flex-direction: column;
   height: 100%;
+  min-height: 0;
 }
 
 .sign {

@@ -8,6 +8,8 @@ import ./pad
 import ./stage { Stage }
 import ./toolbar { Toolbar }
 
+const narrow = "(max-width: 839px)"
+
 const layout = [
   Pane { label: "Sketch", size: 470, least: 300 },
   Pane { label: "Preview", least: 360 },
@@ -35,14 +37,37 @@ view Page() {
     on.keydown={if @listener.press(event, commands) is some(shortcut) { run(shortcut) }}
   >
     <Toolbar/>
-    <main>
-      <Panes panes={layout}>
-        view pane(index) {
-          if index == 0 { <div class="writing"><Editor/><Checklist/></div> } else { <Stage/> }
-        }
-      </Panes>
-    </main>
+    <Workspace/>
     <toasts.ToastList/>
     <tooltips.Tooltips/>
   </div>
+}
+
+// On a phone the figure goes above the text, where the keyboard won't cover it.
+view Workspace() {
+  var is_narrow = Window.matches_media(narrow)
+
+  task follow_width {
+    loop {
+      await Window.wait_for(["resize"])
+      @is_narrow = Window.matches_media(narrow)
+    }
+  }
+
+  <main class.stacked={@is_narrow}>
+    if @is_narrow {
+      <Stage/>
+      <Writing/>
+    } else {
+      <Panes panes={layout}>
+        view pane(index) {
+          if index == 0 { <Writing/> } else { <Stage/> }
+        }
+      </Panes>
+    }
+  </main>
+}
+
+view Writing() {
+  <div class="writing"><Editor/><Checklist/></div>
 }

@@ -80,3 +80,20 @@ test "an empty sketch says how to begin, and a mistake is marked" {
   tab.type("Sketch", "// é\nnode é")
   expect tab.is_visible("Line 2: Expected an = or a record's name, but found “é”.")
 }
+
+test "the page fits a phone, with the figure above the text" {
+  tab = open_tab("/")
+  tab.resize(360, 740)
+  wait(100ms)
+  expect not tab.overflows_horizontally(css("html"))
+  figure = tab.bounding_box(css("#after"))
+  expect figure.height > 140.0 and figure.y + figure.height < tab.bounding_box(css(".editor")).y
+  tab.press_in("Sketch", "down")
+  wait(100ms)
+  expect tab.texts(css(".stage h2")) == ["new->next = b"]
+}
+
+test "nothing that a person might do at random breaks the page" {
+  set_time_limit(120s)
+  open_tab("/").run_random_steps(60)
+}

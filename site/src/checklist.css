@@ -80,3 +80,16 @@ li {
   flex: none;
   width: 28px;
 }
+
+/* On a phone this is kept short, so that there's room left to write. */
+@media (max-width: 839px) {
+  .summary {
+    min-height: 2.4rem;
+    font-size: 0.85rem;
+  }
+
+  ul {
+    max-height: 4.2rem;
+    padding-block: 0;
+  }
+}

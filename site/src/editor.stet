@@ -14,7 +14,7 @@ pub view Editor() {
 
   <div class="editor" on.mount={follow_caret()}>
     <div class="sheet">
-      <div id="cursor-line" class="cursor-line" style.top="{top_of(pad.line)}px"></div>
+      <div id="cursor-line" on.mount={Window.scroll_into_view("cursor-line")} class="cursor-line" style.top="{top_of(pad.line)}px"></div>
       <ol class="margin" aria-label="Marks">
         for note in notes(pad.diagram.story) { <MarginNote note={note}/> }
       </ol>

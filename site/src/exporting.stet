@@ -70,6 +70,7 @@ view PictureExport() {
       role="img"
       aria-label="The strip of figures"
       style.width="{@strip.width}px"
+      style.min-width="{@strip.width / 2}px"
     ></canvas>
   </div>
   <footer>

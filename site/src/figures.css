@@ -54,3 +54,10 @@ figcaption {
   min-height: 0;
   padding: 0;
 }
+
+/* There's only room for one figure. */
+@container stage (width < 520px) {
+  #before, .hint {
+    display: none;
+  }
+}

@@ -1,4 +1,5 @@
 .stage {
+  container: stage / size;
   display: flex;
   flex-direction: column;
   gap: 10px;
@@ -63,4 +64,21 @@ h2 {
 .findings :global(svg) {
   flex: none;
   height: 1.35rem;
+}
+
+@container stage (width < 520px) {
+  .segmented {
+    display: none;
+  }
+}
+
+@container stage (height < 520px) {
+  .findings {
+    height: 4.05rem;
+    font-size: 0.85rem;
+  }
+
+  .stage > :global(nav) {
+    display: none !important;
+  }
 }

@@ -42,8 +42,8 @@ pub view Toolbar() {
     >
       <Icon name={icons.link}/><span class="wide-only">"Copy link"</span>
     </button>
-    <button class="primary" disabled={pad.is_empty} on.click={@is_exporting = true}>
-      <Icon name={icons.download}/>"Export"
+    <button class="primary" aria-label="Export" disabled={pad.is_empty} on.click={@is_exporting = true}>
+      <Icon name={icons.download}/><span class="wide-only">"Export"</span>
     </button>
   </header>
   if @shows_help { <Help on.close={@shows_help = false}/> }
