@@ -97,3 +97,19 @@ test "nothing that a person might do at random breaks the page" {
   set_time_limit(120s)
   open_tab("/").run_random_steps(60)
 }
+
+test "the largest sketch, tangled and spread as far as it goes, is still drawn" {
+  set_time_limit(120s)
+  var lines: List<Text> = [`struct node { next, prev, up }`, "root r0", "expect r0 loops"]
+  for i in 0..40 {
+    lines.push("node r{i} \{ next = r{(i + 1) % 40}, prev = r{i * 7 % 40}, up = r{i * 11 % 40} }")
+  }
+
+  lines.push("place r0 -150 -150, r1 150 150, r2 150 -150, r3 -150 150")
+  for i in 0..79 { lines.push("r{i % 40}->up = r{(i * i + 3) % 40}") }
+  lines.push("r37->next = r36")
+  tab = open_tab("/")
+  paste_sketch(tab, lines.join("\n"))
+  expect tab.count(css("#after .part-box")) == 40 and tab.count(css("#after .part-arrow")) == 119
+  expect tab.has_text(css(".findings"), "r36 → r37 → r36, and round forever.")
+}

@@ -5,16 +5,21 @@ import ./caret { catch_up, follow_caret, read_caret }
 import ./margin { Note, notes }
 import ./pad
 import ./signs { Sign }
+import ./sketch { Mistake }
 
 const line_height = 20
 
 pub view Editor() {
-  live underlines =
-    pad.diagram.story.sketch.mistakes.map(mistake => underline(pad.text, mistake.line))
+  live underlines = underline(pad.text, pad.diagram.story.sketch.mistakes)
 
   <div class="editor" on.mount={follow_caret()}>
     <div class="sheet">
-      <div id="cursor-line" on.mount={Window.scroll_into_view("cursor-line")} class="cursor-line" style.top="{top_of(pad.line)}px"></div>
+      <div
+        id="cursor-line"
+        on.mount={Window.scroll_into_view("cursor-line")}
+        class="cursor-line"
+        style.top="{top_of(pad.line)}px"
+      ></div>
       <ol class="margin" aria-label="Marks">
         for note in notes(pad.diagram.story) { <MarginNote note={note}/> }
       </ol>
@@ -47,6 +52,11 @@ view MarginNote(note: Note) {
 
 fn top_of(line: Int) -> Int { (max(line, 1) - 1) * line_height }
 
-fn underline(text: Str, line: Int) -> code_view.Mark {
-  code_view.Mark { line, start: 0, end: text.lines()[line - 1].size }
+fn underline(text: Str, mistakes: [Mistake]) -> List<code_view.Mark> {
+  lines = text.lines()
+  mistakes.map(mistake => code_view.Mark {
+    line: mistake.line,
+    start: 0,
+    end: lines[mistake.line - 1].size,
+  })
 }

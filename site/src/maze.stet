@@ -23,17 +23,25 @@ const margin = 6
 // and how much that's disliked.
 pub data Door { at: Point, heading: Heading, cost: Int = 0 }
 
-// The lists have an item for each point of `area`, row by row.
-pub type Maze { area: Rect, is_wall: List<Bool> }
-data Traffic { goes_across: List<Bool>, goes_down: List<Bool> }
+// The first and last snapshots that show an arrow. Arrows that never meet may share a lane.
+pub data Lifetime { first: Int, last: Int }
 
-// A way of getting to a point. `parent` is a position among the trails that have been settled.
-data Trail {
+// The search takes care over `patience` points. After that it hurries to the goal, however
+// untidily.
+pub data Request { exits: List<Door>, entries: List<Door>, lifetime: Lifetime, patience: Int }
+
+// `is_wall` has an item for each point of `area`, row by row. `traffic` says when each lane is
+// used.
+pub type Maze { area: Rect, is_wall: List<Bool>, traffic: Map<Int, List<Lifetime>> = Map() }
+
+// A way of getting to a point. `remaining` is the least that the rest of the way can cost, and
+// `parent` is a position among the attempts that have been settled.
+data Attempt {
   at: Point,
   heading: Heading,
   cost: Int,
-  estimate: Int,
-  parent: Int?,
+  remaining: Int = 0,
+  parent: Int? = none,
   has_arrived: Bool = false,
 }
 
@@ -50,124 +58,150 @@ pub fn Maze.new(boxes: [Rect]) -> Maze {
   maze
 }
 
-// Returns each point of the path, from one of the exits to one of the entries. `others` are the
-// paths that it shares the picture with.
-pub fn Maze.find_path(self, exits: [Door], entries: [Door], others: [List<Point>]) -> List<Point> {
-  traffic = @traffic_of(others)
-  goal = bounds_of(entries.map(door => door.at.plus(door.heading.step, times: -stub).as_rect()))
-  var open = Heap<Trail>()
-  for door in exits {
-    start = Trail { at: door.at, heading: door.heading, cost: door.cost, estimate: 0, parent: none }
-    open.push(@advance(start, door.heading, stub, traffic, goal), is_cheaper)
-  }
-
-  var settled = List<Trail>()
-  var is_settled = List.filled(@is_wall.size * 4, false)
-  while open.pop(is_cheaper) is some(trail) {
-    if trail.has_arrived { return points_of(trail, settled) }
-    state = @index_of(trail.at) * 4 + Int(trail.heading)
-    if is_settled[state] { continue }
-    is_settled[state] = true
-    here = Trail { ..trail, parent: settled.size }
-    settled.push(trail)
-
-    for heading in Heading.all {
-      if @can_go(trail, heading) {
-        open.push(@advance(here, heading, 1, traffic, goal), is_cheaper)
+// Returns each point of a path from an exit to an entry. Later paths will keep off it.
+pub fn Maze.add_path(edit self, request: Request) -> List<Point> {
+  path = @search(request)
+  for index, point in path {
+    neighbors = path[max(index - 1, 0)..min(index + 2, path.size)]
+    for is_level in [true, false] {
+      if neighbors.any(other => other != point and (other.y == point.y) == is_level) {
+        @traffic.get_or_insert(@lane_at(point, is_level), []).push(request.lifetime)
       }
     }
+  }
 
-    if not goal.has(trail.at) { continue }
-    for door in entries {
-      if trail.at.plus(door.heading.step, times: stub) != door.at { continue }
-      last = @advance(here, door.heading, stub, traffic, goal)
-      cost = last.cost + door.cost
-      open.push(Trail { ..last, cost, estimate: cost, has_arrived: true }, is_cheaper)
+  path
+}
+
+fn Maze.search(self, request: Request) -> List<Point> {
+  goal = bounds_of(request.entries.map(door => door.approach().as_rect()))
+  starts = request.exits.map(door => {
+    @advance(
+      Attempt { at: door.at, heading: door.heading, cost: door.cost },
+      door.heading,
+      stub,
+      request,
+      goal,
+    )
+  })
+
+  var open = Heap.of(starts, is_cheaper)
+  var settled = List<Attempt>()
+  var seen = Set<Int>()
+  while open.pop((a, b) => comes_first(a, b, settled.size > request.patience)) is some(attempt) {
+    if attempt.has_arrived { return points_of(attempt, settled) }
+    state = @index_of(attempt.at) * Heading.all.size + Int(attempt.heading)
+    if seen.has(state) { continue }
+    seen.add(state)
+    for next in @moves_from(Attempt { ..attempt, parent: settled.size }, request, goal) {
+      open.push(next, (a, b) => comes_first(a, b, settled.size > request.patience))
     }
+
+    if settled.size == request.patience { open = Heap.of(open.into_list(), is_nearer) }
+    settled.push(attempt)
   }
 
   panic("the floor leaves a lane round every box")
 }
 
-fn is_cheaper(a: Trail, b: Trail) -> Bool {
-  a.estimate < b.estimate or (a.estimate == b.estimate and a.cost > b.cost)
+fn comes_first(a: Attempt, b: Attempt, is_hurried: Bool) -> Bool {
+  if is_hurried { is_nearer(a, b) } else { is_cheaper(a, b) }
+}
+
+fn is_cheaper(a: Attempt, b: Attempt) -> Bool {
+  lead = b.cost + b.remaining - (a.cost + a.remaining)
+  lead > 0 or (lead == 0 and a.remaining < b.remaining)
+}
+
+fn is_nearer(a: Attempt, b: Attempt) -> Bool {
+  if a.has_arrived != b.has_arrived { return a.has_arrived }
+  a.remaining < b.remaining or (a.remaining == b.remaining and a.cost < b.cost)
+}
+
+fn Maze.moves_from(self, here: Attempt, request: Request, goal: Rect) -> List<Attempt> {
+  var moves = List<Attempt>()
+  for heading in Heading.all {
+    next = here.at.plus(heading.step)
+    if heading == here.heading.opposite() or not @area.has(next) or @is_wall[@index_of(next)] {
+      continue
+    }
+
+    moves.push(@advance(here, heading, 1, request, goal))
+  }
+
+  if here.remaining > 0 { return moves }
+  for door in request.entries {
+    if door.approach() != here.at { continue }
+    last = @advance(here, door.heading, stub, request, goal)
+    moves.push(Attempt { ..last, cost: last.cost + door.cost, has_arrived: true })
+  }
+
+  moves
+}
+
+fn Maze.advance(
+  self,
+  from: Attempt,
+  heading: Heading,
+  distance: Int,
+  request: Request,
+  goal: Rect,
+) -> Attempt {
+  is_level = heading.step.y == 0
+  var cost = from.cost
+  if heading != from.heading {
+    // A turn on top of another arrow would look like a junction.
+    is_taken = @is_used(from.at, is_level, request.lifetime)
+    cost += if is_taken or heading == from.heading.opposite() { overlap_cost } else { turn_cost }
+  }
+
+  var at = from.at
+  for _ in 0..distance {
+    at = at.plus(heading.step)
+    cost += heading.cost
+    if @is_used(at, is_level, request.lifetime) { cost += overlap_cost }
+    if @is_used(at, not is_level, request.lifetime) { cost += crossing_cost }
+  }
+
+  across = max(max(goal.x - at.x, at.x - goal.right()), 0)
+  down = max(max(goal.y - at.y, at.y - goal.bottom()), 0)
+  remaining = across * Heading.east.cost + down * Heading.south.cost
+  Attempt { at, heading, cost, remaining, parent: from.parent }
+}
+
+fn Maze.is_used(self, point: Point, is_level: Bool, during: Lifetime) -> Bool {
+  users = @traffic.get(@lane_at(point, is_level)) else return false
+  users.any(user => user.first <= during.last and during.first <= user.last)
 }
 
 fn Maze.index_of(self, point: Point) -> Int {
   (point.y - @area.y) * (@area.width + 1) + point.x - @area.x
 }
 
-fn Maze.can_go(self, trail: Trail, heading: Heading) -> Bool {
-  next = trail.at.plus(heading.step)
-  heading != trail.heading.opposite() and @area.has(next) and not @is_wall[@index_of(next)]
+// Two lanes pass through each point, one level and one upright.
+fn Maze.lane_at(self, point: Point, is_level: Bool) -> Int {
+  2 * @index_of(point) + if is_level { 0 } else { 1 }
 }
 
 fn Heading.opposite(self) -> Heading { Heading.all[(Int(self) + 2) % 4] }
 
-fn Maze.advance(
-  self,
-  trail: Trail,
-  heading: Heading,
-  distance: Int,
-  traffic: Traffic,
-  goal: Rect,
-) -> Trail {
-  var cost = trail.cost
-  if heading != trail.heading {
-    // A turn on top of another arrow would look like a junction.
-    corner = @index_of(trail.at)
-    is_taken = traffic.goes_across[corner] or traffic.goes_down[corner]
-    cost += if is_taken or heading == trail.heading.opposite() { overlap_cost } else { turn_cost }
-  }
-
-  var at = trail.at
-  for _ in 0..distance {
-    at = at.plus(heading.step)
-    index = @index_of(at)
-    cost += heading.cost
-    if traffic.goes_across[index] {
-      cost += if heading.step.y == 0 { overlap_cost } else { crossing_cost }
-    }
-
-    if traffic.goes_down[index] {
-      cost += if heading.step.x == 0 { overlap_cost } else { crossing_cost }
-    }
-  }
-
-  across = max(max(goal.x - at.x, at.x - goal.right()), 0)
-  down = max(max(goal.y - at.y, at.y - goal.bottom()), 0)
-  estimate = cost + across * Heading.east.cost + down * Heading.south.cost
-  Trail { at, heading, cost, estimate, parent: trail.parent }
-}
-
-fn Maze.traffic_of(self, paths: [List<Point>]) -> Traffic {
-  var traffic = Traffic {
-    goes_across: List.filled(@is_wall.size, false),
-    goes_down: List.filled(@is_wall.size, false),
-  }
-
-  for path in paths {
-    for i in 1..path.size {
-      edit lane = if path[i].y == path[i - 1].y { traffic.goes_across } else { traffic.goes_down }
-      lane[@index_of(path[i - 1])] = true
-      lane[@index_of(path[i])] = true
-    }
-  }
-
-  traffic
-}
+// Where an arrow starts its last straight run to this entry.
+fn Door.approach(self) -> Point { @at.plus(@heading.step, times: -stub) }
 
 // The first and last moves are stubs, and those between are single steps.
-fn points_of(last: Trail, settled: [Trail]) -> List<Point> {
+fn points_of(last: Attempt, settled: [Attempt]) -> List<Point> {
   var points = List<Point>()
-  var trail = last
+  var attempt = last
   loop {
-    distance = if trail.has_arrived or trail.parent is none { stub } else { 1 }
-    for back in 0..distance { points.push(trail.at.plus(trail.heading.step, times: -back)) }
-    parent = trail.parent else break
-    trail = settled[parent]
+    distance = if attempt.has_arrived or attempt.parent is none { stub } else { 1 }
+    for back in 0..distance {
+      points.push(attempt.at.plus(attempt.heading.step, times: -back))
+    }
+
+    parent = attempt.parent else break
+    attempt = settled[parent]
   }
 
-  points.push(trail.at.plus(trail.heading.step, times: -stub))
+  points.push(attempt.at.plus(attempt.heading.step, times: -stub))
   points.reversed()
 }

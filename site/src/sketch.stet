@@ -10,6 +10,7 @@ import ./syntax { Expectation, Statement, Struct, Unreadable, Update }
 // The page redraws every step at each keystroke, so these are limited.
 const most_steps = 80
 const most_checks = 20
+const most_lines = 500
 
 // Lines are numbered from 1.
 pub data Line { number: Int, code: Text, comment: Text, statement: Statement }
@@ -64,6 +65,15 @@ pub fn Sketch.note_mistake(edit self, line: Int, problem: Unreadable) {
 fn read_lines(text: Str, edit mistakes: List<Mistake>) -> List<Line> {
   var lines = List<Line>()
   for index, source in text.lines() {
+    if index == most_lines {
+      mistakes.push(Mistake {
+        line: index + 1,
+        message: "Only the first {most_lines} lines are read.",
+      })
+
+      break
+    }
+
     (code, comment) = split_comment(source)
     statement = parse_line(code) catch e {
       mistakes.push(Mistake { line: index + 1, message: e.message })

@@ -43,6 +43,7 @@ test "a mistake in an update is reported on its line" {
 }
 
 test "a sketch that's too large is cut off at a line that says so" {
+  expect mistakes_in(List.filled(600, "// Hm.")) == ["501: Only the first 500 lines are read."]
   expect mistakes_in(List.filled(81, "p = b")) == ["84: A sketch can have up to 80 steps."]
   expect mistakes_in(List.filled(38, "p = kmalloc(node)"))
     == ["41: A sketch can have up to 40 records and named pointers."]

@@ -42,7 +42,12 @@ pub view Toolbar() {
     >
       <Icon name={icons.link}/><span class="wide-only">"Copy link"</span>
     </button>
-    <button class="primary" aria-label="Export" disabled={pad.is_empty} on.click={@is_exporting = true}>
+    <button
+      class="primary"
+      aria-label="Export"
+      disabled={pad.is_empty}
+      on.click={@is_exporting = true}
+    >
       <Icon name={icons.download}/><span class="wide-only">"Export"</span>
     </button>
   </header>

@@ -2,29 +2,31 @@
 import ./floor { Floor }
 import ./grid { Point, Rect }
 import ./layout { row_height }
-import ./maze { Door, Maze }
+import ./maze { Door, Lifetime, Maze, Request }
 import ./memory { Cell, Memory, Slot }
 import ./story { Story }
 
 pub data Link { slot: Slot, target: Int }
 
-// The first and last snapshots that have a link. Links that never meet may share a lane.
-data Lifetime { first: Int, last: Int }
+// The points that may be searched with care, for all the arrows together. This keeps a crowded
+// sketch from stalling the page.
+const effort = 40_000
 
 pub fn wire(story: Story, floor: Floor) -> Map<Link, List<Point>> {
   cells = story.last().memory.cells
-  maze = Maze(floor.boxes.values())
+  var maze = Maze(floor.boxes.values())
   lifetimes = find_lifetimes(story)
 
   // Early arrows go first, and short ones among those, so that they get the straightest paths.
   links = lifetimes.keys().sorted_by(link => (lifetimes[link].first, length(link, floor)))
   var paths = Map<Link, List<Point>>()
   for link in links {
-    others = paths.keys()
-      .filter(other => lifetimes[other].overlaps(lifetimes[link]))
-      .map(other => paths[other])
-    exits = exits_of(cells[link.slot.cell], floor.box(link.slot.cell), link.slot.field)
-    paths[link] = maze.find_path(exits, entries_of(floor.box(link.target)), others)
+    paths[link] = maze.add_path(Request {
+      exits: exits_of(cells[link.slot.cell], floor.box(link.slot.cell), link.slot.field),
+      entries: entries_of(floor.box(link.target)),
+      lifetime: lifetimes[link],
+      patience: effort / links.size,
+    })
   }
 
   paths
@@ -57,10 +59,6 @@ fn find_lifetimes(story: Story) -> Map<Link, Lifetime> {
   }
 
   lifetimes
-}
-
-fn Lifetime.overlaps(self, other: Lifetime) -> Bool {
-  @first <= other.last and other.first <= @last
 }
 
 fn length(link: Link, floor: Floor) -> Int {
