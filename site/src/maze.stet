@@ -23,16 +23,16 @@ const margin = 6
 // and how much that's disliked.
 pub data Door { at: Point, heading: Heading, cost: Int = 0 }
 
-// The first and last snapshots that show an arrow. Arrows that never meet may share a lane.
-pub data Lifetime { first: Int, last: Int }
+// A run of snapshots that show an arrow. Arrows that never meet may share a lane.
+pub data Span { first: Int, last: Int }
 
 // The search takes care over `patience` points. After that it hurries to the goal, however
 // untidily.
-pub data Request { exits: List<Door>, entries: List<Door>, lifetime: Lifetime, patience: Int }
+pub data Request { exits: List<Door>, entries: List<Door>, lifetime: List<Span>, patience: Int }
 
 // `is_wall` has an item for each point of `area`, row by row. `traffic` says when each lane is
 // used.
-pub type Maze { area: Rect, is_wall: List<Bool>, traffic: Map<Int, List<Lifetime>> = Map() }
+pub type Maze { area: Rect, is_wall: List<Bool>, traffic: Map<Int, List<Span>> = Map() }
 
 // A way of getting to a point. `remaining` is the least that the rest of the way can cost, and
 // `parent` is a position among the attempts that have been settled.
@@ -65,7 +65,7 @@ pub fn Maze.add_path(edit self, request: Request) -> List<Point> {
     neighbors = path[max(index - 1, 0)..min(index + 2, path.size)]
     for is_level in [true, false] {
       if neighbors.any(other => other != point and (other.y == point.y) == is_level) {
-        @traffic.get_or_insert(@lane_at(point, is_level), []).push(request.lifetime)
+        @traffic.get_or_insert(@lane_at(point, is_level), []).extend(request.lifetime)
       }
     }
   }
@@ -169,9 +169,9 @@ fn Maze.advance(
   Attempt { at, heading, cost, remaining, parent: from.parent }
 }
 
-fn Maze.is_used(self, point: Point, is_level: Bool, during: Lifetime) -> Bool {
+fn Maze.is_used(self, point: Point, is_level: Bool, during: [Span]) -> Bool {
   users = @traffic.get(@lane_at(point, is_level)) else return false
-  users.any(user => user.first <= during.last and during.first <= user.last)
+  users.any(user => during.any(span => user.first <= span.last and span.first <= user.last))
 }
 
 fn Maze.index_of(self, point: Point) -> Int {

@@ -2,7 +2,7 @@
 import ./floor { Floor }
 import ./grid { Point, Rect }
 import ./layout { row_height }
-import ./maze { Door, Lifetime, Maze, Request }
+import ./maze { Door, Maze, Request, Span }
 import ./memory { Cell, Memory, Slot }
 import ./story { Story }
 
@@ -10,7 +10,7 @@ pub data Link { slot: Slot, target: Int }
 
 // The points that may be searched with care, for all the arrows together. This keeps a crowded
 // sketch from stalling the page.
-const effort = 40_000
+const effort = 60_000
 
 pub fn wire(story: Story, floor: Floor) -> Map<Link, List<Point>> {
   cells = story.last().memory.cells
@@ -18,7 +18,7 @@ pub fn wire(story: Story, floor: Floor) -> Map<Link, List<Point>> {
   lifetimes = find_lifetimes(story)
 
   // Early arrows go first, and short ones among those, so that they get the straightest paths.
-  links = lifetimes.keys().sorted_by(link => (lifetimes[link].first, length(link, floor)))
+  links = lifetimes.keys().sorted_by(link => (lifetimes[link][0].first, length(link, floor)))
   var paths = Map<Link, List<Point>>()
   for link in links {
     paths[link] = maze.add_path(Request {
@@ -50,11 +50,16 @@ pub fn links_of(memory: Memory) -> List<Link> {
   links
 }
 
-fn find_lifetimes(story: Story) -> Map<Link, Lifetime> {
-  var lifetimes = Map<Link, Lifetime>()
+fn find_lifetimes(story: Story) -> Map<Link, List<Span>> {
+  var lifetimes = Map<Link, List<Span>>()
   for index, snapshot in story.snapshots {
     for link in links_of(snapshot.memory) {
-      lifetimes.get_or_insert(link, Lifetime { first: index, last: index }).last = index
+      edit spans = lifetimes.get_or_insert(link, [])
+      if spans.last()?.last == index - 1 {
+        spans[spans.size - 1].last = index
+      } else {
+        spans.push(Span { first: index, last: index })
+      }
     }
   }
 

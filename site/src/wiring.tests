@@ -30,21 +30,25 @@ test "an arrow runs from its own row to its target's edge, through no box" (move
   }
 }
 
-test "in the examples, no two arrows of a figure run along each other" {
-  for example in Example.all {
-    story = tell(read_sketch(example.text))
-    paths = wire(story, lay_out(story))
-    for snapshot in story.snapshots {
-      var used = Set<(Int, Int)>()
-      for link in links_of(snapshot.memory) {
-        path = paths[link]
-        for i in 1..path.size {
-          // A segment is known by its midpoint, doubled.
-          midpoint = (path[i].x + path[i - 1].x, path[i].y + path[i - 1].y)
-          expect not used.has(midpoint)
-          used.add(midpoint)
-        }
-      }
-    }
-  }
+// Two arrows of one figure that ran along each other couldn't be told apart.
+fn has_overlap(text: Str) -> Bool {
+  story = tell(read_sketch(text))
+  paths = wire(story, lay_out(story))
+  story.snapshots.any(snapshot => {
+    segments = links_of(snapshot.memory).flat_map(link => segments_of(paths[link]))
+    Set.of(segments).size < segments.size
+  })
+}
+
+// A segment is known by its midpoint, doubled.
+fn segments_of(path: [Point]) -> List<Point> {
+  List.filled_by(path.size - 1, i => path[i].plus(path[i + 1]))
+}
+
+test "in the examples, no two arrows run along each other" {
+  for example in Example.all { expect not has_overlap(example.text) }
+}
+
+test "a pointer that goes away and comes back leaves its lane free meanwhile" {
+  expect not has_overlap(sketch_of([:link(1, true, 4), :link(1, true, 0)]))
 }
