@@ -1,5 +1,6 @@
 // The dialog that exports the steps as a strip of figures.
 import browser
+import codec
 import icons { Icon }
 import widgets/dialog
 import widgets/tabs
@@ -77,7 +78,7 @@ view PictureExport() {
     <select aria-label="Arrangement" value={edit @arrangement}>
       for choice in Arrangement.all { <option value={choice.name}>{choice.label}</option> }
     </select>
-    <button on.click={await download_png()}>"Download PNG"</button>
+    <button on.click={download_png()}>"Download PNG"</button>
     <button class="primary" on.click={download("svg", "image/svg+xml", to_svg(@strip))}>
       "Download SVG"
     </button>
@@ -95,16 +96,17 @@ view TextExport() {
   </footer>
 }
 
+fn file_name(extension: Str) -> Text { "{file_stem(pad.diagram.story.sketch.title)}.{extension}" }
+
 fn download(extension: Str, content_type: Str, bytes: [u8]) {
-  name = "{file_stem(pad.diagram.story.sketch.title)}.{extension}"
-  Files.download(Files.from_bytes(name, content_type, bytes))
+  Files.download(Files.from_bytes(file_name(extension), content_type, bytes))
 }
 
+// A data address is encoded at once, where a canvas's `blob` would wait for the browser to be idle.
 fn download_png() {
-  blob = await document.element("canvas#strip").blob("image/png") else {
-    toasts.show("This browser couldn't make a PNG. Try the SVG.", kind: :error)
-    return
+  address = document.element("canvas#strip").to_data_url("image/png").as_text() else ""
+  match codec.from_base64(address.cut(',').1 else "") {
+    some(bytes) if not bytes.is_empty() => download("png", "image/png", bytes)
+    else => toasts.show("This browser couldn't make a PNG. Try the SVG.", kind: :error)
   }
-
-  download("png", "image/png", (await blob.array_buffer()).list())
 }

@@ -21,7 +21,7 @@ test "the PNG follows the arrangement, at twice its size" {
   tab.type("Arrangement", "In a column")
   wait(100ms)
   tab.click("Download PNG")
-  expect becomes_true(5s, () => tab.downloads().size == 1)
+  expect tab.downloads().size == 1
   png = tab.downloads()[0].body
   width = tab.bounding_box(css("#strip")).width
   expect png[1..4] == "PNG".bytes and F64(png.be32(16) else 0) == 2.0 * width
