@@ -11,7 +11,7 @@ import ./verdict { Verdict }
 
 pub view Checklist() {
   live advice = advise(pad.diagram.story)
-  live summary = summarize(pad.diagram.story)
+  live summary = summarize(pad.diagram.story, cursor: pad.line)
 
   <section class="checklist" aria-label="Expectations">
     <div class="summary summary-{@summary.mark.name}">

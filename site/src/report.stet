@@ -1,6 +1,7 @@
 // Puts into words what a step did, what's wrong after it, and how the whole story went.
 import ./sketch { Sketch }
 import ./story { Mark, Snapshot, Story }
+import ./verdict { tell_dangling, tell_lost }
 
 pub type Trouble = crash | broken | lost | dangling
 
@@ -42,30 +43,27 @@ pub fn findings(sketch: Sketch, snapshot: Snapshot) -> List<Finding> {
     })
   }
 
-  found + damage(snapshot)
+  // A broken "nothing lost" or "nothing dangling" has said the same already.
+  found
+    + damage(snapshot).filter(finding => not found.any(said => said.text.ends_with(finding.text)))
 }
 
 fn damage(snapshot: Snapshot) -> List<Finding> {
-  lost = snapshot.lost.map(id => snapshot.memory.cells[id].name)
-  dangling = snapshot.dangling.map(slot => snapshot.memory.slot_name(slot))
   var found = List<Finding>()
-  if not lost.is_empty() {
-    found.push(Finding { trouble: :lost, text: "No root reaches {lost.join(", ")}." })
+  if tell_lost(snapshot.memory, snapshot.lost) is some(text) {
+    found.push(Finding { trouble: :lost, text })
   }
 
-  if not dangling.is_empty() {
-    verb = if dangling.size == 1 { "points" } else { "point" }
-    found.push(Finding {
-      trouble: :dangling,
-      text: "{dangling.join(", ")} {verb} to freed memory.",
-    })
+  if tell_dangling(snapshot.memory, snapshot.dangling) is some(text) {
+    found.push(Finding { trouble: :dangling, text })
   }
 
   found
 }
 
-pub fn summarize(story: Story) -> Summary {
-  if story.sketch.mistakes.first() is some(mistake) {
+// A mistake comes before any verdict, since its line was left out. The one at `cursor` comes first.
+pub fn summarize(story: Story, cursor: Int = 0) -> Summary {
+  if story.sketch.mistakes.min_by(mistake => mistake.line != cursor) is some(mistake) {
     return Summary {
       mark: :unreadable,
       text: "Line {mistake.line} has a mistake. {mistake.message}",

@@ -40,3 +40,17 @@ test "each kind of change is described" {
     "b is freed.",
   ]
 }
+
+test "of several mistakes, the summary has the one at the cursor, or else the first" {
+  story = tell(read_sketch("oops\n\noops"))
+  expect summarize(story, cursor: 3).line == 3 and summarize(story, cursor: 2).line == 1
+}
+
+test "damage that an expectation has reported isn't repeated" {
+  story = tell(read_sketch(Example.free.text))
+  expect findings(story.sketch, story.snapshots[2]).map(finding => finding.text) == [
+    "“first reaches NULL by next” is broken. A reader goes a → b, which has been freed.",
+    "“nothing lost” is broken. No root reaches c or d.",
+    "a->next and victim point to freed memory.",
+  ]
+}

@@ -1,7 +1,7 @@
 // Decides whether an expectation holds at one moment, and says why if it doesn't.
 import ./damage { dangling_pointers, lost_records }
 import ./machine { Crash, evaluate }
-import ./memory { Memory, Value }
+import ./memory { Memory, Slot, Value }
 import ./syntax { Expression, Path, Rule }
 import ./walk { Walk, comes_back, reaches, walk }
 
@@ -34,9 +34,8 @@ fn find_fault(memory: Memory, rule: Rule) -> Text? fails Crash {
       if (value == evaluate(memory, right)) == is_equal { return none }
       "{left.text()} is {memory.value_name(value)}."
     }
-    :nothing_lost => list("Lost", lost_records(memory).map(id => memory.cells[id].name))
-    :nothing_dangling =>
-      list("Dangling", dangling_pointers(memory).map(slot => memory.slot_name(slot)))
+    :nothing_lost => tell_lost(memory, lost_records(memory))
+    :nothing_dangling => tell_dangling(memory, dangling_pointers(memory))
   }
 }
 
@@ -78,6 +77,18 @@ fn tell_walk(memory: Memory, start: Value, field: Str) -> Text {
   if stop is :to(_) and stop != start { "{route}, and round forever." } else { "{route}." }
 }
 
-fn list(label: Str, names: [Text]) -> Text? {
-  if names.is_empty() { none } else { "{label}: {names.join(", ")}." }
+pub fn tell_lost(memory: Memory, lost: [Int]) -> Text? {
+  if lost.is_empty() { return none }
+  "No root reaches {list(lost.map(id => memory.cells[id].name), "or")}."
+}
+
+pub fn tell_dangling(memory: Memory, dangling: [Slot]) -> Text? {
+  if dangling.is_empty() { return none }
+  verb = if dangling.size == 1 { "points" } else { "point" }
+  "{list(dangling.map(slot => memory.slot_name(slot)), "and")} {verb} to freed memory."
+}
+
+fn list(names: [Text], conjunction: Str) -> Text {
+  last = names.size - 1
+  if last == 0 { names[0] } else { "{names[..last].join(", ")} {conjunction} {names[last]}" }
 }

@@ -66,6 +66,7 @@ test "the other rules name what's wrong" {
   expect after([], "p->next != b") == "p->next is b."
   expect after([], "nothing lost") == "holds" and after([], "nothing dangling") == "holds"
   expect after(["p = NULL", "head->next = head", "head->prev = head"], "nothing lost")
-    == "Lost: a, b."
-  expect after(["free(a)"], "nothing dangling") == "Dangling: head->next, b->prev, p."
+    == "No root reaches a or b."
+  expect after(["free(a)"], "nothing dangling")
+    == "head->next, b->prev and p point to freed memory."
 }
