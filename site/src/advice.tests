@@ -1,3 +1,4 @@
+import random
 import ./examples { Example }
 import ./helpers { Move, sketch_of }
 import ./sketch { read_sketch }
@@ -17,8 +18,14 @@ test "a move that would change the outcome isn't advised" {
 expect Advice { from: 1, to: 3 }.apply_to("a\n\nb\nc\n") == "\nb\na\nc\n"
 expect Advice { from: 3, to: 1 }.apply_to("a\n\nb\nc\n") == "b\na\n\nc\n"
 
-test "taking the advice leaves a sketch with no trouble" (moves: List<Move>) {
-  text = sketch_of(moves)
+test "taking the advice leaves a sketch with no trouble" (seed: u32, moves: List<Move>) {
+  // These put r3 into the ring, which is safe in some orders only.
+  var insertion: List<Move> = [
+    :link(3, false, 1), :link(3, true, 0), :link(0, false, 3), :link(1, true, 3),
+  ]
+  var rng = random.new(seed)
+  rng.shuffle(edit insertion)
+  text = sketch_of(insertion + moves)
   before = tell(read_sketch(text))
   advice = advise(before) else return
   after = tell(read_sketch(advice.apply_to(text)))
