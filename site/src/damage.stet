@@ -73,7 +73,6 @@ fn reached_cells(memory: Memory) -> List<Bool> {
 
   while pending.pop() is some(id) {
     decreases (is_reached.count(flag => not flag), pending.size)
-    invariant is_reached.size == memory.cells.size
     invariant every other in pending {
       0 <= other < memory.cells.size and is_reachable(memory, other)
     }

@@ -38,13 +38,15 @@ pub fn Diagram.figure(self, snapshot: Snapshot) -> Figure {
 
   claim every id, box in result.boxes { (box.condition == :lost) == is_lost(memory, id) }
 
-  // Every pointer to a record has an arrow, which is marked exactly if that record was freed.
+  // Every pointer to a record has an arrow, and there are no others. An arrow is marked exactly if
+  // its record was freed.
   claim every slot: Slot {
     if memory.has_slot(slot) and memory.value_at(slot) is :to(target) {
       any arrow in result.arrows { arrow.link == Link { slot, target } }
     }
   }
 
+  claim every arrow in result.arrows { memory.value_at(arrow.link.slot) == :to(arrow.link.target) }
   claim every arrow in result.arrows { arrow.is_dangling == is_dangling(memory, arrow.link.slot) }
 
   var boxes = List<FigureBox>()
@@ -68,10 +70,6 @@ pub fn Diagram.figure(self, snapshot: Snapshot) -> Figure {
     is_dangling: snapshot.dangling.has(link.slot),
     has_moved: link.slot == written,
   })
-
-  prove every link in links {
-    any arrow in arrows { arrow.link == link }
-  }
 
   prove every slot: Slot {
     if memory.has_slot(slot) and memory.value_at(slot) is :to(target) {

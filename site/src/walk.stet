@@ -39,9 +39,10 @@ pub fn walk(memory: Memory, start: Value, field: Str) -> Walk {
   var next: Value? = start
   while next is some(:to(id)) and is_live(memory, id) and not is_met[id] {
     decreases is_met.count(flag => not flag)
-    invariant is_met.size == memory.cells.size
     invariant records.size + is_met.count(flag => not flag) == memory.cells.size
     invariant every other in 0..is_met.size { is_met[other] == records.has(other) }
+
+    // The records so far are the ones that a reader meets, and `next` is what she then holds.
     invariant is_walk(memory, start, field, records, next)
 
     is_met[id] = true
@@ -61,17 +62,11 @@ pub fn reaches(memory: Memory, start: Value, field: Str, goal: Value) -> Bool {
   claim result == any hops: Hops { after_hops(memory, start, field, hops.count) == some(goal) }
 
   seen = walk(memory, start, field)
-  position = seen.records.find_where(id => goal == :to(id)) else seen.records.size
-  spec witness = Hops { count: position }
-  prove if position < seen.records.size or seen.stop == goal {
-    after_hops(memory, start, field, witness.count) == some(goal)
-  }
-
   prove every hops: Hops { is_seen(seen, after_hops(memory, start, field, hops.count)) } by {
     walk_sees_everything(memory, start, field, hops.count)
   }
 
-  position < seen.records.size or seen.stop == goal
+  seen.stop == goal or (goal is :to(id) and seen.records.has(id))
 }
 
 // Whether a reader who sets off ever gets back to where she started.
