@@ -33,7 +33,7 @@ table meaning_of(mark: Mark) -> Str {
   :unchecked  => "No expectation applies yet."
   :crashed    => "The line follows or frees a bad pointer."
   :not_run    => "It isn't run, because of a crash above."
-  :unreadable => "It has a mistake, and is left out."
+  :unreadable => "It has a mistake. What can't be read is left out."
 }
 
 pub view Help(on.close) {

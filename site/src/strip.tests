@@ -30,7 +30,7 @@ test "the heading owns up to the lines that were left out" {
     "Freeing a record before unlinking it",
     "expect first reaches NULL by next",
     "expect nothing lost",
-    "Left out: 1 line with a mistake.",
+    "Left out, in whole or in part: 1 line with a mistake.",
     "Left out: 2 steps after the crash.",
   ]
 }
