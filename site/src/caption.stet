@@ -21,7 +21,9 @@ pub fn preamble(story: Story) -> List<Text> {
   sketch = story.sketch
   var lines = sketch.checks.map(check => "expect {check.text}")
   if not sketch.mistakes.is_empty() {
-    lines.push("Left out, in whole or in part: {sketch.mistakes.size.with_noun("line", "lines")} with a mistake.")
+    lines.push(
+      "Left out, in whole or in part: {sketch.mistakes.size.with_noun("line", "lines")} with a mistake."
+    )
   }
 
   skipped = sketch.steps.size - (story.snapshots.size - 1)

@@ -7,7 +7,7 @@ fn field() -> HTMLTextAreaElement { document.element("textarea#source") }
 pub fn follow_caret() { document.on_selectionchange(_ => read_caret()) }
 
 pub fn read_caret() {
-  if field().matches(":focus") { pad.put_cursor(caret_line()) }
+  if field().matches(":focus") { pad.go_to_line(caret_line()) }
 }
 
 fn caret_line() -> Int {

@@ -17,7 +17,7 @@
   inset-inline: 0;
   height: 20px;
   margin-top: var(--top);
-  scroll-margin-block: 30px;
+  scroll-margin-block: var(--top);
   background: var(--moved-tint);
   box-shadow: inset 3px 0 var(--moved);
 }

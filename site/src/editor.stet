@@ -12,14 +12,15 @@ const line_height = 20
 pub view Editor() {
   live underlines = underline(pad.text, pad.diagram.story.sketch.mistakes)
 
+  task keep_cursor_in_view {
+    restart on pad.line, pad.id
+
+    Window.scroll_into_view("cursor-line")
+  }
+
   <div class="editor" on.mount={follow_caret()}>
     <div class="sheet">
-      <div
-        id="cursor-line"
-        on.mount={Window.scroll_into_view("cursor-line")}
-        class="cursor-line"
-        style.top="{top_of(pad.line)}px"
-      ></div>
+      <div id="cursor-line" class="cursor-line" style.top="{top_of(pad.line)}px"></div>
       <ol class="margin" aria-label="Marks">
         for note in notes(pad.diagram.story) { <MarginNote note={note}/> }
       </ol>

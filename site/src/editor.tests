@@ -1,4 +1,4 @@
-import test_tabs { css, open_tab }
+import test_tabs { css, open_tab, wait }
 import ./examples { Example }
 import ./helpers { paste_sketch }
 
@@ -40,4 +40,16 @@ test "the page judges every kind of expectation, both ways" {
     `
   paste_sketch(tab, sketch)
   expect tab.texts(css(".margin .sign")).join("") == "✓".repeat(7) + "✗".repeat(6)
+}
+
+test "in a long sketch, the cursor's line stays in view and level with its text" {
+  tab = open_tab("/")
+  paste_sketch(tab, Example.blank.text + "a->next = b\n".repeat(69) + "a->next = a")
+  for _ in 0..2 {
+    wait(100ms)
+    (editor, band) = (tab.bounding_box(css(".editor")), tab.bounding_box(css("#cursor-line")))
+    expect editor.y <= band.y and band.y + band.height / 2.0 <= editor.y + editor.height
+    expect tab.bounding_boxes(css(".code-line")).any(line => line.y == band.y)
+    tab.click("Start")
+  }
 }

@@ -1,6 +1,10 @@
-import test_tabs { becomes_true, css, open_tab, wait }
+import test_tabs { BrowserTab, becomes_true, css, open_tab, wait }
 import ./examples { Example }
+import ./figure { Diagram }
+import ./grid { Point }
 import ./helpers { paste_sketch }
+import ./sketch { read_sketch }
+import ./story { tell }
 
 with test_tabs
 
@@ -45,4 +49,21 @@ test "the plain text that's shown is what's copied and saved" {
   expect becomes_true(1s, () => tab.is_visible("Copied the figures."))
   expect tab.copied() == tab.downloads()[0].text()
   expect tab.downloads()[0].text().contains("Step 2: a->next = new [broken]\n")
+}
+
+test "the canvas has the strip's boxes, highlights and words" {
+  tab = open_tab("/")
+  tab.click("Export")
+  tab.type("Arrangement", "In a column")
+  wait(100ms)
+
+  // These are the origins of the figures for steps 1 and 2, where (0, 36) is in the row of a->next.
+  layers = Strip(Diagram(tell(read_sketch(Example.insert.text))), 1).layers
+  (first, second) = (layers[4].offset, layers[6].offset)
+  expect red_at(tab, first, 10, 36) == 0xff and red_at(tab, second, 10, 36) == 0xe0
+  expect any x in -44..-14 { red_at(tab, first, x, 36) < 0x80 }
+}
+
+fn red_at(tab: BrowserTab, origin: Point, x: Int, y: Int) -> Int {
+  tab.color_at(css("#strip"), F64(origin.x + x), F64(origin.y + y)).r
 }

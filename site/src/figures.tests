@@ -31,3 +31,13 @@ test "a tall or a wide figure fits its place" {
     }
   }
 }
+
+test "the moved arrow runs from the row that was written to its target's edge" {
+  tab = open_tab("/")
+
+  // The row of a->next ends at (54, 36), and the name of new has its right edge at (54, 156).
+  expect tab.attribute(css("#after .part-moved path:nth-of-type(1)"), "d")
+    == "M54 36L65 36Q72 36 72 43L72 149Q72 156 65 156L65 156"
+  expect tab.attribute(css("#after .part-moved path:nth-of-type(1)"), "stroke") == "#1d5fe0"
+  expect tab.texts(css("#after .part-box text"))[10..] == ["new", "root", "next", "?", "prev"]
+}

@@ -72,13 +72,7 @@ fn follow_other_tab() {
   if @shelf.value.find(@id) is some(saved) { @text = saved.text }
 }
 
-pub fn put_cursor(number: Int) { @line = number }
-
-// This is for moves that aren't made in the editor, which then has to scroll.
-pub fn go_to_line(number: Int) {
-  @line = number
-  Window.scroll_into_view("cursor-line")
-}
+pub fn go_to_line(number: Int) { @line = number }
 
 pub fn go_to_step(index: Int) {
   if 0 <= index <= @step_count { go_to_line(@diagram.story.line_of(index)) }
