@@ -46,14 +46,17 @@
 
 /* The field grows with its text and is see-through, so that it scrolls with the marks behind it.
    Its lines have to start and be as high as the marks' do. */
-.sheet :global(:is(.code-field, :has(> .code-field))) {
+.sheet :global(:is(.code-field, :has(> .code-field), textarea)) {
   --code-max-height: none;
-  position: relative;
   border: 0 !important;
   border-radius: 0 !important;
   outline: 0 !important;
   box-shadow: none !important;
   background: none !important;
+}
+
+.sheet :global(.code-field) {
+  position: relative;
 }
 
 .sheet :global(:is(.code-layers, textarea)) {
@@ -62,4 +65,10 @@
 
 .sheet :global(:is(code, .code-line, textarea)) {
   line-height: 20px !important;
+}
+
+/* It also fills the pane, so that a click below the last line lands in it. */
+.sheet :global(:is(.code-field, .code-layers)) {
+  min-height: 100% !important;
+  height: 100%;
 }

@@ -53,3 +53,17 @@ test "in a long sketch, the cursor's line stays in view and level with its text"
     tab.click("Start")
   }
 }
+
+test "a click on a line shows its step, and one below the text goes to the end" {
+  tab = open_tab("/")
+  tab.point_at("Sketch", 300.0, 10.0 + 14.5 * 20.0)
+  tab.pointer_down()
+  tab.pointer_up()
+  wait(100ms)
+  expect tab.texts(css(".stage h2")) == ["new->prev = a"]
+  tab.point_at(css(".editor"), 300.0, 500.0)
+  tab.pointer_down()
+  tab.pointer_up()
+  wait(100ms)
+  expect tab.is_focused("Sketch") and tab.texts(css(".stage h2")) == ["b->prev = new"]
+}
