@@ -9,8 +9,8 @@ pub table Heading | step: Point           | cost: Int {
   north           | Point { x: 0, y: -1 } | 4
 }
 
-const turn_cost = 10
-const crossing_cost = 24
+const turn_cost = 15
+const crossing_cost = 18
 const overlap_cost = 400
 
 // An arrow runs straight for this far at each end, which takes it clear of the box.

@@ -77,9 +77,11 @@ pub fn field_y(box: Rect, field: Int) -> Int { box.y + row_height * (field + 1) 
 fn exits_of(cell: Cell, box: Rect, field: Int) -> List<Door> {
   is_pointer = cell.kind == :pointer
   y = if is_pointer { box.y + 1 } else { field_y(box, field) }
+
+  // If either side would do, a field's arrow leaves by the one that's kept free for it.
   var doors: List<Door> = [
-    Door { at: Point { x: box.right(), y }, heading: :east },
-    Door { at: Point { x: box.x, y }, heading: :west },
+    Door { at: Point { x: box.right(), y }, heading: :east, cost: field % 2 },
+    Door { at: Point { x: box.x, y }, heading: :west, cost: 1 - field % 2 },
   ]
 
   if is_pointer {
