@@ -12,7 +12,7 @@ expect nothing dangling
 
 b->prev = head
 WRITE_ONCE(head->next, b)
-a->next = LIST_POISON1  // Not in list_del_rcu().
+a->next = LIST_POISON1  // Too soon.
 a->prev = LIST_POISON2
 reader = head  // The grace period ends.
 kfree(a)

@@ -12,6 +12,7 @@ var zoom = zoomable.Zoom.new()
 
 // The place for the earlier figure is kept at the start too, or the boxes would jump at step 1.
 pub view Figures(shows_before: Bool) {
+  live is_wide = 2 * pad.diagram.frame.width > 5 * pad.diagram.frame.height
   live snapshots = pad.diagram.story.snapshots
 
   task show_all_of_a_new_sketch {
@@ -20,7 +21,7 @@ pub view Figures(shows_before: Bool) {
     @zoom = zoomable.Zoom.new()
   }
 
-  <div class="figures" class.stacked={pad.diagram.frame.width > 3 * pad.diagram.frame.height}>
+  <div class="figures" class.stacked={@is_wide}>
     if shows_before and pad.step > 0 {
       <Before snapshot={@snapshots[pad.step - 1]}/>
     } else if shows_before {

@@ -29,10 +29,10 @@ pub live traced = @diagram.story.sketch.checks.find_where(check => check.text ==
 
 pub fn trace(check_text: Text?) { @traced_text = check_text }
 
-// A sketch opens at the first thing that goes wrong.
+// A sketch opens at the first thing that goes wrong, or else at its first step.
 fn opening_line(source: Str) -> Int {
   story = tell(read_sketch(source))
-  story.line_of(story.first_trouble() else 0)
+  story.line_of(story.first_trouble() else min(1, story.snapshots.size - 1))
 }
 
 pub fn open(sketch: Saved) {

@@ -10,12 +10,12 @@ fn choose(tab: BrowserTab, item: Str) {
   tab.click(item)
 }
 
-test "an example opens at its first trouble, or else at its start" {
+test "an example opens at its first trouble, or else at its first step" {
   tab = open_tab("/")
   choose(tab, "Delete under a reader")
   expect tab.texts(css(".stage h2")) == ["a->next = LIST_POISON1"]
   choose(tab, "Reverse a list")
-  expect tab.texts(css(".stage h2")) == ["Start"]
+  expect tab.texts(css(".stage h2")) == ["let cur = todo"]
   tab.reload()
   expect tab.value("Sketch") == Example.reverse_list.text
 }
