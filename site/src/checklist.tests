@@ -27,6 +27,7 @@ test "the summary leads back to the line that goes wrong" {
 test "a broken reader's way is drawn unasked, and a sound one's on request" {
   tab = open_tab("/")
   expect titles(tab, "#after .part-trail") == ["A reader meets head, a, new"]
+  expect tab.texts(css("#after .part-trail text")) == ["1", "2", "3"]
   expect titles(tab, "#after .part-highlight") == ["Followed: head->next → a, a->next → new"]
   expect titles(tab, "#before .part-trail").is_empty()
   tab.click("Trace head loops by next")

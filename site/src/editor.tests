@@ -67,3 +67,11 @@ test "a click on a line shows its step, and one below the text goes to the end" 
   wait(100ms)
   expect tab.is_focused("Sketch") and tab.texts(css(".stage h2")) == ["b->prev = new"]
 }
+
+test "the margin tells a lost record from a dangling pointer" {
+  tab = open_tab("/")
+  paste_sketch(tab, "{Example.blank.text}a->next = NULL\na->next = b\nfree(b)")
+  expect tab.count(css(".margin .is-lost")) == 1 and tab.count(css(".margin .is-dangling")) == 1
+  expect tab.count(css("[aria-label^='Line 11:'] .is-lost")) == 1
+  expect tab.count(css("[aria-label^='Line 13:'] .is-dangling")) == 1
+}
