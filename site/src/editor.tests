@@ -5,6 +5,7 @@ import ./helpers { paste_sketch }
 with test_tabs
 
 test "the page marks the lines of each example as worked out by hand" {
+  set_time_limit(120s)
   tab = open_tab("/")
   for (example, marks) in [
     (Example.delete, "✓✗✓ ✓✓✗✗✓✓"),

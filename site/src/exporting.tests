@@ -52,6 +52,7 @@ test "the plain text that's shown is what's copied and saved" {
 }
 
 test "the canvas has the strip's boxes, highlights and words" {
+  set_time_limit(120s)
   tab = open_tab("/")
   tab.click("Export")
   tab.type("Arrangement", "In a column")

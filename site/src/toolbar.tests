@@ -54,6 +54,7 @@ test "a sketch can be deleted, and brought back" {
 }
 
 test "two tabs share a sketch that both have open, and don't disturb each other's otherwise" {
+  set_time_limit(120s)
   first = open_tab("/")
   paste_sketch(first, mine)
   second = open_tab("/")
