@@ -76,3 +76,21 @@ test "the margin tells a lost record from a dangling pointer" {
   expect tab.count(css("[aria-label^='Line 11:'] .is-lost")) == 1
   expect tab.count(css("[aria-label^='Line 13:'] .is-dangling")) == 1
 }
+
+test "an update that follows a comment on its line is carried out and marked" {
+  tab = open_tab("/")
+  sketch = `
+    struct node { next }
+    node head { next = a }, a { next = head }
+    root head
+    expect head loops by next
+    let new = kmalloc(node)
+    /* 1 */ head->next = new;
+    /* 2 */ new->next = a;
+    `
+  paste_sketch(tab, sketch)
+  expect tab.texts(css(".margin .sign")).join("") == "✗✓✗✓"
+  expect tab.texts(css(".summary [role=status]"))
+    == ["Line 6 breaks “head loops by next”. Line 7 mends it."]
+  expect tab.texts(css(".stage hgroup")) == ["Step 3 of 3 · line 7 new->next = a;"]
+}

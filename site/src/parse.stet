@@ -5,16 +5,6 @@ import ./pins { parse_pin }
 import ./syntax { Expression, Path, Record, Root, Source, Statement, Struct, Unreadable, Update }
 import ./words { constant_named, eat_keyword, eat_word, parse_list, parse_name, refuse, skip }
 
-// Returns a line's code and its comment, each without the space or the marks around it.
-pub fn split_comment(line: Str) -> (Str, Str) {
-  // A # needs a space before it, since an allocated record has a name such as node#1.
-  hash = " {line}".replace("\t", " ").bytes.find_bytes(" #")
-  starts = [line.bytes.find_bytes("//"), line.bytes.find_bytes("/*"), hash]
-  start = starts.filter_map(found => found).min() else line.size
-  comment = line[start..].trim_start_chars(ascii_set("/*#")).trim().trim_suffix("*/")
-  (line[..start].trim(), comment.trim())
-}
-
 pub fn parse_line(code: Str) -> Statement fails Unreadable {
   var input = scan.new(code)
   if input.skip_to_token() is none { return :blank }

@@ -1,13 +1,10 @@
+import ./comments { split_comment }
 import ./syntax { Expectation }
 
 fn problem(code: Str) -> Text {
   _ = parse_line(code) catch e { return e.message }
   ""
 }
-
-expect split_comment("  a->next = b; // publish it ") == ("a->next = b;", "publish it")
-expect split_comment("free(a) /* see #12 */") == ("free(a)", "see #12")
-expect split_comment("# café") == ("", "café")
 
 test "an update has a target and a source" {
   target = Path { name: "a", fields: ["next", "prev"] }

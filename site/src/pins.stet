@@ -1,8 +1,9 @@
 // A `place` line pins boxes to spots on the grid. Dragging a box writes one, so that the layout is
 // part of the text and travels with it.
 import scan { Scanner }
+import ./comments { split_comment, with_code }
 import ./grid { Point }
-import ./parse { parse_line, split_comment }
+import ./parse { parse_line }
 import ./syntax { Pin, Unreadable }
 import ./words { eat_word, parse_name, refuse }
 
@@ -35,10 +36,8 @@ pub fn with_pin(text: Str, pin: Pin) -> Text {
   for index in reverse 0..lines.size {
     (code, _) = split_comment(lines[index])
     :pins(pins) = (parse_line(code) catch _ { continue }) else continue
-    lines[index] = lines[index].replace_first(
-      code,
-      place_line(pins.filter(other => other.name != pin.name) + [pin]),
-    )
+    lines[index] =
+      with_code(lines[index], place_line(pins.filter(other => other.name != pin.name) + [pin]))
     return lines.join("\n")
   }
 

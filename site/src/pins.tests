@@ -14,6 +14,12 @@ test "a pin is added to the last place line, or to a new one" {
     == "place a 1 2\nplace b 3 4, a -8 20\nplace ?"
 }
 
+test "a pin changes its line's code, and none of its comments" {
+  expect pinned("/* place a 1 2 */ place a 1 2", "a") == "/* place a 1 2 */ place a -8 20"
+  expect pinned("place b 3 4, /* Mine */ a 1 2 # too", "a")
+    == "place b 3 4, a -8 20 /* Mine */  # too"
+}
+
 test "a pinned box goes where it's told, even one that a step allocates" {
   story = tell(read_sketch(pinned(Example.push.text, "item#1")))
   expect story.sketch.mistakes.is_empty()

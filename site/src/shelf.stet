@@ -1,7 +1,7 @@
 // The sketches that this browser keeps, with the latest first.
 import json { Json }
+import ./comments { split_comment }
 import ./examples { Example }
-import ./parse { split_comment }
 
 pub data Saved { key id: Text, text: Text }
 Saved is Json

@@ -1,9 +1,10 @@
 // Reads a whole sketch. Its declarations make the starting memory, wherever they stand, and its
 // updates are the steps. What can't be read is left out, and listed as a mistake.
+import ./comments { split_comment }
 import ./declarations { declare }
 import ./grid { Point }
 import ./memory { Memory }
-import ./parse { parse_line, split_comment }
+import ./parse { parse_line }
 import ./scope { Scope }
 import ./syntax { Expectation, Statement, Struct, Unreadable, Update }
 
