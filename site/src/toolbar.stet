@@ -20,7 +20,8 @@ pub view Toolbar() {
 
     if not is_sketch_link(router.fragment()) { return }
     match sketch_in(router.fragment()) {
-      some(text) => pad.open_text(text)
+      // The editor shows a lone carriage return as a line break, so it has to be read as one.
+      some(text) => pad.open_text(text.replace("\r\n", "\n").replace("\r", "\n"))
       none => toasts.show("That link has been damaged, so it couldn't be opened.", kind: :error)
     }
 

@@ -95,3 +95,10 @@ test "the sketch can still be edited when nothing can be saved" {
   paste_sketch(tab, mine)
   expect tab.value("Sketch") == mine and tab.count(css("#after .part-box")) == 1
 }
+
+test "a link's lines are read as the editor shows them, however they end" {
+  text = "struct node \{ next }\r\nnode a\rroot a\rexpect a->next == NULL\n// Then\ra->next = a"
+  tab = open_tab("/#{fragment_for(text)}")
+  expect tab.value("Sketch").lines().size == 6
+  expect tab.texts(css(".summary [role=status]")) == ["Line 6 breaks “a->next == NULL”."]
+}
