@@ -2,19 +2,73 @@
 // all the cells are made before any is filled in.
 import ./memory { Kind, Memory, Slot, Value }
 import ./scope { check_room, find_struct }
-import ./sketch { Line, Sketch }
-import ./syntax { Expression, Struct, Unreadable }
+import ./sketch { Line, Sketch, is_mistaken }
+import ./syntax { Expression, Statement, Struct, Unreadable }
 
 const most_fields = 6
 
 // A pointer's starting value, which waits until every record exists.
 data Initial { line: Int, slot: Slot, value: Expression }
 
+spec fn has_cell(memory: Memory, name: Str) -> Bool {
+  any cell in memory.cells { cell.name == name }
+}
+
+// Whether all that a statement declares is there.
+pub spec fn is_declared(structs: [Struct], start: Memory, statement: Statement) -> Bool {
+  (if statement is :struct(struct) { structs.has(struct) } else { true })
+    and has_new_cells(start, statement)
+    and has_roots(start, statement)
+}
+
+spec fn has_new_cells(start: Memory, statement: Statement) -> Bool {
+  match statement {
+    :records(records) => every record in records { has_cell(start, record.name) }
+    :roots(roots) => every root in roots { root.target is none or has_cell(start, root.name) }
+    else => true
+  }
+}
+
+spec fn has_roots(start: Memory, statement: Statement) -> Bool {
+  :roots(roots) = statement else return true
+  every root in roots { root.target is not none or has_cell(start, root.name) }
+}
+
 pub fn declare(edit sketch: Sketch, lines: [Line]) {
+  claim every line in lines {
+    is_mistaken(sketch.mistakes, line.number)
+      or is_declared(sketch.structs, sketch.start, line.statement)
+  }
+
+  claim every mistake in old sketch.mistakes { sketch.mistakes.has(mistake) }
+
+  declare_structs(edit sketch, lines)
+  initials = declare_cells(edit sketch, lines)
+  fill_in(edit sketch, initials)
+  check_roots(edit sketch, lines)
+}
+
+fn declare_structs(edit sketch: Sketch, lines: [Line]) {
+  claim every line in lines {
+    if line.statement is :struct(struct) {
+      is_mistaken(sketch.mistakes, line.number) or sketch.structs.has(struct)
+    }
+  }
+
+  claim every mistake in old sketch.mistakes { sketch.mistakes.has(mistake) }
+
   for line in lines {
     :struct(struct) = line.statement else continue
     add_struct(edit sketch.structs, struct) catch e { sketch.note_mistake(line.number, e) }
   }
+}
+
+fn declare_cells(edit sketch: Sketch, lines: [Line]) -> List<Initial> {
+  claim every line in lines {
+    is_mistaken(sketch.mistakes, line.number) or has_new_cells(sketch.start, line.statement)
+  }
+
+  claim every mistake in old sketch.mistakes { sketch.mistakes.has(mistake) }
 
   roots = lines.flat_map(root_records)
   var initials = List<Initial>()
@@ -24,16 +78,38 @@ pub fn declare(edit sketch: Sketch, lines: [Line]) {
     }
   }
 
+  initials
+}
+
+fn fill_in(edit sketch: Sketch, initials: [Initial]) {
+  claim every cell in old sketch.start.cells { has_cell(sketch.start, cell.name) }
+  claim every mistake in old sketch.mistakes { sketch.mistakes.has(mistake) }
+
   for initial in initials {
     sketch.start.write(initial.slot, starting_value(sketch.start, initial.value)) catch e {
       sketch.note_mistake(initial.line, e)
     }
   }
+}
+
+fn check_roots(edit sketch: Sketch, lines: [Line]) {
+  claim every line in lines {
+    is_mistaken(sketch.mistakes, line.number) or has_roots(sketch.start, line.statement)
+  }
+
+  claim every mistake in old sketch.mistakes { sketch.mistakes.has(mistake) }
 
   for line in lines {
-    for name in root_records(line) {
-      _ = find_record(sketch.start, name) catch e { sketch.note_mistake(line.number, e) }
-    }
+    find_roots(sketch.start, line) catch e { sketch.note_mistake(line.number, e) }
+  }
+}
+
+fn find_roots(start: Memory, line: Line) {
+  claim if succeeds { has_roots(start, line.statement) }
+
+  :roots(roots) = line.statement else return
+  for root in roots {
+    if root.target is none { _ = find_record(start, root.name) }
   }
 }
 
@@ -62,6 +138,9 @@ fn root_records(line: Line) -> List<Text> {
 }
 
 fn add_cells(edit sketch: Sketch, line: Line, roots: [Text], edit initials: List<Initial>) {
+  claim if succeeds { has_new_cells(sketch.start, line.statement) }
+  claim every cell in old sketch.start.cells { has_cell(sketch.start, cell.name) }
+
   match line.statement {
     :records(records) => for record in records {
       struct = find_struct(sketch.structs, record.struct_name)

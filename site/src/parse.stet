@@ -1,4 +1,5 @@
-// Reads one line of a sketch. It accepts the kernel's own spellings wherever they mean the same.
+// Reads the code on one line of a sketch. It accepts the kernel's own spellings wherever they mean
+// the same.
 import scan { Scanner }
 import ./parse_expectation { parse_expectation }
 import ./pins { parse_pin }
@@ -6,8 +7,10 @@ import ./syntax { Expression, Path, Record, Root, Source, Statement, Struct, Unr
 import ./words { constant_named, eat_keyword, eat_word, parse_list, parse_name, refuse, skip }
 
 pub fn parse_line(code: Str) -> Statement fails Unreadable {
+  claim if succeeds { (result == :blank) == code.is_empty() }
+
+  if code.is_empty() { return :blank }
   var input = scan.new(code)
-  if input.skip_to_token() is none { return :blank }
   statement = parse_statement(edit input)
   _ = input.eat_token(";")
   if input.skip_to_token() is not none { refuse(input, "the end of the line") }

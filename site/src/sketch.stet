@@ -1,7 +1,7 @@
 // Reads a whole sketch. Its declarations make the starting memory, wherever they stand, and its
 // updates are the steps. What can't be read is left out, and listed as a mistake.
-import ./comments { split_comment }
-import ./declarations { declare }
+import ./comments { has_code, split_comment }
+import ./declarations { declare, is_declared }
 import ./grid { Point }
 import ./memory { Memory }
 import ./parse { parse_line }
@@ -32,38 +32,77 @@ pub data Sketch {
   mistakes: List<Mistake> = [],
 }
 
+pub spec fn is_mistaken(mistakes: [Mistake], line: Int) -> Bool {
+  any mistake in mistakes { mistake.line == line }
+}
+
+// Whether the sketch has what a line says, or for a declaration, all that it names.
+spec fn is_taken_in(sketch: Sketch, line: Int, statement: Statement) -> Bool {
+  match statement {
+    :blank => false
+    :struct(_) | :records(_) | :roots(_) => is_declared(sketch.structs, sketch.start, statement)
+    :pins(pins) => every pin in pins { sketch.pins.has(pin.name) }
+    :update(update) => has_step(sketch.steps, line, update)
+    :expectation(expectation) => has_check(sketch.checks, line, expectation)
+  }
+}
+
+spec fn has_step(steps: [Step], line: Int, update: Update) -> Bool {
+  any step in steps { step.line == line and step.update == update }
+}
+
+spec fn has_check(checks: [Check], line: Int, expectation: Expectation) -> Bool {
+  any check in checks { check.line == line and check.expectation == expectation }
+}
+
 pub fn read_sketch(text: Str) -> Sketch {
+  // No line with code on it is passed over in silence.
+  claim every index, source in text.lines() {
+    if index < 500 and has_code(source) and not is_mistaken(result.mistakes, index + 1) {
+      parse_line(split_comment(source).0) returns statement
+        and is_taken_in(result, index + 1, statement)
+    }
+  }
+
+  claim if text.lines().size > 500 { is_mistaken(result.mistakes, 501) }
+
   var sketch = Sketch {}
   lines = read_lines(text, edit sketch.mistakes)
   if lines.first() is some(first) and first.code.is_empty() { sketch.title = first.comment }
   declare(edit sketch, lines)
   sketch.rows = find_rows(lines, sketch.start)
-  for line in lines {
-    :pins(pins) = line.statement else continue
-    for pin in pins { sketch.pins[pin.name] = pin.corner }
-  }
+  sketch.pins = find_pins(lines)
 
   // The steps come first, so that an expectation can name a pointer that one of them declares.
   var scope = Scope(sketch.structs, sketch.start)
-  for line in lines {
-    sketch.add_step(line, edit scope) catch e { sketch.note_mistake(line.number, e) }
-  }
-
-  for line in lines {
-    sketch.add_check(line, scope) catch e { sketch.note_mistake(line.number, e) }
-  }
-
+  sketch.add_steps(lines, edit scope)
+  sketch.add_checks(lines, scope)
   sketch.mistakes.sort_by(mistake => mistake.line)
   sketch
 }
 
 pub fn Sketch.note_mistake(edit self, line: Int, problem: Unreadable) {
+  claim is_mistaken(@mistakes, line)
+  claim every mistake in old @mistakes { @mistakes.has(mistake) }
+
   if @mistakes.all(mistake => mistake.line != line) {
     @mistakes.push(Mistake { line, message: problem.message })
   }
 }
 
 fn read_lines(text: Str, edit mistakes: List<Mistake>) -> List<Line> {
+  claim every index, source in text.lines() {
+    if index < most_lines and not is_mistaken(mistakes, index + 1) {
+      any line in result {
+        line.number == index + 1
+          and parse_line(split_comment(source).0) returns statement
+          and statement == line.statement
+      }
+    }
+  }
+
+  claim if text.lines().size > most_lines { is_mistaken(mistakes, most_lines + 1) }
+
   var lines = List<Line>()
   for index, source in text.lines() {
     if index == most_lines {
@@ -100,6 +139,50 @@ fn find_rows(lines: [Line], start: Memory) -> List<List<Int>> {
   }
 
   rows.filter(row => not row.is_empty())
+}
+
+fn find_pins(lines: [Line]) -> Map<Text, Point> {
+  claim every line in lines {
+    if line.statement is :pins(pins) {
+      every pin in pins { result.has(pin.name) }
+    }
+  }
+
+  var corners = Map<Text, Point>()
+  for line in lines {
+    :pins(pins) = line.statement else continue
+    for pin in pins { corners[pin.name] = pin.corner }
+  }
+
+  corners
+}
+
+fn Sketch.add_steps(edit self, lines: [Line], edit scope: Scope) {
+  claim every line in lines {
+    if line.statement is :update(update) {
+      is_mistaken(@mistakes, line.number) or has_step(@steps, line.number, update)
+    }
+  }
+
+  claim every mistake in old @mistakes { @mistakes.has(mistake) }
+
+  for line in lines {
+    @add_step(line, edit scope) catch e { @note_mistake(line.number, e) }
+  }
+}
+
+fn Sketch.add_checks(edit self, lines: [Line], scope: Scope) {
+  claim every line in lines {
+    if line.statement is :expectation(expectation) {
+      is_mistaken(@mistakes, line.number) or has_check(@checks, line.number, expectation)
+    }
+  }
+
+  claim every mistake in old @mistakes { @mistakes.has(mistake) }
+
+  for line in lines {
+    @add_check(line, scope) catch e { @note_mistake(line.number, e) }
+  }
 }
 
 fn Sketch.add_step(edit self, line: Line, edit scope: Scope) {
