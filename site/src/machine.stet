@@ -1,4 +1,7 @@
 // Carries out an update, as a processor would, and crashes where a kernel would or should.
+import ./meaning {
+  bad_pointer_leads_nowhere, is_crash, is_done, is_otherwise_unchanged, value_along, value_of,
+}
 import ./memory { Memory, Slot, Value }
 import ./syntax { Expression, Path, Source, Struct, Update }
 
@@ -8,7 +11,11 @@ pub type Change = nothing | wrote(slot: Slot, was: Value?) | freed(Int)
 pub data Crash { message: Text }
 
 pub fn apply(edit memory: Memory, structs: [Struct], update: Update) -> Change fails Crash {
+  claim terminates
+  claim fails == is_crash(old memory, update)
   claim if fails { identical(memory, old memory) }
+  claim if succeeds { is_done(old memory, update, memory, result) }
+  claim if succeeds { is_otherwise_unchanged(old memory, memory, result) }
 
   match update {
     :assign(target, source) => {
@@ -29,6 +36,12 @@ pub fn apply(edit memory: Memory, structs: [Struct], update: Update) -> Change f
 }
 
 pub fn evaluate(memory: Memory, expression: Expression) -> Value fails Crash {
+  claim if succeeds {
+    value_of(memory, expression) == some(result)
+  } else {
+    value_of(memory, expression) is none
+  }
+
   match expression {
     :constant(value) => value
     :path(path) => follow(memory, path.name, path.fields)
@@ -37,11 +50,22 @@ pub fn evaluate(memory: Memory, expression: Expression) -> Value fails Crash {
 
 // A record's name stands for its address, and a pointer's name for what it holds.
 fn follow(memory: Memory, name: Str, fields: [Text]) -> Value {
+  claim if succeeds {
+    value_along(memory, name, fields) == some(result)
+  } else {
+    value_along(memory, name, fields) is none
+  }
+
+  proof bad_pointer_leads_nowhere(memory, name, fields, 0)
   id = find_cell(memory, name)
   cell = memory.cells[id]
   var value: Value = if cell.kind == :pointer { cell.fields[0].value } else { :to(id) }
   var followed: Text = name
-  for field in fields {
+  for at, field in fields {
+    invariant value_along(memory, name, fields[..at]) == some(value)
+
+    proof bad_pointer_leads_nowhere(memory, name, fields, at + 1)
+
     value = memory.value_at(field_of(memory, value, followed, field))
     followed.add("->{field}")
   }

@@ -1,0 +1,112 @@
+// What a line of a sketch means. None of this runs: it's what the code is proved against.
+import ./machine { Change }
+import ./memory { Memory, Slot, Value }
+import ./syntax { Expression, Path, Source, Update }
+import ./walk { hop }
+
+// What an expression comes to, or none if it names nothing or follows a bad pointer.
+pub spec fn value_of(memory: Memory, expression: Expression) -> Value? {
+  match expression {
+    :constant(value) => value
+    :path(path) => value_along(memory, path.name, path.fields)
+  }
+}
+
+pub spec fn value_along(memory: Memory, name: Str, fields: [Text]) -> Value? {
+  if fields.last() is some(field) {
+    return hop(memory, value_along(memory, name, fields[..fields.size - 1]), field)
+  }
+
+  id = try memory.cells.find_where(cell => cell.name == name)
+  if memory.cells[id].kind == :pointer {
+    memory.cells[id].fields.first()?.value
+  } else {
+    Value.to(id)
+  }
+}
+
+pub proof fn bad_pointer_leads_nowhere(memory: Memory, name: Str, fields: [Text], count: Int) {
+  require 0 <= count <= fields.size
+  claim if value_along(memory, name, fields[..count]) is none {
+    value_along(memory, name, fields) is none
+  }
+
+  if count < fields.size {
+    bad_pointer_leads_nowhere(memory, name, fields[..fields.size - 1], count)
+  }
+}
+
+// Whether `slot` is the pointer that `target` names.
+spec fn is_named_by(memory: Memory, target: Path, slot: Slot) -> Bool {
+  field =
+    target.fields.last() else return memory.cells[slot.cell].name == target.name and slot.field == 0
+
+  value_along(memory, target.name, target.fields[..target.fields.size - 1]) == some(:to(slot.cell))
+    and not memory.cells[slot.cell].is_freed
+    and memory.cells[slot.cell].fields[slot.field].name == field
+}
+
+// Whether `value` is what `source` gives. An allocation gives a new record, which is no root.
+spec fn comes_from(before: Memory, after: Memory, source: Source, value: Value) -> Bool {
+  match source {
+    :value(expression) => value_of(before, expression) == some(value)
+    :allocation(_, _) =>
+      value == :to(before.cells.size) and after.cells[before.cells.size].kind == :record
+  }
+}
+
+// Whether an update has done what it says, and `change` reports that.
+pub spec fn is_done(before: Memory, update: Update, after: Memory, change: Change) -> Bool {
+  match update {
+    :assign(target, source) => change is :wrote(slot, was)
+      and before.has_slot(slot)
+      and is_named_by(before, target, slot)
+      and was == some(before.value_at(slot))
+      and comes_from(before, after, source, after.value_at(slot))
+    :declare(name, source) => change is :wrote(slot, none)
+      and slot.cell >= before.cells.size
+      and after.cells[slot.cell].name == name
+      and after.cells[slot.cell].kind == :pointer
+      and comes_from(before, after, source, after.value_at(slot))
+    :free(expression) => match value_of(before, expression) {
+      some(:null) => change == :nothing
+      some(:to(id)) =>
+        change == :freed(id) and not before.cells[id].is_freed and after.cells[id].is_freed
+      else => false
+    }
+  }
+}
+
+// Whether each cell is as it was, but for the pointer or the record that `change` reports.
+pub spec fn is_otherwise_unchanged(before: Memory, after: Memory, change: Change) -> Bool {
+  after.cells.size >= before.cells.size and every id, was in before.cells {
+    now = after.cells[id]
+    now.name == was.name
+      and now.kind == was.kind
+      and (change == :freed(id)
+        or (now.is_freed == was.is_freed
+          and now.fields.size == was.fields.size
+          and every field, held in was.fields {
+            now.fields[field] == held
+              or (change is :wrote(slot, _) and slot == Slot { cell: id, field })
+          }))
+  }
+}
+
+// An update crashes if it follows a bad pointer, on either side, or frees one.
+pub spec fn is_crash(memory: Memory, update: Update) -> Bool {
+  match update {
+    :assign(target, source) =>
+      value_along(memory, target.name, target.fields) is none or is_bad(memory, source)
+    :declare(_, source) => is_bad(memory, source)
+    :free(expression) => match value_of(memory, expression) {
+      some(:null) => false
+      some(:to(id)) => memory.cells[id].is_freed
+      else => true
+    }
+  }
+}
+
+spec fn is_bad(memory: Memory, source: Source) -> Bool {
+  source is :value(expression) and value_of(memory, expression) is none
+}
