@@ -1,8 +1,9 @@
 // What a line of a sketch means. None of this runs: it's what the code is proved against.
+import ./damage { is_dangling, is_lost }
 import ./machine { Change }
 import ./memory { Memory, Slot, Value }
-import ./syntax { Expression, Path, Source, Update }
-import ./walk { hop }
+import ./syntax { Expression, Path, Rule, Source, Update }
+import ./walk { Hops, after_hops, hop }
 
 // What an expression comes to, or none if it names nothing or follows a bad pointer.
 pub spec fn value_of(memory: Memory, expression: Expression) -> Value? {
@@ -109,4 +110,66 @@ pub spec fn is_crash(memory: Memory, update: Update) -> Bool {
 
 spec fn is_bad(memory: Memory, source: Source) -> Bool {
   source is :value(expression) and value_of(memory, expression) is none
+}
+
+// Whether an expectation is true. One that follows a bad pointer to find its start or its goal
+// isn't.
+pub spec fn is_met(memory: Memory, rule: Rule) -> Bool {
+  match rule {
+    :loops(from, field) =>
+      value_of(memory, :path(from)) is some(start) and is_ring(memory, start, field)
+    :reaches(from, field, goal) => value_of(memory, :path(from)) is some(start)
+      and value_of(memory, goal) is some(target)
+      and (every id, cell in memory.cells { not (cell.is_freed and target == :to(id)) })
+      and gets_to(memory, start, field, target)
+    :visits(from, field, names) =>
+      value_of(memory, :path(from)) is some(start) and meets_just(memory, start, field, names)
+    :mirrors(from, field, back) =>
+      value_of(memory, :path(from)) is some(start) and is_mirrored(memory, start, field, back)
+    :compares(left, right, is_equal) => value_of(memory, :path(left)) is some(value)
+      and value_of(memory, right) is some(other)
+      and (value == other) == is_equal
+    :nothing_lost => every id in 0..memory.cells.size { not is_lost(memory, id) }
+    :nothing_dangling => every slot: Slot { not is_dangling(memory, slot) }
+  }
+}
+
+pub spec fn gets_to(memory: Memory, start: Value, field: Str, goal: Value) -> Bool {
+  any hops: Hops { after_hops(memory, start, field, hops.count) == some(goal) }
+}
+
+pub spec fn is_ring(memory: Memory, start: Value, field: Str) -> Bool {
+  any hops: Hops {
+    hops.count > 0 and after_hops(memory, start, field, hops.count) == some(start)
+  }
+}
+
+// A reader meets each of these records in turn, none of them twice, and then NULL or her start.
+pub spec fn meets_just(memory: Memory, start: Value, field: Str, names: [Text]) -> Bool {
+  end = after_hops(memory, start, field, names.size)
+  (end == some(:null) or (end == some(start) and names.size > 0)) and every i, name in names {
+    held = after_hops(memory, start, field, i)
+    held is some(:to(_))
+      and held == value_along(memory, name, [])
+      and every earlier in 0..i { after_hops(memory, start, field, earlier) != held }
+  }
+}
+
+// The list is sound, and wherever `field` takes a reader, `back` leads to where she was.
+pub spec fn is_mirrored(memory: Memory, start: Value, field: Str, back: Str) -> Bool {
+  (gets_to(memory, start, field, :null) or is_ring(memory, start, field)) and every hops: Hops {
+    leads_back(memory, after_hops(memory, start, field, hops.count), field, back)
+  }
+}
+
+pub spec fn leads_back(memory: Memory, here: Value?, field: Str, back: Str) -> Bool {
+  next = hop(memory, here, field)
+  next is not some(:to(_)) or hop(memory, next, back) == here
+}
+
+// An expectation waits until each of its names has been declared.
+pub spec fn is_waiting(memory: Memory, rule: Rule) -> Bool {
+  any name in rule.names() {
+    every cell in memory.cells { cell.name != name }
+  }
 }

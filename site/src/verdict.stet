@@ -1,20 +1,29 @@
 // Decides whether an expectation holds at one moment, and says why if it doesn't.
 import ./damage { dangling_pointers, lost_records }
 import ./machine { Crash, evaluate }
+import ./meaning {
+  gets_to, is_met, is_mirrored, is_ring, is_waiting, leads_back, meets_just, value_along,
+}
 import ./memory { Memory, Slot, Value }
 import ./syntax { Expression, Path, Rule }
-import ./walk { Walk, comes_back, reaches, walk }
+import ./walk { Hops, Walk, after_hops, comes_back, reaches, walk, walk_sees_everything }
 
 // An expectation is idle until the end if it's final, and until each name in it is declared.
 pub type Verdict = holds | idle | broken(reason: Text)
 
 pub fn judge(memory: Memory, rule: Rule) -> Verdict {
+  claim terminates
+  claim (result == :idle) == is_waiting(memory, rule)
+  claim if result != :idle { (result == :holds) == is_met(memory, rule) }
+
   if rule.names().any(name => memory.find(name) is none) { return :idle }
   reason = find_fault(memory, rule) catch e { some(e.message) }
   if reason is some(text) { :broken(text) } else { :holds }
 }
 
 fn find_fault(memory: Memory, rule: Rule) -> Text? fails Crash {
+  claim is_met(memory, rule) == (succeeds and result is none)
+
   match rule {
     :loops(from, field) => {
       start = evaluate(memory, :path(from))
@@ -40,22 +49,68 @@ fn find_fault(memory: Memory, rule: Rule) -> Text? fails Crash {
 }
 
 fn wrong_order(memory: Memory, start: Value, field: Str, names: [Text]) -> Text? {
+  claim meets_just(memory, start, field, names) == (succeeds and result is none)
+
   seen = walk(memory, start, field)
-  wanted = names.map(name => evaluate(memory, :path(Path { name })))
+  proof walk_is_as_long_as_its_list(memory, start, field, names)
+  var wanted = List<Value>()
+  for at, name in names {
+    invariant wanted.size == at
+      and every i in 0..at { value_along(memory, names[i], []) == some(wanted[i]) }
+
+    wanted.push(evaluate(memory, :path(Path { name })))
+  }
+
   if ends_well(seen, start) and seen.records.map(id => Value.to(id)) == wanted { return none }
   tell_walk(memory, start, field)
 }
 
+proof fn walk_is_as_long_as_its_list(memory: Memory, start: Value, field: Str, names: [Text]) {
+  spec seen = walk(memory, start, field)
+  claim if meets_just(memory, start, field, names) { seen.records.size == names.size }
+
+  if not meets_just(memory, start, field, names) { return }
+  size = seen.records.size
+  if size < names.size {
+    prove after_hops(memory, start, field, size + 1) is not none
+    prove seen.stop is some(:to(id)) and seen.records.has(id)
+  } else if size > names.size {
+    prove after_hops(memory, start, field, names.size) == some(:to(seen.records[names.size]))
+    prove after_hops(memory, start, field, 0) == some(:to(seen.records[0]))
+  }
+}
+
 fn wrong_way_back(memory: Memory, start: Value, field: Str, back: Str) -> Text? {
+  claim is_mirrored(memory, start, field, back) == (result is none)
+
   seen = walk(memory, start, field)
+  prove reaches(memory, start, field, :null) == gets_to(memory, start, field, :null)
+  prove comes_back(memory, start, field) == is_ring(memory, start, field)
+  prove ends_well(seen, start)
+    == (gets_to(memory, start, field, :null) or is_ring(memory, start, field))
   if not ends_well(seen, start) { return tell_walk(memory, start, field) }
-  for id in seen.records {
+  for at, id in seen.records {
+    invariant every other in seen.records[..at] {
+      leads_back(memory, some(:to(other)), field, back)
+    }
+
+    prove after_hops(memory, start, field, Hops { count: at }.count) == some(:to(id))
+    prove after_hops(memory, start, field, at + 1) == memory.cells[id].read(field)
     some(:to(next_id)) = memory.cells[id].read(field) else continue
     (here, next) = (memory.cells[id], memory.cells[next_id])
+    prove not next.is_freed
+    prove leads_back(memory, some(:to(id)), field, back)
+      == (next.read(back) is some(held) and held == :to(id))
     value = next.read(back) else return "{next.name} has no field called {back}."
     if value != :to(id) {
       return "{here.name}->{field} is {next.name}, but {next.name}->{back} is {memory.value_name(value)}."
     }
+  }
+
+  prove every hops: Hops {
+    leads_back(memory, after_hops(memory, start, field, hops.count), field, back)
+  } by {
+    walk_sees_everything(memory, start, field, hops.count)
   }
 
   none
