@@ -11,8 +11,39 @@ pub data Note {
   has_dangling: Bool = false,
 }
 
+spec fn is_for_step(note: Note, story: Story, index: Int) -> Bool {
+  note.line == story.sketch.steps[index].line and match story.snapshots.get(index + 1) {
+    some(snapshot) => note.mark == snapshot.mark()
+      and note.has_lost == (snapshot.lost.size > 0)
+      and note.has_dangling == (snapshot.dangling.size > 0)
+    none => note.mark == :not_run
+  }
+}
+
+spec fn is_for_check(note: Note, story: Story, index: Int) -> Bool {
+  is_broken = any snapshot in story.snapshots { snapshot.verdicts[index] is :broken(_) }
+  has_held = any snapshot in story.snapshots { snapshot.verdicts[index] == :holds }
+  note.line == story.sketch.checks[index].line
+    and (note.mark == :broken) == is_broken
+    and (note.mark == :holds) == (has_held and not is_broken)
+}
+
 // There's a note for each step, expectation and mistake, in the order of their lines.
 pub fn notes(story: Story) -> List<Note> {
+  spec sketch = story.sketch
+  claim result.size == sketch.mistakes.size + sketch.steps.size + sketch.checks.size
+  claim every mistake in sketch.mistakes {
+    any note in result { note.line == mistake.line and note.mark == :unreadable }
+  }
+
+  claim every index in 0..sketch.steps.size {
+    any note in result { is_for_step(note, story, index) }
+  }
+
+  claim every index in 0..sketch.checks.size {
+    any note in result { is_for_check(note, story, index) }
+  }
+
   var found = story.sketch.mistakes.map(mistake => Note {
     line: mistake.line,
     mark: :unreadable,
@@ -52,6 +83,8 @@ fn step_note(sketch: Sketch, snapshot: Snapshot, line: Int) -> Note {
 }
 
 fn check_note(story: Story, check: Int) -> Note {
+  claim is_for_check(result, story, check)
+
   line = story.sketch.checks[check].line
   verdicts = story.snapshots.map(snapshot => snapshot.verdicts[check])
   if verdicts.find_where(verdict => verdict is :broken(_)) is some(index) {

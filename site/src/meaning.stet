@@ -3,7 +3,7 @@ import ./damage { is_dangling, is_lost }
 import ./machine { Change }
 import ./memory { Memory, Slot, Value }
 import ./syntax { Expression, Path, Rule, Source, Update }
-import ./walk { Hops, after_hops, hop }
+import ./walk { Hops, after_hops, hop, is_in_use }
 
 // What an expression comes to, or none if it names nothing or follows a bad pointer.
 pub spec fn value_of(memory: Memory, expression: Expression) -> Value? {
@@ -39,6 +39,7 @@ pub proof fn bad_pointer_leads_nowhere(memory: Memory, name: Str, fields: [Text]
 
 // Whether `slot` is the pointer that `target` names.
 spec fn is_named_by(memory: Memory, target: Path, slot: Slot) -> Bool {
+  if not memory.has_slot(slot) { return false }
   field =
     target.fields.last() else return memory.cells[slot.cell].name == target.name and slot.field == 0
 
@@ -52,7 +53,7 @@ spec fn comes_from(before: Memory, after: Memory, source: Source, value: Value) 
   match source {
     :value(expression) => value_of(before, expression) == some(value)
     :allocation(_, _) =>
-      value == :to(before.cells.size) and after.cells[before.cells.size].kind == :record
+      value == :to(before.cells.size) and after.cells.get(before.cells.size)?.kind == :record
   }
 }
 
@@ -61,18 +62,19 @@ pub spec fn is_done(before: Memory, update: Update, after: Memory, change: Chang
   match update {
     :assign(target, source) => change is :wrote(slot, was)
       and before.has_slot(slot)
+      and after.has_slot(slot)
       and is_named_by(before, target, slot)
       and was == some(before.value_at(slot))
       and comes_from(before, after, source, after.value_at(slot))
     :declare(name, source) => change is :wrote(slot, none)
       and slot.cell >= before.cells.size
+      and after.has_slot(slot)
       and after.cells[slot.cell].name == name
       and after.cells[slot.cell].kind == :pointer
       and comes_from(before, after, source, after.value_at(slot))
     :free(expression) => match value_of(before, expression) {
       some(:null) => change == :nothing
-      some(:to(id)) =>
-        change == :freed(id) and not before.cells[id].is_freed and after.cells[id].is_freed
+      some(:to(id)) => change == :freed(id) and is_in_use(before, id) and not is_in_use(after, id)
       else => false
     }
   }
@@ -102,7 +104,7 @@ pub spec fn is_crash(memory: Memory, update: Update) -> Bool {
     :declare(_, source) => is_bad(memory, source)
     :free(expression) => match value_of(memory, expression) {
       some(:null) => false
-      some(:to(id)) => memory.cells[id].is_freed
+      some(:to(id)) => not is_in_use(memory, id)
       else => true
     }
   }
@@ -169,7 +171,15 @@ pub spec fn leads_back(memory: Memory, here: Value?, field: Str, back: Str) -> B
 
 // An expectation waits until each of its names has been declared.
 pub spec fn is_waiting(memory: Memory, rule: Rule) -> Bool {
-  any name in rule.names() {
-    every cell in memory.cells { cell.name != name }
+  match rule {
+    :loops(from, _) | :mirrors(from, _, _) => lacks(memory, from.name)
+    :reaches(from, _, other) | :compares(from, other, _) =>
+      lacks(memory, from.name) or (other is :path(path) and lacks(memory, path.name))
+    :visits(from, _, names) => lacks(memory, from.name) or any name in names { lacks(memory, name) }
+    :nothing_lost | :nothing_dangling => false
   }
+}
+
+spec fn lacks(memory: Memory, name: Str) -> Bool {
+  every cell in memory.cells { cell.name != name }
 }

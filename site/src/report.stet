@@ -63,6 +63,16 @@ fn damage(snapshot: Snapshot) -> List<Finding> {
 
 // A mistake comes before any verdict, since its line was left out. The one at `cursor` comes first.
 pub fn summarize(story: Story, cursor: Int = 0) -> Summary {
+  spec is_all_well = story.sketch.mistakes.is_empty()
+    and story.snapshots.size == story.sketch.steps.size + 1
+    and (every snapshot in story.snapshots { not snapshot.is_troubled() })
+    and not story.sketch.checks.is_empty()
+
+  // Nobody is told that all is well if a line was left out, crashed or broke an expectation.
+  claim result.text.starts_with("Every") == is_all_well
+  claim (result.mark == :holds)
+    == (is_all_well and story.last().lost.is_empty() and story.last().dangling.is_empty())
+
   if story.sketch.mistakes.min_by(mistake => mistake.line != cursor) is some(mistake) {
     return Summary {
       mark: :unreadable,

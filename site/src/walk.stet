@@ -9,9 +9,12 @@ pub data Walk { records: List<Int>, stop: Value? }
 // Where a reader who holds `value` is after one more hop, or none if she can't go on.
 pub spec fn hop(memory: Memory, value: Value?, field: Str) -> Value? {
   some(:to(id)) = value else return none
-  if not is_live(memory, id) { return none }
+  if not is_in_use(memory, id) { return none }
   memory.cells[id].read(field)
 }
+
+// This is apart from is_live, so that a slip in the code can't change what's claimed of it.
+pub spec fn is_in_use(memory: Memory, id: Int) -> Bool { memory.cells.get(id)?.is_freed == false }
 
 pub spec fn after_hops(memory: Memory, start: Value, field: Str, hops: Int) -> Value? {
   if hops <= 0 {
@@ -32,7 +35,7 @@ pub fn walk(memory: Memory, start: Value, field: Str) -> Walk {
   claim is_walk(memory, start, field, result.records, result.stop)
 
   // It doesn't give up early.
-  claim if result.stop is some(:to(id)) and is_live(memory, id) { result.records.has(id) }
+  claim if result.stop is some(:to(id)) and is_in_use(memory, id) { result.records.has(id) }
 
   var is_met = List.filled(memory.cells.size, false)
   var records = List<Int>()
@@ -101,7 +104,7 @@ pub spec fn is_walk(
 ) -> Bool {
   stop == after_hops(memory, start, field, records.size)
     and (every i in 0..records.size {
-      is_live(memory, records[i]) and after_hops(memory, start, field, i) == some(:to(records[i]))
+      is_in_use(memory, records[i]) and after_hops(memory, start, field, i) == some(:to(records[i]))
     })
     and (every j in 0..records.size {
       every i in 0..j { records[i] != records[j] }
