@@ -19,7 +19,31 @@ table look_of(condition: Condition, is_root: Bool) -> Look {
   :sound | false => Look { edge: :ink, header: :shade, name: :ink }
 }
 
+// Whether a box's shapes have the words "lost", "freed" and "dangling" just where they belong.
+pub spec fn has_marks(part: Part, figure: Figure, box: FigureBox) -> Bool {
+  if box.cell.kind == :pointer {
+    return figure.dangles(box, 0)
+      == any label in part.labels { label.text == "dangling" and label.color == :red }
+  }
+
+  row_says(part, box, 0, "lost", :amber) == (box.condition == :lost)
+    and row_says(part, box, 0, "freed", :red) == (box.condition == :freed)
+    and every field in 0..box.cell.fields.size {
+      row_says(part, box, field + 1, "dangling", :red) == figure.dangles(box, field)
+    }
+}
+
+// Row 0 has the record's name. The color tells a mark from a name that's spelled the same.
+spec fn row_says(part: Part, box: FigureBox, index: Int, word: Str, color: Color) -> Bool {
+  any label in part.labels {
+    label.text == word and label.color == color and label.at.y == 12 * (box.rect.y + 2 * index + 1)
+  }
+}
+
 pub fn draw_box(figure: Figure, box: FigureBox) -> Part {
+  claim result.role == :box
+  claim if figure.boxes.has(box) { has_marks(result, figure, box) }
+
   var part = Part { role: :box, title: box.cell.name, outlines: [] }
   if box.cell.kind == :pointer {
     add_pointer(edit part, figure, box)
@@ -36,6 +60,9 @@ pub fn draw_box(figure: Figure, box: FigureBox) -> Part {
 }
 
 fn add_record(edit part: Part, figure: Figure, box: FigureBox) {
+  proved require part.labels.is_empty() and box.cell.kind != :pointer
+  claim if figure.boxes.has(box) { has_marks(part, figure, box) }
+
   rect = to_pixels(box.rect)
   look = look_of(box.condition, box.cell.is_root())
   whole = rounded(rect, radius, radius)
@@ -61,7 +88,19 @@ fn add_record(edit part: Part, figure: Figure, box: FigureBox) {
     })
   }
 
-  for index in 0..box.cell.fields.size { add_field(edit part, figure, box, index) }
+  for index in 0..box.cell.fields.size {
+    invariant row_says(part, box, 0, "lost", :amber) == (box.condition == :lost)
+    invariant row_says(part, box, 0, "freed", :red) == (box.condition == :freed)
+    invariant every label in part.labels { label.at.y <= 12 * (box.rect.y + 2 * index + 1) }
+    invariant if figure.boxes.has(box) {
+      every field in 0..index {
+        row_says(part, box, field + 1, "dangling", :red) == figure.dangles(box, field)
+      }
+    }
+
+    add_field(edit part, figure, box, index)
+  }
+
   if box.condition == :freed {
     (top, left, right) = (rect.y + row, rect.x + 2, rect.right() - 2)
     cross = "M{left} {top}L{right} {rect.bottom() - 2}M{right} {top}L{left} {rect.bottom() - 2}"
@@ -119,12 +158,14 @@ fn add_pointer(edit part: Part, figure: Figure, box: FigureBox) {
 
 // A pointer that has no arrow, or whose arrow dangles, says so in a word.
 fn value_label(figure: Figure, box: FigureBox, index: Int, at: Point) -> Label? {
-  slot = Slot { cell: box.id, field: index }
-  text = if figure.arrow_from(slot)?.is_dangling == true {
-    "dangling"
-  } else {
-    try box.constant(index)
+  claim if result is some(label) { label.at == at }
+  claim if figure.boxes.has(box) {
+    figure.dangles(box, index)
+      == (result is some(label) and label.text == "dangling" and label.color == :red)
   }
+
+  slot = Slot { cell: box.id, field: index }
+  text = if figure.is_dangling(box, index) { "dangling" } else { try box.constant(index) }
 
   is_null = box.cell.fields[index].value == :null
   color: Color = if not is_null { :red } else if slot == figure.written { :blue } else { :soft_ink }

@@ -17,7 +17,41 @@ pub data FigureBox { id: Int, cell: Cell, rect: Rect, condition: Condition }
 pub data Arrow { link: Link, path: List<Point>, is_dangling: Bool, has_moved: Bool }
 
 // `written` is the pointer that the step set, and `ghost` is the arrow that it had before.
-pub data Figure { boxes: List<FigureBox>, arrows: List<Arrow>, written: Slot?, ghost: Arrow? }
+// The claims are on the type, so they also hold of a figure that's made from another.
+pub type Figure {
+  pub readonly boxes: List<FigureBox>,
+  pub readonly arrows: List<Arrow>,
+  pub readonly written: Slot?,
+  pub readonly ghost: Arrow?,
+}
+  claim every id, box in @boxes {
+    box.id == id and (box.condition == :freed) == box.cell.is_freed
+  }
+  // Every pointer to a record has an arrow, and there are no others. An arrow is marked exactly if
+  // its record was freed.
+  claim every id, box in @boxes {
+    every index, field in box.cell.fields {
+      if field.value is :to(target) {
+        any arrow in @arrows {
+          arrow.link == Link { slot: Slot { cell: id, field: index }, target }
+        }
+      }
+    }
+  }
+  claim every arrow in @arrows {
+    (slot, target) = (arrow.link.slot, arrow.link.target)
+    0 <= slot.cell < @boxes.size
+      and 0 <= slot.field < @boxes[slot.cell].cell.fields.size
+      and @boxes[slot.cell].cell.fields[slot.field].value == :to(target)
+      and 0 <= target < @boxes.size
+      and arrow.is_dangling == @boxes[target].cell.is_freed
+  }
+
+// Whether a box's field points to a freed record.
+pub spec fn Figure.dangles(self, box: FigureBox, field: Int) -> Bool {
+  box.cell.fields.get(field)?.value is some(:to(target))
+    and @boxes.get(target)?.cell.is_freed == true
+}
 
 pub fn Diagram.new(take story: Story) -> Diagram {
   floor = lay_out(story)
@@ -38,8 +72,7 @@ pub fn Diagram.figure(self, snapshot: Snapshot) -> Figure {
 
   claim every id, box in result.boxes { (box.condition == :lost) == is_lost(memory, id) }
 
-  // Every pointer to a record has an arrow, and there are no others. An arrow is marked exactly if
-  // its record was freed.
+  // The arrows are those of the snapshot's own memory.
   claim every slot: Slot {
     if memory.has_slot(slot) and memory.value_at(slot) is :to(target) {
       any arrow in result.arrows { arrow.link == Link { slot, target } }
@@ -77,6 +110,18 @@ pub fn Diagram.figure(self, snapshot: Snapshot) -> Figure {
     }
   }
 
+  prove every id, box in boxes {
+    every index, field in box.cell.fields {
+      if field.value is :to(target) {
+        links.has(Link { slot: Slot { cell: id, field: index }, target })
+      }
+    }
+  }
+
+  prove every link in links {
+    any arrow in arrows { arrow.link == link }
+  }
+
   Figure { boxes, arrows, written, ghost: @ghost(snapshot) }
 }
 
@@ -89,6 +134,8 @@ fn Diagram.ghost(self, snapshot: Snapshot) -> Arrow? {
 
 // The same figure, with no sign of what its step changed.
 pub fn Figure.at_rest(self) -> Figure {
+  claim result.boxes == @boxes
+
   arrows = @arrows.map(arrow => Arrow { ..arrow, has_moved: false })
   Figure { boxes: @boxes, arrows, written: none, ghost: none }
 }
@@ -97,6 +144,12 @@ pub fn Figure.at_rest(self) -> Figure {
 pub fn Figure.name_of(self, arrow: Arrow) -> Text {
   source = @boxes[arrow.link.slot.cell].cell
   "{source.pointer_name(arrow.link.slot.field)} → {@boxes[arrow.link.target].cell.name}"
+}
+
+pub fn Figure.is_dangling(self, box: FigureBox, field: Int) -> Bool {
+  claim if @boxes.has(box) and 0 <= field < box.cell.fields.size { result == @dangles(box, field) }
+
+  @arrow_from(Slot { cell: box.id, field })?.is_dangling == true
 }
 
 pub fn Figure.arrow_from(self, slot: Slot) -> read Arrow? {

@@ -1,15 +1,35 @@
 // Turns a figure into shapes, from the back to the front.
-import ./box_picture { draw_box }
+import ./box_picture { draw_box, has_marks }
 import ./figure { Arrow, Figure }
 import ./shapes { Color, Outline, Part, dot, head, shaft, to_pixel }
 import ./trail { Trail, draw_highlight, draw_numbers }
 
+// Whether each of a figure's boxes is drawn once, with its marks.
+pub spec fn shows_marks(parts: [Part], figure: Figure) -> Bool {
+  drawn = parts.filter(part => part.role == :box)
+  drawn.size == figure.boxes.size
+    and every id, box in figure.boxes { has_marks(drawn[id], figure, box) }
+}
+
 pub fn draw(figure: Figure, trail: Trail? = none) -> List<Part> {
+  claim shows_marks(result, figure)
+
   var parts = List<Part>()
   if trail is some(way) { parts.push(draw_highlight(figure, way)) }
   if figure.ghost is some(ghost) { parts.push(draw_ghost(figure, ghost)) }
-  for box in figure.boxes { parts.push(draw_box(figure, box)) }
+  for at, box in figure.boxes {
+    invariant parts.filter(part => part.role == :box).size == at
+    invariant every id in 0..at {
+      has_marks(parts.filter(part => part.role == :box)[id], figure, figure.boxes[id])
+    }
+
+    parts.push(draw_box(figure, box))
+  }
+
+  spec boxes = parts.filter(part => part.role == :box)
   for arrow in figure.arrows.sorted_by(arrow => arrow.has_moved) {
+    invariant identical(parts.filter(part => part.role == :box), boxes)
+
     parts.push(draw_arrow(figure, arrow))
   }
 
@@ -18,6 +38,9 @@ pub fn draw(figure: Figure, trail: Trail? = none) -> List<Part> {
 }
 
 fn draw_arrow(figure: Figure, arrow: Arrow) -> Part {
+  claim result.role != :box
+  claim (result.outlines[0].stroke == :red) == arrow.is_dangling
+
   color = arrow_color(
     arrow.is_dangling,
     arrow.has_moved,

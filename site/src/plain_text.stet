@@ -3,7 +3,6 @@ import ./caption { caption_of, preamble, verdict_word, wrap }
 import ./figure { Arrow, Diagram, Figure, FigureBox }
 import ./grid { Rect }
 import ./layout { row_height }
-import ./memory { Slot }
 import ./wiring { field_y }
 
 const line_width = 72
@@ -94,7 +93,7 @@ fn Sheet.draw_pointer(edit self, figure: Figure, box: FigureBox) {
 }
 
 fn value_word(figure: Figure, box: FigureBox, field: Int) -> Text {
-  if figure.arrow_from(Slot { cell: box.id, field })?.is_dangling == true { return "!!" }
+  if figure.is_dangling(box, field) { return "!!" }
   box.constant(field) else ""
 }
 

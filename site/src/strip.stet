@@ -2,7 +2,7 @@
 import ./caption { Caption, caption_of, preamble, verdict_word, wrap }
 import ./figure { Diagram }
 import ./grid { Point, Rect }
-import ./picture { draw }
+import ./picture { draw, shows_marks }
 import ./shapes { Color, Label, Outline, Part, rounded, to_pixels }
 import ./trail { broken_trail }
 
@@ -26,6 +26,12 @@ data Panel { width: Int, height: Int, figure: Rect }
 
 pub fn Strip.new(diagram: Diagram, per_row: Int) -> Strip {
   require per_row > 0
+
+  // After the heading, each snapshot has a card, and then its figure.
+  claim result.layers.size == 1 + 2 * diagram.story.snapshots.size
+  claim every index, snapshot in diagram.story.snapshots {
+    shows_marks(result.layers[2 + 2 * index].parts, diagram.figure(snapshot))
+  }
 
   story = diagram.story
   captions = List.filled_by(story.snapshots.size, index => caption_of(story, index))
