@@ -1,4 +1,9 @@
+import ./figure { Diagram }
 import ./grid { Point }
+import ./helpers { Move, sketch_of }
+import ./model { damaging, marks_by_hand, marks_in }
+import ./sketch { read_sketch }
+import ./story { tell }
 
 test "a layer's shapes are written with their places, colors and text" {
   outline = Outline { path: "M0 0H9", stroke: :red, width: 2.0, is_dashed: true }
@@ -13,5 +18,20 @@ test "a layer's shapes are written with their places, colors and text" {
     `<text x="3" y="45" fill="#27303f" font-size="14" font-weight="700" text-anchor="end">a-&gt;b<`,
   ] {
     expect written.contains(piece)
+  }
+}
+
+fn words_in(svg: Str) -> List<Text> {
+  pieces = svg.split_text("</text>")
+  pieces[..pieces.size - 1].map(piece => Text(piece.cut_last('>').1 else ""))
+}
+
+test "every mark is in the SVG, at its own box and step" (moves: List<Move>) {
+  for steps in [moves, damaging + moves] {
+    file = to_svg(Strip(Diagram(tell(read_sketch(sketch_of(steps)))), 3))
+
+    // After the start of the file and the heading, cards and figures take turns.
+    figures = file.split_text("<g transform=")[2..].chunks(2).map(pair => Text(pair[1]))
+    expect figures.map(figure => marks_in(words_in(figure))) == marks_by_hand(steps)
   }
 }
