@@ -2,7 +2,9 @@ import test_tabs { BrowserTab, becomes_true, css, open_tab, wait }
 import ./examples { Example }
 import ./figure { Diagram }
 import ./grid { Point }
-import ./helpers { paste_sketch }
+import ./helpers { paste_sketch, sketch_of }
+import ./model { damaging, marks_by_hand, marks_in }
+import ./shapes { Label }
 import ./sketch { read_sketch }
 import ./story { tell }
 
@@ -67,4 +69,73 @@ test "the canvas has the strip's boxes, highlights and words" {
 
 fn red_at(tab: BrowserTab, origin: Point, x: Int, y: Int) -> Int {
   tab.color_at(css("#strip"), F64(origin.x + x), F64(origin.y + y)).r
+}
+
+test "the PNG's canvas has every mark's word, from its first letter to its last" {
+  set_time_limit(120s)
+  tab = open_tab("/")
+  paste_sketch(tab, sketch_of(damaging))
+  tab.click("Export")
+  tab.type("Arrangement", "In a column")
+  wait(100ms)
+  tab.click("Download PNG")
+  strip = Strip(Diagram(tell(read_sketch(sketch_of(damaging)))), 1)
+  scale = tab.bounding_box(css("#strip")).width / F64(strip.width)
+  for step, marks in marks_by_hand(damaging) {
+    layer = strip.layers[2 + 2 * step]
+    words = layer.parts
+      .flat_map(part => part.labels)
+      .filter(label => label.text is "lost" | "freed" | "dangling")
+    expect words.size == marks.size
+    for word in words {
+      for letter in 0..word.text.size {
+        expect (step, word.text, letter, has_ink(tab, scale, layer.offset, word, letter))
+          == (step, word.text, letter, true)
+
+        // The start has no marks, so this shows that the ink is the word's own.
+        if letter == 1 {
+          expect not has_ink(tab, scale, strip.layers[2].offset, word, letter)
+        }
+      }
+    }
+  }
+}
+
+// Looks for amber or red across one letter. In a monospace font, each is 0.6 of its size wide.
+fn has_ink(tab: BrowserTab, scale: F64, origin: Point, word: Label, letter: Int) -> Bool {
+  width = 0.6 * F64(word.size)
+  whole = width * F64(word.text.size)
+  left = F64(origin.x + word.at.x)
+    - (if word.align == :end { whole } else { whole / 2.0 })
+    + width * F64(letter)
+  for y in word.baseline() - 4..word.baseline() {
+    for part in 0..12 {
+      color = tab.color_at(
+        css("#strip"),
+        scale * (left + width * F64(part) / 12.0),
+        scale * F64(origin.y + y),
+      )
+      if color.r > 0x90 and color.b < 0x70 { return true }
+    }
+  }
+
+  false
+}
+
+test "the files that are downloaded have every mark" {
+  tab = open_tab("/")
+  paste_sketch(tab, sketch_of(damaging))
+  tab.click("Export")
+  tab.click("Download SVG")
+  tab.click("Plain text")
+  tab.click("Download text")
+  [svg, text] = tab.downloads().map(file => file.text()) else panic("two files")
+  marks = marks_by_hand(damaging).flat_map(of_step => of_step)
+  for (word, in_ascii) in [("lost", "LOST"), ("freed", "FREED"), ("dangling", "!!")] {
+    count = marks.count(mark => mark.ends_with(word))
+    expect svg.count(">{word}</text>") == count
+
+    // The key at the top has a !! of its own.
+    expect (text.cut_text("Start").1 else "").count(in_ascii) == count
+  }
 }

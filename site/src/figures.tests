@@ -1,6 +1,7 @@
 import test_tabs { css, open_tab, wait }
 import ./examples { Example }
-import ./helpers { paste_sketch }
+import ./helpers { paste_sketch, sketch_of }
+import ./model { damaging, marks_by_hand, marks_in }
 
 with test_tabs
 
@@ -40,4 +41,25 @@ test "the moved arrow runs from the row that was written to its target's edge" {
     == "M54 36L65 36Q72 36 72 43L72 149Q72 156 65 156L65 156"
   expect tab.attribute(css("#after .part-moved path:nth-of-type(1)"), "stroke") == "#1d5fe0"
   expect tab.texts(css("#after .part-box text"))[10..] == ["new", "root", "next", "?", "prev"]
+}
+
+test "Before, After and the filmstrip each have their own step's marks" {
+  set_time_limit(120s)
+  tab = open_tab("/")
+  paste_sketch(tab, sketch_of(damaging))
+  expected = marks_by_hand(damaging)
+  for step in reverse 1..expected.size {
+    for (figure, marks) in [
+      ("#before", expected[step - 1]),
+      ("#after", expected[step]),
+      ("#frame-{step}", expected[step]),
+    ] {
+      expect marks_in(tab.texts(css("{figure} .part-box text"))) == marks
+      expect tab.count(
+        css("{figure} :is(.part-arrow, .part-moved) [fill='none'][stroke='#cf2138']")
+      ) == marks.count(mark => mark.ends_with("dangling"))
+    }
+
+    tab.click("Previous step")
+  }
 }
