@@ -12,7 +12,7 @@ pub spec fn leads_to(memory: Memory, chain: Chain, last: Int) -> Bool {
   ids = chain.ids
   ids.size > 0
     and (every id in ids { 0 <= id < memory.cells.size })
-    and memory.cells[ids[0]].is_root()
+    and memory.cells[ids[0]].kind is :root_record | :pointer
     and (every i in 1..ids.size { points_to(memory, ids[i - 1], ids[i]) })
     and ids[ids.size - 1] == last
 }

@@ -3,7 +3,7 @@ import ./examples { Example }
 import ./figure { Diagram }
 import ./grid { Point }
 import ./helpers { paste_sketch, sketch_of }
-import ./model { damaging, marks_by_hand, marks_in }
+import ./model { damaging, marks_by_hand }
 import ./shapes { Label }
 import ./sketch { read_sketch }
 import ./story { tell }

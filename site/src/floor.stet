@@ -10,6 +10,14 @@ pub type Floor { pub readonly boxes: Map<Int, Rect> = Map() }
   claim every id, box in @boxes {
     every other_id, other in @boxes { id == other_id or are_apart(box, other) }
   }
+  claim every id, box in @boxes {
+    every other_id, other in @boxes { id == other_id or not overlap(box, other) }
+  }
+
+// This calls none of the code, so a slip in Rect's methods can't hide an overlap.
+spec fn overlap(a: Rect, b: Rect) -> Bool {
+  a.x <= b.x + b.width and b.x <= a.x + a.width and a.y <= b.y + b.height and b.y <= a.y + a.height
+}
 
 pub fn Floor.new() -> Floor { Floor {} }
 

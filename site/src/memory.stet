@@ -32,7 +32,11 @@ pub fn Cell.is_root(self) -> Bool { @kind != :record }
 
 pub fn Cell.find_field(self, name: Str) -> Int? { @fields.find_where(field => field.name == name) }
 
-pub fn Cell.read(self, name: Str) -> Value? { @fields[try @find_field(name)].value }
+pub fn Cell.read(self, name: Str) -> Value? {
+  claim result == @fields.first_where(field => field.name == name)?.value
+
+  @fields[try @find_field(name)].value
+}
 
 // Names a pointer as C would, such as "a->next" or "cur".
 pub fn Cell.pointer_name(self, field: Int) -> Text {
@@ -44,10 +48,16 @@ pub fn Memory.new() -> Memory { Memory {} }
 pub fn Memory.find(self, name: Str) -> Int? { @cells.find_where(cell => cell.name == name) }
 
 pub fn Memory.has_slot(self, slot: Slot) -> Bool {
+  claim result == (@cells.get(slot.cell) is some(cell) and cell.fields.get(slot.field) is not none)
+
   0 <= slot.cell < @cells.size and 0 <= slot.field < @cells[slot.cell].fields.size
 }
 
-pub fn Memory.value_at(self, slot: Slot) -> Value { @cells[slot.cell].fields[slot.field].value }
+pub fn Memory.value_at(self, slot: Slot) -> Value {
+  claim @cells.get(slot.cell) is some(cell) and cell.fields.get(slot.field)?.value == some(result)
+
+  @cells[slot.cell].fields[slot.field].value
+}
 
 pub fn Memory.is_freed(self, value: Value) -> Bool { value is :to(id) and @cells[id].is_freed }
 

@@ -22,12 +22,18 @@ pub fn Shelf.put(edit self, sketch: Saved) {
   @sketches.insert(0, sketch)
 }
 
-pub fn Shelf.remove(edit self, id: Str) { @sketches.retain(sketch => sketch.id != id) }
+pub fn Shelf.remove(edit self, id: Str) {
+  claim every sketch in old @sketches { @sketches.has(sketch) == (sketch.id != id) }
+
+  @sketches.retain(sketch => sketch.id != id)
+}
 
 pub fn Shelf.find(self, id: Str) -> read Saved? { @sketches.first_where(sketch => sketch.id == id) }
 
 // A blank sketch, or an example that hasn't been changed, is only kept while it's the latest.
 pub fn Saved.is_own_work(self) -> Bool {
+  claim result or @text.is_blank() or any example: Example { example.text == @text }
+
   not @text.is_blank() and not Example.all.any(example => example.text == @text)
 }
 

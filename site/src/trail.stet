@@ -13,6 +13,8 @@ pub data Trail { records: List<Int>, hops: List<Slot>, is_broken: Bool }
 
 // The trail of a check, if it has a reader who can set off.
 pub fn trail_of(sketch: Sketch, snapshot: Snapshot, check: Int) -> Trail? {
+  claim terminates
+
   memory = snapshot.memory
   rule = sketch.checks[check].expectation.rule
   (from, field) = try rule.reader()
