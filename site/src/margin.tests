@@ -1,4 +1,5 @@
 import ./examples { Example }
+import ./helpers { Scrap, jumble }
 import ./sketch { read_sketch }
 import ./story { tell }
 
@@ -9,4 +10,39 @@ test "each step, expectation and mistake has a note" {
   expect found[0].text == "It's first broken after line 14."
   expect found.filter(note => note.has_lost and note.has_dangling).map(note => note.line)
     == [14, 15]
+}
+
+type Commenting = plain | numbered | within | around | hashed
+
+fn commented(line: Str, how: Commenting) -> Text {
+  match how {
+    :plain => line
+    :numbered => "/* 1 */ {line}"
+    :within => line.replace_first(" ", " /* // */ ")
+    :around => "/**//* é #*/{line} /* free(a) */"
+    :hashed => "{line} # /* */ free(a)"
+  }
+}
+
+test "each update and expectation has a mark, whatever comments its line has" (
+  is_declared: Bool,
+  scraps: List<(Scrap, Commenting)>,
+) {
+  lines = jumble(is_declared, scraps.map(scrap => scrap.0))
+  first = lines.size - scraps.size
+  var with_comments = lines[..first].map(line => Text(line))
+  for index, (_, how) in scraps { with_comments.push(commented(lines[first + index], how)) }
+  story = tell(read_sketch(with_comments.join("\n")))
+  found = notes(story)
+  expect found == notes(tell(read_sketch(lines.join("\n"))))
+  for index, (scrap, _) in scraps {
+    if scrap is :local | :allocate | :astray | :advance | :poison | :free | :loops | :reaches
+        | :mirrors {
+      // A sketch that's too long is refused by one mark, on line 501.
+      expect found.count(note => note.line == min(first + index + 1, 501)) == 1
+    }
+  }
+
+  // Only a crash can keep an expectation from ever being judged.
+  expect story.last().crash is not none or not story.last().verdicts.has(:idle)
 }

@@ -1,5 +1,6 @@
 import ./advice { advise }
 import ./examples { Example }
+import ./helpers { Move, Scrap, jumble, sketch_of }
 import ./margin { notes }
 import ./plain_text { to_plain_text }
 import ./report { summarize }
@@ -39,34 +40,11 @@ test "the heading owns up to the lines that were left out" {
   ]
 }
 
-// Any selection of these, in any order, is something that a person could have typed.
-table Scrap | text: Str {
-  gap       | ""
-  node      | `struct node { next, prev }`
-  bare      | `struct bare { }`
-  ring      | `node a { next = b, prev = a }, b { next = a }`
-  again     | `node b { prev = c, nope = a }, c`
-  lump      | "bare lump, a_rather_long_record_name"
-  root      | "root a, lump"
-  pointer   | "root p = b, c = NULL"
-  pin       | "place p 0 0, q 1 1, b 2 2, node#1 -9 -9"
-  local     | "let q = p->next"
-  allocate  | "p = kmalloc(node)"
-  astray    | "a->next = lump"
-  advance   | "p = p->next // On we go."
-  poison    | "b->next = POISON"
-  free      | "free(p)"
-  loops     | "expect a loops"
-  reaches   | "expect q->next reaches p by prev at end"
-  mirrors   | "expect prev mirrors next from p"
-}
-
 test "a jumbled sketch can still be told, drawn and exported" (
   is_declared: Bool,
   scraps: List<Scrap>,
 ) {
-  opening: List<Scrap> = if is_declared { [:node, :bare, :ring, :lump, :pointer] } else { [] }
-  diagram = Diagram(tell(read_sketch((opening + scraps).map(scrap => Text(scrap.text)).join("\n"))))
+  diagram = Diagram(tell(read_sketch(jumble(is_declared, scraps).join("\n"))))
   _ = (summarize(diagram.story), advise(diagram.story), to_plain_text(diagram))
 
   // The page tells notes apart by their lines, and parts by their titles.
@@ -74,5 +52,17 @@ test "a jumbled sketch can still be told, drawn and exported" (
   expect Set.of(lines).size == lines.size
   for layer in Strip(diagram, 2).layers {
     expect Set.of(layer.parts.map(part => part.title)).size == layer.parts.size
+  }
+}
+
+test "each box is at the same spot on every card" (moves: List<Move>) {
+  layers = strip_of(sketch_of(moves), 3).layers
+  spots = layers[1..].chunks(2).map(pair => {
+    boxes = pair[1].parts.filter(part => part.role == :box)
+    boxes.map(box => (pair[1].offset.minus(pair[0].offset), box.outlines[0].path))
+  })
+
+  for boxes in spots {
+    expect boxes.size >= 6 and boxes == spots[spots.size - 1][..boxes.size]
   }
 }
