@@ -1,5 +1,6 @@
 // The words that go with an exported figure.
 import ./report { Finding, findings }
+import ./sketch { most_lines }
 import ./story { Mark, Story }
 
 pub data Caption { heading: Text, code: Text, comment: Text, mark: Mark, findings: List<Finding> }
@@ -24,6 +25,10 @@ pub fn preamble(story: Story) -> List<Text> {
     lines.push(
       "Left out, in whole or in part: {sketch.mistakes.size.with_noun("line", "lines")} with a mistake."
     )
+  }
+
+  if sketch.mistakes.any(mistake => mistake.line > most_lines) {
+    lines.push("Left out: every line after the first {most_lines}.")
   }
 
   skipped = sketch.steps.size - (story.snapshots.size - 1)

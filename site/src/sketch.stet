@@ -11,7 +11,7 @@ import ./syntax { Expectation, Statement, Struct, Unreadable, Update }
 // The page redraws every step at each keystroke, so these are limited.
 const most_steps = 80
 const most_checks = 20
-const most_lines = 500
+pub const most_lines = 500
 
 // Lines are numbered from 1.
 pub data Line { number: Int, code: Text, comment: Text, statement: Statement }

@@ -40,6 +40,14 @@ test "the heading owns up to the lines that were left out" {
   ]
 }
 
+test "the heading owns up to all that comes after line 500" {
+  updates = "a->next = NULL\na->next = a"
+  expect words(strip_of("\n".repeat(500) + updates, 1).layers[0])
+    .join(" ")
+    .ends_with("Left out: every line after the first 500.")
+  expect not words(strip_of("\n".repeat(498) + updates, 1).layers[0]).join(" ").contains("500")
+}
+
 test "a jumbled sketch can still be told, drawn and exported" (
   is_declared: Bool,
   scraps: List<Scrap>,
