@@ -50,7 +50,15 @@ pub fn dangling_pointers(memory: Memory) -> List<Slot> {
 
   var dangling = List<Slot>()
   for id, cell in memory.cells {
+    invariant every slot: Slot {
+      dangling.has(slot) == (slot.cell < id and is_dangling(memory, slot))
+    }
+
     for index, field in cell.fields {
+      invariant every slot: Slot {
+        dangling.has(slot) == (slot.is_before(id, index) and is_dangling(memory, slot))
+      }
+
       if field.value is :to(target) and memory.cells[target].is_freed {
         dangling.push(Slot { cell: id, field: index })
       }

@@ -66,24 +66,24 @@ pub fn sketch_of(moves: [Move]) -> Text {
 
 // Any selection of these, in any order, is something that a person could have typed.
 pub table Scrap | text: Str {
-  gap       | ""
-  node      | `struct node { next, prev }`
-  bare      | `struct bare { }`
-  ring      | `node a { next = b, prev = a }, b { next = a }`
-  again     | `node b { prev = c, nope = a }, c`
-  lump      | "bare lump, a_rather_long_record_name"
-  root      | "root a, lump"
-  pointer   | "root p = b, c = NULL"
-  pin       | "place p 0 0, q 1 1, b 2 2, node#1 -9 -9"
-  local     | "let q = p->next"
-  allocate  | "p = kmalloc(node)"
-  astray    | "a->next = lump"
-  advance   | "p = p->next // On we go."
-  poison    | "b->next = POISON"
-  free      | "free(p)"
-  loops     | "expect a loops"
-  reaches   | "expect q->next reaches p by prev at end"
-  mirrors   | "expect prev mirrors next from p"
+  gap           | ""
+  node          | `struct node { next, prev }`
+  bare          | `struct bare { }`
+  ring          | `node a { next = b, prev = a }, b { next = a }`
+  again         | `node b { prev = c, nope = a }, c`
+  lump          | "bare lump, a_rather_long_record_name"
+  root          | "root a, lump"
+  pointer       | "root p = b, c = NULL"
+  pin           | "place p 0 0, q 1 1, b 2 2, node#1 -9 -9"
+  local         | "let q = p->next"
+  allocate      | "p = kmalloc(node)"
+  astray        | "a->next = lump"
+  advance       | "p = p->next // On we go."
+  poison        | "b->next = POISON"
+  free          | "free(p)"
+  loops         | "expect a loops"
+  reaches       | "expect q->next reaches p by prev at end"
+  mirrors       | "expect prev mirrors next from p"
 }
 
 pub fn jumble(is_declared: Bool, scraps: [Scrap]) -> List<Text> {

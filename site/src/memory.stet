@@ -13,6 +13,11 @@ pub data Cell { name: Text, kind: Kind, fields: List<Field>, is_freed: Bool = fa
 // Where a pointer is stored.
 pub data Slot { cell: Int, field: Int }
 
+// Whether a loop over every pointer has passed this one.
+pub spec fn Slot.is_before(self, cell: Int, field: Int) -> Bool {
+  @cell < cell or (@cell == cell and @field < field)
+}
+
 // A freed cell stays in the list, so that a cell has the same id at every moment.
 pub type Memory { pub readonly cells: List<Cell> = [] }
   // Every pointer leads to a cell that exists.

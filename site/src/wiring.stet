@@ -32,15 +32,24 @@ pub fn wire(story: Story, floor: Floor) -> Map<Link, List<Point>> {
   paths
 }
 
+spec fn is_in(memory: Memory, link: Link) -> Bool {
+  memory.has_slot(link.slot) and memory.value_at(link.slot) == :to(link.target)
+}
+
 pub fn links_of(memory: Memory) -> List<Link> {
-  claim every link: Link {
-    result.has(link)
-      == (memory.has_slot(link.slot) and memory.value_at(link.slot) == :to(link.target))
-  }
+  claim every link: Link { result.has(link) == is_in(memory, link) }
 
   var links = List<Link>()
   for id, cell in memory.cells {
+    invariant every link: Link {
+      links.has(link) == (link.slot.cell < id and is_in(memory, link))
+    }
+
     for index, field in cell.fields {
+      invariant every link: Link {
+        links.has(link) == (link.slot.is_before(id, index) and is_in(memory, link))
+      }
+
       if field.value is :to(target) {
         links.push(Link { slot: Slot { cell: id, field: index }, target })
       }
