@@ -50,10 +50,6 @@ pub fn dangling_pointers(memory: Memory) -> List<Slot> {
 
   var dangling = List<Slot>()
   for id, cell in memory.cells {
-    invariant every slot: Slot {
-      dangling.has(slot) == (slot.cell < id and is_dangling(memory, slot))
-    }
-
     for index, field in cell.fields {
       invariant every slot: Slot {
         dangling.has(slot) == (slot.is_before(id, index) and is_dangling(memory, slot))

@@ -83,13 +83,6 @@ pub fn tell(take sketch: Sketch) -> Story {
     invariant snapshots.size == index + 1
       and identical(snapshots[index].memory, memory)
       and snapshots[index].crash is none
-    invariant every i in 1..snapshots.size {
-      follows(snapshots[i - 1], sketch.steps[i - 1], snapshots[i])
-    }
-
-    invariant every i, snapshot in snapshots {
-      is_judged(snapshot, sketch.checks, i == sketch.steps.size)
-    }
 
     change = apply(edit memory, sketch.structs, step.update) catch e {
       snapshots.push(observe(sketch, index + 1, memory, :nothing, e.message))

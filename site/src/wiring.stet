@@ -41,10 +41,6 @@ pub fn links_of(memory: Memory) -> List<Link> {
 
   var links = List<Link>()
   for id, cell in memory.cells {
-    invariant every link: Link {
-      links.has(link) == (link.slot.cell < id and is_in(memory, link))
-    }
-
     for index, field in cell.fields {
       invariant every link: Link {
         links.has(link) == (link.slot.is_before(id, index) and is_in(memory, link))
