@@ -1,10 +1,10 @@
-import test_tabs { BrowserTab, becomes_true, css, open_tab, wait }
+import test_tabs { BrowserTab, TestColor, becomes_true, css, open_tab, wait }
 import ./examples { Example }
 import ./figure { Diagram }
 import ./grid { Point }
 import ./helpers { paste_sketch, sketch_of }
 import ./model { damaging, marks_by_hand }
-import ./shapes { Label }
+import ./shapes { Color, Label, to_pixel }
 import ./sketch { read_sketch }
 import ./story { tell }
 
@@ -80,7 +80,7 @@ test "the PNG's canvas has every mark's word, from its first letter to its last"
   wait(100ms)
   tab.click("Download PNG")
   strip = Strip(Diagram(tell(read_sketch(sketch_of(damaging)))), 1)
-  scale = tab.bounding_box(css("#strip")).width / F64(strip.width)
+  expect tab.bounding_box(css("#strip")).width == F64(strip.width)
   for step, marks in marks_by_hand(damaging) {
     layer = strip.layers[2 + 2 * step]
     words = layer.parts
@@ -89,37 +89,71 @@ test "the PNG's canvas has every mark's word, from its first letter to its last"
     expect words.size == marks.size
     for word in words {
       for letter in 0..word.text.size {
-        expect (step, word.text, letter, has_ink(tab, scale, layer.offset, word, letter))
+        expect (step, word.text, letter, has_ink(tab, layer.offset, word, letter))
           == (step, word.text, letter, true)
 
         // The start has no marks, so this shows that the ink is the word's own.
         if letter == 1 {
-          expect not has_ink(tab, scale, strip.layers[2].offset, word, letter)
+          expect not has_ink(tab, strip.layers[2].offset, word, letter)
         }
       }
     }
   }
 }
 
-// Looks for amber or red across one letter. In a monospace font, each is 0.6 of its size wide.
-fn has_ink(tab: BrowserTab, scale: F64, origin: Point, word: Label, letter: Int) -> Bool {
+test "the PNG's canvas has every other word too, and the head of every arrow" {
+  set_time_limit(120s)
+  tab = open_tab("/")
+  paste_sketch(tab, Example.free.text)
+  tab.click("Export")
+  tab.type("Arrangement", "In a column")
+  wait(100ms)
+  diagram = Diagram(tell(read_sketch(Example.free.text)))
+  strip = Strip(diagram, 1)
+  expect tab.bounding_box(css("#strip")).width == F64(strip.width)
+  for layer in strip.layers {
+    for word in layer.parts.flat_map(part => part.labels) {
+      letter = word.text.char_list().find_where(char => char is 'a'..='z' | 'A'..='Z') else continue
+      expect (word.text, has_ink(tab, layer.offset, word, letter)) == (word.text, true)
+    }
+  }
+
+  for step, snapshot in diagram.story.snapshots {
+    for arrow in diagram.figure(snapshot).arrows {
+      (before, tip) = (arrow.path[arrow.path.size - 2], arrow.path[arrow.path.size - 1])
+      at = strip.layers[2 + 2 * step].offset.plus(to_pixel(tip)).plus(before.minus(tip), times: 8)
+      color = tab.color_at(css("#strip"), F64(at.x), F64(at.y))
+      expect color.g < 0x80 and is_near(color, :red) == arrow.is_dangling
+    }
+  }
+}
+
+// Looks for a word's color across one letter. In a monospace font, each is 0.6 of its size wide.
+fn has_ink(tab: BrowserTab, origin: Point, word: Label, letter: Int) -> Bool {
   width = 0.6 * F64(word.size)
-  whole = width * F64(word.text.size)
-  left = F64(origin.x + word.at.x)
-    - (if word.align == :end { whole } else { whole / 2.0 })
-    + width * F64(letter)
+  whole = width * F64(word.text.char_count())
+  lead = match word.align {
+    :start => 0.0
+    :middle => whole / 2.0
+    :end => whole
+  }
+
+  left = F64(origin.x + word.at.x) - lead + width * F64(letter)
   for y in word.baseline() - 4..word.baseline() {
     for part in 0..12 {
-      color = tab.color_at(
-        css("#strip"),
-        scale * (left + width * F64(part) / 12.0),
-        scale * F64(origin.y + y),
-      )
-      if color.r > 0x90 and color.b < 0x70 { return true }
+      x = left + width * F64(part) / 12.0
+      if is_near(tab.color_at(css("#strip"), x, F64(origin.y + y)), word.color) { return true }
     }
   }
 
   false
+}
+
+// The edge of a letter is blended with what's behind it.
+fn is_near(seen: TestColor, color: Color) -> Bool {
+  hex: Str = color.css
+  wanted = codec.from_hex(hex[1..]) else panic("a color is written in hex")
+  every i, level in [seen.r, seen.g, seen.b] { (level - Int(wanted[i])).abs() <= 40 }
 }
 
 test "the files that are downloaded have every mark" {

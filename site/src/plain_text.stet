@@ -48,7 +48,10 @@ fn draw_in_text(figure: Figure, frame: Rect) -> List<Text> {
     }
   }
 
-  for arrow in figure.arrows.sorted_by(arrow => arrow.has_moved) { sheet.draw_arrow(arrow) }
+  for arrow in figure.arrows.sorted_by(arrow => arrow.has_moved) { sheet.draw_shaft(arrow) }
+
+  // The heads go last, since one arrow may leave a box where another enters it.
+  for arrow in figure.arrows { sheet.draw_head(arrow) }
   lines = sheet.rows.map(row => Text(row.utf8_lossy().trim_end()))
   first = lines.find_where(line => not line.is_empty()) else return []
   lines[first..=lines.find_last_where(line => not line.is_empty()) else first]
@@ -97,20 +100,19 @@ fn value_word(figure: Figure, box: FigureBox, field: Int) -> Text {
   box.constant(field) else ""
 }
 
-// The path's last point is on the target's edge, so the head goes just before it.
-fn Sheet.draw_arrow(edit self, arrow: Arrow) {
+fn Sheet.draw_shaft(edit self, arrow: Arrow) {
   path = arrow.path
   @write(path[0].x, path[0].y, "o")
-  for i in 1..path.size - 1 {
+  for i in 1..path.size - 2 {
     (before, after) = (path[i].minus(path[i - 1]), path[i + 1].minus(path[i]))
-    symbol = if i == path.size - 2 {
-      head_symbol(after.x, after.y)
-    } else {
-      line_symbol(before != after, after.y == 0, arrow.has_moved)
-    }
-
-    @write(path[i].x, path[i].y, symbol)
+    @write(path[i].x, path[i].y, line_symbol(before != after, after.y == 0, arrow.has_moved))
   }
+}
+
+// The path's last point is on the target's edge, so the head goes just before it.
+fn Sheet.draw_head(edit self, arrow: Arrow) {
+  (head, edge) = (arrow.path[arrow.path.size - 2], arrow.path[arrow.path.size - 1])
+  @write(head.x, head.y, head_symbol(edge.x - head.x, edge.y - head.y))
 }
 
 table head_symbol(across: Int, down: Int) -> Str {

@@ -1,3 +1,4 @@
+import ./examples { Example }
 import ./helpers { Move, sketch_of }
 import ./model { damaging, marks_by_hand }
 import ./sketch { read_sketch }
@@ -114,4 +115,43 @@ test "the longest names leave room for the marks" {
   after = text.cut_text("Step 1").1 else ""
   expect after.contains("|{record}  FREED|") and after.contains("{field}   !! |")
   expect after.count("!!") == 2 and after.count("LOST") == 1
+}
+
+test "the text says which step crashes, and what was left out" {
+  text = text_of(Example.free.text + "oops\nfirst = d")
+  expect text.contains("Step 3: a->next = victim->next [crashes]\n")
+  expect text.contains(
+    "Left out, in whole or in part: 1 line with a mistake.\nLeft out: 1 step after the crash.\n"
+  )
+}
+
+test "every arrow runs unbroken to a head that points at its target" (moves: List<Move>) {
+  diagram = Diagram(tell(read_sketch(sketch_of(moves))))
+  for snapshot in diagram.story.snapshots {
+    figure = diagram.figure(snapshot)
+    rows = draw_in_text(figure, diagram.frame)
+    heights = figure.boxes.map(box => box.rect.y)
+      + figure.arrows.flat_map(arrow => arrow.path.map(point => point.y))
+    top = heights.min() else panic("there are boxes")
+    for arrow in figure.arrows {
+      drawn = arrow.path.map(point => rows[point.y - top][point.x - diagram.frame.x])
+      (head, tip) = (arrow.path[drawn.size - 2], arrow.path[drawn.size - 1])
+      symbol = if tip.x > head.x {
+        ">"
+      } else if tip.x < head.x {
+        "<"
+      } else if tip.y > head.y {
+        "v"
+      } else {
+        "^"
+      }
+
+      expect drawn[0] == 'o' and not drawn.has(' ') and drawn[drawn.size - 2] == symbol[0]
+    }
+  }
+}
+
+test "an arrow keeps its head where another one leaves its target" {
+  text = text_of(sketch_of([:clear(1), :link(2, false, 1), :link(1, false, 0)]))
+  expect text.contains("| next      o---#>o next      |")
 }

@@ -21,6 +21,18 @@ test "the strip has a card and a figure for the start and for each step" {
   expect layers[6].parts.any(part => part.title == "A reader meets head, a, new")
 }
 
+test "a card says how its step fared, and all that's wrong after it" {
+  layers = strip_of(Example.free.text, 1).layers
+  expect words(layers[7]).join(" ")
+    == "Step 3 a->next = victim->next It's too late to ask. ! crashes "
+      + "Crash. Use after free: b has been freed. "
+      + "“first reaches NULL by next” is broken. A reader goes a → b, which has been freed. "
+      + "“nothing lost” is broken. No root reaches c or d. "
+      + "a->next and victim point to freed memory."
+  expect words(strip_of("{Example.blank.text.replace("expect", "//")}a->next = NULL", 1).layers[3])
+    == ["Step 1", "a->next = NULL", "No root reaches b."]
+}
+
 test "the cards go across and then down, and the strip is just large enough" {
   strip = strip_of(Example.insert.text, 3)
   (first, second, fourth) = (strip.layers[1].offset, strip.layers[3].offset, strip.layers[7].offset)
