@@ -59,7 +59,7 @@ spec fn comes_from(before: Memory, after: Memory, source: Source, value: Value) 
 
 // Whether an update has done what it says, and `change` reports that.
 pub spec fn is_done(before: Memory, update: Update, after: Memory, change: Change) -> Bool {
-  match update {
+  after.cells.size == before.cells.size + new_cells(update) and match update {
     :assign(target, source) => change is :wrote(slot, was)
       and before.has_slot(slot)
       and after.has_slot(slot)
@@ -77,6 +77,14 @@ pub spec fn is_done(before: Memory, update: Update, after: Memory, change: Chang
       some(:to(id)) => change == :freed(id) and is_in_use(before, id) and not is_in_use(after, id)
       else => false
     }
+  }
+}
+
+spec fn new_cells(update: Update) -> Int {
+  match update {
+    :declare(_, :allocation(_, _)) => 2
+    :declare(_, _) | :assign(_, :allocation(_, _)) => 1
+    else => 0
   }
 }
 

@@ -51,6 +51,14 @@ spec fn has_step(steps: [Step], line: Int, update: Update) -> Bool {
   any step in steps { step.line == line and step.update == update }
 }
 
+spec fn is_in_order(steps: [Step]) -> Bool {
+  every i in 1..steps.size { steps[i - 1].line < steps[i].line }
+}
+
+spec fn is_numbered_upward(lines: [Line]) -> Bool {
+  every i in 1..lines.size { lines[i - 1].number < lines[i].number }
+}
+
 spec fn has_check(checks: [Check], line: Int, expectation: Expectation) -> Bool {
   any check in checks { check.line == line and check.expectation == expectation }
 }
@@ -65,6 +73,7 @@ pub fn read_sketch(text: Str) -> Sketch {
   }
 
   claim if text.lines().size > 500 { is_mistaken(result.mistakes, 501) }
+  claim is_in_order(result.steps)
 
   var sketch = Sketch {}
   lines = read_lines(text, edit sketch.mistakes)
@@ -102,9 +111,12 @@ fn read_lines(text: Str, edit mistakes: List<Mistake>) -> List<Line> {
   }
 
   claim if text.lines().size > most_lines { is_mistaken(mistakes, most_lines + 1) }
+  claim is_numbered_upward(result)
 
   var lines = List<Line>()
   for index, source in text.lines() {
+    invariant is_numbered_upward(lines) and every line in lines { line.number <= index }
+
     if index == most_lines {
       mistakes.push(Mistake {
         line: index + 1,
@@ -158,6 +170,8 @@ fn find_pins(lines: [Line]) -> Map<Text, Point> {
 }
 
 fn Sketch.add_steps(edit self, lines: [Line], edit scope: Scope) {
+  proved require @steps.is_empty() and is_numbered_upward(lines)
+  claim is_in_order(@steps)
   claim every line in lines {
     if line.statement is :update(update) {
       is_mistaken(@mistakes, line.number) or has_step(@steps, line.number, update)
