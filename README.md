@@ -39,43 +39,72 @@ It's written in Stet, whose pages are experimental. It has only been tried in Ch
 - Following a NULL, poisoned, uninitialized or dangling pointer is a crash, and no later line runs.
 - An expectation applies at every step wherever it's written, unless it says `at end`.
 - What can't be read is left out, and the rest still runs. The summary and each export say so.
+- A comment runs from `//`, or from a `#` that begins a word, to the end of its line. Code goes on
+  after `/* … */`, but a `/*` that's left open ends with its line.
+- A `place` for a name that has no box does nothing and isn't a mistake, so that deleting a record
+  that was once dragged doesn't hide the verdict.
 - Lines take effect in order. There's no model of memory ordering, and no pointers to pointers, so
   an hlist's `pprev` can't be drawn.
 - A sketch can have 40 boxes, 80 steps, 20 expectations and 500 lines, with 6 fields to a struct and
-  24 characters to a name. In a crowded figure, arrows may run along each other.
+  24 characters to a name. A longer sketch gets one mistake, on line 501, for all the rest. Where
+  there's little room, arrows may run along each other.
 
 ## Its rules, and how they're checked
 
-Proved, for any memory:
+### Proved
 
-- **A record is marked lost exactly when no root can reach it** and it hasn't been freed
-  (damage.stet, figure.stet).
-- **Every pointer to a freed record is marked,** and no other. A figure has an arrow for each
-  pointer to a record, and no arrow that memory doesn't have (damage.stet, figure.stet).
+Each of these holds of any call that returns. That nothing panics is only tested.
+
+- **No line is passed over.** Each of the first 500 lines that has anything outside its comments
+  becomes a step, an expectation or a declaration, or is listed as a mistake (comments,
+  declarations, sketch). That a line is parsed rightly, and that a good one isn't refused, is only
+  tested. So are a declaration's starting values, and which records it makes roots.
+- **Every step is carried out in the order of its line, until one crashes.** It sets or frees what
+  it names and changes no other record or pointer. It crashes exactly when it follows or frees a bad
+  pointer, or uses a name or a field that isn't there (meaning, machine, story). A new record's name
+  and fields are only tested.
+- **An expectation holds exactly when it's true,** for each kind, at each step where it applies
+  (meaning, walk, verdict, story). The sentence that says why one is broken is only tested.
+- **Every step, expectation and mistake has its mark in the margin,** and a step's says whether
+  anything is lost or dangling (margin). It stops at the list of marks.
+- **The summary says that every expectation holds** exactly when there are some, no line has a
+  mistake, none crashes and none breaks one (report). Its other sentences are only tested.
+- **A record is marked lost exactly when no root can reach it** and it hasn't been freed. **Every
+  freed record and every pointer to one is marked,** and no other. A figure has an arrow for each
+  pointer to a record, and no others (damage, figure). This covers the Before figure too.
+- **A picture says "lost", "freed" and "dangling" exactly where its figure does,** and so does each
+  picture in the strip (box_picture, picture, strip). It stops at the list of shapes, which the
+  page, the SVG and the PNG are drawn from. It doesn't cover the plain text.
 - **Boxes keep their positions.** Every step's figure takes its boxes from one table of places, in
-  which no two overlap (figure.stet, floor.stet).
-- **Walking a list always ends,** and meets each record at most once. So does the search for lost
-  records (walk.stet, damage.stet).
-- The walks behind `loops` and `reaches` say yes exactly when a reader gets there in some number of
-  hops (walk.stet).
-- Saving one sketch pushes no other off the list, apart from blank ones and unchanged examples
-  (shelf.stet).
+  which no two overlap (figure, floor). It stops at the figure's grid.
+- **Walking a list always ends,** and meets each record at most once. Finding lost records, tracing
+  a reader, and running and judging a whole sketch always end too (walk, damage, trail, story). That
+  parsing, routing arrows and the advice end is only tested.
+- **Saving one sketch pushes no other off the list,** apart from blank ones and unchanged examples.
+  Deleting one removes no other (shelf). It stops at the list, before the browser's storage.
 
-Those proofs stop at the figure, which is a list of boxes and arrows with their marks. The rest is
-only tested:
+### Only tested
 
-- reading a sketch, carrying out its steps, and turning walks into verdicts and words
-- turning a figure into shapes on the screen and in each export
-- that arrows go round boxes, and that routing the largest sketch finishes
-- that writing another step moves no box on the grid, though the figure may be scaled to fit
-- the advice on moving a line, dragging, links, storage, and two tabs at once
+- **That the marks reach the reader.** They're compared with a plain model (model.tests) in the SVG
+  and the plain text of generated sketches. For one sketch that has every mark, they're also read
+  from Before, After and the filmstrip, and letter by letter from the pixels of the canvas that the
+  PNG is taken from. No test decodes the PNG's own pixels.
+- That comments change no line's mark. Every line of up to seven of `/`, `*`, `#`, space and a letter
+  is also compared with a plain model.
+- The arrows and captions on the screen and in each export, and that a box is at the same spot on
+  every card and at every step on the screen.
+- That arrows go round boxes, and that routing the largest sketch finishes.
+- That writing another step moves no box on the grid, unless it makes a box that's pinned. The figure
+  may still be scaled to fit.
+- The advice on moving a line, dragging, links, storage, and two tabs at once.
 
 ## The code
 
-In site/src, the text becomes a `Sketch` (parse, sketch), which is run into a `Story` of snapshots
-(machine, verdict, story). That's laid out once as a `Diagram` (layout, wiring), which gives a
-`Figure` for each snapshot. A figure is drawn as shapes (picture, strip) or as ASCII (plain_text).
-None of that has vars or views. The page's state is in pad.stet.
+In site/src, the text becomes a `Sketch` (comments, parse, sketch), which is run into a `Story` of
+snapshots (machine, verdict, story). That's laid out once as a `Diagram` (layout, wiring), which
+gives a `Figure` for each snapshot. A figure is drawn as shapes (picture, strip) or as ASCII
+(plain_text). None of that has vars or views. The page's state is in pad.stet. meaning.stet never
+runs: it says what each update and expectation means, for the proofs.
 
 It uses Stet's code field, panes, zoomable frame, dialogs, menus, tabs, toasts, tooltips and
 shortcuts. It leaves out extra/data_table, since the expectations are a short list in the text's own
