@@ -102,3 +102,14 @@ test "a link's lines are read as the editor shows them, however they end" {
   expect tab.value("Sketch").lines().size == 6
   expect tab.texts(css(".summary [role=status]")) == ["Line 6 breaks “a->next == NULL”."]
 }
+
+test "Undo in the editor doesn't bring one sketch's text into another" {
+  tab = open_tab("/")
+  paste_sketch(tab, mine)
+  choose(tab, "A new sketch")
+  paste_sketch(tab, "// Other")
+  choose(tab, "Mine")
+  tab.press_in("Sketch", "ctrl+z")
+  tab.reload()
+  expect tab.value("Sketch") == mine
+}
