@@ -113,3 +113,37 @@ test "Undo in the editor doesn't bring one sketch's text into another" {
   tab.reload()
   expect tab.value("Sketch") == mine
 }
+
+// Each way that the editor's text can be replaced, other than by editing it there.
+type Replacement = example | own_sketch | link | deletion | undone_deletion | other_tab
+
+test "Undo and Redo take back what was written since the text was last replaced, and no more" {
+  set_time_limit(120s)
+  tab = open_tab("/")
+  paste_sketch(tab, "// Earlier")
+  choose(tab, "A new sketch")
+  paste_sketch(tab, mine)
+  match each(Replacement.all) {
+    :example => choose(tab, "Rotate a tree")
+    :own_sketch => choose(tab, "Earlier")
+    :link => tab.visit("/#{fragment_for("// Linked")}")
+    :deletion => choose(tab, "Delete this sketch")
+    :undone_deletion => {
+      choose(tab, "Delete this sketch")
+      tab.click("Undo")
+    }
+    :other_tab => paste_sketch(open_tab("/"), "{mine}, b")
+  }
+
+  wait(100ms)
+  replaced = tab.value("Sketch")
+  tab.press_in("Sketch", "x")
+  written = tab.value("Sketch")
+  expect written.size == replaced.size + 1
+  for (keys, text) in [("ctrl+z", replaced), ("ctrl+shift+z", written)] {
+    for _ in 0..3 {
+      tab.press(keys)
+      expect tab.value("Sketch") == text
+    }
+  }
+}
