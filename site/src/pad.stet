@@ -15,6 +15,10 @@ pub var id: Text = @shelf.value.sketches.first()?.id else page.uuid()
 pub var text: Text = @shelf.value.find(@id)?.text else Example.insert.text
 pub var line = opening_line(@text)
 
+// A browser's Undo would replay a field's old edits on whatever text it has now. So whenever the
+// text is replaced, the field is too.
+var replacements = 0
+
 pub live diagram = Diagram(tell(read_sketch(@text)))
 pub live is_empty = @diagram.floor.boxes.is_empty()
 pub live step_count = @diagram.story.snapshots.size - 1
@@ -37,7 +41,7 @@ fn opening_line(source: Str) -> Int {
 
 pub fn open(sketch: Saved) {
   @id = sketch.id
-  @text = sketch.text
+  replace_text(sketch.text)
   @traced_text = none
   go_to_line(opening_line(sketch.text))
   save()
@@ -57,9 +61,16 @@ pub fn delete() -> Saved {
   deleted
 }
 
+// This is for an edit that has been made in the field too, so its history still fits.
 pub fn set_text(source: Str) {
   @text = source
   save()
+}
+
+fn replace_text(source: Str) {
+  if source == @text { return }
+  @text = source
+  @replacements += 1
 }
 
 fn save() {
@@ -69,7 +80,7 @@ fn save() {
 
 // Two tabs that have the same sketch open show the same text, so neither undoes the other's work.
 fn follow_other_tab() {
-  if @shelf.value.find(@id) is some(saved) { @text = saved.text }
+  if @shelf.value.find(@id) is some(saved) { replace_text(copy saved.text) }
 }
 
 pub fn go_to_line(number: Int) { @line = number }
@@ -81,5 +92,12 @@ pub fn go_to_step(index: Int) {
 // The field is here because only this file can change `text`. Of the languages that it can color,
 // Rust is the nearest that doesn't take `new` for a keyword.
 pub view TextField(marks: [code_view.Mark], ...textarea) {
-  <code_view.CodeField language="rust" marks={marks} value={edit @text} on.input={save()} .../>
+  <code_view.CodeField
+    key={@replacements}
+    language="rust"
+    marks={marks}
+    value={edit @text}
+    on.input={save()}
+    ...
+  />
 }
