@@ -147,3 +147,16 @@ test "Undo and Redo take back what was written since the text was last replaced,
     }
   }
 }
+
+test "undoing a deletion keeps what another tab has written since" {
+  set_time_limit(120s)
+  first = open_tab("/")
+  paste_sketch(first, mine)
+  second = open_tab("/")
+  choose(first, "Delete this sketch")
+  paste_sketch(second, "{mine}, b")
+  wait(100ms)
+  first.click("Undo")
+  wait(100ms)
+  expect second.value("Sketch") == "{mine}, b" and first.value("Sketch") == "{mine}, b"
+}
