@@ -40,11 +40,11 @@ fn opening_line(source: Str) -> Int {
 }
 
 pub fn open(sketch: Saved) {
-  @id = sketch.id
-  replace_text(sketch.text)
+  opened = @shelf.change(it => it.open(sketch))
+  @id = opened.id
+  replace_text(opened.text)
   @traced_text = none
-  go_to_line(opening_line(sketch.text))
-  save()
+  go_to_line(opening_line(opened.text))
 }
 
 // The sketch that was open stays on the shelf.

@@ -22,6 +22,20 @@ pub fn Shelf.put(edit self, sketch: Saved) {
   @sketches.insert(0, sketch)
 }
 
+// Brings a sketch to the front, and returns it.
+pub fn Shelf.open(edit self, sketch: Saved) -> Saved {
+  claim @sketches.first() == result and result.id == sketch.id
+  claim result == sketch or ((old @sketches).has(result) and result.is_own_work())
+
+  // Opening a sketch changes nobody's work, even in that sketch.
+  claim every id: Text {
+    if (old self).find(id) is some(kept) and kept.is_own_work() { @sketches.has(kept) }
+  }
+
+  @put(sketch)
+  sketch
+}
+
 pub fn Shelf.remove(edit self, id: Str) {
   claim every sketch in old @sketches { @sketches.has(sketch) == (sketch.id != id) }
 
