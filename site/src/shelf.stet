@@ -22,7 +22,8 @@ pub fn Shelf.put(edit self, sketch: Saved) {
   @sketches.insert(0, sketch)
 }
 
-// Brings a sketch to the front, and returns it.
+// Brings a sketch to the front, and returns it. Another tab may have saved a later version of it,
+// which is then the one that opens.
 pub fn Shelf.open(edit self, sketch: Saved) -> Saved {
   claim @sketches.first() == result and result.id == sketch.id
   claim result == sketch or ((old @sketches).has(result) and result.is_own_work())
@@ -32,8 +33,9 @@ pub fn Shelf.open(edit self, sketch: Saved) -> Saved {
     if (old self).find(id) is some(kept) and kept.is_own_work() { @sketches.has(kept) }
   }
 
-  @put(sketch)
-  sketch
+  latest: Saved = if @find(sketch.id) is some(kept) and kept.is_own_work() { kept } else { sketch }
+  @put(latest)
+  latest
 }
 
 pub fn Shelf.remove(edit self, id: Str) {

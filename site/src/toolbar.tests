@@ -96,6 +96,16 @@ test "the sketch can still be edited when nothing can be saved" {
   expect tab.value("Sketch") == mine and tab.count(css("#after .part-box")) == 1
 }
 
+test "edits that couldn't be saved are still there after a look at another sketch" {
+  tab = open_tab("/")
+  paste_sketch(tab, mine)
+  tab.set_storage_full(true)
+  paste_sketch(tab, "{mine}, b")
+  choose(tab, "Rotate a tree")
+  choose(tab, "Mine")
+  expect tab.value("Sketch") == "{mine}, b"
+}
+
 test "a link's lines are read as the editor shows them, however they end" {
   text = "struct node \{ next }\r\nnode a\rroot a\rexpect a->next == NULL\n// Then\ra->next = a"
   tab = open_tab("/#{fragment_for(text)}")
