@@ -89,6 +89,15 @@ test "a damaged link says so" {
   expect tab.value("Sketch") == Example.insert.text
 }
 
+test "a link that has been cut short says so, and gives no verdict on what's left" {
+  // The link's last 32 characters have the line that breaks the ring.
+  ring = "struct node \{ next }\nnode a \{ next = a }\nroot a\nexpect a loops\n"
+  fragment = fragment_for("{ring}WRITE_ONCE(a->next,NULL)")
+  tab = open_tab("/#{fragment[..fragment.size - 32]}")
+  expect tab.value("Sketch") == Example.insert.text
+  expect tab.is_visible("That link has been damaged, so it couldn't be opened.")
+}
+
 test "the sketch can still be edited when nothing can be saved" {
   tab = open_tab("/")
   tab.set_storage_full(true)
