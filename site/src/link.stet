@@ -16,3 +16,16 @@ pub fn sketch_in(fragment: Str) -> Text? {
 test "a link carries any text" (text: Text) { expect sketch_in(fragment_for(text)) == text }
 
 expect sketch_in("sketch=%%") is none
+
+test "a link that has lost or changed some characters opens no other sketch" (
+  text: Text,
+  at: u8,
+  lost: u8,
+) {
+  fragment = fragment_for(text)
+  for size in 0..fragment.size { expect sketch_in(fragment[..size]) is none }
+  (before, after) = (fragment.first_bytes(at), fragment[min(Int(at) + lost, fragment.size)..])
+  for filler in ["", "A", "-"] {
+    expect (sketch_in("{before}{filler}{after}") else text) == text
+  }
+}
