@@ -32,3 +32,14 @@ test "taking the advice leaves a sketch with no trouble" (seed: u32, moves: List
   expect after.first_trouble() is none and after.sketch.mistakes.is_empty()
   expect before.last().crash is not none or after.last().memory == before.last().memory
 }
+
+const watched = `
+  struct node { next }
+  node a { next = b }, b, c { next = ? }
+  root a, c
+  expect reader reaches NULL
+  `
+
+test "the advice isn't to declare a reader only after the list has been broken and mended" {
+  expect advice_for("{watched}\nlet reader = a\nb->next = POISON\nb->next = NULL") is none
+}
