@@ -43,3 +43,33 @@ const watched = `
 test "the advice isn't to declare a reader only after the list has been broken and mended" {
   expect advice_for("{watched}\nlet reader = a\nb->next = POISON\nb->next = NULL") is none
 }
+
+test "after taking the advice, an expectation holds at each line where it was broken" {
+  updates = [
+    "let reader = a", "let reader = c", "b->next = POISON", "b->next = NULL", "a->next = c",
+    "c->next = b", "free(b)",
+  ]
+  var texts: List<Text> = [watched]
+  for step in 0..4 {
+    texts = texts.flat_map(text => updates.map(update => "{text}\n{update} // {step}"))
+  }
+
+  var advised = 0
+  for text in texts {
+    before = tell(read_sketch(text))
+    advice = advise(before) else continue
+    after = tell(read_sketch(advice.apply_to(text)))
+    advised += 1
+    for was in before.snapshots {
+      if was.verdicts[0] is not :broken(_) { continue }
+      now = after.snapshots.first_where(snapshot => snapshot.step?.comment == was.step?.comment)
+      expect (text, now?.mark()) == (text, some(:holds))
+    }
+  }
+
+  expect advised > 0
+}
+
+test "the advice may be to declare a reader once her record is ready" {
+  expect advice_for("{watched}\nlet reader = c\nc->next = b") == Advice { from: 5, to: 6 }
+}
