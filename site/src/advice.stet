@@ -20,7 +20,7 @@ pub fn advise(story: Story) -> Advice? {
     for early in max(trouble - 1 - distance, 0)..min(trouble, steps.size - distance) {
       for (from, to) in [(early, early + distance), (early + distance, early)] {
         sketch = Sketch { ..story.sketch, steps: moved(steps, from, to) }
-        if ends_alike(sketch, story) and tell(sketch).first_trouble() is none {
+        if ends_alike(sketch, story) and mends(tell(sketch), story) {
           return Advice { from: steps[from].line, to: steps[to].line }
         }
       }
@@ -28,6 +28,20 @@ pub fn advise(story: Story) -> Advice? {
   }
 
   none
+}
+
+// An expectation waits for the pointers that it names, so a later `let` could hide a break from it.
+fn mends(story: Story, original: Story) -> Bool {
+  if story.first_trouble() is not none { return false }
+  for was in original.snapshots {
+    now = story.snapshots.first_where(snapshot => snapshot.step?.line == was.step?.line)
+      else panic("with no crash, every step has a snapshot")
+    for check, verdict in was.verdicts {
+      if verdict is :broken(_) and now.verdicts[check] is not :holds { return false }
+    }
+  }
+
+  true
 }
 
 // This is much quicker than telling the story, since it judges nothing.
