@@ -52,3 +52,7 @@ test "in the examples, no two arrows run along each other" {
 test "a pointer that goes away and comes back leaves its lane free meanwhile" {
   expect not has_overlap(sketch_of([:link(1, true, 4), :link(1, true, 0)]))
 }
+
+test "an arrow gets a lane of its own when earlier ones lie on both sides of its row" {
+  expect not has_overlap(sketch_of([:clear(1), :link(2, false, 1), :link(1, false, 0)]))
+}
