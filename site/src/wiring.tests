@@ -1,3 +1,4 @@
+import random
 import ./examples { Example }
 import ./helpers { Move, sketch_of }
 import ./layout { lay_out }
@@ -55,4 +56,22 @@ test "a pointer that goes away and comes back leaves its lane free meanwhile" {
 
 test "an arrow gets a lane of its own when earlier ones lie on both sides of its row" {
   expect not has_overlap(sketch_of([:clear(1), :link(2, false, 1), :link(1, false, 0)]))
+}
+
+// The seed is fixed, since a crowded figure may leave no choice.
+test "in small sketches, no two arrows run along each other" {
+  set_time_limit(120s)
+  var rng = random.new(1)
+  for _ in 0..300 {
+    count = 2 + rng.below(4)
+    var text = "struct node \{ next, prev }\nroot p = r0"
+    for id in 0..count { text.add("\nnode r{id} \{ next = r{(id + 1) % count} }") }
+    for _ in 0..6 {
+      field = if rng.below(2) == 0 { "next" } else { "prev" }
+      target = if rng.below(5) == 0 { "NULL" } else { "r{rng.below(count)}" }
+      text.add("\nr{rng.below(count)}->{field} = {target}")
+    }
+
+    expect (text, has_overlap(text)) == (text, false)
+  }
 }
