@@ -30,6 +30,9 @@ pub data Span { first: Int, last: Int }
 // untidily.
 pub data Request { exits: List<Door>, entries: List<Door>, lifetime: List<Span>, patience: Int }
 
+// `path` has each point from an exit to an entry, and `searched` counts the points that were tried.
+pub data Route { path: List<Point>, searched: Int, shares_lane: Bool }
+
 // `is_wall` has an item for each point of `area`, row by row. `traffic` says when each lane is
 // used.
 pub type Maze { area: Rect, is_wall: List<Bool>, traffic: Map<Int, List<Span>> = Map() }
@@ -58,22 +61,28 @@ pub fn Maze.new(boxes: [Rect]) -> Maze {
   maze
 }
 
-// Returns each point of a path from an exit to an entry. Later paths will keep off it.
-pub fn Maze.add_path(edit self, request: Request) -> List<Point> {
-  path = @search(request)
+// Later paths will keep off this one.
+pub fn Maze.add_path(edit self, request: Request) -> Route {
+  (path, searched) = @search(request)
+  var lanes = List<(Point, Bool)>()
   for index, point in path {
     neighbors = path[max(index - 1, 0)..min(index + 2, path.size)]
     for is_level in [true, false] {
       if neighbors.any(other => other != point and (other.y == point.y) == is_level) {
-        @traffic.get_or_insert(@lane_at(point, is_level), []).extend(request.lifetime)
+        lanes.push((point, is_level))
       }
     }
   }
 
-  path
+  shares_lane = lanes.any(((point, is_level)) => @is_used(point, is_level, request.lifetime))
+  for (point, is_level) in lanes {
+    @traffic.get_or_insert(@lane_at(point, is_level), []).extend(request.lifetime)
+  }
+
+  Route { path, searched, shares_lane }
 }
 
-fn Maze.search(self, request: Request) -> List<Point> {
+fn Maze.search(self, request: Request) -> (List<Point>, Int) {
   goal = bounds_of(request.entries.map(door => door.approach().as_rect()))
   starts = request.exits.map(door => {
     @advance(
@@ -89,7 +98,7 @@ fn Maze.search(self, request: Request) -> List<Point> {
   var settled = List<Attempt>()
   var seen = Set<Int>()
   while open.pop((a, b) => comes_first(a, b, settled.size > request.patience)) is some(attempt) {
-    if attempt.has_arrived { return points_of(attempt, settled) }
+    if attempt.has_arrived { return (points_of(attempt, settled), settled.size) }
     state = @index_of(attempt.at) * Heading.all.size + Int(attempt.heading)
     if seen.has(state) { continue }
     seen.add(state)

@@ -1,8 +1,11 @@
 import ./examples { Example }
+import ./grid { Point }
 import ./helpers { Move, sketch_of }
+import ./memory { Slot }
 import ./model { damaging, marks_by_hand }
 import ./sketch { read_sketch }
 import ./story { tell }
+import ./wiring { Link }
 
 fn text_of(sketch: Str) -> Text { to_plain_text(Diagram(tell(read_sketch(sketch)))) }
 
@@ -152,6 +155,15 @@ test "every arrow runs unbroken to a head that points at its target" (moves: Lis
 }
 
 test "an arrow keeps its head where another one leaves its target" {
-  text = text_of(sketch_of([:clear(1), :link(2, false, 1), :link(1, false, 0)]))
-  expect text.contains("| next      o---#>o next      |")
+  // Only a crowded figure has such arrows, so these two are laid by hand.
+  var diagram = Diagram(tell(read_sketch(sketch_of([:link(1, false, 0)]))))
+  for (cell, target, points) in [
+    (0, 1, [(-12, 3), (-11, 3), (-10, 3), (-9, 3), (-8, 3), (-7, 3), (-6, 3)]),
+    (1, 0, [(-6, 3), (-7, 3), (-8, 3), (-8, 2), (-9, 2), (-10, 2), (-11, 2), (-12, 2)]),
+  ] {
+    diagram.paths[Link { slot: Slot { cell, field: 0 }, target }] =
+      points.map(((x, y)) => Point { x, y })
+  }
+
+  expect to_plain_text(diagram).contains("| next      o---#>o next      |")
 }

@@ -12,24 +12,51 @@ pub data Link { slot: Slot, target: Int }
 // sketch from stalling the page.
 const effort = 60_000
 
+// More would seldom help, and a sketch with no room takes them all at each keystroke.
+const most_retries = 3
+
+// `blocked` are the arrows that had to run along an earlier one.
+data Wiring { paths: Map<Link, List<Point>> = Map(), blocked: List<Link> = [], searched: Int = 0 }
+
 pub fn wire(story: Story, floor: Floor) -> Map<Link, List<Point>> {
   cells = story.last().memory.cells
-  var maze = Maze(floor.boxes.values())
   lifetimes = find_lifetimes(story)
 
   // Early arrows go first, and short ones among those, so that they get the straightest paths.
-  links = lifetimes.keys().sorted_by(link => (lifetimes[link][0].first, length(link, floor)))
-  var paths = Map<Link, List<Point>>()
+  var links = lifetimes.keys().sorted_by(link => (lifetimes[link][0].first, length(link, floor)))
+  var best = route(links, lifetimes, cells, floor)
+
+  // They may leave a later one no way out of its row. Then it goes first, and they go round it.
+  var blocked = copy best.blocked, searched = best.searched
+  for _ in 0..most_retries {
+    if blocked.is_empty() or searched + best.searched > effort { break }
+    links = blocked + links.filter(link => not blocked.has(link))
+    wiring = route(links, lifetimes, cells, floor)
+    blocked = copy wiring.blocked
+    searched += wiring.searched
+    if blocked.size < best.blocked.size { best = wiring }
+  }
+
+  best.paths
+}
+
+fn route(links: [Link], lifetimes: Map<Link, List<Span>>, cells: [Cell], floor: Floor) -> Wiring {
+  var maze = Maze(floor.boxes.values())
+  var wiring = Wiring {}
   for link in links {
-    paths[link] = maze.add_path(Request {
+    found = maze.add_path(Request {
       exits: exits_of(cells[link.slot.cell], floor.box(link.slot.cell), link.slot.field),
       entries: entries_of(floor.box(link.target)),
       lifetime: lifetimes[link],
       patience: effort / links.size,
     })
+
+    if found.shares_lane { wiring.blocked.push(link) }
+    wiring.searched += found.searched
+    wiring.paths[link] = found.path
   }
 
-  paths
+  wiring
 }
 
 spec fn is_in(memory: Memory, link: Link) -> Bool {
