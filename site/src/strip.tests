@@ -86,3 +86,10 @@ test "each box is at the same spot on every card" (moves: List<Move>) {
     expect boxes.size >= 6 and boxes == spots[spots.size - 1][..boxes.size]
   }
 }
+
+// A card of 368 pixels has room for 21 letters that are 16 pixels wide, as an emoji is.
+test "a caption in wide letters stays on its own card" {
+  layers = strip_of("{Example.blank.text}a->next = b // {"链😀".repeat(15)}", 3).layers
+  expect layers[3].offset.x - layers[1].offset.x == 368 + 16
+  expect words(layers[3])[2..] == ["{"链😀".repeat(10)}链", "😀{"链😀".repeat(4)}", "✓ holds"]
+}
