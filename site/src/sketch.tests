@@ -56,3 +56,7 @@ test "an expectation's names are checked, and may come from a later step" {
   expect mistakes_in(List.filled(21, "expect p loops"))
     == ["24: A sketch can have up to 20 expectations."]
 }
+
+test "a comment that follows an unreadable first line isn't the title" {
+  expect read_sketch("oops\n// Second").title == ""
+}
