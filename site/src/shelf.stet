@@ -1,7 +1,7 @@
 // The sketches that this browser keeps, with the latest first.
 import json { Json }
-import ./comments { split_comment }
 import ./examples { Example }
+import ./sketch { title_of }
 
 pub data Saved { key id: Text, text: Text }
 Saved is Json
@@ -54,6 +54,6 @@ pub fn Saved.is_own_work(self) -> Bool {
 }
 
 pub fn Saved.title(self) -> Text {
-  (code, comment) = split_comment(@text.cut('\n').0)
-  if code.is_empty() and not comment.is_empty() { comment } else { "Untitled" }
+  title = title_of(@text)
+  if title.is_empty() { "Untitled" } else { title }
 }

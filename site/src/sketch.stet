@@ -77,7 +77,7 @@ pub fn read_sketch(text: Str) -> Sketch {
 
   var sketch = Sketch {}
   lines = read_lines(text, edit sketch.mistakes)
-  if lines.first() is some(first) and first.code.is_empty() { sketch.title = first.comment }
+  sketch.title = title_of(text)
   declare(edit sketch, lines)
   sketch.rows = find_rows(lines, sketch.start)
   sketch.pins = find_pins(lines)
@@ -88,6 +88,12 @@ pub fn read_sketch(text: Str) -> Sketch {
   sketch.add_checks(lines, scope)
   sketch.mistakes.sort_by(mistake => mistake.line)
   sketch
+}
+
+// It's empty unless the first line is just a comment.
+pub fn title_of(text: Str) -> Text {
+  (code, comment) = split_comment(text.cut('\n').0)
+  if code.is_empty() { comment } else { "" }
 }
 
 pub fn Sketch.note_mistake(edit self, line: Int, problem: Unreadable) {
