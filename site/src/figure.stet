@@ -82,6 +82,11 @@ pub fn Diagram.figure(self, snapshot: Snapshot) -> Figure {
   claim every arrow in result.arrows { memory.value_at(arrow.link.slot) == :to(arrow.link.target) }
   claim every arrow in result.arrows { arrow.is_dangling == is_dangling(memory, arrow.link.slot) }
 
+  // The arrow that stands out is that of the pointer which the step set, whatever it points to.
+  claim every arrow in result.arrows {
+    arrow.has_moved == (snapshot.change is :wrote(slot, _) and slot == arrow.link.slot)
+  }
+
   var boxes = List<FigureBox>()
   for id, cell in snapshot.memory.cells {
     condition: Condition = if cell.is_freed {
@@ -135,6 +140,7 @@ fn Diagram.ghost(self, snapshot: Snapshot) -> Arrow? {
 // The same figure, with no sign of what its step changed.
 pub fn Figure.at_rest(self) -> Figure {
   claim result.boxes == @boxes
+  claim every arrow in result.arrows { not arrow.has_moved }
 
   arrows = @arrows.map(arrow => Arrow { ..arrow, has_moved: false })
   Figure { boxes: @boxes, arrows, written: none, ghost: none }

@@ -11,8 +11,13 @@ pub spec fn shows_marks(parts: [Part], figure: Figure) -> Bool {
     and every id, box in figure.boxes { has_marks(drawn[id], figure, box) }
 }
 
+spec fn is_among(part: Part, parts: [Part]) -> Bool {
+  any other in parts { identical(other, part) }
+}
+
 pub fn draw(figure: Figure, trail: Trail? = none) -> List<Part> {
   claim shows_marks(result, figure)
+  claim every arrow in figure.arrows { is_among(draw_arrow(figure, arrow), result) }
 
   var parts = List<Part>()
   if trail is some(way) { parts.push(draw_highlight(figure, way)) }
@@ -27,8 +32,10 @@ pub fn draw(figure: Figure, trail: Trail? = none) -> List<Part> {
   }
 
   spec boxes = parts.filter(part => part.role == :box)
-  for arrow in figure.arrows.sorted_by(arrow => arrow.has_moved) {
+  arrows = figure.arrows.sorted_by(arrow => arrow.has_moved)
+  for at, arrow in arrows {
     invariant identical(parts.filter(part => part.role == :box), boxes)
+    invariant every done in arrows[..at] { is_among(draw_arrow(figure, done), parts) }
 
     parts.push(draw_arrow(figure, arrow))
   }
@@ -40,6 +47,10 @@ pub fn draw(figure: Figure, trail: Trail? = none) -> List<Part> {
 fn draw_arrow(figure: Figure, arrow: Arrow) -> Part {
   claim result.role != :box
   claim (result.outlines[0].stroke == :red) == arrow.is_dangling
+
+  // The arrow that has just moved is thick, and it's blue unless it has to be red.
+  claim (result.outlines[0].width >= 3.0) == arrow.has_moved
+  claim (result.outlines[0].stroke == :blue) == (arrow.has_moved and not arrow.is_dangling)
 
   color = arrow_color(
     arrow.is_dangling,
