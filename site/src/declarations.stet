@@ -34,7 +34,22 @@ spec fn has_roots(start: Memory, statement: Statement) -> Bool {
   every root in roots { root.target is not none or has_cell(start, root.name) }
 }
 
+spec fn names_root(line: Line, name: Str) -> Bool {
+  line.statement is :roots(roots)
+    and any root in roots { root.name == name and root.target is none }
+}
+
+// Whether a record is a root exactly if some `root` line names it.
+spec fn has_just_roots(start: Memory, lines: [Line]) -> Bool {
+  every cell in start.cells {
+    cell.kind == :pointer
+      or (cell.kind == :root_record) == any line in lines { names_root(line, cell.name) }
+  }
+}
+
 pub fn declare(edit sketch: Sketch, lines: [Line]) {
+  proved require sketch.start.cells.is_empty()
+  claim has_just_roots(sketch.start, lines)
   claim every line in lines {
     is_mistaken(sketch.mistakes, line.number)
       or is_declared(sketch.structs, sketch.start, line.statement)
@@ -64,6 +79,8 @@ fn declare_structs(edit sketch: Sketch, lines: [Line]) {
 }
 
 fn declare_cells(edit sketch: Sketch, lines: [Line]) -> List<Initial> {
+  proved require sketch.start.cells.is_empty()
+  claim has_just_roots(sketch.start, lines)
   claim every line in lines {
     is_mistaken(sketch.mistakes, line.number) or has_new_cells(sketch.start, line.statement)
   }
@@ -71,8 +88,14 @@ fn declare_cells(edit sketch: Sketch, lines: [Line]) -> List<Initial> {
   claim every mistake in old sketch.mistakes { sketch.mistakes.has(mistake) }
 
   roots = lines.flat_map(root_records)
+  prove every name: Text {
+    roots.has(name) == any line in lines { names_root(line, name) }
+  }
+
   var initials = List<Initial>()
   for line in lines {
+    invariant has_roots_among(sketch.start, roots)
+
     add_cells(edit sketch, line, roots, edit initials) catch e {
       sketch.note_mistake(line.number, e)
     }
@@ -82,6 +105,10 @@ fn declare_cells(edit sketch: Sketch, lines: [Line]) -> List<Initial> {
 }
 
 fn fill_in(edit sketch: Sketch, initials: [Initial]) {
+  claim every cell in sketch.start.cells {
+    any was in old sketch.start.cells { was.name == cell.name and was.kind == cell.kind }
+  }
+
   claim every cell in old sketch.start.cells { has_cell(sketch.start, cell.name) }
   claim every mistake in old sketch.mistakes { sketch.mistakes.has(mistake) }
 
@@ -133,11 +160,21 @@ fn check_distinct(fields: [Text]) {
 }
 
 fn root_records(line: Line) -> List<Text> {
+  claim every name: Text { result.has(name) == names_root(line, name) }
+
   :roots(roots) = line.statement else return []
   roots.filter(root => root.target is none).map(root => root.name)
 }
 
+spec fn has_roots_among(start: Memory, names: [Text]) -> Bool {
+  every cell in start.cells {
+    cell.kind == :pointer or (cell.kind == :root_record) == names.has(cell.name)
+  }
+}
+
 fn add_cells(edit sketch: Sketch, line: Line, roots: [Text], edit initials: List<Initial>) {
+  proved require has_roots_among(sketch.start, roots)
+  claim has_roots_among(sketch.start, roots)
   claim if succeeds { has_new_cells(sketch.start, line.statement) }
   claim every cell in old sketch.start.cells { has_cell(sketch.start, cell.name) }
 
