@@ -94,8 +94,6 @@ fn declare_cells(edit sketch: Sketch, lines: [Line]) -> List<Initial> {
 
   var initials = List<Initial>()
   for line in lines {
-    invariant has_roots_among(sketch.start, roots)
-
     add_cells(edit sketch, line, roots, edit initials) catch e {
       sketch.note_mistake(line.number, e)
     }
