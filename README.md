@@ -9,6 +9,25 @@ It's written in Stet, whose pages are experimental. It has only been tried in Ch
     stet run --watch    # serves it, with Node 22.15 or later
     stet release        # writes the site to site/dist
 
+## Questions for the owner
+
+The brief doesn't settle these. The first two can show a tick where a reviewer wouldn't expect one.
+
+1. **Must `reaches` take a hop?** `expect reader reaches head` holds whenever `reader` is at `head`,
+   even if the ring is broken. Only `head loops` and `head reaches head` go round. Requiring a hop
+   would fail a reader who has simply arrived, as in the example "Delete under a reader".
+2. **May an uninitialized pointer be compared?** `expect new->next != NULL` holds straight after a
+   `kmalloc`, and two uninitialized pointers are equal. It could count as broken instead.
+3. **Should a `/*` comment span lines, as in C?** It ends with its line. So an update inside such a
+   block runs, though the editor grays it, and the closing `*/` is a mistake. Lines after `#if 0` run
+   too.
+4. **Should a `place` for a name that has no box be a mistake?** It does nothing, so a typo goes
+   unmarked. But deleting a record that was once dragged doesn't hide the verdict.
+5. **Should a PNG that's too large be refused?** It's shrunk to 16,000 pixels a side and 16 million
+   in all, with no warning, so 80 steps in a row can't be read. The SVG has no such limit.
+6. **Is the browser's ordinary storage enough?** A browser that's killed can lose a minute of it.
+   Stet's `:unsent` area outlasts that, but the saved sketches would have to be moved there.
+
 ## Using it
 
     // Inserting into a ring
@@ -25,10 +44,16 @@ It's written in Stet, whose pages are experimental. It has only been tried in Ch
 - **The figure follows the cursor.** The arrow that just moved is blue, and a gray ghost shows where
   it was. The filmstrip, and the arrow keys outside the editor, step through too.
 - **The margin marks each line** by whether the expectations hold after it, and by whether anything
-  is lost or dangling. If moving one line would make the sketch safe, the page offers to.
+  is lost or dangling. If moving one line, by up to six steps, mends every break and crash and
+  leaves memory as it ended before, the page may offer to. After a crash there's no end to compare
+  with, so look at what the move leaves lost or dangling.
 - **Drag a box** to put it somewhere else. That writes a `place` line, so the layout is in the text.
 - **Export** gives a strip of figures as SVG, PNG or plain ASCII, for a mailing list. **Copy link**
-  puts the whole sketch in a link. Sketches are kept in the browser, under **Open**, with examples.
+  puts the whole sketch in a link. One that's been cut short or changed is refused, unless it's an
+  old `#sketch=` link, which has no checksum.
+- **Sketches are kept in the browser,** under **Open**, with examples. A reload opens the one that was
+  last used in any tab. The editor's Undo starts afresh when another sketch opens, another tab
+  changes this one, or the window changes between the wide layout and the narrow one.
 - **Syntax** lists all that can be written. Kernel spellings such as `WRITE_ONCE` are understood.
 
 ## What the brief left open
@@ -37,17 +62,18 @@ It's written in Stet, whose pages are experimental. It has only been tried in Ch
 - A freed record is marked freed, and never lost. Nothing is reached through it, so what only it
   pointed to is lost.
 - Following a NULL, poisoned, uninitialized or dangling pointer is a crash, and no later line runs.
-- An expectation applies at every step wherever it's written, unless it says `at end`.
+- An expectation applies at every step wherever it's written, unless it says `at end`. One that
+  names a `let` pointer waits for that line.
 - What can't be read is left out, and the rest still runs. The summary and each export say so.
 - A comment runs from `//`, or from a `#` that begins a word, to the end of its line. Code goes on
   after `/* … */`, but a `/*` that's left open ends with its line.
-- A `place` for a name that has no box does nothing and isn't a mistake, so that deleting a record
-  that was once dragged doesn't hide the verdict.
 - Lines take effect in order. There's no model of memory ordering, and no pointers to pointers, so
   an hlist's `pprev` can't be drawn.
 - A sketch can have 40 boxes, 80 steps, 20 expectations and 500 lines, with 6 fields to a struct and
-  24 characters to a name. A longer sketch gets one mistake, on line 501, for all the rest. Where
-  there's little room, arrows may run along each other.
+  24 characters to a name. A longer sketch gets one mistake, on line 501, for all the rest, even
+  if they're blank. At the largest size, a keystroke takes over a second.
+- In a crowded figure, and rarely in a small one, arrows may run along each other. Writing a step may
+  reroute the arrows of earlier ones.
 
 ## Its rules, and how they're checked
 
@@ -58,7 +84,9 @@ Each of these holds of any call that returns. That nothing panics is only tested
 - **No line is passed over.** Each of the first 500 lines that has anything outside its comments
   becomes a step, an expectation or a declaration, or is listed as a mistake (comments,
   declarations, sketch). That a line is parsed rightly, and that a good one isn't refused, is only
-  tested. So are a declaration's starting values, and which records it makes roots.
+  tested. So are a declaration's starting values.
+- **A declared record is a root exactly when a `root` line names it** (declarations). It starts from
+  the parsed lines.
 - **Every step is carried out in the order of its line, until one crashes.** It sets or frees what
   it names and changes no other record or pointer. It crashes exactly when it follows or frees a bad
   pointer, or uses a name or a field that isn't there (meaning, machine, story). A new record's name
@@ -72,6 +100,9 @@ Each of these holds of any call that returns. That nothing panics is only tested
 - **A record is marked lost exactly when no root can reach it** and it hasn't been freed. **Every
   freed record and every pointer to one is marked,** and no other. A figure has an arrow for each
   pointer to a record, and no others (damage, figure). This covers the Before figure too.
+- **The arrow that a step set stands out, and no other.** It's thick, and blue unless it dangles.
+  Every arrow is among the picture's shapes, and is red exactly when it dangles (figure, picture).
+  Where it runs, and the ghost, are only tested.
 - **A picture says "lost", "freed" and "dangling" exactly where its figure does,** and so does each
   picture in the strip (box_picture, picture, strip). It stops at the list of shapes, which the
   page, the SVG and the PNG are drawn from. It doesn't cover the plain text.
@@ -81,7 +112,8 @@ Each of these holds of any call that returns. That nothing panics is only tested
   a reader, and running and judging a whole sketch always end too (walk, damage, trail, story). That
   parsing, routing arrows and the advice end is only tested.
 - **Saving one sketch pushes no other off the list,** apart from blank ones and unchanged examples.
-  Deleting one removes no other (shelf). It stops at the list, before the browser's storage.
+  Deleting one removes no other, and opening one changes nobody's work (shelf). It stops at the
+  list, before the browser's storage.
 
 ### Only tested
 
@@ -93,10 +125,11 @@ Each of these holds of any call that returns. That nothing panics is only tested
   is also compared with a plain model.
 - The arrows and captions on the screen and in each export, and that a box is at the same spot on
   every card and at every step on the screen.
-- That arrows go round boxes, and that routing the largest sketch finishes.
+- That arrows go round boxes, that none share a lane in 300 small sketches, and that routing the
+  largest sketch finishes.
 - That writing another step moves no box on the grid, unless it makes a box that's pinned. The figure
   may still be scaled to fit.
-- The advice on moving a line, dragging, links, storage, and two tabs at once.
+- The advice on moving a line, dragging, links, storage, Undo, and two tabs at once.
 
 ## The code
 
