@@ -1,6 +1,6 @@
 import test_tabs { css, open_tab, role }
 import ./examples { Example }
-import ./helpers { paste_sketch, titles }
+import ./helpers { paste_sketch, ring_with, titles }
 
 with test_tabs
 
@@ -57,4 +57,23 @@ test "taking the advice mends the sketch, and the field's Undo takes that back" 
   expect tab.texts(css(".stage hgroup")) == ["Step 3 of 4 · line 17 a->next = new"]
   tab.press("ctrl+z")
   expect tab.value("Sketch") == Example.insert.text and tab.is_visible("Move it")
+}
+
+test "an uninitialized pointer passes no comparison, unless it's asked about with ?" {
+  tab = open_tab("/")
+  paste_sketch(tab, ring_with([
+    "let new = kmalloc(node)",
+    "new->next = a",
+    "expect new->next != NULL",
+    "expect new->next == new->prev",
+    "expect head->next != new->prev",
+    "expect new reaches new->prev",
+    "expect new->prev == ?",
+    "expect new->next != ?",
+  ]))
+
+  expect tab.texts(css(".checklist li .sign")).join("") == "✓" + "✓✗✗✗✓✓"
+  tab.click("Previous step")
+  expect tab.texts(css(".checklist li .sign")).join("") == "✓" + "✗✗✗✗✓✗"
+  expect tab.has_text(css(".stage"), "“new->next != NULL” is broken. new->next is uninitialized")
 }

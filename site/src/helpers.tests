@@ -27,6 +27,18 @@ pub fn dump(memory: Memory) -> Text {
   pointers.join(" ")
 }
 
+// A sketch of a ring of two records, with `lines` from line 6 on.
+pub fn ring_with(lines: [Str]) -> Text {
+  opening = `
+    // A ring
+    struct node { next, prev }
+    node head { next = a }, a { next = head }
+    root head
+    expect head loops by next
+    `
+  ([opening] + lines).join("\n")
+}
+
 // The pieces of a generated sketch, which has the records r0 to r4 and a pointer p to start with.
 pub type Few = Int where 0 <= it <= 4
 
