@@ -144,6 +144,13 @@ pub spec fn is_met(memory: Memory, rule: Rule) -> Bool {
   }
 }
 
+// Whether either side of a comparison is uninitialized. A `?` on the right asks about just that.
+pub spec fn compares_uninitialized(memory: Memory, rule: Rule) -> Bool {
+  rule is :reaches(left, _, right) | :compares(left, right, _)
+    and right != :constant(:unset)
+    and (value_of(memory, :path(left)) == some(:unset) or value_of(memory, right) == some(:unset))
+}
+
 pub spec fn gets_to(memory: Memory, start: Value, field: Str, goal: Value) -> Bool {
   any hops: Hops { after_hops(memory, start, field, hops.count) == some(goal) }
 }

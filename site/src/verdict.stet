@@ -2,7 +2,8 @@
 import ./damage { dangling_pointers, lost_records }
 import ./machine { Crash, evaluate }
 import ./meaning {
-  gets_to, is_met, is_mirrored, is_ring, is_waiting, leads_back, meets_just, value_along,
+  compares_uninitialized, gets_to, is_met, is_mirrored, is_ring, is_waiting, leads_back, meets_just,
+  value_along,
 }
 import ./memory { Memory, Slot, Value }
 import ./syntax { Expression, Path, Rule }
@@ -15,6 +16,9 @@ pub fn judge(memory: Memory, rule: Rule) -> Verdict {
   claim terminates
   claim (result == :idle) == is_waiting(memory, rule)
   claim if result != :idle { (result == :holds) == is_met(memory, rule) }
+
+  // Nobody knows what an uninitialized pointer holds, so it never earns a tick.
+  claim if compares_uninitialized(memory, rule) { result != :holds }
 
   if rule.names().any(name => memory.find(name) is none) { return :idle }
   reason = find_fault(memory, rule) catch e { some(e.message) }

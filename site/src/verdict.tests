@@ -70,3 +70,35 @@ test "the other rules name what's wrong" {
   expect after(["free(a)"], "nothing dangling")
     == "head->next, b->prev and p point to freed memory."
 }
+
+// Copying an uninitialized pointer is no crash.
+const unsettling: List<Str> = [
+  "let new = kmalloc(node)",
+  "let q = new->next",
+  "a->prev = q",
+  "let r",
+]
+
+test "any comparison with an uninitialized side is broken, and says so" {
+  unset: List<Str> = ["new->next", "q", "a->prev", "p->prev", "r"]
+  others: List<Str> = ["a", "new", "p->next", "odd->up", "odd->up->next"]
+  for verb in ["==", "!=", "reaches"] {
+    for left in unset + others {
+      for right in unset + others + ["NULL", "POISON"] {
+        if not unset.has(left) and not unset.has(right) { continue }
+        rule = "{left} {verb} {right}"
+        expect (rule, after(unsettling, rule).contains("uninitialized")) == (rule, true)
+      }
+    }
+  }
+}
+
+test "a ? on the right asks whether a pointer is uninitialized" {
+  for rule in ["q == ?", "p != ?", "q reaches ?", "new reaches ?", "b reaches ? by prev"] {
+    expect (rule, after(unsettling, rule)) == (rule, "holds")
+  }
+
+  expect after(unsettling, "q != ?") == "q is uninitialized."
+  expect after(unsettling, "p == ?") == "p is a."
+  expect after(unsettling, "p reaches ?") == "A reader goes a → b → head → a."
+}
