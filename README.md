@@ -16,8 +16,6 @@ The brief doesn't settle these. The first two can show a tick where a reviewer w
 1. **Must `reaches` take a hop?** `expect reader reaches head` holds whenever `reader` is at `head`,
    even if the ring is broken. Only `head loops` and `head reaches head` go round. Requiring a hop
    would fail a reader who has simply arrived, as in the example "Delete under a reader".
-2. **May an uninitialized pointer be compared?** `expect new->next != NULL` holds straight after a
-   `kmalloc`, and two uninitialized pointers are equal. It could count as broken instead.
 3. **Should a `/*` comment span lines, as in C?** It ends with its line. So an update inside such a
    block runs, though the editor grays it, and the closing `*/` is a mistake. Lines after `#if 0` run
    too.
@@ -64,6 +62,8 @@ The brief doesn't settle these. The first two can show a tick where a reviewer w
 - Following a NULL, poisoned, uninitialized or dangling pointer is a crash, and no later line runs.
 - An expectation applies at every step wherever it's written, unless it says `at end`. One that
   names a `let` pointer waits for that line.
+- `==`, `!=` and `reaches` are broken whenever either side is an uninitialized pointer, unless `?` is
+  written on the right, as in `expect new->next != ?`. Copying such a pointer is no crash.
 - What can't be read is left out, and the rest still runs. The summary and each export say so.
 - A comment runs from `//`, or from a `#` that begins a word, to the end of its line. Code goes on
   after `/* … */`, but a `/*` that's left open ends with its line.
@@ -93,6 +93,8 @@ Each of these holds of any call that returns. That nothing panics is only tested
   and fields are only tested.
 - **An expectation holds exactly when it's true,** for each kind, at each step where it applies
   (meaning, walk, verdict, story). The sentence that says why one is broken is only tested.
+- **No `==`, `!=` or `reaches` holds with an uninitialized pointer on either side,** unless `?` is on
+  the right (meaning, verdict). That the reason says so is only tested.
 - **Every step, expectation and mistake has its mark in the margin,** and a step's says whether
   anything is lost or dangling (margin). It stops at the list of marks.
 - **The summary says that every expectation holds** exactly when there are some, no line has a

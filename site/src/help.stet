@@ -21,7 +21,7 @@ table Form     | topic: Topic  | code: Str                           | meaning: 
   reaches      | :expectations | "expect first reaches NULL by next" | "She gets to NULL, or to a record."
   visits       | :expectations | "expect first visits a, b by next"  | "She meets just these, in order, and then NULL or her start."
   mirrors      | :expectations | "expect prev mirrors next from a"   | "Wherever next takes her, prev leads back."
-  compares     | :expectations | "expect a->next == b"               | "Two pointers are equal, or with != they differ."
+  compares     | :expectations | "expect a->next == b"               | "Two pointers are equal, or with != they differ. An uninitialized pointer on either side breaks ==, != and reaches, unless ? is written on the right."
   lost         | :expectations | "expect nothing lost"               | "A root reaches every record that hasn't been freed."
   dangling     | :expectations | "expect nothing dangling"           | "No pointer leads to a freed record."
   final        | :expectations | "expect a->next == b at end"        | "With “at end”, it only has to hold after the last step."

@@ -123,8 +123,9 @@ spec fn is_bad(memory: Memory, source: Source) -> Bool {
 }
 
 // Whether an expectation is true. One that follows a bad pointer to find its start or its goal
-// isn't.
+// isn't, and nor is one that compares an uninitialized pointer.
 pub spec fn is_met(memory: Memory, rule: Rule) -> Bool {
+  if compares_uninitialized(memory, rule) { return false }
   match rule {
     :loops(from, field) =>
       value_of(memory, :path(from)) is some(start) and is_ring(memory, start, field)

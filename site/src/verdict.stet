@@ -28,6 +28,10 @@ pub fn judge(memory: Memory, rule: Rule) -> Verdict {
 fn find_fault(memory: Memory, rule: Rule) -> Text? fails Crash {
   claim is_met(memory, rule) == (succeeds and result is none)
 
+  if uninitialized_side(memory, rule) is some(path) {
+    return "{path.text()} is uninitialized, so it can't be compared."
+  }
+
   match rule {
     :loops(from, field) => {
       start = evaluate(memory, :path(from))
@@ -50,6 +54,22 @@ fn find_fault(memory: Memory, rule: Rule) -> Text? fails Crash {
     :nothing_lost => tell_lost(memory, lost_records(memory))
     :nothing_dangling => tell_dangling(memory, dangling_pointers(memory))
   }
+}
+
+// This looks at each side alone, so that a bad pointer on the other one doesn't hide the reason.
+fn uninitialized_side(memory: Memory, rule: Rule) -> Path? {
+  if rule is :reaches(left, _, right) | :compares(left, right, _)
+      and right is not :constant(:unset) {
+    if is_uninitialized(memory, left) { return left }
+    if right is :path(path) and is_uninitialized(memory, path) { return path }
+  }
+
+  none
+}
+
+fn is_uninitialized(memory: Memory, path: Path) -> Bool {
+  value = evaluate(memory, :path(path)) catch _ { return false }
+  value is :unset
 }
 
 fn wrong_order(memory: Memory, start: Value, field: Str, names: [Text]) -> Text? {
