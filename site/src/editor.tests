@@ -1,6 +1,6 @@
 import test_tabs { css, open_tab, wait }
 import ./examples { Example }
-import ./helpers { paste_sketch }
+import ./helpers { paste_sketch, ring_with }
 
 with test_tabs
 
@@ -93,4 +93,23 @@ test "an update that follows a comment on its line is carried out and marked" {
   expect tab.texts(css(".summary [role=status]"))
     == ["Line 6 breaks “head loops by next”. Line 7 mends it."]
   expect tab.texts(css(".stage hgroup")) == ["Step 3 of 3 · line 7 new->next = a;"]
+}
+
+test "an update inside a comment of several lines doesn't run, and one after it does" {
+  tab = open_tab("/")
+  paste_sketch(tab, ring_with(["/*", " * The old code:", "a->next = NULL;", " */ a->prev = head"]))
+  expect tab.texts(css(".summary [role=status]")) == ["Every expectation holds."]
+  expect tab.texts(css(".margin .sign")) == ["✓", "✓"]
+  expect tab.texts(css(".stage hgroup")) == ["Step 1 of 1 · line 9 a->prev = head"]
+}
+
+test "a /* opens nothing inside another comment, and is a mistake if it's never closed" {
+  tab = open_tab("/")
+  paste_sketch(tab, ring_with(["a->prev = head // see /* below", "a->next = NULL"]))
+  expect tab.texts(css(".summary [role=status]")) == ["Line 7 breaks “head loops by next”."]
+  expect tab.texts(css(".margin .sign")) == ["✗", "✓", "✗"]
+  paste_sketch(tab, ring_with(["/* unfinished", "a->next = NULL"]))
+  expect tab.texts(css(".summary [role=status]"))
+    == ["Line 6 has a mistake. This /* is never closed, so all that follows is a comment."]
+  expect tab.texts(css(".margin .sign")) == ["✓", "?"] and tab.is_disabled("Next step")
 }

@@ -1,5 +1,6 @@
 import test_tabs { BrowserTab, css, open_tab }
 import ./examples { Example }
+import ./helpers { paste_sketch, ring_with }
 
 with test_tabs
 
@@ -46,4 +47,32 @@ test "a click, or a drag that's called off, changes nothing" {
   tab.finger_move(css(drawing), 90.0, 180.0)
   tab.cancel_touch()
   expect tab.value("Sketch") == Example.insert.text and tab.count(css(".landing")) == 0
+}
+
+// Where the box of `a` is in the drawing.
+fn spot_of_a(tab: BrowserTab) -> (Int, Int) {
+  [x, y] = ["x", "y"].filter_map(name => tab.attribute(css("[data-box=a]"), name)?.to_int())
+    else panic("a handle has a corner")
+  (x, y)
+}
+
+// Moves `a` four units down the grid, and expects it to stay there.
+fn drag_a_down(tab: BrowserTab) {
+  (x, y) = spot_of_a(tab)
+  tab.point_at(css(drawing), F64(x + 40), F64(y + 12))
+  tab.pointer_down()
+  tab.point_at(css(drawing), F64(x + 40), F64(y + 60))
+  tab.pointer_up()
+  expect spot_of_a(tab) == (x, y + 48)
+}
+
+test "a place line inside a comment moves no box, and a drag leaves it alone" {
+  tab = open_tab("/")
+  paste_sketch(tab, ring_with([]))
+  unpinned = spot_of_a(tab)
+  sketch = ring_with(["/*", "place a 0 12", "*/"])
+  paste_sketch(tab, sketch)
+  expect spot_of_a(tab) == unpinned
+  drag_a_down(tab)
+  expect tab.value("Sketch") == "{sketch}\n\nplace a 3 4\n"
 }
