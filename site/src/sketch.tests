@@ -1,4 +1,5 @@
-import ./helpers { dump }
+import ./comment_model { Remark, part_by_hand }
+import ./helpers { Scrap, dump, jumble }
 
 // Reads `lines` after three that declare the records a and b, and the pointer p.
 fn mistakes_in(lines: [Str]) -> List<Text> {
@@ -59,4 +60,21 @@ test "an expectation's names are checked, and may come from a later step" {
 
 test "a comment that follows an unreadable first line isn't the title" {
   expect read_sketch("oops\n// Second").title == ""
+}
+
+test "a sketch reads as it would with its comments rubbed out" (
+  lines: List<(Remark, Scrap, Remark)>,
+) {
+  remarked = lines.map(((before, scrap, after)) => "{before.text}{scrap.text}{after.text}")
+  text = (jumble(true, []) + remarked + ["// The end."]).join("\n")
+  parted = part_by_hand(text)
+  var bare = parted.code.lines().map(line => Text(line))
+  if parted.unclosed_line is some(line) { bare[line - 1] = "oops" }
+  (sketch, wanted) = (read_sketch(text), read_sketch(bare.join("\n")))
+  expect sketch.mistakes.map(mistake => mistake.line)
+    == wanted.mistakes.map(mistake => mistake.line)
+  expect sketch.steps.map(step => (step.line, step.update))
+    == wanted.steps.map(step => (step.line, step.update))
+  expect (sketch.structs, sketch.start, sketch.pins, sketch.checks)
+    == (wanted.structs, wanted.start, wanted.pins, wanted.checks)
 }

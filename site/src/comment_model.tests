@@ -1,0 +1,59 @@
+// A plain model of comments, which looks at a whole text one character at a time. It shares no code
+// with the page.
+
+// `code` is the text with spaces in place of its comments.
+pub data Parted { code: Text, unclosed_line: Int? }
+
+type State = code | opening | block | to_the_end
+
+pub fn part_by_hand(text: Str) -> Parted {
+  var code = List<u8>(), state = State.code, previous = u8(' '), line = 1, opening_line = 0
+  for byte in text.bytes {
+    var seen = byte
+    match state {
+      :code => if previous == '/' and byte is '/' | '*' {
+        code[code.size - 1] = ' '
+        state = if byte == '/' { :to_the_end } else { :opening }
+        opening_line = line
+      } else if previous is ' ' | '\n' and byte == '#' {
+        state = :to_the_end
+      }
+      :opening => state = :block
+      :block => if previous == '*' and byte == '/' {
+        state = :code
+        seen = 0
+      }
+      :to_the_end => if byte == '\n' { state = :code }
+    }
+
+    code.push(if byte == '\n' or (state == :code and seen != 0) { byte } else { ' ' })
+    if byte == '\n' { line += 1 }
+    previous = seen
+  }
+
+  Parted {
+    code: code.utf8_lossy(),
+    unclosed_line: if state is :opening | :block { opening_line } else { none },
+  }
+}
+
+test "the model blanks the comments that were found by hand" {
+  expect part_by_hand("a /*/ b\nc */ d // /*\ne # f")
+    == Parted { code: "a      \n     d      \ne    ", unclosed_line: none }
+
+  expect part_by_hand("/*\n*/ a /*\n/* b").unclosed_line == 2
+}
+
+// What may stand before a line's code, or after it.
+pub table Remark | text: Str {
+  nothing        | ""
+  opening        | "/* "
+  closing        | " */"
+  whole          | "/* é */"
+  closing_anew   | "*//*"
+  opening_slash  | "/*/"
+  slashes        | " // "
+  slashes_star   | " // /* "
+  hash           | " # "
+  hash_star      | " # /* "
+}
