@@ -16,9 +16,6 @@ The brief doesn't settle these. The first two can show a tick where a reviewer w
 1. **Must `reaches` take a hop?** `expect reader reaches head` holds whenever `reader` is at `head`,
    even if the ring is broken. Only `head loops` and `head reaches head` go round. Requiring a hop
    would fail a reader who has simply arrived, as in the example "Delete under a reader".
-3. **Should a `/*` comment span lines, as in C?** It ends with its line. So an update inside such a
-   block runs, though the editor grays it, and the closing `*/` is a mistake. Lines after `#if 0` run
-   too.
 4. **Should a `place` for a name that has no box be a mistake?** It does nothing, so a typo goes
    unmarked. But deleting a record that was once dragged doesn't hide the verdict.
 5. **Should a PNG that's too large be refused?** It's shrunk to 16,000 pixels a side and 16 million
@@ -65,8 +62,11 @@ The brief doesn't settle these. The first two can show a tick where a reviewer w
 - `==`, `!=` and `reaches` are broken whenever either side is an uninitialized pointer, unless `?` is
   written on the right, as in `expect new->next != ?`. Copying such a pointer is no crash.
 - What can't be read is left out, and the rest still runs. The summary and each export say so.
-- A comment runs from `//`, or from a `#` that begins a word, to the end of its line. Code goes on
-  after `/* … */`, but a `/*` that's left open ends with its line.
+- A comment runs from `//`, or from a `#` that begins a word, to the end of its line. As in C, a `/*`
+  runs to the next `*/`, on whatever line, and code goes on after that. A `/*` inside another comment
+  opens nothing. One that's never closed makes its line a mistake, and all that follows is comment.
+- A title or a caption takes only the words on its own line. A blank line inside a comment doesn't
+  end a paragraph of records.
 - Lines take effect in order. There's no model of memory ordering, and no pointers to pointers, so
   an hlist's `pprev` can't be drawn.
 - A sketch can have 40 boxes, 80 steps, 20 expectations and 500 lines, with 6 fields to a struct and

@@ -1,24 +1,56 @@
-// Tells a line's code from its comments. As in C, code goes on after a */. No comment outlasts its
-// line.
+// Tells a sketch's code from its comments. As in C, a /* runs to the next */, on whatever line, and
+// code goes on after that. Any other comment ends with its line.
 
-pub data Piece { text: Str, is_comment: Bool }
+// A line starts in a comment if a /* above it is still open.
+pub data SourceLine { text: Str, starts_in_comment: Bool = false }
+
+// An open piece is a comment that goes on into the next line.
+pub data Piece { text: Str, is_comment: Bool, is_open: Bool = false }
 
 // Whether there's anything but space outside the line's comments.
-pub spec fn has_code(line: Str) -> Bool {
+pub spec fn has_code(line: SourceLine) -> Bool {
   any piece in pieces_of(line) { not piece.is_comment and not piece.text.trim().is_empty() }
 }
 
 // A comment that begins with /* stops at the first */. Only the end of the line stops any other.
 spec fn is_one_comment(text: [u8]) -> Bool {
   if text.starts_with("/*") {
-    every at in 2..text.size - 2 { not (text[at] == '*' and text[at + 1] == '/') }
+    has_no_early_close(text, 2)
   } else {
     text.starts_with("//") or text.starts_with("#")
   }
 }
 
+spec fn has_no_early_close(text: [u8], from: Int) -> Bool {
+  every at in from..text.size - 2 { not (text[at] == '*' and text[at + 1] == '/') }
+}
+
+pub fn source_lines(text: Str) -> List<SourceLine> {
+  claim result.size == text.lines().size
+  claim every index, line in result {
+    line.text == text.lines()[index]
+      and line.starts_in_comment == (index > 0 and result[index - 1].ends_in_comment())
+  }
+
+  var lines = List<SourceLine>()
+  for line in text.lines() {
+    starts_in_comment = lines.last() is some(above) and above.ends_in_comment()
+    lines.push(SourceLine { text: line, starts_in_comment })
+  }
+
+  lines
+}
+
+pub fn SourceLine.ends_in_comment(self) -> Bool { pieces_of(self).any(piece => piece.is_open) }
+
+// The index of the line that has a /* which is never closed.
+pub fn find_unclosed(lines: [SourceLine]) -> Int? {
+  if not (try lines.last()).ends_in_comment() { return none }
+  lines.find_last_where(line => not line.starts_in_comment or line.text.contains("*/"))
+}
+
 // Returns a line's code and its comments' words, each without the space or the marks around it.
-pub fn split_comment(line: Str) -> (Text, Text) {
+pub fn split_comment(line: SourceLine) -> (Text, Text) {
   claim result.0.is_empty() == not has_code(line)
 
   var code = "", comment = ""
@@ -26,7 +58,7 @@ pub fn split_comment(line: Str) -> (Text, Text) {
     if piece.is_comment {
       add_words(
         edit comment,
-        piece.text.trim_start_chars(ascii_set("/*#")).trim().trim_suffix("*/"),
+        piece.text.trim().trim_start_chars(ascii_set("/*#")).trim_suffix("*/"),
       )
     } else {
       add_words(edit code, piece.text)
@@ -37,7 +69,7 @@ pub fn split_comment(line: Str) -> (Text, Text) {
 }
 
 // Writes `code` where the line's own code begins, and keeps its comments.
-pub fn with_code(line: Str, code: Str) -> Text {
+pub fn with_code(line: SourceLine, code: Str) -> Text {
   var changed = "", unwritten = code
   for piece in pieces_of(line) {
     if piece.is_comment or piece.text.trim().is_empty() {
@@ -57,46 +89,57 @@ fn add_words(edit text: Text, words: Str) {
   text.add(words.trim())
 }
 
-fn pieces_of(line: Str) -> List<Piece> {
+fn pieces_of(line: SourceLine) -> List<Piece> {
   claim terminates
 
   // Nothing is dropped, and nothing but a comment is called one.
-  claim result.flat_map(piece => piece.text.bytes) == line.bytes
-  claim every piece in result {
-    if piece.is_comment { is_one_comment(piece.text) }
+  claim result.flat_map(piece => piece.text.bytes) == line.text.bytes
+  claim every index, piece in result {
+    if index == 0 and line.starts_in_comment {
+      piece.is_comment and has_no_early_close(piece.text, 0)
+    } else if piece.is_comment {
+      is_one_comment(piece.text)
+    }
   }
 
-  var pieces = List<Piece>(), code_start = 0, at = 0
-  while at < line.size {
-    if comment_end(line, at) is some(end) {
-      pieces.push(Piece { text: line[code_start..at], is_comment: false })
-      pieces.push(Piece { text: line[at..end], is_comment: true })
-      code_start = end
-      at = end
+  text = line.text
+  var pieces = List<Piece>()
+  if line.starts_in_comment { pieces.push(block_comment(text, 0)) }
+  var code_start = pieces.first()?.text.size else 0, at = code_start
+  while at < text.size {
+    if comment_at(text, at) is some(comment) {
+      pieces.push(Piece { text: text[code_start..at], is_comment: false })
+      at += comment.text.size
+      code_start = at
+      pieces.push(comment)
     } else {
       at += 1
     }
   }
 
-  pieces.push(Piece { text: line[code_start..], is_comment: false })
+  pieces.push(Piece { text: text[code_start..], is_comment: false })
   pieces
 }
 
 // It's none if no comment begins at `at`.
-fn comment_end(line: [u8], at: Int) -> Int? {
+fn comment_at(line: Str, at: Int) -> Piece? {
   require 0 <= at < line.size
-  claim if result is some(end) { at < end <= line.size and is_one_comment(line[at..end]) }
 
-  rest = line[at..]
-  if rest.starts_with("/*") {
-    prove every i in 2..rest.size - 1 {
-      appears_at(rest[2..], "*/", i - 2) == (rest[i] == '*' and rest[i + 1] == '/')
-    }
-
-    return if rest[2..].find_bytes("*/") is some(size) { at + size + 4 } else { line.size }
-  }
+  rest = line.bytes[at..]
+  if rest.starts_with("/*") { return block_comment(line[at..], 2) }
 
   // A # needs a space before it, since an allocated record has a name such as node#1.
   is_hash = line[at] == '#' and (at == 0 or line[at - 1] is ' ' | '\t')
-  if is_hash or rest.starts_with("//") { line.size } else { none }
+  if is_hash or rest.starts_with("//") {
+    Piece { text: line[at..], is_comment: true }
+  } else {
+    none
+  }
+}
+
+// The start of `text`, as far as the first */ that's at `from` or later.
+fn block_comment(text: Str, from: Int) -> Piece {
+  size = text.bytes[from..].find_bytes("*/")
+    else return Piece { text, is_comment: true, is_open: true }
+  Piece { text: text[..from + size + 2], is_comment: true }
 }

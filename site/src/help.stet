@@ -45,7 +45,7 @@ pub view Help(on.close) {
       </button>
     </header>
     <p>
-      "Write one thing on each line. A comment on the first line is the title, and one after an update is its caption. Outside the editor, ← and → step through."
+      "Write one thing on each line. A comment on the first line is the title, and one after an update is its caption. As in C, a /* runs to the next */, on whatever line. Outside the editor, ← and → step through."
     </p>
     for topic in Topic.all {
       <h3>{topic.name}</h3>

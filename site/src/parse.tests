@@ -1,4 +1,4 @@
-import ./comments { split_comment }
+import ./comments { SourceLine, split_comment }
 import ./syntax { Expectation }
 
 fn problem(code: Str) -> Text {
@@ -46,7 +46,7 @@ test "a mistake says what was expected" {
     == "Give kmalloc just a struct's name, as in kmalloc(node)."
 }
 
-test "no text makes it panic" (line: Text) { _ = problem(split_comment(line).0) }
+test "no text makes it panic" (line: SourceLine) { _ = problem(split_comment(line).0) }
 
 test "an expectation follows next, unless it names a field" {
   head = Path { name: "head" }

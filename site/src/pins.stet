@@ -1,7 +1,7 @@
 // A `place` line pins boxes to spots on the grid. Dragging a box writes one, so that the layout is
 // part of the text and travels with it.
 import scan { Scanner }
-import ./comments { split_comment, with_code }
+import ./comments { SourceLine, source_lines, split_comment, with_code }
 import ./grid { Point }
 import ./parse { parse_line }
 import ./syntax { Pin, Unreadable }
@@ -33,11 +33,13 @@ fn parse_coordinate(edit input: Scanner) -> Int {
 // other line's number changes.
 pub fn with_pin(text: Str, pin: Pin) -> Text {
   var lines = text.split('\n').list().map(line => Text(line))
-  for index in reverse 0..lines.size {
-    (code, _) = split_comment(lines[index])
+  for index, source in reverse source_lines(text) {
+    (code, _) = split_comment(source)
     :pins(pins) = (parse_line(code) catch _ { continue }) else continue
-    lines[index] =
-      with_code(lines[index], place_line(pins.filter(other => other.name != pin.name) + [pin]))
+    lines[index] = with_code(
+      SourceLine { ..source, text: lines[index] },
+      place_line(pins.filter(other => other.name != pin.name) + [pin]),
+    )
     return lines.join("\n")
   }
 

@@ -1,6 +1,6 @@
 // Reads a whole sketch. Its declarations make the starting memory, wherever they stand, and its
 // updates are the steps. What can't be read is left out, and listed as a mistake.
-import ./comments { has_code, split_comment }
+import ./comments { SourceLine, find_unclosed, has_code, source_lines, split_comment }
 import ./declarations { declare, is_declared }
 import ./grid { Point }
 import ./memory { Memory }
@@ -13,8 +13,8 @@ const most_steps = 80
 const most_checks = 20
 pub const most_lines = 500
 
-// Lines are numbered from 1.
-pub data Line { number: Int, code: Text, comment: Text, statement: Statement }
+// Lines are numbered from 1. A gap ends a paragraph.
+pub data Line { number: Int, code: Text, comment: Text, statement: Statement, is_gap: Bool }
 pub data Step { line: Int, code: Text, comment: Text, update: Update }
 pub data Check { line: Int, text: Text, expectation: Expectation }
 pub data Mistake { line: Int, message: Text }
@@ -65,7 +65,7 @@ spec fn has_check(checks: [Check], line: Int, expectation: Expectation) -> Bool 
 
 pub fn read_sketch(text: Str) -> Sketch {
   // No line with code on it is passed over in silence.
-  claim every index, source in text.lines() {
+  claim every index, source in source_lines(text) {
     if index < 500 and has_code(source) and not is_mistaken(result.mistakes, index + 1) {
       parse_line(split_comment(source).0) returns statement
         and is_taken_in(result, index + 1, statement)
@@ -92,7 +92,7 @@ pub fn read_sketch(text: Str) -> Sketch {
 
 // It's empty unless the first line is just a comment.
 pub fn title_of(text: Str) -> Text {
-  (code, comment) = split_comment(text.cut('\n').0)
+  (code, comment) = split_comment(SourceLine { text: text.cut('\n').0 })
   if code.is_empty() { comment } else { "" }
 }
 
@@ -106,7 +106,7 @@ pub fn Sketch.note_mistake(edit self, line: Int, problem: Unreadable) {
 }
 
 fn read_lines(text: Str, edit mistakes: List<Mistake>) -> List<Line> {
-  claim every index, source in text.lines() {
+  claim every index, source in source_lines(text) {
     if index < most_lines and not is_mistaken(mistakes, index + 1) {
       any line in result {
         line.number == index + 1
@@ -119,8 +119,10 @@ fn read_lines(text: Str, edit mistakes: List<Mistake>) -> List<Line> {
   claim if text.lines().size > most_lines { is_mistaken(mistakes, most_lines + 1) }
   claim is_numbered_upward(result)
 
+  sources = source_lines(text)
+  unclosed = find_unclosed(sources)
   var lines = List<Line>()
-  for index, source in text.lines() {
+  for index, source in sources {
     invariant is_numbered_upward(lines) and every line in lines { line.number <= index }
 
     if index == most_lines {
@@ -133,21 +135,31 @@ fn read_lines(text: Str, edit mistakes: List<Mistake>) -> List<Line> {
     }
 
     (code, comment) = split_comment(source)
-    statement = parse_line(code) catch e {
+    statement = read_code(code, is_unclosed: index == unclosed) catch e {
       mistakes.push(Mistake { line: index + 1, message: e.message })
       continue
     }
 
-    lines.push(Line { number: index + 1, code, comment, statement })
+    is_in_block = source.starts_in_comment or source.ends_in_comment()
+    is_gap = code.is_empty() and comment.is_empty() and not is_in_block
+    lines.push(Line { number: index + 1, code, comment, statement, is_gap })
   }
 
   lines
 }
 
+fn read_code(code: Str, is_unclosed: Bool) -> Statement {
+  if is_unclosed {
+    fail Unreadable { message: "This /* is never closed, so all that follows is a comment." }
+  }
+
+  parse_line(code)
+}
+
 fn find_rows(lines: [Line], start: Memory) -> List<List<Int>> {
   var rows: List<List<Int>> = [[]]
   for line in lines {
-    if line.code.is_empty() and line.comment.is_empty() { rows.push([]) }
+    if line.is_gap { rows.push([]) }
     :records(records) = line.statement else continue
     for id in records.filter_map(record => start.find(record.name)) {
       if start.cells[id].kind != :pointer and not rows.any(row => row.has(id)) {

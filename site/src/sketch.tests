@@ -78,3 +78,25 @@ test "a sketch reads as it would with its comments rubbed out" (
   expect (sketch.structs, sketch.start, sketch.pins, sketch.checks)
     == (wanted.structs, wanted.start, wanted.pins, wanted.checks)
 }
+
+test "the mistake for an open comment is on the line that opens it, which is left out" {
+  never_closed = "This /* is never closed, so all that follows is a comment."
+  expect mistakes_in(["/*", "*/ p = b /* One", "/* Two", "oops"]) == ["5: {never_closed}"]
+  expect read_sketch("root p = NULL\np = NULL /*").steps.is_empty()
+
+  // The limit on lines doesn't hide a comment's end, and has just its one mistake.
+  (filler, too_long) = (List.filled(600, "oops"[..]), "501: Only the first 500 lines are read.")
+  expect mistakes_in(["/*"] + filler) == ["4: {never_closed}", too_long]
+  expect mistakes_in(["/*"] + filler + ["*/ /*"]) == [too_long]
+}
+
+test "a title or a caption takes only the words on its own line" {
+  sketch = read_sketch("/* A title\n * and more */\nroot p = NULL\np = ? /* A caption\n * too */")
+  expect sketch.title == "A title" and sketch.steps[0].comment == "A caption"
+  expect read_sketch("/*\n * Not a title\n */").title == ""
+}
+
+test "a blank line inside a comment doesn't end a paragraph of records" {
+  sketch = read_sketch("struct node \{ next }\nnode a\n/*\n\n */\nnode b\n\nnode c")
+  expect sketch.rows == [[0, 1], [2]]
+}
