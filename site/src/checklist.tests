@@ -77,3 +77,16 @@ test "an uninitialized pointer passes no comparison, unless it's asked about wit
   expect tab.texts(css(".checklist li .sign")).join("") == "✓" + "✗✗✗✗✓✗"
   expect tab.has_text(css(".stage"), "“new->next != NULL” is broken. new->next is uninitialized")
 }
+
+test "a line that's moved takes the whole of its comment, and lands outside any other" {
+  tab = open_tab("/")
+  allocate = "let new = kmalloc(node)"
+  publish = "/*\n * Readers can now see new.\n */ head->next = new"
+  fill_in = "new->next = a /* It was\na->next = NULL */"
+  paste_sketch(tab, ring_with([allocate, publish, fill_in]))
+  expect tab.is_visible("Moving line 9 below line 10 keeps every expectation at every step.")
+  tab.click("Move it")
+  expect tab.value("Sketch") == ring_with([allocate, fill_in, publish])
+  expect tab.texts(css(".summary")) == ["✓ Every expectation holds."]
+  expect tab.texts(css(".stage hgroup")) == ["Step 3 of 3 · line 11 head->next = new"]
+}

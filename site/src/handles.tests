@@ -76,3 +76,10 @@ test "a place line inside a comment moves no box, and a drag leaves it alone" {
   drag_a_down(tab)
   expect tab.value("Sketch") == "{sketch}\n\nplace a 3 4\n"
 }
+
+test "a box stays where it's dropped, even if the sketch ends in an open comment" {
+  tab = open_tab("/")
+  paste_sketch(tab, ring_with(["/* unfinished", "a->next = NULL"]))
+  drag_a_down(tab)
+  expect tab.value("Sketch") == ring_with(["place a 3 4", "/* unfinished", "a->next = NULL"])
+}
