@@ -1,6 +1,7 @@
 import random
+import ./comment_model { comments_by_hand, part_by_hand }
 import ./examples { Example }
-import ./helpers { Move, sketch_of }
+import ./helpers { Move, ring_with, sketch_of }
 import ./sketch { read_sketch }
 
 fn advice_for(text: Str) -> Advice? { advise(tell(read_sketch(text))) }
@@ -72,4 +73,45 @@ test "after taking the advice, an expectation holds at each line where it was br
 
 test "the advice may be to declare a reader once her record is ready" {
   expect advice_for("{watched}\nlet reader = c\nc->next = b") == Advice { from: 5, to: 6 }
+}
+
+fn sorted_lines(text: Str) -> List<Text> {
+  text.split('\n').list().map(line => Text(line)).sorted()
+}
+
+test "taking the advice moves no code into a comment, and none out of one" {
+  // The last of these ties two updates together by one comment.
+  joints = [
+    "\n",
+    " // /*\n",
+    "\n/*\nfree(a)\n*/\n",
+    " /* After\nfree(a) */\n",
+    "\n/* Before\nfree(a) */ ",
+    " /* Between\n*/ ",
+  ]
+
+  // The first order is mended by a move down, and the second only by a move up.
+  for updates in [
+    ["head->next = new", "a->prev = head", "new->next = a", ""],
+    ["head->next = new", "a->prev = head->next", "new->next = a", ""],
+  ] {
+    var texts: List<Text> = [ring_with(["let new = kmalloc(node)"])]
+    for update in updates {
+      texts = texts.flat_map(text => joints.map(joint => "{text}{joint}{update}"))
+    }
+
+    for text in texts {
+      advice = advice_for(text) else {
+        expect text.contains("Between")
+        continue
+      }
+
+      changed = advice.apply_to(text)
+      expect sorted_lines(part_by_hand(changed).code) == sorted_lines(part_by_hand(text).code)
+      expect sorted_lines(comments_by_hand(changed)) == sorted_lines(comments_by_hand(text))
+      (before, after) = (tell(read_sketch(text)), tell(read_sketch(changed)))
+      expect after.first_trouble() is none and after.sketch.mistakes.is_empty()
+      expect after.last().memory == before.last().memory
+    }
+  }
 }

@@ -1,5 +1,6 @@
 // A plain model of comments, which looks at a whole text one character at a time. It shares no code
 // with the page.
+import ./helpers { Scrap, jumble }
 
 // `code` is the text with spaces in place of its comments.
 pub data Parted { code: Text, unclosed_line: Int? }
@@ -37,10 +38,19 @@ pub fn part_by_hand(text: Str) -> Parted {
   }
 }
 
+// The text with spaces in place of its code.
+pub fn comments_by_hand(text: Str) -> Text {
+  code = part_by_hand(text).code
+  List
+    .filled_by(text.size, at => if code[at] is ' ' | '\n' { text[at] } else { u8(' ') })
+    .utf8_lossy()
+}
+
 test "the model blanks the comments that were found by hand" {
   expect part_by_hand("a /*/ b\nc */ d // /*\ne # f")
     == Parted { code: "a      \n     d      \ne    ", unclosed_line: none }
 
+  expect comments_by_hand("a /* b\nc */ d") == "  /* b\nc */  "
   expect part_by_hand("/*\n*/ a /*\n/* b").unclosed_line == 2
 }
 
@@ -56,4 +66,9 @@ pub table Remark | text: Str {
   slashes_star   | " // /* "
   hash           | " # "
   hash_star      | " # /* "
+}
+
+pub fn remarked(lines: [(Remark, Scrap, Remark)]) -> Text {
+  written = lines.map(((before, scrap, after)) => "{before.text}{scrap.text}{after.text}")
+  (jumble(true, []) + written + ["// The end."]).join("\n")
 }

@@ -1,4 +1,6 @@
+import ./comment_model { Remark, comments_by_hand, remarked }
 import ./examples { Example }
+import ./helpers { Scrap }
 import ./layout { lay_out }
 import ./sketch { read_sketch }
 import ./story { tell }
@@ -35,4 +37,19 @@ test "two boxes that are pinned to one spot don't overlap" {
 test "a spot that's too far out is refused" {
   expect read_sketch("place a 0 -151").mistakes[0].message
     == "Expected a number from -150 to 150, but found “-151”."
+}
+
+test "a pin takes effect, and changes no comment and no other code" (
+  lines: List<(Remark, Scrap, Remark)>,
+) {
+  // Nothing after line 500 is read, so this leaves room for a place line.
+  text = remarked(lines[..min(lines.size, 490)])
+  (before, after) = (read_sketch(text), read_sketch(pinned(text, "a")))
+  var pins = before.pins
+  pins["a"] = Point { x: -8, y: 20 }
+  expect after.pins == pins and after.start == before.start
+  expect after.steps.map(step => step.code) == before.steps.map(step => step.code)
+  expect after.checks.map(check => check.text) == before.checks.map(check => check.text)
+  expect after.mistakes.map(it => it.message) == before.mistakes.map(it => it.message)
+  expect comments_by_hand(pinned(text, "a")).words().list() == comments_by_hand(text).words().list()
 }

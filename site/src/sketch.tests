@@ -1,5 +1,5 @@
-import ./comment_model { Remark, part_by_hand }
-import ./helpers { Scrap, dump, jumble }
+import ./comment_model { Remark, part_by_hand, remarked }
+import ./helpers { Scrap, dump }
 
 // Reads `lines` after three that declare the records a and b, and the pointer p.
 fn mistakes_in(lines: [Str]) -> List<Text> {
@@ -65,8 +65,7 @@ test "a comment that follows an unreadable first line isn't the title" {
 test "a sketch reads as it would with its comments rubbed out" (
   lines: List<(Remark, Scrap, Remark)>,
 ) {
-  remarked = lines.map(((before, scrap, after)) => "{before.text}{scrap.text}{after.text}")
-  text = (jumble(true, []) + remarked + ["// The end."]).join("\n")
+  text = remarked(lines)
   parted = part_by_hand(text)
   var bare = parted.code.lines().map(line => Text(line))
   if parted.unclosed_line is some(line) { bare[line - 1] = "oops" }
