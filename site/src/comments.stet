@@ -7,6 +7,9 @@ pub data SourceLine { text: Str, starts_in_comment: Bool = false }
 // An open piece is a comment that goes on into the next line.
 pub data Piece { text: Str, is_comment: Bool, is_open: Bool = false }
 
+// The indexes of some lines that comments tie together. Nothing may come between them.
+pub data Span { first: Int, last: Int }
+
 // Whether there's anything but space outside the line's comments.
 pub spec fn has_code(line: SourceLine) -> Bool {
   any piece in pieces_of(line) { not piece.is_comment and not piece.text.trim().is_empty() }
@@ -47,6 +50,13 @@ pub fn SourceLine.ends_in_comment(self) -> Bool { pieces_of(self).any(piece => p
 pub fn find_unclosed(lines: [SourceLine]) -> Int? {
   if not (try lines.last()).ends_in_comment() { return none }
   lines.find_last_where(line => not line.starts_in_comment or line.text.contains("*/"))
+}
+
+pub fn span_at(lines: [SourceLine], index: Int) -> Span {
+  var first = index, last = index
+  while lines[first].starts_in_comment { first -= 1 }
+  while last + 1 < lines.size and lines[last + 1].starts_in_comment { last += 1 }
+  Span { first, last }
 }
 
 // Returns a line's code and its comments' words, each without the space or the marks around it.

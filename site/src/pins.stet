@@ -1,7 +1,7 @@
 // A `place` line pins boxes to spots on the grid. Dragging a box writes one, so that the layout is
 // part of the text and travels with it.
 import scan { Scanner }
-import ./comments { SourceLine, source_lines, split_comment, with_code }
+import ./comments { SourceLine, find_unclosed, source_lines, span_at, split_comment, with_code }
 import ./grid { Point }
 import ./parse { parse_line }
 import ./syntax { Pin, Unreadable }
@@ -29,17 +29,24 @@ fn parse_coordinate(edit input: Scanner) -> Int {
   sign * number
 }
 
-// Puts the pin in the last `place` line, which has the last word, or else adds such a line. No
-// other line's number changes.
+// Puts the pin in the last `place` line, which has the last word, or else adds such a line. That
+// goes at the end, where it changes no other line's number, unless the end is in a comment.
 pub fn with_pin(text: Str, pin: Pin) -> Text {
   var lines = text.split('\n').list().map(line => Text(line))
-  for index, source in reverse source_lines(text) {
+  sources = source_lines(text)
+  unclosed = find_unclosed(sources)
+  for index, source in reverse sources[..unclosed else sources.size] {
     (code, _) = split_comment(source)
     :pins(pins) = (parse_line(code) catch _ { continue }) else continue
     lines[index] = with_code(
       SourceLine { ..source, text: lines[index] },
       place_line(pins.filter(other => other.name != pin.name) + [pin]),
     )
+    return lines.join("\n")
+  }
+
+  if unclosed is some(index) {
+    lines.insert(span_at(sources, index).first, place_line([pin]))
     return lines.join("\n")
   }
 

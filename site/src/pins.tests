@@ -22,6 +22,12 @@ test "a pin changes its line's code, and none of its comments" {
     == "place b 3 4, a -8 20 /* Mine */  # too"
 }
 
+test "a pin goes above a comment that's never closed, and outside any other" {
+  expect pinned("/* One\n*/ place a 1 2 /* Two", "a")
+    == "place a -8 20\n/* One\n*/ place a 1 2 /* Two"
+  expect pinned("/* One\n*/ place a 1 2\n/* Two", "a") == "/* One\n*/ place a -8 20\n/* Two"
+}
+
 test "a pinned box goes where it's told, even one that a step allocates" {
   story = tell(read_sketch(pinned(Example.push.text, "item#1")))
   expect story.sketch.mistakes.is_empty()
