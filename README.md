@@ -41,8 +41,11 @@ The brief doesn't settle these. The first two can show a tick where a reviewer w
 - **The margin marks each line** by whether the expectations hold after it, and by whether anything
   is lost or dangling. If moving one line, by up to six steps, mends every break and crash and
   leaves memory as it ended before, the page may offer to. After a crash there's no end to compare
-  with, so look at what the move leaves lost or dangling.
+  with, so look at what the move leaves lost or dangling. A line moves with the whole of its
+  comments. If a comment ties it, or the line that it would pass last, to another line of code, that
+  move isn't offered.
 - **Drag a box** to put it somewhere else. That writes a `place` line, so the layout is in the text.
+  It's always written outside the comments.
 - **Export** gives a strip of figures as SVG, PNG or plain ASCII, for a mailing list. **Copy link**
   puts the whole sketch in a link. One that's been cut short or changed is refused, unless it's an
   old `#sketch=` link, which has no checksum.

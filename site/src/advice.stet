@@ -1,4 +1,5 @@
 // Looks for one line to move that would make a troubled sketch safe.
+import ./comments { SourceLine, source_lines, span_at, split_comment }
 import ./machine { apply }
 import ./sketch { Sketch }
 import ./story { Story, tell }
@@ -6,18 +7,24 @@ import ./story { Story, tell }
 // Steps that are further apart than this seldom belong to the same change.
 const furthest = 6
 
-// Line `from` is to take the place of line `to`, and the lines between them shift over.
+// Line `from` is to take the place of line `to`, and the lines between them shift over. Each of
+// the two keeps the other lines of its comments.
 pub data Advice { from: Int, to: Int }
 
 // The shortest move after which nothing is broken at any step, and memory ends up as it did. A
 // sketch that crashes has no end to compare with.
-pub fn advise(story: Story) -> Advice? {
+pub fn advise(story: Story, text: Str) -> Advice? {
   steps = story.sketch.steps
   trouble = try story.first_trouble()
   if not story.sketch.mistakes.is_empty() { return none }
+  lines = source_lines(text)
   for distance in 1..=furthest {
     // Only a move that involves or passes the troubled step can help.
     for early in max(trouble - 1 - distance, 0)..min(trouble, steps.size - distance) {
+      if is_tied(lines, steps[early].line) or is_tied(lines, steps[early + distance].line) {
+        continue
+      }
+
       for (from, to) in [(early, early + distance), (early + distance, early)] {
         sketch = Sketch { ..story.sketch, steps: moved(steps, from, to) }
         if ends_alike(sketch, story) and mends(tell(sketch), story) {
@@ -28,6 +35,12 @@ pub fn advise(story: Story) -> Advice? {
   }
 
   none
+}
+
+// Whether a comment ties a line to other code, which would have to move with it.
+fn is_tied(lines: [SourceLine], number: Int) -> Bool {
+  span = span_at(lines, number - 1)
+  lines[span.first..=span.last].count(line => not split_comment(line).0.is_empty()) > 1
 }
 
 // An expectation waits for the pointers that it names, so a later `let` could hide a break from it.
@@ -65,6 +78,17 @@ pub fn Advice.describe(self) -> Text {
   "Moving line {@from} {if @from < @to { "below" } else { "above" }} line {@to} keeps every expectation at every step."
 }
 
+// The number that line `from` has after the move.
+pub fn Advice.new_line(self, text: Str) -> Int {
+  lines = source_lines(text)
+  (from, to) = (span_at(lines, @from - 1), span_at(lines, @to - 1))
+  @from + if @from < @to { to.last - from.last } else { to.first - from.first }
+}
+
 pub fn Advice.apply_to(self, text: Str) -> Text {
-  moved(text.split('\n').list().map(line => Text(line)), @from - 1, @to - 1).join("\n")
+  lines = text.split('\n').list()
+  span = span_at(source_lines(text), @from - 1)
+  others = lines[..span.first] + lines[span.last + 1..]
+  at = span.first + @new_line(text) - @from
+  (others[..at] + lines[span.first..=span.last] + others[at..]).join("\n")
 }

@@ -4,7 +4,7 @@ import ./examples { Example }
 import ./helpers { Move, ring_with, sketch_of }
 import ./sketch { read_sketch }
 
-fn advice_for(text: Str) -> Advice? { advise(tell(read_sketch(text))) }
+fn advice_for(text: Str) -> Advice? { advise(tell(read_sketch(text)), text) }
 
 expect advice_for(Example.insert.text) == Advice { from: 16, to: 17 }
 expect advice_for(Example.free.text) == Advice { from: 14, to: 15 }
@@ -28,7 +28,7 @@ test "taking the advice leaves a sketch with no trouble" (seed: u32, moves: List
   rng.shuffle(edit insertion)
   text = sketch_of(insertion + moves)
   before = tell(read_sketch(text))
-  advice = advise(before) else return
+  advice = advise(before, text) else return
   after = tell(read_sketch(advice.apply_to(text)))
   expect after.first_trouble() is none and after.sketch.mistakes.is_empty()
   expect before.last().crash is not none or after.last().memory == before.last().memory
@@ -58,7 +58,7 @@ test "after taking the advice, an expectation holds at each line where it was br
   var advised = 0
   for text in texts {
     before = tell(read_sketch(text))
-    advice = advise(before) else continue
+    advice = advise(before, text) else continue
     after = tell(read_sketch(advice.apply_to(text)))
     advised += 1
     for was in before.snapshots {
@@ -112,6 +112,7 @@ test "taking the advice moves no code into a comment, and none out of one" {
       (before, after) = (tell(read_sketch(text)), tell(read_sketch(changed)))
       expect after.first_trouble() is none and after.sketch.mistakes.is_empty()
       expect after.last().memory == before.last().memory
+      expect changed.lines()[advice.new_line(text) - 1] == text.lines()[advice.from - 1]
     }
   }
 }

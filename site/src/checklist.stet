@@ -10,7 +10,7 @@ import ./story { Mark }
 import ./verdict { Verdict }
 
 pub view Checklist() {
-  live advice = advise(pad.diagram.story)
+  live advice = advise(pad.diagram.story, pad.text)
   live summary = summarize(pad.diagram.story, cursor: pad.line)
 
   <section class="checklist" aria-label="Expectations">
@@ -25,7 +25,10 @@ pub view Checklist() {
       <div class="summary advice">
         <Icon name={icons.lightbulb}/>
         <p>{advice.describe()}</p>
-        <button class="small" on.click={rewrite(advice.apply_to(pad.text), advice.to)}>
+        <button
+          class="small"
+          on.click={rewrite(advice.apply_to(pad.text), advice.new_line(pad.text))}
+        >
           "Move it"
         </button>
       </div>

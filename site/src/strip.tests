@@ -64,8 +64,9 @@ test "a jumbled sketch can still be told, drawn and exported" (
   is_declared: Bool,
   scraps: List<Scrap>,
 ) {
-  diagram = Diagram(tell(read_sketch(jumble(is_declared, scraps).join("\n"))))
-  _ = (summarize(diagram.story), advise(diagram.story), to_plain_text(diagram))
+  text = jumble(is_declared, scraps).join("\n")
+  diagram = Diagram(tell(read_sketch(text)))
+  _ = (summarize(diagram.story), advise(diagram.story, text), to_plain_text(diagram))
 
   // The page tells notes apart by their lines, and parts by their titles.
   lines = notes(diagram.story).map(note => note.line)
