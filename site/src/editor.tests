@@ -113,3 +113,19 @@ test "a /* opens nothing inside another comment, and is a mistake if it's never 
     == ["Line 6 has a mistake. This /* is never closed, so all that follows is a comment."]
   expect tab.texts(css(".margin .sign")) == ["✓", "?"] and tab.is_disabled("Next step")
 }
+
+test "a conditional is a mistake, and the lines between still run" {
+  tab = open_tab("/")
+  paste_sketch(tab, ring_with([
+    "#ifdef CONFIG_DEBUG_LIST",
+    "a->prev = LIST_POISON2",
+    "#endif",
+    "# if in doubt, ask",
+  ]))
+
+  refusal = "Conditionals aren't understood, so every branch runs. Keep just the one that's meant."
+  expect tab.texts(css(".summary [role=status]")) == ["Line 6 has a mistake. {refusal}"]
+  expect tab.texts(css(".margin .sign")) == ["✓", "?", "✓", "?"]
+  expect tab.is_visible("Line 8: {refusal}")
+  expect tab.texts(css(".stage hgroup")) == ["Step 1 of 1 · line 7 a->prev = LIST_POISON2"]
+}
