@@ -99,3 +99,36 @@ test "a blank line inside a comment doesn't end a paragraph of records" {
   sketch = read_sketch("struct node \{ next }\nnode a\n/*\n\n */\nnode b\n\nnode c")
   expect sketch.rows == [[0, 1], [2]]
 }
+
+test "a # begins a mistake just where a line's first word is a conditional" {
+  conditionals: List<Str> = ["#if", "#ifdef", "#ifndef", "#elif", "#else", "#endif"]
+  others: List<Str> = [
+    "#", "# if", "#iffy", "#if_so", "#else2", "#IF", "##if", "#define", "#include",
+  ]
+  for (before, is_first) in [
+    ("", true),
+    (" \t", true),
+    ("/* Hm. */ ", true),
+    ("/*\n*/ ", true),
+    ("p = b ", false),
+    ("p = b /* Hm. */ ", false),
+    ("// ", false),
+    ("# ", false),
+  ] {
+    for word in conditionals + others {
+      for after in ["", " 0", "\tX", "(X)", "/* X */", "// X", " /* X"] {
+        line = "{before}{word}{after}"
+        wanted = if is_first and conditionals.has(word) { [true][..] } else { [] }
+        expect (line, mistakes_in([line]).map(it => it.contains("Conditionals aren't understood")))
+          == (line, wanted)
+        expect (line, mistakes_in(["/*", "{word}{after}", "*/"]).size) == (line, 0)
+      }
+    }
+  }
+}
+
+test "a conditional is no comment, so it isn't a title, and a /* after it opens one" {
+  expect read_sketch("#if 0").title == ""
+  sketch = read_sketch("root p = NULL\n#else /* It was\np = POISON\n*/ p = ?")
+  expect sketch.steps.map(step => step.line) == [4] and sketch.mistakes.map(it => it.line) == [2]
+}
