@@ -68,6 +68,8 @@ The brief doesn't settle these. The first two can show a tick where a reviewer w
 - A comment runs from `//`, or from a `#` that begins a word, to the end of its line. As in C, a `/*`
   runs to the next `*/`, on whatever line, and code goes on after that. A `/*` inside another comment
   opens nothing. One that's never closed makes its line a mistake, and all that follows is comment.
+- A line whose first word outside its comments is `#if`, `#ifdef`, `#ifndef`, `#elif`, `#else` or
+  `#endif` is a mistake, and not a comment, so a `/*` on it opens one. The lines between still run.
 - A title or a caption takes only the words on its own line. A blank line inside a comment doesn't
   end a paragraph of records.
 - Lines take effect in order. There's no model of memory ordering, and no pointers to pointers, so

@@ -9,7 +9,7 @@ type State = code | opening | block | to_the_end
 
 pub fn part_by_hand(text: Str) -> Parted {
   var code = List<u8>(), state = State.code, previous = u8(' '), line = 1, opening_line = 0
-  for byte in text.bytes {
+  for at, byte in text.bytes {
     var seen = byte
     match state {
       :code => if previous == '/' and byte is '/' | '*' {
@@ -17,7 +17,8 @@ pub fn part_by_hand(text: Str) -> Parted {
         state = if byte == '/' { :to_the_end } else { :opening }
         opening_line = line
       } else if previous is ' ' | '\n' and byte == '#' {
-        state = :to_the_end
+        is_first_word = code[(code.find_last('\n') else 0)..].trim().is_empty()
+        if not (is_first_word and begins_conditional(text.bytes[at + 1..])) { state = :to_the_end }
       }
       :opening => state = :block
       :block => if previous == '*' and byte == '/' {
@@ -36,6 +37,11 @@ pub fn part_by_hand(text: Str) -> Parted {
     code: code.utf8_lossy(),
     unclosed_line: if state is :opening | :block { opening_line } else { none },
   }
+}
+
+fn begins_conditional(rest: [u8]) -> Bool {
+  ["if", "ifdef", "ifndef", "elif", "else", "endif"].any(word => rest.starts_with(word)
+    and rest.get(word.size) is not some('a'..='z' | 'A'..='Z' | '0'..='9' | '_'))
 }
 
 // The text with spaces in place of its code.
@@ -66,6 +72,7 @@ pub table Remark | text: Str {
   slashes_star   | " // /* "
   hash           | " # "
   hash_star      | " # /* "
+  conditional | " #else "
 }
 
 pub fn remarked(lines: [(Remark, Scrap, Remark)]) -> Text {

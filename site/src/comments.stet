@@ -1,5 +1,6 @@
 // Tells a sketch's code from its comments. As in C, a /* runs to the next */, on whatever line, and
 // code goes on after that. Any other comment ends with its line.
+import ./words { is_conditional }
 
 // A line starts in a comment if a /* above it is still open.
 pub data SourceLine { text: Str, starts_in_comment: Bool = false }
@@ -116,13 +117,15 @@ fn pieces_of(line: SourceLine) -> List<Piece> {
   var pieces = List<Piece>()
   if line.starts_in_comment { pieces.push(block_comment(text, 0)) }
   var code_start = pieces.first()?.text.size else 0, at = code_start
+  var is_first_word = true
   while at < text.size {
-    if comment_at(text, at) is some(comment) {
+    if comment_at(text, at, is_first_word) is some(comment) {
       pieces.push(Piece { text: text[code_start..at], is_comment: false })
       at += comment.text.size
       code_start = at
       pieces.push(comment)
     } else {
+      if not text[at].is_space() { is_first_word = false }
       at += 1
     }
   }
@@ -132,11 +135,12 @@ fn pieces_of(line: SourceLine) -> List<Piece> {
 }
 
 // It's none if no comment begins at `at`.
-fn comment_at(line: Str, at: Int) -> Piece? {
+fn comment_at(line: Str, at: Int, is_first_word: Bool) -> Piece? {
   require 0 <= at < line.size
 
   rest = line.bytes[at..]
   if rest.starts_with("/*") { return block_comment(line[at..], 2) }
+  if is_first_word and is_conditional(rest) { return none }
 
   // A # needs a space before it, since an allocated record has a name such as node#1.
   is_hash = line[at] == '#' and (at == 0 or line[at - 1] is ' ' | '\t')

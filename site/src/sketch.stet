@@ -7,6 +7,7 @@ import ./memory { Memory }
 import ./parse { parse_line }
 import ./scope { Scope }
 import ./syntax { Expectation, Statement, Struct, Unreadable, Update }
+import ./words { is_conditional }
 
 // The page redraws every step at each keystroke, so these are limited.
 const most_steps = 80
@@ -149,6 +150,12 @@ fn read_lines(text: Str, edit mistakes: List<Mistake>) -> List<Line> {
 }
 
 fn read_code(code: Str, is_unclosed: Bool) -> Statement {
+  if is_conditional(code) {
+    fail Unreadable {
+      message: "Conditionals aren't understood, so every branch runs. Keep just the one that's meant.",
+    }
+  }
+
   if is_unclosed {
     fail Unreadable { message: "This /* is never closed, so all that follows is a comment." }
   }

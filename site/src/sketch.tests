@@ -121,7 +121,7 @@ test "a # begins a mistake just where a line's first word is a conditional" {
         wanted = if is_first and conditionals.has(word) { [true][..] } else { [] }
         expect (line, mistakes_in([line]).map(it => it.contains("Conditionals aren't understood")))
           == (line, wanted)
-        expect (line, mistakes_in(["/*", "{word}{after}", "*/"]).size) == (line, 0)
+        expect (line, mistakes_in(["/*", "{word}{after}", "// */"]).size) == (line, 0)
       }
     }
   }

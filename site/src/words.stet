@@ -12,6 +12,12 @@ pub table constant_named(word: Str) -> Value? {
   else                                         => none
 }
 
+// Whether some text begins with a word of the preprocessor's that chooses between lines.
+pub fn is_conditional(text: [u8]) -> Bool {
+  text.starts_with("#")
+    and text[1..text.skip(1, name_bytes)] is "if" | "ifdef" | "ifndef" | "elif" | "else" | "endif"
+}
+
 pub fn eat_word(edit input: Scanner) -> Text { input.eat_word(name_bytes) }
 
 pub fn eat_keyword(edit input: Scanner, keyword: Str) -> Bool {
