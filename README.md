@@ -90,6 +90,10 @@ Each of these holds of any call that returns. That nothing panics is only tested
   becomes a step, an expectation or a declaration, or is listed as a mistake (comments,
   declarations, sketch). That a line is parsed rightly, and that a good one isn't refused, is only
   tested. So are a declaration's starting values.
+- **No step or expectation comes from inside a `//` or `/*` comment.** Each `/*` runs to the first
+  `*/`, on whatever line, and a sketch that ends inside one has a mistake (comments, sketch). Which
+  line gets that mistake is only tested. So is which `#` begins a comment and which a conditional,
+  and that no declaration or `place` comes from a comment.
 - **A declared record is a root exactly when a `root` line names it** (declarations). It starts from
   the parsed lines.
 - **Every step is carried out in the order of its line, until one crashes.** It sets or frees what
@@ -128,8 +132,9 @@ Each of these holds of any call that returns. That nothing panics is only tested
   and the plain text of generated sketches. For one sketch that has every mark, they're also read
   from Before, After and the filmstrip, and letter by letter from the pixels of the canvas that the
   PNG is taken from. No test decodes the PNG's own pixels.
-- That comments change no line's mark. Every line of up to seven of `/`, `*`, `#`, space and a letter
-  is also compared with a plain model.
+- That comments change no line's mark. A plain model of them (comment_model.tests) is compared with
+  generated sketches, and with every text of up to seven of `/`, `*`, `#`, space, line break and a
+  letter. It also checks that a drag and "Move it" take no code into a comment or out of one.
 - The arrows and captions on the screen and in each export, and that a box is at the same spot on
   every card and at every step on the screen.
 - That arrows go round boxes, that none share a lane in 300 small sketches, and that routing the

@@ -40,8 +40,10 @@ pub fn part_by_hand(text: Str) -> Parted {
 }
 
 fn begins_conditional(rest: [u8]) -> Bool {
-  ["if", "ifdef", "ifndef", "elif", "else", "endif"].any(word => rest.starts_with(word)
-    and rest.get(word.size) is not some('a'..='z' | 'A'..='Z' | '0'..='9' | '_'))
+  ["if", "ifdef", "ifndef", "elif", "else", "endif"].any(
+    word => rest.starts_with(word)
+      and rest.get(word.size) is not some('a'..='z' | 'A'..='Z' | '0'..='9' | '_')
+  )
 }
 
 // The text with spaces in place of its code.
@@ -72,7 +74,7 @@ pub table Remark | text: Str {
   slashes_star   | " // /* "
   hash           | " # "
   hash_star      | " # /* "
-  conditional | " #else "
+  conditional    | " #else "
 }
 
 pub fn remarked(lines: [(Remark, Scrap, Remark)]) -> Text {

@@ -17,16 +17,38 @@ pub spec fn has_code(line: SourceLine) -> Bool {
 }
 
 // A comment that begins with /* stops at the first */. Only the end of the line stops any other.
-spec fn is_one_comment(text: [u8]) -> Bool {
-  if text.starts_with("/*") {
-    has_no_early_close(text, 2)
+spec fn is_one_comment(piece: Piece, is_last: Bool) -> Bool {
+  if piece.text.starts_with("/*") {
+    runs_to_close(piece, 2, is_last)
   } else {
-    text.starts_with("//") or text.starts_with("#")
+    (piece.text.starts_with("//") or piece.text.starts_with("#")) and is_last and not piece.is_open
   }
 }
 
-spec fn has_no_early_close(text: [u8], from: Int) -> Bool {
-  every at in from..text.size - 2 { not (text[at] == '*' and text[at + 1] == '/') }
+// It ends with the first */ at `from` or later. If there's none, it's open, and ends the line.
+spec fn runs_to_close(piece: Piece, from: Int, is_last: Bool) -> Bool {
+  text = piece.text.bytes
+  (if piece.is_open { is_last } else { text.size >= from + 2 })
+    and every at in from..text.size - 1 {
+      (text[at] == '*' and text[at + 1] == '/') == (at == text.size - 2 and not piece.is_open)
+    }
+}
+
+// Whether a piece is what it's called. `is_last` says that nothing follows it on its line.
+spec fn is_as_called(piece: Piece, is_carried_over: Bool, is_last: Bool) -> Bool {
+  if is_carried_over { return piece.is_comment and runs_to_close(piece, 0, is_last) }
+  if piece.is_comment { return is_one_comment(piece, is_last) }
+  opens_no_comment(piece.text) and not piece.is_open
+}
+
+spec fn unspaced(text: [u8]) -> [u8] { text.filter(byte => not byte.is_space()) }
+
+spec fn code_in(piece: Piece) -> [u8] {
+  if piece.is_comment { [] } else { unspaced(piece.text) }
+}
+
+spec fn opens_no_comment(text: [u8]) -> Bool {
+  every at in 0..text.size - 1 { not (text[at] == '/' and text[at + 1] is '/' | '*') }
 }
 
 pub fn source_lines(text: Str) -> List<SourceLine> {
@@ -64,6 +86,9 @@ pub fn span_at(lines: [SourceLine], index: Int) -> Span {
 pub fn split_comment(line: SourceLine) -> (Text, Text) {
   claim result.0.is_empty() == not has_code(line)
 
+  // The code has all that's outside the comments, and nothing that's inside one.
+  claim unspaced(result.0) == pieces_of(line).flat_map(code_in)
+
   var code = "", comment = ""
   for piece in pieces_of(line) {
     if piece.is_comment {
@@ -95,6 +120,9 @@ pub fn with_code(line: SourceLine, code: Str) -> Text {
 }
 
 fn add_words(edit text: Text, words: Str) {
+  claim unspaced(text) == unspaced(old text) + unspaced(words)
+  claim text.is_empty() == ((old text).is_empty() and words.trim().is_empty())
+
   if words.trim().is_empty() { return }
   if not text.is_empty() { text.add(" ") }
   text.add(words.trim())
@@ -103,14 +131,12 @@ fn add_words(edit text: Text, words: Str) {
 fn pieces_of(line: SourceLine) -> List<Piece> {
   claim terminates
 
-  // Nothing is dropped, and nothing but a comment is called one.
+  // Nothing is dropped, nothing but a comment is called one, and no // or /* is taken for code.
   claim result.flat_map(piece => piece.text.bytes) == line.text.bytes
+  claim result.size > 0
   claim every index, piece in result {
-    if index == 0 and line.starts_in_comment {
-      piece.is_comment and has_no_early_close(piece.text, 0)
-    } else if piece.is_comment {
-      is_one_comment(piece.text)
-    }
+    is_last = every later in index + 1..result.size { result[later].text.is_empty() }
+    is_as_called(piece, index == 0 and line.starts_in_comment, is_last)
   }
 
   text = line.text
@@ -119,6 +145,15 @@ fn pieces_of(line: SourceLine) -> List<Piece> {
   var code_start = pieces.first()?.text.size else 0, at = code_start
   var is_first_word = true
   while at < text.size {
+    invariant every index, piece in pieces {
+      is_last = index == pieces.size - 1 and code_start == text.size
+      is_as_called(piece, index == 0 and line.starts_in_comment, is_last)
+    }
+
+    invariant every i in code_start..min(at, text.size - 1) {
+      not (text[i] == '/' and text[i + 1] is '/' | '*')
+    }
+
     if comment_at(text, at, is_first_word) is some(comment) {
       pieces.push(Piece { text: text[code_start..at], is_comment: false })
       at += comment.text.size
@@ -137,6 +172,15 @@ fn pieces_of(line: SourceLine) -> List<Piece> {
 // It's none if no comment begins at `at`.
 fn comment_at(line: Str, at: Int, is_first_word: Bool) -> Piece? {
   require 0 <= at < line.size
+  claim if result is some(piece) {
+    end = at + piece.text.size
+    at < end <= line.size
+      and piece.text.bytes == line.bytes[at..end]
+      and piece.is_comment
+      and is_one_comment(piece, end == line.size)
+  } else {
+    not (line.bytes[at..].starts_with("/*") or line.bytes[at..].starts_with("//"))
+  }
 
   rest = line.bytes[at..]
   if rest.starts_with("/*") { return block_comment(line[at..], 2) }
@@ -153,6 +197,14 @@ fn comment_at(line: Str, at: Int, is_first_word: Bool) -> Piece? {
 
 // The start of `text`, as far as the first */ that's at `from` or later.
 fn block_comment(text: Str, from: Int) -> Piece {
+  require 0 <= from <= text.size
+  claim text.starts_with(result.text) and result.text.size >= from
+  claim result.is_comment and runs_to_close(result, from, result.text.size == text.size)
+
+  prove every i in from..text.size - 1 {
+    appears_at(text.bytes[from..], "*/", i - from) == (text[i] == '*' and text[i + 1] == '/')
+  }
+
   size = text.bytes[from..].find_bytes("*/")
     else return Piece { text, is_comment: true, is_open: true }
   Piece { text: text[..from + size + 2], is_comment: true }

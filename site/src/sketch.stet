@@ -48,6 +48,10 @@ spec fn is_taken_in(sketch: Sketch, line: Int, statement: Statement) -> Bool {
   }
 }
 
+spec fn has_line(lines: [Line], number: Int, statement: Statement) -> Bool {
+  any line in lines { line.number == number and line.statement == statement }
+}
+
 spec fn has_step(steps: [Step], line: Int, update: Update) -> Bool {
   any step in steps { step.line == line and step.update == update }
 }
@@ -64,6 +68,13 @@ spec fn has_check(checks: [Check], line: Int, expectation: Expectation) -> Bool 
   any check in checks { check.line == line and check.expectation == expectation }
 }
 
+// Whether a line says this outside its comments.
+spec fn says(text: Str, line: Int, statement: Statement) -> Bool {
+  source_lines(text).get(line - 1) is some(source)
+    and parse_line(split_comment(source).0) returns parsed
+    and parsed == statement
+}
+
 pub fn read_sketch(text: Str) -> Sketch {
   // No line with code on it is passed over in silence.
   claim every index, source in source_lines(text) {
@@ -71,6 +82,15 @@ pub fn read_sketch(text: Str) -> Sketch {
       parse_line(split_comment(source).0) returns statement
         and is_taken_in(result, index + 1, statement)
     }
+  }
+
+  // Nothing inside a comment is run or judged.
+  claim every step in result.steps { says(text, step.line, :update(step.update)) }
+  claim every check in result.checks { says(text, check.line, :expectation(check.expectation)) }
+
+  // No comment swallows the rest of the sketch in silence.
+  claim if source_lines(text).last() is some(last) and last.ends_in_comment() {
+    not result.mistakes.is_empty()
   }
 
   claim if text.lines().size > 500 { is_mistaken(result.mistakes, 501) }
@@ -88,6 +108,12 @@ pub fn read_sketch(text: Str) -> Sketch {
   sketch.add_steps(lines, edit scope)
   sketch.add_checks(lines, scope)
   sketch.mistakes.sort_by(mistake => mistake.line)
+  prove every line in lines {
+    line.statement == :blank
+      or is_mistaken(sketch.mistakes, line.number)
+      or is_taken_in(sketch, line.number, line.statement)
+  }
+
   sketch
 }
 
@@ -108,13 +134,16 @@ pub fn Sketch.note_mistake(edit self, line: Int, problem: Unreadable) {
 
 fn read_lines(text: Str, edit mistakes: List<Mistake>) -> List<Line> {
   claim every index, source in source_lines(text) {
-    if index < most_lines and not is_mistaken(mistakes, index + 1) {
-      any line in result {
-        line.number == index + 1
-          and parse_line(split_comment(source).0) returns statement
-          and statement == line.statement
-      }
+    if index < most_lines and has_code(source) and not is_mistaken(mistakes, index + 1) {
+      parse_line(split_comment(source).0) returns statement
+        and statement != :blank
+        and has_line(result, index + 1, statement)
     }
+  }
+
+  claim every line in result { says(text, line.number, line.statement) }
+  claim if source_lines(text).last() is some(last) and last.ends_in_comment() {
+    not mistakes.is_empty()
   }
 
   claim if text.lines().size > most_lines { is_mistaken(mistakes, most_lines + 1) }
@@ -125,6 +154,10 @@ fn read_lines(text: Str, edit mistakes: List<Mistake>) -> List<Line> {
   var lines = List<Line>()
   for index, source in sources {
     invariant is_numbered_upward(lines) and every line in lines { line.number <= index }
+    invariant if unclosed is some(opening) and opening < index { not mistakes.is_empty() }
+    invariant every done in 0..index {
+      is_mistaken(mistakes, done + 1) or any line in lines { line.number == done + 1 }
+    }
 
     if index == most_lines {
       mistakes.push(Mistake {
@@ -197,6 +230,7 @@ fn find_pins(lines: [Line]) -> Map<Text, Point> {
 fn Sketch.add_steps(edit self, lines: [Line], edit scope: Scope) {
   proved require @steps.is_empty() and is_numbered_upward(lines)
   claim is_in_order(@steps)
+  claim every step in @steps { has_line(lines, step.line, :update(step.update)) }
   claim every line in lines {
     if line.statement is :update(update) {
       is_mistaken(@mistakes, line.number) or has_step(@steps, line.number, update)
@@ -211,6 +245,8 @@ fn Sketch.add_steps(edit self, lines: [Line], edit scope: Scope) {
 }
 
 fn Sketch.add_checks(edit self, lines: [Line], scope: Scope) {
+  proved require @checks.is_empty()
+  claim every check in @checks { has_line(lines, check.line, :expectation(check.expectation)) }
   claim every line in lines {
     if line.statement is :expectation(expectation) {
       is_mistaken(@mistakes, line.number) or has_check(@checks, line.number, expectation)
