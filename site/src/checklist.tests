@@ -1,4 +1,4 @@
-import test_tabs { css, open_tab, role }
+import test_tabs { BrowserTab, css, open_tab, role }
 import ./examples { Example }
 import ./helpers { paste_sketch, ring_with, titles }
 
@@ -89,4 +89,24 @@ test "a line that's moved takes the whole of its comment, and lands outside any 
   expect tab.value("Sketch") == ring_with([allocate, fill_in, publish])
   expect tab.texts(css(".summary")) == ["✓ Every expectation holds."]
   expect tab.texts(css(".stage hgroup")) == ["Step 3 of 3 · line 11 head->next = new"]
+}
+
+// The sign and the words in each row but the first, which is the ring's own expectation.
+fn rows(tab: BrowserTab) -> List<Text> { tab.texts(css(".checklist li:not(:first-child)")) }
+
+test "a reader who starts at her goal is said to be already there" {
+  tab = open_tab("/")
+  paste_sketch(tab, ring_with([
+    "root reader = head",
+    "expect reader reaches head",
+    "expect reader->next reaches head",
+    "a->next = NULL",
+    "reader = a",
+  ]))
+
+  expect rows(tab) == ["✗ reader reaches head", "✗ reader->next reaches head"]
+  tab.click("Previous step")
+  expect rows(tab) == ["✓ reader reaches head already there", "✗ reader->next reaches head"]
+  tab.click("Previous step")
+  expect rows(tab) == ["✓ reader reaches head already there", "✓ reader->next reaches head"]
 }

@@ -12,3 +12,10 @@ test "the help opens and closes" with test_tabs {
   tab.press("escape")
   expect tab.count(css("dialog")) == 0
 }
+
+test "the help says when a reader is already there, and how to make her go round" with test_tabs {
+  tab = open_tab("/")
+  tab.click("Syntax")
+  expect tab.has_text(css("dialog"), "“already there”")
+  expect tab.is_visible("expect reader->next reaches head")
+}
