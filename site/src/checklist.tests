@@ -110,3 +110,35 @@ test "a reader who starts at her goal is said to be already there" {
   tab.click("Previous step")
   expect rows(tab) == ["✓ reader reaches head already there", "✓ reader->next reaches head"]
 }
+
+test "just a reaches that holds with no hop, of a record, is already there" {
+  tab = open_tab("/")
+  wanted: List<Text> = [
+    "✓ head reaches p already there",
+    "✓ p reaches q by prev already there",
+    "✓ a->next reaches head already there",
+    "✓ p reaches a",
+    "✓ head reaches head",
+    "✓ p == head",
+    "✓ null_one reaches NULL",
+    "✓ poisoned reaches POISON",
+    "✓ unset reaches ?",
+    "✗ stale reaches gone",
+    "✗ null_one->next reaches head",
+    "– p reaches head at end",
+    "– late reaches head",
+  ]
+
+  declarations: List<Str> = [
+    "node gone",
+    "root p = head, q = head, stale = gone, null_one = NULL, poisoned = POISON, unset = ?",
+  ]
+
+  checks = wanted.map(row => "expect {(row.cut(' ').1 else "").trim_suffix(" already there")}")
+  paste_sketch(tab, "{ring_with(declarations)}\n{checks.join("\n")}\nfree(gone)\nlet late = head")
+  tab.click("Previous step")
+  expect rows(tab) == wanted
+  tab.click("Next step")
+  expect rows(tab)[wanted.size - 2..]
+    == ["✓ p reaches head at end already there", "✓ late reaches head already there"]
+}
