@@ -11,11 +11,8 @@ It's written in Stet, whose pages are experimental. It has only been tried in Ch
 
 ## Questions for the owner
 
-The brief doesn't settle these. The first two can show a tick where a reviewer wouldn't expect one.
+The brief doesn't settle these.
 
-1. **Must `reaches` take a hop?** `expect reader reaches head` holds whenever `reader` is at `head`,
-   even if the ring is broken. Only `head loops` and `head reaches head` go round. Requiring a hop
-   would fail a reader who has simply arrived, as in the example "Delete under a reader".
 4. **Should a `place` for a name that has no box be a mistake?** It does nothing, so a typo goes
    unmarked. But deleting a record that was once dragged doesn't hide the verdict.
 5. **Should a PNG that's too large be refused?** It's shrunk to 16,000 pixels a side and 16 million
@@ -62,6 +59,9 @@ The brief doesn't settle these. The first two can show a tick where a reviewer w
 - Following a NULL, poisoned, uninitialized or dangling pointer is a crash, and no later line runs.
 - An expectation applies at every step wherever it's written, unless it says `at end`. One that
   names a `let` pointer waits for that line.
+- A reader who starts at her goal has arrived, so `expect reader reaches head` holds while `reader` is
+  at `head`, even on a broken ring. If the goal is a record, its row then says "already there". To
+  make her go round, write `reader->next reaches head`. `head reaches head` means `head loops`.
 - `==`, `!=` and `reaches` are broken whenever either side is an uninitialized pointer, unless `?` is
   written on the right, as in `expect new->next != ?`. Copying such a pointer is no crash.
 - What can't be read is left out, and the rest still runs. The summary and each export say so.
@@ -141,6 +141,7 @@ Each of these holds of any call that returns. That nothing panics is only tested
   largest sketch finishes.
 - That writing another step moves no box on the grid, unless it makes a box that's pinned. The figure
   may still be scaled to fit.
+- Where a row says "already there".
 - The advice on moving a line, dragging, links, storage, Undo, and two tabs at once.
 
 ## The code

@@ -7,7 +7,7 @@ import ./report { summarize }
 import ./signs { Sign }
 import ./sketch { Check }
 import ./story { Mark }
-import ./verdict { Verdict }
+import ./verdict { Verdict, starts_at_goal }
 
 pub view Checklist() {
   live advice = advise(pad.diagram.story, pad.text)
@@ -44,10 +44,13 @@ pub view Checklist() {
 view CheckRow(check: Check, index: Int) {
   live marks = pad.diagram.story.snapshots.map(snapshot => mark_of(snapshot.verdicts[index]))
   live is_traced = pad.traced == index
+  live is_already_there = @marks[pad.step] == :holds
+    and starts_at_goal(pad.diagram.story.snapshots[pad.step].memory, check.expectation.rule)
 
   <li>
     <Sign mark={@marks[pad.step]}/>
     <span class="rule">{check.text}</span>
+    if @is_already_there { <span class="badge warning">"already there"</span> }
     <span class="pips" aria-hidden="true">
       for step, mark in @marks key step {
         <i class="pip-{mark.name}" class.current={step == pad.step}></i>

@@ -8,9 +8,9 @@ type Topic = declarations | updates | expectations
 
 table Form     | topic: Topic  | code: Str                           | meaning: Str {
   struct       | :declarations | `struct node { next, prev }`        | "A kind of record, and its pointers."
-  record       | :declarations | `node a { next = b }, b`            | "Records. A pointer that's left out is NULL. Each paragraph of records is drawn as a row."
+  record       | :declarations | `node a { next = b }, b, head`      | "Records. A pointer that's left out is NULL. Each paragraph of records is drawn as a row."
   root_record  | :declarations | "root a"                            | "A record that's always within reach."
-  root_pointer | :declarations | "root first = a"                    | "A named pointer. Every named pointer is a root."
+  root_pointer | :declarations | "root first = a, reader = head"     | "A named pointer. Every named pointer is a root."
   place        | :declarations | "place a 0 12"                      | "Where a box goes. Dragging a box writes this for you."
   assign       | :updates      | "a->next->prev = b"                 | "Sets a pointer to a record, another pointer, NULL, POISON, or ? for uninitialized."
   local        | :updates      | "let cur = a->next"                 | "A new named pointer."
@@ -18,7 +18,8 @@ table Form     | topic: Topic  | code: Str                           | meaning: 
   free         | :updates      | "kfree(b)"                          | "Frees a record. Following a pointer to it is then a crash."
   kernel       | :updates      | "WRITE_ONCE(a->next, b);"           | "This, READ_ONCE, rcu_assign_pointer and the like are read as plain assignments. Lines take effect in order."
   loops        | :expectations | "expect a loops by next"            | "A reader who follows next from a gets back to a."
-  reaches      | :expectations | "expect first reaches NULL by next" | "She gets to NULL, or to a record."
+  reaches      | :expectations | "expect first reaches NULL by next" | "She gets to NULL, or to a record. If she starts at that record, she has arrived, even on a broken ring, and the list says “already there”."
+  round        | :expectations | "expect reader->next reaches head"  | "She starts one hop on, so from head she has to go round."
   visits       | :expectations | "expect first visits a, b by next"  | "She meets just these, in order, and then NULL or her start."
   mirrors      | :expectations | "expect prev mirrors next from a"   | "Wherever next takes her, prev leads back."
   compares     | :expectations | "expect a->next == b"               | "Two pointers are equal, or with != they differ. An uninitialized pointer on either side breaks ==, != and reaches, unless ? is written on the right."

@@ -25,6 +25,13 @@ pub fn judge(memory: Memory, rule: Rule) -> Verdict {
   if reason is some(text) { :broken(text) } else { :holds }
 }
 
+// Whether the reader of a `reaches` starts at her goal, and that's a record.
+pub fn starts_at_goal(memory: Memory, rule: Rule) -> Bool {
+  :reaches(from, _, goal) = rule else return false
+  (start, target) = (evaluate(memory, :path(from)), evaluate(memory, goal)) catch _ { return false }
+  target is :to(_) and start == target
+}
+
 fn find_fault(memory: Memory, rule: Rule) -> Text? fails Crash {
   claim is_met(memory, rule) == (succeeds and result is none)
 
