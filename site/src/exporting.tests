@@ -2,7 +2,7 @@ import test_tabs { BrowserTab, TestColor, becomes_true, css, open_tab, wait }
 import ./examples { Example }
 import ./figure { Diagram }
 import ./grid { Point }
-import ./helpers { paste_sketch, sketch_of }
+import ./helpers { paste_sketch, ring_with, sketch_of }
 import ./model { damaging, marks_by_hand }
 import ./shapes { Color, Label, to_pixel }
 import ./sketch { read_sketch }
@@ -32,6 +32,23 @@ test "the PNG follows the arrangement, at twice its size" {
   width = tab.bounding_box(css("#strip")).width
   expect png[1..4] == "PNG".bytes and F64(png.be32(16) else 0) == 2.0 * width
   expect tab.bounding_box(css("#strip")).height > 3.0 * width
+}
+
+const warning = ".export .alert"
+
+test "the dialog warns of a shrunken PNG, for as long as the arrangement makes one" {
+  set_time_limit(120s)
+  tab = open_tab("/")
+  paste_sketch(tab, ring_with(List.filled(80, "a->next = head")))
+  tab.click("Export")
+  for _ in 0..2 {
+    tab.type("Arrangement", "Three across")
+    expect tab.count(css(warning)) == 0
+    tab.type("Arrangement", "In a row")
+    expect tab.texts(css(warning)) == [
+      "This strip is too large for a PNG, which would be shrunk to 51% of its size. Download the SVG, or try another arrangement.",
+    ]
+  }
 }
 
 test "an empty sketch can't be exported" {
