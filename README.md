@@ -15,8 +15,6 @@ The brief doesn't settle these.
 
 4. **Should a `place` for a name that has no box be a mistake?** It does nothing, so a typo goes
    unmarked. But deleting a record that was once dragged doesn't hide the verdict.
-5. **Should a PNG that's too large be refused?** It's shrunk to 16,000 pixels a side and 16 million
-   in all, with no warning, so 80 steps in a row can't be read. The SVG has no such limit.
 6. **Is the browser's ordinary storage enough?** A browser that's killed can lose a minute of it.
    Stet's `:unsent` area outlasts that, but the saved sketches would have to be moved there.
 
@@ -77,6 +75,8 @@ The brief doesn't settle these.
 - A sketch can have 40 boxes, 80 steps, 20 expectations and 500 lines, with 6 fields to a struct and
   24 characters to a name. A longer sketch gets one mistake, on line 501, for all the rest, even
   if they're blank. At the largest size, a keystroke takes over a second.
+- A PNG is twice the SVG's size, up to 16,000 pixels a side and 16 million in all. Whenever that
+  makes it smaller than the SVG, the export dialog says so, and it can still be downloaded.
 - In a crowded figure, and rarely in a small one, arrows may run along each other. Writing a step may
   reroute the arrows of earlier ones.
 

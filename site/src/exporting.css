@@ -48,6 +48,10 @@ pre {
   background: var(--desk);
 }
 
+.alert {
+  margin: 0;
+}
+
 canvas {
   display: block;
   max-width: 100%;

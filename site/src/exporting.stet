@@ -8,7 +8,7 @@ import widgets/toasts
 import ./caption { file_stem }
 import ./copying { copy_text }
 import ./pad
-import ./painting { paint }
+import ./painting { paint, scale_of }
 import ./plain_text { to_plain_text }
 import ./strip { Strip }
 import ./svg { to_svg }
@@ -57,6 +57,7 @@ pub view ExportDialog(on.close) {
 // The preview is the canvas that the PNG is taken from.
 view PictureExport() {
   live strip = Strip(pad.diagram, @arrangement.per_row)
+  live scale = scale_of(@strip)
 
   task repaint {
     restart on @strip
@@ -74,6 +75,12 @@ view PictureExport() {
       style.min-width="{@strip.width / 2}px"
     ></canvas>
   </div>
+  if @scale < 1.0 {
+    percent = (100.0 * @scale).floor().to_fixed(0)
+    <p class="alert warning" role="alert">
+      "This strip is too large for a PNG, which would be shrunk to {percent}% of its size. Download the SVG, or try another arrangement."
+    </p>
+  }
   <footer>
     <select aria-label="Arrangement" value={edit @arrangement}>
       for choice in Arrangement.all { <option value={choice.name}>{choice.label}</option> }

@@ -55,16 +55,17 @@ test "the dialog warns of a shrunken PNG, for as long as the arrangement makes o
 table Bulk  | steps: Int | place: Str        | arrangement: Str | is_shrunk: Bool {
   wide      | 40         | ""                | "In a row"       | false
   too_wide  | 41         | ""                | "In a row"       | true
-  tall      | 11         | "place a 0 96"    | "In a column"    | false
-  too_tall  | 12         | "place a 0 96"    | "In a column"    | true
+  tall      | 10         | "place a 0 96"    | "In a column"    | false
+  too_tall  | 11         | "place a 0 96"    | "In a column"    | true
   large     | 8          | "place a 100 100" | "Three across"   | false
-  too_large | 12         | "place a 100 100" | "Three across"   | true
+  too_large | 9          | "place a 100 100" | "Three across"   | true
 }
 
 test "there's a warning just when the downloaded PNG is smaller than the downloaded SVG" {
   set_time_limit(120s)
-  tab = open_tab("/")
   for bulk in Bulk.all {
+    // Each has a browser of its own, since one got no more files after ten in quick succession.
+    tab = open_tab("/", browser: bulk.name)
     paste_sketch(tab, ring_with(List.filled(bulk.steps, "a->next = head") + [bulk.place]))
     tab.click("Export")
     tab.type("Arrangement", bulk.arrangement)
@@ -72,11 +73,11 @@ test "there's a warning just when the downloaded PNG is smaller than the downloa
     is_warned = tab.count(css(warning)) == 1
     tab.click("Download PNG")
     tab.click("Download SVG")
-    [.., png, svg] = tab.downloads() else panic("two more files")
+    [png, svg] = tab.downloads() else panic("two files")
     (width, height) = (Int(png.body.be32(16) else 0), Int(png.body.be32(20) else 0))
     is_smaller = width < side_of(svg.text(), "width") or height < side_of(svg.text(), "height")
     expect width > 0 and (bulk, is_smaller, is_warned) == (bulk, bulk.is_shrunk, bulk.is_shrunk)
-    tab.click("Close")
+    tab.close()
   }
 }
 

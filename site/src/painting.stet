@@ -7,12 +7,16 @@ import ./strip { Strip }
 const most_pixels = 16_000_000.0
 const longest_side = 16_000.0
 
-// It's painted at twice its size, for sharp screens, if a canvas can be that large.
-pub fn paint(canvas: HTMLCanvasElement, strip: Strip) {
+// A strip is painted at twice its size, for sharp screens, if a canvas can be that large.
+pub fn scale_of(strip: Strip) -> F64 {
   (width, height) = (F64(strip.width), F64(strip.height))
-  scale = min(2.0, min((most_pixels / (width * height)).sqrt(), longest_side / max(width, height)))
-  canvas.width = (width * scale).ceil()
-  canvas.height = (height * scale).ceil()
+  min(2.0, min((most_pixels / (width * height)).sqrt(), longest_side / max(width, height)))
+}
+
+pub fn paint(canvas: HTMLCanvasElement, strip: Strip) {
+  scale = scale_of(strip)
+  canvas.width = (F64(strip.width) * scale).ceil()
+  canvas.height = (F64(strip.height) * scale).ceil()
   pen = canvas.get_context("2d") else return
   pen.fill_style = Color.paper.css
   pen.fill_rect(0, 0, canvas.width, canvas.height)
