@@ -131,7 +131,9 @@ Each of these holds of any call that returns. That nothing panics is only tested
 - **That the marks reach the reader.** They're compared with a plain model (model.tests) in the SVG
   and the plain text of generated sketches. For one sketch that has every mark, they're also read
   from Before, After and the filmstrip, and letter by letter from the pixels of the canvas that the
-  PNG is taken from. No test decodes the PNG's own pixels.
+  PNG is taken from. For another, the downloaded PNG is decoded to its last row (png_reader.tests),
+  and "freed" and "dangling" are read from its own pixels.
+- That the export dialog warns just when the downloaded PNG is smaller than the downloaded SVG.
 - That comments change no line's mark. A plain model of them (comment_model.tests) is compared with
   generated sketches, and with every text of up to seven of `/`, `*`, `#`, space, line break and a
   letter. It also checks that a drag and "Move it" take no code into a comment or out of one.

@@ -4,7 +4,8 @@ import ./figure { Diagram }
 import ./grid { Point }
 import ./helpers { paste_sketch, ring_with, sketch_of }
 import ./model { damaging, marks_by_hand }
-import ./shapes { Color, Label, to_pixel }
+import ./png_reader { Png, decode_png }
+import ./shapes { Color, Label, to_pixel, to_pixels }
 import ./sketch { read_sketch }
 import ./story { tell }
 
@@ -179,8 +180,58 @@ test "the PNG's canvas has every other word too, and the head of every arrow" {
   }
 }
 
-// Looks for a word's color across one letter. In a monospace font, each is 0.6 of its size wide.
+test "the downloaded PNG is the whole strip, and its own pixels have the marks" {
+  set_time_limit(120s)
+  tab = open_tab("/")
+  paste_sketch(tab, ring_with(["kfree(a)"]))
+  tab.click("Export")
+  tab.type("Arrangement", "In a column")
+  wait(100ms)
+  tab.click("Download PNG")
+  [file] = tab.downloads() else panic("one file")
+  png = decode_png(file.body)
+  diagram = Diagram(tell(read_sketch(ring_with(["kfree(a)"]))))
+  strip = Strip(diagram, 1)
+  expect (png.width, png.rows.size) == (2 * strip.width, 2 * strip.height)
+
+  // It ends with the red edge of the step's card, and then the margin.
+  expect is_near(png.color_at(strip.width, png.rows.size - 32), :red)
+  expect png.rows[png.rows.size - 1].all(byte => byte == 0xff)
+
+  // A mark is at the right of its row: "freed" beside a's name, and "dangling" at head's next.
+  (start, step) = (strip.layers[2].offset, strip.layers[4].offset)
+  for (text, size, id, row) in [("freed", 11, 1, 0), ("dangling", 10, 0, 1)] {
+    box = to_pixels(diagram.floor.box(id))
+    at = Point { x: box.right() - 8, y: box.y + 24 * row + 12 }
+    word = Label { at, text, color: :red, size, align: :end }
+    for letter in 0..text.size {
+      expect (
+        text,
+        letter,
+        png_has_ink(png, step, word, letter),
+        png_has_ink(png, start, word, letter),
+      ) == (text, letter, true, false)
+    }
+  }
+}
+
 fn has_ink(tab: BrowserTab, origin: Point, word: Label, letter: Int) -> Bool {
+  spots_across(origin, word, letter)
+    .any(((x, y)) => is_near(tab.color_at(css("#strip"), x, y), word.color))
+}
+
+// The file has two pixels for each of the strip's.
+fn png_has_ink(png: Png, origin: Point, word: Label, letter: Int) -> Bool {
+  spots_across(origin, word, letter)
+    .any(((x, y)) => is_near(png.color_at(doubled(x), doubled(y)), word.color))
+}
+
+fn doubled(number: F64) -> Int {
+  (2.0 * number).floor().to_int() else panic("it's on the strip")
+}
+
+// Where to look for one letter of a word. In a monospace font, each is 0.6 of its size wide.
+fn spots_across(origin: Point, word: Label, letter: Int) -> List<(F64, F64)> {
   width = 0.6 * F64(word.size)
   whole = width * F64(word.text.char_count())
   lead = match word.align {
@@ -190,14 +241,14 @@ fn has_ink(tab: BrowserTab, origin: Point, word: Label, letter: Int) -> Bool {
   }
 
   left = F64(origin.x + word.at.x) - lead + width * F64(letter)
+  var spots = List<(F64, F64)>()
   for y in word.baseline() - 4..word.baseline() {
     for part in 0..12 {
-      x = left + width * F64(part) / 12.0
-      if is_near(tab.color_at(css("#strip"), x, F64(origin.y + y)), word.color) { return true }
+      spots.push((left + width * F64(part) / 12.0, F64(origin.y + y)))
     }
   }
 
-  false
+  spots
 }
 
 // The edge of a letter is blended with what's behind it.
