@@ -9,15 +9,6 @@ It's written in Stet, whose pages are experimental. It has only been tried in Ch
     stet run --watch    # serves it, with Node 22.15 or later
     stet release        # writes the site to site/dist
 
-## Questions for the owner
-
-The brief doesn't settle these.
-
-4. **Should a `place` for a name that has no box be a mistake?** It does nothing, so a typo goes
-   unmarked. But deleting a record that was once dragged doesn't hide the verdict.
-6. **Is the browser's ordinary storage enough?** A browser that's killed can lose a minute of it.
-   Stet's `:unsent` area outlasts that, but the saved sketches would have to be moved there.
-
 ## Using it
 
     // Inserting into a ring
@@ -49,7 +40,7 @@ The brief doesn't settle these.
   changes this one, or the window changes between the wide layout and the narrow one.
 - **Syntax** lists all that can be written. Kernel spellings such as `WRITE_ONCE` are understood.
 
-## What the brief left open
+## Rules and limits
 
 - A root is a record named by `root`, or any named pointer, including a local one.
 - A freed record is marked freed, and never lost. Nothing is reached through it, so what only it
@@ -70,6 +61,11 @@ The brief doesn't settle these.
   `#endif` is a mistake, and not a comment, so a `/*` on it opens one. The lines between still run.
 - A title or a caption takes only the words on its own line. A blank line inside a comment doesn't
   end a paragraph of records.
+- The editor's colors don't know `#` comments. So a `/*` inside one grays the lines below, though
+  they run, and have their marks in the margin.
+- A `place` for a name that has no box does nothing, and isn't a mistake.
+- Sketches are kept in the browser's ordinary storage. A browser that's killed can lose the last
+  minute's saves.
 - Lines take effect in order. There's no model of memory ordering, and no pointers to pointers, so
   an hlist's `pprev` can't be drawn.
 - A sketch can have 40 boxes, 80 steps, 20 expectations and 500 lines, with 6 fields to a struct and
@@ -80,7 +76,7 @@ The brief doesn't settle these.
 - In a crowded figure, and rarely in a small one, arrows may run along each other. Writing a step may
   reroute the arrows of earlier ones.
 
-## Its rules, and how they're checked
+## How it's checked
 
 ### Proved
 
