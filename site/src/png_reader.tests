@@ -1,8 +1,8 @@
 // Decodes a PNG that a browser has written, since a test can't call the browser's own decoder. It
 // fails the test if the file is cut short or damaged.
 import crc
-import cursor/low_bits { Reader }
 import test_tabs { TestColor }
+import cursor/low_bits { Reader }
 
 // Each row has `depth` bytes for a pixel, which begin with red, green and blue.
 pub data Png { width: Int, depth: Int, rows: List<List<u8>> }
@@ -25,7 +25,8 @@ pub fn decode_png(file: [u8]) -> Png {
 
   // A canvas gives eight bits to a color, with or without alpha, and isn't interlaced.
   expect at == file.size and file[24] == 8 and file[25] is 2 | 6 and file[28] == 0
-  (width, height, depth) = (number_at(file, 16), number_at(file, 20), if file[25] == 6 { 4 } else { 3 })
+  (width, height, depth) =
+    (number_at(file, 16), number_at(file, 20), if file[25] == 6 { 4 } else { 3 })
   filtered = inflate(packed[2..])
   expect filtered.size == height * (1 + width * depth)
   var rows = List<List<u8>>()
@@ -44,7 +45,12 @@ fn unfilter(filter: u8, line: [u8], above: [u8], depth: Int) -> List<u8> {
   var row = List<u8>()
   for at, byte in line {
     up = Int(above[at])
-    (left, corner) = if at < depth { (0, 0) } else { (Int(row[at - depth]), Int(above[at - depth])) }
+    (left, corner) = if at < depth {
+      (0, 0)
+    } else {
+      (Int(row[at - depth]), Int(above[at - depth]))
+    }
+
     guess = match filter {
       0 => 0
       1 => left
@@ -97,7 +103,9 @@ fn inflate(packed: [u8]) -> List<u8> {
         for _ in 0..size { bytes.push(u8(bits.unsigned(8))) }
       }
       1 => {
-        lengths = [(144, 8), (112, 9), (24, 7), (8, 8)].flat_map(((count, length)) => List.filled(count, length))
+        lengths = [(144, 8), (112, 9), (24, 7), (8, 8)].flat_map(
+          ((count, length)) => List.filled(count, length)
+        )
         read_block(edit bits, code_of(lengths), code_of(List.filled(30, 5)), edit bytes)
       }
       2 => {
