@@ -40,14 +40,50 @@ It's written in Stet, whose pages are experimental. It has only been tried in Ch
   changes this one, or the window changes between the wide layout and the narrow one.
 - **Syntax** lists all that can be written. Kernel spellings such as `WRITE_ONCE` are understood.
 
+## The kernel's lists
+
+    struct item { struct list_head link; };
+    LIST_HEAD(head);
+    LIST_HEAD(done);
+    item a, b
+    ring(head, a, b)
+
+    expect prev mirrors next from head between lines
+
+    list_move(&a->link, &done);    // This is six steps.
+
+- **`LIST_HEAD(h)`** declares a root record of struct `list_head` that points to itself both ways.
+  That struct is built in, for a sketch that makes such a record and doesn't declare its own. If its
+  own lacks `next` or `prev`, the `LIST_HEAD` is a mistake.
+- **`ring(h, a, b)`** starts declared records as a ring. If one lacks `next` or `prev`, sets either in
+  braces or is in a ring already, the line is a mistake and links nothing. The earlier ring stands.
+- **A starless `struct list_head link`** gives its struct `next` and `prev`, which count as two of its
+  fields. Then `&p->link` means `p`, and `p->link.next` means `p->next`. A second such member, as in
+  `struct list_head x, y;`, or another `next` or `prev`, is a mistake. A declared record has just its
+  own struct's member. Pointers have no type, so if `link` is also some struct's pointer, the spelling
+  decides: `&p->link` and `p->link.next` are the member, and `p->link->next` follows the pointer.
+- **Each store of a call is a step.** **Syntax** lists the calls and their stores. Arguments and the
+  capitals there are read once, before the first store, but a move reads P and N after unlinking. A
+  bad read crashes the next store, and the earlier ones stay.
+- **A splice of an empty list** is one step that changes nothing. As in the kernel, it works out both
+  arguments, but doesn't look inside the second.
+- **The cursor on a call** shows its last step that ran, and so does a click on its mark. The mark is
+  its steps' worst, and its lost and dangling icons follow its last step. The margin and the summary
+  name the store at fault. "Show" goes there, and a sketch opens there.
+- **A call counts as all its stores** toward the 80 steps, even an empty splice, and so it does where
+  an export counts the steps left out after a crash. One that doesn't fit is a mistake, and so is any
+  call if no struct has a `next`, or none a `prev`. "Move it" moves a call whole, as one step.
+- **`between lines`** makes an expectation apply only at the start, and after each line that finishes
+  without crashing. So where a call breaks one, the store that's named is its last.
+
 ## Rules and limits
 
-- A root is a record named by `root`, or any named pointer, including a local one.
+- A root is a record named by `root` or `LIST_HEAD`, or any named pointer, including a local one.
 - A freed record is marked freed, and never lost. Nothing is reached through it, so what only it
   pointed to is lost.
 - Following a NULL, poisoned, uninitialized or dangling pointer is a crash, and no later line runs.
-- An expectation applies at every step wherever it's written, unless it says `at end`. One that
-  names a `let` pointer waits for that line.
+- An expectation applies at every step wherever it's written, unless it says `at end` or
+  `between lines`. One that names a `let` pointer waits for that line.
 - A reader who starts at her goal has arrived, so `expect reader reaches head` holds while `reader` is
   at `head`, even on a broken ring. If the goal is a record, its row then says "already there". To
   make her go round, write `reader->next reaches head`. `head reaches head` means `head loops`.
