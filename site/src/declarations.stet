@@ -3,7 +3,7 @@
 import ./memory { Kind, Memory, Slot, Value }
 import ./scope { check_room, find_struct }
 import ./sketch { Line, Sketch, is_mistaken }
-import ./syntax { Expression, Statement, Struct, Unreadable }
+import ./syntax { Expression, Statement, Struct, Unreadable, link_fields }
 
 const most_fields = 6
 
@@ -63,7 +63,7 @@ pub fn declare(edit sketch: Sketch, lines: [Line]) {
   check_roots(edit sketch, lines)
 }
 
-fn declare_structs(edit sketch: Sketch, lines: [Line]) {
+pub fn declare_structs(edit sketch: Sketch, lines: [Line]) {
   claim every line in lines {
     if line.statement is :struct(struct) {
       is_mistaken(sketch.mistakes, line.number) or sketch.structs.has(struct)
@@ -145,6 +145,14 @@ fn add_struct(edit structs: List<Struct>, struct: Struct) {
 
   if struct.fields.size > most_fields {
     fail Unreadable { message: "A struct can have up to {most_fields} fields." }
+  }
+
+  if struct.member is some(member) {
+    if link_fields.any(link => struct.fields.count(field => field == link) > 1) {
+      fail Unreadable { message: "{member} gives the struct its next and prev, so it can't have others." }
+    }
+
+    check_distinct(struct.fields.filter(field => not link_fields.has(field)) + [member])
   }
 
   check_distinct(struct.fields)

@@ -74,9 +74,14 @@ fn Scope.check_path(self, path: Path) fails Unreadable {
 }
 
 fn Scope.check_field(self, field: Str) fails Unreadable {
-  if not @structs.any(struct => struct.fields.has(field)) {
-    fail Unreadable { message: "No struct has a field called {field}." }
+  if @structs.any(struct => struct.fields.has(field)) { return }
+  if @structs.first_where(struct => struct.member == field) is some(owner) {
+    fail Unreadable {
+      message: "{field} is the list_head in struct {owner.name}. For a p of that struct, write &p->{field}, p->{field}.next or p->{field}.prev.",
+    }
   }
+
+  fail Unreadable { message: "No struct has a field called {field}." }
 }
 
 fn Scope.has(self, name: Str) -> Bool { @records.has(name) or @pointers.has(name) }

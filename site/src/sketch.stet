@@ -1,8 +1,9 @@
 // Reads a whole sketch. Its declarations make the starting memory, wherever they stand, and its
 // updates are the steps. What can't be read is left out, and listed as a mistake.
 import ./comments { SourceLine, find_unclosed, has_code, source_lines, split_comment }
-import ./declarations { declare, is_declared }
+import ./declarations { declare, declare_structs, is_declared }
 import ./grid { Point }
+import ./members { Members }
 import ./memory { Memory }
 import ./parse { parse_line }
 import ./scope { Scope }
@@ -69,24 +70,28 @@ spec fn has_check(checks: [Check], line: Int, expectation: Expectation) -> Bool 
 }
 
 // Whether a line says this outside its comments.
-spec fn says(text: Str, line: Int, statement: Statement) -> Bool {
+spec fn says(text: Str, members: Members, line: Int, statement: Statement) -> Bool {
   source_lines(text).get(line - 1) is some(source)
-    and parse_line(split_comment(source).0) returns parsed
+    and parse_line(split_comment(source).0, members) returns parsed
     and parsed == statement
 }
 
 pub fn read_sketch(text: Str) -> Sketch {
+  spec members = find_members(text)
+
   // No line with code on it is passed over in silence.
   claim every index, source in source_lines(text) {
     if index < 500 and has_code(source) and not is_mistaken(result.mistakes, index + 1) {
-      parse_line(split_comment(source).0) returns statement
+      parse_line(split_comment(source).0, members) returns statement
         and is_taken_in(result, index + 1, statement)
     }
   }
 
   // Nothing inside a comment is run or judged.
-  claim every step in result.steps { says(text, step.line, :update(step.update)) }
-  claim every check in result.checks { says(text, check.line, :expectation(check.expectation)) }
+  claim every step in result.steps { says(text, members, step.line, :update(step.update)) }
+  claim every check in result.checks {
+    says(text, members, check.line, :expectation(check.expectation))
+  }
 
   // No comment swallows the rest of the sketch in silence.
   claim if source_lines(text).last() is some(last) and last.ends_in_comment() {
@@ -97,7 +102,7 @@ pub fn read_sketch(text: Str) -> Sketch {
   claim is_in_order(result.steps)
 
   var sketch = Sketch {}
-  lines = read_lines(text, edit sketch.mistakes)
+  lines = read_lines(text, find_members(text), edit sketch.mistakes)
   sketch.title = title_of(text)
   declare(edit sketch, lines)
   sketch.rows = find_rows(lines, sketch.start)
@@ -132,16 +137,32 @@ pub fn Sketch.note_mistake(edit self, line: Int, problem: Unreadable) {
   }
 }
 
-fn read_lines(text: Str, edit mistakes: List<Mistake>) -> List<Line> {
+// A line may use a member above its struct's declaration, so the text is first read just for these.
+fn find_members(text: Str) -> Members {
+  var draft = Sketch {}
+  lines = read_lines(text, Members {}, edit draft.mistakes)
+  declare_structs(edit draft, lines)
+  var members = Members { structs: draft.structs }
+  for line in lines {
+    :records(records) = line.statement else continue
+    for record in records {
+      _ = members.records.get_or_insert(record.name, record.struct_name)
+    }
+  }
+
+  members
+}
+
+fn read_lines(text: Str, members: Members, edit mistakes: List<Mistake>) -> List<Line> {
   claim every index, source in source_lines(text) {
     if index < most_lines and has_code(source) and not is_mistaken(mistakes, index + 1) {
-      parse_line(split_comment(source).0) returns statement
+      parse_line(split_comment(source).0, members) returns statement
         and statement != :blank
         and has_line(result, index + 1, statement)
     }
   }
 
-  claim every line in result { says(text, line.number, line.statement) }
+  claim every line in result { says(text, members, line.number, line.statement) }
   claim if source_lines(text).last() is some(last) and last.ends_in_comment() {
     not mistakes.is_empty()
   }
@@ -169,7 +190,7 @@ fn read_lines(text: Str, edit mistakes: List<Mistake>) -> List<Line> {
     }
 
     (code, comment) = split_comment(source)
-    statement = read_code(code, is_unclosed: index == unclosed) catch e {
+    statement = read_code(code, members, is_unclosed: index == unclosed) catch e {
       mistakes.push(Mistake { line: index + 1, message: e.message })
       continue
     }
@@ -182,7 +203,7 @@ fn read_lines(text: Str, edit mistakes: List<Mistake>) -> List<Line> {
   lines
 }
 
-fn read_code(code: Str, is_unclosed: Bool) -> Statement {
+fn read_code(code: Str, members: Members, is_unclosed: Bool) -> Statement {
   if is_conditional(code) {
     fail Unreadable {
       message: "Conditionals aren't understood, so every branch runs. Keep just the one that's meant.",
@@ -193,7 +214,7 @@ fn read_code(code: Str, is_unclosed: Bool) -> Statement {
     fail Unreadable { message: "This /* is never closed, so all that follows is a comment." }
   }
 
-  parse_line(code)
+  parse_line(code, members)
 }
 
 fn find_rows(lines: [Line], start: Memory) -> List<List<Int>> {

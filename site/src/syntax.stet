@@ -12,7 +12,10 @@ pub type Source = value(Expression) | allocation(struct_name: Text, is_zeroed: B
 
 pub type Update = assign(Path, Source) | declare(name: Text, Source) | free(Expression)
 
-pub data Struct { name: Text, fields: List<Text> }
+pub const link_fields: List<Text> = ["next", "prev"]
+
+// `member` names a starless `struct list_head`, whose next and prev are among the fields.
+pub data Struct { name: Text, fields: List<Text>, member: Text? = none }
 
 pub data Record { name: Text, struct_name: Text, values: List<(Text, Expression)> }
 
