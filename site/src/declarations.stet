@@ -3,7 +3,7 @@
 import ./memory { Kind, Memory, Slot, Value }
 import ./scope { check_room, find_struct }
 import ./sketch { Line, Sketch, is_mistaken }
-import ./syntax { Expression, Statement, Struct, Unreadable, link_fields }
+import ./syntax { Expression, Statement, Struct, Unreadable, link_fields, list_head }
 
 const most_fields = 6
 
@@ -24,6 +24,7 @@ pub spec fn is_declared(structs: [Struct], start: Memory, statement: Statement) 
 spec fn has_new_cells(start: Memory, statement: Statement) -> Bool {
   match statement {
     :records(records) => every record in records { has_cell(start, record.name) }
+    :list_head(name) => any cell in start.cells { cell.name == name and cell.kind == :root_record }
     :roots(roots) => every root in roots { root.target is none or has_cell(start, root.name) }
     else => true
   }
@@ -58,6 +59,7 @@ pub fn declare(edit sketch: Sketch, lines: [Line]) {
   claim every mistake in old sketch.mistakes { sketch.mistakes.has(mistake) }
 
   declare_structs(edit sketch, lines)
+  add_list_head(edit sketch.structs, lines)
   initials = declare_cells(edit sketch, lines)
   fill_in(edit sketch, initials)
   check_roots(edit sketch, lines)
@@ -75,6 +77,14 @@ pub fn declare_structs(edit sketch: Sketch, lines: [Line]) {
   for line in lines {
     :struct(struct) = line.statement else continue
     add_struct(edit sketch.structs, struct) catch e { sketch.note_mistake(line.number, e) }
+  }
+}
+
+// Only a sketch that uses it gets it, so that in any other a stray `prev` is still a mistake.
+fn add_list_head(edit structs: List<Struct>, lines: [Line]) {
+  if lines.any(line => line.statement.makes(list_head.name))
+      and structs.all(struct => struct.name != list_head.name) {
+    structs.push(list_head)
   }
 }
 
@@ -149,7 +159,9 @@ fn add_struct(edit structs: List<Struct>, struct: Struct) {
 
   if struct.member is some(member) {
     if link_fields.any(link => struct.fields.count(field => field == link) > 1) {
-      fail Unreadable { message: "{member} gives the struct its next and prev, so it can't have others." }
+      fail Unreadable {
+        message: "{member} gives the struct its next and prev, so it can't have others.",
+      }
     }
 
     check_distinct(struct.fields.filter(field => not link_fields.has(field)) + [member])
@@ -198,6 +210,12 @@ fn add_cells(edit sketch: Sketch, line: Line, roots: [Text], edit initials: List
 
       check_distinct(record.values.map(((name, _)) => name))
     }
+    :list_head(name) => {
+      struct = find_struct(sketch.structs, list_head.name)
+      (next, prev) = find_links("struct {struct.name}", struct.fields)
+      cell = add_cell(edit sketch.start, name, :root_record, struct.fields)
+      for field in [next, prev] { sketch.start.write(Slot { cell, field }, :to(cell)) }
+    }
     :roots(declared) => for root in declared {
       value = root.target else continue
       cell = add_cell(edit sketch.start, root.name, :pointer, [root.name])
@@ -205,6 +223,13 @@ fn add_cells(edit sketch: Sketch, line: Line, roots: [Text], edit initials: List
     }
     else => {}
   }
+}
+
+// Where next and prev are among the fields of `owner`.
+fn find_links(owner: Str, fields: [Text]) -> (Int, Int) {
+  (some(next), some(prev)) = (fields.find("next"), fields.find("prev"))
+    else fail Unreadable { message: "{owner} needs both a next and a prev." }
+  (next, prev)
 }
 
 // As in C, a field that's given no value starts as NULL.

@@ -31,7 +31,7 @@ fn parse_statement(edit input: Scanner, members: Members) -> Statement {
   }
 
   input = ahead
-  if input.eat_token("(") { return :update(parse_call(edit input, members, word)) }
+  if input.eat_token("(") { return parse_call(edit input, members, word) }
   match word {
     "struct" => parse_after_struct(edit input, members)
     "root" => :roots(parse_list(edit input, rest => parse_root(edit rest, members)))
@@ -127,14 +127,15 @@ fn parse_local(edit input: Scanner, members: Members) -> Update {
   )
 }
 
-fn parse_call(edit input: Scanner, members: Members, function: Str) -> Update {
-  update: Update = match function {
-    "free" | "kfree" => :free(parse_expression(edit input, members))
+fn parse_call(edit input: Scanner, members: Members, function: Str) -> Statement {
+  statement: Statement = match function {
+    "LIST_HEAD" => :list_head(parse_name(edit input, "the list's name"))
+    "free" | "kfree" => :update(:free(parse_expression(edit input, members)))
     "WRITE_ONCE" | "rcu_assign_pointer" | "RCU_INIT_POINTER" | "smp_store_release" => {
       if function == "smp_store_release" { skip(edit input, "&") }
       target = parse_target(edit input, members)
       skip(edit input, ",")
-      :assign(target, parse_source(edit input, members))
+      :update(:assign(target, parse_source(edit input, members)))
     }
     else => fail Unreadable {
       message: "{function}() isn't known. Write out the updates that it makes.",
@@ -142,7 +143,7 @@ fn parse_call(edit input: Scanner, members: Members, function: Str) -> Update {
   }
 
   skip(edit input, ")")
-  update
+  statement
 }
 
 fn parse_target(edit input: Scanner, members: Members) -> Path {

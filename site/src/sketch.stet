@@ -42,7 +42,8 @@ pub spec fn is_mistaken(mistakes: [Mistake], line: Int) -> Bool {
 spec fn is_taken_in(sketch: Sketch, line: Int, statement: Statement) -> Bool {
   match statement {
     :blank => false
-    :struct(_) | :records(_) | :roots(_) => is_declared(sketch.structs, sketch.start, statement)
+    :struct(_) | :records(_) | :list_head(_) | :roots(_) =>
+      is_declared(sketch.structs, sketch.start, statement)
     :pins(pins) => every pin in pins { sketch.pins.has(pin.name) }
     :update(update) => has_step(sketch.steps, line, update)
     :expectation(expectation) => has_check(sketch.checks, line, expectation)
@@ -144,8 +145,7 @@ fn find_members(text: Str) -> Members {
   declare_structs(edit draft, lines)
   var members = Members { structs: draft.structs }
   for line in lines {
-    :records(records) = line.statement else continue
-    for record in records {
+    for record in line.statement.new_records() {
       _ = members.records.get_or_insert(record.name, record.struct_name)
     }
   }
@@ -221,8 +221,7 @@ fn find_rows(lines: [Line], start: Memory) -> List<List<Int>> {
   var rows: List<List<Int>> = [[]]
   for line in lines {
     if line.is_gap { rows.push([]) }
-    :records(records) = line.statement else continue
-    for id in records.filter_map(record => start.find(record.name)) {
+    for id in line.statement.new_records().filter_map(record => start.find(record.name)) {
       if start.cells[id].kind != :pointer and not rows.any(row => row.has(id)) {
         rows[rows.size - 1].push(id)
       }

@@ -17,6 +17,9 @@ pub const link_fields: List<Text> = ["next", "prev"]
 // `member` names a starless `struct list_head`, whose next and prev are among the fields.
 pub data Struct { name: Text, fields: List<Text>, member: Text? = none }
 
+// A sketch has this without declaring it, unless it declares its own.
+pub const list_head = Struct { name: "list_head", fields: link_fields }
+
 pub data Record { name: Text, struct_name: Text, values: List<(Text, Expression)> }
 
 // With a target, a root is a named pointer. With none, it's a record that's always within reach.
@@ -42,6 +45,7 @@ pub type Statement =
   | blank
   | struct(Struct)
   | records(List<Record>)
+  | list_head(name: Text)
   | roots(List<Root>)
   | pins(List<Pin>)
   | update(Update)
@@ -49,6 +53,24 @@ pub type Statement =
 
 // Why a line can't be used.
 pub data Unreadable { message: Text }
+
+// The records that a statement declares.
+pub fn Statement.new_records(self) -> List<Record> {
+  match self {
+    :records(records) => records
+    :list_head(name) => [Record { name, struct_name: list_head.name, values: [] }]
+    else => []
+  }
+}
+
+// Whether a statement declares or allocates a record of this struct.
+pub fn Statement.makes(self, struct_name: Str) -> Bool {
+  if self is :update(:assign(_, :allocation(name, _)) | :declare(_, :allocation(name, _))) {
+    return name == struct_name
+  }
+
+  @new_records().any(record => record.struct_name == struct_name)
+}
 
 pub fn Path.text(self) -> Text { ([@name] + @fields).join("->") }
 
