@@ -3,7 +3,7 @@
 import ./memory { Kind, Memory, Slot, Value }
 import ./scope { check_room, find_struct }
 import ./sketch { Line, Sketch, is_mistaken }
-import ./syntax { Expression, Statement, Struct, Unreadable, link_fields, list_head }
+import ./syntax { Expression, Path, Statement, Struct, Unreadable, link_fields, list_head }
 
 const most_fields = 6
 
@@ -18,6 +18,7 @@ spec fn has_cell(memory: Memory, name: Str) -> Bool {
 pub spec fn is_declared(structs: [Struct], start: Memory, statement: Statement) -> Bool {
   (if statement is :struct(struct) { structs.has(struct) } else { true })
     and has_new_cells(start, statement)
+    and has_ring(start, statement)
     and has_roots(start, statement)
 }
 
@@ -28,6 +29,11 @@ spec fn has_new_cells(start: Memory, statement: Statement) -> Bool {
     :roots(roots) => every root in roots { root.target is none or has_cell(start, root.name) }
     else => true
   }
+}
+
+spec fn has_ring(start: Memory, statement: Statement) -> Bool {
+  :ring(names) = statement else return true
+  every name in names { has_cell(start, name) }
 }
 
 spec fn has_roots(start: Memory, statement: Statement) -> Bool {
@@ -61,7 +67,8 @@ pub fn declare(edit sketch: Sketch, lines: [Line]) {
   declare_structs(edit sketch, lines)
   add_list_head(edit sketch.structs, lines)
   initials = declare_cells(edit sketch, lines)
-  fill_in(edit sketch, initials)
+  links = link_rings(edit sketch, lines, initials)
+  fill_in(edit sketch, initials + links)
   check_roots(edit sketch, lines)
 }
 
@@ -110,6 +117,52 @@ fn declare_cells(edit sketch: Sketch, lines: [Line]) -> List<Initial> {
   }
 
   initials
+}
+
+// Returns the starting values that the rings give. `initials` are those that are given in braces.
+fn link_rings(edit sketch: Sketch, lines: [Line], initials: [Initial]) -> List<Initial> {
+  claim every line in lines {
+    is_mistaken(sketch.mistakes, line.number) or has_ring(sketch.start, line.statement)
+  }
+
+  claim every mistake in old sketch.mistakes { sketch.mistakes.has(mistake) }
+
+  var links = List<Initial>()
+  for line in lines {
+    links.append(link_ring(sketch.start, line, initials, links)) catch e {
+      sketch.note_mistake(line.number, e)
+    }
+  }
+
+  links
+}
+
+fn link_ring(start: Memory, line: Line, initials: [Initial], earlier: [Initial]) -> List<Initial> {
+  claim if succeeds { has_ring(start, line.statement) }
+
+  :ring(names) = line.statement else return []
+  check_distinct(names)
+  var links = List<Initial>()
+  for index, name in names {
+    cell = find_record(start, name)
+    (next, prev) = find_links(name, start.cells[cell].fields.map(field => field.name))
+    if initials.any(it => it.slot.cell == cell and [next, prev].has(it.slot.field)) {
+      fail Unreadable {
+        message: "{name} sets its next or prev in braces, so it can't be in a ring.",
+      }
+    }
+
+    if earlier.any(link => link.slot.cell == cell) {
+      fail Unreadable { message: "{name} is in a ring already." }
+    }
+
+    for (field, neighbor) in [(next, index + 1), (prev, index - 1)] {
+      value = Expression.path(Path { name: names[neighbor.floor_mod(names.size)] })
+      links.push(Initial { line: line.number, slot: Slot { cell, field }, value })
+    }
+  }
+
+  links
 }
 
 fn fill_in(edit sketch: Sketch, initials: [Initial]) {

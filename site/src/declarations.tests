@@ -36,3 +36,38 @@ test "a LIST_HEAD whose name is taken leaves that record as it was" {
   expect mistakes_in(sketch) == ["2: The name a is taken."]
   expect sketch.start == read(["list_head a"]).start
 }
+
+const records = `
+  struct item { up, struct list_head link }
+  struct single { next }
+  LIST_HEAD(h)
+  item a { up = b }, b, c { prev = NULL }
+  single s
+  root p = a
+  `
+
+test "a ring links its records in order, wherever they're declared" {
+  sketch = read(["ring(h, &b->link, &a);", records])
+  expect sketch.mistakes.is_empty()
+  expect dump(sketch.start)
+    .starts_with("h->next=b h->prev=a a->up=b a->next=h a->prev=b b->up=NULL b->next=a b->prev=h")
+  expect dump(read(["ring(b)", records]).start).contains("b->next=b b->prev=b")
+}
+
+test "a ring with a mistake links nothing, and keeps no record from a later ring" {
+  for (ring, message) in [
+    ("ring(h, s)", "s needs both a next and a prev."),
+    ("ring(h, c)", "c sets its next or prev in braces, so it can't be in a ring."),
+    ("ring(h, a, h)", "h is there twice."),
+    ("ring(h, a, b)", "b is in a ring already."),
+    ("ring(h, p)", "There's no record called p."),
+    ("ring(h, a, z)", "There's no record called z."),
+    ("ring()", "Expected a record, but found “)”."),
+  ] {
+    for later in ["", "ring(a, h)"] {
+      sketch = read(["ring(b)", ring, later, records])
+      expect mistakes_in(sketch) == ["2: {message}"]
+      expect sketch.start == read(["ring(b)", later, records]).start
+    }
+  }
+}

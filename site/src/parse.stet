@@ -130,6 +130,7 @@ fn parse_local(edit input: Scanner, members: Members) -> Update {
 fn parse_call(edit input: Scanner, members: Members, function: Str) -> Statement {
   statement: Statement = match function {
     "LIST_HEAD" => :list_head(parse_name(edit input, "the list's name"))
+    "ring" => :ring(parse_list(edit input, rest => parse_listed(edit rest, members)))
     "free" | "kfree" => :update(:free(parse_expression(edit input, members)))
     "WRITE_ONCE" | "rcu_assign_pointer" | "RCU_INIT_POINTER" | "smp_store_release" => {
       if function == "smp_store_release" { skip(edit input, "&") }

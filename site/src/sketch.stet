@@ -42,7 +42,7 @@ pub spec fn is_mistaken(mistakes: [Mistake], line: Int) -> Bool {
 spec fn is_taken_in(sketch: Sketch, line: Int, statement: Statement) -> Bool {
   match statement {
     :blank => false
-    :struct(_) | :records(_) | :list_head(_) | :roots(_) =>
+    :struct(_) | :records(_) | :list_head(_) | :ring(_) | :roots(_) =>
       is_declared(sketch.structs, sketch.start, statement)
     :pins(pins) => every pin in pins { sketch.pins.has(pin.name) }
     :update(update) => has_step(sketch.steps, line, update)

@@ -46,6 +46,7 @@ pub type Statement =
   | struct(Struct)
   | records(List<Record>)
   | list_head(name: Text)
+  | ring(names: List<Text>)
   | roots(List<Root>)
   | pins(List<Pin>)
   | update(Update)
