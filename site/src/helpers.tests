@@ -39,6 +39,20 @@ pub fn ring_with(lines: [Str]) -> Text {
   ([opening] + lines).join("\n")
 }
 
+// A sketch of a ring of four records and an empty list, with `lines` from line 8 on.
+pub fn lists_with(lines: [Str]) -> Text {
+  opening = `
+    // Two lists
+    struct item { struct list_head link; };
+    LIST_HEAD(head);
+    item a, b, c
+    ring(head, a, b, c)
+    LIST_HEAD(done);
+    expect head loops by next
+    `
+  ([opening] + lines).join("\n")
+}
+
 // The pieces of a generated sketch, which has the records r0 to r4 and a pointer p to start with.
 pub type Few = Int where 0 <= it <= 4
 

@@ -84,7 +84,7 @@ fn find_slot(memory: Memory, target: Path) -> Slot {
 }
 
 // `source` is how the sketch spelled `pointer`, for the message.
-fn field_of(memory: Memory, pointer: Value, source: Str, field: Str) -> Slot {
+pub fn field_of(memory: Memory, pointer: Value, source: Str, field: Str) -> Slot fails Crash {
   :to(id) = pointer else fail Crash {
     message: "{source} is {memory.value_name(pointer)}, so it can't be followed.",
   }

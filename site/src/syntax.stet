@@ -75,6 +75,15 @@ pub fn Statement.makes(self, struct_name: Str) -> Bool {
 
 pub fn Path.text(self) -> Text { ([@name] + @fields).join("->") }
 
+pub fn Expression.text(self) -> Text {
+  match self {
+    :path(path) => path.text()
+    :constant(:null) => "NULL"
+    :constant(:poison) => "POISON"
+    :constant(_) => "?"
+  }
+}
+
 // Where the rule's reader starts and which field she follows, if it has a reader.
 pub fn Rule.reader(self) -> (Path, Text)? {
   match self {
