@@ -2,9 +2,10 @@
 import ./comments { SourceLine, source_lines, span_at, split_comment }
 import ./machine { apply }
 import ./sketch { Sketch }
+import ./stores { run_call }
 import ./story { Story, tell }
 
-// Steps that are further apart than this seldom belong to the same change.
+// Steps that are further apart than this seldom belong to the same change. A call counts as one.
 const furthest = 6
 
 // Line `from` is to take the place of line `to`, and the lines between them shift over. Each of
@@ -15,7 +16,7 @@ pub data Advice { from: Int, to: Int }
 // sketch that crashes has no end to compare with.
 pub fn advise(story: Story, text: Str) -> Advice? {
   steps = story.sketch.steps
-  trouble = try story.first_trouble()
+  trouble = story.snapshots[try story.first_trouble()].begun
   if not story.sketch.mistakes.is_empty() { return none }
   lines = source_lines(text)
   for distance in 1..=furthest {
@@ -47,7 +48,8 @@ fn is_tied(lines: [SourceLine], number: Int) -> Bool {
 fn mends(story: Story, original: Story) -> Bool {
   if story.first_trouble() is not none { return false }
   for was in original.snapshots {
-    now = story.snapshots.first_where(snapshot => snapshot.step?.line == was.step?.line)
+    // Whatever applies to any store of a call applies to its last.
+    now = story.snapshots.last_where(snapshot => snapshot.step?.line == was.step?.line)
       else panic("with no crash, every step has a snapshot")
     for check, verdict in was.verdicts {
       if verdict is :broken(_) and now.verdicts[check] is not :holds { return false }
@@ -61,7 +63,15 @@ fn mends(story: Story, original: Story) -> Bool {
 fn ends_alike(sketch: Sketch, original: Story) -> Bool {
   var memory = copy sketch.start
   for step in sketch.steps {
-    _ = apply(edit memory, sketch.structs, step.update) catch _ { return false }
+    match step.operation {
+      :update(update) => _ = apply(edit memory, sketch.structs, update) catch _ { return false }
+      :call(call) => {
+        var outcomes = run_call(memory, call)
+        last = outcomes.pop() else panic("a call has at least one step")
+        if last.crash is not none { return false }
+        memory = take last.memory
+      }
+    }
   }
 
   original.last().crash is not none or memory == original.last().memory

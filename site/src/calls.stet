@@ -1,22 +1,22 @@
 // The kernel's list calls, and the stores that each one makes.
 import ./syntax { Expression }
 
-pub table Function | spelling: Str | parameters: Str {
-  init | "INIT_LIST_HEAD" | "e"
-  add | "list_add" | "e, h"
-  add_tail | "list_add_tail" | "e, h"
-  add_rcu | "list_add_rcu" | "e, h"
-  add_tail_rcu | "list_add_tail_rcu" | "e, h"
-  del | "list_del" | "e"
-  del_rcu | "list_del_rcu" | "e"
-  del_init | "list_del_init" | "e"
-  move | "list_move" | "e, h"
-  move_tail | "list_move_tail" | "e, h"
-  replace | "list_replace" | "o, e"
-  replace_rcu | "list_replace_rcu" | "o, e"
-  splice | "list_splice" | "s, h"
-  splice_tail | "list_splice_tail" | "s, h"
-  splice_init | "list_splice_init" | "s, h"
+pub table Function | spelling: Str           | parameters: Str {
+  init             | "INIT_LIST_HEAD"        | "e"
+  add              | "list_add"              | "e, h"
+  add_tail         | "list_add_tail"         | "e, h"
+  add_rcu          | "list_add_rcu"          | "e, h"
+  add_tail_rcu     | "list_add_tail_rcu"     | "e, h"
+  del              | "list_del"              | "e"
+  del_rcu          | "list_del_rcu"          | "e"
+  del_init         | "list_del_init"         | "e"
+  move             | "list_move"             | "e, h"
+  move_tail        | "list_move_tail"        | "e, h"
+  replace          | "list_replace"          | "o, e"
+  replace_rcu      | "list_replace_rcu"      | "o, e"
+  splice           | "list_splice"           | "s, h"
+  splice_tail      | "list_splice_tail"      | "s, h"
+  splice_init      | "list_splice_init"      | "s, h"
   splice_tail_init | "list_splice_tail_init" | "s, h"
 }
 
@@ -92,12 +92,22 @@ fn init(list: Expression) -> List<Store> {
 
 fn add(entry: Expression, gap: Gap) -> List<Store> {
   added = Operand.argument(entry)
-  [set_prev(gap.next, added), set_next(added, gap.next), set_prev(added, gap.prev), set_next(gap.prev, added)]
+  [
+    set_prev(gap.next, added),
+    set_next(added, gap.next),
+    set_prev(added, gap.prev),
+    set_next(gap.prev, added),
+  ]
 }
 
 fn add_rcu(entry: Expression, gap: Gap) -> List<Store> {
   added = Operand.argument(entry)
-  [set_next(added, gap.next), set_prev(added, gap.prev), set_next(gap.prev, added), set_prev(gap.next, added)]
+  [
+    set_next(added, gap.next),
+    set_prev(added, gap.prev),
+    set_next(gap.prev, added),
+    set_prev(gap.next, added),
+  ]
 }
 
 fn unlink(entry: Expression) -> List<Store> {
@@ -129,5 +139,10 @@ fn replace_entry_rcu(replaced: Expression, entry: Expression) -> List<Store> {
 
 fn splice(list: Expression, gap: Gap) -> List<Store> {
   (first, last) = (Operand.field(list, "next", 0), Operand.field(list, "prev", 0))
-  [set_prev(first, gap.prev), set_next(gap.prev, first), set_next(last, gap.next), set_prev(gap.next, last)]
+  [
+    set_prev(first, gap.prev),
+    set_next(gap.prev, first),
+    set_next(last, gap.next),
+    set_prev(gap.next, last),
+  ]
 }

@@ -1,7 +1,7 @@
 // The words that go with an exported figure.
 import unicode { display_width }
 import ./report { Finding, findings }
-import ./sketch { most_lines }
+import ./sketch { count_steps, most_lines }
 import ./story { Mark, Story }
 
 pub data Caption { heading: Text, code: Text, comment: Text, mark: Mark, findings: List<Finding> }
@@ -32,7 +32,7 @@ pub fn preamble(story: Story) -> List<Text> {
     lines.push("Left out: every line after the first {most_lines}.")
   }
 
-  skipped = sketch.steps.size - (story.snapshots.size - 1)
+  skipped = story.last().portion.stores_left() + count_steps(sketch.steps[story.last().begun..])
   if skipped > 0 {
     lines.push("Left out: {skipped.with_noun("step", "steps")} after the crash.")
   }

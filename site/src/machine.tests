@@ -14,7 +14,8 @@ fn outcome(updates: [Str]) -> Text {
   expect sketch.mistakes.is_empty()
   var memory = sketch.start
   for step in sketch.steps {
-    _ = apply(edit memory, sketch.structs, step.update) catch e { return e.message }
+    :update(update) = step.operation else panic("these are plain updates")
+    _ = apply(edit memory, sketch.structs, update) catch e { return e.message }
   }
 
   dump(memory)

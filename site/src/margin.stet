@@ -1,7 +1,6 @@
 // The marks that go beside the lines of a sketch.
 import ./report { findings }
-import ./sketch { Sketch }
-import ./story { Mark, Snapshot, Story }
+import ./story { Mark, Story }
 
 pub data Note {
   key line: Int,
@@ -11,13 +10,21 @@ pub data Note {
   has_dangling: Bool = false,
 }
 
+// A line's mark is the worst of its steps', and its icons are those of its last step.
 spec fn is_for_step(note: Note, story: Story, index: Int) -> Bool {
-  note.line == story.sketch.steps[index].line and match story.snapshots.get(index + 1) {
-    some(snapshot) => note.mark == snapshot.mark()
-      and note.has_lost == (snapshot.lost.size > 0)
-      and note.has_dangling == (snapshot.dangling.size > 0)
-    none => note.mark == :not_run
-  }
+  line = story.sketch.steps[index].line
+  last = story.snapshots.find_last_where(it => it.step?.line == line)
+    else return note.line == line and note.mark == :not_run
+  crashes = any it in story.snapshots { it.step?.line == line and it.crash is not none }
+  is_troubled = any it in story.snapshots { it.step?.line == line and it.is_troubled() }
+  has_held = any it in story.snapshots { it.step?.line == line and it.verdicts.has(:holds) }
+  note.line == line
+    and note.mark is not (:not_run | :unreadable)
+    and (note.mark == :crashed) == crashes
+    and (note.mark is :crashed | :broken) == is_troubled
+    and (note.mark == :holds) == (has_held and not is_troubled)
+    and note.has_lost == (story.snapshots[last].lost.size > 0)
+    and note.has_dangling == (story.snapshots[last].dangling.size > 0)
 }
 
 spec fn is_for_check(note: Note, story: Story, index: Int) -> Bool {
@@ -50,23 +57,21 @@ pub fn notes(story: Story) -> List<Note> {
     text: mistake.message,
   })
 
-  for index, step in story.sketch.steps {
-    found.push(match story.snapshots.get(index + 1) {
-      some(snapshot) => step_note(story.sketch, snapshot, step.line)
-      none => Note {
-        line: step.line,
-        mark: :not_run,
-        text: "It isn't run, because of the crash above.",
-      }
-    })
-  }
-
+  for index in 0..story.sketch.steps.size { found.push(step_note(story, index)) }
   for index in 0..story.sketch.checks.size { found.push(check_note(story, index)) }
   found.sorted_by(note => note.line)
 }
 
-fn step_note(sketch: Sketch, snapshot: Snapshot, line: Int) -> Note {
-  var sentences = findings(sketch, snapshot).map(finding => finding.text)
+fn step_note(story: Story, step: Int) -> Note {
+  claim is_for_step(result, story, step)
+
+  line = story.sketch.steps[step].line
+  last = story.snapshots.find_last_where(it => it.step?.line == line)
+    else return Note { line, mark: :not_run, text: "It isn't run, because of the crash above." }
+
+  worst = worst_step(story, line) else last
+  snapshot = story.snapshots[worst]
+  var sentences = findings(story.sketch, snapshot).map(finding => finding.text)
   match snapshot.mark() {
     :holds => sentences.insert(0, "The expectations hold.")
     :unchecked => sentences.insert(0, "No expectation applies here.")
@@ -77,9 +82,17 @@ fn step_note(sketch: Sketch, snapshot: Snapshot, line: Int) -> Note {
     line,
     mark: snapshot.mark(),
     text: sentences.join(" "),
-    has_lost: not snapshot.lost.is_empty(),
-    has_dangling: not snapshot.dangling.is_empty(),
+    has_lost: not story.snapshots[last].lost.is_empty(),
+    has_dangling: not story.snapshots[last].dangling.is_empty(),
   }
+}
+
+// A crash, or else the line's first break, or else the last step at which anything holds.
+fn worst_step(story: Story, line: Int) -> Int? {
+  snapshots = story.snapshots
+  snapshots.find_where(it => it.step?.line == line and it.mark() == :crashed)
+    else snapshots.find_where(it => it.step?.line == line and it.mark() == :broken)
+    else snapshots.find_last_where(it => it.step?.line == line and it.mark() == :holds)
 }
 
 fn check_note(story: Story, check: Int) -> Note {

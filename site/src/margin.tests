@@ -1,5 +1,5 @@
 import ./examples { Example }
-import ./helpers { Scrap, jumble }
+import ./helpers { Scrap, jumble, lists_with }
 import ./sketch { read_sketch }
 import ./story { tell }
 
@@ -45,4 +45,27 @@ test "each update and expectation has a mark, whatever comments its line has" (
 
   // Only a crash can keep an expectation from ever being judged.
   expect story.last().crash is not none or not story.last().verdicts.has(:idle)
+}
+
+fn notes_for(lines: [Str]) -> List<Note> { notes(tell(read_sketch(lists_with(lines)))) }
+
+// The marks from line 7 on.
+fn marks(lines: [Str]) -> Text { notes_for(lines).map(note => note.mark.symbol).join("") }
+
+test "a call has one mark, which is the worst of its stores'" {
+  expect marks(["list_del(b)"]) == "✓✓"
+  expect marks(["list_splice_init(&head, &done);"]) == "✗✗"
+  expect marks(["list_del(b)", "expect a->next == b at end"]) == "✓✗✗"
+  expect marks(["expect prev mirrors next from a", "list_move(b, NULL)", "list_del(a)"]) == "✓✗!·"
+  for (last, mark) in [("", Mark.unchecked), ("expect h loops at end", :holds)] {
+    expect notes(tell(read_sketch("LIST_HEAD(h)\nINIT_LIST_HEAD(h)\n{last}")))[0].mark == mark
+  }
+}
+
+test "a call's icons follow its last store" {
+  expect notes_for(["list_move_tail(head.next, &head);"])[1]
+    == Note { line: 8, mark: :holds, text: "The expectations hold." }
+  expect notes_for(["list_del(a)", "expect prev mirrors next from head"])[1].has_lost
+  mended = notes_for(["list_head d", "done->prev = d", "kfree(d)", "INIT_LIST_HEAD(&done)"])
+  expect mended.map(note => note.has_dangling) == [false, false, true, false]
 }

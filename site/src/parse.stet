@@ -1,6 +1,7 @@
 // Reads the code on one line of a sketch. It accepts the kernel's own spellings wherever they mean
 // the same.
 import scan { Scanner }
+import ./calls { Call, Function }
 import ./members { Members, Selector }
 import ./parse_expectation { parse_expectation }
 import ./pins { parse_pin }
@@ -138,13 +139,24 @@ fn parse_call(edit input: Scanner, members: Members, function: Str) -> Statement
       skip(edit input, ",")
       :update(:assign(target, parse_source(edit input, members)))
     }
-    else => fail Unreadable {
-      message: "{function}() isn't known. Write out the updates that it makes.",
-    }
+    else => :call(parse_list_call(edit input, members, function))
   }
 
   skip(edit input, ")")
   statement
+}
+
+fn parse_list_call(edit input: Scanner, members: Members, name: Str) -> Call {
+  function = Function.all.first_where(it => it.spelling == name)
+    else fail Unreadable { message: "{name}() isn't known. Write out the updates that it makes." }
+
+  arguments = parse_list(edit input, rest => parse_expression(edit rest, members))
+  if arguments.size != function.arity() {
+    wanted = function.arity().with_noun("argument", "arguments")
+    fail Unreadable { message: "Give {name} {wanted}, as in {name}({function.parameters})." }
+  }
+
+  Call(function, arguments)
 }
 
 fn parse_target(edit input: Scanner, members: Members) -> Path {

@@ -41,7 +41,9 @@ test "a mistake says what was expected" {
   expect problem("a->next = b c") == "Expected the end of the line, but found “c”."
   expect problem("NULL = a") == "Expected a declaration or an update, but found “NULL = a”."
   expect problem(`struct node { int key }`) == "Expected a comma or a closing }, but found “key }”."
-  expect problem("list_add(a, b)") == "list_add() isn't known. Write out the updates that it makes."
+  expect problem("list_del(a, b)") == "Give list_del 1 argument, as in list_del(e)."
+  expect problem("list_swap(a, b)")
+    == "list_swap() isn't known. Write out the updates that it makes."
   expect problem("a = kmalloc(sizeof(*a))")
     == "Give kmalloc just a struct's name, as in kmalloc(node)."
 }

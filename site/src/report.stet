@@ -64,7 +64,7 @@ fn damage(snapshot: Snapshot) -> List<Finding> {
 // A mistake comes before any verdict, since its line was left out. The one at `cursor` comes first.
 pub fn summarize(story: Story, cursor: Int = 0) -> Summary {
   spec is_all_well = story.sketch.mistakes.is_empty()
-    and story.snapshots.size == story.sketch.steps.size + 1
+    and story.last().is_last_of(story.sketch)
     and (every snapshot in story.snapshots { not snapshot.is_troubled() })
     and not story.sketch.checks.is_empty()
 

@@ -1,6 +1,9 @@
 // Checks the names that a line uses, so that a typo shows as a mistake and not as a crash.
+import ./calls { Call }
 import ./memory { Memory }
-import ./syntax { Expression, Path, Rule, Source, Struct, Unreadable, Update }
+import ./syntax {
+  Expression, Operation, Path, Rule, Source, Struct, Unreadable, Update, link_fields,
+}
 
 // This counts records and named pointers, with those that the steps make.
 pub const most_boxes = 40
@@ -16,8 +19,20 @@ pub fn Scope.new(structs: [Struct], start: Memory) -> Scope {
   }
 }
 
-// Checks an update, and takes note of what it adds.
-pub fn Scope.admit(edit self, update: Update) fails Unreadable {
+// Checks an operation, and takes note of what it adds.
+pub fn Scope.admit(edit self, operation: Operation) fails Unreadable {
+  match operation {
+    :update(update) => @admit_update(update)
+    :call(call) => @check_call(call)
+  }
+}
+
+fn Scope.check_call(self, call: Call) fails Unreadable {
+  for argument in call.arguments { @check_expression(argument) }
+  for field in link_fields { @check_field(field) }
+}
+
+fn Scope.admit_update(edit self, update: Update) fails Unreadable {
   match update {
     :free(expression) => @check_expression(expression)
     :assign(target, source) => {

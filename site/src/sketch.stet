@@ -7,7 +7,7 @@ import ./members { Members }
 import ./memory { Memory }
 import ./parse { parse_line }
 import ./scope { Scope }
-import ./syntax { Expectation, Statement, Struct, Unreadable, Update }
+import ./syntax { Expectation, Operation, Statement, Struct, Unreadable }
 import ./words { is_conditional }
 
 // The page redraws every step at each keystroke, so these are limited.
@@ -17,7 +17,10 @@ pub const most_lines = 500
 
 // Lines are numbered from 1. A gap ends a paragraph.
 pub data Line { number: Int, code: Text, comment: Text, statement: Statement, is_gap: Bool }
-pub data Step { line: Int, code: Text, comment: Text, update: Update }
+
+// A line that runs. A call is one of these, though each of its stores is a step of the story.
+pub data Step { line: Int, code: Text, comment: Text, operation: Operation }
+
 pub data Check { line: Int, text: Text, expectation: Expectation }
 pub data Mistake { line: Int, message: Text }
 
@@ -45,7 +48,7 @@ spec fn is_taken_in(sketch: Sketch, line: Int, statement: Statement) -> Bool {
     :struct(_) | :records(_) | :list_head(_) | :ring(_) | :roots(_) =>
       is_declared(sketch.structs, sketch.start, statement)
     :pins(pins) => every pin in pins { sketch.pins.has(pin.name) }
-    :update(update) => has_step(sketch.steps, line, update)
+    :update(_) | :call(_) => has_step(sketch.steps, line, statement)
     :expectation(expectation) => has_check(sketch.checks, line, expectation)
   }
 }
@@ -54,8 +57,15 @@ spec fn has_line(lines: [Line], number: Int, statement: Statement) -> Bool {
   any line in lines { line.number == number and line.statement == statement }
 }
 
-spec fn has_step(steps: [Step], line: Int, update: Update) -> Bool {
-  any step in steps { step.line == line and step.update == update }
+spec fn statement_of(step: Step) -> Statement {
+  match step.operation {
+    :update(update) => :update(update)
+    :call(call) => :call(call)
+  }
+}
+
+spec fn has_step(steps: [Step], line: Int, statement: Statement) -> Bool {
+  any step in steps { step.line == line and statement_of(step) == statement }
 }
 
 spec fn is_in_order(steps: [Step]) -> Bool {
@@ -89,7 +99,7 @@ pub fn read_sketch(text: Str) -> Sketch {
   }
 
   // Nothing inside a comment is run or judged.
-  claim every step in result.steps { says(text, members, step.line, :update(step.update)) }
+  claim every step in result.steps { says(text, members, step.line, statement_of(step)) }
   claim every check in result.checks {
     says(text, members, check.line, :expectation(check.expectation))
   }
@@ -250,10 +260,10 @@ fn find_pins(lines: [Line]) -> Map<Text, Point> {
 fn Sketch.add_steps(edit self, lines: [Line], edit scope: Scope) {
   proved require @steps.is_empty() and is_numbered_upward(lines)
   claim is_in_order(@steps)
-  claim every step in @steps { has_line(lines, step.line, :update(step.update)) }
+  claim every step in @steps { has_line(lines, step.line, statement_of(step)) }
   claim every line in lines {
-    if line.statement is :update(update) {
-      is_mistaken(@mistakes, line.number) or has_step(@steps, line.number, update)
+    if line.statement is :update(_) | :call(_) {
+      is_mistaken(@mistakes, line.number) or has_step(@steps, line.number, line.statement)
     }
   }
 
@@ -281,14 +291,22 @@ fn Sketch.add_checks(edit self, lines: [Line], scope: Scope) {
 }
 
 fn Sketch.add_step(edit self, line: Line, edit scope: Scope) {
-  :update(update) = line.statement else return
-  if @steps.size == most_steps {
-    fail Unreadable { message: "A sketch can have up to {most_steps} steps." }
+  operation = line.statement.operation() else return
+  room = most_steps - count_steps(@steps)
+  if operation.step_count() > room {
+    var message = "A sketch can have up to {most_steps} steps."
+    if room > 0 {
+      message.add(" This call counts as {operation.step_count()}, and there's room for {room}.")
+    }
+
+    fail Unreadable { message }
   }
 
-  scope.admit(update)
-  @steps.push(Step { line: line.number, code: line.code, comment: line.comment, update })
+  scope.admit(operation)
+  @steps.push(Step { line: line.number, code: line.code, comment: line.comment, operation })
 }
+
+pub fn count_steps(steps: [Step]) -> Int { steps.sum(step => step.operation.step_count()) }
 
 fn Sketch.add_check(edit self, line: Line, scope: Scope) {
   :expectation(expectation) = line.statement else return

@@ -1,5 +1,5 @@
 import ./comment_model { Remark, part_by_hand, remarked }
-import ./helpers { Scrap, dump }
+import ./helpers { Scrap, dump, lists_with }
 
 // Reads `lines` after three that declare the records a and b, and the pointer p.
 fn mistakes_in(lines: [Str]) -> List<Text> {
@@ -72,8 +72,8 @@ test "a sketch reads as it would with its comments rubbed out" (
   (sketch, wanted) = (read_sketch(text), read_sketch(bare.join("\n")))
   expect sketch.mistakes.map(mistake => mistake.line)
     == wanted.mistakes.map(mistake => mistake.line)
-  expect sketch.steps.map(step => (step.line, step.update))
-    == wanted.steps.map(step => (step.line, step.update))
+  expect sketch.steps.map(step => (step.line, step.operation))
+    == wanted.steps.map(step => (step.line, step.operation))
   expect (sketch.structs, sketch.start, sketch.pins, sketch.checks)
     == (wanted.structs, wanted.start, wanted.pins, wanted.checks)
 }
@@ -131,4 +131,34 @@ test "a conditional is no comment, so it isn't a title, and a /* after it opens 
   expect read_sketch("#if 0").title == ""
   sketch = read_sketch("root p = NULL\n#else /* It was\np = POISON\n*/ p = ?")
   expect sketch.steps.map(step => step.line) == [4] and sketch.mistakes.map(it => it.line) == [2]
+}
+
+test "a call or a declaration with a mistake makes no step, and leaves the rings as they were" {
+  for (line, message) in [
+    ("list_add(&a->link);", "Give list_add 2 arguments, as in list_add(e, h)."),
+    ("list_del(&a->next);", "&a->next is a pointer to a pointer, which can't be drawn."),
+    ("list_move(a, &done.prev);", "&done->prev is a pointer to a pointer, which can't be drawn."),
+    ("hlist_del(&a->link);", "hlist_del() isn't known. Write out the updates that it makes."),
+    ("ring(done, a)", "a is in a ring already."),
+    (
+      `struct two { struct list_head x; struct list_head y; };`,
+      "A struct can have only one struct list_head with no star.",
+    ),
+  ] {
+    sketch = read_sketch(lists_with([line]))
+    expect sketch.mistakes == [Mistake { line: 8, message }] and sketch.steps.is_empty()
+    expect sketch.start == read_sketch(lists_with([])).start
+  }
+
+  expect mistakes_in(["list_del(a)"]) == ["4: No struct has a field called prev."]
+}
+
+test "a call counts as all its stores, even a splice of an empty list" {
+  splices = List.filled(13, "list_splice_init(&done, &head);"[..])
+  sketch =
+    read_sketch(lists_with(splices + ["list_del_rcu(a)", "INIT_LIST_HEAD(a)", "a->next = b"]))
+  expect sketch.mistakes.map(mistake => "{mistake.line}: {mistake.message}") == [
+    "21: A sketch can have up to 80 steps. This call counts as 3, and there's room for 2.",
+    "23: A sketch can have up to 80 steps.",
+  ]
 }

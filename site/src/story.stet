@@ -4,11 +4,16 @@ import ./machine { Change, apply }
 import ./meaning { is_crash, is_done, is_met, is_otherwise_unchanged, is_waiting }
 import ./memory { Memory, Slot }
 import ./sketch { Check, Sketch, Step }
+import ./stores { Outcome, Portion, run_call }
+import ./syntax { Operation, Struct }
 import ./verdict { Verdict, judge }
 
 // The first snapshot has no step. There's a verdict for each of the sketch's checks.
 pub type Snapshot {
   pub readonly step: Step?,
+  // How many of the sketch's steps have begun. All the stores of a call have the same number.
+  pub readonly begun: Int,
+  pub readonly portion: Portion,
   pub readonly change: Change,
   pub readonly crash: Text?,
   pub readonly memory: Memory,
@@ -22,30 +27,62 @@ pub type Snapshot {
   claim every slot: Slot { @dangling.has(slot) == is_dangling(@memory, slot) }
 
 pub type Story { pub readonly sketch: Sketch, pub readonly snapshots: List<Snapshot> }
-  claim 0 < @snapshots.size <= @sketch.steps.size + 1
-  claim @snapshots[0].step is none
-    and @snapshots[0].crash is none
-    and @snapshots[0].memory == @sketch.start
+  claim @snapshots.size > 0 and is_start(@snapshots[0], @sketch)
   // Each step is carried out in turn, and nothing but a crash stops them.
-  claim every i in 1..@snapshots.size {
-    follows(@snapshots[i - 1], @sketch.steps[i - 1], @snapshots[i])
-  }
-  claim @snapshots.size == @sketch.steps.size + 1
+  claim every i in 1..@snapshots.size { follows(@snapshots, i, @sketch.steps) }
+  claim @snapshots[@snapshots.size - 1].is_last_of(@sketch)
     or @snapshots[@snapshots.size - 1].crash is not none
-  claim every i, snapshot in @snapshots {
-    is_judged(snapshot, @sketch.checks, i == @sketch.steps.size)
+  claim every snapshot in @snapshots {
+    is_judged(snapshot, @sketch.checks, snapshot.is_last_of(@sketch))
   }
 
-spec fn follows(before: Snapshot, step: Step, after: Snapshot) -> Bool {
-  before.crash is none
+spec fn is_start(snapshot: Snapshot, sketch: Sketch) -> Bool {
+  snapshot.step is none
+    and snapshot.begun == 0
+    and snapshot.portion == :whole
+    and snapshot.crash is none
+    and snapshot.memory == sketch.start
+}
+
+pub spec fn Snapshot.is_last_of(self, sketch: Sketch) -> Bool {
+  @begun == sketch.steps.size and @portion.stores_left() == 0
+}
+
+// A snapshot is of the next store of a call that's under way, or else it begins the next line.
+spec fn follows(snapshots: [Snapshot], index: Int, steps: [Step]) -> Bool {
+  (before, after) = (snapshots[index - 1], snapshots[index])
+  number = after.portion.number()
+  is_next = if before.portion.stores_left() == 0 {
+    after.begun == before.begun + 1 and number == 1
+  } else {
+    after.begun == before.begun and number == before.portion.number() + 1
+  }
+
+  is_next
+    and before.crash is none
+    and 1 <= number <= index
+    and steps.get(after.begun - 1) is some(step)
     and after.step == some(step)
-    and if is_crash(before.memory, step.update) {
-      after.crash is not none and after.memory == before.memory
-    } else {
-      after.crash is none
-        and is_done(before.memory, step.update, after.memory, after.change)
-        and is_otherwise_unchanged(before.memory, after.memory, after.change)
-    }
+    and is_carried_out(snapshots[index - number].memory, step.operation, after.outcome())
+}
+
+spec fn Snapshot.outcome(self) -> Outcome {
+  Outcome { portion: @portion, change: @change, crash: @crash, memory: @memory }
+}
+
+// `start` is the memory before the line. What a call's outcomes are is claimed by `run_call`.
+spec fn is_carried_out(start: Memory, operation: Operation, after: Outcome) -> Bool {
+  match operation {
+    :update(update) => after.portion == :whole
+      and if is_crash(start, update) {
+        after.crash is not none and after.memory == start
+      } else {
+        after.crash is none
+          and is_done(start, update, after.memory, after.change)
+          and is_otherwise_unchanged(start, after.memory, after.change)
+      }
+    :call(call) => run_call(start, call).get(after.portion.number() - 1) == some(after)
+  }
 }
 
 // Each expectation that applies is said to hold if it's true, and to be broken if it isn't.
@@ -77,29 +114,35 @@ pub fn tell(take sketch: Sketch) -> Story {
   claim terminates
   claim identical(result.sketch, old sketch)
 
-  var memory = copy sketch.start
-  var snapshots: List<Snapshot> = [observe(sketch, 0, memory, :nothing, none)]
+  var snapshots: List<Snapshot> = [observe(sketch, 0, Outcome { memory: sketch.start })]
   for index, step in sketch.steps {
-    invariant snapshots.size == index + 1
-      and identical(snapshots[index].memory, memory)
-      and snapshots[index].crash is none
-
-    change = apply(edit memory, sketch.structs, step.update) catch e {
-      snapshots.push(observe(sketch, index + 1, memory, :nothing, e.message))
-      break
-    }
-
-    snapshots.push(observe(sketch, index + 1, memory, change, none))
+    outcomes = carry_out(snapshots[snapshots.size - 1].memory, sketch.structs, step.operation)
+    for outcome in take outcomes { snapshots.push(observe(sketch, index + 1, outcome)) }
+    if snapshots[snapshots.size - 1].crash is not none { break }
   }
 
   Story { sketch, snapshots }
 }
 
-// Steps are numbered from 1, and the start is 0.
-fn observe(sketch: Sketch, number: Int, memory: Memory, change: Change, crash: Text?) -> Snapshot {
-  claim is_judged(result, sketch.checks, number == sketch.steps.size)
+fn carry_out(start: Memory, structs: [Struct], operation: Operation) -> List<Outcome> {
+  match operation {
+    :call(call) => run_call(start, call)
+    :update(update) => {
+      var memory = copy start
+      change = apply(edit memory, structs, update) catch e {
+        return [Outcome { crash: e.message, memory }]
+      }
 
-  is_end = crash is none and number == sketch.steps.size
+      [Outcome { change, memory }]
+    }
+  }
+}
+
+fn observe(sketch: Sketch, begun: Int, take outcome: Outcome) -> Snapshot {
+  claim is_judged(result, sketch.checks, result.is_last_of(sketch))
+
+  Outcome { portion, change, crash, memory } = take outcome
+  is_end = crash is none and portion.stores_left() == 0 and begun == sketch.steps.size
   verdicts = sketch.checks.map(check => {
     if check.expectation.is_final and not is_end {
       Verdict.idle
@@ -109,7 +152,9 @@ fn observe(sketch: Sketch, number: Int, memory: Memory, change: Change, crash: T
   })
 
   Snapshot {
-    step: sketch.steps.get(number - 1),
+    step: sketch.steps.get(begun - 1),
+    begun,
+    portion,
     change,
     crash,
     memory,
@@ -143,8 +188,10 @@ pub fn Snapshot.is_sound(self) -> Bool { @mark() is :holds | :unchecked }
 // The snapshot that's current once every line up to and including `line` has run.
 pub fn Story.index_at(self, line: Int) -> Int {
   claim 0 <= result < @snapshots.size
-  claim result == 0 or @sketch.steps[result - 1].line <= line
-  claim every later in result + 1..@snapshots.size { @sketch.steps[later - 1].line > line }
+  claim result == 0 or (@snapshots[result].step is some(step) and step.line <= line)
+  claim every later in result + 1..@snapshots.size {
+    @snapshots[later].step is some(step) and step.line > line
+  }
 
   @snapshots.find_last_where(snapshot => snapshot.step is some(step) and step.line <= line) else 0
 }

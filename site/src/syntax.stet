@@ -1,4 +1,5 @@
 // What one line of a sketch can say.
+import ./calls { Call }
 import ./grid { Point }
 import ./memory { Value }
 
@@ -11,6 +12,9 @@ pub type Expression = constant(Value) | path(Path)
 pub type Source = value(Expression) | allocation(struct_name: Text, is_zeroed: Bool)
 
 pub type Update = assign(Path, Source) | declare(name: Text, Source) | free(Expression)
+
+// What a line does when it's run.
+pub type Operation = update(Update) | call(Call)
 
 pub const link_fields: List<Text> = ["next", "prev"]
 
@@ -50,6 +54,7 @@ pub type Statement =
   | roots(List<Root>)
   | pins(List<Pin>)
   | update(Update)
+  | call(Call)
   | expectation(Expectation)
 
 // Why a line can't be used.
@@ -71,6 +76,19 @@ pub fn Statement.makes(self, struct_name: Str) -> Bool {
   }
 
   @new_records().any(record => record.struct_name == struct_name)
+}
+
+pub fn Statement.operation(self) -> Operation? {
+  match self {
+    :update(update) => :update(update)
+    :call(call) => :call(call)
+    else => none
+  }
+}
+
+// A call counts as all of its stores, whether or not it makes them.
+pub fn Operation.step_count(self) -> Int {
+  if self is :call(call) { call.stores.size } else { 1 }
 }
 
 pub fn Path.text(self) -> Text { ([@name] + @fields).join("->") }

@@ -14,7 +14,11 @@ fn after(updates: [Str], rule: Str) -> Text {
   sketch = read_sketch("{ring}\nexpect {rule}\n{updates.join("\n")}")
   expect sketch.mistakes.is_empty()
   var memory = sketch.start
-  for step in sketch.steps { _ = apply(edit memory, sketch.structs, step.update) }
+  for step in sketch.steps {
+    :update(update) = step.operation else panic("these are plain updates")
+    _ = apply(edit memory, sketch.structs, update)
+  }
+
   match judge(memory, sketch.checks[0].expectation.rule) {
     :holds => "holds"
     :idle => "idle"
