@@ -53,12 +53,23 @@ test "no text makes it panic" (line: SourceLine) { _ = problem(split_comment(lin
 test "an expectation follows next, unless it names a field" {
   head = Path { name: "head" }
   expect parse_line("expect head loops")
-    == :expectation(Expectation { rule: :loops(head, "next"), is_final: false })
+    == :expectation(Expectation { rule: :loops(head, "next"), timing: :every_step })
   expect parse_line("expect head visits a, b by prev at end")
-    == :expectation(Expectation { rule: :visits(head, "prev", ["a", "b"]), is_final: true })
+    == :expectation(Expectation { rule: :visits(head, "prev", ["a", "b"]), timing: :at_end })
   expect parse_line("expect prev mirrors next from head")
-    == :expectation(Expectation { rule: :mirrors(head, "next", "prev"), is_final: false })
+    == :expectation(Expectation { rule: :mirrors(head, "next", "prev"), timing: :every_step })
 }
 
 expect parse_line("expect head reaches &head by next") == parse_line("expect head loops")
 expect problem("expect nothing") == "Expected “lost” or “dangling”, but the line ends."
+
+test "an expectation may end with “between lines” in place of “at end”" {
+  expect parse_line("expect between loops between lines;") == :expectation(Expectation {
+    rule: :loops(Path { name: "between" }, "next"),
+    timing: :between_lines,
+  })
+
+  expect problem("expect a loops between") == "Expected “lines”, but the line ends."
+  expect problem("expect a loops between lines at end")
+    == "Expected the end of the line, but found “at end”."
+}

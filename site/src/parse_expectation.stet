@@ -2,14 +2,26 @@
 import scan { Scanner }
 import ./members { Members }
 import ./parse { parse_expression, parse_listed, parse_path }
-import ./syntax { Expectation, Expression, Path, Rule, Unreadable }
+import ./syntax { Expectation, Expression, Path, Rule, Timing, Unreadable }
 import ./words { eat_keyword, parse_list, parse_name, refuse }
 
 pub fn parse_expectation(edit input: Scanner, members: Members) -> Expectation fails Unreadable {
   rule = parse_rule(edit input, members)
-  is_final = eat_keyword(edit input, "at")
-  if is_final and not eat_keyword(edit input, "end") { refuse(input, "“end”") }
-  Expectation { rule, is_final }
+  Expectation { rule, timing: parse_timing(edit input) }
+}
+
+fn parse_timing(edit input: Scanner) -> Timing {
+  if eat_keyword(edit input, "at") {
+    if not eat_keyword(edit input, "end") { refuse(input, "“end”") }
+    return :at_end
+  }
+
+  if eat_keyword(edit input, "between") {
+    if not eat_keyword(edit input, "lines") { refuse(input, "“lines”") }
+    return :between_lines
+  }
+
+  :every_step
 }
 
 fn parse_rule(edit input: Scanner, members: Members) -> Rule {

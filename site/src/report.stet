@@ -103,7 +103,7 @@ fn summarize_trouble(story: Story, index: Int) -> Summary {
 
   broken = snapshot.first_broken() else panic("trouble is a crash or a broken expectation")
   check = story.sketch.checks[broken]
-  var text = if check.expectation.is_final {
+  var text = if check.expectation.timing == :at_end {
     "“{check.text}” isn't met."
   } else if index == 0 {
     "“{check.text}” is broken from the start."

@@ -5,7 +5,7 @@ import ./meaning { is_crash, is_done, is_met, is_otherwise_unchanged, is_waiting
 import ./memory { Memory, Slot }
 import ./sketch { Check, Sketch, Step }
 import ./stores { Outcome, Portion, run_call }
-import ./syntax { Operation, Struct }
+import ./syntax { Operation, Struct, Timing }
 import ./verdict { Verdict, judge }
 
 // The first snapshot has no step. There's a verdict for each of the sketch's checks.
@@ -89,8 +89,14 @@ spec fn is_carried_out(start: Memory, operation: Operation, after: Outcome) -> B
 spec fn is_judged(snapshot: Snapshot, checks: [Check], is_last_step: Bool) -> Bool {
   snapshot.verdicts.size == checks.size and every i, check in checks {
     rule = check.expectation.rule
-    is_too_soon = check.expectation.is_final and not (is_last_step and snapshot.crash is none)
-    if is_too_soon or is_waiting(snapshot.memory, rule) {
+    applies = match check.expectation.timing {
+      :every_step => true
+      :between_lines => snapshot.crash is none
+        and not (snapshot.portion is :store(number, count, _) and number != count)
+      :at_end => snapshot.crash is none and is_last_step
+    }
+
+    if not applies or is_waiting(snapshot.memory, rule) {
       snapshot.verdicts[i] == :idle
     } else if is_met(snapshot.memory, rule) {
       snapshot.verdicts[i] == :holds
@@ -142,12 +148,12 @@ fn observe(sketch: Sketch, begun: Int, take outcome: Outcome) -> Snapshot {
   claim is_judged(result, sketch.checks, result.is_last_of(sketch))
 
   Outcome { portion, change, crash, memory } = take outcome
-  is_end = crash is none and portion.stores_left() == 0 and begun == sketch.steps.size
+  is_line_done = crash is none and portion.stores_left() == 0
   verdicts = sketch.checks.map(check => {
-    if check.expectation.is_final and not is_end {
-      Verdict.idle
-    } else {
+    if is_due(check.expectation.timing, is_line_done, begun == sketch.steps.size) {
       judge(memory, check.expectation.rule)
+    } else {
+      Verdict.idle
     }
   })
 
@@ -162,6 +168,13 @@ fn observe(sketch: Sketch, begun: Int, take outcome: Outcome) -> Snapshot {
     lost: lost_records(memory),
     dangling: dangling_pointers(memory),
   }
+}
+
+table is_due(timing: Timing, is_line_done: Bool, is_last_line: Bool) -> Bool {
+  :every_step    | _    | _    => true
+  :between_lines | true | _    => true
+  :at_end        | true | true => true
+  _              | _    | _    => false
 }
 
 pub spec fn Snapshot.is_troubled(self) -> Bool {

@@ -1,4 +1,5 @@
 import ./examples { Example }
+import ./helpers { lists_with }
 import ./sketch { read_sketch }
 
 fn marks(text: Str) -> Text {
@@ -36,4 +37,30 @@ test "nothing runs after a crash" {
 test "a line shows the latest step that's at or above it" {
   story = tell(read_sketch(pair + "a->next = b\n\nb->next = a\n// The end."))
   expect List.filled_by(9, line => story.index_at(line)) == [0, 0, 0, 0, 1, 1, 2, 2, 2]
+}
+
+const mirrored = "expect prev mirrors next from head between lines"
+
+// How the last expectation stands at the start and after each step.
+fn last_verdicts(lines: [Str]) -> Text {
+  tell(read_sketch(lists_with(lines))).snapshots
+    .map(snapshot => match snapshot.verdicts.last() {
+      some(:holds) => "✓"
+      some(:idle) => "–"
+      else => "✗"
+    })
+    .join("")
+}
+
+test "“between lines” applies at the start and after each line, and never inside a call" {
+  adding: List<Str> = ["let n = kmalloc(item)", "list_add(&n->link, &head);", mirrored]
+  expect last_verdicts(adding) == "✓✓–––✓" and marks(lists_with(adding)) == "✓✓✓✓✓✓"
+  expect last_verdicts(["a->prev = b", "a->prev = head", mirrored]) == "✓✗✓"
+  expect last_verdicts(["INIT_LIST_HEAD(a)", "INIT_LIST_HEAD(head)", mirrored]) == "✓–✗–✓"
+  expect last_verdicts(["list_splice(done, head)", "list_del_rcu(a)", mirrored]) == "✓✓––✓"
+}
+
+test "“between lines” doesn't apply after a line that crashes, even at its last store" {
+  expect last_verdicts(["kfree(POISON)", mirrored]) == "✓–"
+  expect last_verdicts(["done->prev = NULL", "list_add_tail(done, done)", mirrored]) == "✓✓––––"
 }

@@ -42,8 +42,10 @@ pub type Rule =
   | nothing_lost
   | nothing_dangling
 
-// A final expectation only has to hold after the last step.
-pub data Expectation { rule: Rule, is_final: Bool }
+// When an expectation has to hold.
+pub type Timing = every_step | between_lines | at_end
+
+pub data Expectation { rule: Rule, timing: Timing }
 
 pub type Statement =
   | blank

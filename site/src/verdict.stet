@@ -9,7 +9,7 @@ import ./memory { Memory, Slot, Value }
 import ./syntax { Expression, Path, Rule }
 import ./walk { Hops, Walk, after_hops, comes_back, reaches, walk, walk_sees_everything }
 
-// An expectation is idle until the end if it's final, and until each name in it is declared.
+// An expectation is idle where its timing leaves it out, and until each name in it is declared.
 pub type Verdict = holds | idle | broken(reason: Text)
 
 pub fn judge(memory: Memory, rule: Rule) -> Verdict {
