@@ -1,7 +1,7 @@
 import random
 import ./comment_model { comments_by_hand, part_by_hand }
 import ./examples { Example }
-import ./helpers { Move, ring_with, sketch_of }
+import ./helpers { Move, lists_with, ring_with, sketch_of }
 import ./sketch { read_sketch }
 
 fn advice_for(text: Str) -> Advice? { advise(tell(read_sketch(text)), text) }
@@ -115,4 +115,42 @@ test "taking the advice moves no code into a comment, and none out of one" {
       expect changed.lines()[advice.new_line(text) - 1] == text.lines()[advice.from - 1]
     }
   }
+}
+
+test "the advice moves a call whole" {
+  text = lists_with(["kfree(b);", "list_del(&b->link);"])
+  expect tell(read_sketch(text)).snapshots.map(it => it.mark()) == [:holds, :broken, :crashed]
+  advice = advice_for(text) else panic("swapping the lines mends it")
+  expect advice.apply_to(text) == lists_with(["list_del(&b->link);", "kfree(b);"])
+  after = tell(read_sketch(advice.apply_to(text)))
+  expect after.snapshots.size == 1 + 5 and after.first_trouble() is none
+}
+
+test "a call counts as one of the six steps of a move" {
+  for (between, advice) in [(5, some(Advice { from: 13, to: 19 })), (6, none)] {
+    filler = List.filled(between, "INIT_LIST_HEAD(&done);"[..])
+    expect advice_for(lists_with(filler + ["kfree(b);"] + filler + ["list_del(b);"])) == advice
+  }
+}
+
+test "a move has to mend every store, unless nobody looks inside a call" {
+  text = lists_with(["kfree(b);", "list_del(&b->link);", "expect prev mirrors next from head"])
+  expect advice_for(text) is none
+  expect advice_for("{text} between lines") == Advice { from: 8, to: 9 }
+}
+
+test "a move may mend a call that broke an expectation between lines" {
+  lines: List<Str> = [
+    "INIT_LIST_HEAD(b);",
+    "list_del_init(b);",
+    "kfree(b);",
+    "expect head loops between lines",
+  ]
+  expect advice_for(lists_with(lines + ["a->next->next = head"])) == Advice { from: 8, to: 9 }
+}
+
+test "the advice isn't to put an empty splice above the pointer that it names" {
+  sketch = read_sketch(lists_with(["let to = head", "list_splice(done, to)"]))
+  expect ends_alike(sketch, tell(sketch))
+  expect not ends_alike(Sketch { ..sketch, steps: moved(sketch.steps, 1, 0) }, tell(sketch))
 }
