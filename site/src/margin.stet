@@ -1,6 +1,7 @@
 // The marks that go beside the lines of a sketch.
-import ./report { findings }
-import ./story { Mark, Story }
+import ./report { at_store, damage, describe_portion, findings }
+import ./sketch { Sketch }
+import ./story { Mark, Snapshot, Story }
 
 pub data Note {
   key line: Int,
@@ -69,22 +70,33 @@ fn step_note(story: Story, step: Int) -> Note {
   last = story.snapshots.find_last_where(it => it.step?.line == line)
     else return Note { line, mark: :not_run, text: "It isn't run, because of the crash above." }
 
-  worst = worst_step(story, line) else last
-  snapshot = story.snapshots[worst]
-  var sentences = findings(story.sketch, snapshot).map(finding => finding.text)
-  match snapshot.mark() {
+  worst = story.snapshots[worst_step(story, line) else last]
+  end = story.snapshots[last]
+  Note {
+    line,
+    mark: worst.mark(),
+    text: describe_line(story.sketch, worst, end),
+    has_lost: not end.lost.is_empty(),
+    has_dangling: not end.dangling.is_empty(),
+  }
+}
+
+fn describe_line(sketch: Sketch, worst: Snapshot, end: Snapshot) -> Text {
+  var sentences = findings(sketch, worst).map(finding => finding.text)
+  match worst.mark() {
     :holds => sentences.insert(0, "The expectations hold.")
     :unchecked => sentences.insert(0, "No expectation applies here.")
+    _ if worst.portion is :store(_, _, _) =>
+      sentences.insert(0, "Store {describe_portion(worst.portion)}.")
     else => {}
   }
 
-  Note {
-    line,
-    mark: snapshot.mark(),
-    text: sentences.join(" "),
-    has_lost: not story.snapshots[last].lost.is_empty(),
-    has_dangling: not story.snapshots[last].dangling.is_empty(),
+  // This explains the icons.
+  if worst.portion.number() < end.portion.number() and not damage(end).is_empty() {
+    sentences.push("After the call: {damage(end).map(finding => finding.text).join(" ")}")
   }
+
+  sentences.join(" ")
 }
 
 // A crash, or else the line's first break, or else the last step at which anything holds.
@@ -101,7 +113,12 @@ fn check_note(story: Story, check: Int) -> Note {
   line = story.sketch.checks[check].line
   verdicts = story.snapshots.map(snapshot => snapshot.verdicts[check])
   if verdicts.find_where(verdict => verdict is :broken(_)) is some(index) {
-    when = if index == 0 { "at the start" } else { "after line {story.line_of(index)}" }
+    when = match story.snapshots[index].portion {
+      _ if index == 0 => "at the start"
+      :store(_, _, _) => "by line {story.line_of(index)}{at_store(story.snapshots[index])}"
+      else => "after line {story.line_of(index)}"
+    }
+
     return Note { line, mark: :broken, text: "It's first broken {when}." }
   }
 

@@ -69,3 +69,13 @@ test "a call's icons follow its last store" {
   mended = notes_for(["list_head d", "done->prev = d", "kfree(d)", "INIT_LIST_HEAD(&done)"])
   expect mended.map(note => note.has_dangling) == [false, false, true, false]
 }
+
+test "the margin names the store at fault, and says what the call leaves lost" {
+  found = notes_for(["list_del(&a->link);", "expect prev mirrors next from head"])
+  expect found[1].text
+    == "Store 1 of 4: b->prev = head. “prev mirrors next from head” is broken. "
+      + "a->next is b, but b->prev is head. After the call: No root reaches a."
+  expect found[2].text == "It's first broken by line 8 at store 1 of 4 (b->prev = head)."
+  crashed = notes_for(["list_add(NULL, &head)", "expect a->prev == head"])
+  expect crashed[1].text.starts_with("Store 2 of 4: NULL->next = a. Crash.")
+}

@@ -1,5 +1,6 @@
 // Puts into words what a step did, what's wrong after it, and how the whole story went.
 import ./sketch { Sketch }
+import ./stores { Portion }
 import ./story { Mark, Snapshot, Story }
 import ./verdict { tell_dangling, tell_lost }
 
@@ -10,8 +11,27 @@ pub data Finding { trouble: Trouble, text: Text }
 // `line` is where to look first.
 pub data Summary { mark: Mark, text: Text, line: Int? = none }
 
+// What goes under a call, to tell one of its steps from another. It's empty for any other line.
+pub fn describe_portion(portion: Portion) -> Text {
+  match portion {
+    :whole => ""
+    :store(number, count, code) => "{number} of {count}: {code}"
+    :empty_splice(list) => "{list} is empty, so nothing is spliced."
+  }
+}
+
+// The words that narrow a sentence about a line down to one of its stores.
+pub fn at_store(snapshot: Snapshot) -> Text {
+  :store(number, count, code) = snapshot.portion else return ""
+  " at store {number} of {count} ({code})"
+}
+
 pub fn describe_change(snapshot: Snapshot) -> Text {
   if snapshot.step is none { return "Nothing has changed yet." }
+  if snapshot.crash is not none and snapshot.portion.number() > 1 {
+    return "It stops before this store. The earlier ones stay."
+  }
+
   if snapshot.crash is not none { return "It stops before it can change anything." }
   memory = snapshot.memory
   match snapshot.change {
@@ -48,7 +68,7 @@ pub fn findings(sketch: Sketch, snapshot: Snapshot) -> List<Finding> {
     + damage(snapshot).filter(finding => not found.any(said => said.text.ends_with(finding.text)))
 }
 
-fn damage(snapshot: Snapshot) -> List<Finding> {
+pub fn damage(snapshot: Snapshot) -> List<Finding> {
   var found = List<Finding>()
   if tell_lost(snapshot.memory, snapshot.lost) is some(text) {
     found.push(Finding { trouble: :lost, text })
@@ -98,7 +118,11 @@ fn summarize_trouble(story: Story, index: Int) -> Summary {
   snapshot = story.snapshots[index]
   line = story.line_of(index)
   if snapshot.crash is some(message) {
-    return Summary { mark: :crashed, text: "Line {line} crashes. {message}", line }
+    return Summary {
+      mark: :crashed,
+      text: "Line {line} crashes{at_store(snapshot)}. {message}",
+      line,
+    }
   }
 
   broken = snapshot.first_broken() else panic("trouble is a crash or a broken expectation")
@@ -108,16 +132,16 @@ fn summarize_trouble(story: Story, index: Int) -> Summary {
   } else if index == 0 {
     "“{check.text}” is broken from the start."
   } else {
-    "Line {line} breaks “{check.text}”."
+    "Line {line} breaks “{check.text}”{at_store(snapshot)}."
   }
 
-  if story.snapshots[index..].first_where(later => later.verdicts[broken] == :holds)?.step
-      is some(step) {
-    text.add(" Line {step.line} mends it.")
+  if story.snapshots[index..].first_where(later => later.verdicts[broken] == :holds) is some(mended)
+      and mended.step is some(step) {
+    text.add(" Line {step.line} mends it{at_store(mended)}.")
   }
 
   if story.last().crash is not none {
-    text.add(" Line {story.line_of(story.snapshots.size - 1)} crashes.")
+    text.add(" Line {story.line_of(story.snapshots.size - 1)} crashes{at_store(story.last())}.")
   }
 
   Summary { mark: :broken, text, line }

@@ -1,4 +1,5 @@
 import ./examples { Example }
+import ./helpers { lists_with }
 import ./sketch { read_sketch }
 import ./story { tell }
 
@@ -53,4 +54,19 @@ test "damage that an expectation has reported isn't repeated" {
     "“nothing lost” is broken. No root reaches c or d.",
     "a->next and victim point to freed memory.",
   ]
+}
+
+test "the summary names the store that breaks, mends or crashes" {
+  expect summary(lists_with(["list_splice_init(&head, &done);", "list_add(NULL, &done);"]))
+    == "Line 8 breaks “head loops by next” at store 3 of 6 (c->next = done). "
+      + "Line 8 mends it at store 5 of 6 (head->next = head). "
+      + "Line 9 crashes at store 2 of 4 (NULL->next = a)."
+  expect summary(lists_with(["list_del(&a->link);", "list_del(&a->link);"]))
+    == "Line 9 crashes at store 1 of 4 (a->next->prev = POISON). a->next is POISON, so it can't be followed."
+  expect summary(lists_with(["list_splice(&done, &head);"])) == "Every expectation holds."
+}
+
+test "a crash inside a call isn't said to have changed nothing" {
+  story = tell(read_sketch(lists_with(["list_add(NULL, &done);"])))
+  expect describe_change(story.last()) == "It stops before this store. The earlier ones stay."
 }
