@@ -1,16 +1,24 @@
 // The words that go with an exported figure.
 import unicode { display_width }
-import ./report { Finding, findings }
+import ./report { Finding, describe_portion, findings }
 import ./sketch { count_steps, most_lines }
 import ./story { Mark, Story }
 
-pub data Caption { heading: Text, code: Text, comment: Text, mark: Mark, findings: List<Finding> }
+pub data Caption {
+  heading: Text,
+  code: Text,
+  portion: Text,
+  comment: Text,
+  mark: Mark,
+  findings: List<Finding>,
+}
 
 pub fn caption_of(story: Story, index: Int) -> Caption {
   snapshot = story.snapshots[index]
   Caption {
     heading: if index == 0 { "Start" } else { "Step {index}" },
     code: snapshot.step?.code else "",
+    portion: describe_portion(snapshot.portion),
     comment: snapshot.step?.comment else "",
     mark: snapshot.mark(),
     findings: findings(story.sketch, snapshot),

@@ -18,7 +18,7 @@ pub fn to_plain_text(diagram: Diagram) -> Text {
     verdict = if caption.mark == :unchecked { "" } else { " [{verdict_word(caption.mark)}]" }
     heading = if index == 0 { caption.heading } else { "{caption.heading}: {caption.code}" }
     lines.push("")
-    lines.extend(paragraphs([heading + verdict, caption.comment]))
+    lines.extend(paragraphs([heading + verdict, caption.portion, caption.comment]))
     lines.push("")
     lines.extend(draw_in_text(diagram.figure(snapshot), diagram.frame))
     if not caption.findings.is_empty() { lines.push("") }

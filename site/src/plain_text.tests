@@ -1,6 +1,6 @@
 import ./examples { Example }
 import ./grid { Point }
-import ./helpers { Move, sketch_of }
+import ./helpers { Move, lists_with, sketch_of }
 import ./memory { Slot }
 import ./model { damaging, marks_by_hand }
 import ./sketch { read_sketch }
@@ -166,4 +166,10 @@ test "an arrow keeps its head where another one leaves its target" {
   }
 
   expect to_plain_text(diagram).contains("| next      o---#>o next      |")
+}
+
+test "each store of a call has a figure, under the call and the store" {
+  text = text_of(lists_with(["let n = kmalloc(item)", "list_add(&n->link, &head);"]))
+  expect text.count("| head ") == 6
+  expect text.contains("\nStep 3: list_add(&n->link, &head); [holds]\n2 of 4: item#1->next = a\n")
 }

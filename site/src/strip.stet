@@ -86,6 +86,7 @@ fn measure(frame: Rect, captions: [Caption]) -> Panel {
 fn rows_above(caption: Caption, width: Int) -> List<Row> {
   rows_of(caption.heading, :soft_ink, width)
     + rows_of(caption.code, :ink, width, is_bold: true)
+    + rows_of(caption.portion, :ink, width)
     + rows_of(caption.comment, :soft_ink, width)
 }
 

@@ -1,6 +1,6 @@
 import ./advice { advise }
 import ./examples { Example }
-import ./helpers { Move, Scrap, jumble, sketch_of }
+import ./helpers { Move, Scrap, jumble, lists_with, sketch_of }
 import ./margin { notes }
 import ./plain_text { to_plain_text }
 import ./report { summarize }
@@ -93,4 +93,25 @@ test "a caption in wide letters stays on its own card" {
   layers = strip_of("{Example.blank.text}a->next = b // {"链😀".repeat(15)}", 3).layers
   expect layers[3].offset.x - layers[1].offset.x == 368 + 16
   expect words(layers[3])[2..] == ["{"链😀".repeat(10)}链", "😀{"链😀".repeat(4)}", "✓ holds"]
+}
+
+test "each store of a call has a card, which gives the call, its number and the store" {
+  layers =
+    strip_of(lists_with(["let n = kmalloc(item)", "list_add(&n->link, &head); // Why"]), 3).layers
+  expect layers.size == 1 + 2 * 6
+  expect words(layers[7])
+    == ["Step 3", "list_add(&n->link, &head);", "2 of 4: item#1->next = a", "Why", "✓ holds"]
+  expect layers[8].parts.any(part => part.title == "item#1->next → a, just set")
+}
+
+test "the card of an empty splice says why no arrow stands out" {
+  layers = strip_of(lists_with(["list_splice_init(&done, &head);"]), 3).layers
+  expect layers.size == 1 + 2 * 2 and words(layers[3])[2] == "done is empty, so nothing is spliced."
+  expect not layers[4].parts.any(part => part.title.contains("just set"))
+}
+
+test "the steps that a crash leaves out are counted in stores" {
+  layers =
+    strip_of(lists_with(["list_add(NULL, &done);", "list_del_rcu(a);", "kfree(a);"]), 1).layers
+  expect words(layers[0]).last() == "Left out: 6 steps after the crash."
 }
