@@ -18,9 +18,11 @@ fn caret_line() -> Int {
 }
 
 // The buttons move the cursor without touching the field, since that would raise a phone's
-// keyboard. So the field's own caret goes there when it next has the focus.
+// keyboard. So the field's own caret goes there when it next has the focus. On a call, that shows
+// its last step, as it does when the caret gets there any other way.
 pub fn catch_up() {
   if caret_line() != pad.line { put_caret(pad.line) }
+  read_caret()
 }
 
 fn put_caret(line: Int) {

@@ -6,7 +6,7 @@ import ./pad
 import ./report { summarize }
 import ./signs { Sign }
 import ./sketch { Check }
-import ./story { Mark }
+import ./story { Cursor, Mark }
 import ./verdict { Verdict, starts_at_goal }
 
 pub view Checklist() {
@@ -17,8 +17,11 @@ pub view Checklist() {
     <div class="summary summary-{@summary.mark.name}">
       <Sign mark={@summary.mark}/>
       <p role="status">{@summary.text}</p>
-      if @summary.line is some(line) and line != pad.line {
-        <button class="small" on.click={pad.go_to_line(line)}>"Show"</button>
+      if @summary.line is some(line) {
+        cursor = Cursor { line, store: @summary.store }
+        if line != pad.line or pad.diagram.story.index_of(cursor) != pad.step {
+          <button class="small" on.click={pad.go_to(cursor)}>"Show"</button>
+        }
       }
     </div>
     if @advice is some(advice) {

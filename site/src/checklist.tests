@@ -1,6 +1,6 @@
 import test_tabs { BrowserTab, css, open_tab, role }
 import ./examples { Example }
-import ./helpers { paste_sketch, ring_with, titles }
+import ./helpers { lists_with, paste_sketch, ring_with, titles }
 
 with test_tabs
 
@@ -141,4 +141,33 @@ test "just a reaches that holds with no hop, of a record, is already there" {
   tab.click("Next step")
   expect rows(tab)[wanted.size - 2..]
     == ["✓ p reaches head at end already there", "✓ late reaches head already there"]
+}
+
+test "the summary leads to the store at fault, and the sketch opens there" {
+  tab = open_tab("/")
+  lines: List<Str> = ["let n = kmalloc(item)", "list_add(&n->link, &head);"]
+  paste_sketch(tab, lists_with(lines + ["expect prev mirrors next from head"]))
+  expect tab.texts(css(".margin .sign")) == ["✓", "✓", "✗", "✗"]
+
+  // The second time, the cursor is on that line already.
+  for _ in 0..2 {
+    tab.click("Show")
+    expect tab.texts(css("hgroup .portion")) == ["1 of 4: a->prev = item#1"]
+    expect not tab.is_visible("Show")
+    tab.click("Next step")
+  }
+
+  tab.reload()
+  expect tab.texts(css("hgroup .portion")) == ["1 of 4: a->prev = item#1"]
+  paste_sketch(tab, lists_with(lines + ["expect prev mirrors next from head between lines"]))
+  expect tab.texts(css(".summary")) == ["✓ Every expectation holds."]
+}
+
+test "taking the advice moves a whole call" {
+  tab = open_tab("/")
+  paste_sketch(tab, lists_with(["kfree(b);", "list_del(&b->link);"]))
+  expect tab.texts(css(".margin .sign")) == ["✗", "✗", "!"]
+  tab.click("Move it")
+  expect tab.value("Sketch") == lists_with(["list_del(&b->link);", "kfree(b);"])
+  expect tab.is_visible("Step 5 of 5 · line 9") and tab.is_visible("Every expectation holds.")
 }

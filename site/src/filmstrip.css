@@ -21,6 +21,11 @@ button {
   background: var(--paper);
 }
 
+.has-calls button {
+  justify-content: flex-start;
+  width: 224px;
+}
+
 button:hover {
   border-color: var(--moved);
 }
@@ -50,4 +55,12 @@ button[aria-current] {
   overflow: hidden;
   text-overflow: ellipsis;
   white-space: nowrap;
+}
+
+.portion {
+  color: var(--moved);
+  font: 11px/14px var(--mono);
+  overflow-wrap: anywhere;
+  text-align: start;
+  white-space: normal;
 }

@@ -2,6 +2,7 @@
 import ./drawing { Drawing }
 import ./pad
 import ./picture { draw }
+import ./report { describe_portion }
 import ./signs { Sign }
 
 // Only the steps this near to the cursor are drawn, which keeps typing quick in a long sketch.
@@ -14,7 +15,7 @@ pub view Filmstrip() {
     Window.scroll_into_view("frame-{pad.step}")
   }
 
-  <nav aria-label="Steps">
+  <nav aria-label="Steps" class.has-calls={pad.has_calls}>
     for index in 0..=pad.step_count { <Frame index={index}/> }
   </nav>
 }
@@ -23,11 +24,12 @@ view Frame(index: Int) {
   live snapshot = pad.diagram.story.snapshots[index]
   live is_near = (index - pad.step).abs() <= reach
   live code = @snapshot.step?.code else "Start"
+  live portion = describe_portion(@snapshot.portion)
 
   <button
     id="frame-{index}"
     class="plain frame-{@snapshot.mark().name}"
-    aria-label={if index == 0 { "Start" } else { "Step {index}: {@code}" }}
+    aria-label={if index == 0 { "Start" } else { "Step {index}: {@code} {@portion}".trim() }}
     aria-current={if index == pad.step { "step" }}
     tabindex={if index == pad.step { 0 } else { -1 }}
     on.click={pad.go_to_step(index)}
@@ -38,5 +40,6 @@ view Frame(index: Int) {
       }
     </span>
     <span class="caption"><Sign mark={@snapshot.mark()}/><span>{@code}</span></span>
+    if not @portion.is_empty() { <span class="portion">{@portion}</span> }
   </button>
 }

@@ -1,5 +1,5 @@
-import test_tabs { css, open_tab }
-import ./helpers { titles }
+import test_tabs { css, open_tab, wait }
+import ./helpers { lists_with, paste_sketch, titles }
 
 with test_tabs
 
@@ -26,4 +26,56 @@ test "the arrow keys are left to the editor and to the divider" {
   tab.press_in("Sketch", "left")
   tab.press_in(css("[role=separator]"), "left")
   expect tab.texts(css(".stage h2")) == ["a->next = new"]
+}
+
+const adding: List<Str> = ["let n = kmalloc(item)", "list_add(&n->link, &head);"]
+const portion = ".stage hgroup .portion"
+
+test "the cursor on a call shows its last store, and each store has a card" {
+  tab = open_tab("/")
+  paste_sketch(tab, lists_with(adding))
+  expect tab.texts(css(".stage hgroup"))
+    == ["Step 5 of 5 · line 9 list_add(&n->link, &head); 4 of 4: head->next = item#1"]
+  expect tab.count(css("#after .part-box")) == 7 and tab.is_visible("Every expectation holds.")
+  expect tab.texts(css("#frame-3 :is(.caption, .portion)"))
+    == ["✓ list_add(&n->link, &head);", "2 of 4: item#1->next = a"]
+  tab.press_in("Before and after", "left")
+  expect tab.texts(css(portion)) == ["3 of 4: item#1->prev = head"]
+  tab.click("Step 3: list_add(&n->link, &head); 2 of 4: item#1->next = a")
+  expect titles(tab, "#after .part-moved") == ["item#1->next → a, just set"]
+  expect titles(tab, "#before .part-arrow").has("a->prev → item#1")
+  tab.focus("Sketch")
+  wait(100ms)
+  expect tab.texts(css(portion)) == ["4 of 4: head->next = item#1"]
+}
+
+test "the buttons and the keys visit every step, and no box moves on the way" {
+  set_time_limit(120s)
+  tab = open_tab("/")
+  paste_sketch(tab, lists_with([
+    "list_del_rcu(b)",
+    "kfree(b)",
+    "list_splice(&done, &head)",
+    "list_add(b, &done)",
+    "list_del(a)",
+  ]))
+
+  portions = [
+    "", "1 of 3: c->prev = a", "2 of 3: a->next = c", "3 of 3: b->prev = LIST_POISON2", "",
+    "done is empty, so nothing is spliced.", "1 of 4: done->prev = b", "2 of 4: b->next = done",
+  ]
+  boxes = tab.bounding_boxes(css("#after .handle"))
+  expect boxes.size == 5
+  for wanted in reverse portions[..portions.size - 1] {
+    tab.click("Previous step")
+    expect tab.texts(css(portion)).join("") == wanted
+    expect tab.bounding_boxes(css("#after .handle")) == boxes
+  }
+
+  for wanted in portions[1..] {
+    tab.press_in("Before and after", "right")
+    expect tab.texts(css(portion)).join("") == wanted
+  }
+
+  expect tab.is_disabled("Next step") and tab.texts(css(".margin .sign")).join("") == "✓✓✓✓!·"
 }

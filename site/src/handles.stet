@@ -76,8 +76,10 @@ fn find_target(box: FigureBox, offset: Point) -> Rect? {
 }
 
 fn pin(name: Str, corner: Point) {
-  rewrite(with_pin(pad.text, Pin { name, corner }), pad.line)
+  cursor = copy pad.cursor
+  rewrite(with_pin(pad.text, Pin { name, corner }), cursor.line)
 
   // The person is working in the figure, where the arrow keys should go on stepping.
   document.element("textarea#source").blur()
+  pad.go_to(cursor)
 }

@@ -1,6 +1,6 @@
-import test_tabs { BrowserTab, css, open_tab }
+import test_tabs { BrowserTab, css, open_tab, wait }
 import ./examples { Example }
-import ./helpers { paste_sketch, ring_with }
+import ./helpers { lists_with, paste_sketch, ring_with }
 
 with test_tabs
 
@@ -82,4 +82,16 @@ test "a box stays where it's dropped, even if the sketch ends in an open comment
   paste_sketch(tab, ring_with(["/* unfinished", "a->next = NULL"]))
   drag_a_down(tab)
   expect tab.value("Sketch") == ring_with(["place a 3 4", "/* unfinished", "a->next = NULL"])
+}
+
+test "dropping a box partway through a call stays at that store" {
+  tab = open_tab("/")
+  paste_sketch(tab, lists_with(["", "item new", "list_add(&new->link, &head);"]))
+  tab.click("Previous step")
+  pick_up_new(tab)
+  tab.point_at(css(drawing), 90.0, 180.0)
+  tab.pointer_up()
+  wait(100ms)
+  expect tab.value("Sketch").ends_with("place new 4 14\n")
+  expect tab.texts(css("hgroup .portion")) == ["3 of 4: new->prev = head"]
 }

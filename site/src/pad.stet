@@ -6,14 +6,15 @@ import ./examples { Example }
 import ./figure { Diagram }
 import ./shelf { Saved, Shelf }
 import ./sketch { read_sketch }
-import ./story { tell }
+import ./story { Cursor, tell }
 
 live shelf = storage.slot("shelf", Shelf {}, on.outside_change: follow_other_tab())
 pub live own_sketches = @shelf.value.sketches.filter(sketch => sketch.is_own_work())
 
 pub var id: Text = @shelf.value.sketches.first()?.id else page.uuid()
 pub var text: Text = @shelf.value.find(@id)?.text else Example.insert.text
-pub var line = opening_line(@text)
+pub var cursor = opening_cursor(@text)
+pub live line = @cursor.line
 
 // A browser's Undo would replay a field's old edits on whatever text it has now. So whenever the
 // text is replaced, the field is too.
@@ -21,10 +22,11 @@ var replacements = 0
 
 pub live diagram = Diagram(tell(read_sketch(@text)))
 pub live is_empty = @diagram.floor.boxes.is_empty()
+pub live has_calls = @diagram.story.sketch.steps.any(it => it.operation is :call(_))
 pub live step_count = @diagram.story.snapshots.size - 1
 
 // The number of the step that's shown, or 0 for the start.
-pub live step = @diagram.story.index_at(@line)
+pub live step = @diagram.story.index_of(@cursor)
 
 // The expectation whose reader is shown. It's known by its text, which outlasts edits to other
 // lines.
@@ -34,9 +36,9 @@ pub live traced = @diagram.story.sketch.checks.find_where(check => check.text ==
 pub fn trace(check_text: Text?) { @traced_text = check_text }
 
 // A sketch opens at the first thing that goes wrong, or else at its first step.
-fn opening_line(source: Str) -> Int {
+fn opening_cursor(source: Str) -> Cursor {
   story = tell(read_sketch(source))
-  story.line_of(story.first_trouble() else min(1, story.snapshots.size - 1))
+  story.cursor_at(story.first_trouble() else min(1, story.snapshots.size - 1))
 }
 
 pub fn open(sketch: Saved) {
@@ -44,7 +46,7 @@ pub fn open(sketch: Saved) {
   @id = opened.id
   replace_text(opened.text)
   @traced_text = none
-  go_to_line(opening_line(opened.text))
+  go_to(opening_cursor(opened.text))
 }
 
 // The sketch that was open stays on the shelf.
@@ -83,10 +85,12 @@ fn follow_other_tab() {
   if @shelf.value.find(@id) is some(saved) { replace_text(copy saved.text) }
 }
 
-pub fn go_to_line(number: Int) { @line = number }
+pub fn go_to(place: Cursor) { @cursor = place }
+
+pub fn go_to_line(number: Int) { go_to(Cursor { line: number }) }
 
 pub fn go_to_step(index: Int) {
-  if 0 <= index <= @step_count { go_to_line(@diagram.story.line_of(index)) }
+  if 0 <= index <= @step_count { go_to(@diagram.story.cursor_at(index)) }
 }
 
 // The field is here because only this file can change `text`. Of the languages that it can color,

@@ -1,15 +1,15 @@
 // Puts into words what a step did, what's wrong after it, and how the whole story went.
 import ./sketch { Sketch }
 import ./stores { Portion }
-import ./story { Mark, Snapshot, Story }
+import ./story { Cursor, Mark, Snapshot, Story }
 import ./verdict { tell_dangling, tell_lost }
 
 pub type Trouble = crash | broken | lost | dangling
 
 pub data Finding { trouble: Trouble, text: Text }
 
-// `line` is where to look first.
-pub data Summary { mark: Mark, text: Text, line: Int? = none }
+// `line` is where to look first, and `store` is which of its steps.
+pub data Summary { mark: Mark, text: Text, line: Int? = none, store: Int? = none }
 
 // What goes under a call, to tell one of its steps from another. It's empty for any other line.
 pub fn describe_portion(portion: Portion) -> Text {
@@ -116,12 +116,13 @@ pub fn summarize(story: Story, cursor: Int = 0) -> Summary {
 
 fn summarize_trouble(story: Story, index: Int) -> Summary {
   snapshot = story.snapshots[index]
-  line = story.line_of(index)
+  Cursor { line, store } = story.cursor_at(index)
   if snapshot.crash is some(message) {
     return Summary {
       mark: :crashed,
       text: "Line {line} crashes{at_store(snapshot)}. {message}",
       line,
+      store,
     }
   }
 
@@ -144,5 +145,5 @@ fn summarize_trouble(story: Story, index: Int) -> Summary {
     text.add(" Line {story.line_of(story.snapshots.size - 1)} crashes{at_store(story.last())}.")
   }
 
-  Summary { mark: :broken, text, line }
+  Summary { mark: :broken, text, line, store }
 }

@@ -36,6 +36,16 @@ h2 {
   font-size: 0.8rem;
 }
 
+/* Every step keeps room for this, so that the figure doesn't jump on the way into a call. */
+.portion {
+  height: 1.3rem;
+  overflow: hidden;
+  color: var(--moved);
+  font: 600 0.9rem/1.3rem var(--mono);
+  text-overflow: ellipsis;
+  white-space: nowrap;
+}
+
 .empty {
   flex: 1;
 }

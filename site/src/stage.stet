@@ -3,7 +3,7 @@ import icons { Icon }
 import ./figures { Figures }
 import ./filmstrip { Filmstrip }
 import ./pad
-import ./report { Finding, describe_change, findings }
+import ./report { Finding, describe_change, describe_portion, findings }
 
 pub view Stage() {
   var shows_before = true
@@ -20,6 +20,9 @@ pub view Stage() {
           }
         </p>
         <h2>{@snapshot.step?.code else "Start"}</h2>
+        if pad.has_calls {
+          <p class="portion">{describe_portion(@snapshot.portion)}</p>
+        }
       </hgroup>
       <div class="segmented" role="group" aria-label="Figures to show">
         <button aria-pressed={@shows_before} on.click={@shows_before = true}>

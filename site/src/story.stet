@@ -216,6 +216,18 @@ pub fn Story.line_of(self, index: Int) -> Int {
   @snapshots[index].step?.line else ((@sketch.steps.first()?.line else 2) - 1)
 }
 
+// A place in a story that outlasts edits. With no `store`, it's the line's last step that ran.
+pub data Cursor { line: Int, store: Int? = none }
+
+pub fn Story.cursor_at(self, index: Int) -> Cursor {
+  Cursor { line: @line_of(index), store: @snapshots[index].portion.number() }
+}
+
+pub fn Story.index_of(self, cursor: Cursor) -> Int {
+  @snapshots.find_where(it => it.step?.line == cursor.line and it.portion.number() == cursor.store)
+    else @index_at(cursor.line)
+}
+
 // The first snapshot that breaks an expectation or crashes.
 pub fn Story.first_trouble(self) -> Int? {
   claim if result is some(index) { @snapshots[index].is_troubled() }
