@@ -13,6 +13,8 @@ test "the page marks the lines of each example as worked out by hand" {
     (Example.push, "✗✗ ✓✗✓"),
     (Example.reverse_list, "✓✓ ✓✓✓✓ ✓✓✓✓ ✓✓✓✓"),
     (Example.rotate, "✓✓✓ ✓✓✓✓"),
+    (Example.move, "✓✓✓✓ ✓✓"),
+    (Example.replace, "✓✗ ✓✓✗✓"),
   ] {
     paste_sketch(tab, example.text)
     expect tab.texts(css(".margin .sign")).join("") == marks.replace(" ", "")

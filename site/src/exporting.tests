@@ -2,7 +2,7 @@ import test_tabs { BrowserTab, TestColor, becomes_true, css, open_tab, wait }
 import ./examples { Example }
 import ./figure { Diagram }
 import ./grid { Point }
-import ./helpers { paste_sketch, ring_with, sketch_of }
+import ./helpers { lists_with, paste_sketch, ring_with, sketch_of }
 import ./model { damaging, marks_by_hand }
 import ./png_reader { Png, decode_png }
 import ./shapes { Color, Label, to_pixel, to_pixels }
@@ -20,6 +20,16 @@ test "the SVG has every step, with the sketch's own text escaped" {
   expect file.name == "inserting-into-a-ring-published-too-early.svg"
   expect file.text().count("<title>Step ") == 5 and file.text().count(">✗ broken<") == 2
   expect file.text().contains(">&lt;b&gt;&amp;&lt;/b&gt;<")
+}
+
+test "the SVG has a figure for each store of a call" {
+  tab = open_tab("/")
+  paste_sketch(tab, lists_with(["let n = kmalloc(item)", "list_add(&n->link, &head);"]))
+  tab.click("Export")
+  tab.click("Download SVG")
+  [file] = tab.downloads() else panic("one file")
+  expect file.text().count("<title>Start<") == 1 and file.text().count("<title>Step ") == 5
+  expect file.text().contains(">2 of 4: item#1-&gt;next = a<")
 }
 
 test "the PNG follows the arrangement, at twice its size" {

@@ -41,6 +41,14 @@ dd {
   margin: 0;
 }
 
+.word {
+  white-space: nowrap;
+}
+
+dl + p, p + p {
+  margin-top: 0.7rem;
+}
+
 li {
   display: flex;
   align-items: center;

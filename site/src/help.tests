@@ -1,4 +1,5 @@
 import test_tabs { css, open_tab }
+import ./call_model { Recipe }
 import ./sketch { read_sketch }
 
 test "the forms in the help make a sketch with no mistakes" {
@@ -18,4 +19,16 @@ test "the help says when a reader is already there, and how to make her go round
   tab.click("Syntax")
   expect tab.has_text(css("dialog"), "“already there”")
   expect tab.is_visible("expect reader->next reaches head")
+}
+
+test "the help gives the list declarations, every call and “between lines”" with test_tabs {
+  tab = open_tab("/")
+  tab.click("Syntax")
+  forms = tab.texts(css("dialog dt"))
+  calls = Recipe.all.map(recipe => "{recipe.function}(")
+  for wanted in calls + ["LIST_HEAD(h)", "ring(", "struct list_head link", "between lines"] {
+    expect forms.any(form => form.contains(wanted))
+  }
+
+  expect tab.texts(css("dialog dd")).has("N->prev=e, e->next=N, e->prev=P, P->next=e")
 }

@@ -14,6 +14,8 @@ test "each example reads cleanly, and breaks just where it means to" {
   expect marks(Example.push.text) == "✓✓✗✓"
   expect marks(Example.reverse_list.text) == "✓".repeat(13)
   expect marks(Example.rotate.text) == "✓✓✓✓✓"
+  expect marks(Example.move.text) == "✓–––––✓–––––✓"
+  expect marks(Example.replace.text) == "✓✓✓✓✓✓✓✗✓"
   expect marks("") == "–"
 }
 
