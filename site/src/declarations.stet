@@ -46,10 +46,15 @@ spec fn names_root(line: Line, name: Str) -> Bool {
     and any root in roots { root.name == name and root.target is none }
 }
 
-// Whether a record is a root exactly if some `root` line names it.
+spec fn is_list_head(lines: [Line], name: Str) -> Bool {
+  any line in lines { line.statement is :list_head(declared) and declared == name }
+}
+
+// Whether each record that a `root` line names is a root, and no other but a LIST_HEAD.
 spec fn has_just_roots(start: Memory, lines: [Line]) -> Bool {
   every cell in start.cells {
     cell.kind == :pointer
+      or (cell.kind == :root_record and is_list_head(lines, cell.name))
       or (cell.kind == :root_record) == any line in lines { names_root(line, cell.name) }
   }
 }
@@ -237,15 +242,14 @@ fn root_records(line: Line) -> List<Text> {
   roots.filter(root => root.target is none).map(root => root.name)
 }
 
-spec fn has_roots_among(start: Memory, names: [Text]) -> Bool {
-  every cell in start.cells {
-    cell.kind == :pointer or (cell.kind == :root_record) == names.has(cell.name)
-  }
-}
-
 fn add_cells(edit sketch: Sketch, line: Line, roots: [Text], edit initials: List<Initial>) {
-  proved require has_roots_among(sketch.start, roots)
-  claim has_roots_among(sketch.start, roots)
+  claim every cell in sketch.start.cells {
+    (any was in old sketch.start.cells { was.name == cell.name and was.kind == cell.kind })
+      or cell.kind == :pointer
+      or (cell.kind == :root_record and line.statement == :list_head(cell.name))
+      or (cell.kind == :root_record) == roots.has(cell.name)
+  }
+
   claim if succeeds { has_new_cells(sketch.start, line.statement) }
   claim every cell in old sketch.start.cells { has_cell(sketch.start, cell.name) }
 

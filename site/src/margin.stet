@@ -52,6 +52,13 @@ pub fn notes(story: Story) -> List<Note> {
     any note in result { is_for_check(note, story, index) }
   }
 
+  // No line gets a tick if any of its steps breaks an expectation or crashes.
+  claim every note in result {
+    if note.mark == :holds and every check in sketch.checks { check.line != note.line } {
+      every it in story.snapshots { it.step?.line != note.line or not it.is_troubled() }
+    }
+  }
+
   var found = story.sketch.mistakes.map(mistake => Note {
     line: mistake.line,
     mark: :unreadable,

@@ -1,7 +1,9 @@
 // What a line of a sketch means. None of this runs: it's what the code is proved against.
+import ./calls { Call, Operand }
 import ./damage { is_dangling, is_lost }
 import ./machine { Change }
 import ./memory { Memory, Slot, Value }
+import ./stores { Outcome }
 import ./syntax { Expression, Path, Rule, Source, Update }
 import ./walk { Hops, after_hops, hop, is_in_use }
 
@@ -120,6 +122,69 @@ pub spec fn is_crash(memory: Memory, update: Update) -> Bool {
 
 spec fn is_bad(memory: Memory, source: Source) -> Bool {
   source is :value(expression) and value_of(memory, expression) is none
+}
+
+// In each of these, `start` is the memory before a call, and `made` are its stores so far.
+spec fn memory_after(start: Memory, made: [Outcome], count: Int) -> Memory? {
+  if count == 0 { start } else { made.get(count - 1)?.memory }
+}
+
+// An argument is read before the first store, whenever it's used.
+pub spec fn operand_value(start: Memory, made: [Outcome], operand: Operand) -> Value? {
+  match operand {
+    :argument(argument) => value_of(start, argument)
+    :field(argument, name, moment) =>
+      hop(try memory_after(start, made, moment), value_of(start, argument), name)
+    :poison(_) => Value.poison
+  }
+}
+
+pub spec fn has_bad_argument(start: Memory, call: Call) -> Bool {
+  any argument in call.arguments { value_of(start, argument) is none }
+}
+
+// Whether a field that's read just before the next store can't be, whichever store it's for.
+pub spec fn has_bad_read(start: Memory, made: [Outcome], call: Call) -> Bool {
+  any store in call.stores {
+    is_bad_now(start, made, store.owner) or is_bad_now(start, made, store.value)
+  }
+}
+
+spec fn is_bad_now(start: Memory, made: [Outcome], operand: Operand) -> Bool {
+  operand is :field(_, _, moment)
+    and moment == made.size
+    and operand_value(start, made, operand) is none
+}
+
+// Whether `after` is what the call's next store leaves. It crashes after a bad read, or if it
+// follows a bad pointer. Otherwise it sets its own pointer, and no other.
+pub spec fn is_next_store(start: Memory, made: [Outcome], call: Call, after: Outcome) -> Bool {
+  store = call.stores.get(made.size) else return false
+  before = memory_after(start, made, made.size) else return false
+  (owner, value) =
+    (operand_value(start, made, store.owner), operand_value(start, made, store.value))
+  crashes = (made.is_empty() and has_bad_argument(start, call))
+    or has_bad_read(start, made, call)
+    or hop(before, owner, store.field) is none
+    or value is none
+  if crashes { return after.crash is not none and after.memory == before }
+  after.crash is none
+    and after.change is :wrote(slot, was)
+    and before.has_slot(slot)
+    and after.memory.has_slot(slot)
+    and owner == some(:to(slot.cell))
+    and before.cells[slot.cell].fields[slot.field].name == store.field
+    and was == some(before.value_at(slot))
+    and value == some(after.memory.value_at(slot))
+    and after.memory.cells.size == before.cells.size
+    and is_otherwise_unchanged(before, after.memory, after.change)
+}
+
+pub spec fn is_empty_splice(start: Memory, call: Call) -> Bool {
+  call.spliced is some(spliced)
+    and not has_bad_argument(start, call)
+    and value_of(start, spliced) is some(list)
+    and hop(start, list, "next") == some(list)
 }
 
 // Whether an expectation is true. One that follows a bad pointer to find its start or its goal

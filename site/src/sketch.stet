@@ -187,7 +187,9 @@ fn read_lines(text: Str, members: Members, edit mistakes: List<Mistake>) -> List
     invariant is_numbered_upward(lines) and every line in lines { line.number <= index }
     invariant if unclosed is some(opening) and opening < index { not mistakes.is_empty() }
     invariant every done in 0..index {
-      is_mistaken(mistakes, done + 1) or any line in lines { line.number == done + 1 }
+      is_mistaken(mistakes, done + 1) or any line in lines {
+        line.number == done + 1 and (line.statement != :blank or not has_code(sources[done]))
+      }
     }
 
     if index == most_lines {

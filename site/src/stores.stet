@@ -1,6 +1,7 @@
 // Carries out a list call, one store at a time.
 import ./calls { Call, Operand, Store }
 import ./machine { Change, Crash, evaluate, field_of }
+import ./meaning { has_bad_argument, has_bad_read, is_empty_splice, is_next_store, operand_value }
 import ./memory { Memory, Value }
 import ./syntax { Expression }
 
@@ -23,8 +24,31 @@ pub fn Portion.stores_left(self) -> Int {
   if self is :store(number, count, _) { count - number } else { 0 }
 }
 
+// Whether these are all of a line's steps, in order. Only the last may crash or finish the line,
+// and it does one or the other.
+pub spec fn is_whole_line(outcomes: [Outcome]) -> Bool {
+  outcomes.size > 0 and every i, outcome in outcomes {
+    outcome.portion.number() == i + 1
+      and (outcome.crash is not none or outcome.portion.stores_left() == 0)
+        == (i == outcomes.size - 1)
+  }
+}
+
 // There's an outcome for each store, as far as one that crashes.
 pub fn run_call(start: Memory, call: Call) -> List<Outcome> {
+  claim terminates
+  claim is_whole_line(result)
+  claim if is_empty_splice(start, call) {
+    result is [Outcome { portion: :empty_splice(_), change: :nothing, crash: none, memory }]
+      and memory == start
+  } else {
+    every i, outcome in result {
+      outcome.portion is :store(_, count, _)
+        and count == call.stores.size
+        and is_next_store(start, result[..i], call, outcome)
+    }
+  }
+
   if empty_list(start, call) is some(list) {
     return [Outcome { portion: :empty_splice(start.value_name(list)), memory: start }]
   }
@@ -40,6 +64,8 @@ pub fn run_call(start: Memory, call: Call) -> List<Outcome> {
 
 // A bad read is left for the first store to crash on.
 fn empty_list(start: Memory, call: Call) -> Value? {
+  claim (result is not none) == is_empty_splice(start, call)
+
   spliced = try call.spliced
   read_arguments(start, call) catch _ { return none }
   (list, first) = (evaluate(start, spliced), fetch(start, [], :field(spliced, "next", 0))) catch _ {
@@ -50,6 +76,11 @@ fn empty_list(start: Memory, call: Call) -> Value? {
 }
 
 fn next_outcome(start: Memory, made: [Outcome], call: Call) -> Outcome {
+  claim is_next_store(start, made, call, result)
+  claim result.portion is :store(number, count, _)
+    and number == made.size + 1
+    and count == call.stores.size
+
   store = call.stores[made.size]
   portion = Portion.store(made.size + 1, call.stores.size, code_of(start, made, store))
   make_store(start, made, call, portion) catch e {
@@ -70,11 +101,15 @@ fn make_store(start: Memory, made: [Outcome], call: Call, portion: Portion) -> O
 }
 
 fn read_arguments(start: Memory, call: Call) fails Crash {
+  claim fails == has_bad_argument(start, call)
+
   for argument in call.arguments { _ = evaluate(start, argument) }
 }
 
 // A bad read crashes the next store, even if it's a later one that needs it.
 fn read_fields_due(start: Memory, made: [Outcome], call: Call) fails Crash {
+  claim fails == has_bad_read(start, made, call)
+
   for store in call.stores {
     if is_due(store.owner, made.size) { _ = fetch(start, made, store.owner) }
     if is_due(store.value, made.size) { _ = fetch(start, made, store.value) }
@@ -85,6 +120,12 @@ fn is_due(operand: Operand, now: Int) -> Bool { operand is :field(_, _, moment) 
 
 // It reads memory as it was at the operand's own moment, so no later store changes the answer.
 fn fetch(start: Memory, made: [Outcome], operand: Operand) -> Value fails Crash {
+  claim if succeeds {
+    operand_value(start, made, operand) == some(result)
+  } else {
+    operand_value(start, made, operand) is none
+  }
+
   match operand {
     :argument(argument) => evaluate(start, argument)
     :field(argument, name, moment) => {

@@ -4,7 +4,7 @@ import ./machine { Change, apply }
 import ./meaning { is_crash, is_done, is_met, is_otherwise_unchanged, is_waiting }
 import ./memory { Memory, Slot }
 import ./sketch { Check, Sketch, Step }
-import ./stores { Outcome, Portion, run_call }
+import ./stores { Outcome, Portion, is_whole_line, run_call }
 import ./syntax { Operation, Struct, Timing }
 import ./verdict { Verdict, judge }
 
@@ -121,16 +121,45 @@ pub fn tell(take sketch: Sketch) -> Story {
   claim identical(result.sketch, old sketch)
 
   var snapshots: List<Snapshot> = [observe(sketch, 0, Outcome { memory: sketch.start })]
-  for index, step in sketch.steps {
-    outcomes = carry_out(snapshots[snapshots.size - 1].memory, sketch.structs, step.operation)
-    for outcome in take outcomes { snapshots.push(observe(sketch, index + 1, outcome)) }
+  for index in 0..sketch.steps.size {
+    invariant is_told(snapshots, sketch) and has_finished(snapshots, index)
+
+    tell_line(edit snapshots, sketch, index)
     if snapshots[snapshots.size - 1].crash is not none { break }
   }
 
   Story { sketch, snapshots }
 }
 
+// Whether the story is right as far as it goes.
+spec fn is_told(snapshots: [Snapshot], sketch: Sketch) -> Bool {
+  snapshots.size > 0
+    and is_start(snapshots[0], sketch)
+    and (every i in 1..snapshots.size { follows(snapshots, i, sketch.steps) })
+    and every it in snapshots { is_judged(it, sketch.checks, it.is_last_of(sketch)) }
+}
+
+fn tell_line(edit snapshots: List<Snapshot>, sketch: Sketch, index: Int) {
+  proved require is_told(snapshots, sketch) and has_finished(snapshots, index)
+  claim is_told(snapshots, sketch)
+  claim has_finished(snapshots, index + 1) or snapshots[snapshots.size - 1].crash is not none
+
+  before = snapshots.size - 1
+  outcomes = carry_out(snapshots[before].memory, sketch.structs, sketch.steps[index].operation)
+  snapshots.append(outcomes.map(outcome => observe(sketch, index + 1, outcome)))
+}
+
+spec fn has_finished(snapshots: [Snapshot], steps: Int) -> Bool {
+  snapshots.last() is some(last)
+    and last.begun == steps
+    and last.crash is none
+    and last.portion.stores_left() == 0
+}
+
 fn carry_out(start: Memory, structs: [Struct], operation: Operation) -> List<Outcome> {
+  claim is_whole_line(result)
+  claim every outcome in result { is_carried_out(start, operation, outcome) }
+
   match operation {
     :call(call) => run_call(start, call)
     :update(update) => {
