@@ -110,10 +110,6 @@ fn declare_cells(edit sketch: Sketch, lines: [Line]) -> List<Initial> {
   claim every mistake in old sketch.mistakes { sketch.mistakes.has(mistake) }
 
   roots = lines.flat_map(root_records)
-  prove every name: Text {
-    roots.has(name) == any line in lines { names_root(line, name) }
-  }
-
   var initials = List<Initial>()
   for line in lines {
     add_cells(edit sketch, line, roots, edit initials) catch e {

@@ -122,6 +122,7 @@ pub fn tell(take sketch: Sketch) -> Story {
 
   var snapshots: List<Snapshot> = [observe(sketch, 0, Outcome { memory: sketch.start })]
   for index in 0..sketch.steps.size {
+    // Each line begins only once the one before has made all of its stores.
     invariant is_told(snapshots, sketch) and has_finished(snapshots, index)
 
     tell_line(edit snapshots, sketch, index)
