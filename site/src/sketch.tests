@@ -162,3 +162,20 @@ test "a call counts as all its stores, even a splice of an empty list" {
     "23: A sketch can have up to 80 steps.",
   ]
 }
+
+test "an older sketch may use the words of the list calls as its own names" {
+  sketch = read_sketch(`
+    struct ring { struct list_head *link; struct ring lines }
+    struct list_head { next }
+    ring LIST_HEAD { link = list_add }
+    list_head list_add
+    root between = LIST_HEAD
+    LIST_HEAD.link.next = between
+    expect between == between
+    `)
+  expect sketch.mistakes.is_empty() and sketch.checks[0].expectation.timing == :every_step
+  expect dump(sketch.start)
+    == "LIST_HEAD->link=list_add LIST_HEAD->lines=NULL list_add->next=NULL between=LIST_HEAD"
+  expect sketch.steps[0].operation is :update(:assign(target, _))
+    and target.text() == "LIST_HEAD->link->next"
+}
