@@ -121,23 +121,32 @@ Each of these holds of any call that returns. That nothing panics is only tested
 - **No line is passed over.** Each of the first 500 lines that has anything outside its comments
   becomes a step, an expectation or a declaration, or is listed as a mistake (comments,
   declarations, sketch). That a line is parsed rightly, and that a good one isn't refused, is only
-  tested. So are a declaration's starting values.
+  tested. So are a declaration's starting values, such as a ring's links, and what `&p->link` means.
 - **No step or expectation comes from inside a `//` or `/*` comment.** Each `/*` runs to the first
   `*/`, on whatever line, and a sketch that ends inside one has a mistake (comments, sketch). Which
   line gets that mistake is only tested. So is which `#` begins a comment and which a conditional,
   and that no declaration or `place` comes from a comment.
-- **A declared record is a root exactly when a `root` line names it** (declarations). It starts from
-  the parsed lines.
+- **A declared record is a root exactly when a `root` line names it,** unless a `LIST_HEAD` does.
+  A `LIST_HEAD` with no mistake makes a root (declarations). It starts from the parsed lines. That
+  one with a mistake makes none is only tested.
 - **Every step is carried out in the order of its line, until one crashes.** It sets or frees what
   it names and changes no other record or pointer. It crashes exactly when it follows or frees a bad
   pointer, or uses a name or a field that isn't there (meaning, machine, story). A new record's name
   and fields are only tested.
+- **A call makes the stores listed for it in turn, one to a step, until one crashes.** Each sets its
+  own pointer and no other, from values read at the listed moments. It crashes exactly when it
+  follows a bad pointer, or a read just before it does. An empty splice is one step that changes
+  nothing (meaning, stores, story). That the list (calls) has the kernel's stores and moments is only
+  tested. So are a store's words, and the count toward the 80 steps.
 - **An expectation holds exactly when it's true,** for each kind, at each step where it applies
-  (meaning, walk, verdict, story). The sentence that says why one is broken is only tested.
+  (meaning, walk, verdict, story). That covers where `at end` and `between lines` apply. The sentence
+  that says why one is broken is only tested.
 - **No `==`, `!=` or `reaches` holds with an uninitialized pointer on either side,** unless `?` is on
   the right (meaning, verdict). That the reason says so is only tested.
-- **Every step, expectation and mistake has its mark in the margin,** and a step's says whether
-  anything is lost or dangling (margin). It stops at the list of marks.
+- **Every step, expectation and mistake has its mark in the margin,** and a line's is the worst of
+  its steps'. So **a line gets no tick if any of its steps breaks an expectation or crashes.** It says
+  whether anything is lost or dangling after the last of them (margin). It stops at the list of
+  marks. Which store is named is only tested.
 - **The summary says that every expectation holds** exactly when there are some, no line has a
   mistake, none crashes and none breaks one (report). Its other sentences are only tested.
 - **A record is marked lost exactly when no root can reach it** and it hasn't been freed. **Every
@@ -160,6 +169,11 @@ Each of these holds of any call that returns. That nothing panics is only tested
 
 ### Only tested
 
+- **That a call is the same as its stores written by hand,** in its pointers, marks, crashes and
+  verdicts. A plain model (call_model.tests) writes them out for each call, with every pair of ten
+  arguments from three starting points, and for generated series of calls.
+- That the cursor, the keys, the buttons and "Show" reach each store, and that its heading, card and
+  exported figure name it.
 - **That the marks reach the reader.** They're compared with a plain model (model.tests) in the SVG
   and the plain text of generated sketches. For one sketch that has every mark, they're also read
   from Before, After and the filmstrip, and letter by letter from the pixels of the canvas that the
@@ -180,11 +194,11 @@ Each of these holds of any call that returns. That nothing panics is only tested
 
 ## The code
 
-In site/src, the text becomes a `Sketch` (comments, parse, sketch), which is run into a `Story` of
-snapshots (machine, verdict, story). That's laid out once as a `Diagram` (layout, wiring), which
-gives a `Figure` for each snapshot. A figure is drawn as shapes (picture, strip) or as ASCII
-(plain_text). None of that has vars or views. The page's state is in pad.stet. meaning.stet never
-runs: it says what each update and expectation means, for the proofs.
+In site/src, the text becomes a `Sketch` (comments, parse, members, calls, sketch), which is run into
+a `Story` of snapshots (machine, stores, verdict, story). That's laid out once as a `Diagram` (layout,
+wiring), which gives a `Figure` for each snapshot. A figure is drawn as shapes (picture, strip) or as
+ASCII (plain_text). None of that has vars or views. The page's state is in pad.stet. meaning.stet
+never runs: it says what each update, store and expectation means, for the proofs.
 
 It uses Stet's code field, panes, zoomable frame, dialogs, menus, tabs, toasts, tooltips and
 shortcuts. It leaves out extra/data_table, since the expectations are a short list in the text's own
