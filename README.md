@@ -76,6 +76,21 @@ It's written in Stet, whose pages are experimental. It has only been tried in Ch
 - **`between lines`** makes an expectation apply only at the start, and after each line that finishes
   without crashing. So where a call breaks one, the store that's named is its last.
 
+## Exporting one figure for each line
+
+The export dialog offers **Every store** or **One per line**, for the preview, the SVG, the PNG and
+its warning, and the plain text. It starts at "Every store", which has a figure for each step, and
+the choice lasts until the page is reloaded, as the arrangement does. With "One per line":
+
+- **There's the Start figure, and then one for each line that ran.** A line that isn't a call has
+  the same figure either way. The words under the title don't change, and still count steps.
+- **A call is drawn at its last step that ran,** with that step's marks, verdict and sentences. So a
+  call that breaks an expectation and mends it again "holds" here, though the margin marks it broken.
+- **Its heading gives the steps that ran,** as "Steps 2 to 5", or "Step 2" if there's only one. It
+  has no "4 of 4" line unless it crashes. An empty splice still says why nothing happened.
+- **Every pointer that differs from the figure before stands out,** as a just-set one does, and no
+  other. One that's set and then set back doesn't. A call's figure has no ghosts.
+
 ## Rules and limits
 
 - A root is a record named by `root` or `LIST_HEAD`, or any named pointer, including a local one.
@@ -90,6 +105,7 @@ It's written in Stet, whose pages are experimental. It has only been tried in Ch
 - `==`, `!=` and `reaches` are broken whenever either side is an uninitialized pointer, unless `?` is
   written on the right, as in `expect new->next != ?`. Copying such a pointer is no crash.
 - What can't be read is left out, and the rest still runs. The summary and each export say so.
+- The summary never wraps in the middle of a `->`.
 - A comment runs from `//`, or from a `#` that begins a word, to the end of its line. As in C, a `/*`
   runs to the next `*/`, on whatever line, and code goes on after that. A `/*` inside another comment
   opens nothing. One that's never closed makes its line a mistake, and all that follows is comment.
