@@ -115,7 +115,7 @@ fn add_record(edit part: Part, figure: Figure, box: FigureBox) {
 fn add_field(edit part: Part, figure: Figure, box: FigureBox, index: Int) {
   rect = to_pixels(box.rect)
   slot = Slot { cell: box.id, field: index }
-  if slot == figure.written {
+  if figure.written.has(slot) {
     part.outlines.push(Outline { path: row_outline(rect, index + 1), fill: :pale_blue })
   }
 
@@ -137,7 +137,7 @@ fn add_field(edit part: Part, figure: Figure, box: FigureBox, index: Int) {
 fn add_pointer(edit part: Part, figure: Figure, box: FigureBox) {
   rect = to_pixels(box.rect)
   slot = Slot { cell: box.id, field: 0 }
-  color: Color = if slot == figure.written { :blue } else { :ink }
+  color: Color = if figure.written.has(slot) { :blue } else { :ink }
   middle = Point { x: rect.middle(), y: rect.y + row / 2 }
   part.outlines.push(Outline { path: rounded(rect, row / 2, row / 2), fill: color, stroke: color })
   part.labels.push(Label {
@@ -168,7 +168,7 @@ fn value_label(figure: Figure, box: FigureBox, index: Int, at: Point) -> Label? 
   text = if figure.is_dangling(box, index) { "dangling" } else { try box.constant(index) }
 
   is_null = box.cell.fields[index].value == :null
-  color: Color = if not is_null { :red } else if slot == figure.written { :blue } else { :soft_ink }
+  color: Color = if not is_null { :red } else if figure.written.has(slot) { :blue } else { :soft_ink }
   size = if text == "?" { 15 } else { small }
   Label { at, text, color, size, align: :end, is_bold: color != :soft_ink }
 }

@@ -4,7 +4,7 @@ import ./damage { is_dangling, is_lost }
 import ./floor { Floor }
 import ./grid { Point, Rect, bounds_of }
 import ./layout { lay_out }
-import ./memory { Cell, Slot }
+import ./memory { Cell, Memory, Slot }
 import ./story { Snapshot, Story }
 import ./wiring { Link, links_of, wire }
 
@@ -16,12 +16,12 @@ pub type Condition = sound | lost | freed
 pub data FigureBox { id: Int, cell: Cell, rect: Rect, condition: Condition }
 pub data Arrow { link: Link, path: List<Point>, is_dangling: Bool, has_moved: Bool }
 
-// `written` is the pointer that the step set, and `ghost` is the arrow that it had before.
+// `written` has the pointers that stand out, and `ghost` is the arrow that the step replaced.
 // The claims are on the type, so they also hold of a figure that's made from another.
 pub type Figure {
   pub readonly boxes: List<FigureBox>,
   pub readonly arrows: List<Arrow>,
-  pub readonly written: Slot?,
+  pub readonly written: List<Slot>,
   pub readonly ghost: Arrow?,
 }
   claim every id, box in @boxes {
@@ -100,13 +100,13 @@ pub fn Diagram.figure(self, snapshot: Snapshot) -> Figure {
     boxes.push(FigureBox { id, cell, rect: @floor.box(id), condition })
   }
 
-  written: Slot? = if snapshot.change is :wrote(slot, _) { slot } else { none }
+  written: List<Slot> = if snapshot.change is :wrote(slot, _) { [slot] } else { [] }
   links = links_of(snapshot.memory)
   arrows = links.map(link => Arrow {
     link,
     path: @paths[link],
     is_dangling: snapshot.dangling.has(link.slot),
-    has_moved: link.slot == written,
+    has_moved: written.has(link.slot),
   })
 
   prove every slot: Slot {
@@ -142,8 +142,25 @@ pub fn Figure.at_rest(self) -> Figure {
   claim result.boxes == @boxes
   claim every arrow in result.arrows { not arrow.has_moved }
 
-  arrows = @arrows.map(arrow => Arrow { ..arrow, has_moved: false })
-  Figure { boxes: @boxes, arrows, written: none, ghost: none }
+  @highlighting([])
+}
+
+// The same figure, in which all that differs from `before` stands out.
+pub fn Figure.since(self, before: Memory) -> Figure {
+  var changed = List<Slot>()
+  for id, box in @boxes {
+    for index, field in box.cell.fields {
+      slot = Slot { cell: id, field: index }
+      if not before.has_slot(slot) or before.value_at(slot) != field.value { changed.push(slot) }
+    }
+  }
+
+  @highlighting(changed)
+}
+
+fn Figure.highlighting(self, take written: List<Slot>) -> Figure {
+  arrows = @arrows.map(arrow => Arrow { ..arrow, has_moved: written.has(arrow.link.slot) })
+  Figure { boxes: @boxes, arrows, written, ghost: none }
 }
 
 // An arrow's name, such as "a->next → b".

@@ -1,4 +1,5 @@
 import ./examples { Example }
+import ./helpers { lists_with }
 import ./sketch { read_sketch }
 import ./story { tell }
 
@@ -28,4 +29,20 @@ test "a free leaves a freed box, lost boxes and dangling arrows" {
   expect figure.boxes.map(box => box.condition) == [:sound, :freed, :lost, :lost, :sound, :sound]
   dangling = figure.arrows.filter(arrow => arrow.is_dangling)
   expect dangling.map(arrow => figure.name_of(arrow)) == ["a->next → b", "victim → b"]
+}
+
+test "all that differs from an earlier memory stands out, with an arrow or without" {
+  text = lists_with(["list_del(&b->link);"])
+  start = read_sketch(text).start
+  figure = figure_at(text, 4).since(start)
+  expect figure.written.map(slot => start.slot_name(slot))
+    == ["a->next", "b->next", "b->prev", "c->prev"]
+  expect moved(figure) == ["a->next → c", "c->prev → a"] and figure.ghost is none
+}
+
+test "a pointer that has been set back doesn't differ, and a new one does" {
+  text = lists_with(["a->next = c", "a->next = b", "let p = a"])
+  start = read_sketch(text).start
+  expect figure_at(text, 2).since(start).written.is_empty()
+  expect moved(figure_at(text, 3).since(start)) == ["p → a"]
 }
