@@ -1,6 +1,7 @@
 // The words that go with an exported figure.
 import unicode { display_width }
 import ./report { Finding, describe_portion, findings }
+import ./scenes { Scene }
 import ./sketch { count_steps, most_lines }
 import ./story { Mark, Story }
 
@@ -13,15 +14,24 @@ pub data Caption {
   findings: List<Finding>,
 }
 
-pub fn caption_of(story: Story, index: Int) -> Caption {
-  snapshot = story.snapshots[index]
+pub fn caption_of(story: Story, scene: Scene) -> Caption {
+  snapshot = story.snapshots[scene.last()]
+  is_finished_call = scene is :call(_, _) and snapshot.portion is :store(_, _, _) and snapshot.crash is none
   Caption {
-    heading: if index == 0 { "Start" } else { "Step {index}" },
+    heading: heading_of(scene),
     code: snapshot.step?.code else "",
-    portion: describe_portion(snapshot.portion),
+    portion: if is_finished_call { "" } else { describe_portion(snapshot.portion) },
     comment: snapshot.step?.comment else "",
     mark: snapshot.mark(),
     findings: findings(story.sketch, snapshot),
+  }
+}
+
+fn heading_of(scene: Scene) -> Text {
+  match scene {
+    :step(0) => "Start"
+    :call(first, last) if first < last => "Steps {first} to {last}"
+    else => "Step {scene.last()}"
   }
 }
 

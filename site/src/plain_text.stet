@@ -3,6 +3,7 @@ import ./caption { caption_of, preamble, verdict_word, wrap }
 import ./figure { Arrow, Diagram, Figure, FigureBox }
 import ./grid { Rect }
 import ./layout { row_height }
+import ./scenes { Detail, scenes_of }
 import ./wiring { field_y }
 
 const line_width = 72
@@ -10,17 +11,17 @@ const legend = "Key: ===> was just set, !! is dangling, and ? is uninitialized."
 
 type Sheet { frame: Rect, rows: List<List<u8>> }
 
-pub fn to_plain_text(diagram: Diagram) -> Text {
+pub fn to_plain_text(diagram: Diagram, detail: Detail = :every_store) -> Text {
   story = diagram.story
   var lines = paragraphs([story.sketch.title] + preamble(story) + [legend])
-  for index, snapshot in story.snapshots {
-    caption = caption_of(story, index)
+  for index, scene in scenes_of(story, detail) {
+    caption = caption_of(story, scene)
     verdict = if caption.mark == :unchecked { "" } else { " [{verdict_word(caption.mark)}]" }
     heading = if index == 0 { caption.heading } else { "{caption.heading}: {caption.code}" }
     lines.push("")
     lines.extend(paragraphs([heading + verdict, caption.portion, caption.comment]))
     lines.push("")
-    lines.extend(draw_in_text(diagram.figure(snapshot), diagram.frame))
+    lines.extend(draw_in_text(scene.figure(diagram), diagram.frame))
     if not caption.findings.is_empty() { lines.push("") }
     lines.extend(paragraphs(caption.findings.map(finding => finding.text)))
   }

@@ -1,8 +1,9 @@
-// Lays out all of a story's figures as a strip, each on a card with its caption.
+// Lays out a story's figures as a strip, each on a card with its caption.
 import ./caption { Caption, caption_of, preamble, verdict_word, wrap }
 import ./figure { Diagram }
 import ./grid { Point, Rect }
 import ./picture { draw, shows_marks }
+import ./scenes { Detail, scenes_of }
 import ./shapes { Color, Label, Outline, Part, rounded, to_pixels }
 import ./trail { broken_trail }
 
@@ -24,17 +25,21 @@ data Row { text: Text, color: Color, is_bold: Bool = false }
 // All the panels are the same size, and have their figure at the same offset.
 data Panel { width: Int, height: Int, figure: Rect }
 
-pub fn Strip.new(diagram: Diagram, per_row: Int) -> Strip {
+pub fn Strip.new(diagram: Diagram, per_row: Int, detail: Detail = :every_store) -> Strip {
   require per_row > 0
 
-  // After the heading, each snapshot has a card, and then its figure.
-  claim result.layers.size == 1 + 2 * diagram.story.snapshots.size
-  claim every index, snapshot in diagram.story.snapshots {
-    shows_marks(result.layers[2 + 2 * index].parts, diagram.figure(snapshot))
+  // After the heading, each scene has a card, and then a figure with the marks of its last step.
+  claim result.layers.size == 1 + 2 * scenes_of(diagram.story, detail).size
+  claim every index, scene in scenes_of(diagram.story, detail) {
+    shows_marks(
+      result.layers[2 + 2 * index].parts,
+      diagram.figure(diagram.story.snapshots[scene.last()]),
+    )
   }
 
   story = diagram.story
-  captions = List.filled_by(story.snapshots.size, index => caption_of(story, index))
+  scenes = scenes_of(story, detail)
+  captions = scenes.map(scene => caption_of(story, scene))
   panel = measure(to_pixels(diagram.frame), captions)
   columns = min(per_row, captions.size)
   width = columns * (panel.width + gap) + gap
@@ -52,13 +57,14 @@ pub fn Strip.new(diagram: Diagram, per_row: Int) -> Strip {
 
   var layers: List<Layer> = [Layer { offset: Point { x: gap, y: gap }, parts: [heading] }]
   shift = panel.figure.corner().minus(to_pixels(diagram.frame).corner())
-  for index, snapshot in story.snapshots {
+  for index, scene in scenes {
     offset = Point {
       x: gap + index % columns * (panel.width + gap),
       y: top + index / columns * (panel.height + gap),
     }
 
-    parts = draw(diagram.figure(snapshot), trail: broken_trail(story.sketch, snapshot))
+    trail = broken_trail(story.sketch, story.snapshots[scene.last()])
+    parts = draw(scene.figure(diagram), trail: trail)
     layers.push(Layer { offset, parts: [draw_card(panel, captions[index])] })
     layers.push(Layer { offset: offset.plus(shift), parts })
   }

@@ -1,0 +1,152 @@
+import ./examples { Example }
+import ./helpers { lists_with }
+import ./plain_text { to_plain_text }
+import ./sketch { read_sketch }
+import ./story { tell }
+import ./strip { Strip }
+import ./svg { to_svg }
+
+fn diagram_of(text: Str) -> Diagram { Diagram(tell(read_sketch(text))) }
+
+// What a reader sees of one figure. `lit_rows` counts the fields that have a blue background.
+data Card { words: Text, boxes: List<Text>, moved: List<Text>, lit_rows: Int, has_ghost: Bool }
+
+fn cards_of(text: Str, detail: Detail = :one_per_line) -> List<Card> {
+  Strip(diagram_of(text), 3, detail).layers[1..].chunks(2).map(pair => {
+    parts = pair[1].parts
+    Card {
+      words: pair[0].parts[0].labels.map(label => label.text).join(" "),
+      boxes: parts.filter(part => part.role == :box).map(part => part.title),
+      moved: parts
+        .filter(part => part.role == :moved)
+        .map(part => Text(part.title.trim_suffix(", just set"))),
+      lit_rows: parts.sum(part => part.outlines.count(outline => outline.fill == :pale_blue)),
+      has_ghost: parts.any(part => part.role == :ghost),
+    }
+  })
+}
+
+fn text_of(text: Str) -> Text { to_plain_text(diagram_of(text), :one_per_line) }
+
+fn headings_in(text: Str) -> List<Text> {
+  text.lines().filter(line => line.starts_with("St")).map(line => Text(line))
+}
+
+// An arrow leaves its field at an o, to the left or to the right.
+fn count_thick_arrows(text: Str) -> Int { text.count("o=") + text.count("=o") }
+
+test "a call has one figure, in which all that it changed stands out" {
+  sketch = lists_with(["let n = kmalloc(item)", "list_add(&n->link, &head);"])
+  [start, allocated, added] = cards_of(sketch) else panic("three figures")
+  expect start.words == "Start ✓ holds"
+  expect allocated.words == "Step 1 let n = kmalloc(item) ✓ holds"
+  expect added.words == "Steps 2 to 5 list_add(&n->link, &head); ✓ holds"
+  expect added.moved
+    == ["head->next → item#1", "a->prev → item#1", "item#1->next → a", "item#1->prev → head"]
+  expect added.lit_rows == 4 and not added.has_ghost
+  expect headings_in(text_of(sketch)) == [
+    "Start [holds]",
+    "Step 1: let n = kmalloc(item) [holds]",
+    "Steps 2 to 5: list_add(&n->link, &head); [holds]",
+  ]
+  expect not text_of(sketch).contains("4 of 4")
+
+  stores = cards_of(sketch, :every_store)
+  expect stores.size == 6 and stores[5].has_ghost and stores[5].words.contains("4 of 4")
+}
+
+test "a call's figure has its caption and its marks, and a poisoned field stands out too" {
+  sketch = lists_with(["list_del(&b->link); // Unlink b.", "kfree(b);"])
+  [_, unlinked, freed] = cards_of(sketch) else panic("three figures")
+  expect unlinked.words == "Steps 1 to 4 list_del(&b->link); Unlink b. ✓ holds No root reaches b."
+  expect unlinked.moved == ["a->next → c", "c->prev → a"] and unlinked.lit_rows == 4
+  expect unlinked.boxes.has("b, lost, next = POISON, prev = POISON")
+  expect freed.words == "Step 5 kfree(b); ✓ holds"
+  expect freed.boxes.has("b, freed") and freed.moved.is_empty() and freed.lit_rows == 0
+  expect text_of(sketch).contains("\nSteps 1 to 4: list_del(&b->link); [holds]\nUnlink b.\n")
+}
+
+test "a pointer that a call sets back doesn't stand out" {
+  rotation = lists_with(["list_move_tail(head.next, &head);"])
+  [_, rotated] = cards_of(rotation) else panic("two figures")
+  expect rotated.words == "Steps 1 to 6 list_move_tail(head.next, &head); ✓ holds"
+  expect rotated.moved == [
+    "head->next → b", "head->prev → a", "a->next → head", "a->prev → c", "b->prev → head",
+    "c->next → a",
+  ]
+
+  round_trip = lists_with(["list_move(&a.link, &head);"])
+  [_, unchanged] = cards_of(round_trip) else panic("two figures")
+  expect unchanged.words == "Steps 1 to 6 list_move(&a.link, &head); ✓ holds"
+  expect unchanged.moved.is_empty() and unchanged.lit_rows == 0
+
+  expect count_thick_arrows(text_of(rotation)) == 6 and count_thick_arrows(text_of(round_trip)) == 0
+}
+
+test "an empty splice is one step, which says why nothing happened" {
+  sketch = lists_with(["list_splice_init(&done, &head);"])
+  [_, spliced] = cards_of(sketch) else panic("two figures")
+  reason = "done is empty, so nothing is spliced."
+  expect spliced.words == "Step 1 list_splice_init(&done, &head); {reason} ✓ holds"
+  expect spliced.moved.is_empty() and text_of(sketch).contains(reason)
+}
+
+test "a call that crashes gives the store, and shows what its earlier ones changed" {
+  sketch = lists_with([
+    "list_del(&a->link);",
+    "kfree(a);",
+    "list_add(&a->link, &done);",
+    "INIT_LIST_HEAD(&done);",
+  ])
+
+  [_, _, _, crashed] = cards_of(sketch) else panic("four figures")
+  expect crashed.words.starts_with(
+    "Steps 6 to 7 list_add(&a->link, &done); 2 of 4: a->next = done ! crashes Crash. Use after free"
+  )
+  expect crashed.moved == ["done->prev → a, dangling"] and crashed.lit_rows == 1
+  expect headings_in(text_of(sketch)).map(line => line.cut(':').0)
+    == ["Start [holds]", "Steps 1 to 4", "Step 5", "Steps 6 to 7"]
+  expect text_of(sketch).contains("[crashes]\n2 of 4: a->next = done\n")
+
+  left_out = "Left out: 4 steps after the crash."
+  expect Strip(diagram_of(sketch), 3, :one_per_line).layers[0].parts[0].labels.last()?.text
+    == left_out
+  expect text_of(sketch).contains(left_out)
+}
+
+test "a call that crashes at its first store is one step, and changes nothing" {
+  [_, _, crashed] = cards_of(lists_with(["a->next = c", "list_del(NULL);"])) else panic("three")
+  expect crashed.words.starts_with("Step 2 list_del(NULL); 1 of 4: ")
+  expect crashed.moved.is_empty() and crashed.lit_rows == 0
+}
+
+test "a call that leaves an expectation broken says why, and shows the reader's way" {
+  sketch = lists_with(["root reader = b", "expect reader reaches head", "list_del(&b->link);"])
+  [start, unlinked] = cards_of(sketch) else panic("two figures")
+  expect start.words == "Start ✓ holds"
+  expect unlinked.words
+    == "Steps 1 to 4 list_del(&b->link); ✗ broken "
+      + "“reader reaches head” is broken. A reader goes b → POISON."
+  expect to_svg(Strip(diagram_of(sketch), 3, :one_per_line)).contains("<title>A reader meets b<")
+}
+
+test "a call's verdict is that of its last step, even if an earlier one is broken" {
+  sketch = lists_with(["expect prev mirrors next from head", "list_move(&a->link, &done);"])
+  expect cards_of(sketch, :every_store)[1].words.contains("✗ broken")
+  expect cards_of(sketch)[1].words == "Steps 1 to 6 list_move(&a->link, &done); ✓ holds"
+}
+
+test "a line that isn't a call keeps its ghost, and stands out even if it changes nothing" {
+  sketch = lists_with(["list_del(&b->link);", "a->next = head", "a->next = head"])
+  lines = cards_of(sketch)[2..]
+  expect lines == cards_of(sketch, :every_store)[5..]
+  expect lines[0].has_ghost and lines[1].moved == ["a->next → head"]
+}
+
+test "a sketch with no calls exports the same either way" {
+  for example in [Example.insert, :free, :blank] {
+    diagram = diagram_of(example.text)
+    expect to_svg(Strip(diagram, 3, :one_per_line)) == to_svg(Strip(diagram, 3, :every_store))
+    expect to_plain_text(diagram, :one_per_line) == to_plain_text(diagram, :every_store)
+  }
+}
