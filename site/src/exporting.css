@@ -24,6 +24,15 @@ h2, select, footer p {
   margin: 0 auto 0 0;
 }
 
+.detail {
+  margin: 0;
+}
+
+/* On a phone, this wraps and stays beside the choice of figures. */
+footer p {
+  flex: 1 1 10rem;
+}
+
 .panel {
   display: flex;
   flex: 1;

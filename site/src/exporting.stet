@@ -10,6 +10,7 @@ import ./copying { copy_text }
 import ./pad
 import ./painting { paint, scale_of }
 import ./plain_text { to_plain_text }
+import ./scenes { Detail }
 import ./strip { Strip }
 import ./svg { to_svg }
 
@@ -27,6 +28,7 @@ table Format | label: Str {
 
 var format = Format.picture
 var arrangement = Arrangement.threes
+var detail = Detail.every_store
 
 pub view ExportDialog(on.close) {
   <dialog.Dialog class="export" aria-label="Export the steps" on.close={on.close()}>
@@ -56,7 +58,7 @@ pub view ExportDialog(on.close) {
 
 // The preview is the canvas that the PNG is taken from.
 view PictureExport() {
-  live strip = Strip(pad.diagram, @arrangement.per_row)
+  live strip = Strip(pad.diagram, @arrangement.per_row, @detail)
   live scale = scale_of(@strip)
 
   task repaint {
@@ -82,6 +84,7 @@ view PictureExport() {
     </p>
   }
   <footer>
+    <DetailChoice/>
     <select aria-label="Arrangement" value={edit @arrangement}>
       for choice in Arrangement.all { <option value={choice.name}>{choice.label}</option> }
     </select>
@@ -93,14 +96,21 @@ view PictureExport() {
 }
 
 view TextExport() {
-  live text = to_plain_text(pad.diagram)
+  live text = to_plain_text(pad.diagram, @detail)
 
   <pre class="preview" tabindex="0">{@text}</pre>
   <footer>
+    <DetailChoice/>
     <p class="muted">"For a mailing list or a commit message."</p>
     <button on.click={download("txt", "text/plain", @text)}>"Download text"</button>
     <button class="primary" on.click={await copy_text(@text, "the figures")}>"Copy"</button>
   </footer>
+}
+
+view DetailChoice() {
+  <select class="detail" aria-label="Figures" value={edit @detail}>
+    for choice in Detail.all { <option value={choice.name}>{choice.label}</option> }
+  </select>
 }
 
 fn file_name(extension: Str) -> Text { "{file_stem(pad.diagram.story.sketch.title)}.{extension}" }

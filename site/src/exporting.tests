@@ -285,3 +285,73 @@ test "the files that are downloaded have every mark" {
     expect (text.cut_text("Start").1 else "").count(in_ascii) == count
   }
 }
+
+// The headings in an SVG or a plain text, such as "Steps 2 to 5".
+fn headings_in(file: Str) -> List<Text> {
+  file.replace("<title>", "\n")
+    .lines()
+    .filter(line => line.starts_with("Start") or line.starts_with("Step"))
+    .map(line => Text(line.cut('<').0.cut(':').0.cut('[').0.trim()))
+}
+
+test "one choice of figures serves the preview and all three files" {
+  set_time_limit(120s)
+  sketch = lists_with(["let n = kmalloc(item)", "list_add(&n->link, &head);"])
+  tab = open_tab("/")
+  paste_sketch(tab, sketch)
+  tab.click("Export")
+  tab.type("Arrangement", "In a column")
+  expect tab.value("Figures") == "every_store"
+  tab.type("Figures", "One per line")
+  wait(100ms)
+
+  // A row is blue if its pointer stands out. These are a's next, and its prev, which store 1 set.
+  diagram = Diagram(tell(read_sketch(sketch)))
+  strip = Strip(diagram, 1, :one_per_line)
+  box = to_pixels(
+    diagram.floor.box(diagram.story.last().memory.find("a") else panic("it has an a"))
+  )
+  expect [36, 60].map(y => red_at(tab, strip.layers[6].offset, box.middle(), box.y + y))
+    == [0xff, 0xe0]
+
+  tab.click("Download PNG")
+  tab.click("Download SVG")
+  tab.click("Plain text")
+  expect tab.value("Figures") == "one_per_line"
+  tab.click("Download text")
+  [png, svg, text] = tab.downloads() else panic("three files")
+  expect headings_in(svg.text()) == ["Start", "Step 1", "Steps 2 to 5"]
+  expect headings_in(text.text()) == ["Start", "Step 1", "Steps 2 to 5"]
+  expect Int(png.body.be32(20) else 0) == 2 * side_of(svg.text(), "height")
+
+  tab.type("Figures", "Every store")
+  expect tab.has_text(css("pre"), "Step 5: list_add(&n->link, &head); [holds]\n4 of 4")
+  tab.click("Picture")
+  tab.click("Download SVG")
+  expect headings_in(tab.downloads()[3].text())
+    == ["Start", "Step 1", "Step 2", "Step 3", "Step 4", "Step 5"]
+}
+
+test "the warning follows the choice of figures, which lasts as long as the arrangement" {
+  set_time_limit(120s)
+  tab = open_tab("/")
+  paste_sketch(tab, lists_with(List.filled(13, "list_move(&a->link, &done);")))
+  tab.click("Export")
+  tab.click("Download SVG")
+  expect headings_in(tab.downloads()[0].text()).size == 79 and tab.count(css(warning)) == 1
+  tab.type("Figures", "One per line")
+  expect tab.count(css(warning)) == 0
+
+  tab.click("Close")
+  expect tab.count(css("nav[aria-label=Steps] button")) == 79
+  tab.click("Export")
+  expect tab.value("Figures") == "one_per_line" and tab.count(css(warning)) == 0
+  tab.click("Download SVG")
+  headings = headings_in(tab.downloads()[1].text())
+  expect headings.size == 14 and headings.last() == "Steps 73 to 78"
+
+  tab.type("Arrangement", "In a column")
+  tab.reload()
+  tab.click("Export")
+  expect (tab.value("Figures"), tab.value("Arrangement")) == ("every_store", "threes")
+}
