@@ -74,7 +74,7 @@ pub fn with_calls(deeds: [Deed]) -> Text {
   lines.join("\n")
 }
 
-pub fn written_by_hand(deeds: [Deed]) -> Text {
+fn starting_hand() -> Hand {
   var hand = Hand {}
   for (name, next, prev) in [
     ("head", "a", "c"), ("a", "b", "head"), ("b", "c", "a"), ("c", "head", "b"),
@@ -84,6 +84,11 @@ pub fn written_by_hand(deeds: [Deed]) -> Text {
     hand.pointers["{name}->prev"] = prev
   }
 
+  hand
+}
+
+pub fn written_by_hand(deeds: [Deed]) -> Text {
+  var hand = starting_hand()
   for deed in deeds {
     hand.write_out(deed) catch _ {
       hand.lines.push("nil->next = NULL")
@@ -92,6 +97,31 @@ pub fn written_by_hand(deeds: [Deed]) -> Text {
   }
 
   hand.lines.join("\n")
+}
+
+// A line's figure in an export. It's drawn at `step`, and `changed` has pointers and their values.
+pub data LineFigure { heading: Text, step: Int, changed: List<(Text, Text)> }
+
+pub fn figures_by_hand(deeds: [Deed]) -> List<LineFigure> {
+  var hand = starting_hand()
+  var figures: List<LineFigure> = [LineFigure { heading: "Start", step: 0, changed: [] }]
+  for deed in deeds {
+    // The first of the hand's lines is the declarations, and a crash is a step too.
+    (before, first) = (copy hand.pointers, hand.lines.size)
+    var has_crashed = false
+    hand.write_out(deed) catch _ { has_crashed = true }
+    step = if has_crashed { hand.lines.size } else { hand.lines.size - 1 }
+    figures.push(LineFigure {
+      heading: if first == step { "Step {step}" } else { "Steps {first} to {step}" },
+      step,
+      changed: hand.pointers.map((pointer, value) => (pointer, value))
+        .filter(((pointer, value)) => before[pointer] != value),
+    })
+
+    if has_crashed { break }
+  }
+
+  figures
 }
 
 fn Hand.write_out(edit self, deed: Deed) {

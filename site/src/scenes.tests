@@ -1,3 +1,4 @@
+import ./call_model { Argument, Deed, Recipe, figures_by_hand, with_calls }
 import ./examples { Example }
 import ./helpers { lists_with }
 import ./plain_text { to_plain_text }
@@ -149,4 +150,46 @@ test "a sketch with no calls exports the same either way" {
     expect to_svg(Strip(diagram, 3, :one_per_line)) == to_svg(Strip(diagram, 3, :every_store))
     expect to_plain_text(diagram, :one_per_line) == to_plain_text(diagram, :every_store)
   }
+}
+
+// Each figure's lines, from below its heading to the next. All arrows are made to look alike.
+fn drawings_in(text: Str) -> List<List<Text>> {
+  text.split_text("\nSt")[1..].map(panel => {
+    lines = (panel.cut_text("\n\n").1 else "").trim_end().lines()
+    lines.map(line => line.replace("=", "-").replace("#", "-").replace("|", "-").replace("+", "-"))
+  })
+}
+
+fn expect_as_by_hand(deeds: [Deed]) {
+  (sketch, wanted) = (with_calls(deeds), figures_by_hand(deeds))
+  (cards, stores) = (cards_of(sketch), cards_of(sketch, :every_store))
+  expect cards.size == wanted.size
+  for index, figure in wanted {
+    card = cards[index]
+    arrows = figure.changed.filter(((_, value)) => value is not ("NULL" | "POISON" | "?"))
+    expect card.words.starts_with("{figure.heading} ") and card.boxes == stores[figure.step].boxes
+    expect card.moved.map(title => Text(title.trim_suffix(", dangling"))).sorted()
+      == arrows.map(((pointer, value)) => "{pointer} → {value}").sorted()
+    expect card.lit_rows == figure.changed.size and not card.has_ghost
+  }
+
+  text = text_of(sketch)
+  expect headings_in(text).map(line => line.cut(':').0.cut('[').0.trim())
+    == wanted.map(figure => figure.heading[..])
+  every_drawing = drawings_in(to_plain_text(diagram_of(sketch), :every_store))
+  expect drawings_in(text) == wanted.map(figure => every_drawing[figure.step])
+}
+
+test "each call's figure is as a plain model has it, in the picture and the plain text" {
+  recipe = Recipe.all[each(0..Recipe.all.size)]
+  expect_as_by_hand([:call(recipe, :b, :head), :free_b, :call(recipe, :head, :done)])
+  expect_as_by_hand([:free_b, :call(recipe, :a, :done), :call(recipe, :fresh, :c)])
+}
+
+// Any 13 calls fit in the 80 steps.
+type Deeds = List<Deed> where it.size <= 13
+
+test "the figures of any series of calls are as the plain model has them" (deeds: Deeds) {
+  set_time_limit(120s)
+  expect_as_by_hand(deeds)
 }
