@@ -19,6 +19,10 @@
   overflow-wrap: anywhere;
 }
 
+.arrow {
+  white-space: nowrap;
+}
+
 .summary-holds { background: var(--good-tint); }
 .summary-broken, .summary-crashed { background: var(--bad-tint); }
 .summary-unreadable { background: var(--lost-tint); }

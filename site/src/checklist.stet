@@ -16,7 +16,7 @@ pub view Checklist() {
   <section class="checklist" aria-label="Expectations">
     <div class="summary summary-{@summary.mark.name}">
       <Sign mark={@summary.mark}/>
-      <p role="status">{@summary.text}</p>
+      <p role="status"><WholeArrows text={@summary.text}/></p>
       if @summary.line is some(line) {
         cursor = Cursor { line, store: @summary.store }
         if line != pad.line or pad.diagram.story.index_of(cursor) != pad.step {
@@ -42,6 +42,14 @@ pub view Checklist() {
       }
     </ul>
   </section>
+}
+
+// A browser would wrap a row after the hyphen of an arrow.
+view WholeArrows(text: Str) {
+  for index, piece in text.split_text("->") key index {
+    if index > 0 { <span class="arrow">"->"</span> }
+    {piece}
+  }
 }
 
 view CheckRow(check: Check, index: Int) {

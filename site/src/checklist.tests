@@ -171,3 +171,19 @@ test "taking the advice moves a whole call" {
   expect tab.value("Sketch") == lists_with(["list_del(&b->link);", "kfree(b);"])
   expect tab.is_visible("Step 5 of 5 · line 9") and tab.is_visible("Every expectation holds.")
 }
+
+test "the summary keeps each arrow on one row, at any width" {
+  set_time_limit(120s)
+  tab = open_tab("/")
+
+  // The path is too long for one row, so it has to wrap somewhere.
+  path = "head{"->next".repeat(12)}"
+  paste_sketch(tab, lists_with(["expect {path} == done"]))
+  summary = css(".summary [role=status]")
+  expect tab.texts(summary) == ["“{path} == done” is broken from the start."]
+  for width in 300..400 by 5 {
+    tab.resize(width, 800)
+    rows = tab.bounding_boxes(css(".summary .arrow")).map(box => (box.height / 20.0).round())
+    expect rows == List.filled(12, 1.0) and not tab.overflows_horizontally(summary)
+  }
+}
