@@ -168,7 +168,14 @@ fn value_label(figure: Figure, box: FigureBox, index: Int, at: Point) -> Label? 
   text = if figure.is_dangling(box, index) { "dangling" } else { try box.constant(index) }
 
   is_null = box.cell.fields[index].value == :null
-  color: Color = if not is_null { :red } else if figure.written.has(slot) { :blue } else { :soft_ink }
+  color: Color = if not is_null {
+    :red
+  } else if figure.written.has(slot) {
+    :blue
+  } else {
+    :soft_ink
+  }
+
   size = if text == "?" { 15 } else { small }
   Label { at, text, color, size, align: :end, is_bold: color != :soft_ink }
 }

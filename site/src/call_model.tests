@@ -114,7 +114,8 @@ pub fn figures_by_hand(deeds: [Deed]) -> List<LineFigure> {
     figures.push(LineFigure {
       heading: if first == step { "Step {step}" } else { "Steps {first} to {step}" },
       step,
-      changed: hand.pointers.map((pointer, value) => (pointer, value))
+      changed: hand.pointers
+        .map((pointer, value) => (pointer, value))
         .filter(((pointer, value)) => before[pointer] != value),
     })
 

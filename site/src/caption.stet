@@ -16,7 +16,8 @@ pub data Caption {
 
 pub fn caption_of(story: Story, scene: Scene) -> Caption {
   snapshot = story.snapshots[scene.last()]
-  is_finished_call = scene is :call(_, _) and snapshot.portion is :store(_, _, _) and snapshot.crash is none
+  is_finished_call =
+    scene is :call(_, _) and snapshot.portion is :store(_, _, _) and snapshot.crash is none
   Caption {
     heading: heading_of(scene),
     code: snapshot.step?.code else "",
