@@ -53,6 +53,12 @@ pub spec fn Figure.dangles(self, box: FigureBox, field: Int) -> Bool {
     and @boxes.get(target)?.cell.is_freed == true
 }
 
+// Whether the figure has a pointer, and it held something else before or wasn't there.
+pub spec fn Figure.differs(self, before: Memory, slot: Slot) -> Bool {
+  @boxes.get(slot.cell)?.cell.fields.get(slot.field) is some(field)
+    and before.cells.get(slot.cell)?.fields.get(slot.field)?.value != some(field.value)
+}
+
 pub fn Diagram.new(take story: Story) -> Diagram {
   floor = lay_out(story)
   paths = wire(story, floor)
@@ -147,6 +153,10 @@ pub fn Figure.at_rest(self) -> Figure {
 
 // The same figure, in which all that differs from `before` stands out.
 pub fn Figure.since(self, before: Memory) -> Figure {
+  claim result.boxes == @boxes and result.ghost is none
+  claim every slot: Slot { result.written.has(slot) == @differs(before, slot) }
+  claim every arrow in result.arrows { arrow.has_moved == @differs(before, arrow.link.slot) }
+
   var changed = List<Slot>()
   for id, box in @boxes {
     for index, field in box.cell.fields {

@@ -1,5 +1,6 @@
 // Chooses the figures of an export. The strip and the plain text are both made from these.
 import ./figure { Diagram, Figure }
+import ./memory { Slot }
 import ./story { Story }
 
 pub table Detail | label: Str {
@@ -17,9 +18,48 @@ pub table Scene.last(self) -> Int {
   :call(_, last) => last
 }
 
+spec fn Scene.first(self) -> Int {
+  if self is :call(first, _) { first } else { @last() }
+}
+
+// Whether a scene has just the steps that ran of one line, and is a call if that line is. Lines are
+// counted from 1 among those that are steps, so 0 is the start.
+spec fn Scene.is_line(self, story: Story, begun: Int) -> Bool {
+  0 <= @first() <= @last() < story.snapshots.size
+    and (every index, snapshot in story.snapshots {
+      (snapshot.begun == begun) == (@first() <= index <= @last())
+    })
+    and (self is :call(_, _)) == (story.sketch.steps.get(begun - 1)?.operation is some(:call(_)))
+}
+
 pub fn scenes_of(story: Story, detail: Detail) -> List<Scene> {
+  claim if detail == :every_store {
+    result.size == story.snapshots.size and every index, scene in result { scene == :step(index) }
+  }
+
+  claim if detail == :one_per_line {
+    result.size == 1 + story.last().begun
+      and every begun, scene in result { scene.is_line(story, begun) }
+  }
+
+  // The figure before a call's is of the step before its first.
+  claim every index in 1..result.size { result[index - 1].last() == result[index].first() - 1 }
+
+  prove every late in 0..story.snapshots.size {
+    every early in 0..=late { story.snapshots[early].begun <= story.snapshots[late].begun }
+  } by {
+    lines_run_in_order(story, late)
+  }
+
   var scenes = List<Scene>()
   for index, snapshot in story.snapshots {
+    invariant every at in 1..scenes.size { scenes[at - 1].last() == scenes[at].first() - 1 }
+    invariant if detail == :every_store {
+      scenes.size == index and every at, scene in scenes { scene == :step(at) }
+    } else {
+      has_lines_before(scenes, story, index)
+    }
+
     if detail == :every_store or snapshot.step?.operation is not some(:call(_)) {
       scenes.push(:step(index))
     } else if snapshot.portion.stores_left() == 0 or snapshot.crash is not none {
@@ -30,7 +70,41 @@ pub fn scenes_of(story: Story, detail: Detail) -> List<Scene> {
   scenes
 }
 
+// Whether there's a scene for each line that ended before step `index`.
+spec fn has_lines_before(scenes: [Scene], story: Story, index: Int) -> Bool {
+  covered = if scenes.last() is some(scene) { scene.last() + 1 } else { 0 }
+  (every begun, scene in scenes { scene.is_line(story, begun) })
+    and if story.snapshots.get(index) is some(next) {
+      scenes.size == next.begun
+        and covered == index + 1 - next.portion.number()
+        and 0 <= covered <= index
+        and story.snapshots[covered].begun == next.begun
+    } else {
+      scenes.size == 1 + story.last().begun
+    }
+}
+
+proof fn lines_run_in_order(story: Story, late: Int) {
+  require 0 <= late < story.snapshots.size
+  claim every early in 0..=late { story.snapshots[early].begun <= story.snapshots[late].begun }
+
+  if late > 0 { lines_run_in_order(story, late - 1) }
+}
+
 pub fn Scene.figure(self, diagram: Diagram) -> Figure {
+  spec drawn = diagram.figure(diagram.story.snapshots[@last()])
+
+  // A figure's arrows and marks follow from its boxes, so they're those of its step too.
+  claim result.boxes == drawn.boxes
+  claim if self is :call(first, _) {
+    before = diagram.story.snapshots[first - 1].memory
+    result.ghost is none
+      and (every slot: Slot { result.written.has(slot) == drawn.differs(before, slot) })
+      and every arrow in result.arrows { arrow.has_moved == drawn.differs(before, arrow.link.slot) }
+  } else {
+    identical(result, drawn)
+  }
+
   snapshots = diagram.story.snapshots
   match self {
     :step(index) => diagram.figure(snapshots[index])

@@ -58,6 +58,11 @@ pub fn Strip.new(diagram: Diagram, per_row: Int, detail: Detail = :every_store) 
   var layers: List<Layer> = [Layer { offset: Point { x: gap, y: gap }, parts: [heading] }]
   shift = panel.figure.corner().minus(to_pixels(diagram.frame).corner())
   for index, scene in scenes {
+    invariant layers.size == 1 + 2 * index
+    invariant every at in 0..index {
+      shows_marks(layers[2 + 2 * at].parts, diagram.figure(story.snapshots[scenes[at].last()]))
+    }
+
     offset = Point {
       x: gap + index % columns * (panel.width + gap),
       y: top + index / columns * (panel.height + gap),
@@ -65,6 +70,7 @@ pub fn Strip.new(diagram: Diagram, per_row: Int, detail: Detail = :every_store) 
 
     trail = broken_trail(story.sketch, story.snapshots[scene.last()])
     parts = draw(scene.figure(diagram), trail: trail)
+    prove shows_marks(parts, diagram.figure(story.snapshots[scene.last()]))
     layers.push(Layer { offset, parts: [draw_card(panel, captions[index])] })
     layers.push(Layer { offset: offset.plus(shift), parts })
   }
