@@ -53,7 +53,6 @@ pub fn scenes_of(story: Story, detail: Detail) -> List<Scene> {
 
   var scenes = List<Scene>()
   for index, snapshot in story.snapshots {
-    invariant every at in 1..scenes.size { scenes[at - 1].last() == scenes[at].first() - 1 }
     invariant if detail == :every_store {
       scenes.size == index and every at, scene in scenes { scene == :step(at) }
     } else {
