@@ -168,12 +168,19 @@ Each of these holds of any call that returns. That nothing panics is only tested
 - **A record is marked lost exactly when no root can reach it** and it hasn't been freed. **Every
   freed record and every pointer to one is marked,** and no other. A figure has an arrow for each
   pointer to a record, and no others (damage, figure). This covers the Before figure too.
-- **The arrow that a step set stands out, and no other.** It's thick, and blue unless it dangles.
-  Every arrow is among the picture's shapes, and is red exactly when it dangles (figure, picture).
-  Where it runs, and the ghost, are only tested.
-- **A picture says "lost", "freed" and "dangling" exactly where its figure does,** and so does each
-  picture in the strip (box_picture, picture, strip). It stops at the list of shapes, which the
-  page, the SVG and the PNG are drawn from. It doesn't cover the plain text.
+- **In a step's figure, the arrow that it set stands out, and no other.** It's thick, and blue unless
+  it dangles. Every arrow is among the picture's shapes, and is red exactly when it dangles (figure,
+  picture). Where it runs, and the ghost, are only tested.
+- **"Every store" has each step's own figure, in order. "One per line" has the start's, and then one
+  for each line that ran,** which stands for just that line's steps. A line that isn't a call has its
+  step's own figure. **A call's has the pointers and marks of its last step,** and no ghost, and what
+  stands out is exactly what differs from the figure before (scenes, figure). It stops at the list of
+  figures. Their headings and other words are only tested, and so is that the same pointers stand
+  out in the files.
+- **A picture says "lost", "freed" and "dangling" exactly where its figure does,** and each picture
+  in the strip says them where the step that it's drawn at does (box_picture, picture, strip). It
+  stops at the list of shapes, which the page, the SVG and the PNG are drawn from. It doesn't cover
+  the plain text.
 - **Boxes keep their positions.** Every step's figure takes its boxes from one table of places, in
   which no two overlap (figure, floor). It stops at the figure's grid.
 - **Walking a list always ends,** and meets each record at most once. Finding lost records, tracing
@@ -195,6 +202,11 @@ Each of these holds of any call that returns. That nothing panics is only tested
   from Before, After and the filmstrip, and letter by letter from the pixels of the canvas that the
   PNG is taken from. For another, the downloaded PNG is decoded to its last row (png_reader.tests),
   and "freed" and "dangling" are read from its own pixels.
+- **That the SVG, the PNG and the plain text have the same figures** with "One per line". For generated
+  series of calls, the plain model gives each heading, the step that it's drawn at and what stands
+  out. The strip is compared with all three, and the plain text with the first two. For one sketch,
+  the downloaded SVG is compared with the text's headings and the PNG's height.
+- That the choice of figures lasts as long as the arrangement, and that the summary splits no `->`.
 - That the export dialog warns just when the downloaded PNG is smaller than the downloaded SVG.
 - That comments change no line's mark. A plain model of them (comment_model.tests) is compared with
   generated sketches, and with every text of up to seven of `/`, `*`, `#`, space, line break and a
@@ -212,9 +224,10 @@ Each of these holds of any call that returns. That nothing panics is only tested
 
 In site/src, the text becomes a `Sketch` (comments, parse, members, calls, sketch), which is run into
 a `Story` of snapshots (machine, stores, verdict, story). That's laid out once as a `Diagram` (layout,
-wiring), which gives a `Figure` for each snapshot. A figure is drawn as shapes (picture, strip) or as
-ASCII (plain_text). None of that has vars or views. The page's state is in pad.stet. meaning.stet
-never runs: it says what each update, store and expectation means, for the proofs.
+wiring), which gives a `Figure` for each snapshot. An export has one for each `Scene`, which is a step
+or a whole call (scenes). A figure is drawn as shapes (picture, strip) or as ASCII (plain_text). None
+of that has vars or views. The page's state is in pad.stet. meaning.stet never runs: it says what each
+update, store and expectation means, for the proofs.
 
 It uses Stet's code field, panes, zoomable frame, dialogs, menus, tabs, toasts, tooltips and
 shortcuts. It leaves out extra/data_table, since the expectations are a short list in the text's own
