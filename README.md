@@ -132,63 +132,67 @@ the choice lasts until the page is reloaded, as the arrangement does. With "One 
 
 ### Proved
 
-Each of these holds of any call that returns. That nothing panics is only tested.
+The proofs are about what the page works out: its steps, verdicts, marks and shapes. That these then
+reach the screen and the exported files is only tested, and so are the headings, the sentences and
+the plain text's drawings. That the page never stops with an error of its own is only tested too.
+The names in brackets are the files in site/src that hold the proofs.
 
 - **No line is passed over.** Each of the first 500 lines that has anything outside its comments
   becomes a step, an expectation or a declaration, or is listed as a mistake (comments,
-  declarations, sketch). That a line is parsed rightly, and that a good one isn't refused, is only
-  tested. So are a declaration's starting values, such as a ring's links, and what `&p->link` means.
+  declarations, sketch). That a line is understood rightly, and that a good one isn't refused, is
+  only tested. So are a struct's fields, a declaration's starting values, such as a ring's links,
+  and what `&p->link` means.
 - **No step or expectation comes from inside a `//` or `/*` comment.** Each `/*` runs to the first
   `*/`, on whatever line, and a sketch that ends inside one has a mistake (comments, sketch). Which
   line gets that mistake is only tested. So is which `#` begins a comment and which a conditional,
   and that no declaration or `place` comes from a comment.
-- **A declared record is a root exactly when a `root` line names it,** unless a `LIST_HEAD` does.
-  A `LIST_HEAD` with no mistake makes a root (declarations). It starts from the parsed lines. That
-  one with a mistake makes none is only tested.
+- **A declared record is a root exactly when a `root` line names it, or a `LIST_HEAD` makes it**
+  (declarations). That a `LIST_HEAD` with a mistake makes no root is only tested, and so is that
+  `root p = a` makes `p` a root that points to `a`.
 - **Every step is carried out in the order of its line, until one crashes.** It sets or frees what
   it names and changes no other record or pointer. It crashes exactly when it follows or frees a bad
   pointer, or uses a name or a field that isn't there (meaning, machine, story). A new record's name
-  and fields are only tested.
-- **A call makes the stores listed for it in turn, one to a step, until one crashes.** Each sets its
-  own pointer and no other, from values read at the listed moments. It crashes exactly when it
-  follows a bad pointer, or a read just before it does. An empty splice is one step that changes
-  nothing (meaning, stores, story). That the list (calls) has the kernel's stores and moments is only
-  tested. So are a store's words, and the count toward the 80 steps.
+  and fields are only tested. A declaration isn't a step: it counts from the start, wherever it's
+  written, even if it's `root p = a`.
+- **A list call makes its stores in turn, one to a step, until one crashes.** Each sets its own
+  pointer and no other. It crashes exactly when it follows a bad pointer, or a read just before it
+  does. An empty splice is one step that changes nothing (meaning, stores, story). The stores, and
+  when each value is read, come from a table (calls). That the table matches the kernel is only
+  tested, and so is the count toward the 80 steps.
 - **An expectation holds exactly when it's true,** for each kind, at each step where it applies
-  (meaning, walk, verdict, story). That covers where `at end` and `between lines` apply. The sentence
-  that says why one is broken is only tested.
-- **No `==`, `!=` or `reaches` holds with an uninitialized pointer on either side,** unless `?` is on
-  the right (meaning, verdict). That the reason says so is only tested.
+  (meaning, walk, verdict, story). That covers where `at end` and `between lines` apply. The page
+  has just one poison value, so here `LIST_POISON1` equals `LIST_POISON2`.
+- **No `==`, `!=` or `reaches` holds with an uninitialized pointer on either side,** unless `?` is
+  on the right (meaning, verdict).
 - **Every step, expectation and mistake has its mark in the margin,** and a line's is the worst of
-  its steps'. So **a line gets no tick if any of its steps breaks an expectation or crashes.** It says
-  whether anything is lost or dangling after the last of them (margin). It stops at the list of
-  marks. Which store is named is only tested.
+  its steps'. So **a line gets no tick in the margin if any of its steps breaks an expectation or
+  crashes.** The mark also says whether anything is lost or dangling after the line (margin). Which
+  store it blames is only tested.
 - **The summary says that every expectation holds** exactly when there are some, no line has a
-  mistake, none crashes and none breaks one (report). Its other sentences are only tested.
+  mistake, none crashes and none breaks one (report).
 - **A record is marked lost exactly when no root can reach it** and it hasn't been freed. **Every
   freed record and every pointer to one is marked,** and no other. A figure has an arrow for each
   pointer to a record, and no others (damage, figure). This covers the Before figure too.
-- **In a step's figure, the arrow that it set stands out, and no other.** It's thick, and blue unless
-  it dangles. Every arrow is among the picture's shapes, and is red exactly when it dangles (figure,
-  picture). Where it runs, and the ghost, are only tested.
-- **"Every store" has each step's own figure, in order. "One per line" has the start's, and then one
-  for each line that ran,** which stands for just that line's steps. A line that isn't a call has its
-  step's own figure. **A call's has the pointers and marks of its last step,** and no ghost, and what
-  stands out is exactly what differs from the figure before (scenes, figure). It stops at the list of
-  figures. Their headings and other words are only tested, and so is that the same pointers stand
-  out in the files.
-- **A picture says "lost", "freed" and "dangling" exactly where its figure does,** and each picture
-  in the strip says them where the step that it's drawn at does (box_picture, picture, strip). It
-  stops at the list of shapes, which the page, the SVG and the PNG are drawn from. It doesn't cover
-  the plain text.
-- **Boxes keep their positions.** Every step's figure takes its boxes from one table of places, in
-  which no two overlap (figure, floor). It stops at the figure's grid.
+- **In a step's figure, the arrow that it set stands out, and no other.** It's thick, and blue
+  unless it dangles. Every arrow is drawn, and is red exactly when it dangles (figure, picture).
+  Where it runs, and the ghost, are only tested.
+- **After the Start figure, "Every store" has one for each step, and "One per line" has one for each
+  line that ran,** in order. A line that isn't a call has the same figure either way. **A call's
+  shows the pointers, and what's lost, freed or dangling, after its last step that ran.** It has no
+  ghost, and just the pointers that differ from the figure before stand out (scenes, figure). Its
+  "holds" or "broken" is only tested. That's the last step's too, so it can say "holds" of a line
+  that the margin marks broken.
+- **A picture says "lost", "freed" and "dangling" exactly where they belong,** and so does each one
+  in an exported strip (box_picture, picture, strip). That the strip has the right arrows, and that
+  the right ones stand out there, is only tested.
+- **Boxes keep their positions.** Each has the same place on the figure's grid at every step, and no
+  two overlap (figure, floor).
 - **Walking a list always ends,** and meets each record at most once. Finding lost records, tracing
   a reader, and running and judging a whole sketch always end too (walk, damage, trail, story). That
-  parsing, routing arrows and the advice end is only tested.
+  reading the text, laying out and drawing the figures, and finding advice end is only tested.
 - **Saving one sketch pushes no other off the list,** apart from blank ones and unchanged examples.
-  Deleting one removes no other, and opening one changes nobody's work (shelf). It stops at the
-  list, before the browser's storage.
+  Deleting one removes no other, and opening one changes nobody's work (shelf). Keeping that list in
+  the browser, and sharing it between tabs, is only tested.
 
 ### Only tested
 
