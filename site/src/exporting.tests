@@ -355,3 +355,28 @@ test "the warning follows the choice of figures, which lasts as long as the arra
   tab.click("Export")
   expect (tab.value("Figures"), tab.value("Arrangement")) == ("every_store", "threes")
 }
+
+test "a break inside a call reaches all three files, with one figure for each line" {
+  set_time_limit(120s)
+  sketch = lists_with(["list_splice_init(&head, &done);"])
+  tab = open_tab("/")
+  paste_sketch(tab, sketch)
+  expect tab.texts(css(".margin .sign")) == ["✗", "✗"]
+  tab.click("Export")
+  tab.type("Figures", "One per line")
+  wait(100ms)
+  tab.click("Download PNG")
+  tab.click("Download SVG")
+  tab.click("Plain text")
+  tab.click("Download text")
+  [png, svg, text] = tab.downloads() else panic("three files")
+  expect svg.text().count(">✗ broken<") == 1 and svg.text().contains("mended later")
+  expect text.text().count("[broken]") == 1 and text.text().contains("mended later")
+
+  // The verdict, and then the first row of the sentence.
+  card = Strip(Diagram(tell(read_sketch(sketch))), 3, :one_per_line).layers[3]
+  pixels = decode_png(png.body)
+  for label in card.parts[0].labels[2..4] {
+    expect label.color == :red and png_has_ink(pixels, card.offset, label, 2)
+  }
+}

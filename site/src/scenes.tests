@@ -131,10 +131,42 @@ test "a call that leaves an expectation broken says why, and shows the reader's 
   expect to_svg(Strip(diagram_of(sketch), 3, :one_per_line)).contains("<title>A reader meets b<")
 }
 
-test "a call's verdict is that of its last step, even if an earlier one is broken" {
-  sketch = lists_with(["expect prev mirrors next from head", "list_move(&a->link, &done);"])
-  expect cards_of(sketch, :every_store)[1].words.contains("✗ broken")
-  expect cards_of(sketch)[1].words == "Steps 1 to 6 list_move(&a->link, &done); ✓ holds"
+test "a call that breaks an expectation and mends it is broken, and says at which store" {
+  sketch = lists_with(["list_splice_init(&head, &done);"])
+  [_, spliced] = cards_of(sketch) else panic("two figures")
+  expect spliced.words
+    == "Steps 1 to 6 list_splice_init(&head, &done); ✗ broken “head loops by next” is broken "
+      + "at store 3 of 6 (c->next = done), and mended later in this line."
+  expect headings_in(text_of(sketch))[1] == "Steps 1 to 6: list_splice_init(&head, &done); [broken]"
+  expect text_of(sketch).ends_with(
+    "\n\n\"head loops by next\" is broken at store 3 of 6 (c->next = done), and\nmended later in this line.\n"
+  )
+
+  // Nobody sees inside a call that's made under a lock.
+  locked = sketch.replace("by next", "by next between lines")
+  [_, unseen] = cards_of(locked) else panic("two figures")
+  expect unseen == Card { ..spliced, words: "Steps 1 to 6 list_splice_init(&head, &done); ✓ holds" }
+  expect text_of(locked).count("[holds]") == 2 and not text_of(locked).contains("broken")
+}
+
+test "a call's figure names just the expectations that were broken partway" {
+  sketch = lists_with([
+    "expect prev mirrors next from head",
+    "let n = kmalloc(item)",
+    "list_add(&n->link, &head);",
+  ])
+
+  expect cards_of(sketch).map(card => card.words) == [
+    "Start ✓ holds",
+    "Step 1 let n = kmalloc(item) ✓ holds",
+    "Steps 2 to 5 list_add(&n->link, &head); ✗ broken “prev mirrors next from head” is broken "
+      + "at store 1 of 4 (a->prev = item#1), and mended later in this line.",
+  ]
+
+  stores = cards_of(sketch, :every_store)
+  expect stores.map(card => card.words.contains("✗ broken"))
+    == [false, false, true, true, true, false]
+  expect stores[5].words.ends_with("✓ holds")
 }
 
 test "a line that isn't a call keeps its ghost, and stands out even if it changes nothing" {
