@@ -1,5 +1,6 @@
 // The words that go with an exported figure.
 import unicode { display_width }
+import ./margin { is_mark_of_line }
 import ./report { Finding, describe_portion, findings }
 import ./scenes { Scene }
 import ./sketch { count_steps, most_lines }
@@ -15,6 +16,21 @@ pub data Caption {
 }
 
 pub fn caption_of(story: Story, scene: Scene) -> Caption {
+  // A figure that stands for a whole call has the mark that the margin gives its line.
+  claim if scene is :call(_, last) and story.snapshots[last].step is some(step) {
+    is_mark_of_line(result.mark, story, step.line)
+  }
+
+  // No figure says "holds" if any step that it stands for breaks an expectation or crashes.
+  claim if result.mark == :holds {
+    drawn = story.snapshots[scene.last()]
+    not drawn.is_troubled() and every it in story.snapshots {
+      if scene is :call(_, _) and it.step is some(step) and drawn.step?.line == step.line {
+        not it.is_troubled()
+      }
+    }
+  }
+
   snapshot = story.snapshots[scene.last()]
   is_finished_call =
     scene is :call(_, _) and snapshot.portion is :store(_, _, _) and snapshot.crash is none

@@ -11,19 +11,24 @@ pub data Note {
   has_dangling: Bool = false,
 }
 
-// A line's mark is the worst of its steps', and its icons are those of its last step.
+// Whether a mark is the worst of those of a line's steps.
+pub spec fn is_mark_of_line(mark: Mark, story: Story, line: Int) -> Bool {
+  crashes = any it in story.snapshots { it.step?.line == line and it.crash is not none }
+  is_troubled = any it in story.snapshots { it.step?.line == line and it.is_troubled() }
+  has_held = any it in story.snapshots { it.step?.line == line and it.verdicts.has(:holds) }
+  mark is not (:not_run | :unreadable)
+    and (mark == :crashed) == crashes
+    and (mark is :crashed | :broken) == is_troubled
+    and (mark == :holds) == (has_held and not is_troubled)
+}
+
+// A line's icons are those of its last step.
 spec fn is_for_step(note: Note, story: Story, index: Int) -> Bool {
   line = story.sketch.steps[index].line
   last = story.snapshots.find_last_where(it => it.step?.line == line)
     else return note.line == line and note.mark == :not_run
-  crashes = any it in story.snapshots { it.step?.line == line and it.crash is not none }
-  is_troubled = any it in story.snapshots { it.step?.line == line and it.is_troubled() }
-  has_held = any it in story.snapshots { it.step?.line == line and it.verdicts.has(:holds) }
   note.line == line
-    and note.mark is not (:not_run | :unreadable)
-    and (note.mark == :crashed) == crashes
-    and (note.mark is :crashed | :broken) == is_troubled
-    and (note.mark == :holds) == (has_held and not is_troubled)
+    and is_mark_of_line(note.mark, story, line)
     and note.has_lost == (story.snapshots[last].lost.size > 0)
     and note.has_dangling == (story.snapshots[last].dangling.size > 0)
 }

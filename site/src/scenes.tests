@@ -1,9 +1,10 @@
 import ./call_model { Argument, Deed, Recipe, figures_by_hand, with_calls }
 import ./examples { Example }
 import ./helpers { lists_with }
+import ./margin { notes }
 import ./plain_text { to_plain_text }
 import ./sketch { read_sketch }
-import ./story { tell }
+import ./story { Story, tell }
 import ./strip { Strip }
 import ./svg { to_svg }
 
@@ -184,12 +185,68 @@ test "a sketch with no calls exports the same either way" {
   }
 }
 
-// Each figure's lines, from below its heading to the next. All arrows are made to look alike.
-fn drawings_in(text: Str) -> List<List<Text>> {
+// Each figure's drawing, and then its sentences. Only a drawing's lines are indented.
+fn panels_in(text: Str) -> List<(Text, Text)> {
   text.split_text("\nSt")[1..].map(panel => {
     lines = (panel.cut_text("\n\n").1 else "").trim_end().lines()
-    lines.map(line => line.replace("=", "-").replace("#", "-").replace("|", "-").replace("+", "-"))
+    end = lines.find_where(line => not line.is_empty() and line[0] != ' ') else lines.size
+    (Text(lines[..end].join("\n").trim_end()), lines[end..].join(" "))
   })
+}
+
+// All arrows are made to look alike.
+fn drawings_in(text: Str) -> List<Text> {
+  panels_in(text).map(
+    ((drawing, _)) => drawing
+      .replace("=", "-")
+      .replace("#", "-")
+      .replace("|", "-")
+      .replace("+", "-")
+  )
+}
+
+// What a card says from its verdict on, as in "✗ broken “head loops” is broken. …".
+fn judgment_on(card: Card) -> (Text, Text) {
+  words = card.words.words().list()
+  at = words.find_where(word => word is "✓" | "✗" | "!") else panic("some expectation applies")
+  (Text(words[at]), words[at + 2..].join(" "))
+}
+
+// The sentences that are owed for the steps from `first` to `last`, before those of `last`.
+fn owed_for(story: Story, first: Int, last: Int) -> List<Text> {
+  var owed = List<Text>()
+  for index, check in story.sketch.checks {
+    broken = story.snapshots[first..=last].filter(it => it.verdicts[index] is :broken(_))
+    if broken.is_empty() or story.snapshots[last].verdicts[index] is :broken(_) { continue }
+    :store(number, count, code) = broken[0].portion else panic("only a call has several steps")
+    owed.push(
+      "“{check.text}” is broken at store {number} of {count} ({code}), and mended later in this line."
+    )
+  }
+
+  owed
+}
+
+// Each line's figure has the margin's mark, and leaves no broken expectation unmentioned.
+fn expect_as_in_margin(deeds: [Deed]) {
+  sketch = with_calls(deeds)
+  diagram = diagram_of(sketch)
+  (cards, stores) = (cards_of(sketch), cards_of(sketch, :every_store))
+  (text, store_panels) = (text_of(sketch), panels_in(to_plain_text(diagram, :every_store)))
+  steps = figures_by_hand(deeds).map(figure => figure.step)
+  for index in 1..steps.size {
+    last = steps[index]
+    line = diagram.story.snapshots[last].step?.line
+    note = notes(diagram.story).first_where(it => it.line == line) else panic("it has a mark")
+    owed = owed_for(diagram.story, steps[index - 1] + 1, last)
+    expect judgment_on(cards[index])
+      == (Text(note.mark.symbol), Text((owed + [judgment_on(stores[last]).1]).join(" ").trim()))
+
+    word = if note.mark == :crashed { "crashes" } else { note.mark.name }
+    in_ascii = owed.map(sentence => sentence.replace("“", "\"").replace("”", "\""))
+    expect text.split_text("\nSt")[1 + index].contains("[{word}]")
+    expect panels_in(text)[index].1 == (in_ascii + [store_panels[last].1]).join(" ").trim()
+  }
 }
 
 fn expect_as_by_hand(deeds: [Deed]) {
@@ -224,4 +281,15 @@ type Deeds = List<Deed> where it.size <= 13
 test "the figures of any series of calls are as the plain model has them" (deeds: Deeds) {
   set_time_limit(120s)
   expect_as_by_hand(deeds)
+}
+
+test "each call's figure has the margin's verdict, and names each break inside it" {
+  recipe = Recipe.all[each(0..Recipe.all.size)]
+  expect_as_in_margin([:call(recipe, :head, :done), :free_b, :call(recipe, :a, :done)])
+  expect_as_in_margin([:call(recipe, :fresh, :c), :call(recipe, :b, :head)])
+}
+
+test "the figures of any series of calls have the margin's verdicts" (deeds: Deeds) {
+  set_time_limit(120s)
+  expect_as_in_margin(deeds)
 }
