@@ -84,8 +84,9 @@ the choice lasts until the page is reloaded, as the arrangement does. With "One 
 
 - **There's the Start figure, and then one for each line that ran.** A line that isn't a call has
   the same figure either way. The words under the title don't change, and still count steps.
-- **A call is drawn at its last step that ran,** with that step's marks, verdict and sentences. So a
-  call that breaks an expectation and mends it again "holds" here, though the margin marks it broken.
+- **A call is drawn at its last step that ran,** with that step's marks and sentences.
+- **Its verdict is the one that the margin gives its line.** Its sentences begin with one for each
+  expectation that's broken at an earlier store but not at the last, naming the first such store.
 - **Its heading gives the steps that ran,** as "Steps 2 to 5", or "Step 2" if there's only one. It
   has no "4 of 4" line unless it crashes. An empty splice still says why nothing happened.
 - **Every pointer that differs from the figure before stands out,** as a just-set one does, and no
@@ -179,9 +180,10 @@ The names in brackets are the files in site/src that hold the proofs.
 - **After the Start figure, "Every store" has one for each step, and "One per line" has one for each
   line that ran,** in order. A line that isn't a call has the same figure either way. **A call's
   shows the pointers, and what's lost, freed or dangling, after its last step that ran.** It has no
-  ghost, and just the pointers that differ from the figure before stand out (scenes, figure). Its
-  "holds" or "broken" is only tested. That's the last step's too, so it can say "holds" of a line
-  that the margin marks broken.
+  ghost, and just the pointers that differ from the figure before stand out (scenes, figure).
+- **A call's figure has the margin's mark for its line, and no figure says "holds" over a step that
+  breaks an expectation or crashes** (caption, margin). The sentences about a break that's mended
+  later in the line are only tested.
 - **A picture says "lost", "freed" and "dangling" exactly where they belong,** and so does each one
   in an exported strip (box_picture, picture, strip). That the strip has the right arrows, and that
   the right ones stand out there, is only tested.
@@ -208,8 +210,9 @@ The names in brackets are the files in site/src that hold the proofs.
   and "freed" and "dangling" are read from its own pixels.
 - **That the SVG, the PNG and the plain text have the same figures** with "One per line". For generated
   series of calls, the plain model gives each heading, the step that it's drawn at and what stands
-  out. The strip is compared with all three, and the plain text with the first two. For one sketch,
-  the downloaded SVG is compared with the text's headings and the PNG's height.
+  out. The strip is compared with all three, and the plain text with the first two. The verdicts in
+  both are compared with the margin's. For one sketch, the downloaded SVG is compared with the text's
+  headings and the PNG's height, and for another, a break inside a call is read from all three files.
 - That the choice of figures lasts as long as the arrangement, and that the summary splits no `->`.
 - That the export dialog warns just when the downloaded PNG is smaller than the downloaded SVG.
 - That comments change no line's mark. A plain model of them (comment_model.tests) is compared with

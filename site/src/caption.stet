@@ -1,7 +1,7 @@
 // The words that go with an exported figure.
 import unicode { display_width }
-import ./margin { is_mark_of_line }
-import ./report { Finding, describe_portion, findings }
+import ./margin { is_mark_of_line, worst_step }
+import ./report { Finding, describe_portion, findings, mended_breaks }
 import ./scenes { Scene }
 import ./sketch { count_steps, most_lines }
 import ./story { Mark, Story }
@@ -34,7 +34,7 @@ pub fn caption_of(story: Story, scene: Scene) -> Caption {
   snapshot = story.snapshots[scene.last()]
   is_finished_call =
     scene is :call(_, _) and snapshot.portion is :store(_, _, _) and snapshot.crash is none
-  Caption {
+  var caption = Caption {
     heading: heading_of(scene),
     code: snapshot.step?.code else "",
     portion: if is_finished_call { "" } else { describe_portion(snapshot.portion) },
@@ -42,6 +42,14 @@ pub fn caption_of(story: Story, scene: Scene) -> Caption {
     mark: snapshot.mark(),
     findings: findings(story.sketch, snapshot),
   }
+
+  // The reader can't see a call's earlier stores, so this figure has to speak for them.
+  if scene is :call(first, last) and snapshot.step is some(step) {
+    caption.mark = story.snapshots[worst_step(story, step.line) else last].mark()
+    caption.findings = mended_breaks(story.sketch, story.snapshots[first..=last]) + caption.findings
+  }
+
+  caption
 }
 
 fn heading_of(scene: Scene) -> Text {

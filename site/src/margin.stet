@@ -112,7 +112,7 @@ fn describe_line(sketch: Sketch, worst: Snapshot, end: Snapshot) -> Text {
 }
 
 // A crash, or else the line's first break, or else the last step at which anything holds.
-fn worst_step(story: Story, line: Int) -> Int? {
+pub fn worst_step(story: Story, line: Int) -> Int? {
   snapshots = story.snapshots
   snapshots.find_where(it => it.step?.line == line and it.mark() == :crashed)
     else snapshots.find_where(it => it.step?.line == line and it.mark() == :broken)

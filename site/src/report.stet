@@ -68,6 +68,21 @@ pub fn findings(sketch: Sketch, snapshot: Snapshot) -> List<Finding> {
     + damage(snapshot).filter(finding => not found.any(said => said.text.ends_with(finding.text)))
 }
 
+// The expectations that are broken at some of a call's stores, but not at the last.
+pub fn mended_breaks(sketch: Sketch, stores: [Snapshot]) -> List<Finding> {
+  var found = List<Finding>()
+  for index, check in sketch.checks {
+    if stores[stores.size - 1].verdicts[index] is :broken(_) { continue }
+    first = stores.first_where(store => store.verdicts[index] is :broken(_)) else continue
+    found.push(Finding {
+      trouble: :broken,
+      text: "“{check.text}” is broken{at_store(first)}, and mended later in this line.",
+    })
+  }
+
+  found
+}
+
 pub fn damage(snapshot: Snapshot) -> List<Finding> {
   var found = List<Finding>()
   if tell_lost(snapshot.memory, snapshot.lost) is some(text) {
