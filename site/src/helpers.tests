@@ -117,6 +117,11 @@ pub fn jumble(is_declared: Bool, scraps: [Scrap]) -> List<Text> {
   (opening + scraps).map(scrap => Text(scrap.text))
 }
 
+// A sentence as the plain text spells it.
+pub fn in_ascii(sentence: Text) -> Text {
+  sentence.replace("→", "->").replace("“", "\"").replace("”", "\"")
+}
+
 // The titles of the parts that match `selector`, such as "#after .part-box".
 pub fn titles(tab: BrowserTab, selector: Str) -> List<Text> {
   List.filled_by(

@@ -1,0 +1,106 @@
+import test_tabs { css, open_tab }
+import ./arrow_model { owed_by }
+import ./figure { Diagram }
+import ./helpers { in_ascii, paste_sketch, ring_with }
+import ./plain_text { to_plain_text }
+import ./report { findings }
+import ./scenes { Detail, scenes_of }
+import ./sketch { read_sketch }
+import ./story { tell }
+import ./strip { Strip }
+
+const moves = `
+  struct item { struct list_head link; };
+  LIST_HEAD(head);
+  item a, b, c, d
+  ring(head, a, b, c, d)
+  LIST_HEAD(done);
+  root reader = d
+  list_move_tail(&c->link, &done);
+  let n = kmalloc(item)
+  list_add_tail(&n->link, &head);
+  list_move_tail(&c->link, &head);
+  `
+
+const splice = `
+  struct item { struct list_head link; };
+  LIST_HEAD(head);
+  item x, y
+  ring(head, x, y)
+
+  LIST_HEAD(list);
+  item a, b, c
+  ring(list, a, b, c)
+  list_splice_init(&list, &head);
+  `
+
+// The boxes are so close that some of the arrows between them have to share a lane.
+const cramped = `
+  struct node { f, g, h, i }
+  node r0 { f = r2, g = r3, h = r2 }, r1 { f = r3, g = r4, h = r3, i = r4 }
+  node r2 { f = r4, g = r0, h = r0, i = r4 }, r3 { f = r0, g = r1, h = r1, i = r0 }, r4
+  root r0
+  place r0 0 0, r1 16 0, r2 32 0, r3 48 0, r4 64 0
+  expect r1->f == r3
+  r1->f = r4
+  kfree(r3)
+  `
+
+fn diagram_of(text: Str) -> Diagram { Diagram(tell(read_sketch(text))) }
+
+// Each figure's sentences are its step's own, and then just those that its arrows call for.
+fn expect_no_misreading(diagram: Diagram, detail: Detail) {
+  layers = Strip(diagram, 3, detail).layers
+  text = to_plain_text(diagram, detail)
+  for index, scene in scenes_of(diagram.story, detail) {
+    own = findings(diagram.story.sketch, diagram.story.snapshots[scene.last()]).map(it => it.text)
+    figure = scene.figure(diagram)
+
+    // On a card, the sentences are below the first box. In the text, they follow the drawing.
+    (card, drawing) = (layers[1 + 2 * index], layers[2 + 2 * index])
+    top = drawing.offset.y + drawing.parts.flat_map(part => part.labels)[0].at.y - card.offset.y
+    on_card = card.parts[0].labels.filter(label => label.at.y > top).map(label => label.text)
+    expect (index, on_card.join(" ")) == (index, sentences(own + [owed_by(figure, false)]))
+
+    rows = text.split_text("\nSt")[1 + index].lines()
+    bottom = rows.find_last_where(row => row.starts_with(" ")) else panic("it has a drawing")
+    expect (index, sentences(rows[bottom + 1..].map(row => Text(row))))
+      == (index, sentences(own.map(in_ascii) + [owed_by(figure, true)]))
+  }
+}
+
+fn sentences(pieces: [Text]) -> Text { pieces.filter(piece => not piece.is_empty()).join(" ") }
+
+test "after a move or a splice, no export has an arrow that reads as another's" {
+  diagram = diagram_of(each(moves, splice, cramped))
+  for detail in Detail.all { expect_no_misreading(diagram, detail) }
+}
+
+test "the cramped sketch needs sentences, so the tests here do see some" {
+  diagram = diagram_of(cramped)
+  for snapshot in diagram.story.snapshots[..2] {
+    expect not owed_by(diagram.figure(snapshot), false).is_empty()
+  }
+}
+
+test "arrows that are apart get no sentence" {
+  expect to_plain_text(diagram_of(ring_with([]))).ends_with("-+\n")
+}
+
+test "on the page, Before and After each say where their tangled arrows point" with test_tabs {
+  set_time_limit(120s)
+  tab = open_tab("/")
+  for sketch in [moves, cramped] {
+    diagram = diagram_of(sketch)
+    snapshots = diagram.story.snapshots
+    paste_sketch(tab, sketch)
+    for step in reverse 1..snapshots.size {
+      own = findings(diagram.story.sketch, snapshots[step]).map(finding => finding.text)
+      expect sentences(tab.texts(css(".findings li"))[1..])
+        == sentences(own + [owed_by(diagram.figure(snapshots[step]), false)])
+      expect sentences(tab.texts(css("#before p")))
+        == owed_by(diagram.figure(snapshots[step - 1]), false)
+      tab.click("Previous step")
+    }
+  }
+}
