@@ -1,8 +1,10 @@
+import ./arrow_model { owed_by }
 import ./call_model { Argument, Deed, Recipe, figures_by_hand, with_calls }
 import ./examples { Example }
-import ./helpers { lists_with }
+import ./helpers { in_ascii, lists_with }
 import ./margin { notes }
 import ./plain_text { to_plain_text }
+import ./report { findings }
 import ./sketch { read_sketch }
 import ./story { Story, tell }
 import ./strip { Strip }
@@ -227,25 +229,26 @@ fn owed_for(story: Story, first: Int, last: Int) -> List<Text> {
   owed
 }
 
-// Each line's figure has the margin's mark, and leaves no broken expectation unmentioned.
+// Each line's figure has the margin's mark, and leaves no broken expectation and no tangled arrow
+// unmentioned.
 fn expect_as_in_margin(deeds: [Deed]) {
   sketch = with_calls(deeds)
   diagram = diagram_of(sketch)
-  (cards, stores) = (cards_of(sketch), cards_of(sketch, :every_store))
-  (text, store_panels) = (text_of(sketch), panels_in(to_plain_text(diagram, :every_store)))
+  (story, cards, text) = (diagram.story, cards_of(sketch), text_of(sketch))
   steps = figures_by_hand(deeds).map(figure => figure.step)
   for index in 1..steps.size {
-    last = steps[index]
-    line = diagram.story.snapshots[last].step?.line
-    note = notes(diagram.story).first_where(it => it.line == line) else panic("it has a mark")
-    owed = owed_for(diagram.story, steps[index - 1] + 1, last)
+    last = story.snapshots[steps[index]]
+    note = notes(story).first_where(it => it.line == last.step?.line) else panic("it has a mark")
+    figure = scenes_of(story, :one_per_line)[index].figure(diagram)
+    owed = owed_for(story, steps[index - 1] + 1, steps[index])
+      + findings(story.sketch, last).map(finding => finding.text)
     expect judgment_on(cards[index])
-      == (Text(note.mark.symbol), Text((owed + [judgment_on(stores[last]).1]).join(" ").trim()))
+      == (Text(note.mark.symbol), Text((owed + [owed_by(figure, false)]).join(" ").trim()))
 
     word = if note.mark == :crashed { "crashes" } else { note.mark.name }
-    in_ascii = owed.map(sentence => sentence.replace("“", "\"").replace("”", "\""))
     expect text.split_text("\nSt")[1 + index].contains("[{word}]")
-    expect panels_in(text)[index].1 == (in_ascii + [store_panels[last].1]).join(" ").trim()
+    expect panels_in(text)[index].1
+      == (owed.map(in_ascii) + [owed_by(figure, true)]).join(" ").trim()
   }
 }
 

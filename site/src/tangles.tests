@@ -1,7 +1,7 @@
 import test_tabs { css, open_tab }
 import ./arrow_model { owed_by }
 import ./figure { Diagram }
-import ./helpers { in_ascii, paste_sketch, ring_with }
+import ./helpers { Few, Move, in_ascii, paste_sketch, ring_with, sketch_of }
 import ./plain_text { to_plain_text }
 import ./report { findings }
 import ./scenes { Detail, scenes_of }
@@ -74,6 +74,20 @@ fn sentences(pieces: [Text]) -> Text { pieces.filter(piece => not piece.is_empty
 test "after a move or a splice, no export has an arrow that reads as another's" {
   diagram = diagram_of(each(moves, splice, cramped))
   for detail in Detail.all { expect_no_misreading(diagram, detail) }
+}
+
+test "no arrow of any sketch can be misread in an export" (moves_made: List<Move>) {
+  set_time_limit(120s)
+  expect_no_misreading(diagram_of(sketch_of(moves_made)), :every_store)
+}
+
+type Field = f | g | h | i
+type Relinks = List<(Few, Field, Few)> where it.size <= 6
+
+test "nor can one of any crowded sketch" (relinks: Relinks) {
+  set_time_limit(120s)
+  steps = relinks.map(((from, field, to)) => "r{from}->{field.name} = r{to}")
+  expect_no_misreading(diagram_of(cramped.replace("kfree(r3)", steps.join("\n"))), :every_store)
 }
 
 test "the cramped sketch needs sentences, so the tests here do see some" {
