@@ -92,6 +92,17 @@ the choice lasts until the page is reloaded, as the arrangement does. With "One 
 - **Every pointer that differs from the figure before stands out,** as a just-set one does, and no
   other. One that's set and then set back doesn't. A call's figure has no ghosts.
 
+## Arrows that can't be told apart
+
+Where arrows to different records run along each other, or bend at the same spot, the sentences under
+that figure end by saying where each points: "d->prev is b." So do those of any other arrow that runs
+along one of them. A plain crossing gets no sentence, and nor does a ghost.
+
+- **In the plain text,** that also goes for two whose bends are side by side or one above the other,
+  and for two thick arrows whose `#`s are side by side, which look the same.
+- **On the page,** Before has its own row of these, which scrolls if it's long. The filmstrip's small
+  pictures have no sentences.
+
 ## Rules and limits
 
 - A root is a record named by `root` or `LIST_HEAD`, or any named pointer, including a local one.
@@ -126,8 +137,7 @@ the choice lasts until the page is reloaded, as the arrangement does. With "One 
   if they're blank. At the largest size, a keystroke takes over a second.
 - A PNG is twice the SVG's size, up to 16,000 pixels a side and 16 million in all. Whenever that
   makes it smaller than the SVG, the export dialog says so, and it can still be downloaded.
-- In a crowded figure, and rarely in a small one, arrows may run along each other. Writing a step may
-  reroute the arrows of earlier ones.
+- Writing a step may reroute the arrows of earlier ones.
 
 ## How it's checked
 
@@ -184,6 +194,10 @@ The names in brackets are the files in site/src that hold the proofs.
 - **A call's figure has the margin's mark for its line, and no figure says "holds" over a step that
   breaks an expectation or crashes** (caption, margin). The sentences about a break that's mended
   later in the line are only tested.
+- **An arrow that gets no sentence can be followed to no record but its own,** by way of arrows that
+  run along each other, bend at the same spot or, in the plain text, have bends that touch (tangles).
+  The sentences' words are only tested. So are thick arrows that are side by side, and that arrows
+  which are apart get no sentence.
 - **A picture says "lost", "freed" and "dangling" exactly where they belong,** and so does each one
   in an exported strip (box_picture, picture, strip). That the strip has the right arrows, and that
   the right ones stand out there, is only tested.
@@ -220,6 +234,9 @@ The names in brackets are the files in site/src that hold the proofs.
   letter. It also checks that a drag and "Move it" take no code into a comment or out of one.
 - The arrows and captions on the screen and in each export, and that a box is at the same spot on
   every card and at every step on the screen.
+- **That each figure ends with just the sentences that its arrows call for.** A plain model
+  (arrow_model.tests) is compared with the strip and the plain text of generated sketches, and with
+  Before and After for two.
 - That arrows go round boxes, that none share a lane in 300 small sketches, and that routing the
   largest sketch finishes.
 - That writing another step moves no box on the grid, unless it makes a box that's pinned. The figure

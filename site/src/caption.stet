@@ -1,10 +1,12 @@
 // The words that go with an exported figure.
 import unicode { display_width }
+import ./figure { Diagram }
 import ./margin { is_mark_of_line, worst_step }
 import ./report { Finding, describe_portion, findings, mended_breaks }
 import ./scenes { Scene }
 import ./sketch { count_steps, most_lines }
 import ./story { Mark, Story }
+import ./tangles { Medium, tangles }
 
 pub data Caption {
   heading: Text,
@@ -15,22 +17,25 @@ pub data Caption {
   findings: List<Finding>,
 }
 
-pub fn caption_of(story: Story, scene: Scene) -> Caption {
+pub fn caption_of(diagram: Diagram, scene: Scene, medium: Medium) -> Caption {
+  spec told = diagram.story
+
   // A figure that stands for a whole call has the mark that the margin gives its line.
-  claim if scene is :call(_, last) and story.snapshots[last].step is some(step) {
-    is_mark_of_line(result.mark, story, step.line)
+  claim if scene is :call(_, last) and told.snapshots[last].step is some(step) {
+    is_mark_of_line(result.mark, told, step.line)
   }
 
   // No figure says "holds" if any step that it stands for breaks an expectation or crashes.
   claim if result.mark == :holds {
-    drawn = story.snapshots[scene.last()]
-    not drawn.is_troubled() and every it in story.snapshots {
+    drawn = told.snapshots[scene.last()]
+    not drawn.is_troubled() and every it in told.snapshots {
       if scene is :call(_, _) and it.step is some(step) and drawn.step?.line == step.line {
         not it.is_troubled()
       }
     }
   }
 
+  story = diagram.story
   snapshot = story.snapshots[scene.last()]
   is_finished_call =
     scene is :call(_, _) and snapshot.portion is :store(_, _, _) and snapshot.crash is none
@@ -40,7 +45,7 @@ pub fn caption_of(story: Story, scene: Scene) -> Caption {
     portion: if is_finished_call { "" } else { describe_portion(snapshot.portion) },
     comment: snapshot.step?.comment else "",
     mark: snapshot.mark(),
-    findings: findings(story.sketch, snapshot),
+    findings: findings(story.sketch, snapshot) + tangles(scene.figure(diagram), medium),
   }
 
   // The reader can't see a call's earlier stores, so this figure has to speak for them.

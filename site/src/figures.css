@@ -24,7 +24,7 @@
   min-width: 0;
   min-height: 0;
   margin: 0;
-  padding: 14px 2px 6px;
+  padding: 14px 2px 1.25rem;
   border: 1px solid var(--border);
   border-radius: 10px;
   background: var(--paper);
@@ -40,6 +40,17 @@ figcaption {
   font-weight: 600;
   letter-spacing: 0.06em;
   text-transform: uppercase;
+}
+
+/* This lies in room that both figures keep, so that no box moves when it comes or goes. */
+.tangles {
+  position: absolute;
+  inset: auto 12px 0;
+  height: 1.25rem;
+  margin: 0;
+  overflow-y: auto;
+  font-size: 0.8rem;
+  line-height: 1.25rem;
 }
 
 /* One set of zoom buttons serves both figures. */
@@ -59,5 +70,9 @@ figcaption {
 @container stage (width < 520px) {
   #before, .hint {
     display: none;
+  }
+
+  #after {
+    padding-bottom: 6px;
   }
 }

@@ -5,6 +5,7 @@ import ./handles { Handle }
 import ./pad
 import ./picture { draw }
 import ./story { Snapshot }
+import ./tangles { tangles }
 import ./trail { Trail, broken_trail, trail_of }
 
 // The two figures are zoomed together, so that they can still be compared.
@@ -32,13 +33,15 @@ pub view Figures(shows_before: Bool) {
 }
 
 view Before(snapshot: Snapshot) {
-  live parts = draw(pad.diagram.figure(snapshot).at_rest(), trail: trail_at(snapshot))
+  live figure = pad.diagram.figure(snapshot).at_rest()
+  live parts = draw(@figure, trail: trail_at(snapshot))
 
   <figure id="before">
     <figcaption>"Before"</figcaption>
     <Lens label="Before">
       <Drawing frame={pad.diagram.frame} parts={@parts} label="The records before this step"/>
     </Lens>
+    for i, finding in tangles(@figure, :picture) key i { <p class="tangles">{finding.text}</p> }
   </figure>
 }
 

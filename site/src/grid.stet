@@ -16,6 +16,26 @@ pub fn Point.plus(self, offset: Point, times: Int = 1) -> Point {
 pub fn Point.minus(self, other: Point) -> Point { @plus(other, times: -1) }
 pub fn Point.as_rect(self) -> Rect { Rect { x: @x, y: @y, width: 0, height: 0 } }
 
+// Whether a point of a path isn't midway between its neighbors.
+pub spec fn turns_at(path: [Point], at: Int) -> Bool {
+  0 < at < path.size - 1
+    and (path[at - 1].x + path[at + 1].x != 2 * path[at].x
+      or path[at - 1].y + path[at + 1].y != 2 * path[at].y)
+}
+
+pub fn bends_of(path: [Point]) -> List<Point> {
+  claim every at in 0..path.size {
+    if turns_at(path, at) { result.has(path[at]) }
+  }
+
+  var bends = List<Point>()
+  for i in 1..path.size - 1 {
+    if path[i].minus(path[i - 1]) != path[i + 1].minus(path[i]) { bends.push(path[i]) }
+  }
+
+  bends
+}
+
 pub fn Rect.right(self) -> Int { @x + @width }
 pub fn Rect.bottom(self) -> Int { @y + @height }
 pub fn Rect.middle(self) -> Int { @x + @width / 2 }

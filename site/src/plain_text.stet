@@ -15,7 +15,7 @@ pub fn to_plain_text(diagram: Diagram, detail: Detail = :every_store) -> Text {
   story = diagram.story
   var lines = paragraphs([story.sketch.title] + preamble(story) + [legend])
   for index, scene in scenes_of(story, detail) {
-    caption = caption_of(story, scene)
+    caption = caption_of(diagram, scene, :plain_text)
     verdict = if caption.mark == :unchecked { "" } else { " [{verdict_word(caption.mark)}]" }
     heading = if index == 0 { caption.heading } else { "{caption.heading}: {caption.code}" }
     lines.push("")

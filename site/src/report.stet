@@ -4,7 +4,7 @@ import ./stores { Portion }
 import ./story { Cursor, Mark, Snapshot, Story }
 import ./verdict { tell_dangling, tell_lost }
 
-pub type Trouble = crash | broken | lost | dangling
+pub type Trouble = crash | broken | lost | dangling | tangled
 
 pub data Finding { trouble: Trouble, text: Text }
 

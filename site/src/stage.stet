@@ -4,10 +4,13 @@ import ./figures { Figures }
 import ./filmstrip { Filmstrip }
 import ./pad
 import ./report { Finding, describe_change, describe_portion, findings }
+import ./tangles { tangles }
 
 pub view Stage() {
   var shows_before = true
   live snapshot = pad.diagram.story.snapshots[pad.step]
+  live found =
+    findings(pad.diagram.story.sketch, @snapshot) + tangles(pad.diagram.figure(@snapshot), :picture)
 
   <section class="stage" aria-label="Preview">
     <header>
@@ -41,9 +44,7 @@ pub view Stage() {
     }
     <ul class="findings" aria-live="polite">
       <li>{describe_change(@snapshot)}</li>
-      for i, finding in findings(pad.diagram.story.sketch, @snapshot) key i {
-        <FindingRow finding={finding}/>
-      }
+      for i, finding in @found key i { <FindingRow finding={finding}/> }
     </ul>
     if pad.step_count > 0 { <Filmstrip/> }
   </section>
@@ -84,6 +85,7 @@ view FindingRow(finding: Finding) {
       :broken => <Icon name={icons.circle_x}/>
       :lost => <Icon name={icons.ghost}/>
       :dangling => <Icon name={icons.unlink}/>
+      :tangled => <Icon name={icons.shuffle}/>
     }
     <span>{finding.text}</span>
   </li>

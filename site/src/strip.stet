@@ -3,6 +3,7 @@ import ./caption { Caption, caption_of, preamble, verdict_word, wrap }
 import ./figure { Diagram }
 import ./grid { Point, Rect }
 import ./picture { draw, shows_marks }
+import ./report { Trouble }
 import ./scenes { Detail, scenes_of }
 import ./shapes { Color, Label, Outline, Part, rounded, to_pixels }
 import ./trail { broken_trail }
@@ -39,7 +40,7 @@ pub fn Strip.new(diagram: Diagram, per_row: Int, detail: Detail = :every_store) 
 
   story = diagram.story
   scenes = scenes_of(story, detail)
-  captions = scenes.map(scene => caption_of(story, scene))
+  captions = scenes.map(scene => caption_of(diagram, scene, :picture))
   panel = measure(to_pixels(diagram.frame), captions)
   columns = min(per_row, captions.size)
   width = columns * (panel.width + gap) + gap
@@ -103,9 +104,13 @@ fn rows_above(caption: Caption, width: Int) -> List<Row> {
 }
 
 fn rows_below(caption: Caption, width: Int) -> List<Row> {
-  caption.findings.flat_map(
-    finding => rows_of(finding.text, if finding.trouble == :lost { :amber } else { :red }, width)
-  )
+  caption.findings.flat_map(finding => rows_of(finding.text, color_of(finding.trouble), width))
+}
+
+table color_of(trouble: Trouble) -> Color {
+  :lost    => :amber
+  :tangled => :ink
+  else     => :red
 }
 
 fn rows_of(text: Str, color: Color, width: Int, is_bold: Bool = false) -> List<Row> {
