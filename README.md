@@ -94,9 +94,9 @@ the choice lasts until the page is reloaded, as the arrangement does. With "One 
 
 ## Arrows that can't be told apart
 
-Where arrows to different records run along each other, or bend at the same spot, the sentences under
-that figure end by saying where each points: "d->prev is b." So do those of any other arrow that runs
-along one of them. A plain crossing gets no sentence, and nor does a ghost.
+Arrows are usually drawn apart. Where two to different records do run along each other, or bend at the
+same spot, the sentences under that figure end by saying where each points: "d->prev is b." Any other
+arrow that joins one of them gets a sentence too. A plain crossing gets none, and nor does a ghost.
 
 - **In the plain text,** that also goes for two whose bends are side by side or one above the other,
   and for two thick arrows whose `#`s are side by side, which look the same.

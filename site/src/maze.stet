@@ -1,6 +1,6 @@
 // Finds a tidy path along the grid for one arrow, by an A* search. It never passes through a box,
 // and it avoids turns, crossings and, above all, running along another arrow.
-import ./grid { Point, Rect, bounds_of }
+import ./grid { Point, Rect, bends_of, bounds_of }
 
 pub table Heading | step: Point           | cost: Int {
   east            | Point { x: 1, y: 0 }  | 3
@@ -11,6 +11,7 @@ pub table Heading | step: Point           | cost: Int {
 
 const turn_cost = 15
 const crossing_cost = 18
+const touching_cost = 120
 const overlap_cost = 400
 
 // An arrow runs straight for this far at each end, which takes it clear of the box.
@@ -34,8 +35,13 @@ pub data Request { exits: List<Door>, entries: List<Door>, lifetime: List<Span>,
 pub data Route { path: List<Point>, searched: Int, shares_lane: Bool }
 
 // `is_wall` has an item for each point of `area`, row by row. `traffic` says when each lane is
-// used.
-pub type Maze { area: Rect, is_wall: List<Bool>, traffic: Map<Int, List<Span>> = Map() }
+// used, and `beside_bends` when each point is next to a bend.
+pub type Maze {
+  area: Rect,
+  is_wall: List<Bool>,
+  traffic: Map<Int, List<Span>> = Map(),
+  beside_bends: Map<Point, List<Span>> = Map(),
+}
 
 // A way of getting to a point. `remaining` is the least that the rest of the way can cost, and
 // `parent` is a position among the attempts that have been settled.
@@ -77,6 +83,12 @@ pub fn Maze.add_path(edit self, request: Request) -> Route {
   shares_lane = lanes.any(((point, is_level)) => @is_used(point, is_level, request.lifetime))
   for (point, is_level) in lanes {
     @traffic.get_or_insert(@lane_at(point, is_level), []).extend(request.lifetime)
+  }
+
+  for bend in bends_of(path) {
+    for heading in Heading.all {
+      @beside_bends.get_or_insert(bend.plus(heading.step), []).extend(request.lifetime)
+    }
   }
 
   Route { path, searched, shares_lane }
@@ -162,6 +174,11 @@ fn Maze.advance(
     // A turn on top of another arrow would look like a junction.
     is_taken = @is_used(from.at, is_level, request.lifetime)
     cost += if is_taken or heading == from.heading.opposite() { overlap_cost } else { turn_cost }
+
+    // In the plain text, two bends that touch look like one line.
+    if @beside_bends.get(from.at) is some(users) and meet(users, request.lifetime) {
+      cost += touching_cost
+    }
   }
 
   var at = from.at
@@ -180,6 +197,10 @@ fn Maze.advance(
 
 fn Maze.is_used(self, point: Point, is_level: Bool, during: [Span]) -> Bool {
   users = @traffic.get(@lane_at(point, is_level)) else return false
+  meet(users, during)
+}
+
+fn meet(users: [Span], during: [Span]) -> Bool {
   users.any(user => during.any(span => user.first <= span.last and span.first <= user.last))
 }
 

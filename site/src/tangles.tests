@@ -1,5 +1,6 @@
 import test_tabs { css, open_tab }
 import ./arrow_model { owed_by }
+import ./examples { Example }
 import ./figure { Diagram }
 import ./helpers { Few, Move, in_ascii, paste_sketch, ring_with, sketch_of }
 import ./plain_text { to_plain_text }
@@ -74,6 +75,15 @@ fn sentences(pieces: [Text]) -> Text { pieces.filter(piece => not piece.is_empty
 test "after a move or a splice, no export has an arrow that reads as another's" {
   diagram = diagram_of(each(moves, splice, cramped))
   for detail in Detail.all { expect_no_misreading(diagram, detail) }
+}
+
+test "where there's room, arrows are drawn apart, even in the plain text" {
+  for sketch in [moves, splice] + Example.all.map(example => example.text) {
+    diagram = diagram_of(sketch)
+    for snapshot in diagram.story.snapshots {
+      expect (sketch, owed_by(diagram.figure(snapshot), true)) == (sketch, "")
+    }
+  }
 }
 
 test "no arrow of any sketch can be misread in an export" (moves_made: List<Move>) {

@@ -43,12 +43,14 @@ pub fn wire(story: Story, floor: Floor) -> Map<Link, List<Point>> {
 fn route(links: [Link], lifetimes: Map<Link, List<Span>>, cells: [Cell], floor: Floor) -> Wiring {
   var maze = Maze(floor.boxes.values())
   var wiring = Wiring {}
-  for link in links {
+  for done, link in links {
+    // An arrow that's hurried may run along another, so it shares the effort that's left over.
+    patience = max(effort / links.size, (effort - wiring.searched) / (links.size - done))
     found = maze.add_path(Request {
       exits: exits_of(cells[link.slot.cell], floor.box(link.slot.cell), link.slot.field),
       entries: entries_of(floor.box(link.target)),
       lifetime: lifetimes[link],
-      patience: effort / links.size,
+      patience,
     })
 
     if found.shares_lane { wiring.blocked.push(link) }
