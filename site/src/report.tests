@@ -1,5 +1,5 @@
 import ./examples { Example }
-import ./helpers { lists_with }
+import ./helpers { lists_with, ring_with }
 import ./sketch { read_sketch }
 import ./story { tell }
 
@@ -69,4 +69,42 @@ test "the summary names the store that breaks, mends or crashes" {
 test "a crash inside a call isn't said to have changed nothing" {
   story = tell(read_sketch(lists_with(["list_add(NULL, &done);"])))
   expect describe_change(story.last()) == "It stops before this store. The earlier ones stay."
+}
+
+test "after “mends it”, the summary names the line that breaks it for good" {
+  (cut, mend) = ("a->next = NULL"[..], "a->next = head"[..])
+  mended = "Line 6 breaks “head loops by next”. Line 7 mends it."
+  expect summary(ring_with([cut, mend, cut]))
+    == "{mended} Line 8 breaks “head loops by next” for good."
+  expect summary(ring_with([cut, mend, cut, mend])) == mended
+  expect summary(ring_with([cut, mend, cut, mend, cut, "a->prev = head"]))
+    == "{mended} Line 10 breaks “head loops by next” for good."
+  expect summary(ring_with([cut, mend, cut, "a->next->next = a"])) == "{mended} Line 9 crashes."
+
+  // "Show" still goes to the first break.
+  expect summarize(tell(read_sketch(ring_with([cut, mend, cut])))).line == 6
+}
+
+test "after “mends it”, the summary names another expectation that ends broken" {
+  lines: List<Str> = ["a->next = NULL", "a->next = head"]
+  mended = "Line 7 breaks “head loops by next”. Line 8 mends it."
+  dangle: List<Str> = ["head->prev = kmalloc(node)", "kfree(head->prev)"]
+  expect summary(ring_with(["expect nothing dangling"] + lines + dangle))
+    == "{mended} Line 10 breaks “nothing dangling” for good."
+  expect summary(ring_with(["expect a->prev == head at end"] + lines))
+    == "{mended} “a->prev == head at end” isn't met."
+  expect summary(ring_with(["expect a->prev == a", "expect a->prev == head", "a->prev = head"]))
+    == "“a->prev == a” is broken from the start."
+  expect summary(ring_with(["expect a->prev == a", "expect head->prev == a", "a->prev = a"]))
+    == "“a->prev == a” is broken from the start. Line 8 mends it. “head->prev == a” is broken from the start."
+}
+
+test "where a call breaks it for good, the store follows those words" {
+  lines: List<Str> = ["a->next = NULL", "a->next = b", "list_splice(&head, &done);"]
+  mended = "Line 8 breaks “head loops by next”. Line 9 mends it."
+  expect summary(lists_with(lines))
+    == "{mended} Line 10 breaks “head loops by next” for good at store 3 of 4 (c->next = done)."
+  expect summary(lists_with(lines).replace("by next", "between lines")).ends_with(
+    " Line 10 breaks “head loops between lines” for good at store 4 of 4 (done->prev = c)."
+  )
 }
