@@ -108,3 +108,66 @@ test "where a call breaks it for good, the store follows those words" {
     " Line 10 breaks “head loops between lines” for good at store 4 of 4 (done->prev = c)."
   )
 }
+
+// These come after "Two lists". They break and mend each expectation, by hand and inside calls.
+table Piece | text: Str {
+  cut       | "a->next = NULL"
+  mend      | "a->next = b"
+  aim       | "done->prev = a"
+  splice    | "list_splice(&head, &done);"
+  afresh    | "INIT_LIST_HEAD(&head);"
+  move      | "list_move(&c->link, &head);"
+  declare   | "let late = a->next"
+  at_start  | "expect done->prev == a"
+  locked    | "expect prev mirrors next from head between lines"
+  final     | "expect done loops by prev at end"
+  waiting   | "expect late reaches head"
+}
+
+// What the summary owes after "mends it". It goes back from the end to find when each was broken.
+fn ending_by_hand(story: Story) -> Text {
+  snapshots = story.snapshots
+  last = snapshots.size - 1
+  if snapshots[last].crash is not none {
+    return " Line {story.line_of(last)} crashes{at_store(snapshots[last])}."
+  }
+
+  for index, check in story.sketch.checks {
+    if snapshots[last].verdicts[index] is not :broken(_) { continue }
+    var since = last
+    for step in reverse 0..last {
+      if snapshots[step].verdicts[index] == :holds { break }
+      if snapshots[step].verdicts[index] != :idle { since = step }
+    }
+
+    if check.text.ends_with("at end") { return " “{check.text}” isn't met." }
+    if since == 0 { return " “{check.text}” is broken from the start." }
+    return " Line {story.line_of(since)} breaks “{check.text}” for good{at_store(snapshots[since])}."
+  }
+
+  ""
+}
+
+fn expect_true_ending(pieces: [Piece]) {
+  story = tell(read_sketch(lists_with(pieces.map(piece => piece.text))))
+  text = summarize(story).text
+  if text.cut_text(" mends it").1 is some(rest) {
+    expect (pieces, rest.cut('.').1) == (pieces, some(ending_by_hand(story)[..]))
+  } else {
+    expect not text.contains("for good")
+  }
+}
+
+test "“mends it” is the last word only if the sketch ends sound, in every short sketch" {
+  set_time_limit(120s)
+  for first in Piece.all {
+    for second in Piece.all {
+      for third in Piece.all {
+        expect_true_ending([first, second, third])
+        expect_true_ending([:cut, :mend, first, second, third])
+      }
+    }
+  }
+}
+
+test "and in any longer one" (pieces: List<Piece>) { expect_true_ending(pieces) }
