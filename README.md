@@ -117,6 +117,9 @@ arrow that joins one of them gets a sentence too. A plain crossing gets none, an
 - `==`, `!=` and `reaches` are broken whenever either side is an uninitialized pointer, unless `?` is
   written on the right, as in `expect new->next != ?`. Copying such a pointer is no crash.
 - What can't be read is left out, and the rest still runs. The summary and each export say so.
+- The summary names the first break, and the line that mends it. If the sketch is mended but still ends
+  broken, with no crash, it goes on to the first expectation in the text that's broken at the last
+  step, and the line that broke that "for good". "Show" goes to the first break.
 - The summary never wraps in the middle of a `->`.
 - A comment runs from `//`, or from a `#` that begins a word, to the end of its line. As in C, a `/*`
   runs to the next `*/`, on whatever line, and code goes on after that. A `/*` inside another comment
@@ -181,6 +184,9 @@ The names in brackets are the files in site/src that hold the proofs.
   store it blames is only tested.
 - **The summary says that every expectation holds** exactly when there are some, no line has a
   mistake, none crashes and none breaks one (report).
+- **The step that's blamed for a break "for good"** is the first to break that expectation after it
+  last held (report). That the summary has this sentence, and so never ends on "mends it" when the
+  sketch ends broken, is only tested, against a plain model.
 - **A record is marked lost exactly when no root can reach it** and it hasn't been freed. **Every
   freed record and every pointer to one is marked,** and no other. A figure has an arrow for each
   pointer to a record, and no others (damage, figure). This covers the Before figure too.

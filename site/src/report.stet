@@ -130,6 +130,8 @@ pub fn summarize(story: Story, cursor: Int = 0) -> Summary {
 }
 
 fn summarize_trouble(story: Story, index: Int) -> Summary {
+  claim not result.text.starts_with("Every")
+
   snapshot = story.snapshots[index]
   Cursor { line, store } = story.cursor_at(index)
   if snapshot.crash is some(message) {
@@ -142,18 +144,15 @@ fn summarize_trouble(story: Story, index: Int) -> Summary {
   }
 
   broken = snapshot.first_broken() else panic("trouble is a crash or a broken expectation")
-  check = story.sketch.checks[broken]
-  var text = if check.expectation.timing == :at_end {
-    "“{check.text}” isn't met."
-  } else if index == 0 {
-    "“{check.text}” is broken from the start."
-  } else {
-    "Line {line} breaks “{check.text}”{at_store(snapshot)}."
-  }
-
+  var text = tell_break(story, broken, index)
   if story.snapshots[index..].first_where(later => later.verdicts[broken] == :holds) is some(mended)
       and mended.step is some(step) {
     text.add(" Line {step.line} mends it{at_store(mended)}.")
+
+    // That mustn't be the last word on a sketch that ends broken.
+    if story.last().crash is none and story.last().first_broken() is some(check) {
+      text.add(" {tell_break(story, check, broken_since(story, check), how_long: " for good")}")
+    }
   }
 
   if story.last().crash is not none {
@@ -161,4 +160,32 @@ fn summarize_trouble(story: Story, index: Int) -> Summary {
   }
 
   Summary { mark: :broken, text, line, store }
+}
+
+fn tell_break(story: Story, check: Int, index: Int, how_long: Str = "") -> Text {
+  claim result.starts_with("“") or result.starts_with("Line")
+
+  text = story.sketch.checks[check].text
+  if story.sketch.checks[check].expectation.timing == :at_end { return "“{text}” isn't met." }
+  if index == 0 { return "“{text}” is broken from the start." }
+  "Line {story.line_of(index)} breaks “{text}”{how_long}{at_store(story.snapshots[index])}."
+}
+
+// The first step that breaks an expectation, of those after which it never holds again.
+fn broken_since(story: Story, check: Int) -> Int {
+  require story.last().verdicts[check] is :broken(_)
+  claim story.snapshots[result].verdicts[check] is :broken(_)
+  claim every later in result..story.snapshots.size {
+    story.snapshots[later].verdicts[check] != :holds
+  }
+
+  claim every earlier in 0..result {
+    if story.snapshots[earlier].verdicts[check] is :broken(_) {
+      any mended in earlier..result { story.snapshots[mended].verdicts[check] == :holds }
+    }
+  }
+
+  var index = (story.snapshots.find_last_where(it => it.verdicts[check] == :holds) else -1) + 1
+  while story.snapshots[index].verdicts[check] == :idle { index += 1 }
+  index
 }
