@@ -187,3 +187,29 @@ test "the summary keeps each arrow on one row, at any width" {
     expect rows == List.filled(12, 1.0) and not tab.overflows_horizontally(summary)
   }
 }
+
+test "LIST_POISON1 and LIST_POISON2 differ, and POISON equals either" {
+  tab = open_tab("/")
+  wanted: List<Text> = [
+    "✓ b->next == LIST_POISON1", "✓ b->prev == LIST_POISON2", "✓ b->next != b->prev",
+    "✓ b->next == POISON", "✓ b->prev == POISON", "✓ b reaches LIST_POISON1",
+    "✗ b->next == LIST_POISON2", "✗ b->next == b->prev", "✗ b->prev != POISON",
+    "✗ b reaches LIST_POISON2",
+  ]
+
+  checks = wanted.map(row => "expect {row.cut(' ').1 else ""} at end")
+  sketch = "{lists_with(["list_del(&b->link);"])}\n{checks.join("\n")}"
+  paste_sketch(tab, sketch)
+  expect rows(tab) == wanted.map(row => "{row} at end")
+  expect tab.texts(css(".findings li"))[..2] == [
+    "b->prev was a, and is now LIST_POISON2.",
+    "“b->next == LIST_POISON2 at end” is broken. b->next is LIST_POISON1.",
+  ]
+  expect titles(tab, "#after .part-box").has("b, lost, next = POISON, prev = POISON")
+  expect tab.texts(css("#after .part-box text")).count(word => word == "POISON") == 2
+
+  for line in ["b->prev = b->next", "b->prev = POISON"] {
+    paste_sketch(tab, "{sketch}\n{line}")
+    expect rows(tab).has("✓ b->next == b->prev at end")
+  }
+}

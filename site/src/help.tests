@@ -32,3 +32,9 @@ test "the help gives the list declarations, every call and “between lines”" 
 
   expect tab.texts(css("dialog dd")).has("N->prev=e, e->next=N, e->prev=P, P->next=e")
 }
+
+test "the help says how the poisons compare" with test_tabs {
+  tab = open_tab("/")
+  tab.click("Syntax")
+  expect tab.has_text(css("dialog"), "LIST_POISON1 and LIST_POISON2 differ for ==, != and reaches")
+}
