@@ -15,13 +15,13 @@ pub table Recipe   | function: Str           | letters: Str | body: Text {
   add_tail         | "list_add_tail"         | "eh"         | "{tail}, {add}"
   add_rcu          | "list_add_rcu"          | "eh"         | "{front}, {add_rcu}"
   add_tail_rcu     | "list_add_tail_rcu"     | "eh"         | "{tail}, {add_rcu}"
-  del              | "list_del"              | "e"          | "{unlink}, e->next=POISON, e->prev=POISON"
-  del_rcu          | "list_del_rcu"          | "e"          | "{unlink}, e->prev=POISON"
+  del              | "list_del"              | "e"          | "{unlink}, e->next=LIST_POISON1, e->prev=LIST_POISON2"
+  del_rcu          | "list_del_rcu"          | "e"          | "{unlink}, e->prev=LIST_POISON2"
   del_init         | "list_del_init"         | "e"          | "{unlink}, e->next=e, e->prev=e"
   move             | "list_move"             | "eh"         | "{unlink}, {front}, {add}"
   move_tail        | "list_move_tail"        | "eh"         | "{unlink}, {tail}, {add}"
   replace          | "list_replace"          | "oe"         | "e->next=o->next, e->next->prev=e, e->prev=o->prev, e->prev->next=e"
-  replace_rcu      | "list_replace_rcu"      | "oe"         | "e->next=o->next, e->prev=o->prev, e->prev->next=e, e->next->prev=e, o->prev=POISON"
+  replace_rcu      | "list_replace_rcu"      | "oe"         | "e->next=o->next, e->prev=o->prev, e->prev->next=e, e->next->prev=e, o->prev=LIST_POISON2"
   splice           | "list_splice"           | "sh"         | "{front}, {splice}"
   splice_tail      | "list_splice_tail"      | "sh"         | "{tail}, {splice}"
   splice_init      | "list_splice_init"      | "sh"         | "{front}, {splice}, s->next=s, s->prev=s"
@@ -57,7 +57,7 @@ const declarations = `
   expect head loops by prev at end
   `
 
-// Each pointer, such as "a->next" or "reader", holds a record's name, "NULL", "POISON" or "?".
+// Each pointer, such as "a->next" or "reader", holds a record's name, "NULL", a poison or "?".
 type Hand { pointers: Map<Text, Text> = Map(), lines: List<Text> = [declarations] }
 type Fault {}
 

@@ -15,8 +15,7 @@ fn expect_as_by_hand(deeds: [Deed]) {
     expect (found.memory, found.lost, found.dangling, found.verdicts)
       == (wanted.memory, wanted.lost, wanted.dangling, wanted.verdicts)
     if found.portion is :store(_, _, code) and found.crash is none {
-      expect code.replace("LIST_POISON1", "POISON").replace("LIST_POISON2", "POISON")
-        == wanted.step?.code
+      expect code == wanted.step?.code
     }
   }
 }

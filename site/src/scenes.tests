@@ -258,7 +258,7 @@ fn expect_as_by_hand(deeds: [Deed]) {
   expect cards.size == wanted.size
   for index, figure in wanted {
     card = cards[index]
-    arrows = figure.changed.filter(((_, value)) => value is not ("NULL" | "POISON" | "?"))
+    arrows = figure.changed.filter(((_, value)) => value is not ("NULL" | "LIST_POISON1" | "LIST_POISON2" | "?"))
     expect card.words.starts_with("{figure.heading} ") and card.boxes == stores[figure.step].boxes
     expect card.moved.map(title => Text(title.trim_suffix(", dangling"))).sorted()
       == arrows.map(((pointer, value)) => "{pointer} → {value}").sorted()

@@ -106,3 +106,49 @@ test "a ? on the right asks whether a pointer is uninitialized" {
   expect after(unsettling, "p == ?") == "p is a."
   expect after(unsettling, "p reaches ?") == "A reader goes a → b → head → a."
 }
+
+const constants: List<Str> = ["NULL", "POISON", "LIST_POISON1", "LIST_POISON2"]
+
+// Each pair that's equal, apart from a constant and itself.
+const equal_pairs: List<Str> = [
+  "POISON LIST_POISON1",
+  "POISON LIST_POISON2",
+  "LIST_POISON1 POISON",
+  "LIST_POISON2 POISON",
+]
+
+test "any two constants compare as in the kernel, written, stored or copied, on either side" {
+  for left in constants {
+    for right in constants {
+      is_equal = left == right or equal_pairs.has("{left} {right}")
+      updates = [
+        "b->next = {left}",
+        "let copied = b->next",
+        "a->prev = {right}",
+        "let other = a->prev",
+      ]
+      for subject in ["b->next", "copied"] {
+        for object in [right, "a->prev", "other"] {
+          for (rule, holds) in [
+            ("{subject} == {object}", is_equal),
+            ("{subject} != {object}", not is_equal),
+            ("{subject} reaches {object}", is_equal),
+            ("head reaches {object}", is_equal),
+          ] {
+            verdict = after(updates.map(update => update[..]), rule)
+            expect (left, right, rule, verdict == "holds") == (left, right, rule, holds)
+
+            // The reason says which one it found.
+            expect holds or verdict.ends_with(" {left}.")
+          }
+        }
+      }
+    }
+  }
+}
+
+test "no constant can be followed, and the reason says which it is" {
+  for constant in constants {
+    expect after(["p = {constant}"], "p->next == a") == "p is {constant}, so it can't be followed."
+  }
+}
