@@ -116,6 +116,9 @@ arrow that joins one of them gets a sentence too. A plain crossing gets none, an
   make her go round, write `reader->next reaches head`. `head reaches head` means `head loops`.
 - `==`, `!=` and `reaches` are broken whenever either side is an uninitialized pointer, unless `?` is
   written on the right, as in `expect new->next != ?`. Copying such a pointer is no crash.
+- `LIST_POISON1` and `LIST_POISON2` differ for `==`, `!=` and `reaches`, and a copy keeps its kind.
+  Plain `POISON` equals either, on whichever side it's written or stored. A box says POISON for all
+  three, but a sentence that names one says which.
 - What can't be read is left out, and the rest still runs. The summary and each export say so.
 - The summary names the first break, and the line that mends it. If the sketch is mended but still ends
   broken, with no crash, it goes on to the first expectation in the text that's broken at the last
@@ -174,8 +177,8 @@ The names in brackets are the files in site/src that hold the proofs.
   when each value is read, come from a table (calls). That the table matches the kernel is only
   tested, and so is the count toward the 80 steps.
 - **An expectation holds exactly when it's true,** for each kind, at each step where it applies
-  (meaning, walk, verdict, story). That covers where `at end` and `between lines` apply. The page
-  has just one poison value, so here `LIST_POISON1` equals `LIST_POISON2`.
+  (meaning, walk, verdict, story). That covers where `at end` and `between lines` apply, and which
+  poisons are equal. Which poison a word or a call stands for is only tested.
 - **No `==`, `!=` or `reaches` holds with an uninitialized pointer on either side,** unless `?` is
   on the right (meaning, verdict).
 - **Every step, expectation and mistake has its mark in the margin,** and a line's is the worst of

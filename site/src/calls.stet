@@ -1,4 +1,5 @@
 // The kernel's list calls, and the stores that each one makes.
+import ./memory { Poison }
 import ./syntax { Expression }
 
 pub table Function | spelling: Str           | parameters: Str {
@@ -25,7 +26,7 @@ pub table Function | spelling: Str           | parameters: Str {
 pub type Operand =
   | argument(Expression)
   | field(argument: Expression, name: Text, moment: Int)
-  | poison(spelling: Text)
+  | poison(Poison)
 
 // It makes `owner->field = value`.
 pub data Store { owner: Operand, field: Text, value: Operand }
@@ -82,8 +83,8 @@ fn at_tail(head: Expression, moment: Int = 0) -> Gap {
 
 fn set_next(owner: Operand, value: Operand) -> Store { Store { owner, field: "next", value } }
 fn set_prev(owner: Operand, value: Operand) -> Store { Store { owner, field: "prev", value } }
-fn poison_next(entry: Expression) -> Store { set_next(:argument(entry), :poison("LIST_POISON1")) }
-fn poison_prev(entry: Expression) -> Store { set_prev(:argument(entry), :poison("LIST_POISON2")) }
+fn poison_next(entry: Expression) -> Store { set_next(:argument(entry), :poison(:first)) }
+fn poison_prev(entry: Expression) -> Store { set_prev(:argument(entry), :poison(:second)) }
 
 fn init(list: Expression) -> List<Store> {
   head = Operand.argument(list)

@@ -112,8 +112,9 @@ test "a splice breaks its list until that's started afresh, and an empty one is 
 
 test "a second list_del crashes at its first store" {
   story = story_of(["list_del(&a->link);", "list_del(&a->link);"])
-  expect marks(story) == "✓✓✓✓!" and story.last().portion == :store(1, 4, "a->next->prev = POISON")
-  expect story.last().crash == "a->next is POISON, so it can't be followed."
+  expect marks(story) == "✓✓✓✓!"
+    and story.last().portion == :store(1, 4, "a->next->prev = LIST_POISON2")
+  expect story.last().crash == "a->next is LIST_POISON1, so it can't be followed."
 }
 
 test "adding a freed record leaves a pointer dangling, and then crashes" {

@@ -201,7 +201,7 @@ pub fn FigureBox.constant(self, field: Int) -> Str? {
   match @cell.fields[field].value {
     :null => "NULL"
     :unset => "?"
-    :poison => "POISON"
+    :poison(_) => "POISON"
     :to(_) => none
   }
 }

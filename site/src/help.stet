@@ -27,6 +27,7 @@ table Form     | topic: Topic  | code: Str                                 | mea
   visits       | :expectations | "expect first visits a, b by next"        | "She meets just these, in order, and then NULL or her start."
   mirrors      | :expectations | "expect prev mirrors next from a"         | "Wherever next takes her, prev leads back."
   compares     | :expectations | "expect a->next == b"                     | "Two pointers are equal, or with != they differ. An uninitialized pointer on either side breaks ==, != and reaches, unless ? is written on the right."
+  poisons      | :expectations | "expect a->next != LIST_POISON2"          | "LIST_POISON1 and LIST_POISON2 differ for ==, != and reaches, and a copy keeps its kind. Plain POISON equals either, on whichever side it's written or stored. A box says POISON for all three, but a sentence says which. Following any of them is a crash."
   lost         | :expectations | "expect nothing lost"                     | "A root reaches every record that hasn't been freed."
   dangling     | :expectations | "expect nothing dangling"                 | "No pointer leads to a freed record."
   final        | :expectations | "expect a->next == b at end"              | "With “at end”, it only has to hold after the last step."

@@ -114,7 +114,7 @@ fn produce(edit memory: Memory, structs: [Struct], source: Source) -> Value {
 fn free(edit memory: Memory, pointer: Value) -> Change {
   match pointer {
     :null => :nothing
-    :unset | :poison => fail Crash {
+    :unset | :poison(_) => fail Crash {
       message: "It frees a pointer that's {memory.value_name(pointer)}.",
     }
     :to(id) => {

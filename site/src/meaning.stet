@@ -135,7 +135,7 @@ pub spec fn operand_value(start: Memory, made: [Outcome], operand: Operand) -> V
     :argument(argument) => value_of(start, argument)
     :field(argument, name, moment) =>
       hop(try memory_after(start, made, moment), value_of(start, argument), name)
-    :poison(_) => Value.poison
+    :poison(poison) => Value.poison(poison)
   }
 }
 
@@ -204,9 +204,18 @@ pub spec fn is_met(memory: Memory, rule: Rule) -> Bool {
       value_of(memory, :path(from)) is some(start) and is_mirrored(memory, start, field, back)
     :compares(left, right, is_equal) => value_of(memory, :path(left)) is some(value)
       and value_of(memory, right) is some(other)
-      and (value == other) == is_equal
+      and are_equal(value, other) == is_equal
     :nothing_lost => every id in 0..memory.cells.size { not is_lost(memory, id) }
     :nothing_dangling => every slot: Slot { not is_dangling(memory, slot) }
+  }
+}
+
+// Any two poisons are equal, except the kernel's first and second.
+pub spec fn are_equal(a: Value, b: Value) -> Bool {
+  match (a, b) {
+    (:poison(:first), :poison(:second)) | (:poison(:second), :poison(:first)) => false
+    (:poison(_), :poison(_)) => true
+    else => a == b
   }
 }
 
@@ -218,7 +227,9 @@ pub spec fn compares_uninitialized(memory: Memory, rule: Rule) -> Bool {
 }
 
 pub spec fn gets_to(memory: Memory, start: Value, field: Str, goal: Value) -> Bool {
-  any hops: Hops { after_hops(memory, start, field, hops.count) == some(goal) }
+  any hops: Hops {
+    after_hops(memory, start, field, hops.count) is some(held) and are_equal(held, goal)
+  }
 }
 
 pub spec fn is_ring(memory: Memory, start: Value, field: Str) -> Bool {

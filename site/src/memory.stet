@@ -2,7 +2,18 @@
 
 // What a pointer holds. An unset one has never been written, and a poisoned one has been spoiled on
 // purpose, as list_del does. `to` has a position in Memory.cells.
-pub type Value = null | unset | poison | to(Int)
+pub type Value = null | unset | poison(Poison) | to(Int)
+
+pub table Poison | spelling: Str {
+  plain          | "POISON"
+  first          | "LIST_POISON1"
+  second         | "LIST_POISON2"
+}
+
+// Whether a sketch's `==` holds. A plain poison stands for either of the kernel's.
+pub fn Value.matches(self, other: Value) -> Bool {
+  self == other or (self, other) is (:poison(:plain), :poison(_)) | (:poison(_), :poison(:plain))
+}
 
 // A named pointer, such as a local variable, is kept as a cell with one field. It's always a root.
 pub type Kind = record | root_record | pointer
@@ -112,7 +123,7 @@ pub fn Memory.value_name(self, value: Value) -> Text {
   match value {
     :null => "NULL"
     :unset => "uninitialized"
-    :poison => "POISON"
+    :poison(poison) => poison.spelling
     :to(id) => @cells[id].name
   }
 }

@@ -1,4 +1,5 @@
 import ./comments { SourceLine, split_comment }
+import ./memory { Poison }
 import ./syntax { Expectation }
 
 fn problem(code: Str) -> Text {
@@ -20,7 +21,6 @@ test "the kernel's spellings mean the same as the plain ones" {
     ("WRITE_ONCE(a->next, READ_ONCE(b->next)->prev);", "a->next = b->next->prev"),
     ("rcu_assign_pointer(a->next, rcu_dereference(b->next));", "a->next = b->next"),
     ("smp_store_release(&a->next, b);", "a->next = b"),
-    ("a->prev = LIST_POISON2;", "a->prev = POISON"),
     ("kfree(a);", "free(a)"),
     ("struct node *tmp = a;", "let tmp = a"),
     ("struct node *tmp;", "let tmp = ?"),
@@ -29,6 +29,14 @@ test "the kernel's spellings mean the same as the plain ones" {
   ] {
     expect parse_line(kernel) == parse_line(plain)
   }
+}
+
+test "each poison keeps its kind" {
+  target = Path { name: "a", fields: ["prev"] }
+  expect ["POISON", "LIST_POISON1", "LIST_POISON2"].map(word => parse_line("a->prev = {word};"))
+    == [Poison.plain, :first, :second].map(
+      poison => Statement.update(:assign(target, :value(:constant(:poison(poison)))))
+    )
 }
 
 test "a pointer can be called root" {

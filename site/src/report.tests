@@ -62,7 +62,7 @@ test "the summary names the store that breaks, mends or crashes" {
       + "Line 8 mends it at store 5 of 6 (head->next = head). "
       + "Line 9 crashes at store 2 of 4 (NULL->next = a)."
   expect summary(lists_with(["list_del(&a->link);", "list_del(&a->link);"]))
-    == "Line 9 crashes at store 1 of 4 (a->next->prev = POISON). a->next is POISON, so it can't be followed."
+    == "Line 9 crashes at store 1 of 4 (a->next->prev = LIST_POISON2). a->next is LIST_POISON1, so it can't be followed."
   expect summary(lists_with(["list_splice(&done, &head);"])) == "Every expectation holds."
 }
 

@@ -130,7 +130,7 @@ test "a call that leaves an expectation broken says why, and shows the reader's 
   expect start.words == "Start ✓ holds"
   expect unlinked.words
     == "Steps 1 to 4 list_del(&b->link); ✗ broken "
-      + "“reader reaches head” is broken. A reader goes b → POISON."
+      + "“reader reaches head” is broken. A reader goes b → LIST_POISON1."
   expect to_svg(Strip(diagram_of(sketch), 3, :one_per_line)).contains("<title>A reader meets b<")
 }
 
@@ -258,7 +258,9 @@ fn expect_as_by_hand(deeds: [Deed]) {
   expect cards.size == wanted.size
   for index, figure in wanted {
     card = cards[index]
-    arrows = figure.changed.filter(((_, value)) => value is not ("NULL" | "LIST_POISON1" | "LIST_POISON2" | "?"))
+    arrows = figure.changed.filter(
+      ((_, value)) => value is not ("NULL" | "LIST_POISON1" | "LIST_POISON2" | "?")
+    )
     expect card.words.starts_with("{figure.heading} ") and card.boxes == stores[figure.step].boxes
     expect card.moved.map(title => Text(title.trim_suffix(", dangling"))).sorted()
       == arrows.map(((pointer, value)) => "{pointer} → {value}").sorted()

@@ -132,7 +132,7 @@ fn fetch(start: Memory, made: [Outcome], operand: Operand) -> Value fails Crash 
       memory = memory_at(start, made, moment)
       memory.value_at(field_of(memory, evaluate(start, argument), argument.text(), name))
     }
-    :poison(_) => :poison
+    :poison(poison) => :poison(poison)
   }
 }
 
@@ -150,8 +150,8 @@ fn code_of(start: Memory, made: [Outcome], store: Store) -> Text {
 
   value = match some(fetch(start, made, store.value)) catch _ { none } {
     some(:to(id)) => start.cells[id].name
-    some(constant) if store.value is not :poison(_) => Expression.constant(constant).text()
-    else => origin(start, store.value)
+    some(constant) => Expression.constant(constant).text()
+    none => origin(start, store.value)
   }
 
   "{owner}->{store.field} = {value}"
@@ -164,6 +164,6 @@ fn origin(start: Memory, operand: Operand) -> Text {
       some(:to(id)) => "{start.cells[id].name}->{name}"
       else => "{argument.text()}->{name}"
     }
-    :poison(spelling) => spelling
+    :poison(poison) => poison.spelling
   }
 }

@@ -6,7 +6,7 @@ import ./memory { Value }
 // A name and the fields that are followed from it, as in `a->next->prev`.
 pub data Path { name: Text, fields: List<Text> = [], has_ampersand: Bool = false }
 
-// A constant is NULL, POISON or uninitialized.
+// A constant is NULL, a poison or uninitialized.
 pub type Expression = constant(Value) | path(Path)
 
 pub type Source = value(Expression) | allocation(struct_name: Text, is_zeroed: Bool)
@@ -99,7 +99,7 @@ pub fn Expression.text(self) -> Text {
   match self {
     :path(path) => path.text()
     :constant(:null) => "NULL"
-    :constant(:poison) => "POISON"
+    :constant(:poison(poison)) => poison.spelling
     :constant(_) => "?"
   }
 }

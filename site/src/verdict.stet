@@ -55,7 +55,7 @@ fn find_fault(memory: Memory, rule: Rule) -> Text? fails Crash {
       wrong_way_back(memory, evaluate(memory, :path(from)), field, back)
     :compares(left, right, is_equal) => {
       value = evaluate(memory, :path(left))
-      if (value == evaluate(memory, right)) == is_equal { return none }
+      if value.matches(evaluate(memory, right)) == is_equal { return none }
       "{left.text()} is {memory.value_name(value)}."
     }
     :nothing_lost => tell_lost(memory, lost_records(memory))

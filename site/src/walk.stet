@@ -1,4 +1,5 @@
 // Follows one field from record to record, as a reader of a list does.
+import ./meaning { gets_to }
 import ./memory { Memory, Value }
 
 // `records` has each live record that the reader meets, once and in order. `stop` is the value that
@@ -62,14 +63,14 @@ pub spec data Hops { count: Int }
 // Whether a reader ever holds `goal`, counting where she starts.
 pub fn reaches(memory: Memory, start: Value, field: Str, goal: Value) -> Bool {
   claim terminates
-  claim result == any hops: Hops { after_hops(memory, start, field, hops.count) == some(goal) }
+  claim result == gets_to(memory, start, field, goal)
 
   seen = walk(memory, start, field)
   prove every hops: Hops { is_seen(seen, after_hops(memory, start, field, hops.count)) } by {
     walk_sees_everything(memory, start, field, hops.count)
   }
 
-  seen.stop == goal or (goal is :to(id) and seen.records.has(id))
+  (seen.stop is some(stop) and stop.matches(goal)) or (goal is :to(id) and seen.records.has(id))
 }
 
 // Whether a reader who sets off ever gets back to where she started.

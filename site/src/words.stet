@@ -7,9 +7,11 @@ const longest_name = 24
 const name_bytes = ascii_set_where(c => c is 'a'..='z' | 'A'..='Z' | '0'..='9' | '_')
 
 pub table constant_named(word: Str) -> Value? {
-  "NULL" or "null"                             => :null
-  "POISON" or "LIST_POISON1" or "LIST_POISON2" => :poison
-  else                                         => none
+  "NULL" or "null" => :null
+  "POISON"         => :poison(:plain)
+  "LIST_POISON1"   => :poison(:first)
+  "LIST_POISON2"   => :poison(:second)
+  else             => none
 }
 
 // Whether some text begins with a word of the preprocessor's that chooses between lines.
