@@ -1,4 +1,4 @@
-import test_tabs { BrowserTab, css, open_tab, wait }
+import test_tabs { BrowserTab, css, open_blank_tab, open_tab, wait }
 import ./examples { Example }
 import ./helpers { lists_with, paste_sketch, ring_with }
 
@@ -94,4 +94,48 @@ test "dropping a box partway through a call stays at that store" {
   wait(100ms)
   expect tab.value("Sketch").ends_with("place new 4 14\n")
   expect tab.texts(css("hgroup .portion")) == ["3 of 4: new->prev = head"]
+}
+
+const touched = ring_with(["a->prev = head"])
+
+fn open_touch_screen(width: Int, height: Int = 800) -> BrowserTab {
+  tab = open_blank_tab()
+  tab.add_touch_screen()
+  tab.resize(width, height)
+  tab.visit("/")
+  paste_sketch(tab, touched)
+  tab
+}
+
+// `from` and `by` are in the drawing's own pixels.
+fn slide_finger(tab: BrowserTab, from: (Int, Int), by: (Int, Int)) {
+  tab.finger_down(css(drawing), F64(from.0), F64(from.1))
+  tab.finger_move(css(drawing), F64(from.0 + by.0), F64(from.1 + by.1))
+  tab.finger_up()
+  wait(500ms)
+}
+
+test "a finger drags a box straight down, or straight up" {
+  set_time_limit(120s)
+  tab = open_touch_screen(each(390, 1200))
+  for units in [4, -4] {
+    paste_sketch(tab, touched)
+    (x, y) = spot_of_a(tab)
+    slide_finger(tab, (x + 40, y + 12), (0, 12 * units))
+    expect tab.value("Sketch") == "{touched}\n\nplace a 3 {units}\n"
+  }
+}
+
+test "a finger that starts beside the boxes swipes from step to step" {
+  tab = open_touch_screen(each(390, 1200))
+  expect tab.texts(css(".stage h2")) == ["a->prev = head"]
+  slide_finger(tab, (-100, 90), (220, 0))
+  expect tab.texts(css(".stage h2")) == ["Start"] and tab.value("Sketch") == touched
+}
+
+test "a finger that starts beside the boxes scrolls a page that's too tall" {
+  tab = open_touch_screen(390, height: 400)
+  top = tab.bounding_box(css(".stage")).y
+  slide_finger(tab, (0, 12), (0, -100))
+  expect tab.bounding_box(css(".stage")).y < top - 20.0 and tab.value("Sketch") == touched
 }
