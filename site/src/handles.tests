@@ -49,30 +49,30 @@ test "a click, or a drag that's called off, changes nothing" {
   expect tab.value("Sketch") == Example.insert.text and tab.count(css(".landing")) == 0
 }
 
-// Where the box of `a` is in the drawing.
-fn spot_of_a(tab: BrowserTab) -> (Int, Int) {
-  [x, y] = ["x", "y"].filter_map(name => tab.attribute(css("[data-box=a]"), name)?.to_int())
+// Where a box is in the drawing.
+fn spot_of(tab: BrowserTab, box: Str) -> (Int, Int) {
+  [x, y] = ["x", "y"].filter_map(name => tab.attribute(css("[data-box={box}]"), name)?.to_int())
     else panic("a handle has a corner")
   (x, y)
 }
 
 // Moves `a` four units down the grid, and expects it to stay there.
 fn drag_a_down(tab: BrowserTab) {
-  (x, y) = spot_of_a(tab)
+  (x, y) = spot_of(tab, "a")
   tab.point_at(css(drawing), F64(x + 40), F64(y + 12))
   tab.pointer_down()
   tab.point_at(css(drawing), F64(x + 40), F64(y + 60))
   tab.pointer_up()
-  expect spot_of_a(tab) == (x, y + 48)
+  expect spot_of(tab, "a") == (x, y + 48)
 }
 
 test "a place line inside a comment moves no box, and a drag leaves it alone" {
   tab = open_tab("/")
   paste_sketch(tab, ring_with([]))
-  unpinned = spot_of_a(tab)
+  unpinned = spot_of(tab, "a")
   sketch = ring_with(["/*", "place a 0 12", "*/"])
   paste_sketch(tab, sketch)
-  expect spot_of_a(tab) == unpinned
+  expect spot_of(tab, "a") == unpinned
   drag_a_down(tab)
   expect tab.value("Sketch") == "{sketch}\n\nplace a 3 4\n"
 }
@@ -120,9 +120,32 @@ test "a finger drags a box straight down, or straight up" {
   tab = open_touch_screen(each(390, 1200))
   for units in [4, -4] {
     paste_sketch(tab, touched)
-    (x, y) = spot_of_a(tab)
+    (x, y) = spot_of(tab, "a")
     slide_finger(tab, (x + 40, y + 12), (0, 12 * units))
     expect tab.value("Sketch") == "{touched}\n\nplace a 3 {units}\n"
+  }
+}
+
+test "in every direction, a finger moves a record or a pointer just as a mouse does" {
+  set_time_limit(120s)
+  tab = open_touch_screen(each(390, 1200))
+  sketch = "{touched}\nroot p = a\nplace a 20 0, p 20 -20"
+  for box in ["a", "p"] {
+    for by in [(0, 48), (0, -48), (36, 0), (-36, 0), (18, 48), (-18, -48), (54, -24), (-54, 24)] {
+      paste_sketch(tab, sketch)
+      (x, y) = spot_of(tab, box)
+      tab.point_at(css(drawing), F64(x + 40), F64(y + 12))
+      tab.pointer_down()
+      tab.point_at(css(drawing), F64(x + 40 + by.0), F64(y + 12 + by.1))
+      tab.pointer_up()
+      by_mouse = tab.value("Sketch")
+
+      paste_sketch(tab, sketch)
+      step = tab.texts(css(".stage h2"))
+      slide_finger(tab, (x + 40, y + 12), by)
+      expect (box, by, spot_of(tab, box)) == (box, by, (x + by.0, y + by.1))
+      expect tab.value("Sketch") == by_mouse and tab.texts(css(".stage h2")) == step
+    }
   }
 }
 
