@@ -31,7 +31,8 @@ It's written in Stet, whose pages are experimental. It has only been tried in Ch
   comments. If a comment ties it, or the line that it would pass last, to another line of code, that
   move isn't offered.
 - **Drag a box** to put it somewhere else. That writes a `place` line, so the layout is in the text.
-  It's always written outside the comments.
+  It's always written outside the comments. A finger that starts on a box drags it too, and one that
+  starts beside the boxes scrolls, or swipes from step to step.
 - **Export** gives a strip of figures as SVG, PNG or plain ASCII, for a mailing list. **Copy link**
   puts the whole sketch in a link. One that's been cut short or changed is refused, unless it's an
   old `#sketch=` link, which has no checksum.
@@ -251,7 +252,8 @@ The names in brackets are the files in site/src that hold the proofs.
 - That writing another step moves no box on the grid, unless it makes a box that's pinned. The figure
   may still be scaled to fit.
 - Where a row says "already there".
-- The advice on moving a line, dragging, links, storage, Undo, and two tabs at once.
+- The advice on moving a line, dragging, links, storage, Undo, and two tabs at once. Touch is only
+  emulated, and hasn't been tried on a real screen.
 
 ## The code
 

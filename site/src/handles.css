@@ -1,4 +1,6 @@
+/* Chromium ignores touch-action on an inline element, which an SVG shape is by default. */
 .handle {
+  display: block;
   fill: transparent;
   cursor: grab;
   touch-action: none;
