@@ -146,6 +146,28 @@ arrow that joins one of them gets a sentence too. A plain crossing gets none, an
   makes it smaller than the SVG, the export dialog says so, and it can still be downloaded.
 - Writing a step may reroute the arrows of earlier ones.
 
+### Known limits
+
+- **Declarations.** Each counts from the start, wherever it's written, so a `root keep = b` on the
+  last line keeps `b` from ever being lost. In `struct list_head *cur, node;`, `node` is taken for a
+  pointer, so write it first. Through a pointer, `&p->queue` is accepted even if `queue` is another
+  struct's member.
+- **Conditionals.** With a space after its `#`, as in `#  ifdef X`, one is a comment, so both branches
+  run with no mistake.
+- **"Move it"** leaves behind a comment that has a line of its own. After a crash, it may mend a
+  sketch by making it do nothing, as by clearing a pointer before it's freed.
+- **A drag** can move other boxes that aren't pinned. It does nothing, and doesn't say why, if the box
+  would land more than 150 units out. In a sketch of 499 lines or more, its new `place` line may fall
+  past line 500, which is a mistake. If a comment is never closed, that line goes above it.
+- **Exports** and the margin don't say "already there". The plain text's drawings are often wider than
+  80 columns, so a mail program mustn't wrap them. They don't mark a field that was just set to NULL
+  or a poison.
+- **On the page,** filmstrip cards more than 12 steps from the cursor have no picture, and a long call
+  is cut short on its card and in a narrow heading. The sentences under the figure and the rows of
+  expectations can wrap in the middle of a `->`.
+- **Emptying the editor** empties any other tab that has the same sketch open, and the sketch leaves
+  **Open**.
+
 ## How it's checked
 
 ### Proved
@@ -260,9 +282,9 @@ The names in brackets are the files in site/src that hold the proofs.
 In site/src, the text becomes a `Sketch` (comments, parse, members, calls, sketch), which is run into
 a `Story` of snapshots (machine, stores, verdict, story). That's laid out once as a `Diagram` (layout,
 wiring), which gives a `Figure` for each snapshot. An export has one for each `Scene`, which is a step
-or a whole call (scenes). A figure is drawn as shapes (picture, strip) or as ASCII (plain_text). None
-of that has vars or views. The page's state is in pad.stet. meaning.stet never runs: it says what each
-update, store and expectation means, for the proofs.
+or a whole call (scenes). A figure is drawn as shapes (picture, strip) or as ASCII (plain_text), with
+its words (caption, report, tangles). None of that has vars or views. The page's state is in pad.stet.
+meaning.stet never runs: it says what each update, store and expectation means, for the proofs.
 
 It uses Stet's code field, panes, zoomable frame, dialogs, menus, tabs, toasts, tooltips and
 shortcuts. It leaves out extra/data_table, since the expectations are a short list in the text's own
