@@ -1,6 +1,6 @@
 import test_tabs { css, open_tab, wait }
 import ./examples { Example }
-import ./helpers { paste_sketch, titles }
+import ./helpers { paste_sketch, ring_with, titles }
 
 with test_tabs
 
@@ -112,4 +112,12 @@ test "the largest sketch, tangled and spread as far as it goes, is still drawn" 
   paste_sketch(tab, lines.join("\n"))
   expect tab.count(css("#after .part-box")) == 40 and tab.count(css("#after .part-arrow")) == 119
   expect tab.has_text(css(".findings"), "r36 → r37 → r36, and round forever.")
+}
+
+test "malloc, RCU_INIT_POINTER and a small null are understood" {
+  tab = open_tab("/")
+  paste_sketch(tab, ring_with(["let n = malloc(node)", "RCU_INIT_POINTER(n->next, null);"]))
+  expect tab.texts(css(".margin .sign")) == ["✓", "✓", "✓"]
+  expect titles(tab, "#after .part-box").has("node#1, next = NULL, prev = ?")
+  expect tab.texts(css(".findings li")) == ["node#1->next was uninitialized, and is now NULL."]
 }

@@ -131,3 +131,23 @@ test "a conditional is a mistake, and the lines between still run" {
   expect tab.is_visible("Line 8: {refusal}")
   expect tab.texts(css(".stage hgroup")) == ["Step 1 of 1 · line 7 a->prev = LIST_POISON2"]
 }
+
+test "after a crash, the margin says what wasn't checked and what wasn't run" {
+  tab = open_tab("/")
+  paste_sketch(tab, ring_with([
+    "expect a->prev == head at end",
+    "a->prev->next = a",
+    "a->prev = head",
+  ]))
+  expect tab.count(css(".margin button")) == 4
+  for label in [
+    "Line 5: It's never broken.",
+    "Line 6: It isn't checked, because of the crash.",
+    "Line 7: Crash. a->prev is NULL, so it can't be followed.",
+    "Line 8: It isn't run, because of the crash above.",
+  ] {
+    expect (label, tab.is_visible(label)) == (label, true)
+  }
+
+  expect tab.texts(css(".findings li"))[0] == "It stops before it can change anything."
+}

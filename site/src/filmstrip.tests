@@ -1,5 +1,5 @@
-import test_tabs { css, open_tab, wait }
-import ./helpers { lists_with, paste_sketch, titles }
+import test_tabs { BrowserTab, css, open_tab, wait }
+import ./helpers { lists_with, paste_sketch, ring_with, titles }
 
 with test_tabs
 
@@ -78,4 +78,20 @@ test "the buttons and the keys visit every step, and no box moves on the way" {
   }
 
   expect tab.is_disabled("Next step") and tab.texts(css(".margin .sign")).join("") == "✓✓✓✓!·"
+}
+
+fn steps_without_pictures(tab: BrowserTab) -> List<Int> {
+  List
+    .filled_by(tab.count(css("nav[aria-label=Steps] button")), step => step)
+    .filter(step => tab.count(css("#frame-{step} .drawing")) == 0)
+}
+
+test "a card that's more than 12 steps from the cursor has no picture" {
+  tab = open_tab("/")
+  paste_sketch(tab, ring_with(List.filled(14, "a->prev = head")))
+  expect steps_without_pictures(tab) == [0, 1] and tab.count(css("nav .drawing")) == 13
+  tab.click(css("#frame-0"))
+  expect steps_without_pictures(tab) == [13, 14]
+  expect tab.texts(css(".figures .hint"))
+    == ["Put the cursor on an update to see it before and after."]
 }

@@ -1,5 +1,5 @@
 import ./examples { Example }
-import ./helpers { Scrap, jumble, lists_with }
+import ./helpers { Scrap, jumble, lists_with, ring_with }
 import ./sketch { read_sketch }
 import ./story { tell }
 
@@ -78,4 +78,17 @@ test "the margin names the store at fault, and says what the call leaves lost" {
   expect found[2].text == "It's first broken by line 8 at store 1 of 4 (b->prev = head)."
   crashed = notes_for(["list_add(NULL, &head)", "expect a->prev == head"])
   expect crashed[1].text.starts_with("Store 2 of 4: NULL->next = a. Crash.")
+}
+
+test "the margin says that an expectation was broken at the start" {
+  found = notes(tell(read_sketch(ring_with([]).replace("by next", "by prev"))))
+  expect found == [Note { line: 5, mark: :broken, text: "It's first broken at the start." }]
+}
+
+test "with only an “at end” expectation, none applies to a line before the last" {
+  text = ring_with(["a->prev = head", "head->prev = a"]).replace("by next", "by next at end")
+  expect notes(tell(read_sketch(text)))[1..] == [
+    Note { line: 6, mark: :unchecked, text: "No expectation applies here." },
+    Note { line: 7, mark: :holds, text: "The expectations hold." },
+  ]
 }

@@ -298,3 +298,20 @@ test "the figures of any series of calls have the margin's verdicts" (deeds: Dee
   set_time_limit(120s)
   expect_as_in_margin(deeds)
 }
+
+test "a call's figure names a break that it mends before one that it leaves" {
+  sketch = lists_with([
+    "expect prev mirrors next from head",
+    "root reader = b",
+    "expect reader reaches head",
+    "list_del(&b->link);",
+  ])
+
+  sentences = "“prev mirrors next from head” is broken at store 1 of 4 (c->prev = a), "
+    + "and mended later in this line. "
+    + "“reader reaches head” is broken. A reader goes b → LIST_POISON1."
+  [_, unlinked] = cards_of(sketch) else panic("two figures")
+  expect unlinked.words == "Steps 1 to 4 list_del(&b->link); ✗ broken {sentences}"
+  expect headings_in(text_of(sketch))[1] == "Steps 1 to 4: list_del(&b->link); [broken]"
+  expect panels_in(text_of(sketch))[1].1 == in_ascii(sentences)
+}

@@ -1,5 +1,5 @@
 import ./comment_model { Remark, part_by_hand, remarked }
-import ./helpers { Scrap, dump, lists_with }
+import ./helpers { Scrap, dump, lists_with, ring_with }
 
 // Reads `lines` after three that declare the records a and b, and the pointer p.
 fn mistakes_in(lines: [Str]) -> List<Text> {
@@ -178,4 +178,25 @@ test "an older sketch may use the words of the list calls as its own names" {
     == "LIST_HEAD->link=list_add LIST_HEAD->lines=NULL list_add->next=NULL between=LIST_HEAD"
   expect sketch.steps[0].operation is :update(:assign(target, _))
     and target.text() == "LIST_HEAD->link->next"
+}
+
+test "an unknown struct, a name that's too long and an unknown rule are each a mistake" {
+  for (line, message) in [
+    ("nod x", `There's no struct called nod. Declare one, as in “struct nod { next }”.`),
+    ("node {"n".repeat(25)}", "A name can have up to 24 characters."),
+    (
+      "expect head spins",
+      "Expected “loops”, “reaches”, “visits”, “mirrors”, “==” or “!=”, but found “spins”.",
+    ),
+  ] {
+    expect read_sketch(ring_with([line])).mistakes == [Mistake { line: 6, message }]
+  }
+}
+
+test "a record's name can have 24 letters" {
+  sketch = read_sketch(ring_with(["node {"n".repeat(24)}"]))
+  expect sketch.mistakes.is_empty()
+  expect sketch.start.cells.last() is some(cell)
+    and cell.name == "n".repeat(24)
+    and cell.kind == :record
 }

@@ -9,6 +9,7 @@ import ./scenes { Detail, scenes_of }
 import ./sketch { read_sketch }
 import ./story { tell }
 import ./strip { Strip }
+import ./svg { to_svg }
 
 const moves = `
   struct item { struct list_head link; };
@@ -127,4 +128,41 @@ test "on the page, Before and After each say where their tangled arrows point" w
       tab.click("Previous step")
     }
   }
+}
+
+test "a splice's thick arrows get sentences in the plain text, and none in the SVG" with test_tabs {
+  set_time_limit(120s)
+  tab = open_tab("/")
+  paste_sketch(tab, splice)
+  tab.click("Export")
+  tab.type("Figures", "One per line")
+  tab.click("Download SVG")
+  tab.click("Plain text")
+  tab.click("Download text")
+  [svg, text] = tab.downloads() else panic("two files")
+  expect text.text()
+    .ends_with("\nhead->next is a. x->prev is c. list->next is list. a->prev is head.\n")
+  expect svg.name == "sketch.svg" and svg.text().contains("<title>Steps 1 to 6<")
+  expect not svg.text().contains(" is ")
+}
+
+// Each row of an SVG's words that follows `start` on its card, with its color.
+fn rows_after(svg: Str, start: Str) -> List<(Text, Text)> {
+  card = (svg.cut_text(start).1 else panic("the SVG has {start}")).cut_text("</g>").0
+  card.split_text("<text ")[1..].map(
+    row => (
+      Text((row.cut_text("fill=\"").1 else "").cut('"').0),
+      (row.cut('>').1 else "").cut('<').0.replace("&gt;", ">"),
+    )
+  )
+}
+
+test "a card's sentences go from what's broken to what's tangled, each in its color" {
+  svg = to_svg(Strip(diagram_of(cramped), 3))
+  expect rows_after(svg.cut_text("<title>Step 2<").1 else "", "✗ broken") == [
+    ("#cf2138", "“r1->f == r3” is broken. r1->f is r4."),
+    ("#9c5a00", "No root reaches r1."),
+    ("#cf2138", "r0->g and r1->h point to freed memory."),
+    ("#27303f", "r0->g is r3. r1->f is r4. r1->g is r4. r1->h is r3. r2->g is r0."),
+  ]
 }
