@@ -1,10 +1,10 @@
 import random
 import ./comment_model { comments_by_hand, part_by_hand }
 import ./examples { Example }
-import ./helpers { Move, lists_with, ring_with, sketch_of }
+import ./helpers { Move, lists_with, ring_with, sketch_of, story_of }
 import ./sketch { read_sketch }
 
-fn advice_for(text: Str) -> Advice? { advise(tell(read_sketch(text)), text) }
+fn advice_for(text: Str) -> Advice? { advise(story_of(text), text) }
 
 expect advice_for(Example.insert.text) == Advice { from: 16, to: 17 }
 expect advice_for(Example.free.text) == Advice { from: 14, to: 15 }
@@ -27,9 +27,9 @@ test "taking the advice leaves a sketch with no trouble" (seed: u32, moves: List
   var rng = random.new(seed)
   rng.shuffle(edit insertion)
   text = sketch_of(insertion + moves)
-  before = tell(read_sketch(text))
+  before = story_of(text)
   advice = advise(before, text) else return
-  after = tell(read_sketch(advice.apply_to(text)))
+  after = story_of(advice.apply_to(text))
   expect after.first_trouble() is none and after.sketch.mistakes.is_empty()
   expect before.last().crash is not none or after.last().memory == before.last().memory
 }
@@ -57,9 +57,9 @@ test "after taking the advice, an expectation holds at each line where it was br
 
   var advised = 0
   for text in texts {
-    before = tell(read_sketch(text))
+    before = story_of(text)
     advice = advise(before, text) else continue
-    after = tell(read_sketch(advice.apply_to(text)))
+    after = story_of(advice.apply_to(text))
     advised += 1
     for was in before.snapshots {
       if was.verdicts[0] is not :broken(_) { continue }
@@ -109,7 +109,7 @@ test "taking the advice moves no code into a comment, and none out of one" {
       changed = advice.apply_to(text)
       expect sorted_lines(part_by_hand(changed).code) == sorted_lines(part_by_hand(text).code)
       expect sorted_lines(comments_by_hand(changed)) == sorted_lines(comments_by_hand(text))
-      (before, after) = (tell(read_sketch(text)), tell(read_sketch(changed)))
+      (before, after) = (story_of(text), story_of(changed))
       expect after.first_trouble() is none and after.sketch.mistakes.is_empty()
       expect after.last().memory == before.last().memory
       expect changed.lines()[advice.new_line(text) - 1] == text.lines()[advice.from - 1]
@@ -119,10 +119,10 @@ test "taking the advice moves no code into a comment, and none out of one" {
 
 test "the advice moves a call whole" {
   text = lists_with(["kfree(b);", "list_del(&b->link);"])
-  expect tell(read_sketch(text)).snapshots.map(it => it.mark()) == [:holds, :broken, :crashed]
+  expect story_of(text).snapshots.map(it => it.mark()) == [:holds, :broken, :crashed]
   advice = advice_for(text) else panic("swapping the lines mends it")
   expect advice.apply_to(text) == lists_with(["list_del(&b->link);", "kfree(b);"])
-  after = tell(read_sketch(advice.apply_to(text)))
+  after = story_of(advice.apply_to(text))
   expect after.snapshots.size == 1 + 5 and after.first_trouble() is none
 }
 

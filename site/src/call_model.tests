@@ -1,5 +1,5 @@
-// A plain model of the list calls, in the words of the request for them. It writes out each store
-// as a person would by hand, and shares no code with the page.
+// A plain model of the list calls, in the notation of the Syntax sheet. It writes out each store as
+// a person would by hand, and shares no code with the page.
 
 const front = "P=h, N=h->next"
 const tail = "P=h->prev, N=h"
@@ -42,6 +42,9 @@ pub table Argument | written: Str    | path: Str {
 }
 
 pub type Deed = call(Recipe, Argument, Argument) | free_b
+
+// Any 13 calls fit in the 80 steps.
+pub type Deeds = List<Deed> where it.size <= 13
 
 const declarations = `
   struct item { struct list_head link; };

@@ -1,11 +1,10 @@
-import ./call_model { Argument, Deed, Recipe, with_calls, written_by_hand }
-import ./helpers { lists_with }
-import ./sketch { read_sketch }
-import ./story { Story, tell }
+import ./call_model { Argument, Deed, Deeds, Recipe, with_calls, written_by_hand }
+import ./helpers { lists_with, story_of }
+import ./story { Story }
 
-fn expect_as_by_hand(deeds: [Deed]) {
-  called = tell(read_sketch(with_calls(deeds)))
-  by_hand = tell(read_sketch(written_by_hand(deeds)))
+fn expect_same_as_its_stores(deeds: [Deed]) {
+  called = story_of(with_calls(deeds))
+  by_hand = story_of(written_by_hand(deeds))
   expect called.sketch.mistakes.is_empty() and by_hand.sketch.mistakes.is_empty()
   expect (deeds, called.snapshots.size) == (deeds, by_hand.snapshots.size)
   for index, found in called.snapshots {
@@ -29,21 +28,18 @@ test "each call, with any arguments, is the same as its stores written by hand" 
     for first in Argument.all {
       for second in Argument.all {
         if recipe.letters.size == 2 or second == first {
-          expect_as_by_hand(opening + [:call(recipe, first, second)])
+          expect_same_as_its_stores(opening + [:call(recipe, first, second)])
         }
       }
     }
   }
 }
 
-// Any 13 calls fit in the 80 steps.
-type Deeds = List<Deed> where it.size <= 13
-
 test "any series of calls is the same as its stores written by hand" (deeds: Deeds) {
-  expect_as_by_hand(deeds)
+  expect_same_as_its_stores(deeds)
 }
 
-fn story_of(lines: [Str]) -> Story { tell(read_sketch(lists_with(lines))) }
+fn after_lists(lines: [Str]) -> Story { story_of(lists_with(lines)) }
 
 // The marks after the start.
 fn marks(story: Story) -> Text {
@@ -59,30 +55,30 @@ fn stores(story: Story) -> Text {
 
 test "adding a new record takes no box for an argument, and prev lags until the last store" {
   lines: List<Str> = ["let n = kmalloc(item)", "list_add(&n->link, &head);"]
-  story = story_of(lines)
+  story = after_lists(lines)
   expect marks(story) == "✓✓✓✓✓" and story.last().memory.cells.size == 7
   expect stores(story)
     == "a->prev = item#1, item#1->next = a, item#1->prev = head, head->next = item#1"
-  expect marks(story_of(lines + ["expect prev mirrors next from head"])) == "✓✗✗✗✓"
+  expect marks(after_lists(lines + ["expect prev mirrors next from head"])) == "✓✗✗✗✓"
 }
 
 test "list_del strands a reader, and list_del_rcu doesn't" {
   reader: List<Str> = ["root reader = b", "expect reader reaches head"]
-  expect marks(story_of(reader + ["list_del(&b->link);"])) == "✓✓✗✗"
-  expect marks(story_of(reader + ["list_del_rcu(&b->link);"])) == "✓✓✓"
+  expect marks(after_lists(reader + ["list_del(&b->link);"])) == "✓✓✗✗"
+  expect marks(after_lists(reader + ["list_del_rcu(&b->link);"])) == "✓✓✓"
 }
 
 test "a call works on any record that has a next and a prev" {
   deletion = "c->prev = a, a->next = c, b->next = LIST_POISON1, b->prev = LIST_POISON2"
-  expect stores(story_of(["list_del(&b->link);"])) == deletion
+  expect stores(after_lists(["list_del(&b->link);"])) == deletion
   text =
     lists_with([each("list_del(b)", "list_del(&b)"), each("", `struct list_head { next, prev }`)])
-  story = tell(read_sketch(text.replace("struct list_head link; };", "next, prev }")))
+  story = story_of(text.replace("struct list_head link; };", "next, prev }"))
   expect marks(story) == "✓✓✓✓" and stores(story) == deletion
 }
 
 test "a move reads its argument once, and that's no root" {
-  story = story_of([
+  story = after_lists([
     "list_move_tail(head.next, &head);",
     "expect head visits head, b, c, a at end",
     "expect c->link.next == &a->link at end",
@@ -95,30 +91,30 @@ test "a move reads its argument once, and that's no root" {
 }
 
 test "moving the first record to the front leaves the ring as it began" {
-  story = story_of(["list_move(&a.link, &head);"])
+  story = after_lists(["list_move(&a.link, &head);"])
   expect story.snapshots[3].portion == :store(3, 6, "b->prev = a")
   expect story.last().memory == story.sketch.start
 }
 
 test "a splice breaks its list until that's started afresh, and an empty one is one step" {
-  story = story_of(["list_splice_init(&head, &done);"])
+  story = after_lists(["list_splice_init(&head, &done);"])
   expect stores(story)
     == "a->prev = done, done->next = a, c->next = done, done->prev = c, head->next = head, head->prev = head"
   expect marks(story) == "✓✓✗✗✓✓"
-  empty = story_of(["list_splice_init(&done, &head);", "expect done loops at end"])
+  empty = after_lists(["list_splice_init(&done, &head);", "expect done loops at end"])
   expect marks(empty) == "✓" and empty.last().portion == :empty_splice("done")
   expect empty.last().memory == empty.sketch.start and empty.last().verdicts == [:holds, :holds]
 }
 
 test "a second list_del crashes at its first store" {
-  story = story_of(["list_del(&a->link);", "list_del(&a->link);"])
+  story = after_lists(["list_del(&a->link);", "list_del(&a->link);"])
   expect marks(story) == "✓✓✓✓!"
     and story.last().portion == :store(1, 4, "a->next->prev = LIST_POISON2")
   expect story.last().crash == "a->next is LIST_POISON1, so it can't be followed."
 }
 
 test "adding a freed record leaves a pointer dangling, and then crashes" {
-  story = story_of([
+  story = after_lists([
     "list_del(&a->link);",
     "kfree(a);",
     "list_add(&a->link, &done);",
@@ -131,7 +127,8 @@ test "adding a freed record leaves a pointer dangling, and then crashes" {
 }
 
 test "a call that doesn't fit is left out whole, and a smaller one still runs" {
-  story = story_of(List.filled(14, "list_move(&a->link, &done);"[..]) + ["INIT_LIST_HEAD(&done);"])
+  story =
+    after_lists(List.filled(14, "list_move(&a->link, &done);"[..]) + ["INIT_LIST_HEAD(&done);"])
   expect story.sketch.mistakes.map(mistake => mistake.line) == [21]
   expect story.snapshots.size == 1 + 80 and story.last().step?.line == 22
 }

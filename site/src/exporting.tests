@@ -1,13 +1,10 @@
 import test_tabs { BrowserTab, TestColor, becomes_true, css, open_tab, wait }
 import ./examples { Example }
-import ./figure { Diagram }
 import ./grid { Point }
-import ./helpers { lists_with, paste_sketch, ring_with, sketch_of }
+import ./helpers { diagram_of, lists_with, paste_sketch, ring_with, sketch_of }
 import ./model { damaging, marks_by_hand }
 import ./png_reader { Png, decode_png }
 import ./shapes { Color, Label, to_pixel, to_pixels }
-import ./sketch { read_sketch }
-import ./story { tell }
 
 with test_tabs
 
@@ -123,7 +120,7 @@ test "the canvas has the strip's boxes, highlights and words" {
   wait(100ms)
 
   // These are the origins of the figures for steps 1 and 2, where (0, 36) is in the row of a->next.
-  layers = Strip(Diagram(tell(read_sketch(Example.insert.text))), 1).layers
+  layers = Strip(diagram_of(Example.insert.text), 1).layers
   (first, second) = (layers[4].offset, layers[6].offset)
   expect red_at(tab, first, 10, 36) == 0xff and red_at(tab, second, 10, 36) == 0xe0
   expect any x in -44..-14 { red_at(tab, first, x, 36) < 0x80 }
@@ -141,7 +138,7 @@ test "the PNG's canvas has every mark's word, from its first letter to its last"
   tab.type("Arrangement", "In a column")
   wait(100ms)
   tab.click("Download PNG")
-  strip = Strip(Diagram(tell(read_sketch(sketch_of(damaging)))), 1)
+  strip = Strip(diagram_of(sketch_of(damaging)), 1)
   expect tab.bounding_box(css("#strip")).width == F64(strip.width)
   for step, marks in marks_by_hand(damaging) {
     layer = strip.layers[2 + 2 * step]
@@ -163,14 +160,14 @@ test "the PNG's canvas has every mark's word, from its first letter to its last"
   }
 }
 
-test "the PNG's canvas has every other word too, and the head of every arrow" {
+test "the PNG's canvas has ink for each of the strip's labels, and the head of every arrow" {
   set_time_limit(120s)
   tab = open_tab("/")
   paste_sketch(tab, Example.free.text)
   tab.click("Export")
   tab.type("Arrangement", "In a column")
   wait(100ms)
-  diagram = Diagram(tell(read_sketch(Example.free.text)))
+  diagram = diagram_of(Example.free.text)
   strip = Strip(diagram, 1)
   expect tab.bounding_box(css("#strip")).width == F64(strip.width)
   for layer in strip.layers {
@@ -200,7 +197,7 @@ test "the downloaded PNG is the whole strip, and its own pixels have the marks" 
   tab.click("Download PNG")
   [file] = tab.downloads() else panic("one file")
   png = decode_png(file.body)
-  diagram = Diagram(tell(read_sketch(ring_with(["kfree(a)"]))))
+  diagram = diagram_of(ring_with(["kfree(a)"]))
   strip = Strip(diagram, 1)
   expect (png.width, png.rows.size) == (2 * strip.width, 2 * strip.height)
 
@@ -306,7 +303,7 @@ test "one choice of figures serves the preview and all three files" {
   wait(100ms)
 
   // A row is blue if its pointer stands out. These are a's next, and its prev, which store 1 set.
-  diagram = Diagram(tell(read_sketch(sketch)))
+  diagram = diagram_of(sketch)
   strip = Strip(diagram, 1, :one_per_line)
   box = to_pixels(
     diagram.floor.box(diagram.story.last().memory.find("a") else panic("it has an a"))
@@ -374,7 +371,7 @@ test "a break inside a call reaches all three files, with one figure for each li
   expect text.text().count("[broken]") == 1 and text.text().contains("mended later")
 
   // The verdict, and then the first row of the sentence.
-  card = Strip(Diagram(tell(read_sketch(sketch))), 3, :one_per_line).layers[3]
+  card = Strip(diagram_of(sketch), 3, :one_per_line).layers[3]
   pixels = decode_png(png.body)
   for label in card.parts[0].labels[2..4] {
     expect label.color == :red and png_has_ink(pixels, card.offset, label, 2)

@@ -1,10 +1,9 @@
 import ./examples { Example }
-import ./helpers { lists_with }
+import ./helpers { diagram_of, lists_with }
 import ./sketch { read_sketch }
-import ./story { tell }
 
 fn figure_at(text: Str, index: Int) -> Figure {
-  diagram = Diagram(tell(read_sketch(text)))
+  diagram = diagram_of(text)
   diagram.figure(diagram.story.snapshots[index])
 }
 

@@ -3,7 +3,7 @@ import ./helpers { lists_with, paste_sketch, ring_with, titles }
 
 with test_tabs
 
-test "the strip has a marked picture of each step, which leads to it" {
+test "the filmstrip has a marked picture of each step, which leads to it" {
   tab = open_tab("/")
   expect tab.texts(css(".caption .sign")) == ["✓", "✓", "✗", "✓", "✓"]
   expect tab.texts(css("#frame-4 .part-box text")) == tab.texts(css("#frame-3 .part-box text"))

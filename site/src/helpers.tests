@@ -1,5 +1,11 @@
 import test_tabs { BrowserTab, css }
+import ./figure { Diagram }
 import ./memory { Memory, Slot }
+import ./sketch { read_sketch }
+import ./story { Story, tell }
+
+pub fn story_of(text: Str) -> Story { tell(read_sketch(text)) }
+pub fn diagram_of(text: Str) -> Diagram { Diagram(story_of(text)) }
 
 // Builds records named r0, r1 and so on, each with one field, `next`. Only r0 is a root.
 pub fn chain_of(nexts: [Int?]) -> Memory {

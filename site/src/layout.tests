@@ -1,10 +1,8 @@
 import ./examples { Example }
-import ./helpers { Move, sketch_of }
-import ./sketch { read_sketch }
-import ./story { tell }
+import ./helpers { Move, sketch_of, story_of }
 
 fn corners(text: Str) -> List<Text> {
-  story = tell(read_sketch(text))
+  story = story_of(text)
   floor = lay_out(story)
   var found = List<Text>()
   for id, cell in story.last().memory.cells {

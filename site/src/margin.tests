@@ -1,10 +1,8 @@
 import ./examples { Example }
-import ./helpers { Scrap, jumble, lists_with, ring_with }
-import ./sketch { read_sketch }
-import ./story { tell }
+import ./helpers { Scrap, jumble, lists_with, ring_with, story_of }
 
 test "each step, expectation and mistake has a note" {
-  found = notes(tell(read_sketch(Example.free.text + "first = d\noops\nexpect first == d at end")))
+  found = notes(story_of(Example.free.text + "first = d\noops\nexpect first == d at end"))
   expect found.map(note => "{note.line}{note.mark.symbol}").join(" ")
     == "10✗ 11✗ 13✓ 14✗ 15! 16· 17? 18–"
   expect found[0].text == "It's first broken after line 14."
@@ -32,9 +30,9 @@ test "each update and expectation has a mark, whatever comments its line has" (
   first = lines.size - scraps.size
   var with_comments = lines[..first].map(line => Text(line))
   for index, (_, how) in scraps { with_comments.push(commented(lines[first + index], how)) }
-  story = tell(read_sketch(with_comments.join("\n")))
+  story = story_of(with_comments.join("\n"))
   found = notes(story)
-  expect found == notes(tell(read_sketch(lines.join("\n"))))
+  expect found == notes(story_of(lines.join("\n")))
   for index, (scrap, _) in scraps {
     if scrap is :local | :allocate | :astray | :advance | :poison | :free | :loops | :reaches
         | :mirrors {
@@ -47,7 +45,7 @@ test "each update and expectation has a mark, whatever comments its line has" (
   expect story.last().crash is not none or not story.last().verdicts.has(:idle)
 }
 
-fn notes_for(lines: [Str]) -> List<Note> { notes(tell(read_sketch(lists_with(lines)))) }
+fn notes_for(lines: [Str]) -> List<Note> { notes(story_of(lists_with(lines))) }
 
 // The marks from line 7 on.
 fn marks(lines: [Str]) -> Text { notes_for(lines).map(note => note.mark.symbol).join("") }
@@ -58,7 +56,7 @@ test "a call has one mark, which is the worst of its stores'" {
   expect marks(["list_del(b)", "expect a->next == b at end"]) == "✓✗✗"
   expect marks(["expect prev mirrors next from a", "list_move(b, NULL)", "list_del(a)"]) == "✓✗!·"
   for (last, mark) in [("", Mark.unchecked), ("expect h loops at end", :holds)] {
-    expect notes(tell(read_sketch("LIST_HEAD(h)\nINIT_LIST_HEAD(h)\n{last}")))[0].mark == mark
+    expect notes(story_of("LIST_HEAD(h)\nINIT_LIST_HEAD(h)\n{last}"))[0].mark == mark
   }
 }
 
@@ -81,13 +79,13 @@ test "the margin names the store at fault, and says what the call leaves lost" {
 }
 
 test "the margin says that an expectation was broken at the start" {
-  found = notes(tell(read_sketch(ring_with([]).replace("by next", "by prev"))))
+  found = notes(story_of(ring_with([]).replace("by next", "by prev")))
   expect found == [Note { line: 5, mark: :broken, text: "It's first broken at the start." }]
 }
 
 test "with only an “at end” expectation, none applies to a line before the last" {
   text = ring_with(["a->prev = head", "head->prev = a"]).replace("by next", "by next at end")
-  expect notes(tell(read_sketch(text)))[1..] == [
+  expect notes(story_of(text))[1..] == [
     Note { line: 6, mark: :unchecked, text: "No expectation applies here." },
     Note { line: 7, mark: :holds, text: "The expectations hold." },
   ]

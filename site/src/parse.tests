@@ -56,7 +56,9 @@ test "a mistake says what was expected" {
     == "Give kmalloc just a struct's name, as in kmalloc(node)."
 }
 
-test "no text makes it panic" (line: SourceLine) { _ = problem(split_comment(line).0) }
+test "no line of text makes the parser panic" (line: SourceLine) {
+  _ = problem(split_comment(line).0)
+}
 
 test "an expectation follows next, unless it names a field" {
   head = Path { name: "head" }

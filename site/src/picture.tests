@@ -1,10 +1,8 @@
 import ./examples { Example }
-import ./figure { Diagram }
-import ./sketch { read_sketch }
-import ./story { tell }
+import ./helpers { diagram_of }
 
 fn part_called(title: Str, example: Example, index: Int) -> Part {
-  diagram = Diagram(tell(read_sketch(example.text)))
+  diagram = diagram_of(example.text)
   parts = draw(diagram.figure(diagram.story.snapshots[index]))
   parts.first_where(part => part.title == title) else panic("no such part")
 }

@@ -1,9 +1,8 @@
 import ./comment_model { Remark, comments_by_hand, remarked }
 import ./examples { Example }
-import ./helpers { Scrap }
+import ./helpers { Scrap, story_of }
 import ./layout { lay_out }
 import ./sketch { read_sketch }
-import ./story { tell }
 
 fn pinned(text: Str, name: Str) -> Text {
   with_pin(text, Pin { name, corner: Point { x: -8, y: 20 } })
@@ -29,13 +28,13 @@ test "a pin goes above a comment that's never closed, and outside any other" {
 }
 
 test "a pinned box goes where it's told, even one that a step allocates" {
-  story = tell(read_sketch(pinned(Example.push.text, "item#1")))
+  story = story_of(pinned(Example.push.text, "item#1"))
   expect story.sketch.mistakes.is_empty()
   expect lay_out(story).box(4).corner() == Point { x: -8, y: 20 }
 }
 
 test "two boxes that are pinned to one spot don't overlap" {
-  floor = lay_out(tell(read_sketch("{Example.blank.text}place a 0 0, b 0 0, gone 5 5")))
+  floor = lay_out(story_of("{Example.blank.text}place a 0 0, b 0 0, gone 5 5"))
   expect floor.box(0).corner() == Point { x: 0, y: 0 }
     and floor.box(1).corner() == Point { x: 16, y: 0 }
 }

@@ -1,13 +1,11 @@
 import ./examples { Example }
 import ./grid { Point }
-import ./helpers { Move, lists_with, sketch_of }
+import ./helpers { Move, diagram_of, lists_with, sketch_of }
 import ./memory { Slot }
 import ./model { damaging, marks_by_hand }
-import ./sketch { read_sketch }
-import ./story { tell }
 import ./wiring { Link }
 
-fn text_of(sketch: Str) -> Text { to_plain_text(Diagram(tell(read_sketch(sketch)))) }
+fn text_of(sketch: Str) -> Text { to_plain_text(diagram_of(sketch)) }
 
 test "the figures are drawn in ASCII, with the step and what's wrong" {
   sketch = `
@@ -129,7 +127,7 @@ test "the text says which step crashes, and what was left out" {
 }
 
 test "every arrow runs unbroken to a head that points at its target" (moves: List<Move>) {
-  diagram = Diagram(tell(read_sketch(sketch_of(moves))))
+  diagram = diagram_of(sketch_of(moves))
   for snapshot in diagram.story.snapshots {
     figure = diagram.figure(snapshot)
     rows = draw_in_text(figure, diagram.frame)
@@ -156,7 +154,7 @@ test "every arrow runs unbroken to a head that points at its target" (moves: Lis
 
 test "an arrow keeps its head where another one leaves its target" {
   // Only a crowded figure has such arrows, so these two are laid by hand.
-  var diagram = Diagram(tell(read_sketch(sketch_of([:link(1, false, 0)]))))
+  var diagram = diagram_of(sketch_of([:link(1, false, 0)]))
   for (cell, target, points) in [
     (0, 1, [(-12, 3), (-11, 3), (-10, 3), (-9, 3), (-8, 3), (-7, 3), (-6, 3)]),
     (1, 0, [(-6, 3), (-7, 3), (-8, 3), (-8, 2), (-9, 2), (-10, 2), (-11, 2), (-12, 2)]),

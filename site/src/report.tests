@@ -1,11 +1,9 @@
 import ./examples { Example }
-import ./helpers { lists_with, ring_with }
-import ./sketch { read_sketch }
-import ./story { tell }
+import ./helpers { lists_with, ring_with, story_of }
 
 const pair = "struct node \{ next }\nnode a \{ next = b }, b\nroot a\n"
 
-fn summary(text: Str) -> Text { summarize(tell(read_sketch(text))).text }
+fn summary(text: Str) -> Text { summarize(story_of(text)).text }
 
 test "the summary names the first line that goes wrong" {
   expect summary(Example.insert.text) == "Line 16 breaks “head loops by next”. Line 17 mends it."
@@ -31,7 +29,7 @@ test "damage at the end is mentioned even if no expectation asks" {
 }
 
 test "each kind of change is described" {
-  story = tell(read_sketch(pair + "let p = a\np = NULL\nfree(p)\na->next = b\nfree(b)"))
+  story = story_of(pair + "let p = a\np = NULL\nfree(p)\na->next = b\nfree(b)")
   expect story.snapshots.map(describe_change) == [
     "Nothing has changed yet.",
     "p starts as a.",
@@ -43,12 +41,12 @@ test "each kind of change is described" {
 }
 
 test "of several mistakes, the summary has the one at the cursor, or else the first" {
-  story = tell(read_sketch("oops\n\noops"))
+  story = story_of("oops\n\noops")
   expect summarize(story, cursor: 3).line == 3 and summarize(story, cursor: 2).line == 1
 }
 
 test "damage that an expectation has reported isn't repeated" {
-  story = tell(read_sketch(Example.free.text))
+  story = story_of(Example.free.text)
   expect findings(story.sketch, story.snapshots[2]).map(finding => finding.text) == [
     "“first reaches NULL by next” is broken. A reader goes a → b, which has been freed.",
     "“nothing lost” is broken. No root reaches c or d.",
@@ -67,7 +65,7 @@ test "the summary names the store that breaks, mends or crashes" {
 }
 
 test "a crash inside a call isn't said to have changed nothing" {
-  story = tell(read_sketch(lists_with(["list_add(NULL, &done);"])))
+  story = story_of(lists_with(["list_add(NULL, &done);"]))
   expect describe_change(story.last()) == "It stops before this store. The earlier ones stay."
 }
 
@@ -82,7 +80,7 @@ test "after “mends it”, the summary names the line that breaks it for good" 
   expect summary(ring_with([cut, mend, cut, "a->next->next = a"])) == "{mended} Line 9 crashes."
 
   // "Show" still goes to the first break.
-  expect summarize(tell(read_sketch(ring_with([cut, mend, cut])))).line == 6
+  expect summarize(story_of(ring_with([cut, mend, cut]))).line == 6
 }
 
 test "after “mends it”, the summary names another expectation that ends broken" {
@@ -149,7 +147,7 @@ fn ending_by_hand(story: Story) -> Text {
 }
 
 fn expect_true_ending(pieces: [Piece]) {
-  story = tell(read_sketch(lists_with(pieces.map(piece => piece.text))))
+  story = story_of(lists_with(pieces.map(piece => piece.text)))
   text = summarize(story).text
   if text.cut_text(" mends it").1 is some(rest) {
     expect (pieces, rest.cut('.').1) == (pieces, some(ending_by_hand(story)[..]))
@@ -170,4 +168,8 @@ test "“mends it” is the last word only if the sketch ends sound, in every sh
   }
 }
 
-test "and in any longer one" (pieces: List<Piece>) { expect_true_ending(pieces) }
+test "“mends it” is the last word only if the sketch ends sound, in any longer sketch" (
+  pieces: List<Piece>,
+) {
+  expect_true_ending(pieces)
+}

@@ -1,16 +1,13 @@
 import ./arrow_model { owed_by }
-import ./call_model { Argument, Deed, Recipe, figures_by_hand, with_calls }
+import ./call_model { Deed, Deeds, Recipe, figures_by_hand, with_calls }
 import ./examples { Example }
-import ./helpers { in_ascii, lists_with }
+import ./helpers { diagram_of, in_ascii, lists_with }
 import ./margin { notes }
 import ./plain_text { to_plain_text }
 import ./report { findings }
-import ./sketch { read_sketch }
-import ./story { Story, tell }
+import ./story { Story }
 import ./strip { Strip }
 import ./svg { to_svg }
-
-fn diagram_of(text: Str) -> Diagram { Diagram(tell(read_sketch(text))) }
 
 // What a reader sees of one figure. `lit_rows` counts the fields that have a blue background.
 data Card { words: Text, boxes: List<Text>, moved: List<Text>, lit_rows: Int, has_ghost: Bool }
@@ -252,7 +249,7 @@ fn expect_as_in_margin(deeds: [Deed]) {
   }
 }
 
-fn expect_as_by_hand(deeds: [Deed]) {
+fn expect_figures_as_in_model(deeds: [Deed]) {
   (sketch, wanted) = (with_calls(deeds), figures_by_hand(deeds))
   (cards, stores) = (cards_of(sketch), cards_of(sketch, :every_store))
   expect cards.size == wanted.size
@@ -276,16 +273,13 @@ fn expect_as_by_hand(deeds: [Deed]) {
 
 test "each call's figure is as a plain model has it, in the picture and the plain text" {
   recipe = Recipe.all[each(0..Recipe.all.size)]
-  expect_as_by_hand([:call(recipe, :b, :head), :free_b, :call(recipe, :head, :done)])
-  expect_as_by_hand([:free_b, :call(recipe, :a, :done), :call(recipe, :fresh, :c)])
+  expect_figures_as_in_model([:call(recipe, :b, :head), :free_b, :call(recipe, :head, :done)])
+  expect_figures_as_in_model([:free_b, :call(recipe, :a, :done), :call(recipe, :fresh, :c)])
 }
-
-// Any 13 calls fit in the 80 steps.
-type Deeds = List<Deed> where it.size <= 13
 
 test "the figures of any series of calls are as the plain model has them" (deeds: Deeds) {
   set_time_limit(120s)
-  expect_as_by_hand(deeds)
+  expect_figures_as_in_model(deeds)
 }
 
 test "each call's figure has the margin's verdict, and names each break inside it" {

@@ -41,7 +41,7 @@ test stores {
   :splice_tail, "head, done" => "a->prev = d, d->next = a, c->next = done, done->prev = c"
 }
 
-test "a splice may then start its list afresh" {
+test "a splice whose name ends in _init also starts its list afresh" {
   afresh = ", head->next = head, head->prev = head"
   expect stores(:splice_init, "head, done") == stores(:splice, "head, done") + afresh
   expect stores(:splice_tail_init, "head, done") == stores(:splice_tail, "head, done") + afresh

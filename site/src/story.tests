@@ -1,9 +1,9 @@
 import ./examples { Example }
-import ./helpers { lists_with }
+import ./helpers { lists_with, story_of }
 import ./sketch { read_sketch }
 
 fn marks(text: Str) -> Text {
-  tell(read_sketch(text)).snapshots.map(snapshot => snapshot.mark().symbol).join("")
+  story_of(text).snapshots.map(snapshot => snapshot.mark().symbol).join("")
 }
 
 test "each example reads cleanly, and breaks just where it means to" {
@@ -24,7 +24,7 @@ const pair = "struct node \{ next }\nnode a, b\nroot a, b\n"
 test "a final expectation is judged after the last step, and only if that's reached" {
   expect marks(pair + "expect a->next == b at end") == "✗"
   expect marks(pair + "a->next = a\na->next = b\nexpect a->next == b at end") == "––✓"
-  story = tell(read_sketch(pair + "expect a->next == b at end\na->next->next = a"))
+  story = story_of(pair + "expect a->next == b at end\na->next->next = a")
   expect story.last().verdicts == [:idle]
 }
 
@@ -37,7 +37,7 @@ test "nothing runs after a crash" {
 }
 
 test "a line shows the latest step that's at or above it" {
-  story = tell(read_sketch(pair + "a->next = b\n\nb->next = a\n// The end."))
+  story = story_of(pair + "a->next = b\n\nb->next = a\n// The end.")
   expect List.filled_by(9, line => story.index_at(line)) == [0, 0, 0, 0, 1, 1, 2, 2, 2]
 }
 
@@ -45,7 +45,7 @@ const mirrored = "expect prev mirrors next from head between lines"
 
 // How the last expectation stands at the start and after each step.
 fn last_verdicts(lines: [Str]) -> Text {
-  tell(read_sketch(lists_with(lines))).snapshots
+  story_of(lists_with(lines)).snapshots
     .map(snapshot => match snapshot.verdicts.last() {
       some(:holds) => "✓"
       some(:idle) => "–"

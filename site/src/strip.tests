@@ -1,13 +1,11 @@
 import ./advice { advise }
 import ./examples { Example }
-import ./helpers { Move, Scrap, jumble, lists_with, sketch_of }
+import ./helpers { Move, Scrap, diagram_of, jumble, lists_with, sketch_of }
 import ./margin { notes }
 import ./plain_text { to_plain_text }
 import ./report { summarize }
-import ./sketch { read_sketch }
-import ./story { tell }
 
-fn strip_of(text: Str, per_row: Int) -> Strip { Strip(Diagram(tell(read_sketch(text))), per_row) }
+fn strip_of(text: Str, per_row: Int) -> Strip { Strip(diagram_of(text), per_row) }
 
 fn words(layer: Layer) -> List<Text> { layer.parts[0].labels.map(label => label.text) }
 
@@ -65,7 +63,7 @@ test "a jumbled sketch can still be told, drawn and exported" (
   scraps: List<Scrap>,
 ) {
   text = jumble(is_declared, scraps).join("\n")
-  diagram = Diagram(tell(read_sketch(text)))
+  diagram = diagram_of(text)
   _ = (summarize(diagram.story), advise(diagram.story, text), to_plain_text(diagram))
 
   // The page tells notes apart by their lines, and parts by their titles.

@@ -1,9 +1,6 @@
-import ./figure { Diagram }
 import ./grid { Point }
-import ./helpers { Move, sketch_of }
+import ./helpers { Move, diagram_of, sketch_of }
 import ./model { damaging, marks_by_hand, marks_in }
-import ./sketch { read_sketch }
-import ./story { tell }
 
 test "a layer's shapes are written with their places, colors and text" {
   outline = Outline { path: "M0 0H9", stroke: :red, width: 2.0, is_dashed: true }
@@ -28,7 +25,7 @@ fn words_in(svg: Str) -> List<Text> {
 
 test "every mark is in the SVG, at its own box and step" (moves: List<Move>) {
   for steps in [moves, damaging + moves] {
-    file = to_svg(Strip(Diagram(tell(read_sketch(sketch_of(steps)))), 3))
+    file = to_svg(Strip(diagram_of(sketch_of(steps)), 3))
 
     // After the start of the file and the heading, cards and figures take turns.
     figures = file.split_text("<g transform=")[2..].chunks(2).map(pair => Text(pair[1]))

@@ -2,12 +2,10 @@ import test_tabs { css, open_tab }
 import ./arrow_model { owed_by }
 import ./examples { Example }
 import ./figure { Diagram }
-import ./helpers { Few, Move, in_ascii, paste_sketch, ring_with, sketch_of }
+import ./helpers { Few, Move, diagram_of, in_ascii, paste_sketch, ring_with, sketch_of }
 import ./plain_text { to_plain_text }
 import ./report { findings }
 import ./scenes { Detail, scenes_of }
-import ./sketch { read_sketch }
-import ./story { tell }
 import ./strip { Strip }
 import ./svg { to_svg }
 
@@ -47,8 +45,6 @@ const cramped = `
   r1->f = r4
   kfree(r3)
   `
-
-fn diagram_of(text: Str) -> Diagram { Diagram(tell(read_sketch(text))) }
 
 // Each figure's sentences are its step's own, and then just those that its arrows call for.
 fn expect_no_misreading(diagram: Diagram, detail: Detail) {
@@ -95,13 +91,13 @@ test "no arrow of any sketch can be misread in an export" (moves_made: List<Move
 type Field = f | g | h | i
 type Relinks = List<(Few, Field, Few)> where it.size <= 6
 
-test "nor can one of any crowded sketch" (relinks: Relinks) {
+test "no arrow of any crowded sketch can be misread in an export" (relinks: Relinks) {
   set_time_limit(120s)
   steps = relinks.map(((from, field, to)) => "r{from}->{field.name} = r{to}")
   expect_no_misreading(diagram_of(cramped.replace("kfree(r3)", steps.join("\n"))), :every_store)
 }
 
-test "the cramped sketch needs sentences, so the tests here do see some" {
+test "the cramped sketch has tangled arrows, so the tests that use it do see sentences" {
   diagram = diagram_of(cramped)
   for snapshot in diagram.story.snapshots[..2] {
     expect not owed_by(diagram.figure(snapshot), false).is_empty()

@@ -65,7 +65,7 @@ test "mirrors checks each hop, including the one that closes the ring" {
     == "A reader goes head → a → uninitialized."
 }
 
-test "the other rules name what's wrong" {
+test "==, !=, “nothing lost” and “nothing dangling” each name what's wrong" {
   expect after([], "p->next == b") == "holds" and after([], "p != NULL") == "holds"
   expect after([], "p->next != b") == "p->next is b."
   expect after([], "nothing lost") == "holds" and after([], "nothing dangling") == "holds"

@@ -1,12 +1,10 @@
 import random
 import ./examples { Example }
-import ./helpers { Move, sketch_of }
+import ./helpers { Move, sketch_of, story_of }
 import ./layout { lay_out }
-import ./sketch { read_sketch }
-import ./story { tell }
 
 test "neighbors in a list are joined by straight arrows" {
-  story = tell(read_sketch(Example.insert.text))
+  story = story_of(Example.insert.text)
   paths = wire(story, lay_out(story))
   head_next = paths[Link { slot: Slot { cell: 0, field: 0 }, target: 1 }]
   a_prev = paths[Link { slot: Slot { cell: 1, field: 1 }, target: 0 }]
@@ -15,7 +13,7 @@ test "neighbors in a list are joined by straight arrows" {
 }
 
 test "an arrow runs from its own row to its target's edge, through no box" (moves: List<Move>) {
-  story = tell(read_sketch(sketch_of(moves)))
+  story = story_of(sketch_of(moves))
   floor = lay_out(story)
   for link, path in wire(story, floor) {
     source = floor.box(link.slot.cell)
@@ -33,7 +31,7 @@ test "an arrow runs from its own row to its target's edge, through no box" (move
 
 // Two arrows of one figure that ran along each other couldn't be told apart.
 fn has_overlap(text: Str) -> Bool {
-  story = tell(read_sketch(text))
+  story = story_of(text)
   paths = wire(story, lay_out(story))
   story.snapshots.any(snapshot => {
     segments = links_of(snapshot.memory).flat_map(link => segments_of(paths[link]))
