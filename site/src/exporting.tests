@@ -1,12 +1,25 @@
-import test_tabs { BrowserTab, TestColor, becomes_true, css, open_tab, wait }
+import test_tabs { becomes_true, css, open_tab, wait }
 import ./examples { Example }
 import ./grid { Point }
 import ./helpers { diagram_of, lists_with, paste_sketch, ring_with, sketch_of }
 import ./model { damaging, marks_by_hand }
-import ./png_reader { Png, decode_png }
-import ./shapes { Color, Label, to_pixel, to_pixels }
+import ./pixel_reader { has_ink, is_near, png_has_ink, red_at }
+import ./png_reader { decode_png }
+import ./shapes { Label, to_pixel, to_pixels }
+import ./text_reader { figures_in }
 
 with test_tabs
+
+fn side_of(svg: Str, name: Str) -> Int {
+  (svg.cut_text("{name}=\"").1 else "").cut('"').0.to_int() else panic("an SVG has a {name}")
+}
+
+// Such as "Steps 2 to 5".
+fn headings_in_svg(svg: Str) -> List<Text> {
+  svg.split_text("<title>")[1..]
+    .map(rest => Text(rest.cut('<').0))
+    .filter(title => title.starts_with("Start") or title.starts_with("Step"))
+}
 
 test "the SVG has every step, with the sketch's own text escaped" {
   tab = open_tab("/")
@@ -89,10 +102,6 @@ test "there's a warning just when the downloaded PNG is smaller than the downloa
   }
 }
 
-fn side_of(svg: Str, name: Str) -> Int {
-  (svg.cut_text("{name}=\"").1 else "").cut('"').0.to_int() else panic("an SVG has a {name}")
-}
-
 test "an empty sketch can't be exported" {
   tab = open_tab("/")
   expect tab.is_enabled("Export")
@@ -124,10 +133,6 @@ test "the canvas has the strip's boxes, highlights and words" {
   (first, second) = (layers[4].offset, layers[6].offset)
   expect red_at(tab, first, 10, 36) == 0xff and red_at(tab, second, 10, 36) == 0xe0
   expect any x in -44..-14 { red_at(tab, first, x, 36) < 0x80 }
-}
-
-fn red_at(tab: BrowserTab, origin: Point, x: Int, y: Int) -> Int {
-  tab.color_at(css("#strip"), F64(origin.x + x), F64(origin.y + y)).r
 }
 
 test "the PNG's canvas has every mark's word, from its first letter to its last" {
@@ -222,49 +227,6 @@ test "the downloaded PNG is the whole strip, and its own pixels have the marks" 
   }
 }
 
-fn has_ink(tab: BrowserTab, origin: Point, word: Label, letter: Int) -> Bool {
-  spots_across(origin, word, letter)
-    .any(((x, y)) => is_near(tab.color_at(css("#strip"), x, y), word.color))
-}
-
-// The file has two pixels for each of the strip's.
-fn png_has_ink(png: Png, origin: Point, word: Label, letter: Int) -> Bool {
-  spots_across(origin, word, letter)
-    .any(((x, y)) => is_near(png.color_at(doubled(x), doubled(y)), word.color))
-}
-
-fn doubled(number: F64) -> Int {
-  (2.0 * number).floor().to_int() else panic("it's on the strip")
-}
-
-// Where to look for one letter of a word. In a monospace font, each is 0.6 of its size wide.
-fn spots_across(origin: Point, word: Label, letter: Int) -> List<(F64, F64)> {
-  width = 0.6 * F64(word.size)
-  whole = width * F64(word.text.char_count())
-  lead = match word.align {
-    :start => 0.0
-    :middle => whole / 2.0
-    :end => whole
-  }
-
-  left = F64(origin.x + word.at.x) - lead + width * F64(letter)
-  var spots = List<(F64, F64)>()
-  for y in word.baseline() - 4..word.baseline() {
-    for part in 0..12 {
-      spots.push((left + width * F64(part) / 12.0, F64(origin.y + y)))
-    }
-  }
-
-  spots
-}
-
-// The edge of a letter is blended with what's behind it.
-fn is_near(seen: TestColor, color: Color) -> Bool {
-  hex: Str = color.css
-  wanted = codec.from_hex(hex[1..]) else panic("a color is written in hex")
-  every i, level in [seen.r, seen.g, seen.b] { (level - Int(wanted[i])).abs() <= 40 }
-}
-
 test "the files that are downloaded have every mark" {
   tab = open_tab("/")
   paste_sketch(tab, sketch_of(damaging))
@@ -281,14 +243,6 @@ test "the files that are downloaded have every mark" {
     // The key at the top has a !! of its own.
     expect (text.cut_text("Start").1 else "").count(in_ascii) == count
   }
-}
-
-// The headings in an SVG or a plain text, such as "Steps 2 to 5".
-fn headings_in(file: Str) -> List<Text> {
-  file.replace("<title>", "\n")
-    .lines()
-    .filter(line => line.starts_with("Start") or line.starts_with("Step"))
-    .map(line => Text(line.cut('<').0.cut(':').0.cut('[').0.trim()))
 }
 
 test "one choice of figures serves the preview and all three files" {
@@ -317,15 +271,16 @@ test "one choice of figures serves the preview and all three files" {
   expect tab.value("Figures") == "one_per_line"
   tab.click("Download text")
   [png, svg, text] = tab.downloads() else panic("three files")
-  expect headings_in(svg.text()) == ["Start", "Step 1", "Steps 2 to 5"]
-  expect headings_in(text.text()) == ["Start", "Step 1", "Steps 2 to 5"]
+  expect headings_in_svg(svg.text()) == ["Start", "Step 1", "Steps 2 to 5"]
+  expect figures_in(text.text()).map(figure => figure.heading())
+    == ["Start", "Step 1", "Steps 2 to 5"]
   expect Int(png.body.be32(20) else 0) == 2 * side_of(svg.text(), "height")
 
   tab.type("Figures", "Every store")
   expect tab.has_text(css("pre"), "Step 5: list_add(&n->link, &head); [holds]\n4 of 4")
   tab.click("Picture")
   tab.click("Download SVG")
-  expect headings_in(tab.downloads()[3].text())
+  expect headings_in_svg(tab.downloads()[3].text())
     == ["Start", "Step 1", "Step 2", "Step 3", "Step 4", "Step 5"]
 }
 
@@ -335,7 +290,7 @@ test "the warning follows the choice of figures, which lasts as long as the arra
   paste_sketch(tab, lists_with(List.filled(13, "list_move(&a->link, &done);")))
   tab.click("Export")
   tab.click("Download SVG")
-  expect headings_in(tab.downloads()[0].text()).size == 79 and tab.count(css(warning)) == 1
+  expect headings_in_svg(tab.downloads()[0].text()).size == 79 and tab.count(css(warning)) == 1
   tab.type("Figures", "One per line")
   expect tab.count(css(warning)) == 0
 
@@ -344,7 +299,7 @@ test "the warning follows the choice of figures, which lasts as long as the arra
   tab.click("Export")
   expect tab.value("Figures") == "one_per_line" and tab.count(css(warning)) == 0
   tab.click("Download SVG")
-  headings = headings_in(tab.downloads()[1].text())
+  headings = headings_in_svg(tab.downloads()[1].text())
   expect headings.size == 14 and headings.last() == "Steps 73 to 78"
 
   tab.type("Arrangement", "In a column")

@@ -1,11 +1,17 @@
 import test_tabs { BrowserTab, css }
 import ./figure { Diagram }
 import ./memory { Memory, Slot }
+import ./plain_text { to_plain_text }
+import ./scenes { Detail }
 import ./sketch { read_sketch }
 import ./story { Story, tell }
 
 pub fn story_of(text: Str) -> Story { tell(read_sketch(text)) }
 pub fn diagram_of(text: Str) -> Diagram { Diagram(story_of(text)) }
+
+pub fn text_of(sketch: Str, detail: Detail = :every_store) -> Text {
+  to_plain_text(diagram_of(sketch), detail)
+}
 
 // Builds records named r0, r1 and so on, each with one field, `next`. Only r0 is a root.
 pub fn chain_of(nexts: [Int?]) -> Memory {

@@ -1,11 +1,10 @@
 import ./examples { Example }
 import ./grid { Point }
-import ./helpers { Move, diagram_of, lists_with, sketch_of }
+import ./helpers { Move, diagram_of, lists_with, sketch_of, text_of }
 import ./memory { Slot }
 import ./model { damaging, marks_by_hand }
+import ./text_reader { figures_in }
 import ./wiring { Link }
-
-fn text_of(sketch: Str) -> Text { to_plain_text(diagram_of(sketch)) }
 
 test "the figures are drawn in ASCII, with the step and what's wrong" {
   sketch = `
@@ -60,48 +59,10 @@ test "any sketch comes out as ASCII" (moves: List<Move>) {
   expect text_of(sketch_of(moves)).bytes.all(byte => byte < 128)
 }
 
-// Reads the marks back from each figure, finding its boxes by their corners as a person would.
-fn marks_in_text(text: Str) -> List<List<Text>> {
-  text.split_text("\nStep ").map(panel => {
-    rows = panel.lines().map(line => line.pad_end(400))
-    var marks = List<Text>()
-    for y in 1..rows.size - 2 {
-      for x in 0..rows[y].trim_end().size { marks.extend(marks_of_box(rows, x, y)) }
-    }
-
-    marks.sorted()
-  })
-}
-
-// It has none unless a box's name is on row y, with its left edge at x.
-fn marks_of_box(rows: [Text], x: Int, y: Int) -> List<Text> {
-  if rows[y - 1][x..].starts_with(".--") {
-    name = rows[y][x + 1..].words().list()[0]
-    return if rows[y + 2][x + 1..].starts_with("!!") { ["{name} dangling"] } else { [] }
-  }
-
-  if not rows[y - 1][x..].starts_with("+---") or rows[y][x] != '|' { return [] }
-  header = rows[y][x + 1..].cut('|').0
-  name = header.words().list().first() else return []
-  if not (name.starts_with("r") or name.starts_with("node#")) or not header.starts_with(" {name}") {
-    return []
-  }
-
-  var marks = List<Text>()
-  if header.contains("LOST") { marks.push("{name} lost") }
-  if header.contains("FREED") { marks.push("{name} freed") }
-  for below in [2, 4] {
-    if rows[y + below][x + 1..x + 1 + header.size].words().list() is [field, "!!"] {
-      marks.push("{name}->{field} dangling")
-    }
-  }
-
-  marks
-}
-
 test "every mark is in the plain text, at its own box and step" (moves: List<Move>) {
   for steps in [moves, damaging + moves] {
-    expect marks_in_text(text_of(sketch_of(steps))) == marks_by_hand(steps)
+    figures = figures_in(text_of(sketch_of(steps)))
+    expect figures.map(figure => figure.marks()) == marks_by_hand(steps)
   }
 }
 

@@ -1,13 +1,14 @@
 import ./arrow_model { owed_by }
 import ./call_model { Deed, Deeds, Recipe, figures_by_hand, with_calls }
 import ./examples { Example }
-import ./helpers { diagram_of, in_ascii, lists_with }
+import ./helpers { diagram_of, in_ascii, lists_with, text_of }
 import ./margin { notes }
 import ./plain_text { to_plain_text }
 import ./report { findings }
 import ./story { Story }
 import ./strip { Strip }
 import ./svg { to_svg }
+import ./text_reader { TextFigure, figures_in }
 
 // What a reader sees of one figure. `lit_rows` counts the fields that have a blue background.
 data Card { words: Text, boxes: List<Text>, moved: List<Text>, lit_rows: Int, has_ghost: Bool }
@@ -27,10 +28,8 @@ fn cards_of(text: Str, detail: Detail = :one_per_line) -> List<Card> {
   })
 }
 
-fn text_of(text: Str) -> Text { to_plain_text(diagram_of(text), :one_per_line) }
-
-fn headings_in(text: Str) -> List<Text> {
-  text.lines().filter(line => line.starts_with("St")).map(line => Text(line))
+fn text_figures_of(sketch: Str, detail: Detail = :one_per_line) -> List<TextFigure> {
+  figures_in(text_of(sketch, detail))
 }
 
 // An arrow leaves its field at an o, to the left or to the right.
@@ -45,12 +44,12 @@ test "a call has one figure, in which all that it changed stands out" {
   expect added.moved
     == ["head->next → item#1", "a->prev → item#1", "item#1->next → a", "item#1->prev → head"]
   expect added.lit_rows == 4 and not added.has_ghost
-  expect headings_in(text_of(sketch)) == [
+  expect text_figures_of(sketch).map(figure => figure.caption[0]) == [
     "Start [holds]",
     "Step 1: let n = kmalloc(item) [holds]",
     "Steps 2 to 5: list_add(&n->link, &head); [holds]",
   ]
-  expect not text_of(sketch).contains("4 of 4")
+  expect not text_of(sketch, :one_per_line).contains("4 of 4")
 
   stores = cards_of(sketch, :every_store)
   expect stores.size == 6 and stores[5].has_ghost and stores[5].words.contains("4 of 4")
@@ -64,7 +63,8 @@ test "a call's figure has its caption and its marks, and a poisoned field stands
   expect unlinked.boxes.has("b, lost, next = POISON, prev = POISON")
   expect freed.words == "Step 5 kfree(b); ✓ holds"
   expect freed.boxes.has("b, freed") and freed.moved.is_empty() and freed.lit_rows == 0
-  expect text_of(sketch).contains("\nSteps 1 to 4: list_del(&b->link); [holds]\nUnlink b.\n")
+  expect text_of(sketch, :one_per_line)
+    .contains("\nSteps 1 to 4: list_del(&b->link); [holds]\nUnlink b.\n")
 }
 
 test "a pointer that a call sets back doesn't stand out" {
@@ -81,7 +81,8 @@ test "a pointer that a call sets back doesn't stand out" {
   expect unchanged.words == "Steps 1 to 6 list_move(&a.link, &head); ✓ holds"
   expect unchanged.moved.is_empty() and unchanged.lit_rows == 0
 
-  expect count_thick_arrows(text_of(rotation)) == 6 and count_thick_arrows(text_of(round_trip)) == 0
+  expect count_thick_arrows(text_of(rotation, :one_per_line)) == 6
+    and count_thick_arrows(text_of(round_trip, :one_per_line)) == 0
 }
 
 test "an empty splice is one step, which says why nothing happened" {
@@ -89,7 +90,7 @@ test "an empty splice is one step, which says why nothing happened" {
   [_, spliced] = cards_of(sketch) else panic("two figures")
   reason = "done is empty, so nothing is spliced."
   expect spliced.words == "Step 1 list_splice_init(&done, &head); {reason} ✓ holds"
-  expect spliced.moved.is_empty() and text_of(sketch).contains(reason)
+  expect spliced.moved.is_empty() and text_of(sketch, :one_per_line).contains(reason)
 }
 
 test "a call that crashes gives the store, and shows what its earlier ones changed" {
@@ -105,14 +106,14 @@ test "a call that crashes gives the store, and shows what its earlier ones chang
     "Steps 6 to 7 list_add(&a->link, &done); 2 of 4: a->next = done ! crashes Crash. Use after free"
   )
   expect crashed.moved == ["done->prev → a, dangling"] and crashed.lit_rows == 1
-  expect headings_in(text_of(sketch)).map(line => line.cut(':').0)
+  expect text_figures_of(sketch).map(figure => Text(figure.caption[0].cut(':').0))
     == ["Start [holds]", "Steps 1 to 4", "Step 5", "Steps 6 to 7"]
-  expect text_of(sketch).contains("[crashes]\n2 of 4: a->next = done\n")
+  expect text_of(sketch, :one_per_line).contains("[crashes]\n2 of 4: a->next = done\n")
 
   left_out = "Left out: 4 steps after the crash."
   expect Strip(diagram_of(sketch), 3, :one_per_line).layers[0].parts[0].labels.last()?.text
     == left_out
-  expect text_of(sketch).contains(left_out)
+  expect text_of(sketch, :one_per_line).contains(left_out)
 }
 
 test "a call that crashes at its first store is one step, and changes nothing" {
@@ -137,8 +138,9 @@ test "a call that breaks an expectation and mends it is broken, and says at whic
   expect spliced.words
     == "Steps 1 to 6 list_splice_init(&head, &done); ✗ broken “head loops by next” is broken "
       + "at store 3 of 6 (c->next = done), and mended later in this line."
-  expect headings_in(text_of(sketch))[1] == "Steps 1 to 6: list_splice_init(&head, &done); [broken]"
-  expect text_of(sketch).ends_with(
+  expect text_figures_of(sketch)[1].caption[0]
+    == "Steps 1 to 6: list_splice_init(&head, &done); [broken]"
+  expect text_of(sketch, :one_per_line).ends_with(
     "\n\n\"head loops by next\" is broken at store 3 of 6 (c->next = done), and\nmended later in this line.\n"
   )
 
@@ -146,7 +148,8 @@ test "a call that breaks an expectation and mends it is broken, and says at whic
   locked = sketch.replace("by next", "by next between lines")
   [_, unseen] = cards_of(locked) else panic("two figures")
   expect unseen == Card { ..spliced, words: "Steps 1 to 6 list_splice_init(&head, &done); ✓ holds" }
-  expect text_of(locked).count("[holds]") == 2 and not text_of(locked).contains("broken")
+  expect text_of(locked, :one_per_line).count("[holds]") == 2
+    and not text_of(locked, :one_per_line).contains("broken")
 }
 
 test "a call's figure names just the expectations that were broken partway" {
@@ -184,24 +187,9 @@ test "a sketch with no calls exports the same either way" {
   }
 }
 
-// Each figure's drawing, and then its sentences. Only a drawing's lines are indented.
-fn panels_in(text: Str) -> List<(Text, Text)> {
-  text.split_text("\nSt")[1..].map(panel => {
-    lines = (panel.cut_text("\n\n").1 else "").trim_end().lines()
-    end = lines.find_where(line => not line.is_empty() and line[0] != ' ') else lines.size
-    (Text(lines[..end].join("\n").trim_end()), lines[end..].join(" "))
-  })
-}
-
-// All arrows are made to look alike.
-fn drawings_in(text: Str) -> List<Text> {
-  panels_in(text).map(
-    ((drawing, _)) => drawing
-      .replace("=", "-")
-      .replace("#", "-")
-      .replace("|", "-")
-      .replace("+", "-")
-  )
+// It makes all arrows look alike.
+fn drawing_of(figure: TextFigure) -> Text {
+  figure.drawing.join("\n").replace("=", "-").replace("#", "-").replace("|", "-").replace("+", "-")
 }
 
 // What a card says from its verdict on, as in "✗ broken “head loops” is broken. …".
@@ -231,7 +219,7 @@ fn owed_for(story: Story, first: Int, last: Int) -> List<Text> {
 fn expect_as_in_margin(deeds: [Deed]) {
   sketch = with_calls(deeds)
   diagram = diagram_of(sketch)
-  (story, cards, text) = (diagram.story, cards_of(sketch), text_of(sketch))
+  (story, cards, in_text) = (diagram.story, cards_of(sketch), text_figures_of(sketch))
   steps = figures_by_hand(deeds).map(figure => figure.step)
   for index in 1..steps.size {
     last = story.snapshots[steps[index]]
@@ -243,8 +231,8 @@ fn expect_as_in_margin(deeds: [Deed]) {
       == (Text(note.mark.symbol), Text((owed + [owed_by(figure, false)]).join(" ").trim()))
 
     word = if note.mark == :crashed { "crashes" } else { note.mark.name }
-    expect text.split_text("\nSt")[1 + index].contains("[{word}]")
-    expect panels_in(text)[index].1
+    expect in_text[index].caption.join(" ").contains("[{word}]")
+    expect in_text[index].sentences
       == (owed.map(in_ascii) + [owed_by(figure, true)]).join(" ").trim()
   }
 }
@@ -264,11 +252,9 @@ fn expect_figures_as_in_model(deeds: [Deed]) {
     expect card.lit_rows == figure.changed.size and not card.has_ghost
   }
 
-  text = text_of(sketch)
-  expect headings_in(text).map(line => line.cut(':').0.cut('[').0.trim())
-    == wanted.map(figure => figure.heading[..])
-  every_drawing = drawings_in(to_plain_text(diagram_of(sketch), :every_store))
-  expect drawings_in(text) == wanted.map(figure => every_drawing[figure.step])
+  (in_text, stores_in_text) = (text_figures_of(sketch), text_figures_of(sketch, :every_store))
+  expect in_text.map(figure => figure.heading()) == wanted.map(figure => figure.heading)
+  expect in_text.map(drawing_of) == wanted.map(figure => drawing_of(stores_in_text[figure.step]))
 }
 
 test "each call's figure is as a plain model has it, in the picture and the plain text" {
@@ -306,6 +292,6 @@ test "a call's figure names a break that it mends before one that it leaves" {
     + "“reader reaches head” is broken. A reader goes b → LIST_POISON1."
   [_, unlinked] = cards_of(sketch) else panic("two figures")
   expect unlinked.words == "Steps 1 to 4 list_del(&b->link); ✗ broken {sentences}"
-  expect headings_in(text_of(sketch))[1] == "Steps 1 to 4: list_del(&b->link); [broken]"
-  expect panels_in(text_of(sketch))[1].1 == in_ascii(sentences)
+  expect text_figures_of(sketch)[1].caption[0] == "Steps 1 to 4: list_del(&b->link); [broken]"
+  expect text_figures_of(sketch)[1].sentences == in_ascii(sentences)
 }

@@ -2,12 +2,13 @@ import test_tabs { css, open_tab }
 import ./arrow_model { owed_by }
 import ./examples { Example }
 import ./figure { Diagram }
-import ./helpers { Few, Move, diagram_of, in_ascii, paste_sketch, ring_with, sketch_of }
+import ./helpers { Few, Move, diagram_of, in_ascii, paste_sketch, ring_with, sketch_of, text_of }
 import ./plain_text { to_plain_text }
 import ./report { findings }
 import ./scenes { Detail, scenes_of }
 import ./strip { Strip }
 import ./svg { to_svg }
+import ./text_reader { figures_in }
 
 const moves = `
   struct item { struct list_head link; };
@@ -49,20 +50,18 @@ const cramped = `
 // Each figure's sentences are its step's own, and then just those that its arrows call for.
 fn expect_no_misreading(diagram: Diagram, detail: Detail) {
   layers = Strip(diagram, 3, detail).layers
-  text = to_plain_text(diagram, detail)
+  in_text = figures_in(to_plain_text(diagram, detail))
   for index, scene in scenes_of(diagram.story, detail) {
     own = findings(diagram.story.sketch, diagram.story.snapshots[scene.last()]).map(it => it.text)
     figure = scene.figure(diagram)
 
-    // On a card, the sentences are below the first box. In the text, they follow the drawing.
+    // On a card, the sentences are below the first box.
     (card, drawing) = (layers[1 + 2 * index], layers[2 + 2 * index])
     top = drawing.offset.y + drawing.parts.flat_map(part => part.labels)[0].at.y - card.offset.y
     on_card = card.parts[0].labels.filter(label => label.at.y > top).map(label => label.text)
     expect (index, on_card.join(" ")) == (index, sentences(own + [owed_by(figure, false)]))
 
-    rows = text.split_text("\nSt")[1 + index].lines()
-    bottom = rows.find_last_where(row => row.starts_with(" ")) else panic("it has a drawing")
-    expect (index, sentences(rows[bottom + 1..].map(row => Text(row))))
+    expect (index, in_text[index].sentences)
       == (index, sentences(own.map(in_ascii) + [owed_by(figure, true)]))
   }
 }
@@ -104,9 +103,7 @@ test "the cramped sketch has tangled arrows, so the tests that use it do see sen
   }
 }
 
-test "arrows that are apart get no sentence" {
-  expect to_plain_text(diagram_of(ring_with([]))).ends_with("-+\n")
-}
+test "arrows that are apart get no sentence" { expect text_of(ring_with([])).ends_with("-+\n") }
 
 test "on the page, Before and After each say where their tangled arrows point" with test_tabs {
   set_time_limit(120s)
