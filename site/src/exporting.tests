@@ -1,7 +1,7 @@
 import test_tabs { becomes_true, css, open_tab, wait }
 import ./examples { Example }
 import ./grid { Point }
-import ./helpers { diagram_of, lists_with, paste_sketch, ring_with, sketch_of }
+import ./helpers { diagram_of, layers_of, lists_with, paste_sketch, ring_with, sketch_of }
 import ./model { damaging, marks_by_hand }
 import ./pixel_reader { has_ink, is_near, png_has_ink, red_at }
 import ./png_reader { decode_png }
@@ -129,8 +129,8 @@ test "the canvas has the strip's boxes, highlights and words" {
   wait(100ms)
 
   // These are the origins of the figures for steps 1 and 2, where (0, 36) is in the row of a->next.
-  layers = Strip(diagram_of(Example.insert.text), 1).layers
-  (first, second) = (layers[4].offset, layers[6].offset)
+  panels = Strip(diagram_of(Example.insert.text), 1).panels
+  (first, second) = (panels[1].figure.offset, panels[2].figure.offset)
   expect red_at(tab, first, 10, 36) == 0xff and red_at(tab, second, 10, 36) == 0xe0
   expect any x in -44..-14 { red_at(tab, first, x, 36) < 0x80 }
 }
@@ -146,7 +146,7 @@ test "the PNG's canvas has every mark's word, from its first letter to its last"
   strip = Strip(diagram_of(sketch_of(damaging)), 1)
   expect tab.bounding_box(css("#strip")).width == F64(strip.width)
   for step, marks in marks_by_hand(damaging) {
-    layer = strip.layers[2 + 2 * step]
+    layer = strip.panels[step].figure
     words = layer.parts
       .flat_map(part => part.labels)
       .filter(label => label.text is "lost" | "freed" | "dangling")
@@ -158,7 +158,7 @@ test "the PNG's canvas has every mark's word, from its first letter to its last"
 
         // The start has no marks, so this shows that the ink is the word's own.
         if letter == 1 {
-          expect not has_ink(tab, strip.layers[2].offset, word, letter)
+          expect not has_ink(tab, strip.panels[0].figure.offset, word, letter)
         }
       }
     }
@@ -175,7 +175,7 @@ test "the PNG's canvas has ink for each of the strip's labels, and the head of e
   diagram = diagram_of(Example.free.text)
   strip = Strip(diagram, 1)
   expect tab.bounding_box(css("#strip")).width == F64(strip.width)
-  for layer in strip.layers {
+  for layer in layers_of(strip) {
     for word in layer.parts.flat_map(part => part.labels) {
       letter = word.text.char_list().find_where(char => char is 'a'..='z' | 'A'..='Z') else continue
       expect (word.text, has_ink(tab, layer.offset, word, letter)) == (word.text, true)
@@ -185,7 +185,7 @@ test "the PNG's canvas has ink for each of the strip's labels, and the head of e
   for step, snapshot in diagram.story.snapshots {
     for arrow in diagram.figure(snapshot).arrows {
       (before, tip) = (arrow.path[arrow.path.size - 2], arrow.path[arrow.path.size - 1])
-      at = strip.layers[2 + 2 * step].offset.plus(to_pixel(tip)).plus(before.minus(tip), times: 8)
+      at = strip.panels[step].figure.offset.plus(to_pixel(tip)).plus(before.minus(tip), times: 8)
       color = tab.color_at(css("#strip"), F64(at.x), F64(at.y))
       expect color.g < 0x80 and is_near(color, :red) == arrow.is_dangling
     }
@@ -211,7 +211,7 @@ test "the downloaded PNG is the whole strip, and its own pixels have the marks" 
   expect png.rows[png.rows.size - 1].all(byte => byte == 0xff)
 
   // A mark is at the right of its row: "freed" beside a's name, and "dangling" at head's next.
-  (start, step) = (strip.layers[2].offset, strip.layers[4].offset)
+  (start, step) = (strip.panels[0].figure.offset, strip.panels[1].figure.offset)
   for (text, size, id, row) in [("freed", 11, 1, 0), ("dangling", 10, 0, 1)] {
     box = to_pixels(diagram.floor.box(id))
     at = Point { x: box.right() - 8, y: box.y + 24 * row + 12 }
@@ -262,7 +262,7 @@ test "one choice of figures serves the preview and all three files" {
   box = to_pixels(
     diagram.floor.box(diagram.story.last().memory.find("a") else panic("it has an a"))
   )
-  expect [36, 60].map(y => red_at(tab, strip.layers[6].offset, box.middle(), box.y + y))
+  expect [36, 60].map(y => red_at(tab, strip.panels[2].figure.offset, box.middle(), box.y + y))
     == [0xff, 0xe0]
 
   tab.click("Download PNG")
@@ -326,7 +326,7 @@ test "a break inside a call reaches all three files, with one figure for each li
   expect text.text().count("[broken]") == 1 and text.text().contains("mended later")
 
   // The verdict, and then the first row of the sentence.
-  card = Strip(diagram_of(sketch), 3, :one_per_line).layers[3]
+  card = Strip(diagram_of(sketch), 3, :one_per_line).panels[1].card
   pixels = decode_png(png.body)
   for label in card.parts[0].labels[2..4] {
     expect label.color == :red and png_has_ink(pixels, card.offset, label, 2)

@@ -5,12 +5,18 @@ import ./plain_text { to_plain_text }
 import ./scenes { Detail }
 import ./sketch { read_sketch }
 import ./story { Story, tell }
+import ./strip { Layer, Strip }
 
 pub fn story_of(text: Str) -> Story { tell(read_sketch(text)) }
 pub fn diagram_of(text: Str) -> Diagram { Diagram(story_of(text)) }
 
 pub fn text_of(sketch: Str, detail: Detail = :every_store) -> Text {
   to_plain_text(diagram_of(sketch), detail)
+}
+
+// All that a strip draws, for a test that doesn't mind which part is which.
+pub fn layers_of(strip: Strip) -> List<Layer> {
+  [strip.heading] + strip.panels.flat_map(panel => [panel.card, panel.figure])
 }
 
 // Builds records named r0, r1 and so on, each with one field, `next`. Only r0 is a root.

@@ -1,7 +1,7 @@
 // Paints a strip on a canvas.
 import browser
 import ./shapes { Color, Label, Outline, font }
-import ./strip { Strip }
+import ./strip { Layer, Strip }
 
 // Some browsers leave a larger canvas blank.
 const most_pixels = 16_000_000.0
@@ -21,12 +21,18 @@ pub fn paint(canvas: HTMLCanvasElement, strip: Strip) {
   pen.fill_style = Color.paper.css
   pen.fill_rect(0, 0, canvas.width, canvas.height)
   pen.line_join = :round
-  for layer in strip.layers {
-    pen.set_transform(scale, 0, 0, scale, F64(layer.offset.x) * scale, F64(layer.offset.y) * scale)
-    for part in layer.parts {
-      for outline in part.outlines { paint_outline(pen, outline) }
-      for label in part.labels { paint_label(pen, label) }
-    }
+  paint_layer(pen, strip.heading, scale)
+  for panel in strip.panels {
+    paint_layer(pen, panel.card, scale)
+    paint_layer(pen, panel.figure, scale)
+  }
+}
+
+fn paint_layer(pen: CanvasRenderingContext2D, layer: Layer, scale: F64) {
+  pen.set_transform(scale, 0, 0, scale, F64(layer.offset.x) * scale, F64(layer.offset.y) * scale)
+  for part in layer.parts {
+    for outline in part.outlines { paint_outline(pen, outline) }
+    for label in part.labels { paint_label(pen, label) }
   }
 }
 

@@ -14,10 +14,10 @@ import ./text_reader { TextFigure, figures_in }
 data Card { words: Text, boxes: List<Text>, moved: List<Text>, lit_rows: Int, has_ghost: Bool }
 
 fn cards_of(text: Str, detail: Detail = :one_per_line) -> List<Card> {
-  Strip(diagram_of(text), 3, detail).layers[1..].chunks(2).map(pair => {
-    parts = pair[1].parts
+  Strip(diagram_of(text), 3, detail).panels.map(panel => {
+    parts = panel.figure.parts
     Card {
-      words: pair[0].parts[0].labels.map(label => label.text).join(" "),
+      words: panel.card.parts[0].labels.map(label => label.text).join(" "),
       boxes: parts.filter(part => part.role == :box).map(part => part.title),
       moved: parts
         .filter(part => part.role == :moved)
@@ -111,7 +111,7 @@ test "a call that crashes gives the store, and shows what its earlier ones chang
   expect text_of(sketch, :one_per_line).contains("[crashes]\n2 of 4: a->next = done\n")
 
   left_out = "Left out: 4 steps after the crash."
-  expect Strip(diagram_of(sketch), 3, :one_per_line).layers[0].parts[0].labels.last()?.text
+  expect Strip(diagram_of(sketch), 3, :one_per_line).heading.parts[0].labels.last()?.text
     == left_out
   expect text_of(sketch, :one_per_line).contains(left_out)
 }

@@ -19,21 +19,25 @@ const narrowest_figure = 340
 
 // The parts of a layer are drawn moved by its offset.
 pub data Layer { offset: Point, parts: List<Part> }
-pub data Strip { width: Int, height: Int, layers: List<Layer> }
+
+// What one scene shows. The card has its border and its words, and the figure is drawn over it.
+pub data Panel { card: Layer, figure: Layer }
+
+pub data Strip { width: Int, height: Int, heading: Layer, panels: List<Panel> }
 
 data Row { text: Text, color: Color, is_bold: Bool = false }
 
-// All the panels are the same size, and have their figure at the same offset.
-data Panel { width: Int, height: Int, figure: Rect }
+// All the cards are the same size, and have their figure at the same offset.
+data CardShape { width: Int, height: Int, figure: Rect }
 
 pub fn Strip.new(diagram: Diagram, per_row: Int, detail: Detail = :every_store) -> Strip {
   require per_row > 0
 
-  // After the heading, each scene has a card, and then a figure with the marks of its last step.
-  claim result.layers.size == 1 + 2 * scenes_of(diagram.story, detail).size
+  // Each scene has a panel, whose figure has the marks of its last step.
+  claim result.panels.size == scenes_of(diagram.story, detail).size
   claim every index, scene in scenes_of(diagram.story, detail) {
     shows_marks(
-      result.layers[2 + 2 * index].parts,
+      result.panels[index].figure.parts,
       diagram.figure(diagram.story.snapshots[scene.last()]),
     )
   }
@@ -41,45 +45,48 @@ pub fn Strip.new(diagram: Diagram, per_row: Int, detail: Detail = :every_store) 
   story = diagram.story
   scenes = scenes_of(story, detail)
   captions = scenes.map(scene => caption_of(diagram, scene, :picture))
-  panel = measure(to_pixels(diagram.frame), captions)
+  shape = measure(to_pixels(diagram.frame), captions)
   columns = min(per_row, captions.size)
-  width = columns * (panel.width + gap) + gap
+  width = columns * (shape.width + gap) + gap
   title = rows_of(story.sketch.title, :ink, width - 2 * gap, is_bold: true)
     + preamble(story).flat_map(line => rows_of(line, :soft_ink, width - 2 * gap))
   top = gap + if title.is_empty() { 0 } else { title.size * line_height + gap / 2 }
-  height = top + captions.size.ceil_div(columns) * (panel.height + gap)
+  height = top + captions.size.ceil_div(columns) * (shape.height + gap)
 
-  heading = Part {
-    role: :caption,
-    title: story.sketch.title,
-    outlines: [],
-    labels: labels_of(title, Point { x: 0, y: 0 }),
-  }
-
-  var layers: List<Layer> = [Layer { offset: Point { x: gap, y: gap }, parts: [heading] }]
-  shift = panel.figure.corner().minus(to_pixels(diagram.frame).corner())
+  var panels = List<Panel>()
+  shift = shape.figure.corner().minus(to_pixels(diagram.frame).corner())
   for index, scene in scenes {
-    invariant layers.size == 1 + 2 * index
+    invariant panels.size == index
     invariant every at in 0..index {
-      shows_marks(layers[2 + 2 * at].parts, diagram.figure(story.snapshots[scenes[at].last()]))
+      shows_marks(panels[at].figure.parts, diagram.figure(story.snapshots[scenes[at].last()]))
     }
 
     offset = Point {
-      x: gap + index % columns * (panel.width + gap),
-      y: top + index / columns * (panel.height + gap),
+      x: gap + index % columns * (shape.width + gap),
+      y: top + index / columns * (shape.height + gap),
     }
 
     trail = broken_trail(story.sketch, story.snapshots[scene.last()])
     parts = draw(scene.figure(diagram), trail: trail)
     prove shows_marks(parts, diagram.figure(story.snapshots[scene.last()]))
-    layers.push(Layer { offset, parts: [draw_card(panel, captions[index])] })
-    layers.push(Layer { offset: offset.plus(shift), parts })
+    panels.push(Panel {
+      card: Layer { offset, parts: [draw_card(shape, captions[index])] },
+      figure: Layer { offset: offset.plus(shift), parts },
+    })
   }
 
-  Strip { width, height, layers }
+  Strip { width, height, heading: draw_heading(story.sketch.title, title), panels }
 }
 
-fn measure(frame: Rect, captions: [Caption]) -> Panel {
+fn draw_heading(title: Str, rows: [Row]) -> Layer {
+  labels = labels_of(rows, Point { x: 0, y: 0 })
+  Layer {
+    offset: Point { x: gap, y: gap },
+    parts: [Part { role: :caption, title, outlines: [], labels }],
+  }
+}
+
+fn measure(frame: Rect, captions: [Caption]) -> CardShape {
   inner = max(frame.width, narrowest_figure)
   above = captions.map(caption => rows_above(caption, inner).size).max() else 0
   below = captions.map(caption => rows_below(caption, inner).size).max() else 0
@@ -89,7 +96,7 @@ fn measure(frame: Rect, captions: [Caption]) -> Panel {
     y: padding + above * line_height + 4,
   }
 
-  Panel {
+  CardShape {
     width: inner + 2 * padding,
     height: figure.bottom() + below * line_height + padding,
     figure,
@@ -127,13 +134,13 @@ fn labels_of(rows: [Row], corner: Point) -> List<Label> {
   })
 }
 
-fn draw_card(panel: Panel, caption: Caption) -> Part {
-  inner = panel.width - 2 * padding
+fn draw_card(shape: CardShape, caption: Caption) -> Part {
+  inner = shape.width - 2 * padding
   is_bad = caption.mark is :broken | :crashed
   var labels = labels_of(rows_above(caption, inner), Point { x: padding, y: padding })
   if caption.mark != :unchecked {
     labels.push(Label {
-      at: Point { x: panel.width - padding, y: padding + line_height / 2 },
+      at: Point { x: shape.width - padding, y: padding + line_height / 2 },
       text: "{caption.mark.symbol} {verdict_word(caption.mark)}",
       color: if is_bad { :red } else { :green },
       size: text_size,
@@ -144,10 +151,10 @@ fn draw_card(panel: Panel, caption: Caption) -> Part {
 
   labels.extend(labels_of(rows_below(caption, inner), Point {
     x: padding,
-    y: panel.figure.bottom(),
+    y: shape.figure.bottom(),
   }))
 
-  path = rounded(Rect { x: 0, y: 0, width: panel.width, height: panel.height }, 10, 10)
+  path = rounded(Rect { x: 0, y: 0, width: shape.width, height: shape.height }, 10, 10)
   border = Outline {
     path,
     stroke: if is_bad { :red } else { :faint },

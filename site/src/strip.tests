@@ -1,6 +1,6 @@
 import ./advice { advise }
 import ./examples { Example }
-import ./helpers { Move, Scrap, diagram_of, jumble, lists_with, sketch_of }
+import ./helpers { Move, Scrap, diagram_of, jumble, layers_of, lists_with, sketch_of }
 import ./margin { notes }
 import ./plain_text { to_plain_text }
 import ./report { summarize }
@@ -10,30 +10,32 @@ fn strip_of(text: Str, per_row: Int) -> Strip { Strip(diagram_of(text), per_row)
 fn words(layer: Layer) -> List<Text> { layer.parts[0].labels.map(label => label.text) }
 
 test "the strip has a card and a figure for the start and for each step" {
-  layers = strip_of(Example.insert.text, 3).layers
-  expect layers.size == 1 + 2 * 5
-  expect words(layers[1]) == ["Start", "✓ holds"]
-  expect words(layers[5])[..4]
+  panels = strip_of(Example.insert.text, 3).panels
+  expect panels.size == 5
+  expect words(panels[0].card) == ["Start", "✓ holds"]
+  expect words(panels[2].card)[..4]
     == ["Step 2", "a->next = new", "Readers can now see new.", "✗ broken"]
-  expect layers[6].parts.any(part => part.title == "a->next → new, just set")
-  expect layers[6].parts.any(part => part.title == "A reader meets head, a, new")
+  expect panels[2].figure.parts.any(part => part.title == "a->next → new, just set")
+  expect panels[2].figure.parts.any(part => part.title == "A reader meets head, a, new")
 }
 
 test "a card says how its step fared, and all that's wrong after it" {
-  layers = strip_of(Example.free.text, 1).layers
-  expect words(layers[7]).join(" ")
+  panels = strip_of(Example.free.text, 1).panels
+  expect words(panels[3].card).join(" ")
     == "Step 3 a->next = victim->next It's too late to ask. ! crashes "
       + "Crash. Use after free: b has been freed. "
       + "“first reaches NULL by next” is broken. A reader goes a → b, which has been freed. "
       + "“nothing lost” is broken. No root reaches c or d. "
       + "a->next and victim point to freed memory."
-  expect words(strip_of("{Example.blank.text.replace("expect", "//")}a->next = NULL", 1).layers[3])
-    == ["Step 1", "a->next = NULL", "No root reaches b."]
+  expect words(
+    strip_of("{Example.blank.text.replace("expect", "//")}a->next = NULL", 1).panels[1].card
+  ) == ["Step 1", "a->next = NULL", "No root reaches b."]
 }
 
 test "the cards go across and then down, and the strip is just large enough" {
   strip = strip_of(Example.insert.text, 3)
-  (first, second, fourth) = (strip.layers[1].offset, strip.layers[3].offset, strip.layers[7].offset)
+  (first, second, fourth) =
+    (strip.panels[0].card.offset, strip.panels[1].card.offset, strip.panels[3].card.offset)
   expect second.y == first.y and fourth.x == first.x
   expect strip.width == first.x + 3 * (second.x - first.x)
   expect strip.height == first.y + 2 * (fourth.y - first.y)
@@ -41,7 +43,7 @@ test "the cards go across and then down, and the strip is just large enough" {
 }
 
 test "the heading owns up to the lines that were left out" {
-  expect words(strip_of(Example.free.text + "oops\nfirst = d\nfirst = c", 1).layers[0]) == [
+  expect words(strip_of(Example.free.text + "oops\nfirst = d\nfirst = c", 1).heading) == [
     "Freeing a record before unlinking it",
     "expect first reaches NULL by next",
     "expect nothing lost",
@@ -52,10 +54,10 @@ test "the heading owns up to the lines that were left out" {
 
 test "the heading owns up to all that comes after line 500" {
   updates = "a->next = NULL\na->next = a"
-  expect words(strip_of("\n".repeat(500) + updates, 1).layers[0])
+  expect words(strip_of("\n".repeat(500) + updates, 1).heading)
     .join(" ")
     .ends_with("Left out: every line after the first 500.")
-  expect not words(strip_of("\n".repeat(498) + updates, 1).layers[0]).join(" ").contains("500")
+  expect not words(strip_of("\n".repeat(498) + updates, 1).heading).join(" ").contains("500")
 }
 
 test "a jumbled sketch can still be told, drawn and exported" (
@@ -69,16 +71,15 @@ test "a jumbled sketch can still be told, drawn and exported" (
   // The page tells notes apart by their lines, and parts by their titles.
   lines = notes(diagram.story).map(note => note.line)
   expect Set.of(lines).size == lines.size
-  for layer in Strip(diagram, 2).layers {
+  for layer in layers_of(Strip(diagram, 2)) {
     expect Set.of(layer.parts.map(part => part.title)).size == layer.parts.size
   }
 }
 
 test "each box is at the same spot on every card" (moves: List<Move>) {
-  layers = strip_of(sketch_of(moves), 3).layers
-  spots = layers[1..].chunks(2).map(pair => {
-    boxes = pair[1].parts.filter(part => part.role == :box)
-    boxes.map(box => (pair[1].offset.minus(pair[0].offset), box.outlines[0].path))
+  spots = strip_of(sketch_of(moves), 3).panels.map(panel => {
+    boxes = panel.figure.parts.filter(part => part.role == :box)
+    boxes.map(box => (panel.figure.offset.minus(panel.card.offset), box.outlines[0].path))
   })
 
   for boxes in spots {
@@ -88,28 +89,27 @@ test "each box is at the same spot on every card" (moves: List<Move>) {
 
 // A card of 368 pixels has room for 21 letters that are 16 pixels wide, as an emoji is.
 test "a caption in wide letters stays on its own card" {
-  layers = strip_of("{Example.blank.text}a->next = b // {"链😀".repeat(15)}", 3).layers
-  expect layers[3].offset.x - layers[1].offset.x == 368 + 16
-  expect words(layers[3])[2..] == ["{"链😀".repeat(10)}链", "😀{"链😀".repeat(4)}", "✓ holds"]
+  panels = strip_of("{Example.blank.text}a->next = b // {"链😀".repeat(15)}", 3).panels
+  expect panels[1].card.offset.x - panels[0].card.offset.x == 368 + 16
+  expect words(panels[1].card)[2..] == ["{"链😀".repeat(10)}链", "😀{"链😀".repeat(4)}", "✓ holds"]
 }
 
 test "each store of a call has a card, which gives the call, its number and the store" {
-  layers =
-    strip_of(lists_with(["let n = kmalloc(item)", "list_add(&n->link, &head); // Why"]), 3).layers
-  expect layers.size == 1 + 2 * 6
-  expect words(layers[7])
+  panels =
+    strip_of(lists_with(["let n = kmalloc(item)", "list_add(&n->link, &head); // Why"]), 3).panels
+  expect panels.size == 6
+  expect words(panels[3].card)
     == ["Step 3", "list_add(&n->link, &head);", "2 of 4: item#1->next = a", "Why", "✓ holds"]
-  expect layers[8].parts.any(part => part.title == "item#1->next → a, just set")
+  expect panels[3].figure.parts.any(part => part.title == "item#1->next → a, just set")
 }
 
 test "the card of an empty splice says why no arrow stands out" {
-  layers = strip_of(lists_with(["list_splice_init(&done, &head);"]), 3).layers
-  expect layers.size == 1 + 2 * 2 and words(layers[3])[2] == "done is empty, so nothing is spliced."
-  expect not layers[4].parts.any(part => part.title.contains("just set"))
+  panels = strip_of(lists_with(["list_splice_init(&done, &head);"]), 3).panels
+  expect panels.size == 2 and words(panels[1].card)[2] == "done is empty, so nothing is spliced."
+  expect not panels[1].figure.parts.any(part => part.title.contains("just set"))
 }
 
 test "the steps that a crash leaves out are counted in stores" {
-  layers =
-    strip_of(lists_with(["list_add(NULL, &done);", "list_del_rcu(a);", "kfree(a);"]), 1).layers
-  expect words(layers[0]).last() == "Left out: 6 steps after the crash."
+  strip = strip_of(lists_with(["list_add(NULL, &done);", "list_del_rcu(a);", "kfree(a);"]), 1)
+  expect words(strip.heading).last() == "Left out: 6 steps after the crash."
 }

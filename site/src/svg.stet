@@ -1,7 +1,7 @@
 // Writes a strip as an SVG file. It has no style sheet, so it looks the same in any viewer.
 import markup
 import ./shapes { Color, Label, Outline, Part, font }
-import ./strip { Layer, Strip }
+import ./strip { Layer, Panel, Strip }
 
 pub fn to_svg(strip: Strip) -> Text {
   (width, height) = (strip.width, strip.height)
@@ -9,10 +9,12 @@ pub fn to_svg(strip: Strip) -> Text {
     <svg xmlns="http://www.w3.org/2000/svg" width="{width}" height="{height}"
       viewBox="0 0 {width} {height}" font-family="{font}" stroke-linejoin="round">
     <rect width="{width}" height="{height}" fill="{Color.paper.css}"/>
-    {strip.layers.map(layer_svg)}</svg>
+    {layer_svg(strip.heading)}{strip.panels.map(panel_svg)}</svg>
     """
   file.xml()
 }
+
+fn panel_svg(panel: Panel) -> Html { "{layer_svg(panel.card)}{layer_svg(panel.figure)}" }
 
 fn layer_svg(layer: Layer) -> Html {
   """

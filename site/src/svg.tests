@@ -7,7 +7,8 @@ test "a layer's shapes are written with their places, colors and text" {
   label = Label { at: Point { x: 3, y: 40 }, text: "a->b", align: :end, is_bold: true }
   part = Part { role: :box, title: "a", outlines: [outline], labels: [label] }
   layer = Layer { offset: Point { x: 5, y: 60 }, parts: [part] }
-  written = to_svg(Strip { width: 70, height: 800, layers: [layer] }).words().list().join(" ")
+  written =
+    to_svg(Strip { width: 70, height: 800, heading: layer, panels: [] }).words().list().join(" ")
   for piece in [
     `width="70" height="800" viewBox="0 0 70 800"`,
     `<g transform="translate(5 60)"><g><title>a</title>`,
@@ -27,8 +28,9 @@ test "every mark is in the SVG, at its own box and step" (moves: List<Move>) {
   for steps in [moves, damaging + moves] {
     file = to_svg(Strip(diagram_of(sketch_of(steps)), 3))
 
-    // After the start of the file and the heading, cards and figures take turns.
-    figures = file.split_text("<g transform=")[2..].chunks(2).map(pair => Text(pair[1]))
+    // Each of these is a card, from its heading on, and then the layer of the figure that's on it.
+    panels = file.split_text("<title>St")[1..]
+    figures = panels.map(panel => Text(panel.split_text("<g transform=")[1]))
     expect figures.map(figure => marks_in(words_in(figure))) == marks_by_hand(steps)
   }
 }

@@ -49,14 +49,14 @@ const cramped = `
 
 // Each figure's sentences are its step's own, and then just those that its arrows call for.
 fn expect_no_misreading(diagram: Diagram, detail: Detail) {
-  layers = Strip(diagram, 3, detail).layers
+  panels = Strip(diagram, 3, detail).panels
   in_text = figures_in(to_plain_text(diagram, detail))
   for index, scene in scenes_of(diagram.story, detail) {
     own = findings(diagram.story.sketch, diagram.story.snapshots[scene.last()]).map(it => it.text)
     figure = scene.figure(diagram)
 
     // On a card, the sentences are below the first box.
-    (card, drawing) = (layers[1 + 2 * index], layers[2 + 2 * index])
+    (card, drawing) = (panels[index].card, panels[index].figure)
     top = drawing.offset.y + drawing.parts.flat_map(part => part.labels)[0].at.y - card.offset.y
     on_card = card.parts[0].labels.filter(label => label.at.y > top).map(label => label.text)
     expect (index, on_card.join(" ")) == (index, sentences(own + [owed_by(figure, false)]))
