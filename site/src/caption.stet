@@ -1,10 +1,11 @@
 // The words that go with an exported figure.
 import unicode { display_width }
 import ./figure { Diagram }
+import ./findings { Finding, findings, mended_breaks }
 import ./margin { is_mark_of_line, worst_step }
-import ./report { Finding, describe_portion, findings, mended_breaks }
 import ./scenes { Scene }
 import ./sketch { count_steps, most_lines }
+import ./step_words { describe_portion }
 import ./story { Mark, Story }
 import ./tangles { Medium, tangles }
 

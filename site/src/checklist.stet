@@ -3,25 +3,22 @@ import icons { Icon }
 import ./advice { advise }
 import ./caret { rewrite }
 import ./pad
-import ./report { summarize }
 import ./signs { Sign }
 import ./sketch { Check }
-import ./story { Cursor, Mark }
+import ./story { Mark }
+import ./summary { summarize }
 import ./verdict { Verdict, starts_at_goal }
 
 pub view Checklist() {
   live advice = advise(pad.diagram.story, pad.text)
-  live summary = summarize(pad.diagram.story, cursor: pad.line)
+  live summary = summarize(pad.diagram.story, current_line: pad.line)
 
   <section class="checklist" aria-label="Expectations">
     <div class="summary summary-{@summary.mark.name}">
       <Sign mark={@summary.mark}/>
       <p role="status"><WholeArrows text={@summary.text}/></p>
-      if @summary.line is some(line) {
-        cursor = Cursor { line, store: @summary.store }
-        if line != pad.line or pad.diagram.story.index_of(cursor) != pad.step {
-          <button class="small" on.click={pad.go_to(cursor)}>"Show"</button>
-        }
+      if @summary.cursor is some(cursor) and not pad.is_at(cursor) {
+        <button class="small" on.click={pad.go_to(cursor)}>"Show"</button>
       }
     </div>
     if @advice is some(advice) {

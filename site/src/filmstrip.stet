@@ -2,8 +2,8 @@
 import ./drawing { Drawing }
 import ./pad
 import ./picture { draw }
-import ./report { describe_portion }
 import ./signs { Sign }
+import ./step_words { describe_portion }
 
 // Only the steps this near to the cursor are drawn, which keeps typing quick in a long sketch.
 const reach = 12

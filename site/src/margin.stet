@@ -1,6 +1,7 @@
 // The marks that go beside the lines of a sketch.
-import ./report { at_store, damage, describe_portion, findings }
+import ./findings { damage, findings }
 import ./sketch { Sketch }
+import ./step_words { at_store, describe_portion }
 import ./story { Mark, Snapshot, Story }
 
 pub data Note {

@@ -85,6 +85,10 @@ fn follow_other_tab() {
   if @shelf.value.find(@id) is some(saved) { replace_text(copy saved.text) }
 }
 
+pub fn is_at(place: Cursor) -> Bool {
+  place.line == @line and @diagram.story.index_of(place) == @step
+}
+
 pub fn go_to(place: Cursor) { @cursor = place }
 
 pub fn go_to_line(number: Int) { go_to(Cursor { line: number }) }

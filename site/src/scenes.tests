@@ -1,10 +1,10 @@
 import ./arrow_model { owed_by }
 import ./call_model { Deed, Deeds, Recipe, figures_by_hand, with_calls }
 import ./examples { Example }
+import ./findings { findings }
 import ./helpers { diagram_of, in_ascii, lists_with, text_of }
 import ./margin { notes }
 import ./plain_text { to_plain_text }
-import ./report { findings }
 import ./story { Story }
 import ./strip { Strip }
 import ./svg { to_svg }

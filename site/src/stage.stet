@@ -2,8 +2,9 @@
 import icons { Icon }
 import ./figures { Figures }
 import ./filmstrip { Filmstrip }
+import ./findings { Finding, findings }
 import ./pad
-import ./report { Finding, describe_change, describe_portion, findings }
+import ./step_words { describe_change, describe_portion }
 import ./tangles { tangles }
 
 pub view Stage() {

@@ -1,9 +1,9 @@
 // Lays out a story's figures as a strip, each on a card with its caption.
 import ./caption { Caption, caption_of, preamble, verdict_word, wrap }
 import ./figure { Diagram }
+import ./findings { Trouble }
 import ./grid { Point, Rect }
 import ./picture { draw, shows_marks }
-import ./report { Trouble }
 import ./scenes { Detail, scenes_of }
 import ./shapes { Color, Label, Outline, Part, rounded, to_pixels }
 import ./trail { broken_trail }

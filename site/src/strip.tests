@@ -3,7 +3,7 @@ import ./examples { Example }
 import ./helpers { Move, Scrap, diagram_of, jumble, layers_of, lists_with, sketch_of }
 import ./margin { notes }
 import ./plain_text { to_plain_text }
-import ./report { summarize }
+import ./summary { summarize }
 
 fn strip_of(text: Str, per_row: Int) -> Strip { Strip(diagram_of(text), per_row) }
 

@@ -1,8 +1,8 @@
 // Finds the arrows of a figure that a reader could follow to the wrong record, and says where they
 // point.
 import ./figure { Arrow, Figure }
+import ./findings { Finding }
 import ./grid { Point, bends_of, turns_at }
-import ./report { Finding }
 
 pub type Medium = picture | plain_text
 

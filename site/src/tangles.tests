@@ -2,9 +2,9 @@ import test_tabs { css, open_tab }
 import ./arrow_model { owed_by }
 import ./examples { Example }
 import ./figure { Diagram }
+import ./findings { findings }
 import ./helpers { Few, Move, diagram_of, in_ascii, paste_sketch, ring_with, sketch_of, text_of }
 import ./plain_text { to_plain_text }
-import ./report { findings }
 import ./scenes { Detail, scenes_of }
 import ./strip { Strip }
 import ./svg { to_svg }

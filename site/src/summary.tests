@@ -28,30 +28,10 @@ test "damage at the end is mentioned even if no expectation asks" {
     == "Every expectation holds. But look at the end. a->next points to freed memory."
 }
 
-test "each kind of change is described" {
-  story = story_of(pair + "let p = a\np = NULL\nfree(p)\na->next = b\nfree(b)")
-  expect story.snapshots.map(describe_change) == [
-    "Nothing has changed yet.",
-    "p starts as a.",
-    "p was a, and is now NULL.",
-    "Nothing changes.",
-    "a->next was b already.",
-    "b is freed.",
-  ]
-}
-
 test "of several mistakes, the summary has the one at the cursor, or else the first" {
   story = story_of("oops\n\noops")
-  expect summarize(story, cursor: 3).line == 3 and summarize(story, cursor: 2).line == 1
-}
-
-test "damage that an expectation has reported isn't repeated" {
-  story = story_of(Example.free.text)
-  expect findings(story.sketch, story.snapshots[2]).map(finding => finding.text) == [
-    "“first reaches NULL by next” is broken. A reader goes a → b, which has been freed.",
-    "“nothing lost” is broken. No root reaches c or d.",
-    "a->next and victim point to freed memory.",
-  ]
+  expect summarize(story, current_line: 3).cursor == Cursor { line: 3 }
+  expect summarize(story, current_line: 2).cursor == Cursor { line: 1 }
 }
 
 test "the summary names the store that breaks, mends or crashes" {
@@ -62,11 +42,6 @@ test "the summary names the store that breaks, mends or crashes" {
   expect summary(lists_with(["list_del(&a->link);", "list_del(&a->link);"]))
     == "Line 9 crashes at store 1 of 4 (a->next->prev = LIST_POISON2). a->next is LIST_POISON1, so it can't be followed."
   expect summary(lists_with(["list_splice(&done, &head);"])) == "Every expectation holds."
-}
-
-test "a crash inside a call isn't said to have changed nothing" {
-  story = story_of(lists_with(["list_add(NULL, &done);"]))
-  expect describe_change(story.last()) == "It stops before this store. The earlier ones stay."
 }
 
 test "after “mends it”, the summary names the line that breaks it for good" {
@@ -80,7 +55,7 @@ test "after “mends it”, the summary names the line that breaks it for good" 
   expect summary(ring_with([cut, mend, cut, "a->next->next = a"])) == "{mended} Line 9 crashes."
 
   // "Show" still goes to the first break.
-  expect summarize(story_of(ring_with([cut, mend, cut]))).line == 6
+  expect summarize(story_of(ring_with([cut, mend, cut]))).cursor?.line == 6
 }
 
 test "after “mends it”, the summary names another expectation that ends broken" {
