@@ -3,7 +3,7 @@ import ./comments { SourceLine, source_lines, span_at, split_comment }
 import ./machine { apply }
 import ./sketch { Sketch }
 import ./stores { run_call }
-import ./story { Story, tell }
+import ./story { Story, run_sketch }
 
 // Steps that are further apart than this seldom belong to the same change. A call counts as one.
 const furthest = 6
@@ -28,7 +28,7 @@ pub fn advise(story: Story, text: Str) -> Advice? {
 
       for (from, to) in [(early, early + distance), (early + distance, early)] {
         sketch = Sketch { ..story.sketch, steps: moved(steps, from, to) }
-        if ends_alike(sketch, story) and mends(tell(sketch), story) {
+        if ends_alike(sketch, story) and mends(run_sketch(sketch), story) {
           return Advice { from: steps[from].line, to: steps[to].line }
         }
       }
@@ -59,7 +59,7 @@ fn mends(story: Story, original: Story) -> Bool {
   true
 }
 
-// This is much quicker than telling the story, since it judges nothing.
+// This is much quicker than `run_sketch`, since it judges nothing.
 fn ends_alike(sketch: Sketch, original: Story) -> Bool {
   var memory = copy sketch.start
   for step in sketch.steps {

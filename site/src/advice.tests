@@ -151,6 +151,6 @@ test "a move may mend a call that broke an expectation between lines" {
 
 test "the advice isn't to put an empty splice above the pointer that it names" {
   sketch = read_sketch(lists_with(["let to = head", "list_splice(done, to)"]))
-  expect ends_alike(sketch, tell(sketch))
-  expect not ends_alike(Sketch { ..sketch, steps: moved(sketch.steps, 1, 0) }, tell(sketch))
+  expect ends_alike(sketch, run_sketch(sketch))
+  expect not ends_alike(Sketch { ..sketch, steps: moved(sketch.steps, 1, 0) }, run_sketch(sketch))
 }

@@ -2,7 +2,7 @@
 import ./sketch { Sketch }
 import ./step_words { at_store }
 import ./story { Snapshot }
-import ./verdict { tell_dangling, tell_lost }
+import ./verdict { describe_dangling, describe_lost }
 
 pub type Trouble = crash | broken | lost | dangling | tangled
 
@@ -44,11 +44,11 @@ pub fn mended_breaks(sketch: Sketch, stores: [Snapshot]) -> List<Finding> {
 
 pub fn damage(snapshot: Snapshot) -> List<Finding> {
   var found = List<Finding>()
-  if tell_lost(snapshot.memory, snapshot.lost) is some(text) {
+  if describe_lost(snapshot.memory, snapshot.lost) is some(text) {
     found.push(Finding { trouble: :lost, text })
   }
 
-  if tell_dangling(snapshot.memory, snapshot.dangling) is some(text) {
+  if describe_dangling(snapshot.memory, snapshot.dangling) is some(text) {
     found.push(Finding { trouble: :dangling, text })
   }
 

@@ -116,33 +116,33 @@ pub table Mark | symbol: Str {
   unreadable   | "?"
 }
 
-pub fn tell(take sketch: Sketch) -> Story {
+pub fn run_sketch(take sketch: Sketch) -> Story {
   claim terminates
   claim identical(result.sketch, old sketch)
 
   var snapshots: List<Snapshot> = [observe(sketch, 0, Outcome { memory: sketch.start })]
   for index in 0..sketch.steps.size {
     // Each line begins only once the one before has made all of its stores.
-    invariant is_told(snapshots, sketch) and has_finished(snapshots, index)
+    invariant is_right_so_far(snapshots, sketch) and has_finished(snapshots, index)
 
-    tell_line(edit snapshots, sketch, index)
+    run_line(edit snapshots, sketch, index)
     if snapshots[snapshots.size - 1].crash is not none { break }
   }
 
   Story { sketch, snapshots }
 }
 
-// Whether the story is right as far as it goes.
-spec fn is_told(snapshots: [Snapshot], sketch: Sketch) -> Bool {
+// Whether these snapshots could begin the sketch's story.
+spec fn is_right_so_far(snapshots: [Snapshot], sketch: Sketch) -> Bool {
   snapshots.size > 0
     and is_start(snapshots[0], sketch)
     and (every i in 1..snapshots.size { follows(snapshots, i, sketch.steps) })
     and every it in snapshots { is_judged(it, sketch.checks, it.is_last_of(sketch)) }
 }
 
-fn tell_line(edit snapshots: List<Snapshot>, sketch: Sketch, index: Int) {
-  proved require is_told(snapshots, sketch) and has_finished(snapshots, index)
-  claim is_told(snapshots, sketch)
+fn run_line(edit snapshots: List<Snapshot>, sketch: Sketch, index: Int) {
+  proved require is_right_so_far(snapshots, sketch) and has_finished(snapshots, index)
+  claim is_right_so_far(snapshots, sketch)
   claim has_finished(snapshots, index + 1) or snapshots[snapshots.size - 1].crash is not none
 
   before = snapshots.size - 1

@@ -60,7 +60,7 @@ test "the heading owns up to all that comes after line 500" {
   expect not words(strip_of("\n".repeat(498) + updates, 1).heading).join(" ").contains("500")
 }
 
-test "a jumbled sketch can still be told, drawn and exported" (
+test "a jumbled sketch can still be run, drawn and exported" (
   is_declared: Bool,
   scraps: List<Scrap>,
 ) {

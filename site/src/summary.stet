@@ -55,14 +55,14 @@ fn summarize_trouble(story: Story, index: Int) -> Summary {
   }
 
   broken = snapshot.first_broken() else panic("trouble is a crash or a broken expectation")
-  var text = tell_break(story, broken, index)
+  var text = describe_break(story, broken, index)
   if story.snapshots[index..].first_where(later => later.verdicts[broken] == :holds) is some(mended)
       and mended.step is some(step) {
     text.add(" Line {step.line} mends it{at_store(mended)}.")
 
     // That mustn't be the last word on a sketch that ends broken.
     if story.last().crash is none and story.last().first_broken() is some(check) {
-      text.add(" {tell_break(story, check, broken_since(story, check), how_long: " for good")}")
+      text.add(" {describe_break(story, check, broken_since(story, check), how_long: " for good")}")
     }
   }
 
@@ -73,7 +73,7 @@ fn summarize_trouble(story: Story, index: Int) -> Summary {
   Summary { mark: :broken, text, cursor }
 }
 
-fn tell_break(story: Story, check: Int, index: Int, how_long: Str = "") -> Text {
+fn describe_break(story: Story, check: Int, index: Int, how_long: Str = "") -> Text {
   // A summary may begin with this, so an expectation's own text, which could begin with "Every",
   // never comes first.
   claim result.starts_with("“") or result.starts_with("Line")

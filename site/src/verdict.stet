@@ -42,13 +42,13 @@ fn find_fault(memory: Memory, rule: Rule) -> Text? fails Crash {
   match rule {
     :loops(from, field) => {
       start = evaluate(memory, :path(from))
-      if comes_back(memory, start, field) { none } else { tell_walk(memory, start, field) }
+      if comes_back(memory, start, field) { none } else { describe_walk(memory, start, field) }
     }
     :reaches(from, field, goal) => {
       start = evaluate(memory, :path(from))
       target = evaluate(memory, goal)
       if reaches(memory, start, field, target) and not memory.is_freed(target) { return none }
-      tell_walk(memory, start, field)
+      describe_walk(memory, start, field)
     }
     :visits(from, field, names) => wrong_order(memory, evaluate(memory, :path(from)), field, names)
     :mirrors(from, field, back) =>
@@ -58,8 +58,8 @@ fn find_fault(memory: Memory, rule: Rule) -> Text? fails Crash {
       if value.matches(evaluate(memory, right)) == is_equal { return none }
       "{left.text()} is {memory.value_name(value)}."
     }
-    :nothing_lost => tell_lost(memory, lost_records(memory))
-    :nothing_dangling => tell_dangling(memory, dangling_pointers(memory))
+    :nothing_lost => describe_lost(memory, lost_records(memory))
+    :nothing_dangling => describe_dangling(memory, dangling_pointers(memory))
   }
 }
 
@@ -93,7 +93,7 @@ fn wrong_order(memory: Memory, start: Value, field: Str, names: [Text]) -> Text?
   }
 
   if ends_well(seen, start) and seen.records.map(id => Value.to(id)) == wanted { return none }
-  tell_walk(memory, start, field)
+  describe_walk(memory, start, field)
 }
 
 // A walk that was shorter or longer would meet some record twice, and the list has none twice.
@@ -115,7 +115,7 @@ fn wrong_way_back(memory: Memory, start: Value, field: Str, back: Str) -> Text? 
 
   seen = walk(memory, start, field)
   prove comes_back(memory, start, field) == is_ring(memory, start, field)
-  if not ends_well(seen, start) { return tell_walk(memory, start, field) }
+  if not ends_well(seen, start) { return describe_walk(memory, start, field) }
   for id in seen.records {
     some(:to(next_id)) = memory.cells[id].read(field) else continue
     (here, next) = (memory.cells[id], memory.cells[next_id])
@@ -140,7 +140,7 @@ fn ends_well(seen: Walk, start: Value) -> Bool {
   seen.stop is some(:null) or (seen.stop == start and not seen.records.is_empty())
 }
 
-fn tell_walk(memory: Memory, start: Value, field: Str) -> Text {
+fn describe_walk(memory: Memory, start: Value, field: Str) -> Text {
   seen = walk(memory, start, field)
   names = seen.records.map(id => memory.cells[id].name)
   stop = seen.stop else return "A reader goes {names.join(" → ")}, which has no {field}."
@@ -150,12 +150,12 @@ fn tell_walk(memory: Memory, start: Value, field: Str) -> Text {
   if stop is :to(_) and stop != start { "{route}, and round forever." } else { "{route}." }
 }
 
-pub fn tell_lost(memory: Memory, lost: [Int]) -> Text? {
+pub fn describe_lost(memory: Memory, lost: [Int]) -> Text? {
   if lost.is_empty() { return none }
   "No root reaches {list(lost.map(id => memory.cells[id].name), "or")}."
 }
 
-pub fn tell_dangling(memory: Memory, dangling: [Slot]) -> Text? {
+pub fn describe_dangling(memory: Memory, dangling: [Slot]) -> Text? {
   if dangling.is_empty() { return none }
   verb = if dangling.size == 1 { "points" } else { "point" }
   "{list(dangling.map(slot => memory.slot_name(slot)), "and")} {verb} to freed memory."
