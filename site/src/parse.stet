@@ -6,7 +6,8 @@ import ./members { Members, Selector }
 import ./parse_expectation { parse_expectation }
 import ./pins { parse_pin }
 import ./syntax {
-  Expression, Path, Record, Root, Source, Statement, Struct, Unreadable, Update, link_fields,
+  Expression, Operation, Path, Record, Root, Source, Statement, Struct, Unreadable, Update,
+  link_fields,
 }
 import ./words { constant_named, eat_keyword, eat_word, parse_list, parse_name, refuse, skip }
 
@@ -28,7 +29,7 @@ fn parse_statement(edit input: Scanner, members: Members) -> Statement {
   if ahead.skip_to_token() is some('=' | '-' | '.') {
     target = parse_target(edit input, members)
     skip(edit input, "=")
-    return :update(:assign(target, parse_source(edit input, members)))
+    return :operation(:update(:assign(target, parse_source(edit input, members))))
   }
 
   input = ahead
@@ -38,7 +39,7 @@ fn parse_statement(edit input: Scanner, members: Members) -> Statement {
     "root" => :roots(parse_list(edit input, rest => parse_root(edit rest, members)))
     "expect" => :expectation(parse_expectation(edit input, members))
     "place" => :pins(parse_list(edit input, rest => parse_pin(edit rest)))
-    "let" => :update(parse_local(edit input, members))
+    "let" => :operation(:update(parse_local(edit input, members)))
     else => :records(parse_list(edit input, rest => parse_record(edit rest, members, word)))
   }
 }
@@ -46,7 +47,7 @@ fn parse_statement(edit input: Scanner, members: Members) -> Statement {
 // As in C, `struct node` may begin a type, a pointer or a record.
 fn parse_after_struct(edit input: Scanner, members: Members) -> Statement {
   name = parse_name(edit input, "the struct's name")
-  if input.eat_token("*") { return :update(parse_local(edit input, members)) }
+  if input.eat_token("*") { return :operation(:update(parse_local(edit input, members))) }
   if not input.eat_token("\{") {
     return :records(parse_list(edit input, rest => parse_record(edit rest, members, name)))
   }
@@ -132,6 +133,15 @@ fn parse_call(edit input: Scanner, members: Members, function: Str) -> Statement
   statement: Statement = match function {
     "LIST_HEAD" => :list_head(parse_name(edit input, "the list's name"))
     "ring" => :ring(parse_list(edit input, rest => parse_listed(edit rest, members)))
+    else => :operation(parse_called_operation(edit input, members, function))
+  }
+
+  skip(edit input, ")")
+  statement
+}
+
+fn parse_called_operation(edit input: Scanner, members: Members, function: Str) -> Operation {
+  match function {
     "free" | "kfree" => :update(:free(parse_expression(edit input, members)))
     "WRITE_ONCE" | "rcu_assign_pointer" | "RCU_INIT_POINTER" | "smp_store_release" => {
       if function == "smp_store_release" { skip(edit input, "&") }
@@ -141,9 +151,6 @@ fn parse_call(edit input: Scanner, members: Members, function: Str) -> Statement
     }
     else => :call(parse_list_call(edit input, members, function))
   }
-
-  skip(edit input, ")")
-  statement
 }
 
 fn parse_list_call(edit input: Scanner, members: Members, name: Str) -> Call {

@@ -10,10 +10,11 @@ fn problem(code: Str) -> Text {
 test "an update has a target and a source" {
   target = Path { name: "a", fields: ["next", "prev"] }
   expect parse_line("a->next->prev = b")
-    == :update(:assign(target, :value(:path(Path { name: "b" }))))
-  expect parse_line("a.next.prev=NULL;") == :update(:assign(target, :value(:constant(:null))))
+    == :operation(:update(:assign(target, :value(:path(Path { name: "b" })))))
+  expect parse_line("a.next.prev=NULL;")
+    == :operation(:update(:assign(target, :value(:constant(:null)))))
   expect parse_line("let new = kzalloc(node)")
-    == :update(:declare("new", :allocation("node", true)))
+    == :operation(:update(:declare("new", :allocation("node", true))))
 }
 
 test "the kernel's spellings mean the same as the plain ones" {
@@ -35,12 +36,12 @@ test "each poison keeps its kind" {
   target = Path { name: "a", fields: ["prev"] }
   expect ["POISON", "LIST_POISON1", "LIST_POISON2"].map(word => parse_line("a->prev = {word};"))
     == [Poison.plain, :first, :second].map(
-      poison => Statement.update(:assign(target, :value(:constant(:poison(poison)))))
+      poison => Statement.operation(:update(:assign(target, :value(:constant(:poison(poison))))))
     )
 }
 
 test "a pointer can be called root" {
-  expect parse_line("root->left = a") is :update(_)
+  expect parse_line("root->left = a") is :operation(:update(_))
   expect parse_line("root root = a") is :roots([Root { name: "root", .. }])
 }
 

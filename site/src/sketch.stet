@@ -48,7 +48,7 @@ spec fn is_taken_in(sketch: Sketch, line: Int, statement: Statement) -> Bool {
     :struct(_) | :records(_) | :list_head(_) | :ring(_) | :roots(_) =>
       is_declared(sketch.structs, sketch.start, statement)
     :pins(pins) => every pin in pins { sketch.pins.has(pin.name) }
-    :update(_) | :call(_) => has_step(sketch.steps, line, statement)
+    :operation(operation) => has_step(sketch.steps, line, operation)
     :expectation(expectation) => has_check(sketch.checks, line, expectation)
   }
 }
@@ -57,15 +57,8 @@ spec fn has_line(lines: [Line], number: Int, statement: Statement) -> Bool {
   any line in lines { line.number == number and line.statement == statement }
 }
 
-spec fn statement_of(step: Step) -> Statement {
-  match step.operation {
-    :update(update) => :update(update)
-    :call(call) => :call(call)
-  }
-}
-
-spec fn has_step(steps: [Step], line: Int, statement: Statement) -> Bool {
-  any step in steps { step.line == line and statement_of(step) == statement }
+spec fn has_step(steps: [Step], line: Int, operation: Operation) -> Bool {
+  any step in steps { step.line == line and step.operation == operation }
 }
 
 spec fn is_in_order(steps: [Step]) -> Bool {
@@ -99,7 +92,7 @@ pub fn read_sketch(text: Str) -> Sketch {
   }
 
   // Nothing inside a comment is run or judged.
-  claim every step in result.steps { says(text, members, step.line, statement_of(step)) }
+  claim every step in result.steps { says(text, members, step.line, :operation(step.operation)) }
   claim every check in result.checks {
     says(text, members, check.line, :expectation(check.expectation))
   }
@@ -262,10 +255,10 @@ fn find_pins(lines: [Line]) -> Map<Text, Point> {
 fn Sketch.add_steps(edit self, lines: [Line], edit scope: Scope) {
   proved require @steps.is_empty() and is_numbered_upward(lines)
   claim is_in_order(@steps)
-  claim every step in @steps { has_line(lines, step.line, statement_of(step)) }
+  claim every step in @steps { has_line(lines, step.line, :operation(step.operation)) }
   claim every line in lines {
-    if line.statement is :update(_) | :call(_) {
-      is_mistaken(@mistakes, line.number) or has_step(@steps, line.number, line.statement)
+    if line.statement is :operation(operation) {
+      is_mistaken(@mistakes, line.number) or has_step(@steps, line.number, operation)
     }
   }
 
@@ -293,7 +286,7 @@ fn Sketch.add_checks(edit self, lines: [Line], scope: Scope) {
 }
 
 fn Sketch.add_step(edit self, line: Line, edit scope: Scope) {
-  operation = line.statement.operation() else return
+  :operation(operation) = line.statement else return
   room = most_steps - count_steps(@steps)
   if operation.step_count() > room {
     var message = "A sketch can have up to {most_steps} steps."

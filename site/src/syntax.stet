@@ -55,8 +55,7 @@ pub type Statement =
   | ring(names: List<Text>)
   | roots(List<Root>)
   | pins(List<Pin>)
-  | update(Update)
-  | call(Call)
+  | operation(Operation)
   | expectation(Expectation)
 
 // Why a line can't be used.
@@ -73,19 +72,12 @@ pub fn Statement.new_records(self) -> List<Record> {
 
 // Whether a statement declares or allocates a record of this struct.
 pub fn Statement.makes(self, struct_name: Str) -> Bool {
-  if self is :update(:assign(_, :allocation(name, _)) | :declare(_, :allocation(name, _))) {
+  if self is :operation(:update(update))
+      and update is :assign(_, :allocation(name, _)) | :declare(_, :allocation(name, _)) {
     return name == struct_name
   }
 
   @new_records().any(record => record.struct_name == struct_name)
-}
-
-pub fn Statement.operation(self) -> Operation? {
-  match self {
-    :update(update) => :update(update)
-    :call(call) => :call(call)
-    else => none
-  }
 }
 
 // A call counts as all of its stores, whether or not it makes them.
