@@ -5,7 +5,7 @@ import ./sketch { Sketch }
 import ./stores { run_call }
 import ./story { Story, run_sketch }
 
-// Steps that are further apart than this seldom belong to the same change. A call counts as one.
+// Instructions that are further apart than this seldom belong to the same change.
 const furthest = 6
 
 // Line `from` is to take the place of line `to`, and the lines between them shift over. Each of
@@ -15,21 +15,22 @@ pub data Advice { from: Int, to: Int }
 // The shortest move after which nothing is broken at any step, and memory ends up as it did. A
 // sketch that crashes has no end to compare with.
 pub fn advise(story: Story, text: Str) -> Advice? {
-  steps = story.sketch.steps
+  instructions = story.sketch.instructions
   trouble = story.snapshots[try story.first_trouble()].begun
   if not story.sketch.mistakes.is_empty() { return none }
   lines = source_lines(text)
   for distance in 1..=furthest {
-    // Only a move that involves or passes the troubled step can help.
-    for early in max(trouble - 1 - distance, 0)..min(trouble, steps.size - distance) {
-      if is_tied(lines, steps[early].line) or is_tied(lines, steps[early + distance].line) {
+    // Only a move that involves or passes the troubled instruction can help.
+    for early in max(trouble - 1 - distance, 0)..min(trouble, instructions.size - distance) {
+      if is_tied(lines, instructions[early].line)
+          or is_tied(lines, instructions[early + distance].line) {
         continue
       }
 
       for (from, to) in [(early, early + distance), (early + distance, early)] {
-        sketch = Sketch { ..story.sketch, steps: moved(steps, from, to) }
+        sketch = Sketch { ..story.sketch, instructions: moved(instructions, from, to) }
         if ends_alike(sketch, story) and mends(run_sketch(sketch), story) {
-          return Advice { from: steps[from].line, to: steps[to].line }
+          return Advice { from: instructions[from].line, to: instructions[to].line }
         }
       }
     }
@@ -49,8 +50,9 @@ fn mends(story: Story, original: Story) -> Bool {
   if story.first_trouble() is not none { return false }
   for was in original.snapshots {
     // Whatever applies to any store of a call applies to its last.
-    now = story.snapshots.last_where(snapshot => snapshot.step?.line == was.step?.line)
-      else panic("with no crash, every step has a snapshot")
+    now = story.snapshots.last_where(
+      snapshot => snapshot.instruction?.line == was.instruction?.line
+    ) else panic("with no crash, every step has a snapshot")
     for check, verdict in was.verdicts {
       if verdict is :broken(_) and now.verdicts[check] is not :holds { return false }
     }
@@ -62,8 +64,8 @@ fn mends(story: Story, original: Story) -> Bool {
 // This is much quicker than `run_sketch`, since it judges nothing.
 fn ends_alike(sketch: Sketch, original: Story) -> Bool {
   var memory = copy sketch.start
-  for step in sketch.steps {
-    match step.operation {
+  for instruction in sketch.instructions {
+    match instruction.operation {
       :update(update) => _ = apply(edit memory, sketch.structs, update) catch _ { return false }
       :call(call) => {
         var outcomes = run_call(memory, call)

@@ -63,7 +63,9 @@ test "after taking the advice, an expectation holds at each line where it was br
     advised += 1
     for was in before.snapshots {
       if was.verdicts[0] is not :broken(_) { continue }
-      now = after.snapshots.first_where(snapshot => snapshot.step?.comment == was.step?.comment)
+      now = after.snapshots.first_where(
+        snapshot => snapshot.instruction?.comment == was.instruction?.comment
+      )
       expect (text, now?.mark()) == (text, some(:holds))
     }
   }
@@ -152,5 +154,8 @@ test "a move may mend a call that broke an expectation between lines" {
 test "the advice isn't to put an empty splice above the pointer that it names" {
   sketch = read_sketch(lists_with(["let to = head", "list_splice(done, to)"]))
   expect ends_alike(sketch, run_sketch(sketch))
-  expect not ends_alike(Sketch { ..sketch, steps: moved(sketch.steps, 1, 0) }, run_sketch(sketch))
+  expect not ends_alike(
+    Sketch { ..sketch, instructions: moved(sketch.instructions, 1, 0) },
+    run_sketch(sketch),
+  )
 }

@@ -14,7 +14,7 @@ fn expect_same_as_its_stores(deeds: [Deed]) {
     expect (found.memory, found.lost, found.dangling, found.verdicts)
       == (wanted.memory, wanted.lost, wanted.dangling, wanted.verdicts)
     if found.portion is :store(_, _, code) and found.crash is none {
-      expect code == wanted.step?.code
+      expect code == wanted.instruction?.code
     }
   }
 }
@@ -130,5 +130,5 @@ test "a call that doesn't fit is left out whole, and a smaller one still runs" {
   story =
     after_lists(List.filled(14, "list_move(&a->link, &done);"[..]) + ["INIT_LIST_HEAD(&done);"])
   expect story.sketch.mistakes.map(mistake => mistake.line) == [21]
-  expect story.snapshots.size == 1 + 80 and story.last().step?.line == 22
+  expect story.snapshots.size == 1 + 80 and story.last().instruction?.line == 22
 }

@@ -22,15 +22,17 @@ pub fn caption_of(diagram: Diagram, scene: Scene, medium: Medium) -> Caption {
   spec told = diagram.story
 
   // A figure that stands for a whole call has the mark that the margin gives its line.
-  claim if scene is :call(_, last) and told.snapshots[last].step is some(step) {
-    is_mark_of_line(result.mark, told, step.line)
+  claim if scene is :call(_, last) and told.snapshots[last].instruction is some(instruction) {
+    is_mark_of_line(result.mark, told, instruction.line)
   }
 
   // No figure says "holds" if any step that it stands for breaks an expectation or crashes.
   claim if result.mark == :holds {
     drawn = told.snapshots[scene.last()]
     not drawn.is_troubled() and every it in told.snapshots {
-      if scene is :call(_, _) and it.step is some(step) and drawn.step?.line == step.line {
+      if scene is :call(_, _)
+          and it.instruction is some(instruction)
+          and drawn.instruction?.line == instruction.line {
         not it.is_troubled()
       }
     }
@@ -42,16 +44,16 @@ pub fn caption_of(diagram: Diagram, scene: Scene, medium: Medium) -> Caption {
     scene is :call(_, _) and snapshot.portion is :store(_, _, _) and snapshot.crash is none
   var caption = Caption {
     heading: heading_of(scene),
-    code: snapshot.step?.code else "",
+    code: snapshot.instruction?.code else "",
     portion: if is_finished_call { "" } else { describe_portion(snapshot.portion) },
-    comment: snapshot.step?.comment else "",
+    comment: snapshot.instruction?.comment else "",
     mark: snapshot.mark(),
     findings: findings(story.sketch, snapshot) + tangles(scene.figure(diagram), medium),
   }
 
   // The reader can't see a call's earlier stores, so this figure has to speak for them.
-  if scene is :call(first, last) and snapshot.step is some(step) {
-    caption.mark = story.snapshots[worst_step(story, step.line) else last].mark()
+  if scene is :call(first, last) and snapshot.instruction is some(instruction) {
+    caption.mark = story.snapshots[worst_step(story, instruction.line) else last].mark()
     caption.findings = mended_breaks(story.sketch, story.snapshots[first..=last]) + caption.findings
   }
 
@@ -81,7 +83,8 @@ pub fn preamble(story: Story) -> List<Text> {
     lines.push("Left out: every line after the first {most_lines}.")
   }
 
-  skipped = story.last().portion.stores_left() + count_steps(sketch.steps[story.last().begun..])
+  skipped =
+    story.last().portion.stores_left() + count_steps(sketch.instructions[story.last().begun..])
   if skipped > 0 {
     lines.push("Left out: {skipped.with_noun("step", "steps")} after the crash.")
   }

@@ -51,7 +51,7 @@ view After(snapshot: Snapshot) {
 
   <figure id="after">
     <figcaption>
-      if snapshot.step is none { "Start" } else { "After" }
+      if snapshot.instruction is none { "Start" } else { "After" }
     </figcaption>
     <Lens label="After">
       <Drawing frame={pad.diagram.frame} parts={@parts} label="The records at the cursor">

@@ -16,23 +16,23 @@ pub view Filmstrip() {
   }
 
   <nav aria-label="Steps" class.has-calls={pad.has_calls}>
-    for index in 0..=pad.step_count { <Frame index={index}/> }
+    for step in 0..=pad.step_count { <Frame step={step}/> }
   </nav>
 }
 
-view Frame(index: Int) {
-  live snapshot = pad.diagram.story.snapshots[index]
-  live is_near = (index - pad.step).abs() <= reach
-  live code = @snapshot.step?.code else "Start"
+view Frame(step: Int) {
+  live snapshot = pad.diagram.story.snapshots[step]
+  live is_near = (step - pad.step).abs() <= reach
+  live code = @snapshot.instruction?.code else "Start"
   live portion = describe_portion(@snapshot.portion)
 
   <button
-    id="frame-{index}"
+    id="frame-{step}"
     class="plain frame-{@snapshot.mark().name}"
-    aria-label={if index == 0 { "Start" } else { "Step {index}: {@code} {@portion}".trim() }}
-    aria-current={if index == pad.step { "step" }}
-    tabindex={if index == pad.step { 0 } else { -1 }}
-    on.click={pad.go_to_step(index)}
+    aria-label={if step == 0 { "Start" } else { "Step {step}: {@code} {@portion}".trim() }}
+    aria-current={if step == pad.step { "step" }}
+    tabindex={if step == pad.step { 0 } else { -1 }}
+    on.click={pad.go_to_step(step)}
   >
     <span class="picture" aria-hidden="true">
       if @is_near {

@@ -26,7 +26,7 @@ pub fn lay_out(story: Story) -> Floor {
   for snapshot in story.snapshots {
     for id, cell in snapshot.memory.cells {
       if floor.boxes.has(id) { continue }
-      floor.place(id, wish_for(cell, floor, records, is_declared: snapshot.step is none))
+      floor.place(id, wish_for(cell, floor, records, is_declared: snapshot.instruction is none))
     }
   }
 

@@ -13,8 +13,8 @@ fn outcome(updates: [Str]) -> Text {
   sketch = read_sketch(declarations + "\n" + updates.join("\n"))
   expect sketch.mistakes.is_empty()
   var memory = sketch.start
-  for step in sketch.steps {
-    :update(update) = step.operation else panic("these are plain updates")
+  for instruction in sketch.instructions {
+    :update(update) = instruction.operation else panic("these are plain updates")
     _ = apply(edit memory, sketch.structs, update) catch e { return e.message }
   }
 

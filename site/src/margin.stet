@@ -14,9 +14,9 @@ pub data Note {
 
 // Whether a mark is the worst of those of a line's steps.
 pub spec fn is_mark_of_line(mark: Mark, story: Story, line: Int) -> Bool {
-  crashes = any it in story.snapshots { it.step?.line == line and it.crash is not none }
-  is_troubled = any it in story.snapshots { it.step?.line == line and it.is_troubled() }
-  has_held = any it in story.snapshots { it.step?.line == line and it.verdicts.has(:holds) }
+  crashes = any it in story.snapshots { it.instruction?.line == line and it.crash is not none }
+  is_troubled = any it in story.snapshots { it.instruction?.line == line and it.is_troubled() }
+  has_held = any it in story.snapshots { it.instruction?.line == line and it.verdicts.has(:holds) }
   mark is not (:not_run | :unreadable)
     and (mark == :crashed) == crashes
     and (mark is :crashed | :broken) == is_troubled
@@ -24,9 +24,9 @@ pub spec fn is_mark_of_line(mark: Mark, story: Story, line: Int) -> Bool {
 }
 
 // A line's icons are those of its last step.
-spec fn is_for_step(note: Note, story: Story, index: Int) -> Bool {
-  line = story.sketch.steps[index].line
-  last = story.snapshots.find_last_where(it => it.step?.line == line)
+spec fn is_for_instruction(note: Note, story: Story, index: Int) -> Bool {
+  line = story.sketch.instructions[index].line
+  last = story.snapshots.find_last_where(it => it.instruction?.line == line)
     else return note.line == line and note.mark == :not_run
   note.line == line
     and is_mark_of_line(note.mark, story, line)
@@ -42,16 +42,16 @@ spec fn is_for_check(note: Note, story: Story, index: Int) -> Bool {
     and (note.mark == :holds) == (has_held and not is_broken)
 }
 
-// There's a note for each step, expectation and mistake, in the order of their lines.
+// There's a note for each instruction, expectation and mistake, in the order of their lines.
 pub fn notes(story: Story) -> List<Note> {
   spec sketch = story.sketch
-  claim result.size == sketch.mistakes.size + sketch.steps.size + sketch.checks.size
+  claim result.size == sketch.mistakes.size + sketch.instructions.size + sketch.checks.size
   claim every mistake in sketch.mistakes {
     any note in result { note.line == mistake.line and note.mark == :unreadable }
   }
 
-  claim every index in 0..sketch.steps.size {
-    any note in result { is_for_step(note, story, index) }
+  claim every index in 0..sketch.instructions.size {
+    any note in result { is_for_instruction(note, story, index) }
   }
 
   claim every index in 0..sketch.checks.size {
@@ -61,7 +61,7 @@ pub fn notes(story: Story) -> List<Note> {
   // No line gets a tick if any of its steps breaks an expectation or crashes.
   claim every note in result {
     if note.mark == :holds and every check in sketch.checks { check.line != note.line } {
-      every it in story.snapshots { it.step?.line != note.line or not it.is_troubled() }
+      every it in story.snapshots { it.instruction?.line != note.line or not it.is_troubled() }
     }
   }
 
@@ -71,16 +71,16 @@ pub fn notes(story: Story) -> List<Note> {
     text: mistake.message,
   })
 
-  for index in 0..story.sketch.steps.size { found.push(step_note(story, index)) }
+  for index in 0..story.sketch.instructions.size { found.push(instruction_note(story, index)) }
   for index in 0..story.sketch.checks.size { found.push(check_note(story, index)) }
   found.sorted_by(note => note.line)
 }
 
-fn step_note(story: Story, step: Int) -> Note {
-  claim is_for_step(result, story, step)
+fn instruction_note(story: Story, index: Int) -> Note {
+  claim is_for_instruction(result, story, index)
 
-  line = story.sketch.steps[step].line
-  last = story.snapshots.find_last_where(it => it.step?.line == line)
+  line = story.sketch.instructions[index].line
+  last = story.snapshots.find_last_where(it => it.instruction?.line == line)
     else return Note { line, mark: :not_run, text: "It isn't run, because of the crash above." }
 
   worst = story.snapshots[worst_step(story, line) else last]
@@ -115,9 +115,9 @@ fn describe_line(sketch: Sketch, worst: Snapshot, end: Snapshot) -> Text {
 // A crash, or else the line's first break, or else the last step at which anything holds.
 pub fn worst_step(story: Story, line: Int) -> Int? {
   snapshots = story.snapshots
-  snapshots.find_where(it => it.step?.line == line and it.mark() == :crashed)
-    else snapshots.find_where(it => it.step?.line == line and it.mark() == :broken)
-    else snapshots.find_last_where(it => it.step?.line == line and it.mark() == :holds)
+  snapshots.find_where(it => it.instruction?.line == line and it.mark() == :crashed)
+    else snapshots.find_where(it => it.instruction?.line == line and it.mark() == :broken)
+    else snapshots.find_last_where(it => it.instruction?.line == line and it.mark() == :holds)
 }
 
 fn check_note(story: Story, check: Int) -> Note {
@@ -125,11 +125,11 @@ fn check_note(story: Story, check: Int) -> Note {
 
   line = story.sketch.checks[check].line
   verdicts = story.snapshots.map(snapshot => snapshot.verdicts[check])
-  if verdicts.find_where(verdict => verdict is :broken(_)) is some(index) {
-    when = match story.snapshots[index].portion {
-      _ if index == 0 => "at the start"
-      :store(_, _, _) => "by line {story.line_of(index)}{at_store(story.snapshots[index])}"
-      else => "after line {story.line_of(index)}"
+  if verdicts.find_where(verdict => verdict is :broken(_)) is some(step) {
+    when = match story.snapshots[step].portion {
+      _ if step == 0 => "at the start"
+      :store(_, _, _) => "by line {story.line_of(step)}{at_store(story.snapshots[step])}"
+      else => "after line {story.line_of(step)}"
     }
 
     return Note { line, mark: :broken, text: "It's first broken {when}." }

@@ -1,7 +1,7 @@
 import ./examples { Example }
 import ./helpers { Scrap, jumble, lists_with, ring_with, story_of }
 
-test "each step, expectation and mistake has a note" {
+test "each instruction, expectation and mistake has a note" {
   found = notes(story_of(Example.free.text + "first = d\noops\nexpect first == d at end"))
   expect found.map(note => "{note.line}{note.mark.symbol}").join(" ")
     == "10✗ 11✗ 13✓ 14✗ 15! 16· 17? 18–"

@@ -20,7 +20,8 @@ fn expect_alike(kernel: Str, plain: Str) {
   (found, wanted) = (read(kernel), read(plain))
   expect (kernel, found.mistakes + wanted.mistakes) == (kernel, [])
   expect found.start == wanted.start
-  expect found.steps.map(step => step.operation) == wanted.steps.map(step => step.operation)
+  expect found.instructions.map(instruction => instruction.operation)
+    == wanted.instructions.map(instruction => instruction.operation)
   expect found.checks.map(check => check.expectation)
     == wanted.checks.map(check => check.expectation)
 }
@@ -30,7 +31,7 @@ fn path_of(written: Str, declaration: Str = "") -> Text {
   sketch = read("p = {written}\n{declaration}")
   if sketch.mistakes.first() is some(mistake) { return mistake.message }
   :update(:assign(_, :value(:path(path)))) =
-    sketch.steps[0].operation else panic("it assigns a path")
+    sketch.instructions[0].operation else panic("it assigns a path")
   path.text()
 }
 

@@ -22,11 +22,11 @@ var replacements = 0
 
 pub live diagram = Diagram(run_sketch(read_sketch(@text)))
 pub live is_empty = @diagram.floor.boxes.is_empty()
-pub live has_calls = @diagram.story.sketch.steps.any(it => it.operation is :call(_))
+pub live has_calls = @diagram.story.sketch.instructions.any(it => it.operation is :call(_))
 pub live step_count = @diagram.story.snapshots.size - 1
 
 // The number of the step that's shown, or 0 for the start.
-pub live step = @diagram.story.index_of(@cursor)
+pub live step = @diagram.story.step_of(@cursor)
 
 // The expectation whose reader is shown. It's known by its text, which outlasts edits to other
 // lines.
@@ -86,15 +86,15 @@ fn follow_other_tab() {
 }
 
 pub fn is_at(place: Cursor) -> Bool {
-  place.line == @line and @diagram.story.index_of(place) == @step
+  place.line == @line and @diagram.story.step_of(place) == @step
 }
 
 pub fn go_to(place: Cursor) { @cursor = place }
 
 pub fn go_to_line(number: Int) { go_to(Cursor { line: number }) }
 
-pub fn go_to_step(index: Int) {
-  if 0 <= index <= @step_count { go_to(@diagram.story.cursor_at(index)) }
+pub fn go_to_step(number: Int) {
+  if 0 <= number <= @step_count { go_to(@diagram.story.cursor_at(number)) }
 }
 
 // The field is here because only this file can change `text`. Of the languages that it can color,

@@ -53,7 +53,8 @@ test "a pin takes effect, and changes no comment and no other code" (
   var pins = before.pins
   pins["a"] = Point { x: -8, y: 20 }
   expect after.pins == pins and after.start == before.start
-  expect after.steps.map(step => step.code) == before.steps.map(step => step.code)
+  expect after.instructions.map(instruction => instruction.code)
+    == before.instructions.map(instruction => instruction.code)
   expect after.checks.map(check => check.text) == before.checks.map(check => check.text)
   expect after.mistakes.map(it => it.message) == before.mistakes.map(it => it.message)
   expect comments_by_hand(pinned(text, "a")).words().list() == comments_by_hand(text).words().list()

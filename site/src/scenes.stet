@@ -14,7 +14,7 @@ pub type Scene = step(Int) | call(first: Int, last: Int)
 
 // The step that it's drawn at.
 pub table Scene.last(self) -> Int {
-  :step(index)   => index
+  :step(step)    => step
   :call(_, last) => last
 }
 
@@ -23,13 +23,14 @@ spec fn Scene.first(self) -> Int {
 }
 
 // Whether a scene has just the steps that ran of one line, and is a call if that line is. Lines are
-// counted from 1 among those that are steps, so 0 is the start.
+// counted from 1 among the instructions, so 0 is the start.
 spec fn Scene.is_line(self, story: Story, begun: Int) -> Bool {
   0 <= @first() <= @last() < story.snapshots.size
     and (every index, snapshot in story.snapshots {
       (snapshot.begun == begun) == (@first() <= index <= @last())
     })
-    and (self is :call(_, _)) == (story.sketch.steps.get(begun - 1)?.operation is some(:call(_)))
+    and (self is :call(_, _))
+      == (story.sketch.instructions.get(begun - 1)?.operation is some(:call(_)))
 }
 
 pub fn scenes_of(story: Story, detail: Detail) -> List<Scene> {
@@ -59,7 +60,7 @@ pub fn scenes_of(story: Story, detail: Detail) -> List<Scene> {
       has_lines_before(scenes, story, index)
     }
 
-    if detail == :every_store or snapshot.step?.operation is not some(:call(_)) {
+    if detail == :every_store or snapshot.instruction?.operation is not some(:call(_)) {
       scenes.push(:step(index))
     } else if snapshot.portion.stores_left() == 0 or snapshot.crash is not none {
       scenes.push(:call(index + 1 - snapshot.portion.number(), index))
@@ -106,7 +107,7 @@ pub fn Scene.figure(self, diagram: Diagram) -> Figure {
 
   snapshots = diagram.story.snapshots
   match self {
-    :step(index) => diagram.figure(snapshots[index])
+    :step(step) => diagram.figure(snapshots[step])
     :call(first, last) => diagram.figure(snapshots[last]).since(snapshots[first - 1].memory)
   }
 }

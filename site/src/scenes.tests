@@ -223,7 +223,8 @@ fn expect_as_in_margin(deeds: [Deed]) {
   steps = figures_by_hand(deeds).map(figure => figure.step)
   for index in 1..steps.size {
     last = story.snapshots[steps[index]]
-    note = notes(story).first_where(it => it.line == last.step?.line) else panic("it has a mark")
+    note =
+      notes(story).first_where(it => it.line == last.instruction?.line) else panic("it has a mark")
     figure = scenes_of(story, :one_per_line)[index].figure(diagram)
     owed = owed_for(story, steps[index - 1] + 1, steps[index])
       + findings(story.sketch, last).map(finding => finding.text)

@@ -1,5 +1,5 @@
 // Reads a whole sketch. Its declarations make the starting memory, wherever they stand, and its
-// updates are the steps. What can't be read is left out, and listed as a mistake.
+// updates and calls are the instructions. What can't be read is left out, and listed as a mistake.
 import ./comments { SourceLine, find_unclosed, has_code, source_lines, split_comment }
 import ./declarations { declare, declare_structs, is_declared }
 import ./grid { Point }
@@ -18,8 +18,8 @@ pub const most_lines = 500
 // Lines are numbered from 1. A gap ends a paragraph.
 pub data Line { number: Int, code: Text, comment: Text, statement: Statement, is_gap: Bool }
 
-// A line that runs. A call is one of these, though each of its stores is a step of the story.
-pub data Step { line: Int, code: Text, comment: Text, operation: Operation }
+// A line that runs. An update makes one step of the story, and a call makes one for each store.
+pub data Instruction { line: Int, code: Text, comment: Text, operation: Operation }
 
 pub data Check { line: Int, text: Text, expectation: Expectation }
 pub data Mistake { line: Int, message: Text }
@@ -32,7 +32,7 @@ pub data Sketch {
   rows: List<List<Int>> = [],
   // The corners that `place` lines give to boxes, by name.
   pins: Map<Text, Point> = Map(),
-  steps: List<Step> = [],
+  instructions: List<Instruction> = [],
   checks: List<Check> = [],
   mistakes: List<Mistake> = [],
 }
@@ -48,7 +48,7 @@ spec fn is_taken_in(sketch: Sketch, line: Int, statement: Statement) -> Bool {
     :struct(_) | :records(_) | :list_head(_) | :ring(_) | :roots(_) =>
       is_declared(sketch.structs, sketch.start, statement)
     :pins(pins) => every pin in pins { sketch.pins.has(pin.name) }
-    :operation(operation) => has_step(sketch.steps, line, operation)
+    :operation(operation) => has_instruction(sketch.instructions, line, operation)
     :expectation(expectation) => has_check(sketch.checks, line, expectation)
   }
 }
@@ -57,12 +57,14 @@ spec fn has_line(lines: [Line], number: Int, statement: Statement) -> Bool {
   any line in lines { line.number == number and line.statement == statement }
 }
 
-spec fn has_step(steps: [Step], line: Int, operation: Operation) -> Bool {
-  any step in steps { step.line == line and step.operation == operation }
+spec fn has_instruction(instructions: [Instruction], line: Int, operation: Operation) -> Bool {
+  any instruction in instructions {
+    instruction.line == line and instruction.operation == operation
+  }
 }
 
-spec fn is_in_order(steps: [Step]) -> Bool {
-  every i in 1..steps.size { steps[i - 1].line < steps[i].line }
+spec fn is_in_order(instructions: [Instruction]) -> Bool {
+  every i in 1..instructions.size { instructions[i - 1].line < instructions[i].line }
 }
 
 spec fn is_numbered_upward(lines: [Line]) -> Bool {
@@ -92,7 +94,10 @@ pub fn read_sketch(text: Str) -> Sketch {
   }
 
   // Nothing inside a comment is run or judged.
-  claim every step in result.steps { says(text, members, step.line, :operation(step.operation)) }
+  claim every instruction in result.instructions {
+    says(text, members, instruction.line, :operation(instruction.operation))
+  }
+
   claim every check in result.checks {
     says(text, members, check.line, :expectation(check.expectation))
   }
@@ -103,7 +108,7 @@ pub fn read_sketch(text: Str) -> Sketch {
   }
 
   claim if text.lines().size > 500 { is_mistaken(result.mistakes, 501) }
-  claim is_in_order(result.steps)
+  claim is_in_order(result.instructions)
 
   var sketch = Sketch {}
   lines = read_lines(text, find_members(text), edit sketch.mistakes)
@@ -112,9 +117,9 @@ pub fn read_sketch(text: Str) -> Sketch {
   sketch.rows = find_rows(lines, sketch.start)
   sketch.pins = find_pins(lines)
 
-  // The steps come first, so that an expectation can name a pointer that one of them declares.
+  // The instructions come first, so that an expectation can name a pointer that one declares.
   var scope = Scope(sketch.structs, sketch.start)
-  sketch.add_steps(lines, edit scope)
+  sketch.add_instructions(lines, edit scope)
   sketch.add_checks(lines, scope)
   sketch.mistakes.sort_by(mistake => mistake.line)
   prove every line in lines {
@@ -252,20 +257,23 @@ fn find_pins(lines: [Line]) -> Map<Text, Point> {
   corners
 }
 
-fn Sketch.add_steps(edit self, lines: [Line], edit scope: Scope) {
-  proved require @steps.is_empty() and is_numbered_upward(lines)
-  claim is_in_order(@steps)
-  claim every step in @steps { has_line(lines, step.line, :operation(step.operation)) }
+fn Sketch.add_instructions(edit self, lines: [Line], edit scope: Scope) {
+  proved require @instructions.is_empty() and is_numbered_upward(lines)
+  claim is_in_order(@instructions)
+  claim every instruction in @instructions {
+    has_line(lines, instruction.line, :operation(instruction.operation))
+  }
+
   claim every line in lines {
     if line.statement is :operation(operation) {
-      is_mistaken(@mistakes, line.number) or has_step(@steps, line.number, operation)
+      is_mistaken(@mistakes, line.number) or has_instruction(@instructions, line.number, operation)
     }
   }
 
   claim every mistake in old @mistakes { @mistakes.has(mistake) }
 
   for line in lines {
-    @add_step(line, edit scope) catch e { @note_mistake(line.number, e) }
+    @add_instruction(line, edit scope) catch e { @note_mistake(line.number, e) }
   }
 }
 
@@ -285,9 +293,9 @@ fn Sketch.add_checks(edit self, lines: [Line], scope: Scope) {
   }
 }
 
-fn Sketch.add_step(edit self, line: Line, edit scope: Scope) {
+fn Sketch.add_instruction(edit self, line: Line, edit scope: Scope) {
   :operation(operation) = line.statement else return
-  room = most_steps - count_steps(@steps)
+  room = most_steps - count_steps(@instructions)
   if operation.step_count() > room {
     var message = "A sketch can have up to {most_steps} steps."
     if room > 0 {
@@ -298,10 +306,17 @@ fn Sketch.add_step(edit self, line: Line, edit scope: Scope) {
   }
 
   scope.admit(operation)
-  @steps.push(Step { line: line.number, code: line.code, comment: line.comment, operation })
+  @instructions.push(Instruction {
+    line: line.number,
+    code: line.code,
+    comment: line.comment,
+    operation,
+  })
 }
 
-pub fn count_steps(steps: [Step]) -> Int { steps.sum(step => step.operation.step_count()) }
+pub fn count_steps(instructions: [Instruction]) -> Int {
+  instructions.sum(it => it.operation.step_count())
+}
 
 fn Sketch.add_check(edit self, line: Line, scope: Scope) {
   :expectation(expectation) = line.statement else return

@@ -20,7 +20,8 @@ test "declarations count wherever they stand, and a field that's left out is NUL
   expect sketch.title == "A title" and sketch.mistakes.is_empty()
   expect dump(sketch.start) == "p=b a->next=b a->prev=NULL b->next=NULL b->prev=uninitialized"
   expect sketch.start.cells.map(cell => cell.kind) == [:pointer, :root_record, :record]
-  expect sketch.steps is [Step { line: 3, code: "a->prev = b", comment: "A comment", .. }]
+  expect sketch.instructions
+    is [Instruction { line: 3, code: "a->prev = b", comment: "A comment", .. }]
 }
 
 test "a mistake in a declaration is reported on its line" {
@@ -72,8 +73,8 @@ test "a sketch reads as it would with its comments rubbed out" (
   (sketch, wanted) = (read_sketch(text), read_sketch(bare.join("\n")))
   expect sketch.mistakes.map(mistake => mistake.line)
     == wanted.mistakes.map(mistake => mistake.line)
-  expect sketch.steps.map(step => (step.line, step.operation))
-    == wanted.steps.map(step => (step.line, step.operation))
+  expect sketch.instructions.map(instruction => (instruction.line, instruction.operation))
+    == wanted.instructions.map(instruction => (instruction.line, instruction.operation))
   expect (sketch.structs, sketch.start, sketch.pins, sketch.checks)
     == (wanted.structs, wanted.start, wanted.pins, wanted.checks)
 }
@@ -81,7 +82,7 @@ test "a sketch reads as it would with its comments rubbed out" (
 test "the mistake for an open comment is on the line that opens it, which is left out" {
   never_closed = "This /* is never closed, so all that follows is a comment."
   expect mistakes_in(["/*", "*/ p = b /* One", "/* Two", "oops"]) == ["5: {never_closed}"]
-  expect read_sketch("root p = NULL\np = NULL /*").steps.is_empty()
+  expect read_sketch("root p = NULL\np = NULL /*").instructions.is_empty()
 
   // The limit on lines doesn't hide a comment's end, and has just its one mistake.
   (filler, too_long) = (List.filled(600, "oops"[..]), "501: Only the first 500 lines are read.")
@@ -91,7 +92,7 @@ test "the mistake for an open comment is on the line that opens it, which is lef
 
 test "a title or a caption takes only the words on its own line" {
   sketch = read_sketch("/* A title\n * and more */\nroot p = NULL\np = ? /* A caption\n * too */")
-  expect sketch.title == "A title" and sketch.steps[0].comment == "A caption"
+  expect sketch.title == "A title" and sketch.instructions[0].comment == "A caption"
   expect read_sketch("/*\n * Not a title\n */").title == ""
 }
 
@@ -130,7 +131,8 @@ test "a # begins a mistake just where a line's first word is a conditional" {
 test "a conditional is no comment, so it isn't a title, and a /* after it opens one" {
   expect read_sketch("#if 0").title == ""
   sketch = read_sketch("root p = NULL\n#else /* It was\np = POISON\n*/ p = ?")
-  expect sketch.steps.map(step => step.line) == [4] and sketch.mistakes.map(it => it.line) == [2]
+  expect sketch.instructions.map(instruction => instruction.line) == [4]
+    and sketch.mistakes.map(it => it.line) == [2]
 }
 
 test "a call or a declaration with a mistake makes no step, and leaves the rings as they were" {
@@ -146,7 +148,7 @@ test "a call or a declaration with a mistake makes no step, and leaves the rings
     ),
   ] {
     sketch = read_sketch(lists_with([line]))
-    expect sketch.mistakes == [Mistake { line: 8, message }] and sketch.steps.is_empty()
+    expect sketch.mistakes == [Mistake { line: 8, message }] and sketch.instructions.is_empty()
     expect sketch.start == read_sketch(lists_with([])).start
   }
 
@@ -176,7 +178,7 @@ test "an older sketch may use the words of the list calls as its own names" {
   expect sketch.mistakes.is_empty() and sketch.checks[0].expectation.timing == :every_step
   expect dump(sketch.start)
     == "LIST_HEAD->link=list_add LIST_HEAD->lines=NULL list_add->next=NULL between=LIST_HEAD"
-  expect sketch.steps[0].operation is :update(:assign(target, _))
+  expect sketch.instructions[0].operation is :update(:assign(target, _))
     and target.text() == "LIST_HEAD->link->next"
 }
 

@@ -17,13 +17,13 @@ pub view Stage() {
     <header>
       <hgroup>
         <p class="position">
-          if @snapshot.step is some(step) {
-            "Step {pad.step} of {pad.step_count} · line {step.line}"
+          if @snapshot.instruction is some(instruction) {
+            "Step {pad.step} of {pad.step_count} · line {instruction.line}"
           } else {
             "Before the first step"
           }
         </p>
-        <h2>{@snapshot.step?.code else "Start"}</h2>
+        <h2>{@snapshot.instruction?.code else "Start"}</h2>
         if pad.has_calls {
           <p class="portion">{describe_portion(@snapshot.portion)}</p>
         }

@@ -18,7 +18,7 @@ pub fn at_store(snapshot: Snapshot) -> Text {
 }
 
 pub fn describe_change(snapshot: Snapshot) -> Text {
-  if snapshot.step is none { return "Nothing has changed yet." }
+  if snapshot.instruction is none { return "Nothing has changed yet." }
   if snapshot.crash is not none and snapshot.portion.number() > 1 {
     return "It stops before this store. The earlier ones stay."
   }

@@ -3,15 +3,16 @@ import ./damage { dangling_pointers, is_dangling, is_lost, lost_records }
 import ./machine { Change, apply }
 import ./meaning { is_crash, is_done, is_met, is_otherwise_unchanged, is_waiting }
 import ./memory { Memory, Slot }
-import ./sketch { Check, Sketch, Step }
+import ./sketch { Check, Instruction, Sketch }
 import ./stores { Outcome, Portion, is_whole_line, run_call }
 import ./syntax { Operation, Struct, Timing }
 import ./verdict { Verdict, judge }
 
-// The first snapshot has no step. There's a verdict for each of the sketch's checks.
+// What's true after one step. Step 0 is the start, which has no instruction. There's a verdict for
+// each of the sketch's checks.
 pub type Snapshot {
-  pub readonly step: Step?,
-  // How many of the sketch's steps have begun. All the stores of a call have the same number.
+  pub readonly instruction: Instruction?,
+  // How many instructions have begun. All the stores of a call have the same number.
   pub readonly begun: Int,
   pub readonly portion: Portion,
   pub readonly change: Change,
@@ -26,10 +27,11 @@ pub type Snapshot {
   }
   claim every slot: Slot { @dangling.has(slot) == is_dangling(@memory, slot) }
 
+// A step is known by its number, which is the page's, and is its snapshot's index.
 pub type Story { pub readonly sketch: Sketch, pub readonly snapshots: List<Snapshot> }
   claim @snapshots.size > 0 and is_start(@snapshots[0], @sketch)
   // Each step is carried out in turn, and nothing but a crash stops them.
-  claim every i in 1..@snapshots.size { follows(@snapshots, i, @sketch.steps) }
+  claim every i in 1..@snapshots.size { follows(@snapshots, i, @sketch.instructions) }
   claim @snapshots[@snapshots.size - 1].is_last_of(@sketch)
     or @snapshots[@snapshots.size - 1].crash is not none
   claim every snapshot in @snapshots {
@@ -37,7 +39,7 @@ pub type Story { pub readonly sketch: Sketch, pub readonly snapshots: List<Snaps
   }
 
 spec fn is_start(snapshot: Snapshot, sketch: Sketch) -> Bool {
-  snapshot.step is none
+  snapshot.instruction is none
     and snapshot.begun == 0
     and snapshot.portion == :whole
     and snapshot.crash is none
@@ -45,12 +47,12 @@ spec fn is_start(snapshot: Snapshot, sketch: Sketch) -> Bool {
 }
 
 pub spec fn Snapshot.is_last_of(self, sketch: Sketch) -> Bool {
-  @begun == sketch.steps.size and @portion.stores_left() == 0
+  @begun == sketch.instructions.size and @portion.stores_left() == 0
 }
 
 // A snapshot is of the next store of a call that's under way, or else it begins the next line.
-spec fn follows(snapshots: [Snapshot], index: Int, steps: [Step]) -> Bool {
-  (before, after) = (snapshots[index - 1], snapshots[index])
+spec fn follows(snapshots: [Snapshot], step: Int, instructions: [Instruction]) -> Bool {
+  (before, after) = (snapshots[step - 1], snapshots[step])
   number = after.portion.number()
   is_next = if before.portion.stores_left() == 0 {
     after.begun == before.begun + 1 and number == 1
@@ -60,10 +62,10 @@ spec fn follows(snapshots: [Snapshot], index: Int, steps: [Step]) -> Bool {
 
   is_next
     and before.crash is none
-    and 1 <= number <= index
-    and steps.get(after.begun - 1) is some(step)
-    and after.step == some(step)
-    and is_carried_out(snapshots[index - number].memory, step.operation, after.outcome())
+    and 1 <= number <= step
+    and instructions.get(after.begun - 1) is some(instruction)
+    and after.instruction == some(instruction)
+    and is_carried_out(snapshots[step - number].memory, instruction.operation, after.outcome())
 }
 
 spec fn Snapshot.outcome(self) -> Outcome {
@@ -121,11 +123,11 @@ pub fn run_sketch(take sketch: Sketch) -> Story {
   claim identical(result.sketch, old sketch)
 
   var snapshots: List<Snapshot> = [observe(sketch, 0, Outcome { memory: sketch.start })]
-  for index in 0..sketch.steps.size {
+  for index in 0..sketch.instructions.size {
     // Each line begins only once the one before has made all of its stores.
     invariant is_right_so_far(snapshots, sketch) and has_finished(snapshots, index)
 
-    run_line(edit snapshots, sketch, index)
+    run_instruction(edit snapshots, sketch, index)
     if snapshots[snapshots.size - 1].crash is not none { break }
   }
 
@@ -136,23 +138,24 @@ pub fn run_sketch(take sketch: Sketch) -> Story {
 spec fn is_right_so_far(snapshots: [Snapshot], sketch: Sketch) -> Bool {
   snapshots.size > 0
     and is_start(snapshots[0], sketch)
-    and (every i in 1..snapshots.size { follows(snapshots, i, sketch.steps) })
+    and (every i in 1..snapshots.size { follows(snapshots, i, sketch.instructions) })
     and every it in snapshots { is_judged(it, sketch.checks, it.is_last_of(sketch)) }
 }
 
-fn run_line(edit snapshots: List<Snapshot>, sketch: Sketch, index: Int) {
+fn run_instruction(edit snapshots: List<Snapshot>, sketch: Sketch, index: Int) {
   proved require is_right_so_far(snapshots, sketch) and has_finished(snapshots, index)
   claim is_right_so_far(snapshots, sketch)
   claim has_finished(snapshots, index + 1) or snapshots[snapshots.size - 1].crash is not none
 
   before = snapshots.size - 1
-  outcomes = carry_out(snapshots[before].memory, sketch.structs, sketch.steps[index].operation)
+  outcomes =
+    carry_out(snapshots[before].memory, sketch.structs, sketch.instructions[index].operation)
   snapshots.append(outcomes.map(outcome => observe(sketch, index + 1, outcome)))
 }
 
-spec fn has_finished(snapshots: [Snapshot], steps: Int) -> Bool {
+spec fn has_finished(snapshots: [Snapshot], begun: Int) -> Bool {
   snapshots.last() is some(last)
-    and last.begun == steps
+    and last.begun == begun
     and last.crash is none
     and last.portion.stores_left() == 0
 }
@@ -180,7 +183,7 @@ fn observe(sketch: Sketch, begun: Int, take outcome: Outcome) -> Snapshot {
   Outcome { portion, change, crash, memory } = take outcome
   is_line_done = crash is none and portion.stores_left() == 0
   verdicts = sketch.checks.map(check => {
-    if is_due(check.expectation.timing, is_line_done, begun == sketch.steps.size) {
+    if is_due(check.expectation.timing, is_line_done, begun == sketch.instructions.size) {
       judge(memory, check.expectation.rule)
     } else {
       Verdict.idle
@@ -188,7 +191,7 @@ fn observe(sketch: Sketch, begun: Int, take outcome: Outcome) -> Snapshot {
   })
 
   Snapshot {
-    step: sketch.steps.get(begun - 1),
+    instruction: sketch.instructions.get(begun - 1),
     begun,
     portion,
     change,
@@ -228,40 +231,43 @@ pub fn Snapshot.first_broken(self) -> Int? {
 
 pub fn Snapshot.is_sound(self) -> Bool { @mark() is :holds | :unchecked }
 
-// The snapshot that's current once every line up to and including `line` has run.
-pub fn Story.index_at(self, line: Int) -> Int {
+// The step that's current once every line up to and including `line` has run.
+pub fn Story.step_at(self, line: Int) -> Int {
   claim 0 <= result < @snapshots.size
-  claim result == 0 or (@snapshots[result].step is some(step) and step.line <= line)
+  claim result == 0
+    or (@snapshots[result].instruction is some(instruction) and instruction.line <= line)
   claim every later in result + 1..@snapshots.size {
-    @snapshots[later].step is some(step) and step.line > line
+    @snapshots[later].instruction is some(instruction) and instruction.line > line
   }
 
-  @snapshots.find_last_where(snapshot => snapshot.step is some(step) and step.line <= line) else 0
+  @snapshots.find_last_where(it => it.instruction is some(instruction) and instruction.line <= line)
+    else 0
 }
 
 pub fn Story.last(self) -> read Snapshot { @snapshots[@snapshots.size - 1] }
 
-// A line at which the snapshot is current. The first snapshot's is the one above the first step.
-pub fn Story.line_of(self, index: Int) -> Int {
-  @snapshots[index].step?.line else ((@sketch.steps.first()?.line else 2) - 1)
+// A line at which a step is current. The start's is the one above the first instruction.
+pub fn Story.line_of(self, step: Int) -> Int {
+  @snapshots[step].instruction?.line else ((@sketch.instructions.first()?.line else 2) - 1)
 }
 
 // A place in a story that outlasts edits. With no `store`, it's the line's last step that ran.
 pub data Cursor { line: Int, store: Int? = none }
 
-pub fn Story.cursor_at(self, index: Int) -> Cursor {
-  Cursor { line: @line_of(index), store: @snapshots[index].portion.number() }
+pub fn Story.cursor_at(self, step: Int) -> Cursor {
+  Cursor { line: @line_of(step), store: @snapshots[step].portion.number() }
 }
 
-pub fn Story.index_of(self, cursor: Cursor) -> Int {
-  @snapshots.find_where(it => it.step?.line == cursor.line and it.portion.number() == cursor.store)
-    else @index_at(cursor.line)
+pub fn Story.step_of(self, cursor: Cursor) -> Int {
+  @snapshots.find_where(
+    it => it.instruction?.line == cursor.line and it.portion.number() == cursor.store
+  ) else @step_at(cursor.line)
 }
 
-// The first snapshot that breaks an expectation or crashes.
+// The first step that breaks an expectation or crashes.
 pub fn Story.first_trouble(self) -> Int? {
-  claim if result is some(index) { @snapshots[index].is_troubled() }
-  claim every index in 0..(result else @snapshots.size) { not @snapshots[index].is_troubled() }
+  claim if result is some(step) { @snapshots[step].is_troubled() }
+  claim every step in 0..(result else @snapshots.size) { not @snapshots[step].is_troubled() }
 
   @snapshots.find_where(snapshot => not snapshot.is_sound())
 }

@@ -38,7 +38,7 @@ test "nothing runs after a crash" {
 
 test "a line shows the latest step that's at or above it" {
   story = story_of(pair + "a->next = b\n\nb->next = a\n// The end.")
-  expect List.filled_by(9, line => story.index_at(line)) == [0, 0, 0, 0, 1, 1, 2, 2, 2]
+  expect List.filled_by(9, line => story.step_at(line)) == [0, 0, 0, 0, 1, 1, 2, 2, 2]
 }
 
 const mirrored = "expect prev mirrors next from head between lines"

@@ -27,7 +27,7 @@ pub fn summarize(story: Story, current_line: Int = 0) -> Summary {
     }
   }
 
-  if story.first_trouble() is some(index) { return summarize_trouble(story, index) }
+  if story.first_trouble() is some(step) { return summarize_trouble(story, step) }
   has_checks = not story.sketch.checks.is_empty()
   mark: Mark = if has_checks { :holds } else { :unchecked }
   text = if has_checks { "Every expectation holds." } else { "There are no expectations to check." }
@@ -40,12 +40,12 @@ pub fn summarize(story: Story, current_line: Int = 0) -> Summary {
   }
 }
 
-fn summarize_trouble(story: Story, index: Int) -> Summary {
+fn summarize_trouble(story: Story, step: Int) -> Summary {
   // `summarize` relies on this, to prove that trouble never reads as "Every expectation holds."
   claim not result.text.starts_with("Every")
 
-  snapshot = story.snapshots[index]
-  cursor = story.cursor_at(index)
+  snapshot = story.snapshots[step]
+  cursor = story.cursor_at(step)
   if snapshot.crash is some(message) {
     return Summary {
       mark: :crashed,
@@ -55,10 +55,10 @@ fn summarize_trouble(story: Story, index: Int) -> Summary {
   }
 
   broken = snapshot.first_broken() else panic("trouble is a crash or a broken expectation")
-  var text = describe_break(story, broken, index)
-  if story.snapshots[index..].first_where(later => later.verdicts[broken] == :holds) is some(mended)
-      and mended.step is some(step) {
-    text.add(" Line {step.line} mends it{at_store(mended)}.")
+  var text = describe_break(story, broken, step)
+  if story.snapshots[step..].first_where(later => later.verdicts[broken] == :holds) is some(mended)
+      and mended.instruction is some(instruction) {
+    text.add(" Line {instruction.line} mends it{at_store(mended)}.")
 
     // That mustn't be the last word on a sketch that ends broken.
     if story.last().crash is none and story.last().first_broken() is some(check) {
@@ -73,15 +73,15 @@ fn summarize_trouble(story: Story, index: Int) -> Summary {
   Summary { mark: :broken, text, cursor }
 }
 
-fn describe_break(story: Story, check: Int, index: Int, how_long: Str = "") -> Text {
+fn describe_break(story: Story, check: Int, step: Int, how_long: Str = "") -> Text {
   // A summary may begin with this, so an expectation's own text, which could begin with "Every",
   // never comes first.
   claim result.starts_with("“") or result.starts_with("Line")
 
   text = story.sketch.checks[check].text
   if story.sketch.checks[check].expectation.timing == :at_end { return "“{text}” isn't met." }
-  if index == 0 { return "“{text}” is broken from the start." }
-  "Line {story.line_of(index)} breaks “{text}”{how_long}{at_store(story.snapshots[index])}."
+  if step == 0 { return "“{text}” is broken from the start." }
+  "Line {story.line_of(step)} breaks “{text}”{how_long}{at_store(story.snapshots[step])}."
 }
 
 // The first step that breaks an expectation, of those after which it never holds again.
@@ -98,7 +98,7 @@ fn broken_since(story: Story, check: Int) -> Int {
     }
   }
 
-  var index = (story.snapshots.find_last_where(it => it.verdicts[check] == :holds) else -1) + 1
-  while story.snapshots[index].verdicts[check] == :idle { index += 1 }
-  index
+  var step = (story.snapshots.find_last_where(it => it.verdicts[check] == :holds) else -1) + 1
+  while story.snapshots[step].verdicts[check] == :idle { step += 1 }
+  step
 }

@@ -14,8 +14,8 @@ fn after(updates: [Str], rule: Str) -> Text {
   sketch = read_sketch("{ring}\nexpect {rule}\n{updates.join("\n")}")
   expect sketch.mistakes.is_empty()
   var memory = sketch.start
-  for step in sketch.steps {
-    :update(update) = step.operation else panic("these are plain updates")
+  for instruction in sketch.instructions {
+    :update(update) = instruction.operation else panic("these are plain updates")
     _ = apply(edit memory, sketch.structs, update)
   }
 
