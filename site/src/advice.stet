@@ -50,15 +50,17 @@ fn mends(story: Story, original: Story) -> Bool {
   if story.first_trouble() is not none { return false }
   for was in original.snapshots {
     // Whatever applies to any store of a call applies to its last.
-    now = story.snapshots.last_where(
-      snapshot => snapshot.instruction?.line == was.instruction?.line
-    ) else panic("with no crash, every step has a snapshot")
+    now = story.snapshots[if was.instruction is some(it) { last_step(story, it.line) } else { 0 }]
     for check, verdict in was.verdicts {
       if verdict is :broken(_) and now.verdicts[check] is not :holds { return false }
     }
   }
 
   true
+}
+
+fn last_step(story: Story, line: Int) -> Int {
+  story.steps_of_line(line)?.last else panic("with no crash, every instruction runs")
 }
 
 // This is much quicker than `run_sketch`, since it judges nothing.

@@ -2,7 +2,7 @@
 import unicode { display_width }
 import ./figure { Diagram }
 import ./findings { Finding, findings, mended_breaks }
-import ./margin { is_mark_of_line, worst_step }
+import ./margin { is_mark_of_line, line_note }
 import ./scenes { Scene }
 import ./sketch { count_steps, most_lines }
 import ./step_words { describe_portion }
@@ -53,7 +53,7 @@ pub fn caption_of(diagram: Diagram, scene: Scene, medium: Medium) -> Caption {
 
   // The reader can't see a call's earlier stores, so this figure has to speak for them.
   if scene is :call(first, last) and snapshot.instruction is some(instruction) {
-    caption.mark = story.snapshots[worst_step(story, instruction.line) else last].mark()
+    caption.mark = line_note(story, instruction.line).mark
     caption.findings = mended_breaks(story.sketch, story.snapshots[first..=last]) + caption.findings
   }
 

@@ -24,8 +24,7 @@ pub spec fn is_mark_of_line(mark: Mark, story: Story, line: Int) -> Bool {
 }
 
 // A line's icons are those of its last step.
-spec fn is_for_instruction(note: Note, story: Story, index: Int) -> Bool {
-  line = story.sketch.instructions[index].line
+spec fn is_for_line(note: Note, story: Story, line: Int) -> Bool {
   last = story.snapshots.find_last_where(it => it.instruction?.line == line)
     else return note.line == line and note.mark == :not_run
   note.line == line
@@ -50,8 +49,8 @@ pub fn notes(story: Story) -> List<Note> {
     any note in result { note.line == mistake.line and note.mark == :unreadable }
   }
 
-  claim every index in 0..sketch.instructions.size {
-    any note in result { is_for_instruction(note, story, index) }
+  claim every instruction in sketch.instructions {
+    any note in result { is_for_line(note, story, instruction.line) }
   }
 
   claim every index in 0..sketch.checks.size {
@@ -71,20 +70,20 @@ pub fn notes(story: Story) -> List<Note> {
     text: mistake.message,
   })
 
-  for index in 0..story.sketch.instructions.size { found.push(instruction_note(story, index)) }
+  for instruction in story.sketch.instructions { found.push(line_note(story, instruction.line)) }
   for index in 0..story.sketch.checks.size { found.push(check_note(story, index)) }
   found.sorted_by(note => note.line)
 }
 
-fn instruction_note(story: Story, index: Int) -> Note {
-  claim is_for_instruction(result, story, index)
+// The note for the line of an instruction.
+pub fn line_note(story: Story, line: Int) -> Note {
+  claim is_for_line(result, story, line)
 
-  line = story.sketch.instructions[index].line
-  last = story.snapshots.find_last_where(it => it.instruction?.line == line)
+  steps = story.steps_of_line(line)
     else return Note { line, mark: :not_run, text: "It isn't run, because of the crash above." }
 
-  worst = story.snapshots[worst_step(story, line) else last]
-  end = story.snapshots[last]
+  worst = worst_of(story.snapshots[steps.first..=steps.last])
+  end = story.snapshots[steps.last]
   Note {
     line,
     mark: worst.mark(),
@@ -112,12 +111,12 @@ fn describe_line(sketch: Sketch, worst: Snapshot, end: Snapshot) -> Text {
   sentences.join(" ")
 }
 
-// A crash, or else the line's first break, or else the last step at which anything holds.
-pub fn worst_step(story: Story, line: Int) -> Int? {
-  snapshots = story.snapshots
-  snapshots.find_where(it => it.instruction?.line == line and it.mark() == :crashed)
-    else snapshots.find_where(it => it.instruction?.line == line and it.mark() == :broken)
-    else snapshots.find_last_where(it => it.instruction?.line == line and it.mark() == :holds)
+// A crash, or else the first break, or else the last at which anything holds, or else the last.
+fn worst_of(snapshots: [Snapshot]) -> read Snapshot {
+  snapshots.first_where(it => it.mark() == :crashed)
+    else snapshots.first_where(it => it.mark() == :broken)
+    else snapshots.last_where(it => it.mark() == :holds)
+    else snapshots[snapshots.size - 1]
 }
 
 fn check_note(story: Story, check: Int) -> Note {

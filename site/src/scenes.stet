@@ -1,7 +1,7 @@
 // Chooses the figures of an export. The strip and the plain text are both made from these.
 import ./figure { Diagram, Figure }
 import ./memory { Slot }
-import ./story { Story }
+import ./story { Steps, Story }
 
 pub table Detail | label: Str {
   every_store    | "Every store"
@@ -46,49 +46,17 @@ pub fn scenes_of(story: Story, detail: Detail) -> List<Scene> {
   // The figure before a call's is of the step before its first.
   claim every index in 1..result.size { result[index - 1].last() == result[index].first() - 1 }
 
-  prove every late in 0..story.snapshots.size {
-    every early in 0..=late { story.snapshots[early].begun <= story.snapshots[late].begun }
-  } by {
-    lines_run_in_order(story, late)
+  if detail == :every_store {
+    return List.filled_by(story.snapshots.size, step => Scene.step(step))
   }
 
-  var scenes = List<Scene>()
-  for index, snapshot in story.snapshots {
-    invariant if detail == :every_store {
-      scenes.size == index and every at, scene in scenes { scene == :step(at) }
-    } else {
-      has_lines_before(scenes, story, index)
-    }
-
-    if detail == :every_store or snapshot.instruction?.operation is not some(:call(_)) {
-      scenes.push(:step(index))
-    } else if snapshot.portion.stores_left() == 0 or snapshot.crash is not none {
-      scenes.push(:call(index + 1 - snapshot.portion.number(), index))
-    }
+  var scenes: List<Scene> = [:step(0)]
+  for instruction in story.sketch.instructions {
+    Steps { first, last } = story.steps_of_line(instruction.line) else break
+    scenes.push(if instruction.operation is :call(_) { :call(first, last) } else { :step(last) })
   }
 
   scenes
-}
-
-// Whether there's a scene for each line that ended before step `index`.
-spec fn has_lines_before(scenes: [Scene], story: Story, index: Int) -> Bool {
-  covered = if scenes.last() is some(scene) { scene.last() + 1 } else { 0 }
-  (every begun, scene in scenes { scene.is_line(story, begun) })
-    and if story.snapshots.get(index) is some(next) {
-      scenes.size == next.begun
-        and covered == index + 1 - next.portion.number()
-        and 0 <= covered <= index
-        and story.snapshots[covered].begun == next.begun
-    } else {
-      scenes.size == 1 + story.last().begun
-    }
-}
-
-proof fn lines_run_in_order(story: Story, late: Int) {
-  require 0 <= late < story.snapshots.size
-  claim every early in 0..=late { story.snapshots[early].begun <= story.snapshots[late].begun }
-
-  if late > 0 { lines_run_in_order(story, late - 1) }
 }
 
 pub fn Scene.figure(self, diagram: Diagram) -> Figure {

@@ -231,6 +231,23 @@ pub fn Snapshot.first_broken(self) -> Int? {
 
 pub fn Snapshot.is_sound(self) -> Bool { @mark() is :holds | :unchecked }
 
+// The steps from `first` to `last`, with both of those.
+pub data Steps { first: Int, last: Int }
+
+// The steps that a line made. It's none if the line isn't an instruction, or didn't run.
+pub fn Story.steps_of_line(self, line: Int) -> Steps? {
+  claim if result is some(steps) { 0 < steps.first <= steps.last < @snapshots.size }
+  claim every step, snapshot in @snapshots {
+    (snapshot.instruction?.line == line)
+      == (result is some(steps) and steps.first <= step <= steps.last)
+  }
+
+  Steps {
+    first: try @snapshots.find_where(it => it.instruction?.line == line),
+    last: try @snapshots.find_last_where(it => it.instruction?.line == line),
+  }
+}
+
 // The step that's current once every line up to and including `line` has run.
 pub fn Story.step_at(self, line: Int) -> Int {
   claim 0 <= result < @snapshots.size
@@ -259,9 +276,11 @@ pub fn Story.cursor_at(self, step: Int) -> Cursor {
 }
 
 pub fn Story.step_of(self, cursor: Cursor) -> Int {
-  @snapshots.find_where(
-    it => it.instruction?.line == cursor.line and it.portion.number() == cursor.store
-  ) else @step_at(cursor.line)
+  steps = @steps_of_line(cursor.line) else return @step_at(cursor.line)
+  store = cursor.store else return steps.last
+
+  // An edit may have left the line with fewer stores.
+  min(steps.first + store - 1, steps.last)
 }
 
 // The first step that breaks an expectation or crashes.

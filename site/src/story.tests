@@ -41,6 +41,20 @@ test "a line shows the latest step that's at or above it" {
   expect List.filled_by(9, line => story.step_at(line)) == [0, 0, 0, 0, 1, 1, 2, 2, 2]
 }
 
+test "a line's steps are those that ran, and a cursor finds its store among them" {
+  story =
+    story_of(lists_with(["a->prev = head", "list_del(b)", "list_add(NULL, done)", "kfree(b)"]))
+  expect List.filled_by(5, i => story.steps_of_line(7 + i)) == [
+    none,
+    Steps { first: 1, last: 1 },
+    Steps { first: 2, last: 5 },
+    Steps { first: 6, last: 7 },
+    none,
+  ]
+  for step in 0..story.snapshots.size { expect story.step_of(story.cursor_at(step)) == step }
+  expect [9, 10, 11].map(line => story.step_of(Cursor { line, store: 3 })) == [4, 7, 7]
+}
+
 const mirrored = "expect prev mirrors next from head between lines"
 
 // How the last expectation stands at the start and after each step.
