@@ -1,5 +1,4 @@
 // The words that go with an exported figure.
-import unicode { display_width }
 import ./figure { Diagram }
 import ./findings { Finding, findings, mended_breaks }
 import ./margin { is_mark_of_line, line_note }
@@ -97,41 +96,4 @@ pub table verdict_word(mark: Mark) -> Str {
   :broken  => "broken"
   :crashed => "crashes"
   else     => ""
-}
-
-// Breaks text at its spaces into lines of up to `width` columns, and cuts a longer word. A letter
-// such as 链 takes two columns.
-pub fn wrap(text: Str, width: Int) -> List<Text> {
-  require width > 0
-
-  var lines = List<Text>()
-  for word in text.words() {
-    if lines.last() is some(line) and display_width(line) + 1 + display_width(word) <= width {
-      lines[lines.size - 1].add(" {word}")
-      continue
-    }
-
-    var piece = "", used = 0
-    for letter in unicode.graphemes(word) {
-      if used > 0 and used + display_width(letter) > width {
-        lines.push(replace(edit piece, ""))
-        used = 0
-      }
-
-      piece.add(letter)
-      used += display_width(letter)
-    }
-
-    lines.push(piece)
-  }
-
-  lines
-}
-
-const not_in_file_names = ascii_set_where(c => c is not ('a'..='z' | '0'..='9' | '_'))
-
-pub fn file_stem(title: Str) -> Text {
-  words =
-    title.lower_ascii().split_in(not_in_file_names).filter(word => not word.is_empty()).join("-")
-  if words.is_empty() { "sketch" } else { words.first_bytes(60) }
 }

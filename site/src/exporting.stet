@@ -5,8 +5,8 @@ import icons { Icon }
 import widgets/dialog
 import widgets/tabs
 import widgets/toasts
-import ./caption { file_stem }
 import ./copying { copy_text }
+import ./file_names { file_stem }
 import ./pad
 import ./painting { paint, scale_of }
 import ./plain_text { to_plain_text }

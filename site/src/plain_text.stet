@@ -1,10 +1,11 @@
 // Writes a story's figures in ASCII, for a mailing list or a commit message.
-import ./caption { caption_of, preamble, verdict_word, wrap }
+import ./caption { caption_of, preamble, verdict_word }
 import ./figure { Arrow, Diagram, Figure, FigureBox }
 import ./grid { Rect }
 import ./layout { row_height }
 import ./scenes { Detail, scenes_of }
 import ./wiring { field_y }
+import ./wrapping { wrap }
 
 const line_width = 72
 const legend = "Key: ===> was just set, !! is dangling, and ? is uninitialized."

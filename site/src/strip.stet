@@ -1,5 +1,5 @@
 // Lays out a story's figures as a strip, each on a card with its caption.
-import ./caption { Caption, caption_of, preamble, verdict_word, wrap }
+import ./caption { Caption, caption_of, preamble, verdict_word }
 import ./figure { Diagram }
 import ./findings { Trouble }
 import ./grid { Point, Rect }
@@ -7,6 +7,7 @@ import ./picture { draw, shows_marks }
 import ./scenes { Detail, scenes_of }
 import ./shapes { Color, Label, Outline, Part, rounded, to_pixels }
 import ./trail { broken_trail }
+import ./wrapping { wrap }
 
 const gap = 16
 const padding = 14

@@ -5,6 +5,3 @@ expect wrap("链 表 e\u{301}e\u{301}e\u{301}e\u{301}", 3)
   == ["链", "表", "e\u{301}".repeat(3), "e\u{301}"]
 
 expect wrap("  ", 3).is_empty()
-
-expect file_stem("list_del() under an RCU reader") == "list_del-under-an-rcu-reader"
-expect file_stem("") == "sketch"
