@@ -1,12 +1,12 @@
 // The words that go with an exported figure.
-import ./figure { Diagram }
-import ./findings { Finding, findings, mended_breaks }
+import ./figure { Figure }
+import ./findings { Finding, findings_under, mended_breaks }
 import ./margin { is_mark_of_line, line_note }
 import ./scenes { Scene }
 import ./sketch { count_steps, most_lines }
 import ./step_words { describe_portion }
-import ./story { Mark, Story }
-import ./tangles { Medium, tangles }
+import ./story { Mark, Snapshot, Story }
+import ./tangles { Medium }
 
 pub data Caption {
   heading: Text,
@@ -17,18 +17,17 @@ pub data Caption {
   findings: List<Finding>,
 }
 
-pub fn caption_of(diagram: Diagram, scene: Scene, medium: Medium) -> Caption {
-  spec told = diagram.story
-
+// `figure` is the scene's own.
+pub fn caption_of(story: Story, scene: Scene, figure: Figure, medium: Medium) -> Caption {
   // A figure that stands for a whole call has the mark that the margin gives its line.
-  claim if scene is :call(_, last) and told.snapshots[last].instruction is some(instruction) {
-    is_mark_of_line(result.mark, told, instruction.line)
+  claim if scene is :call(_, last) and story.snapshots[last].instruction is some(instruction) {
+    is_mark_of_line(result.mark, story, instruction.line)
   }
 
   // No figure says "holds" if any step that it stands for breaks an expectation or crashes.
   claim if result.mark == :holds {
-    drawn = told.snapshots[scene.last()]
-    not drawn.is_troubled() and every it in told.snapshots {
+    drawn = story.snapshots[scene.last()]
+    not drawn.is_troubled() and every it in story.snapshots {
       if scene is :call(_, _)
           and it.instruction is some(instruction)
           and drawn.instruction?.line == instruction.line {
@@ -37,33 +36,37 @@ pub fn caption_of(diagram: Diagram, scene: Scene, medium: Medium) -> Caption {
     }
   }
 
-  story = diagram.story
   snapshot = story.snapshots[scene.last()]
-  is_finished_call =
-    scene is :call(_, _) and snapshot.portion is :store(_, _, _) and snapshot.crash is none
-  var caption = Caption {
-    heading: heading_of(scene),
-    code: snapshot.instruction?.code else "",
-    portion: if is_finished_call { "" } else { describe_portion(snapshot.portion) },
-    comment: snapshot.instruction?.comment else "",
-    mark: snapshot.mark(),
-    findings: findings(story.sketch, snapshot) + tangles(scene.figure(diagram), medium),
+  found = findings_under(story.sketch, snapshot, figure, medium)
+  match scene {
+    :step(step) => step_caption(snapshot, step, found)
+    :call(first, last) => call_caption(story, first, last, found)
   }
-
-  // The reader can't see a call's earlier stores, so this figure has to speak for them.
-  if scene is :call(first, last) and snapshot.instruction is some(instruction) {
-    caption.mark = line_note(story, instruction.line).mark
-    caption.findings = mended_breaks(story.sketch, story.snapshots[first..=last]) + caption.findings
-  }
-
-  caption
 }
 
-fn heading_of(scene: Scene) -> Text {
-  match scene {
-    :step(0) => "Start"
-    :call(first, last) if first < last => "Steps {first} to {last}"
-    else => "Step {scene.last()}"
+fn step_caption(snapshot: Snapshot, step: Int, take findings: List<Finding>) -> Caption {
+  Caption {
+    heading: if step == 0 { "Start" } else { "Step {step}" },
+    code: snapshot.instruction?.code else "",
+    portion: describe_portion(snapshot.portion),
+    comment: snapshot.instruction?.comment else "",
+    mark: snapshot.mark(),
+    findings,
+  }
+}
+
+// The reader can't see a call's earlier stores, so its caption has to speak for them.
+fn call_caption(story: Story, first: Int, last: Int, at_last: [Finding]) -> Caption {
+  end = story.snapshots[last]
+  call = end.instruction else panic("only the start has no instruction")
+  has_made_every_store = end.portion is :store(_, _, _) and end.crash is none
+  Caption {
+    heading: if first < last { "Steps {first} to {last}" } else { "Step {last}" },
+    code: call.code,
+    portion: if has_made_every_store { "" } else { describe_portion(end.portion) },
+    comment: call.comment,
+    mark: line_note(story, call.line).mark,
+    findings: mended_breaks(story.sketch, story.snapshots[first..=last]) + at_last,
   }
 }
 

@@ -5,7 +5,7 @@ import ./handles { Handle }
 import ./pad
 import ./picture { draw }
 import ./story { Snapshot }
-import ./tangles { tangles }
+import ./tangles { describe_tangles }
 import ./trail { Trail, broken_trail, trail_of }
 
 // The two figures are zoomed together, so that they can still be compared.
@@ -41,7 +41,7 @@ view Before(snapshot: Snapshot) {
     <Lens label="Before">
       <Drawing frame={pad.diagram.frame} parts={@parts} label="The records before this step"/>
     </Lens>
-    for i, finding in tangles(@figure, :picture) key i { <p class="tangles">{finding.text}</p> }
+    if describe_tangles(@figure, :picture) is some(text) { <p class="tangles">{text}</p> }
   </figure>
 }
 

@@ -1,12 +1,29 @@
 // The sentences under a figure, which say what's wrong in it.
+import ./figure { Figure }
 import ./sketch { Sketch }
 import ./step_words { at_store }
 import ./story { Snapshot }
+import ./tangles { Medium, describe_tangles }
 import ./verdict { describe_dangling, describe_lost }
 
 pub type Trouble = crash | broken | lost | dangling | tangled
 
 pub data Finding { trouble: Trouble, text: Text }
+
+// All that's said under a step's figure. The tangled arrows come last.
+pub fn findings_under(
+  sketch: Sketch,
+  snapshot: Snapshot,
+  figure: Figure,
+  medium: Medium,
+) -> List<Finding> {
+  var found = findings(sketch, snapshot)
+  if describe_tangles(figure, medium) is some(text) {
+    found.push(Finding { trouble: :tangled, text })
+  }
+
+  found
+}
 
 pub fn findings(sketch: Sketch, snapshot: Snapshot) -> List<Finding> {
   var found = List<Finding>()

@@ -16,13 +16,14 @@ pub fn to_plain_text(diagram: Diagram, detail: Detail = :every_store) -> Text {
   story = diagram.story
   var lines = paragraphs([story.sketch.title] + preamble(story) + [legend])
   for index, scene in scenes_of(story, detail) {
-    caption = caption_of(diagram, scene, :plain_text)
+    figure = scene.figure(diagram)
+    caption = caption_of(story, scene, figure, :plain_text)
     verdict = if caption.mark == :unchecked { "" } else { " [{verdict_word(caption.mark)}]" }
     heading = if index == 0 { caption.heading } else { "{caption.heading}: {caption.code}" }
     lines.push("")
     lines.extend(paragraphs([heading + verdict, caption.portion, caption.comment]))
     lines.push("")
-    lines.extend(draw_in_text(scene.figure(diagram), diagram.frame))
+    lines.extend(draw_in_text(figure, diagram.frame))
     if not caption.findings.is_empty() { lines.push("") }
     lines.extend(paragraphs(caption.findings.map(finding => finding.text)))
   }

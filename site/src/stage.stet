@@ -2,16 +2,15 @@
 import icons { Icon }
 import ./figures { Figures }
 import ./filmstrip { Filmstrip }
-import ./findings { Finding, findings }
+import ./findings { Finding, findings_under }
 import ./pad
 import ./step_words { describe_change, describe_portion }
-import ./tangles { tangles }
 
 pub view Stage() {
   var shows_before = true
   live snapshot = pad.diagram.story.snapshots[pad.step]
   live found =
-    findings(pad.diagram.story.sketch, @snapshot) + tangles(pad.diagram.figure(@snapshot), :picture)
+    findings_under(pad.diagram.story.sketch, @snapshot, pad.diagram.figure(@snapshot), :picture)
 
   <section class="stage" aria-label="Preview">
     <header>

@@ -45,7 +45,9 @@ pub fn Strip.new(diagram: Diagram, per_row: Int, detail: Detail = :every_store) 
 
   story = diagram.story
   scenes = scenes_of(story, detail)
-  captions = scenes.map(scene => caption_of(diagram, scene, :picture))
+  figures = scenes.map(scene => scene.figure(diagram))
+  captions =
+    List.filled_by(scenes.size, index => caption_of(story, scenes[index], figures[index], :picture))
   shape = measure(to_pixels(diagram.frame), captions)
   columns = min(per_row, captions.size)
   width = columns * (shape.width + gap) + gap
@@ -68,7 +70,7 @@ pub fn Strip.new(diagram: Diagram, per_row: Int, detail: Detail = :every_store) 
     }
 
     trail = broken_trail(story.sketch, story.snapshots[scene.last()])
-    parts = draw(scene.figure(diagram), trail: trail)
+    parts = draw(figures[index], trail: trail)
     prove shows_marks(parts, diagram.figure(story.snapshots[scene.last()]))
     panels.push(Panel {
       card: Layer { offset, parts: [draw_card(shape, captions[index])] },

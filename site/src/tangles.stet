@@ -1,19 +1,18 @@
 // Finds the arrows of a figure that a reader could follow to the wrong record, and says where they
 // point.
 import ./figure { Arrow, Figure }
-import ./findings { Finding }
 import ./grid { Point, bends_of, turns_at }
 
 pub type Medium = picture | plain_text
 
 // The last words under a figure, such as "d->prev is b. done->next is c.", if it needs any.
-pub fn tangles(figure: Figure, medium: Medium) -> List<Finding> {
+pub fn describe_tangles(figure: Figure, medium: Medium) -> Text? {
   sentences = tangled_arrows(figure.arrows, medium).map(arrow => {
     (slot, target) = (arrow.link.slot, arrow.link.target)
     "{figure.boxes[slot.cell].cell.pointer_name(slot.field)} is {figure.boxes[target].cell.name}."
   })
 
-  if sentences.is_empty() { [] } else { [Finding { trouble: :tangled, text: sentences.join(" ") }] }
+  if sentences.is_empty() { none } else { sentences.join(" ") }
 }
 
 // Whether two paths run along each other or bend at the same spot, or in the plain text, have bends
