@@ -3,7 +3,9 @@
 import ./memory { Kind, Memory, Slot, Value }
 import ./scope { check_room, find_struct }
 import ./sketch { Line, Sketch, is_mistaken }
-import ./syntax { Expression, Path, Statement, Struct, Unreadable, link_fields, list_head }
+import ./syntax {
+  Expression, Path, Record, Root, Statement, Struct, Unreadable, link_fields, list_head,
+}
 
 const most_fields = 6
 
@@ -70,7 +72,7 @@ pub fn declare(edit sketch: Sketch, lines: [Line]) {
   claim every mistake in old sketch.mistakes { sketch.mistakes.has(mistake) }
 
   declare_structs(edit sketch, lines)
-  add_list_head(edit sketch.structs, lines)
+  add_built_in_struct(edit sketch.structs, lines)
   initials = declare_cells(edit sketch, lines)
   links = link_rings(edit sketch, lines, initials)
   fill_in(edit sketch, initials + links)
@@ -92,8 +94,8 @@ pub fn declare_structs(edit sketch: Sketch, lines: [Line]) {
   }
 }
 
-// Only a sketch that uses it gets it, so that in any other a stray `prev` is still a mistake.
-fn add_list_head(edit structs: List<Struct>, lines: [Line]) {
+// Only a sketch that uses list_head gets it, so that elsewhere a stray `prev` is still a mistake.
+fn add_built_in_struct(edit structs: List<Struct>, lines: [Line]) {
   if lines.any(line => line.statement.makes(list_head.name))
       and structs.all(struct => struct.name != list_head.name) {
     structs.push(list_head)
@@ -189,11 +191,11 @@ fn check_roots(edit sketch: Sketch, lines: [Line]) {
   claim every mistake in old sketch.mistakes { sketch.mistakes.has(mistake) }
 
   for line in lines {
-    find_roots(sketch.start, line) catch e { sketch.note_mistake(line.number, e) }
+    check_root_names(sketch.start, line) catch e { sketch.note_mistake(line.number, e) }
   }
 }
 
-fn find_roots(start: Memory, line: Line) {
+fn check_root_names(start: Memory, line: Line) {
   claim if succeeds { has_roots(start, line.statement) }
 
   :roots(roots) = line.statement else return
@@ -225,9 +227,9 @@ fn add_struct(edit structs: List<Struct>, struct: Struct) {
   structs.push(struct)
 }
 
-fn check_distinct(fields: [Text]) {
-  for index, field in fields {
-    if fields[..index].has(field) { fail Unreadable { message: "{field} is there twice." } }
+fn check_distinct(names: [Text]) {
+  for index, name in names {
+    if names[..index].has(name) { fail Unreadable { message: "{name} is there twice." } }
   }
 }
 
@@ -251,31 +253,48 @@ fn add_cells(edit sketch: Sketch, line: Line, roots: [Text], edit initials: List
 
   match line.statement {
     :records(records) => for record in records {
-      struct = find_struct(sketch.structs, record.struct_name)
-      kind: Kind = if roots.has(record.name) { :root_record } else { :record }
-      cell = add_cell(edit sketch.start, record.name, kind, struct.fields)
-      for (name, value) in record.values {
-        field = struct.fields.find(name)
-          else fail Unreadable { message: "struct {struct.name} has no field called {name}." }
-
-        initials.push(Initial { line: line.number, slot: Slot { cell, field }, value })
-      }
-
-      check_distinct(record.values.map(((name, _)) => name))
+      add_record(edit sketch, line.number, record, roots.has(record.name), edit initials)
     }
-    :list_head(name) => {
-      struct = find_struct(sketch.structs, list_head.name)
-      (next, prev) = find_links("struct {struct.name}", struct.fields)
-      cell = add_cell(edit sketch.start, name, :root_record, struct.fields)
-      for field in [next, prev] { sketch.start.write(Slot { cell, field }, :to(cell)) }
-    }
+    :list_head(name) => add_list_head(edit sketch, name)
     :roots(declared) => for root in declared {
-      value = root.target else continue
-      cell = add_cell(edit sketch.start, root.name, :pointer, [root.name])
-      initials.push(Initial { line: line.number, slot: Slot { cell, field: 0 }, value })
+      add_root_pointer(edit sketch.start, line.number, root, edit initials)
     }
     else => {}
   }
+}
+
+fn add_record(
+  edit sketch: Sketch,
+  line: Int,
+  record: Record,
+  is_root: Bool,
+  edit initials: List<Initial>,
+) {
+  struct = find_struct(sketch.structs, record.struct_name)
+  kind: Kind = if is_root { :root_record } else { :record }
+  cell = add_cell(edit sketch.start, record.name, kind, struct.fields)
+  for (name, value) in record.values {
+    field = struct.fields.find(name)
+      else fail Unreadable { message: "struct {struct.name} has no field called {name}." }
+
+    initials.push(Initial { line, slot: Slot { cell, field }, value })
+  }
+
+  check_distinct(record.values.map(((name, _)) => name))
+}
+
+fn add_list_head(edit sketch: Sketch, name: Str) {
+  struct = find_struct(sketch.structs, list_head.name)
+  (next, prev) = find_links("struct {struct.name}", struct.fields)
+  cell = add_cell(edit sketch.start, name, :root_record, struct.fields)
+  for field in [next, prev] { sketch.start.write(Slot { cell, field }, :to(cell)) }
+}
+
+// A root with no target names a record, and needs no cell of its own.
+fn add_root_pointer(edit start: Memory, line: Int, root: Root, edit initials: List<Initial>) {
+  value = root.target else return
+  cell = add_cell(edit start, root.name, :pointer, [root.name])
+  initials.push(Initial { line, slot: Slot { cell, field: 0 }, value })
 }
 
 // Where next and prev are among the fields of `owner`.

@@ -1,4 +1,4 @@
-// The sketches in the Examples menu.
+// The sketches that the Open menu offers to start from.
 
 const insert_text: Str = embed "../examples/insert.txt"
 const delete_text: Str = embed "../examples/delete.txt"
