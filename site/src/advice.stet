@@ -1,9 +1,7 @@
 // Looks for one line to move that would make a troubled sketch safe.
 import ./comments { SourceLine, source_lines, span_at, split_comment }
-import ./machine { apply }
 import ./sketch { Sketch }
-import ./stores { run_call }
-import ./story { Story, run_sketch }
+import ./story { Story, carry_out, run_sketch }
 
 // Instructions that are further apart than this seldom belong to the same change.
 const furthest = 6
@@ -67,15 +65,10 @@ fn last_step(story: Story, line: Int) -> Int {
 fn ends_alike(sketch: Sketch, original: Story) -> Bool {
   var memory = copy sketch.start
   for instruction in sketch.instructions {
-    match instruction.operation {
-      :update(update) => _ = apply(edit memory, sketch.structs, update) catch _ { return false }
-      :call(call) => {
-        var outcomes = run_call(memory, call)
-        last = outcomes.pop() else panic("a call has at least one step")
-        if last.crash is not none { return false }
-        memory = take last.memory
-      }
-    }
+    var outcomes = carry_out(memory, sketch.structs, instruction.operation)
+    last = outcomes.pop() else panic("an instruction has at least one step")
+    if last.crash is not none { return false }
+    memory = take last.memory
   }
 
   original.last().crash is not none or memory == original.last().memory

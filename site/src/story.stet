@@ -150,7 +150,7 @@ fn run_instruction(edit snapshots: List<Snapshot>, sketch: Sketch, index: Int) {
   before = snapshots.size - 1
   outcomes =
     carry_out(snapshots[before].memory, sketch.structs, sketch.instructions[index].operation)
-  snapshots.append(outcomes.map(outcome => observe(sketch, index + 1, outcome)))
+  for outcome in take outcomes { snapshots.push(observe(sketch, index + 1, outcome)) }
 }
 
 spec fn has_finished(snapshots: [Snapshot], begun: Int) -> Bool {
@@ -160,19 +160,19 @@ spec fn has_finished(snapshots: [Snapshot], begun: Int) -> Bool {
     and last.portion.stores_left() == 0
 }
 
-fn carry_out(start: Memory, structs: [Struct], operation: Operation) -> List<Outcome> {
+// What each step of an operation does. It takes `start` so that an update needn't copy it.
+pub fn carry_out(take start: Memory, structs: [Struct], operation: Operation) -> List<Outcome> {
   claim is_whole_line(result)
-  claim every outcome in result { is_carried_out(start, operation, outcome) }
+  claim every outcome in result { is_carried_out(old start, operation, outcome) }
 
   match operation {
     :call(call) => run_call(start, call)
     :update(update) => {
-      var memory = copy start
-      change = apply(edit memory, structs, update) catch e {
-        return [Outcome { crash: e.message, memory }]
+      change = apply(edit start, structs, update) catch e {
+        return [Outcome { crash: e.message, memory: start }]
       }
 
-      [Outcome { change, memory }]
+      [Outcome { change, memory: start }]
     }
   }
 }
