@@ -1,7 +1,7 @@
 // Chooses the figures of an export. The strip and the plain text are both made from these.
 import ./figure { Diagram, Figure }
 import ./memory { Slot }
-import ./story { Steps, Story }
+import ./story { Steps, Story, lines_run_in_order }
 
 pub table Detail | label: Str {
   every_store    | "Every store"
@@ -46,12 +46,25 @@ pub fn scenes_of(story: Story, detail: Detail) -> List<Scene> {
   // The figure before a call's is of the step before its first.
   claim every index in 1..result.size { result[index - 1].last() == result[index].first() - 1 }
 
+  prove every late in 0..story.snapshots.size {
+    every early in 0..=late { story.snapshots[early].begun <= story.snapshots[late].begun }
+  } by {
+    lines_run_in_order(story, late)
+  }
+
   if detail == :every_store {
     return List.filled_by(story.snapshots.size, step => Scene.step(step))
   }
 
   var scenes: List<Scene> = [:step(0)]
-  for instruction in story.sketch.instructions {
+  for index, instruction in story.sketch.instructions {
+    invariant scenes.size == index + 1
+      and every begun, scene in scenes { scene.is_line(story, begun) }
+
+    // If the story goes on at all, it goes on with this instruction.
+    prove story.last().begun == index
+      or story.snapshots.get(scenes[index].last() + 1)?.begun == index + 1
+
     Steps { first, last } = story.steps_of_line(instruction.line) else break
     scenes.push(if instruction.operation is :call(_) { :call(first, last) } else { :step(last) })
   }

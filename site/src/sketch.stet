@@ -67,6 +67,12 @@ spec fn is_in_order(instructions: [Instruction]) -> Bool {
   every i in 1..instructions.size { instructions[i - 1].line < instructions[i].line }
 }
 
+pub spec fn has_distinct_lines(instructions: [Instruction]) -> Bool {
+  every i, a in instructions {
+    every j, b in instructions { i == j or a.line != b.line }
+  }
+}
+
 spec fn is_numbered_upward(lines: [Line]) -> Bool {
   every i in 1..lines.size { lines[i - 1].number < lines[i].number }
 }
@@ -109,6 +115,7 @@ pub fn read_sketch(text: Str) -> Sketch {
 
   claim if text.lines().size > 500 { is_mistaken(result.mistakes, 501) }
   claim is_in_order(result.instructions)
+  claim has_distinct_lines(result.instructions)
 
   var sketch = Sketch {}
   lines = read_lines(text, find_members(text), edit sketch.mistakes)

@@ -3,7 +3,7 @@ import ./damage { dangling_pointers, is_dangling, is_lost, lost_records }
 import ./machine { Change, apply }
 import ./meaning { is_crash, is_done, is_met, is_otherwise_unchanged, is_waiting }
 import ./memory { Memory, Slot }
-import ./sketch { Check, Instruction, Sketch }
+import ./sketch { Check, Instruction, Sketch, has_distinct_lines }
 import ./stores { Outcome, Portion, is_whole_line, run_call }
 import ./syntax { Operation, Struct, Timing }
 import ./verdict { Verdict, judge }
@@ -30,6 +30,8 @@ pub type Snapshot {
 // A step is known by its number, which is the page's, and is its snapshot's index.
 pub type Story { pub readonly sketch: Sketch, pub readonly snapshots: List<Snapshot> }
   claim @snapshots.size > 0 and is_start(@snapshots[0], @sketch)
+  // A line's number is enough to find its steps.
+  claim has_distinct_lines(@sketch.instructions)
   // Each step is carried out in turn, and nothing but a crash stops them.
   claim every i in 1..@snapshots.size { follows(@snapshots, i, @sketch.instructions) }
   claim @snapshots[@snapshots.size - 1].is_last_of(@sketch)
@@ -119,6 +121,7 @@ pub table Mark | symbol: Str {
 }
 
 pub fn run_sketch(take sketch: Sketch) -> Story {
+  proved require has_distinct_lines(sketch.instructions)
   claim terminates
   claim identical(result.sketch, old sketch)
 
@@ -150,7 +153,24 @@ fn run_instruction(edit snapshots: List<Snapshot>, sketch: Sketch, index: Int) {
   before = snapshots.size - 1
   outcomes =
     carry_out(snapshots[before].memory, sketch.structs, sketch.instructions[index].operation)
-  for outcome in take outcomes { snapshots.push(observe(sketch, index + 1, outcome)) }
+  snapshots.append(observe_each(sketch, index + 1, outcomes))
+}
+
+// Unlike `map`, this moves each outcome's memory into its snapshot, with no copy.
+fn observe_each(sketch: Sketch, begun: Int, take outcomes: List<Outcome>) -> List<Snapshot> {
+  claim result.size == old outcomes.size
+  claim every i, snapshot in result { is_observed(snapshot, sketch, begun, old outcomes[i]) }
+
+  var snapshots = List<Snapshot>()
+  for outcome in take outcomes { snapshots.push(observe(sketch, begun, outcome)) }
+  snapshots
+}
+
+spec fn is_observed(snapshot: Snapshot, sketch: Sketch, begun: Int, outcome: Outcome) -> Bool {
+  identical(snapshot.outcome(), outcome)
+    and snapshot.begun == begun
+    and snapshot.instruction == sketch.instructions.get(begun - 1)
+    and is_judged(snapshot, sketch.checks, snapshot.is_last_of(sketch))
 }
 
 spec fn has_finished(snapshots: [Snapshot], begun: Int) -> Bool {
@@ -178,7 +198,7 @@ pub fn carry_out(take start: Memory, structs: [Struct], operation: Operation) ->
 }
 
 fn observe(sketch: Sketch, begun: Int, take outcome: Outcome) -> Snapshot {
-  claim is_judged(result, sketch.checks, result.is_last_of(sketch))
+  claim is_observed(result, sketch, begun, old outcome)
 
   Outcome { portion, change, crash, memory } = take outcome
   is_line_done = crash is none and portion.stores_left() == 0
@@ -242,10 +262,23 @@ pub fn Story.steps_of_line(self, line: Int) -> Steps? {
       == (result is some(steps) and steps.first <= step <= steps.last)
   }
 
+  prove every late in 0..@snapshots.size {
+    every early in 0..=late { @snapshots[early].begun <= @snapshots[late].begun }
+  } by {
+    lines_run_in_order(self, late)
+  }
+
   Steps {
     first: try @snapshots.find_where(it => it.instruction?.line == line),
     last: try @snapshots.find_last_where(it => it.instruction?.line == line),
   }
+}
+
+pub proof fn lines_run_in_order(story: Story, late: Int) {
+  require 0 <= late < story.snapshots.size
+  claim every early in 0..=late { story.snapshots[early].begun <= story.snapshots[late].begun }
+
+  if late > 0 { lines_run_in_order(story, late - 1) }
 }
 
 // The step that's current once every line up to and including `line` has run.
