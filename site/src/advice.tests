@@ -1,8 +1,9 @@
 import random
 import ./comment_model { comments_by_hand, part_by_hand }
 import ./examples { Example }
-import ./helpers { Move, lists_with, ring_with, sketch_of, story_of }
+import ./helpers { Move, lists_with, ring_with, sketch_of }
 import ./sketch { read_sketch }
+import ./story { story_of }
 
 fn advice_for(text: Str) -> Advice? { advise(story_of(text), text) }
 

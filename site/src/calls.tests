@@ -1,6 +1,6 @@
 import ./call_model { Argument, Deed, Deeds, Recipe, with_calls, written_by_hand }
-import ./helpers { lists_with, story_of }
-import ./story { Story }
+import ./helpers { lists_with }
+import ./story { Story, story_of }
 
 fn expect_same_as_its_stores(deeds: [Deed]) {
   called = story_of(with_calls(deeds))

@@ -1,5 +1,5 @@
 import ./examples { Example }
-import ./helpers { story_of }
+import ./story { story_of }
 
 test "damage that an expectation has reported isn't repeated" {
   story = story_of(Example.free.text)

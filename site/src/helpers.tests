@@ -3,11 +3,9 @@ import ./figure { Diagram }
 import ./memory { Memory, Slot }
 import ./plain_text { to_plain_text }
 import ./scenes { Detail }
-import ./sketch { read_sketch }
-import ./story { Story, run_sketch }
+import ./story { story_of }
 import ./strip { Layer, Strip }
 
-pub fn story_of(text: Str) -> Story { run_sketch(read_sketch(text)) }
 pub fn diagram_of(text: Str) -> Diagram { Diagram(story_of(text)) }
 
 pub fn text_of(sketch: Str, detail: Detail = :every_store) -> Text {

@@ -1,5 +1,6 @@
 import ./examples { Example }
-import ./helpers { Move, sketch_of, story_of }
+import ./helpers { Move, sketch_of }
+import ./story { story_of }
 
 fn corners(text: Str) -> List<Text> {
   story = story_of(text)

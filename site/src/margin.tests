@@ -1,5 +1,6 @@
 import ./examples { Example }
-import ./helpers { Scrap, jumble, lists_with, ring_with, story_of }
+import ./helpers { Scrap, jumble, lists_with, ring_with }
+import ./story { story_of }
 
 test "each instruction, expectation and mistake has a note" {
   found = notes(story_of(Example.free.text + "first = d\noops\nexpect first == d at end"))

@@ -5,8 +5,7 @@ import extra/code_view
 import ./examples { Example }
 import ./figure { Diagram }
 import ./shelf { Saved, Shelf }
-import ./sketch { read_sketch }
-import ./story { Cursor, run_sketch }
+import ./story { Cursor, story_of }
 
 live shelf = storage.slot("shelf", Shelf {}, on.outside_change: follow_other_tab())
 pub live own_sketches = @shelf.value.sketches.filter(sketch => sketch.is_own_work())
@@ -20,7 +19,7 @@ pub live line = @cursor.line
 // text is replaced, the field is too.
 var replacements = 0
 
-pub live diagram = Diagram(run_sketch(read_sketch(@text)))
+pub live diagram = Diagram(story_of(@text))
 pub live is_empty = @diagram.floor.boxes.is_empty()
 pub live has_calls = @diagram.story.sketch.instructions.any(it => it.operation is :call(_))
 pub live step_count = @diagram.story.snapshots.size - 1
@@ -37,7 +36,7 @@ pub fn trace(check_text: Text?) { @traced_text = check_text }
 
 // A sketch opens at the first thing that goes wrong, or else at its first step.
 fn opening_cursor(source: Str) -> Cursor {
-  story = run_sketch(read_sketch(source))
+  story = story_of(source)
   story.cursor_at(story.first_trouble() else min(1, story.snapshots.size - 1))
 }
 

@@ -1,8 +1,9 @@
 import ./comment_model { Remark, comments_by_hand, remarked }
 import ./examples { Example }
-import ./helpers { Scrap, story_of }
+import ./helpers { Scrap }
 import ./layout { lay_out }
 import ./sketch { read_sketch }
+import ./story { story_of }
 
 fn pinned(text: Str, name: Str) -> Text {
   with_pin(text, Pin { name, corner: Point { x: -8, y: 20 } })

@@ -1,4 +1,5 @@
-import ./helpers { lists_with, ring_with, story_of }
+import ./helpers { lists_with, ring_with }
+import ./story { story_of }
 
 test "each kind of change is described" {
   story = story_of(ring_with(["let p = a", "p = NULL", "free(p)", "head->next = a", "free(a)"]))

@@ -3,7 +3,7 @@ import ./damage { dangling_pointers, is_dangling, is_lost, lost_records }
 import ./machine { Change, apply }
 import ./meaning { is_crash, is_done, is_met, is_otherwise_unchanged, is_waiting }
 import ./memory { Memory, Slot }
-import ./sketch { Check, Instruction, Sketch, has_distinct_lines }
+import ./sketch { Check, Instruction, Sketch, has_distinct_lines, read_sketch }
 import ./stores { Outcome, Portion, is_whole_line, run_call }
 import ./syntax { Operation, Struct, Timing }
 import ./verdict { Verdict, judge }
@@ -119,6 +119,8 @@ pub table Mark | symbol: Str {
   not_run      | "·"
   unreadable   | "?"
 }
+
+pub fn story_of(text: Str) -> Story { run_sketch(read_sketch(text)) }
 
 pub fn run_sketch(take sketch: Sketch) -> Story {
   proved require has_distinct_lines(sketch.instructions)

@@ -1,5 +1,5 @@
 import ./examples { Example }
-import ./helpers { lists_with, story_of }
+import ./helpers { lists_with }
 import ./sketch { read_sketch }
 
 fn marks(text: Str) -> Text {

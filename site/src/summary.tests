@@ -1,5 +1,6 @@
 import ./examples { Example }
-import ./helpers { lists_with, ring_with, story_of }
+import ./helpers { lists_with, ring_with }
+import ./story { story_of }
 
 const pair = "struct node \{ next }\nnode a \{ next = b }, b\nroot a\n"
 

@@ -1,7 +1,8 @@
 import random
 import ./examples { Example }
-import ./helpers { Move, sketch_of, story_of }
+import ./helpers { Move, sketch_of }
 import ./layout { lay_out }
+import ./story { story_of }
 
 test "neighbors in a list are joined by straight arrows" {
   story = story_of(Example.insert.text)
