@@ -121,3 +121,35 @@ test "malloc, RCU_INIT_POINTER and a small null are understood" {
   expect titles(tab, "#after .part-box").has("node#1, next = NULL, prev = ?")
   expect tab.texts(css(".findings li")) == ["node#1->next was uninitialized, and is now NULL."]
 }
+
+test "the README's example goes as it says, from the sketch to the export and the mend" {
+  set_time_limit(120s)
+  tab = open_tab("/")
+  sketch = `
+    // Inserting into a ring
+    struct node { next }
+    node head { next = a }, a { next = head }
+    root head
+
+    expect head loops by next
+
+    let new = kmalloc(node)
+    head->next = new  // Readers can now see new.
+    new->next = a
+    `
+  paste_sketch(tab, sketch)
+  expect tab.texts(css(".margin .sign")) == ["✗", "✓", "✗", "✓"]
+  expect tab.is_visible("Line 9 breaks “head loops by next”. Line 10 mends it.")
+  tab.click("Show")
+  expect titles(tab, "#after .part-moved") == ["head->next → node#1, just set"]
+  expect titles(tab, "#after .part-box").has("a, lost")
+  expect tab.has_text(css(".findings"), "A reader goes head → node#1 → uninitialized.")
+  tab.click("Export")
+  tab.click("Download SVG")
+  [file] = tab.downloads() else panic("one file")
+  expect file.name == "inserting-into-a-ring.svg"
+  expect file.text().count(">✓ holds<") == 3 and file.text().count(">✗ broken<") == 1
+  tab.click("Close")
+  tab.click("Move it")
+  expect tab.is_visible("Every expectation holds.")
+}
